@@ -1,0 +1,60 @@
+// Removes quoting, one character at a time. `step` defines what a word reads back as.
+
+import ./conventions { Quoting }
+
+// Where the reader is. Each Char is a quote's mark.
+pub type Mode = bare | after_escape | quoted(Char) | after_quoted_escape(Char) | after_quote(Char)
+
+// What one character does to the word that's being read.
+pub type Effect = nothing | add | add_after(Char) | end_word
+
+pub data Step { mode: Mode, effect: Effect = :nothing }
+
+pub fn step(quoting: Quoting, mode: Mode, char: Char) -> Step {
+  match mode {
+    :after_quote(mark) if char == mark and quoting.is_doubled(mark) => {
+      Step { mode: :quoted(mark), effect: :add }
+    }
+    :bare | :after_quote(_) => {
+      if quoting.is_break(char) { return Step { mode: :bare, effect: :end_word } }
+      if quoting.is_mark(char) { return Step { mode: :quoted(char) } }
+      if quoting.escape == char { return Step { mode: :after_escape } }
+      Step { mode: :bare, effect: :add }
+    }
+    :after_escape => {
+      Step { mode: :bare, effect: if quoting.is_joined(char) { :nothing } else { :add } }
+    }
+    :quoted(mark) => {
+      if char == mark { return Step { mode: :after_quote(mark) } }
+      if quoting.escape == char and quoting.escapes_inside(mark, char) {
+        return Step { mode: :after_quoted_escape(mark) }
+      }
+
+      Step { mode, effect: :add }
+    }
+    :after_quoted_escape(mark) => {
+      if quoting.is_joined(char) { return Step { mode: :quoted(mark) } }
+      if quoting.escape is some(escape) and not quoting.escapes_inside(mark, char) {
+        return Step { mode: :quoted(mark), effect: :add_after(escape) }
+      }
+
+      Step { mode: :quoted(mark), effect: :add }
+    }
+  }
+}
+
+// The state after part of a line. `text` is its last word so far, without the quoting.
+pub data Reading { mode: Mode = :bare, text: List<Char> = [] }
+
+pub fn Reading.advance(edit self, quoting: Quoting, char: Char) -> Effect {
+  next = step(quoting, @mode, char)
+  @mode = next.mode
+  match next.effect {
+    :nothing => {}
+    :add => @text.push(char)
+    :add_after(escape) => @text.extend([escape, char])
+    :end_word => @text.clear()
+  }
+
+  next.effect
+}
