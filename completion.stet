@@ -4,9 +4,11 @@ pub module
 
 import ./src/conventions
 import ./src/lines
+import ./src/words
 
 pub type Line = lines.Line
 pub type InvalidCaret = lines.InvalidCaret
 pub type Quoting = conventions.Quoting
 pub type Quote = conventions.Quote
 pub type InvalidQuoting = conventions.InvalidQuoting
+pub type Word = words.Word

@@ -5,6 +5,14 @@ import ./conventions { Quoting }
 // Where the reader is. Each Char is a quote's mark.
 pub type Mode = bare | after_escape | quoted(Char) | after_quoted_escape(Char) | after_quote(Char)
 
+// Returns the mark of the quote that the reader is inside.
+pub fn Mode.open_quote(self) -> Char? {
+  match self {
+    :quoted(mark) | :after_quoted_escape(mark) => mark
+    :bare | :after_escape | :after_quote(_) => none
+  }
+}
+
 // What one character does to the word that's being read.
 pub type Effect = nothing | add | add_after(Char) | end_word
 
