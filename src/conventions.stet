@@ -124,3 +124,15 @@ internal fn Quoting.escapes_inside(self, mark: Char, char: Char) -> Bool {
       and if @escape == char { not quote.escapable.is_empty() } else { quote.escapable.has(char) }
   })
 }
+
+internal fn Quoting.excludes(self, mark: Char, char: Char) -> Bool {
+  @quotes.any(quote => quote.mark == mark and quote.excluded.has(char))
+}
+
+// Whether `char` has to be protected when it's outside quotes.
+internal fn Quoting.needs_protection(self, char: Char) -> Bool {
+  @is_break(char) or @is_mark(char) or @escape == char or @is_special(char)
+}
+
+// Returns the mark of the quote to use when the person hasn't chosen one.
+internal fn Quoting.default_quote(self) -> Char? { @quotes.first()?.mark }

@@ -1,0 +1,87 @@
+import shlex
+import ./helpers { Dialect, awkward, line_of, marked }
+
+fn finished(line: Str, text: Str, quoting: Quoting = Quoting.posix()) -> Text {
+  marked(finish(quoting, Word.at_caret(line_of(line), quoting), text.char_list()))
+}
+
+fn extended(line: Str, text: Str, quoting: Quoting = Quoting.posix()) -> Text {
+  marked(extend(quoting, Word.at_caret(line_of(line), quoting), text.char_list()))
+}
+
+test "a word is finished in the style that it was begun in" {
+  expect finished(`cat i^`, `it's "$5"`) == `cat it\'s\ \"\$5\"^`
+  expect finished(`cat 'i^`, `it's "$5"`) == `cat 'it'\''s "$5"'^`
+  expect finished(`cat "i^`, `it's "$5"`) == `cat "it's \"\$5\""^`
+  expect finished(`cat "^`, "plain") == `cat "plain"^`
+  expect finished(`cat "a^`, `a"b\`, Quoting.double_quotes()) == `cat "a""b\"^`
+}
+
+test "what was typed stays as it was" {
+  expect finished(`~/\a'b'"c^`, "~/abc d") == `~/\a'b'"c d"^`
+  expect finished(`~/"my f^`, "~/My File") == `~/"My File"^`
+}
+
+test "a closing quote moves to the end, and an unfinished escape isn't doubled" {
+  expect finished(each(`"my f"^ x`, `"my f^" x`, `"my f^ x`), "my file") == `"my file"^ x`
+  expect finished(`my\^`, "my file") == `my\ file^`
+  expect finished(`"my\^`, "my$") == `"my\$"^`
+}
+
+test "quotes are added where an escape won't do" {
+  expect finished(`cd C:\Pro^`, `C:\Pro Files`, Quoting.double_quotes()) == `cd "C:\Pro Files"^`
+  expect finished("a^", "a\nb") == "'a\nb'^"
+  expect finished("~/a^", "~/a\nb") == "~/a'\nb'^"
+  expect finished("a$^", "a$\nb") == "'a$\nb'^"
+  expect finished("echo ^", "") == "echo ''^"
+}
+
+test "an exclamation mark is kept out of double quotes" {
+  expect finished(`"hi^`, "hi!there") == `"hi"\!"there"^`
+}
+
+test "an extended word leaves the caret inside its quotes" {
+  expect extended(`"my^`, "my fi") == `"my fi^`
+  expect extended(`"my"^`, "my fi") == `"my fi^"`
+  expect extended(`my^`, "my fi", Quoting.double_quotes()) == `"my fi^"`
+}
+
+test "any text reads back from any line" (
+  dialect: Dialect,
+  before: List<u8>,
+  after: List<u8>,
+  kept: u8,
+  added: List<u8>,
+  more: Text,
+) {
+  quoting = dialect.quoting()
+  word = Word.at_caret(Line.around_caret(awkward(before), awkward(after)), quoting)
+  text = (word.text().first_chars(Int(kept)) + awkward(added) + more).char_list()
+  for line in [finish(quoting, word, text), extend(quoting, word, text)] {
+    rewritten = Word.at_caret(line, quoting)
+    expect rewritten.reading.text == text
+    expect rewritten.lead == word.lead and rewritten.rest == word.rest
+  }
+}
+
+test "another POSIX reader agrees on every short word" {
+  pieces = ["", "a", " ", "'", "\"", "\\", "\n", "$", "!"]
+  quoting = Quoting.posix()
+  for typed in ["", "a", "'", "\"", "\\", "'a'", "\"a\\", "a\\ ", "a\"", "\\\n"] {
+    word = Word.at_caret(Line.around_caret("cat {typed}", " last"), quoting)
+
+    // A lone backslash escapes the space after the caret, so "last" is part of the word.
+    rest: List<Text> = if typed == "\\" { [] } else { ["last"] }
+    for first in pieces {
+      for second in pieces {
+        for third in pieces {
+          text = first + second + third
+          line = finish(quoting, word, text.char_list())
+          expect shlex.split(line.text()) is some(split)
+            and split[..2] == ["cat", text]
+            and split[2..] == rest
+        }
+      }
+    }
+  }
+}
