@@ -4,6 +4,7 @@ pub module
 
 import ./src/conventions
 import ./src/lines
+import ./src/matching
 import ./src/words
 
 pub type Line = lines.Line
@@ -12,3 +13,5 @@ pub type Quoting = conventions.Quoting
 pub type Quote = conventions.Quote
 pub type InvalidQuoting = conventions.InvalidQuoting
 pub type Word = words.Word
+pub type Candidate = matching.Candidate
+pub type Case = matching.Case

@@ -1,5 +1,6 @@
 import ./conventions { Quote, Quoting }
 import ./lines { Line }
+import ./matching { Candidate }
 
 // Tests write a line with ^ for its caret.
 pub fn line_of(marked: Str) -> Line {
@@ -32,3 +33,5 @@ pub fn Dialect.quoting(self) -> Quoting {
     :mixed => Quoting.new(" ;", [Quote('"', true, "$", "!"), Quote('é', escapable: "$")], '\\')
   }
 }
+
+pub fn candidates_of(texts: [Str]) -> List<Candidate> { texts.map(text => Candidate { text }) }
