@@ -5,6 +5,7 @@ pub module
 import ./src/conventions
 import ./src/lines
 import ./src/matching
+import ./src/menus
 import ./src/words
 
 pub type Line = lines.Line
@@ -15,3 +16,10 @@ pub type InvalidQuoting = conventions.InvalidQuoting
 pub type Word = words.Word
 pub type Candidate = matching.Candidate
 pub type Case = matching.Case
+pub type Menu = menus.Menu
+pub type Grid = menus.Grid
+pub type Cell = menus.Cell
+pub type Direction = menus.Direction
+
+// The number of blank cells to draw between two columns of a menu.
+pub const column_gap = menus.column_gap
