@@ -6,16 +6,34 @@ import ./src/conventions
 import ./src/lines
 import ./src/matching
 import ./src/menus
+import ./src/sessions
 import ./src/words
 
+// Handles the keys of one input field.
+pub type Session = sessions.Session
+pub type Options = sessions.Options
+pub type Case = matching.Case
+
+// The line and menu to show after a key.
+pub type Reply = sessions.Reply
+pub type Outcome = sessions.Outcome
+
+// A text with a caret in it.
 pub type Line = lines.Line
 pub type InvalidCaret = lines.InvalidCaret
+
+// The word at a caret.
+pub type Word = words.Word
+
+// Something that a word may be completed to.
+pub type Candidate = matching.Candidate
+
+// What ends a word, and how characters are quoted.
 pub type Quoting = conventions.Quoting
 pub type Quote = conventions.Quote
 pub type InvalidQuoting = conventions.InvalidQuoting
-pub type Word = words.Word
-pub type Candidate = matching.Candidate
-pub type Case = matching.Case
+
+// The matches, which of them is selected, and their layout in columns.
 pub type Menu = menus.Menu
 pub type Grid = menus.Grid
 pub type Cell = menus.Cell

@@ -59,7 +59,8 @@ fn Menu.row(self, grid: Grid, row: Int) -> List<Cell> {
   })
 }
 
-internal fn Menu.selection(self) -> read Candidate? { @candidates()[try @selected] }
+// Returns the candidate that's in the line, or none until cycling starts.
+pub fn Menu.selection(self) -> read Candidate? { @candidates()[try @selected] }
 
 // Selects the next or the previous candidate, wrapping around at the ends.
 internal fn Menu.cycle(edit self, is_forward: Bool) {

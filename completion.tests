@@ -1,0 +1,148 @@
+import ./src/helpers { Dialect, awkward, candidates_of, line_of, marked }
+
+type Key = tab | back_tab | arrow(Direction) | accept | cancel | reset
+
+// Stands in for a caller, which keeps the line and hands each key to the session.
+type Field { session: Session, candidates: List<Candidate>, reply: Reply }
+
+fn Field.new(
+  line: Str,
+  take candidates: List<Candidate>,
+  quoting: Quoting = Quoting.posix(),
+  options: Options = Options {},
+) -> Field {
+  var session = Session(quoting, options)
+  reply = session.reset(line_of(line))
+  Field { session, candidates, reply }
+}
+
+fn Field.press(edit self, key: Key) -> (Outcome, Text) {
+  line = @reply.line
+  @reply = match key {
+    :tab => @session.tab(line, @candidates)
+    :back_tab => @session.back_tab(line, @candidates)
+    :arrow(direction) => @session.move(line, direction, 30)
+    :accept => @session.accept(line)
+    :cancel => @session.cancel(line)
+    :reset => @session.reset(line)
+  }
+
+  (@reply.outcome, marked(@reply.line))
+}
+
+fn files() -> List<Candidate> { candidates_of(["my file", "my film", "my fig's", "notes"]) }
+
+test "presses extend the word, open the menu, and then cycle" {
+  var field = Field("cat 'm^", files())
+  expect field.press(:tab) == (:extended, "cat 'my fi^")
+  expect field.reply.menu is none
+  expect field.press(:tab) == (:listed, "cat 'my fi^")
+  expect field.reply.menu is some(menu)
+    and menu.candidates() == files()[..3]
+    and menu.selected is none
+  expect field.press(:tab) == (:selected, "cat 'my file'^")
+  expect field.press(:tab) == (:selected, "cat 'my film'^")
+  expect field.press(:tab) == (:selected, `cat 'my fig'\''s'^`)
+  expect field.press(:tab) == (:selected, "cat 'my file'^")
+  expect field.press(:back_tab) == (:selected, `cat 'my fig'\''s'^`)
+  expect field.press(:arrow(:left)) == (:selected, "cat 'my film'^")
+  expect field.press(:cancel) == (:canceled, "cat 'my fi^")
+  expect field.reply.menu is none
+}
+
+test "canceling puts the caret back inside the word" {
+  var field = Field(`cat m^y\ fi | wc`, files())
+  expect field.press(:tab) == (:ambiguous, `cat m^y\ fi | wc`)
+  expect field.press(:tab).0 == :listed
+  expect field.press(:tab) == (:selected, `cat my\ file^ | wc`)
+  expect field.press(:cancel) == (:canceled, `cat m^y\ fi | wc`)
+}
+
+test "with no match, or no menu, the line is left alone" {
+  var field = Field("cat z^z", each(files(), []))
+  expect field.press(:tab) == (:no_match, "cat z^z")
+  expect field.press(:tab) == (:no_match, "cat z^z")
+  expect field.press(each(Key.accept, Key.cancel, Key.arrow(:up))) == (:unchanged, "cat z^z")
+}
+
+test "accepting with nothing selected just closes the menu" {
+  var field = Field("^", files())
+  for _ in 0..2 { _ = field.press(:tab) }
+  expect field.press(:accept) == (:canceled, "^")
+}
+
+test "a match that ignores case corrects what was typed" {
+  var field = Field(`"MY^`, files(), options: Options { case: :insensitive })
+  expect field.press(:tab) == (:extended, `"my fi^`)
+}
+
+test "one candidate's quotes don't carry over to the next" {
+  var field = Field("a^", candidates_of(["a b", "ac"]), Quoting.double_quotes())
+  for _ in 0..2 { _ = field.press(:tab) }
+  expect field.press(:tab).1 == `"a b"^`
+  expect field.press(:tab).1 == "ac^"
+}
+
+test "the second press uses the candidates that it's given" {
+  var field = Field("m^", files())
+  _ = field.press(:tab)
+  field.candidates = candidates_of(["my fish 1", "my fish 2"])
+  expect field.press(:tab) == (:extended, `my\ fish\ ^`)
+}
+
+test "an edit that the session didn't see closes the menu, and isn't undone" {
+  var field = Field("m^", files())
+  for _ in 0..3 { _ = field.press(:tab) }
+  edited = each(`my\ fil^`, `my\ fil^e`)
+  field.reply.line = line_of(edited)
+  expect field.press(each(Key.cancel, Key.accept, Key.arrow(:down))).1 == edited
+  expect field.reply.menu is none and field.reply.outcome == :unchanged
+}
+
+test "a reset forgets the earlier presses" {
+  var field = Field("m^", files())
+  for _ in 0..each(1, 2) { _ = field.press(:tab) }
+  _ = field.press(:reset)
+  expect field.press(:tab).0 == :ambiguous
+}
+
+test "the rules hold through any keys" (
+  dialect: Dialect,
+  case: Case,
+  before: List<u8>,
+  after: List<u8>,
+  shared: List<u8>,
+  endings: List<List<u8>>,
+  keys: List<Key>,
+) {
+  var field = Field("{awkward(before)}^{awkward(after)}", [], dialect.quoting(), Options { case })
+  stem = field.session.word(field.reply.line).text() + awkward(shared)
+  field.candidates = endings.map(ending => Candidate { text: stem + awkward(ending), suffix: none })
+
+  var origin = field.reply.line
+  for key in List.filled(2, Key.tab) + keys {
+    was = field.reply.line
+    (outcome, _) = field.press(key)
+    Reply { line, menu, .. } = field.reply
+    word = field.session.word(line).text()
+    typed = field.session.word(was).text()
+    matched = field.candidates.filter(candidate => starts_with(case, candidate.text, typed))
+    match outcome {
+      :extended => expect matched.all(candidate => starts_with(case, candidate.text, word))
+      :finished => expect field.candidates.any(candidate => candidate.text == word)
+      :selected => expect menu is some(open) and open.selection()?.text == word
+      :canceled => expect line == origin
+      else => expect line == was
+    }
+
+    if outcome is :listed { origin = was }
+    expect (menu is not none) == (outcome is :listed | :selected)
+  }
+}
+
+fn starts_with(case: Case, text: Str, prefix: Str) -> Bool {
+  match case {
+    :sensitive => text.starts_with(prefix)
+    :insensitive => text.lower_ascii().starts_with(prefix.lower_ascii())
+  }
+}

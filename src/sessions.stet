@@ -1,0 +1,159 @@
+// Decides what each key does, from what the keys before it did.
+
+import ./conventions { Quoting }
+import ./lines { Line }
+import ./matching { Candidate, Case }
+import ./menus { Direction, Menu }
+import ./words { Word }
+import ./writer
+
+pub data Options { case: Case = :sensitive }
+
+// What a call did.
+pub type Outcome =
+  | no_match
+  // There are several matches, and they have nothing more in common.
+  | ambiguous
+  // What the matches share was inserted.
+  | extended
+  // The menu opened, with nothing selected.
+  | listed
+  // The menu's selection moved, and is now in the line.
+  | selected
+  // A match was inserted for good.
+  | finished
+  // The menu closed, and the line is as it was before it opened.
+  | canceled
+  // Nothing was done to the line, so the key can have its usual meaning.
+  | unchanged
+
+// What to show after a key. `menu` is none if it's closed.
+pub data Reply { line: Line, menu: Menu?, outcome: Outcome }
+
+// The state of completion in one input field. The caller owns the line, and passes it to each call.
+// If it isn't the one that was last returned, the session starts afresh, so as not to undo an edit.
+pub type Session { quoting: Quoting, options: Options, line: Line, phase: Phase = :idle }
+
+type Phase = idle | ready_to_list | choosing(Choice)
+
+// `origin` is the line from before the menu opened. Each selection is written into that, so that
+// one candidate's quotes don't carry over to the next.
+data Choice { origin: Line, menu: Menu }
+
+pub fn Session.new(take quoting: Quoting, take options: Options = Options {}) -> Session {
+  Session { quoting, options, line: Line.around_caret("") }
+}
+
+// Returns the word at the caret, for finding its candidates.
+pub fn Session.word(self, line: Line) -> Word { Word.at_caret(line, @quoting) }
+
+// Handles Tab. A lone match is finished at once. With several, the first press inserts what they
+// share, the second opens the menu, and later ones cycle through it.
+//
+// `candidates` may include ones that don't match. They aren't used while the menu is open.
+pub fn Session.tab(edit self, line: Line, candidates: [Candidate]) -> Reply {
+  @press(line, candidates, true)
+}
+
+// Handles Shift-Tab, which is like Tab but cycles backward.
+pub fn Session.back_tab(edit self, line: Line, candidates: [Candidate]) -> Reply {
+  @press(line, candidates, false)
+}
+
+// Handles an arrow key in a menu that's drawn `width` cells wide.
+pub fn Session.move(edit self, line: Line, direction: Direction, width: Size) -> Reply {
+  @follow(line)
+  if edit @phase is :choosing(choice) {
+    choice.menu.move(direction, width)
+    @line = choice.line(@quoting)
+    return @reply(:selected)
+  }
+
+  @reply(:unchanged)
+}
+
+// Closes the menu, and finishes its selection if it has one.
+pub fn Session.accept(edit self, line: Line) -> Reply {
+  @follow(line)
+  :choosing(choice) = @phase else return @reply(:unchanged)
+  candidate = choice.menu.selection() else return @cancel(line)
+  @finish(@word(choice.origin), candidate)
+  @reply(:finished)
+}
+
+// Closes the menu, and restores the line and caret from before it opened.
+pub fn Session.cancel(edit self, line: Line) -> Reply {
+  @follow(line)
+  :choosing(choice) = @phase else return @reply(:unchanged)
+  @line = choice.origin
+  @phase = :idle
+  @reply(:canceled)
+}
+
+// Closes the menu and keeps the line as it is. Call it after any other key, and for a new prompt.
+pub fn Session.reset(edit self, line: Line) -> Reply {
+  @line = line
+  @phase = :idle
+  @reply(:unchanged)
+}
+
+fn Session.follow(edit self, line: Line) {
+  if line != @line { _ = @reset(line) }
+}
+
+fn Session.reply(self, outcome: Outcome) -> Reply {
+  Reply { line: @line, menu: if @phase is :choosing(choice) { choice.menu } else { none }, outcome }
+}
+
+fn Session.press(edit self, line: Line, candidates: [Candidate], is_forward: Bool) -> Reply {
+  @follow(line)
+  if edit @phase is :choosing(choice) {
+    choice.menu.cycle(is_forward)
+    @line = choice.line(@quoting)
+    return @reply(:selected)
+  }
+
+  outcome = @complete(candidates)
+  @reply(outcome)
+}
+
+// Handles a press while the menu is closed.
+fn Session.complete(edit self, candidates: [Candidate]) -> Outcome {
+  word = @word(@line)
+  matches = matching.matches(@options.case, word.reading.text, candidates)
+  if matches.is_empty() {
+    @phase = :idle
+    return :no_match
+  }
+
+  if matches.size == 1 {
+    @finish(word, matches[0])
+    return :finished
+  }
+
+  shared = matching.shared_prefix(@options.case, matches)
+  if shared.size > word.reading.text.size {
+    @line = writer.extend(@quoting, word, shared)
+    @phase = :ready_to_list
+    return :extended
+  }
+
+  if @phase is :ready_to_list {
+    @phase = :choosing(Choice { origin: @line, menu: Menu(matches) })
+    return :listed
+  }
+
+  @phase = :ready_to_list
+  :ambiguous
+}
+
+fn Session.finish(edit self, word: Word, candidate: Candidate) {
+  @line = writer.finish(@quoting, word, candidate.text.char_list())
+  @phase = :idle
+}
+
+// Returns the line with the menu's selection in it.
+fn Choice.line(self, quoting: Quoting) -> Line {
+  candidate = @menu.selection() else return @origin
+  writer.finish(quoting, Word.at_caret(@origin, quoting), candidate.text.char_list())
+}
