@@ -1,6 +1,6 @@
 import ./src/helpers { Dialect, awkward, candidates_of, line_of, marked }
 
-type Key = tab | back_tab | arrow(Direction) | accept | cancel | reset
+type Key = tab | back_tab | arrow(Direction) | accept | cancel | reset | typed(Char) | remove_suffix
 
 // Stands in for a caller, which keeps the line and hands each key to the session.
 type Field { session: Session, candidates: List<Candidate>, reply: Reply }
@@ -25,6 +25,8 @@ fn Field.press(edit self, key: Key) -> (Outcome, Text) {
     :accept => @session.accept(line)
     :cancel => @session.cancel(line)
     :reset => @session.reset(line)
+    :typed(char) => @session.type_char(line, char)
+    :remove_suffix => @session.remove_suffix(line)
   }
 
   (@reply.outcome, marked(@reply.line))
@@ -106,6 +108,86 @@ test "a reset forgets the earlier presses" {
   expect field.press(:tab).0 == :ambiguous
 }
 
+fn folders() -> List<Candidate> {
+  ["my dir", "other", "/"].map(text => Candidate { text, suffix: '/' })
+}
+
+test "a lone match gets its closing quote and a removable space" {
+  var field = Field(`cat "n^`, files() + files())
+  expect field.press(:tab) == (:finished, `cat "notes" ^`)
+  expect field.press(:remove_suffix) == (:edited, `cat "notes"^`)
+  expect field.press(:remove_suffix) == (:unchanged, `cat "notes"^`)
+}
+
+test "the next character decides whether a suffix stays" {
+  (line, typed, expected) = each(
+    ("n^", " ", "notes ^"),
+    ("n^", ";", "notes;^"),
+    ("n^", "x", "notes x^"),
+    ("n^", ",", "notes ,^"),
+    ("n^", ">", "notes >^"),
+    ("n^", " ;", "notes ;^"),
+    ("'my d^", "/", "'my dir/^"),
+    ("'my d^", "x", "'my dir/x^"),
+    ("'my d^", " ", "'my dir' ^"),
+    ("'my d'^", "x", "'my dir/x^'"),
+    ("'my d'^", " ", "'my dir' ^"),
+    ("o^", "/ ", "other/ ^"),
+    ("/^", " ", "/ ^"),
+  )
+
+  var field = Field(line, files() + folders())
+  _ = field.press(:tab)
+  for char in typed.chars { _ = field.press(:typed(char)) }
+  expect marked(field.reply.line) == expected
+}
+
+test "a space that was already there is stepped over, and never removed" {
+  var field = Field("cp n^ backup", files())
+  expect field.press(:tab) == (:finished, "cp notes ^backup")
+  expect field.press(:remove_suffix) == (:unchanged, "cp notes ^backup")
+}
+
+test "a suffix isn't removed after another edit" {
+  var field = Field("n^", files())
+  _ = field.press(:tab)
+  field.reply.line = line_of("notes x ^")
+  expect field.press(:typed(';')).1 == "notes x ;^"
+}
+
+test "Enter doesn't leave a menu open" {
+  var field = Field("m^", files())
+  for _ in 0..3 { _ = field.press(:tab) }
+  expect field.press(:remove_suffix) == (:unchanged, `my\ file^`)
+  expect field.reply.menu is none
+}
+
+test "a path field gets separators but no spaces" {
+  (line, expected) = each(("my d^", "my dir/^"), ("my fig^", "my fig's^"))
+  var field = Field(line, files() + folders(), Quoting.verbatim())
+  expect field.press(:tab) == (:finished, expected)
+}
+
+test "a list's comma goes outside the quotes, and survives a space" {
+  var field =
+    Field("bo,a^", [Candidate { text: "a, b", suffix: ',' }], Dialect.comma_list.quoting())
+  expect field.press(:tab).1 == "bo,'a, b',^"
+  expect field.press(:typed(' ')).1 == "bo,'a, b', ^"
+}
+
+test "a selection is kept by accepting it or by typing on" {
+  (key, expected) = each(
+    (Key.accept, "cd 'my dir/^"),
+    (Key.typed('/'), "cd 'my dir/^"),
+    (Key.typed(';'), "cd 'my dir';^"),
+  )
+
+  var field = Field("cd '^", folders())
+  for _ in 0..3 { _ = field.press(:tab) }
+  expect field.press(key).1 == expected
+  expect field.reply.menu is none
+}
+
 test "the rules hold through any keys" (
   dialect: Dialect,
   case: Case,
@@ -113,11 +195,13 @@ test "the rules hold through any keys" (
   after: List<u8>,
   shared: List<u8>,
   endings: List<List<u8>>,
+  suffix_pick: u8,
   keys: List<Key>,
 ) {
   var field = Field("{awkward(before)}^{awkward(after)}", [], dialect.quoting(), Options { case })
   stem = field.session.word(field.reply.line).text() + awkward(shared)
-  field.candidates = endings.map(ending => Candidate { text: stem + awkward(ending), suffix: none })
+  suffix = " /,\\".char_list().get(Int(suffix_pick) % 5)
+  field.candidates = endings.map(ending => Candidate { text: stem + awkward(ending), suffix })
 
   var origin = field.reply.line
   for key in List.filled(2, Key.tab) + keys {
@@ -129,7 +213,14 @@ test "the rules hold through any keys" (
     matched = field.candidates.filter(candidate => starts_with(case, candidate.text, typed))
     match outcome {
       :extended => expect matched.all(candidate => starts_with(case, candidate.text, word))
-      :finished => expect field.candidates.any(candidate => candidate.text == word)
+      :finished => {
+        var session = copy field.session
+
+        // The caret may have stepped over a space, so the word is found by where it starts.
+        bare = Line(session.remove_suffix(line).line.text(), session.word(was).start())
+        expect field.candidates.any(candidate => candidate.text == session.word(bare).text())
+      }
+      :edited => if key is :typed(char) { expect line.text()[..line.caret()].ends_with("{char}") }
       :selected => expect menu is some(open) and open.selection()?.text == word
       :canceled => expect line == origin
       else => expect line == was

@@ -4,10 +4,16 @@ import ./conventions { Quoting }
 import ./lines { Line }
 import ./matching { Candidate, Case }
 import ./menus { Direction, Menu }
+import ./suffixes { Suffix }
 import ./words { Word }
 import ./writer
 
-pub data Options { case: Case = :sensitive }
+pub data Options {
+  case: Case = :sensitive,
+  // Typing one of these right after a finished match removes its suffix, provided that it also ends
+  // a word. The default leaves out < and >, since "echo 2 >" and "echo 2>" differ in a shell.
+  suffix_removers: Text = " \t\n;&|),",
+}
 
 // What a call did.
 pub type Outcome =
@@ -24,6 +30,8 @@ pub type Outcome =
   | finished
   // The menu closed, and the line is as it was before it opened.
   | canceled
+  // A character was typed, or a suffix was removed.
+  | edited
   // Nothing was done to the line, so the key can have its usual meaning.
   | unchanged
 
@@ -34,7 +42,7 @@ pub data Reply { line: Line, menu: Menu?, outcome: Outcome }
 // If it isn't the one that was last returned, the session starts afresh, so as not to undo an edit.
 pub type Session { quoting: Quoting, options: Options, line: Line, phase: Phase = :idle }
 
-type Phase = idle | ready_to_list | choosing(Choice)
+type Phase = idle | ready_to_list | choosing(Choice) | after_suffix(Suffix)
 
 // `origin` is the line from before the menu opened. Each selection is written into that, so that
 // one candidate's quotes don't carry over to the next.
@@ -85,16 +93,43 @@ pub fn Session.accept(edit self, line: Line) -> Reply {
 pub fn Session.cancel(edit self, line: Line) -> Reply {
   @follow(line)
   :choosing(choice) = @phase else return @reply(:unchanged)
-  @line = choice.origin
-  @phase = :idle
-  @reply(:canceled)
+  @settle(choice.origin, :canceled)
+}
+
+// Handles a typed character. It closes the menu, keeping any selection, and inserts the character.
+// Right after a suffix, the same character isn't repeated, and one of `suffix_removers` replaces
+// it.
+pub fn Session.type_char(edit self, take line: Line, char: Char) -> Reply {
+  @follow(line)
+  if @phase is :choosing(choice) and choice.menu.selection()?.suffix == char {
+    return @accept(line)
+  }
+
+  var edited = line
+  if @phase is :after_suffix(suffix) {
+    if char == suffix.char { return @settle(edited, :edited) }
+    if suffix.gives_way_to(char, @quoting, @options.suffix_removers) { edited = suffix.without }
+  }
+
+  edited.before.push(char)
+  @settle(edited, :edited)
+}
+
+// Removes a suffix that has just been added, and closes that word's quote. If there's no such
+// suffix, it's the same as `reset`. Call it on Enter.
+pub fn Session.remove_suffix(edit self, take line: Line) -> Reply {
+  @follow(line)
+  :after_suffix(suffix) = @phase else return @reset(line)
+  @settle(suffix.without, :edited)
 }
 
 // Closes the menu and keeps the line as it is. Call it after any other key, and for a new prompt.
-pub fn Session.reset(edit self, line: Line) -> Reply {
+pub fn Session.reset(edit self, take line: Line) -> Reply { @settle(line, :unchanged) }
+
+fn Session.settle(edit self, take line: Line, outcome: Outcome) -> Reply {
   @line = line
   @phase = :idle
-  @reply(:unchanged)
+  @reply(outcome)
 }
 
 fn Session.follow(edit self, line: Line) {
@@ -148,8 +183,9 @@ fn Session.complete(edit self, candidates: [Candidate]) -> Outcome {
 }
 
 fn Session.finish(edit self, word: Word, candidate: Candidate) {
-  @line = writer.finish(@quoting, word, candidate.text.char_list())
-  @phase = :idle
+  finished = suffixes.finish(@quoting, word, candidate)
+  @line = finished.line
+  @phase = if finished.suffix is some(suffix) { :after_suffix(suffix) } else { :idle }
 }
 
 // Returns the line with the menu's selection in it.

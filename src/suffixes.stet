@@ -1,0 +1,49 @@
+// The space or separator that follows a finished match, and the keys that take it away again.
+
+import ./conventions { Quoting }
+import ./lines { Line }
+import ./matching { Candidate }
+import ./words { Word }
+import ./writer
+
+// A suffix that has just been added. `without` is the line as it would have been with no suffix,
+// which also closes a quote that was left open for more of a path.
+pub data Suffix { char: Char, without: Line }
+
+pub data Finished { line: Line, suffix: Suffix? = none }
+
+// Replaces the word with the candidate and its suffix.
+pub fn finish(quoting: Quoting, word: Word, candidate: Candidate) -> Finished {
+  text = candidate.text.char_list()
+  without = writer.finish(quoting, word, text)
+  char = candidate.suffix else return Finished { line: without }
+
+  if quoting.is_break(char) {
+    before = without.before + [char]
+
+    // One that's already there is the person's own, so it's stepped over and isn't removable.
+    if without.after.first() == char {
+      return Finished { line: Line { before, after: without.after[1..] } }
+    }
+
+    return Finished {
+      line: Line { before, after: without.after },
+      suffix: Suffix { char, without },
+    }
+  }
+
+  // Where a space doesn't end a word, as in a path field, it would change the file's name.
+  if char == ' ' { return Finished { line: without } }
+
+  // The root folder already ends with its separator.
+  if text.last() == char { return Finished { line: writer.extend(quoting, word, text) } }
+
+  Finished { line: writer.extend(quoting, word, text + [char]), suffix: Suffix { char, without } }
+}
+
+// Whether `typed` takes the suffix's place. Only a character that ends the word can, since any
+// other would stick to the candidate. A space after a comma is just spacing, and leaves it there.
+pub fn Suffix.gives_way_to(self, typed: Char, quoting: Quoting, removers: Str) -> Bool {
+  is_spacing = typed == ' ' and quoting.is_break(@char)
+  removers.char_list().has(typed) and quoting.is_break(typed) and not is_spacing
+}
