@@ -1,0 +1,68 @@
+// A pretend shell prompt. It takes keys as arguments, and prints the screen after each one.
+// TAB, SHIFT-TAB, UP, DOWN, LEFT, RIGHT, ENTER and ESC are keys, and anything else is typed.
+import completion { Candidate, Line, Quoting, Reply, Session }
+
+const width = 40
+const menu_height = 5
+
+const paths: List<Text> = [
+  "notes.txt",
+  "Summer photos",
+  "Summer photos/beach.jpg",
+  "Summer photos/Bo's boat.jpg",
+  "Summer photos/café.jpg",
+  "Summer photos/dunes (1).jpg",
+  "Summer photos/dunes (2).jpg",
+]
+
+const tour: List<Text> = ["open 'Su", "TAB", "TAB", "TAB", "TAB", "RIGHT", "ESC", "B", "TAB", ";"]
+
+// Candidates are whole words, so each has its folder in front. The session does the matching.
+fn candidates_for(word: Str) -> List<Candidate> {
+  paths.filter(path => path.count("/") == word.count("/")).map(path => {
+    is_folder = paths.any(other => other.starts_with("{path}/"))
+    Candidate { text: path, suffix: if is_folder { '/' } else { ' ' }, label: path.cut_last('/').1 }
+  })
+}
+
+fn handle(edit session: Session, take shown: Reply, key: Str) -> Reply {
+  line = shown.line
+  match key {
+    "TAB" => session.tab(line, candidates_for(session.word(line).text()))
+    "SHIFT-TAB" => session.back_tab(line, candidates_for(session.word(line).text()))
+    "UP" => session.move(line, :up, width)
+    "DOWN" => session.move(line, :down, width)
+    "LEFT" => session.move(line, :left, width)
+    "RIGHT" => session.move(line, :right, width)
+    "ENTER" => if shown.menu is none { session.remove_suffix(line) } else { session.accept(line) }
+    "ESC" => session.cancel(line)
+    else => {
+      var reply = shown
+      for char in key.chars { reply = session.type_char(reply.line, char) }
+      reply
+    }
+  }
+}
+
+fn draw(key: Str, shown: Reply) {
+  var text = shown.line.text()
+  text.insert(shown.line.caret(), "▏")
+  Console.print("{key.pad_end(10)}$ {text}")
+
+  menu = shown.menu else return
+  for row in menu.page(width, menu_height) {
+    // The brackets take up the gap between columns.
+    cells = row.map(cell => if cell.is_selected { "[{cell.text}]" } else { " {cell.text} " })
+    Console.print(" ".repeat(11) + cells.join("").trim_end())
+  }
+}
+
+fn main() {
+  keys = Env.args().map(arg => arg.utf8_lossy())
+  var session = Session(Quoting.posix())
+  var shown = session.reset(Line.around_caret(""))
+  for key in if keys.is_empty() { tour } else { keys } {
+    shown = handle(edit session, shown, key)
+    draw(key, shown)
+  }
+}
