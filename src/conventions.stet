@@ -28,6 +28,22 @@ pub type Quoting {
   special: List<Char>,
   joins_lines: Bool,
 }
+  // No character has two roles.
+  claim if @escape is some(char) {
+    not @breaks.has(char) and not (@joins_lines and char == '\n')
+  }
+  claim every quote in @quotes {
+    not @breaks.has(quote.mark)
+      and @escape != quote.mark
+      and not (@joins_lines and quote.mark == '\n')
+  }
+  // There's a way to write every character.
+  claim if @escape is none {
+    every quote in @quotes { not quote.needs_escape() }
+  }
+  claim if @quotes.is_empty() {
+    not @joins_lines and (@escape is not none or (@breaks.is_empty() and @special.is_empty()))
+  }
 
 pub type InvalidQuoting = two_roles(Char) | needs_escape(Char) | cannot_protect(Char)
 

@@ -55,6 +55,11 @@ pub fn step(quoting: Quoting, mode: Mode, char: Char) -> Step {
 pub data Reading { mode: Mode = :bare, text: List<Char> = [] }
 
 pub fn Reading.advance(edit self, quoting: Quoting, char: Char) -> Effect {
+  spec expected = step(quoting, old @mode, char)
+
+  claim result == expected.effect and @mode == expected.mode
+  claim @text == applied(old @text, expected.effect, char)
+
   next = step(quoting, @mode, char)
   @mode = next.mode
   match next.effect {
@@ -65,4 +70,70 @@ pub fn Reading.advance(edit self, quoting: Quoting, char: Char) -> Effect {
   }
 
   next.effect
+}
+
+// The claims about quoting are written in terms of these definitions.
+
+// Like a Reading, but it also counts the unquoted breaks that have been passed.
+pub spec data Parsed { mode: Mode, text: List<Char>, breaks: Int }
+
+// What `chars` mean, when they're read from the start of a line.
+pub spec fn parse(quoting: Quoting, chars: [Char]) -> Parsed {
+  claim has_real_mark(quoting, result.mode)
+
+  last = chars.last() else return Parsed { mode: :bare, text: [], breaks: 0 }
+  parse_next(quoting, parse(quoting, chars[..chars.size - 1]), last)
+}
+
+pub spec fn parse_next(quoting: Quoting, parsed: Parsed, char: Char) -> Parsed {
+  next = step(quoting, parsed.mode, char)
+  Parsed {
+    mode: next.mode,
+    text: applied(parsed.text, next.effect, char),
+    breaks: parsed.breaks + if next.effect is :end_word { 1 } else { 0 },
+  }
+}
+
+pub spec fn applied(text: [Char], effect: Effect, char: Char) -> [Char] {
+  match effect {
+    :nothing => text
+    :add => text + [char]
+    :add_after(escape) => text + [escape, char]
+    :end_word => []
+  }
+}
+
+pub spec fn has_real_mark(quoting: Quoting, mode: Mode) -> Bool {
+  match mode {
+    :quoted(mark) | :after_quoted_escape(mark) | :after_quote(mark) => quoting.is_mark(mark)
+    :bare | :after_escape => true
+  }
+}
+
+pub proof fn parse_push(quoting: Quoting, chars: [Char], char: Char) {
+  claim parse(quoting, chars + [char]) == parse_next(quoting, parse(quoting, chars), char)
+
+  prove (chars + [char])[..chars.size] == chars
+}
+
+// The form of `parse_push` that a loop over `chars` needs.
+pub proof fn parse_at(quoting: Quoting, lead: [Char], chars: [Char], index: Int) {
+  require 0 <= index < chars.size
+  claim parse(quoting, lead + chars[..index + 1])
+    == parse_next(quoting, parse(quoting, lead + chars[..index]), chars[index])
+
+  prove lead + chars[..index + 1] == lead + chars[..index] + [chars[index]]
+
+  parse_push(quoting, lead + chars[..index], chars[index])
+}
+
+pub proof fn breaks_only_grow(quoting: Quoting, lead: [Char], chars: [Char], size: Int) {
+  require 0 <= size <= chars.size
+  decreases chars.size - size
+  claim parse(quoting, lead + chars[..size]).breaks <= parse(quoting, lead + chars).breaks
+
+  if size < chars.size {
+    parse_at(quoting, lead, chars, size)
+    breaks_only_grow(quoting, lead, chars, size + 1)
+  }
 }

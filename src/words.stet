@@ -2,7 +2,7 @@
 
 import ./conventions { Quoting }
 import ./lines { Line }
-import ./reader { Mode, Reading }
+import ./reader { Mode, Reading, parse }
 
 // A line, split around one word. `raw` is the word as it was typed, and `reading` is what it means.
 pub type Word {
@@ -14,13 +14,34 @@ pub type Word {
 
 // Returns the word that the caret is in or touches, which is empty if there isn't one.
 pub fn Word.at_caret(line: Line, quoting: Quoting) -> Word {
+  claim result.lead + result.raw + result.rest == line.before + line.after
+  claim result.lead.size <= line.before.size and result.rest.size <= line.after.size
+  claim result.is_whole(quoting)
+  claim if is_at_word_end(quoting, line) { result.reading.text == parse(quoting, line.before).text }
+
   var reading = Reading {}, start = 0
   for index, char in line.before {
+    spec parsed = parse(quoting, line.before[..index])
+
+    invariant reading.mode == parsed.mode and reading.text == parsed.text
+    invariant 0 <= start <= index and is_between_words(quoting, line.before[..start])
+    invariant parse(quoting, line.before[..start]).breaks == parsed.breaks
+
+    proof reader.parse_at(quoting, [], line.before, index)
     if reading.advance(quoting, char) is :end_word { start = index + 1 }
   }
 
-  tail = line.after[..tail_size(quoting, reading.mode, line.after)]
-  for char in tail { _ = reading.advance(quoting, char) }
+  tail = line.after[..tail_size(quoting, line, reading.mode)]
+  for index, char in tail {
+    spec parsed = parse(quoting, line.before + tail[..index])
+
+    invariant reading.mode == parsed.mode and reading.text == parsed.text
+
+    proof reader.parse_at(quoting, line.before, tail, index)
+    _ = reading.advance(quoting, char)
+  }
+
+  prove line.before[..start] + (line.before[start..] + tail) == line.before + tail
 
   Word {
     lead: line.before[..start],
@@ -31,14 +52,41 @@ pub fn Word.at_caret(line: Line, quoting: Quoting) -> Word {
 }
 
 // Returns how many of the characters after the caret belong to its word.
-fn tail_size(quoting: Quoting, at_caret: Mode, after: [Char]) -> Int {
+fn tail_size(quoting: Quoting, line: Line, at_caret: Mode) -> Int {
+  proved require at_caret == parse(quoting, line.before).mode
+  claim 0 <= result <= line.after.size
+
+  spec head = parse(quoting, line.before)
+  spec whole = parse(quoting, line.before + line.after[..result])
+
+  claim whole.breaks == head.breaks and can_follow(quoting, whole.mode, line.after[result..])
+  claim if is_at_word_end(quoting, line) { whole.text == head.text }
+
+  after = line.after
+
   // A quote that's never closed is still being typed, and mustn't swallow the words that follow.
   if at_caret.open_quote() is some(mark) and not after.has(mark) {
+    prove every size in 0..=after.size {
+      parse(quoting, line.before + after[..size]).mode.open_quote() == mark
+        and parse(quoting, line.before + after[..size]).breaks == head.breaks
+    } by {
+      if size > 0 { reader.parse_at(quoting, line.before, after, size - 1) }
+    }
+
     return after.find_where(char => quoting.is_break(char)) else after.size
   }
 
   var mode = at_caret
   for index, char in after {
+    spec parsed = parse(quoting, line.before + after[..index])
+
+    invariant mode == parsed.mode and parsed.breaks == head.breaks
+    invariant if is_at_word_end(quoting, line) {
+      parsed.text == head.text
+        and (index == 0 or (index == 1 and at_caret is :quoted(_) and mode is :after_quote(_)))
+    }
+
+    proof reader.parse_at(quoting, line.before, after, index)
     next = reader.step(quoting, mode, char)
     if next.effect is :end_word { return index }
     mode = next.mode
@@ -55,3 +103,33 @@ pub fn Word.start(self) -> Int { lines.utf8_size(@lead) }
 
 // Returns the byte offset just past the word, including any closing quote.
 pub fn Word.end(self) -> Int { @start() + lines.utf8_size(@raw) }
+
+// Whether this is exactly one word: it starts where a word can, and no break comes before its end.
+internal spec fn Word.is_whole(self, quoting: Quoting) -> Bool {
+  parsed = parse(quoting, @lead + @raw)
+  is_between_words(quoting, @lead)
+    and parsed.breaks == parse(quoting, @lead).breaks
+    and parsed.mode == @reading.mode
+    and parsed.text == @reading.text
+    and can_follow(quoting, @reading.mode, @rest)
+}
+
+internal spec fn is_between_words(quoting: Quoting, lead: [Char]) -> Bool {
+  parse(quoting, lead).mode is :bare and parse(quoting, lead).text.size == 0
+}
+
+// Whether a word ends at the start of `rest`, which mustn't go on to close the word's quote.
+internal spec fn can_follow(quoting: Quoting, mode: Mode, rest: [Char]) -> Bool {
+  (rest.size == 0 or quoting.is_break(rest[0]))
+    and not (mode.open_quote() is some(mark) and rest.has(mark))
+}
+
+// Whether the caret has none of its word after it, apart from a closing quote.
+internal spec fn is_at_word_end(quoting: Quoting, line: Line) -> Bool {
+  mode = parse(quoting, line.before).mode
+  match mode {
+    :quoted(mark) if line.after.first() == mark => can_follow(quoting, :bare, line.after[1..])
+    :quoted(_) | :bare | :after_quote(_) => can_follow(quoting, mode, line.after)
+    :after_escape | :after_quoted_escape(_) => false
+  }
+}
