@@ -183,6 +183,8 @@ fn Session.complete(edit self, candidates: [Candidate]) -> Outcome {
 }
 
 fn Session.finish(edit self, word: Word, candidate: Candidate) {
+  proved require word.is_whole(@quoting)
+
   finished = suffixes.finish(@quoting, word, candidate)
   @line = finished.line
   @phase = if finished.suffix is some(suffix) { :after_suffix(suffix) } else { :idle }

@@ -3,6 +3,7 @@
 import ./conventions { Quoting }
 import ./lines { Line }
 import ./matching { Candidate }
+import ./reader { parse }
 import ./words { Word }
 import ./writer
 
@@ -14,6 +15,13 @@ pub data Finished { line: Line, suffix: Suffix? = none }
 
 // Replaces the word with the candidate and its suffix.
 pub fn finish(quoting: Quoting, word: Word, candidate: Candidate) -> Finished {
+  proved require word.is_whole(quoting)
+  claim is_finished_with(quoting, word, result.line, candidate.text.char_list(), candidate.suffix)
+  claim if result.suffix is some(suffix) {
+    candidate.suffix == suffix.char
+      and writer.is_finished_as(quoting, word, suffix.without, candidate.text.char_list())
+  }
+
   text = candidate.text.char_list()
   without = writer.finish(quoting, word, text)
   char = candidate.suffix else return Finished { line: without }
@@ -46,4 +54,32 @@ pub fn finish(quoting: Quoting, word: Word, candidate: Candidate) -> Finished {
 pub fn Suffix.gives_way_to(self, typed: Char, quoting: Quoting, removers: Str) -> Bool {
   is_spacing = typed == ' ' and quoting.is_break(@char)
   removers.char_list().has(typed) and quoting.is_break(typed) and not is_spacing
+}
+
+// Whether `line` is the word's line with just that word replaced, by `text` and its suffix.
+pub spec fn is_finished_with(
+  quoting: Quoting,
+  word: Word,
+  line: Line,
+  text: [Char],
+  suffix: Char?,
+) -> Bool {
+  match suffix {
+    some(char) if quoting.is_break(char) => {
+      if line.before.last() != char { return false }
+      written = line.before[..line.before.size - 1]
+      writer.spells(quoting, word.lead, written, text)
+        and writer.is_inside(parse(quoting, written).mode, none)
+        and (line.after == word.rest or [char] + line.after == word.rest)
+    }
+    none | some(' ') => writer.is_finished_as(quoting, word, line, text)
+    some(char) => {
+      writer.is_rewritten_as(
+        quoting,
+        word,
+        line,
+        if text.last() == char { text } else { text + [char] },
+      )
+    }
+  }
 }

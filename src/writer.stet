@@ -4,18 +4,25 @@
 
 import ./conventions { Quoting }
 import ./lines { Line }
-import ./reader { Reading }
+import ./reader { Mode, Reading, parse }
 import ./words { Word }
 
 // Returns the line with the word changed to `text`, its quote closed and the caret after it.
 pub fn finish(quoting: Quoting, word: Word, text: [Char]) -> Line {
+  proved require word.is_whole(quoting)
+  claim is_finished_as(quoting, word, result, text)
+
   draft = respell(quoting, word, text)
+  proof if draft.quote is some(mark) { reader.parse_push(quoting, draft.chars, mark) }
   Line { before: draft.chars + marks(draft.quote), after: word.rest }
 }
 
 // Returns the line with the word changed to `text`, ready for more to be typed. A quote that the
 // person left open is theirs to close. Any other is closed just after the caret.
 pub fn extend(quoting: Quoting, word: Word, text: [Char]) -> Line {
+  proved require word.is_whole(quoting)
+  claim is_rewritten_as(quoting, word, result, text)
+
   draft = respell(quoting, word, text)
   is_left_open = word.reading.mode.open_quote() is not none
   Line {
@@ -28,15 +35,27 @@ pub fn extend(quoting: Quoting, word: Word, text: [Char]) -> Line {
 data Draft { chars: List<Char>, quote: Char? }
 
 fn respell(quoting: Quoting, word: Word, text: [Char]) -> Draft {
-  var kept = keepable(quoting, word.raw, text), quote = style_of(word)
-  if quote is none and (text.is_empty() or not can_go_bare(quoting, text[kept.text_size..])) {
+  proved require word.is_whole(quoting)
+  claim spells(quoting, word.lead, result.chars, text)
+  claim is_inside(parse(quoting, result.chars).mode, result.quote)
+  claim if word.reading.mode.open_quote() is some(mark) { result.quote == mark }
+
+  var kept = keepable(quoting, word, text), quote = style_of(word)
+  fits_bare = text[kept.text_size..].all(char => can_go_bare(quoting, char))
+  if quote is none and (text.is_empty() or not fits_bare) {
     quote = quoting.default_quote()
     if not must_stay_bare(quoting, word.raw[..kept.raw_size]) { kept = Kept {} }
   }
 
   var chars = word.lead + word.raw[..kept.raw_size]
-  if kept.quote != quote { chars += marks(kept.quote) + marks(quote) }
-  for char in text[kept.text_size..] { chars += spell(quoting, quote, char) }
+  switch_quote(quoting, edit chars, kept.quote, quote)
+  for index in kept.text_size..text.size {
+    invariant spells(quoting, word.lead, chars, text[..index])
+    invariant is_inside(parse(quoting, chars).mode, quote)
+
+    add_char(quoting, edit chars, quote, text[index])
+  }
+
   Draft { chars, quote }
 }
 
@@ -50,9 +69,21 @@ data Kept { raw_size: Size = 0, text_size: Size = 0, quote: Char? = none }
 
 // Finds how much of what was typed can stay as it is. That never ends with an unfinished escape,
 // which would capture the next character, or with a closing quote, which has to move.
-fn keepable(quoting: Quoting, raw: [Char], text: [Char]) -> Kept {
+fn keepable(quoting: Quoting, word: Word, text: [Char]) -> Kept {
+  proved require word.is_whole(quoting)
+  claim result.is_right(quoting, word, text)
+
   var reading = Reading {}, kept = Kept {}
-  for index, char in raw {
+  for index, char in word.raw {
+    spec parsed = parse(quoting, word.lead + word.raw[..index])
+
+    invariant reading.mode == parsed.mode and reading.text == parsed.text
+    invariant parsed.breaks == parse(quoting, word.lead).breaks
+    invariant kept.is_right(quoting, word, text)
+      and text[..kept.text_size].is_prefix_of(reading.text)
+
+    proof reader.parse_at(quoting, word.lead, word.raw, index)
+    proof reader.breaks_only_grow(quoting, word.lead, word.raw, index + 1)
     _ = reading.advance(quoting, char)
     size = reading.text.size
     if size > text.size or reading.text[kept.text_size..] != text[kept.text_size..size] { break }
@@ -64,11 +95,8 @@ fn keepable(quoting: Quoting, raw: [Char], text: [Char]) -> Kept {
   kept
 }
 
-fn can_go_bare(quoting: Quoting, text: [Char]) -> Bool {
-  text.all(char => {
-    not quoting.needs_protection(char)
-      or (quoting.escape is not none and not quoting.is_joined(char))
-  })
+fn can_go_bare(quoting: Quoting, char: Char) -> Bool {
+  not quoting.needs_protection(char) or (quoting.escape is not none and not quoting.is_joined(char))
 }
 
 // A new quote looks best around the whole word, but that would stop a typed ~/ or $HOME from being
@@ -76,6 +104,37 @@ fn can_go_bare(quoting: Quoting, text: [Char]) -> Bool {
 fn must_stay_bare(quoting: Quoting, typed: [Char]) -> Bool {
   last = typed.last() else return false
   not quoting.is_special(last) and typed.any(char => quoting.is_special(char))
+}
+
+fn switch_quote(quoting: Quoting, edit chars: List<Char>, from: Char?, to: Char?) {
+  proved require is_settled_in(parse(quoting, chars).mode, from)
+  proved require if to is some(mark) { quoting.is_mark(mark) }
+  claim continues(quoting, old chars, chars, []) and is_inside(parse(quoting, chars).mode, to)
+
+  if from == to { return }
+  if from is some(mark) {
+    proof reader.parse_push(quoting, chars, mark)
+    chars.push(mark)
+  }
+
+  if to is some(mark) {
+    proof reader.parse_push(quoting, chars, mark)
+    chars.push(mark)
+  }
+}
+
+fn add_char(quoting: Quoting, edit chars: List<Char>, quote: Char?, char: Char) {
+  proved require is_inside(parse(quoting, chars).mode, quote)
+  proved require quote is not none or can_go_bare(quoting, char)
+  claim continues(quoting, old chars, chars, [char])
+    and is_inside(parse(quoting, chars).mode, quote)
+
+  spelling = spell(quoting, quote, char)
+  proof reader.parse_at(quoting, chars, spelling, 0)
+  proof if spelling.size > 1 { reader.parse_at(quoting, chars, spelling, 1) }
+  proof if spelling.size > 2 { reader.parse_at(quoting, chars, spelling, 2) }
+  proof if spelling.size > 3 { reader.parse_at(quoting, chars, spelling, 3) }
+  chars += spelling
 }
 
 // Returns what to type for one character, leaving the same quote open afterward.
@@ -97,4 +156,43 @@ fn escape_of(quoting: Quoting) -> Char {
 
 fn marks(quote: Char?) -> List<Char> {
   if quote is some(mark) { [mark] } else { [] }
+}
+
+// Whether `line` is the word's line with just that word replaced, by one that reads as `text`.
+pub spec fn is_rewritten_as(quoting: Quoting, word: Word, line: Line, text: [Char]) -> Bool {
+  spells(quoting, word.lead, line.before, text)
+    and words.is_at_word_end(quoting, line)
+    and (line.after == word.rest
+      or (parse(quoting, line.before).mode is :quoted(mark) and line.after == [mark] + word.rest))
+}
+
+// The same, and the word has no quote or escape left open.
+pub spec fn is_finished_as(quoting: Quoting, word: Word, line: Line, text: [Char]) -> Bool {
+  is_rewritten_as(quoting, word, line, text) and is_inside(parse(quoting, line.before).mode, none)
+}
+
+// Whether `chars` are `lead` and then a single word, which reads as `text`.
+pub spec fn spells(quoting: Quoting, lead: [Char], chars: [Char], text: [Char]) -> Bool {
+  lead.is_prefix_of(chars)
+    and parse(quoting, chars).breaks == parse(quoting, lead).breaks
+    and parse(quoting, chars).text == text
+}
+
+spec fn continues(quoting: Quoting, was: [Char], now: [Char], added: [Char]) -> Bool {
+  spells(quoting, was, now, parse(quoting, was).text + added)
+}
+
+spec fn is_settled_in(mode: Mode, quote: Char?) -> Bool {
+  mode is :bare | :quoted(_) and mode.open_quote() == quote
+}
+
+pub spec fn is_inside(mode: Mode, quote: Char?) -> Bool {
+  mode is :bare | :quoted(_) | :after_quote(_) and mode.open_quote() == quote
+}
+
+spec fn Kept.is_right(self, quoting: Quoting, word: Word, text: [Char]) -> Bool {
+  @raw_size <= word.raw.size
+    and @text_size <= text.size
+    and spells(quoting, word.lead, word.lead + word.raw[..@raw_size], text[..@text_size])
+    and is_settled_in(parse(quoting, word.lead + word.raw[..@raw_size]).mode, @quote)
 }
