@@ -20,6 +20,9 @@ fn Case.is_same(self, a: Char, b: Char) -> Bool {
 
 // Returns how many characters `a` and `b` start with in common.
 fn common_size(case: Case, a: [Char], b: [Char]) -> Int {
+  claim 0 <= result <= min(a.size, b.size) and starts_with(case, b, a[..result])
+  claim result == min(a.size, b.size) or not is_same_letter(case, a[result], b[result])
+
   limit = min(a.size, b.size)
   for index in 0..limit {
     if not case.is_same(a[index], b[index]) { return index }
@@ -29,14 +32,25 @@ fn common_size(case: Case, a: [Char], b: [Char]) -> Int {
 }
 
 fn is_match(case: Case, typed: [Char], text: Str) -> Bool {
+  claim result == starts_with(case, text.char_list(), typed)
+
   common_size(case, typed, text.char_list()) == typed.size
 }
 
 // Returns the candidates that start with `typed`, in order. Of those with the same text, only the
 // first is kept, so that a command that's in two folders still counts as one match.
 pub fn matches(case: Case, typed: [Char], candidates: [Candidate]) -> List<Candidate> {
+  claim every kept in result {
+    candidates.has(kept) and starts_with(case, kept.text.char_list(), typed)
+  }
+
+  claim has_every_match(case, typed, candidates, result)
+
   var seen = Set<Text>(), found = List<Candidate>()
-  for candidate in candidates {
+  for index, candidate in candidates {
+    invariant has_every_match(case, typed, candidates[..index], found)
+    invariant every text in seen { found.any(kept => kept.text == text) }
+
     if is_match(case, typed, candidate.text) and not seen.has(candidate.text) {
       seen.add(candidate.text)
       found.push(candidate)
@@ -49,10 +63,16 @@ pub fn matches(case: Case, typed: [Char], candidates: [Candidate]) -> List<Candi
 // Returns what all the candidates start with, as the first of them spells it.
 pub fn shared_prefix(case: Case, candidates: [Candidate]) -> List<Char> {
   require not candidates.is_empty()
+  claim every candidate in candidates { starts_with(case, candidate.text.char_list(), result) }
 
   first = candidates[0].text.char_list()
   var size = first.size
-  for candidate in candidates {
+  for index, candidate in candidates {
+    invariant 0 <= size <= first.size
+    invariant every done in candidates[..index] {
+      starts_with(case, done.text.char_list(), first[..size])
+    }
+
     size = common_size(case, first[..size], candidate.text.char_list())
     size = whole_graphemes(candidate.text, size)
   }
@@ -62,6 +82,36 @@ pub fn shared_prefix(case: Case, candidates: [Candidate]) -> List<Char> {
 
 // Rounds a count of characters down, so that it doesn't split a flag or a letter from its accent.
 fn whole_graphemes(text: Str, char_count: Int) -> Int {
-  end = unicode.grapheme_start(text, text.first_chars(char_count).size)
+  claim 0 <= result <= max(char_count, 0)
+
+  prefix = text.first_chars(char_count)
+  end = unicode.grapheme_start(text, prefix.size)
+  prove prefix.bytes == text.bytes[..end] + prefix.bytes[end..]
   text[..end].char_count()
+}
+
+// What it means for a candidate to match a word.
+pub spec fn starts_with(case: Case, text: [Char], prefix: [Char]) -> Bool {
+  prefix.size <= text.size
+    and every i in 0..prefix.size { is_same_letter(case, prefix[i], text[i]) }
+}
+
+spec fn is_same_letter(case: Case, a: Char, b: Char) -> Bool {
+  match case {
+    :sensitive => a == b
+    :insensitive => unicode.fold_char(a) == unicode.fold_char(b)
+  }
+}
+
+spec fn has_every_match(
+  case: Case,
+  typed: [Char],
+  candidates: [Candidate],
+  found: [Candidate],
+) -> Bool {
+  every candidate in candidates {
+    if starts_with(case, candidate.text.char_list(), typed) {
+      found.any(kept => kept.text == candidate.text)
+    }
+  }
 }

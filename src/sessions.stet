@@ -1,5 +1,7 @@
 // Decides what each key does, from what the keys before it did.
 
+part laws
+
 import ./conventions { Quoting }
 import ./lines { Line }
 import ./matching { Candidate, Case }

@@ -1,0 +1,135 @@
+// The rules in NOTES.md, each as a function that makes a session's public calls and says whether
+// the rule held. They're proved for every state of a session, and are never run.
+
+part of sessions
+
+type Key = tab(List<Candidate>) | back_tab(List<Candidate>) | arrow(Direction, Size)
+
+fn handle(edit session: Session, line: Line, key: Key) -> Reply {
+  match key {
+    :tab(candidates) => session.tab(line, candidates)
+    :back_tab(candidates) => session.back_tab(line, candidates)
+    :arrow(direction, width) => session.move(line, direction, width)
+  }
+}
+
+spec fn offered(key: Key) -> [Candidate] {
+  if key is :tab(candidates) | :back_tab(candidates) { candidates } else { [] }
+}
+
+// Extending makes the word longer, changes nothing else, and rules out no candidate that matched.
+fn extending_keeps_every_match(edit session: Session, line: Line, key: Key) -> ProofOnly<Bool> {
+  claim result
+
+  word = session.word(line)
+  reply = handle(edit session, line, key)
+  if reply.outcome is not :extended { return proof_only(true) }
+
+  spec case = session.options.case
+  longer = session.word(reply.line).reading.text
+  proof_only(
+    longer.size > word.reading.text.size
+      and writer.is_rewritten_as(session.quoting, word, reply.line, longer)
+      and every candidate in offered(key) {
+        if matching.starts_with(case, candidate.text.char_list(), word.reading.text) {
+          matching.starts_with(case, candidate.text.char_list(), longer)
+        }
+      }
+  )
+}
+
+// A word that Tab finishes reads back as a candidate that matched it, followed by its suffix.
+fn finished_word_reads_back(edit session: Session, line: Line, key: Key) -> ProofOnly<Bool> {
+  claim result
+
+  word = session.word(line)
+  reply = handle(edit session, line, key)
+  if reply.outcome is not :finished { return proof_only(true) }
+
+  proof_only(
+    any candidate in offered(key) {
+      matching.starts_with(session.options.case, candidate.text.char_list(), word.reading.text)
+        and suffixes.is_finished_with(
+          session.quoting,
+          word,
+          reply.line,
+          candidate.text.char_list(),
+          candidate.suffix,
+        )
+    }
+  )
+}
+
+// While cycling, the word at the caret reads back as the menu's selection.
+fn selection_reads_back(edit session: Session, line: Line, key: Key) -> ProofOnly<Bool> {
+  claim result
+
+  reply = handle(edit session, line, key)
+  if reply.outcome is not :selected { return proof_only(true) }
+
+  :choosing(choice) = session.phase else return proof_only(false)
+  menu = reply.menu else return proof_only(false)
+  selection = menu.selection() else return proof_only(false)
+  text = selection.text.char_list()
+  word = session.word(choice.origin)
+  read_back = session.word(reply.line).reading.text
+  proof_only(read_back == text and writer.is_finished_as(session.quoting, word, reply.line, text))
+}
+
+// An accepted selection reads back too, both with its suffix and once that's removed.
+fn accepted_word_reads_back(edit session: Session) -> ProofOnly<Bool> {
+  claim result
+
+  :choosing(choice) = session.phase else return proof_only(true)
+  selection = choice.menu.selection() else return proof_only(true)
+  text = selection.text.char_list()
+  suffix = selection.suffix
+  word = session.word(choice.origin)
+  accepted = session.accept(session.line)
+  trimmed = session.remove_suffix(copy accepted.line)
+  proof_only(
+    suffixes.is_finished_with(session.quoting, word, accepted.line, text, suffix)
+      and (trimmed.line == accepted.line
+        or writer.is_finished_as(session.quoting, word, trimmed.line, text))
+  )
+}
+
+// However long the cycling goes on, canceling gives back the line from before the menu opened.
+fn canceling_restores_the_line(
+  edit session: Session,
+  line: Line,
+  opener: Key,
+  keys: [Key],
+) -> Bool {
+  claim result
+
+  var reply = handle(edit session, line, opener)
+  if reply.outcome is not :listed { return true }
+  for key in keys {
+    invariant session.line == reply.line
+      and session.phase is :choosing(choice)
+      and choice.origin == line
+
+    reply = handle(edit session, reply.line, key)
+  }
+
+  canceled = session.cancel(reply.line)
+  canceled.line == line and canceled.menu is none
+}
+
+// Once the caller has changed the line, no key brings back an earlier one or removes a suffix.
+fn an_edit_is_never_undone(session: Session, line: Line, char: Char) -> Bool {
+  claim result
+
+  if line == session.line { return true }
+  var canceling = copy session
+  var accepting = copy session
+  var trimming = copy session
+  var typing = copy session
+  typed = typing.type_char(line, char).line
+  canceling.cancel(line).line == line
+    and accepting.accept(line).line == line
+    and trimming.remove_suffix(line).line == line
+    and typed.before == line.before + [char]
+    and typed.after == line.after
+}
