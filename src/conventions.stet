@@ -27,6 +27,7 @@ pub type Quoting {
   internal readonly escape: Char?,
   special: List<Char>,
   joins_lines: Bool,
+  expanded: List<Char>,
 }
   // No character has two roles.
   claim if @escape is some(char) {
@@ -66,12 +67,14 @@ fn code_point(char: Char) -> Text { "U+{Int(char).hex(4).upper_ascii()}" }
 // - `escape`: outside quotes, this protects the character that follows it.
 // - `special`: other characters that have to be quoted when they're inserted, such as wildcards.
 // - `joins_lines`: an escape character before a newline removes both, as in a shell.
+// - `expanded`: the special characters that stay unquoted where the person typed them that way.
 pub fn Quoting.new(
   breaks: Str,
   take quotes: List<Quote> = [],
   escape: Char? = none,
   special: Str = "",
   joins_lines: Bool = false,
+  expanded: Str = "",
 ) -> Quoting fails InvalidQuoting {
   break_chars = breaks.char_list()
   special_chars = special.char_list()
@@ -94,15 +97,31 @@ pub fn Quoting.new(
     }
   }
 
-  Quoting { breaks: break_chars, quotes, escape, special: special_chars, joins_lines }
+  Quoting {
+    breaks: break_chars,
+    quotes,
+    escape,
+    special: special_chars,
+    joins_lines,
+    expanded: expanded.char_list(),
+  }
 }
 
-// The conventions of sh and bash: 'single quotes', "double quotes" and backslashes.
-pub fn Quoting.posix() -> Quoting {
+// The conventions of sh and bash: 'single quotes', "double quotes" and backslashes. A typed ~
+// keeps its meaning. To complete variables too, pass "~$".
+pub fn Quoting.posix(expanded: Str = "~") -> Quoting {
   // Between double quotes, bash expands ! from its history, and keeps a backslash before it.
   quotes: List<Quote> = [Quote('\''), Quote('"', escapable: "\"$`", excluded: "!")]
+  special = "$`*?[]\{}#~!\r"
 
-  Quoting.new(" \t\n;&|<>()", quotes, '\\', special: "$`*?[]\{}#~!\r", joins_lines: true) catch _ {
+  Quoting.new(
+    " \t\n;&|<>()",
+    quotes,
+    '\\',
+    special,
+    joins_lines: true,
+    expanded: expanded,
+  ) catch _ {
     panic("the POSIX conventions are valid")
   }
 }
@@ -117,12 +136,14 @@ pub fn Quoting.double_quotes() -> Quoting {
 
 // For a path field, where the whole line is one word and nothing is quoted.
 pub fn Quoting.verbatim() -> Quoting {
-  Quoting { breaks: [], quotes: [], escape: none, special: [], joins_lines: false }
+  Quoting { breaks: [], quotes: [], escape: none, special: [], joins_lines: false, expanded: [] }
 }
 
 internal fn Quoting.is_break(self, char: Char) -> Bool { @breaks.has(char) }
 
 internal fn Quoting.is_special(self, char: Char) -> Bool { @special.has(char) }
+
+internal fn Quoting.is_expanded(self, char: Char) -> Bool { @expanded.has(char) }
 
 internal fn Quoting.is_mark(self, char: Char) -> Bool { @quotes.any(quote => quote.mark == char) }
 

@@ -84,7 +84,8 @@ fn keepable(quoting: Quoting, word: Word, text: [Char]) -> Kept {
 
     proof reader.parse_at(quoting, word.lead, word.raw, index)
     proof reader.breaks_only_grow(quoting, word.lead, word.raw, index + 1)
-    _ = reading.advance(quoting, char)
+    mode = reading.mode
+    if reading.advance(quoting, char) is :add and is_exposed(quoting, mode, char) { break }
     size = reading.text.size
     if size > text.size or reading.text[kept.text_size..] != text[kept.text_size..size] { break }
     if reading.mode is :bare | :quoted(_) {
@@ -95,6 +96,17 @@ fn keepable(quoting: Quoting, word: Word, text: [Char]) -> Kept {
   kept
 }
 
+// Whether a character that was typed in this mode would act as syntax. Left as it is, the $ of "$
+// would turn a file called $(reboot) into a command.
+fn is_exposed(quoting: Quoting, mode: Mode, char: Char) -> Bool {
+  if quoting.is_expanded(char) { return false }
+  match mode {
+    :bare | :after_quote(_) => quoting.is_special(char)
+    :quoted(mark) => quoting.escapes_inside(mark, char) or quoting.excludes(mark, char)
+    :after_escape | :after_quoted_escape(_) => false
+  }
+}
+
 fn can_go_bare(quoting: Quoting, char: Char) -> Bool {
   not quoting.needs_protection(char) or (quoting.escape is not none and not quoting.is_joined(char))
 }
@@ -103,7 +115,7 @@ fn can_go_bare(quoting: Quoting, char: Char) -> Bool {
 // expanded. It still can't open directly after a special character, since bash gives $' a meaning.
 fn must_stay_bare(quoting: Quoting, typed: [Char]) -> Bool {
   last = typed.last() else return false
-  not quoting.is_special(last) and typed.any(char => quoting.is_special(char))
+  not quoting.is_special(last) and typed.any(char => quoting.is_expanded(char))
 }
 
 fn switch_quote(quoting: Quoting, edit chars: List<Char>, from: Char?, to: Char?) {

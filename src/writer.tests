@@ -22,6 +22,14 @@ test "what was typed stays as it was" {
   expect finished(`~/"my f^`, "~/My File") == `~/"My File"^`
 }
 
+test "a special character that was typed is quoted too, unless it's meant to expand" {
+  expect finished(`rm a*^`, "a*b") == `rm a\*b^`
+  expect finished(`cat "$^`, "$(reboot)") == `cat "\$(reboot)"^`
+  expect finished(`cat '$^`, "$x") == `cat '$x'^`
+  expect finished(`cd ~^`, "~x", Quoting.posix("")) == `cd \~x^`
+  expect finished(`cd $HO^`, "$HOME/$5", Quoting.posix("~$")) == `cd $HOME/\$5^`
+}
+
 test "a closing quote moves to the end, and an unfinished escape isn't doubled" {
   expect finished(each(`"my f"^ x`, `"my f^" x`, `"my f^ x`), "my file") == `"my file"^ x`
   expect finished(`my\^`, "my file") == `my\ file^`
@@ -32,7 +40,7 @@ test "quotes are added where an escape won't do" {
   expect finished(`cd C:\Pro^`, `C:\Pro Files`, Quoting.double_quotes()) == `cd "C:\Pro Files"^`
   expect finished("a^", "a\nb") == "'a\nb'^"
   expect finished("~/a^", "~/a\nb") == "~/a'\nb'^"
-  expect finished("a$^", "a$\nb") == "'a$\nb'^"
+  expect finished("a$^", "a$\nb", Quoting.posix(each("~", "~$"))) == "'a$\nb'^"
   expect finished("echo ^", "") == "echo ''^"
 }
 

@@ -14,6 +14,13 @@ fn main() -> u8 {
       }
     }
 
+    // The person has already typed the first character of these.
+    for text in ["$(echo no)", "$HOME", "*.*", "#a"] {
+      var session = Session(Quoting.posix())
+      line += session.tab(Line.around_caret(opening + text[..1]), [Candidate { text }]).line.text()
+      expected += "<{text}>"
+    }
+
     printed = exec.output(exec.any_shell("sh", line), timeout: 30s)
     if printed != expected {
       Log.line("the shell misread words begun with {opening}: {printed}")
