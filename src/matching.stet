@@ -47,8 +47,7 @@ pub fn matches(case: Case, typed: [Char], candidates: [Candidate]) -> List<Candi
   claim has_every_match(case, typed, candidates, result)
 
   var seen = Set<Text>(), found = List<Candidate>()
-  for index, candidate in candidates {
-    invariant has_every_match(case, typed, candidates[..index], found)
+  for candidate in candidates {
     invariant every text in seen { found.any(kept => kept.text == text) }
 
     if is_match(case, typed, candidate.text) and not seen.has(candidate.text) {
@@ -67,12 +66,7 @@ pub fn shared_prefix(case: Case, candidates: [Candidate]) -> List<Char> {
 
   first = candidates[0].text.char_list()
   var size = first.size
-  for index, candidate in candidates {
-    invariant 0 <= size <= first.size
-    invariant every done in candidates[..index] {
-      starts_with(case, done.text.char_list(), first[..size])
-    }
-
+  for candidate in candidates {
     size = common_size(case, first[..size], candidate.text.char_list())
     size = whole_graphemes(candidate.text, size)
   }

@@ -110,21 +110,10 @@ pub spec fn has_real_mark(quoting: Quoting, mode: Mode) -> Bool {
   }
 }
 
-pub proof fn parse_push(quoting: Quoting, chars: [Char], char: Char) {
-  claim parse(quoting, chars + [char]) == parse_next(quoting, parse(quoting, chars), char)
-
-  prove (chars + [char])[..chars.size] == chars
-}
-
-// The form of `parse_push` that a loop over `chars` needs.
 pub proof fn parse_at(quoting: Quoting, lead: [Char], chars: [Char], index: Int) {
   require 0 <= index < chars.size
   claim parse(quoting, lead + chars[..index + 1])
     == parse_next(quoting, parse(quoting, lead + chars[..index]), chars[index])
-
-  prove lead + chars[..index + 1] == lead + chars[..index] + [chars[index]]
-
-  parse_push(quoting, lead + chars[..index], chars[index])
 }
 
 pub proof fn breaks_only_grow(quoting: Quoting, lead: [Char], chars: [Char], size: Int) {
@@ -132,8 +121,5 @@ pub proof fn breaks_only_grow(quoting: Quoting, lead: [Char], chars: [Char], siz
   decreases chars.size - size
   claim parse(quoting, lead + chars[..size]).breaks <= parse(quoting, lead + chars).breaks
 
-  if size < chars.size {
-    parse_at(quoting, lead, chars, size)
-    breaks_only_grow(quoting, lead, chars, size + 1)
-  }
+  if size < chars.size { breaks_only_grow(quoting, lead, chars, size + 1) }
 }

@@ -27,7 +27,6 @@ pub fn Word.at_caret(line: Line, quoting: Quoting) -> Word {
     invariant 0 <= start <= index and is_between_words(quoting, line.before[..start])
     invariant parse(quoting, line.before[..start]).breaks == parsed.breaks
 
-    proof reader.parse_at(quoting, [], line.before, index)
     if reading.advance(quoting, char) is :end_word { start = index + 1 }
   }
 
@@ -37,11 +36,8 @@ pub fn Word.at_caret(line: Line, quoting: Quoting) -> Word {
 
     invariant reading.mode == parsed.mode and reading.text == parsed.text
 
-    proof reader.parse_at(quoting, line.before, tail, index)
     _ = reading.advance(quoting, char)
   }
-
-  prove line.before[..start] + (line.before[start..] + tail) == line.before + tail
 
   Word {
     lead: line.before[..start],

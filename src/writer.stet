@@ -13,7 +13,6 @@ pub fn finish(quoting: Quoting, word: Word, text: [Char]) -> Line {
   claim is_finished_as(quoting, word, result, text)
 
   draft = respell(quoting, word, text)
-  proof if draft.quote is some(mark) { reader.parse_push(quoting, draft.chars, mark) }
   Line { before: draft.chars + marks(draft.quote), after: word.rest }
 }
 
@@ -82,7 +81,6 @@ fn keepable(quoting: Quoting, word: Word, text: [Char]) -> Kept {
     invariant kept.is_right(quoting, word, text)
       and text[..kept.text_size].is_prefix_of(reading.text)
 
-    proof reader.parse_at(quoting, word.lead, word.raw, index)
     proof reader.breaks_only_grow(quoting, word.lead, word.raw, index + 1)
     mode = reading.mode
     if reading.advance(quoting, char) is :add and is_exposed(quoting, mode, char) { break }
@@ -124,15 +122,8 @@ fn switch_quote(quoting: Quoting, edit chars: List<Char>, from: Char?, to: Char?
   claim continues(quoting, old chars, chars, []) and is_inside(parse(quoting, chars).mode, to)
 
   if from == to { return }
-  if from is some(mark) {
-    proof reader.parse_push(quoting, chars, mark)
-    chars.push(mark)
-  }
-
-  if to is some(mark) {
-    proof reader.parse_push(quoting, chars, mark)
-    chars.push(mark)
-  }
+  if from is some(mark) { chars.push(mark) }
+  if to is some(mark) { chars.push(mark) }
 }
 
 fn add_char(quoting: Quoting, edit chars: List<Char>, quote: Char?, char: Char) {
