@@ -3,6 +3,7 @@
 ## Open questions
 - **What does Tab complete when the caret is inside a word?** The spec only says to find the word's real extent. Here the whole word is the prefix, so `do|cu` becomes `documents`, and `ma|.txt` doesn't match `main.txt`. Matching only what's before the caret would have to delete the rest of the word, or leave it stuck to the candidate.
 - **Does the menu open at once when the first press has nothing to insert?** The spec says "on another press", so here it always takes a second one.
+- **Should Tab quote a special character that the person typed bare?** Here it does when it rewrites the word, so `a*` becomes `a\*b`. The exception is a typed `~`, or `~/` could never be completed. So a shell may still expand a file that's really called `~name`. `Quoting.posix("")` quotes that too.
 
 ## Rules that always hold
 1. A candidate that Tab inserts reads back as exactly that candidate, whatever characters it holds.
@@ -11,3 +12,18 @@
 4. Completing a word leaves the rest of my line alone.
 5. Tab carries on in the quoting style that I began.
 6. Only a space or separator that Tab has just added is ever removed for me, and an edit that I made since is never undone.
+
+## Other behavior
+- Candidates match by prefix, without Unicode normalization. They keep the caller's order, and of those with the same text only the first counts.
+- When case is ignored, the word takes the spelling of the first match.
+- A shared prefix doesn't end inside a flag, or between a letter and its accent.
+- If the caret is in a quote whose mark doesn't appear again, the word ends at the first break after the caret.
+- While a word is unfinished, or ends in a separator, a quote that the person left open stays open. Any other quote is closed just after the caret.
+- A word with no quotes gets the conventions' first quote if an escape won't do: for a newline in a shell, an empty candidate, or conventions with no escape character. If they have no quotes, an empty candidate inserts nothing.
+- A suffix that ends words, such as a space or a list's comma, goes outside the quotes. If one is already there, the caret steps over it, and it isn't removable.
+- No space is added where spaces don't end words, and no separator after a candidate that already ends with it.
+- A typed space doesn't remove a suffix that ends words, so a list keeps its comma.
+- A selection has no suffix until it's accepted. Typing its suffix accepts it, and any other character goes right after it.
+- Accepting with nothing selected cancels the menu.
+- The menu runs down each column and then across. Cycling and the arrows wrap around.
+- The menu shows a control character as its number, such as `<1b>`, and cuts a label that's wider than the screen.

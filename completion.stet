@@ -1,4 +1,9 @@
-// Tab completion for a console or a path field.
+// Tab completion for a console or a path field. Keep a Session for each field, hand it the
+// keys, and show the line and menu in each Reply.
+//
+//     var session = Session(Quoting.posix())
+//     reply = session.tab(Line("cat 'my", 7), [Candidate { text: "my file" }])
+//     expect reply.line.text() == "cat 'my file' "
 
 pub module
 
