@@ -16,7 +16,7 @@ fn main() {
   var session = Session(Quoting.posix())
 
   var reply = session.tab(Line("cat 'm", 6), files)  // A caret is an offset in bytes.
-  Console.print(reply.line.text())  // cat 'my fi
+  Console.print(reply.line.text())  // cat 'my fil
 
   reply = session.tab(reply.line, files)
   if reply.menu is some(menu) {
@@ -29,7 +29,7 @@ fn main() {
   Console.print(reply.line.text())  // cat 'my file'
 
   reply = session.cancel(reply.line)
-  Console.print("{reply.line.text()} at {reply.line.caret()}")  // cat 'my fi at 10
+  Console.print("{reply.line.text()} at {reply.line.caret()}")  // cat 'my fil at 11
 }
 ```
 
