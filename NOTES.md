@@ -19,11 +19,12 @@
 - A shared prefix doesn't end inside a flag, or between a letter and its accent.
 - If the caret is in a quote whose mark doesn't appear again, the word ends at the first break after the caret.
 - While a word is unfinished, or ends in a separator, a quote that the person left open stays open. Any other quote is closed just after the caret.
-- A word with no quotes gets the conventions' first quote if an escape won't do: for a newline in a shell, an empty candidate, or conventions with no escape character. If they have no quotes, an empty candidate inserts nothing.
+- A word's style is the quote that it ends in, open or closed. A word that ends outside quotes gets escapes.
+- If an escape won't do, the word gets the last quote that it used, or else the conventions' first. That's for a newline in a shell, an empty candidate, or conventions with no escape character. If they have no quotes, an empty candidate inserts nothing.
 - A suffix that ends words, such as a space or a list's comma, goes outside the quotes. If one is already there, the caret steps over it, and it isn't removable.
 - No space is added where spaces don't end words, and no separator after a candidate that already ends with it.
 - A typed space doesn't remove a suffix that ends words, so a list keeps its comma.
-- A selection has no suffix until it's accepted. Typing its suffix accepts it, and any other character goes right after it.
+- A selection has no suffix until it's accepted. Typing its suffix accepts it, and that suffix isn't removable. Any other character goes right after it.
 - Accepting with nothing selected cancels the menu.
 - The menu runs down each column and then across. Cycling and the arrows wrap around.
 - The menu shows a control character as its number, such as `<1b>`, and cuts a label that's wider than the screen.

@@ -168,6 +168,12 @@ test "a path field gets separators but no spaces" {
   expect field.press(:tab) == (:finished, expected)
 }
 
+test "a space that's typed after a selection in a path field isn't lost" {
+  var field = Field("my^", candidates_of(["my", "my file"]), Quoting.verbatim())
+  for _ in 0..3 { _ = field.press(:tab) }
+  expect field.press(:typed(' ')) == (:edited, "my ^")
+}
+
 test "a list's comma goes outside the quotes, and survives a space" {
   var field =
     Field("bo,a^", [Candidate { text: "a, b", suffix: ',' }], Dialect.comma_list.quoting())
@@ -186,6 +192,19 @@ test "a selection is kept by accepting it or by typing on" {
   for _ in 0..3 { _ = field.press(:tab) }
   expect field.press(key).1 == expected
   expect field.reply.menu is none
+}
+
+test "a suffix that was typed to accept a selection is never removed" {
+  (key, expected) = each(
+    (Key.remove_suffix, "cp other/^"),
+    (Key.typed(' '), "cp other/ ^"),
+    (Key.typed('/'), "cp other//^"),
+  )
+
+  var field = Field("cp ^", folders())
+  for _ in 0..4 { _ = field.press(:tab) }
+  expect field.press(:typed('/')) == (:finished, "cp other/^")
+  expect field.press(key).1 == expected
 }
 
 test "the rules hold through any keys" (
@@ -218,7 +237,13 @@ test "the rules hold through any keys" (
 
         // The caret may have stepped over a space, so the word is found by where it starts.
         bare = Line(session.remove_suffix(line).line.text(), session.word(was).start())
-        expect field.candidates.any(candidate => candidate.text == session.word(bare).text())
+        read_back = session.word(bare).text()
+
+        // A separator that the person typed can't be removed, so it's still in the word.
+        stays = if key is :typed(char) and not dialect.is_break(char) { "{char}" } else { "" }
+        expect field.candidates.any(
+          candidate => candidate.text.trim_suffix(stays) + stays == read_back
+        )
       }
       :edited => if key is :typed(char) { expect line.text()[..line.caret()].ends_with("{char}") }
       :selected => expect menu is some(open) and open.selection()?.text == word

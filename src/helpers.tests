@@ -35,3 +35,5 @@ pub fn Dialect.quoting(self) -> Quoting {
 }
 
 pub fn candidates_of(texts: [Str]) -> List<Candidate> { texts.map(text => Candidate { text }) }
+
+pub fn Dialect.is_break(self, char: Char) -> Bool { @quoting().is_break(char) }

@@ -103,8 +103,12 @@ pub fn Session.cancel(edit self, line: Line) -> Reply {
 // it.
 pub fn Session.type_char(edit self, take line: Line, char: Char) -> Reply {
   @follow(line)
-  if @phase is :choosing(choice) and choice.menu.selection()?.suffix == char {
-    return @accept(line)
+  if @phase is :choosing(choice)
+      and choice.menu.selection()?.suffix == char
+      and suffixes.is_allowed(@quoting, char) {
+    // The person typed this suffix, so the next key mustn't remove it.
+    accepted = @accept(line)
+    return @settle(accepted.line, :finished)
   }
 
   var edited = line

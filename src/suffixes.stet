@@ -40,14 +40,17 @@ pub fn finish(quoting: Quoting, word: Word, candidate: Candidate) -> Finished {
     }
   }
 
-  // Where a space doesn't end a word, as in a path field, it would change the file's name.
-  if char == ' ' { return Finished { line: without } }
+  if not is_allowed(quoting, char) { return Finished { line: without } }
 
   // The root folder already ends with its separator.
   if text.last() == char { return Finished { line: writer.extend(quoting, word, text) } }
 
   Finished { line: writer.extend(quoting, word, text + [char]), suffix: Suffix { char, without } }
 }
+
+// Whether `char` can be a suffix. Where a space doesn't end a word, as in a path field, it would
+// change the file's name.
+pub fn is_allowed(quoting: Quoting, char: Char) -> Bool { char != ' ' or quoting.is_break(char) }
 
 // Whether `typed` takes the suffix's place. Only a character that ends the word can, since any
 // other would stick to the candidate. A space after a comma is just spacing, and leaves it there.

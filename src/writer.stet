@@ -42,7 +42,7 @@ fn respell(quoting: Quoting, word: Word, text: [Char]) -> Draft {
   var kept = keepable(quoting, word, text), quote = style_of(word)
   fits_bare = text[kept.text_size..].all(char => can_go_bare(quoting, char))
   if quote is none and (text.is_empty() or not fits_bare) {
-    quote = quoting.default_quote()
+    quote = last_quote(quoting, word.raw) else quoting.default_quote()
     if not must_stay_bare(quoting, word.raw[..kept.raw_size]) { kept = Kept {} }
   }
 
@@ -61,6 +61,19 @@ fn respell(quoting: Quoting, word: Word, text: [Char]) -> Draft {
 // The person's style is the quote that their word ends in, whether or not they've closed it.
 fn style_of(word: Word) -> Char? {
   if word.reading.mode is :after_quote(mark) { mark } else { word.reading.mode.open_quote() }
+}
+
+// Returns the last quote that the person used anywhere in their word.
+fn last_quote(quoting: Quoting, typed: [Char]) -> Char? {
+  claim if result is some(mark) { quoting.is_mark(mark) }
+
+  var mode = Mode.bare, quote: Char? = none
+  for char in typed {
+    mode = reader.step(quoting, mode, char).mode
+    quote = mode.open_quote() else quote
+  }
+
+  quote
 }
 
 // The first `raw_size` typed characters read as the first `text_size` of the new text.

@@ -44,6 +44,13 @@ test "quotes are added where an escape won't do" {
   expect finished("echo ^", "") == "echo ''^"
 }
 
+test "a word that needs a quote gets the kind that it already has" {
+  expect finished(`"a b"c^`, "a bc d", Dialect.comma_list.quoting()) == `"a bc d"^`
+  expect finished(`"a b"/c^`, "a b/c\nd") == "\"a b/c\nd\"^"
+  expect finished(`~/'a'"b"c^`, "~/abc\n") == "~/'a'\"b\"c\"\n\"^"
+  expect finished(`a\"b^`, "a\"b\n") == "'a\"b\n'^"
+}
+
 test "an exclamation mark is kept out of double quotes" {
   expect finished(`"hi^`, "hi!there") == `"hi"\!"there"^`
 }
