@@ -96,8 +96,9 @@ fn keepable(quoting: Quoting, word: Word, text: [Char]) -> Kept {
 
     proof reader.breaks_only_grow(quoting, word.lead, word.raw, index + 1)
     mode = reading.mode
-    if reading.advance(quoting, char) is :add and is_exposed(quoting, mode, char) { break }
+    is_syntax = reading.advance(quoting, char) is :add and is_exposed(quoting, mode, char)
     size = reading.text.size
+    if is_syntax and not may_expand(quoting, word, text, char, size) { break }
     if size > text.size or reading.text[kept.text_size..] != text[kept.text_size..size] { break }
     if reading.mode is :bare | :quoted(_) {
       kept = Kept { raw_size: index + 1, text_size: size, quote: reading.mode.open_quote() }
@@ -110,7 +111,6 @@ fn keepable(quoting: Quoting, word: Word, text: [Char]) -> Kept {
 // Whether a character that was typed in this mode would act as syntax. Left as it is, the $ of "$
 // would turn a file called $(reboot) into a command.
 fn is_exposed(quoting: Quoting, mode: Mode, char: Char) -> Bool {
-  if quoting.is_expanded(char) { return false }
   match mode {
     :bare | :after_quote(_) => quoting.is_special(char)
     :quoted(mark) => quoting.escapes_inside(mark, char) or quoting.excludes(mark, char)
@@ -118,15 +118,23 @@ fn is_exposed(quoting: Quoting, mode: Mode, char: Char) -> Bool {
   }
 }
 
+// Whether a typed character that's followed by `text[next..]` can keep its meaning. It can't if Tab
+// would add more syntax right after it, since "$ and (reboot) make a command.
+fn may_expand(quoting: Quoting, word: Word, text: [Char], char: Char, next: Int) -> Bool {
+  if not quoting.is_expanded(char) { return false }
+  following = text.get(next) else return true
+  word.reading.text.get(next) == following or not quoting.needs_protection(following)
+}
+
 fn can_go_bare(quoting: Quoting, char: Char) -> Bool {
   not quoting.needs_protection(char) or (quoting.escape is not none and not quoting.is_joined(char))
 }
 
 // A new quote looks best around the whole word, but that would stop a typed ~/ or $HOME from being
-// expanded. It still can't open directly after a special character, since bash gives $' a meaning.
+// expanded. It still can't open directly after such a character, since bash gives $' a meaning.
 fn must_stay_bare(quoting: Quoting, typed: [Char]) -> Bool {
   last = typed.last() else return false
-  not quoting.is_special(last) and typed.any(char => quoting.is_expanded(char))
+  not quoting.is_expanded(last) and typed.any(char => quoting.is_expanded(char))
 }
 
 fn switch_quote(quoting: Quoting, edit chars: List<Char>, from: Char?, to: Char?) {

@@ -30,6 +30,15 @@ test "a special character that was typed is quoted too, unless it's meant to exp
   expect finished(`cd $HO^`, "$HOME/$5", Quoting.posix("~$")) == `cd $HOME/\$5^`
 }
 
+test "a typed $ that's meant to expand never becomes a command" {
+  quoting = Quoting.posix("~$")
+  expect finished(`cat "$^`, "$(reboot)", quoting) == `cat "\$(reboot)"^`
+  expect finished(`cat "$^`, "$[1]", quoting) == `cat "\$[1]"^`
+  expect finished(`cat $^`, "$(reboot)", quoting) == `cat \$\(reboot\)^`
+  expect finished(`cat "$^`, "$HOME", quoting) == `cat "$HOME"^`
+  expect finished(`cat "${HO^`, `${HOME}`, quoting) == `cat "${HOME}"^`
+}
+
 test "a closing quote moves to the end, and an unfinished escape isn't doubled" {
   expect finished(each(`"my f"^ x`, `"my f^" x`, `"my f^ x`), "my file") == `"my file"^ x`
   expect finished(`my\^`, "my file") == `my\ file^`
@@ -40,6 +49,7 @@ test "quotes are added where an escape won't do" {
   expect finished(`cd C:\Pro^`, `C:\Pro Files`, Quoting.double_quotes()) == `cd "C:\Pro Files"^`
   expect finished("a^", "a\nb") == "'a\nb'^"
   expect finished("~/a^", "~/a\nb") == "~/a'\nb'^"
+  expect finished(`~/a\*^`, "~/a*\nb") == "~/a\\*'\nb'^"
   expect finished("a$^", "a$\nb", Quoting.posix(each("~", "~$"))) == "'a$\nb'^"
   expect finished("echo ^", "") == "echo ''^"
 }
