@@ -13,6 +13,25 @@ fn handle(edit session: Session, line: Line, key: Key) -> Reply {
   }
 }
 
+// Every call that a session has for a key.
+type Call = key(Key) | accept | cancel | typed(Char) | remove_suffix | reset
+
+fn make(edit session: Session, line: Line, call: Call) -> Reply {
+  match call {
+    :key(key) => handle(edit session, line, key)
+    :accept => session.accept(line)
+    :cancel => session.cancel(line)
+    :typed(char) => session.type_char(line, char)
+    :remove_suffix => session.remove_suffix(line)
+    :reset => session.reset(line)
+  }
+}
+
+// Returns the menu that's open, for a caller who has this line.
+fn open_menu(session: Session, line: Line) -> Menu? {
+  if line == session.line and session.phase is :choosing(choice) { choice.menu } else { none }
+}
+
 spec fn offered(key: Key) -> [Candidate] {
   if key is :tab(candidates) | :back_tab(candidates) { candidates } else { [] }
 }

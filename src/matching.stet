@@ -45,10 +45,13 @@ pub fn matches(case: Case, typed: [Char], candidates: [Candidate]) -> List<Candi
   }
 
   claim has_every_match(case, typed, candidates, result)
+  claim result == distinct_matches(case, typed, candidates)
 
   var seen = Set<Text>(), found = List<Candidate>()
-  for candidate in candidates {
+  for index, candidate in candidates {
     invariant every text in seen { found.any(kept => kept.text == text) }
+    invariant every kept in found { seen.has(kept.text) }
+    invariant found == distinct_matches(case, typed, candidates[..index])
 
     if is_match(case, typed, candidate.text) and not seen.has(candidate.text) {
       seen.add(candidate.text)
@@ -88,6 +91,18 @@ fn whole_graphemes(text: Str, char_count: Int) -> Int {
 pub spec fn starts_with(case: Case, text: [Char], prefix: [Char]) -> Bool {
   prefix.size <= text.size
     and every i in 0..prefix.size { is_same_letter(case, prefix[i], text[i]) }
+}
+
+// The candidates that match, in order, without those whose text has come up before.
+pub spec fn distinct_matches(case: Case, typed: [Char], candidates: [Candidate]) -> [Candidate] {
+  last = candidates.last() else return []
+  earlier = distinct_matches(case, typed, candidates[..candidates.size - 1])
+  is_repeat = earlier.any(kept => kept.text == last.text)
+  if starts_with(case, last.text.char_list(), typed) and not is_repeat {
+    earlier + [last]
+  } else {
+    earlier
+  }
 }
 
 spec fn is_same_letter(case: Case, a: Char, b: Char) -> Bool {

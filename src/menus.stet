@@ -22,6 +22,8 @@ pub data Grid { columns: Int, rows: Int, column_width: Int }
 pub data Cell { text: Text, is_selected: Bool }
 
 internal fn Menu.new(take candidates: List<Candidate>) -> Menu {
+  claim result.candidates() == old candidates and result.selected is none
+
   var widest_label: Size = 0
   for candidate in candidates {
     widest_label = max(widest_label, unicode.display_width(label_of(candidate)))
