@@ -66,11 +66,38 @@ pub fn matches(case: Case, typed: [Char], candidates: [Candidate]) -> List<Candi
 pub fn shared_prefix(case: Case, candidates: [Candidate]) -> List<Char> {
   require not candidates.is_empty()
   claim every candidate in candidates { starts_with(case, candidate.text.char_list(), result) }
+  claim result.is_prefix_of(candidates[0].text.char_list())
+  claim every size: Size {
+    if is_whole_shared_size(case, candidates, size) { result.size == size }
+  }
 
   first = candidates[0].text.char_list()
   var size = first.size
-  for candidate in candidates {
+  for index, candidate in candidates {
+    invariant 0 <= size <= first.size
+    invariant every earlier in candidates[..index] {
+      starts_with(case, earlier.text.char_list(), first[..size])
+    }
+
+    invariant every other: Size {
+      if all_share(case, candidates, other) { other <= size }
+    }
+
     size = common_size(case, first[..size], candidate.text.char_list())
+  }
+
+  spec longest = size
+  prove all_share(case, candidates, longest)
+  prove every other: Size {
+    if is_whole_shared_size(case, candidates, other) { other == longest }
+  }
+
+  for candidate in candidates {
+    invariant 0 <= size <= longest
+    invariant if candidates.all(each_one => is_between_graphemes(each_one.text, longest)) {
+      size == longest
+    }
+
     size = whole_graphemes(candidate.text, size)
   }
 
@@ -80,6 +107,7 @@ pub fn shared_prefix(case: Case, candidates: [Candidate]) -> List<Char> {
 // Rounds a count of characters down, so that it doesn't split a flag or a letter from its accent.
 fn whole_graphemes(text: Str, char_count: Int) -> Int {
   claim 0 <= result <= max(char_count, 0)
+  claim if is_between_graphemes(text, char_count) { result == char_count }
 
   prefix = text.first_chars(char_count)
   end = unicode.grapheme_start(text, prefix.size)
@@ -103,6 +131,28 @@ pub spec fn distinct_matches(case: Case, typed: [Char], candidates: [Candidate])
   } else {
     earlier
   }
+}
+
+// Whether the candidates have exactly `size` characters in common, and a cut there would split
+// nothing that a person sees as one character.
+pub spec fn is_whole_shared_size(case: Case, candidates: [Candidate], size: Int) -> Bool {
+  all_share(case, candidates, size)
+    and not all_share(case, candidates, size + 1)
+    and every candidate in candidates { is_between_graphemes(candidate.text, size) }
+}
+
+spec fn all_share(case: Case, candidates: [Candidate], size: Int) -> Bool {
+  if candidates.size == 0 { return false }
+  first = candidates[0].text.char_list()
+  0 <= size <= first.size and every candidate in candidates {
+    starts_with(case, candidate.text.char_list(), first[..size])
+  }
+}
+
+spec fn is_between_graphemes(text: Str, char_count: Int) -> Bool {
+  if char_count < 0 or char_count > text.char_count() { return false }
+  offset = text.first_chars(char_count).size
+  unicode.grapheme_start(text, offset) == offset
 }
 
 spec fn is_same_letter(case: Case, a: Char, b: Char) -> Bool {

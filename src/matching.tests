@@ -30,3 +30,24 @@ test "the shared prefix doesn't split what a person sees as one character" {
   expect shared(:sensitive, ["cafes", "cafe\u{301}"]) == "caf"
   expect shared(:sensitive, ["to🇩🇪", "to🇩🇰"]) == "to"
 }
+
+// The proofs leave out where a cut has to move back, so this compares that with a plain search.
+test "the shared prefix is the longest run of whole graphemes that all have" {
+  pieces = ["", "e", "\u{301}", "🇩", "🇪", "\r", "\n", "\u{200d}", "👩"]
+  start = each(pieces) + each(pieces)
+  for first in pieces {
+    for second in pieces {
+      for third in pieces {
+        texts = [start + first + "e", start + second + first, start + third]
+        split = texts.map(text => unicode.graphemes(text).list())
+        var expected = ""
+        for index, grapheme in split[0] {
+          if not split.all(graphemes => graphemes.get(index) == grapheme) { break }
+          expected += grapheme
+        }
+
+        expect shared(:sensitive, texts.map(text => text[..])) == expected
+      }
+    }
+  }
+}

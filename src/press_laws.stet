@@ -54,6 +54,31 @@ fn the_matches_decide_a_press(edit session: Session, line: Line, key: Key) -> Pr
   )
 }
 
+// If several matches share more than was typed, Tab inserts all of it, as the first one spells it.
+fn the_whole_shared_prefix_goes_in(
+  edit session: Session,
+  line: Line,
+  key: Key,
+  size: Size,
+) -> ProofOnly<Bool> {
+  claim result
+
+  if open_menu(session, line) is not none { return proof_only(true) }
+  spec case = session.options.case
+  typed = session.word(line).reading.text
+  spec found = matching.distinct_matches(case, typed, offered(key))
+  reply = handle(edit session, line, key)
+  read_back = session.word(reply.line).reading.text
+  proof_only(
+    if found.size > 1 and matching.is_whole_shared_size(case, found, size) {
+      (reply.outcome is :extended) == (size > typed.size)
+        and (reply.outcome is not :extended or read_back == found[0].text.char_list()[..size])
+    } else {
+      true
+    }
+  )
+}
+
 // With the menu open, Tab selects the next match and Shift-Tab the one before, wrapping around.
 // Neither they nor an arrow change what the menu holds.
 fn an_open_menu_cycles(edit session: Session, line: Line, key: Key) -> Bool {
