@@ -152,3 +152,14 @@ fn an_edit_is_never_undone(session: Session, line: Line, char: Char) -> Bool {
     and typed.before == line.before + [char]
     and typed.after == line.after
 }
+
+// Nor does any other call, Tab included: it does just what it would do in a new session.
+fn an_edit_starts_afresh(edit session: Session, line: Line, call: Call) -> ProofOnly<Bool> {
+  claim result
+
+  if line == session.line { return proof_only(true) }
+  var fresh = Session(session.quoting, session.options)
+  expected = make(edit fresh, line, call)
+  reply = make(edit session, line, call)
+  proof_only(identical(reply, expected) and identical(session, fresh))
+}

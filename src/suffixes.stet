@@ -17,6 +17,8 @@ pub data Finished { line: Line, suffix: Suffix? = none }
 pub fn finish(quoting: Quoting, word: Word, candidate: Candidate) -> Finished {
   proved require word.is_whole(quoting)
   claim is_finished_with(quoting, word, result.line, candidate.text.char_list(), candidate.suffix)
+  claim (result.suffix is not none)
+    == adds_suffix(quoting, word, candidate.text.char_list(), candidate.suffix)
   claim if result.suffix is some(suffix) {
     candidate.suffix == suffix.char
       and writer.is_finished_as(quoting, word, suffix.without, candidate.text.char_list())
@@ -73,7 +75,7 @@ pub spec fn is_finished_with(
       written = line.before[..line.before.size - 1]
       writer.spells(quoting, word.lead, written, text)
         and writer.is_inside(parse(quoting, written).mode, none)
-        and (line.after == word.rest or [char] + line.after == word.rest)
+        and line.after == if word.rest.first() == char { word.rest[1..] } else { word.rest }
     }
     none | some(' ') => writer.is_finished_as(quoting, word, line, text)
     some(char) => {
@@ -84,5 +86,15 @@ pub spec fn is_finished_with(
         if text.last() == char { text } else { text + [char] },
       )
     }
+  }
+}
+
+// Whether finishing the word as `text` adds a suffix that wasn't in the line or the candidate.
+pub spec fn adds_suffix(quoting: Quoting, word: Word, text: [Char], suffix: Char?) -> Bool {
+  char = suffix else return false
+  if quoting.is_break(char) {
+    word.rest.first() != char
+  } else {
+    char != ' ' and text.last() != char
   }
 }
