@@ -95,6 +95,29 @@ fn selection_reads_back(edit session: Session, line: Line, key: Key) -> ProofOnl
   proof_only(read_back == text and writer.is_finished_as(session.quoting, word, reply.line, text))
 }
 
+// A word that ended in a quote ends in the same kind after any press that rewrites it, and one that
+// ended outside quotes stays out of them unless an escape won't do. The laws above and below say
+// more about the style, by `writer.is_written_as`.
+fn a_press_keeps_the_quote(edit session: Session, line: Line, key: Key) -> ProofOnly<Bool> {
+  claim result
+
+  reply = handle(edit session, line, key)
+  if reply.outcome is not :extended | :selected { return proof_only(true) }
+
+  word = session.word(if session.phase is :choosing(choice) { choice.origin } else { line })
+  text = session.word(reply.line).reading.text
+  spec began = styles.ending_quote(word.reading.mode)
+  spec mode = reader.parse(session.quoting, reply.line.before).mode
+  proof_only(
+    styles.keeps_style(session.quoting, word, reply.line.before, text)
+      and if began is none {
+        mode.open_quote() is none or styles.needs_new_quote(session.quoting, word, text)
+      } else {
+        styles.ending_quote(mode) == began
+      }
+  )
+}
+
 // An accepted selection reads back too, both with its suffix and once that's removed.
 fn accepted_word_reads_back(edit session: Session) -> ProofOnly<Bool> {
   claim result

@@ -123,3 +123,16 @@ pub proof fn breaks_only_grow(quoting: Quoting, lead: [Char], chars: [Char], siz
 
   if size < chars.size { breaks_only_grow(quoting, lead, chars, size + 1) }
 }
+
+pub proof fn text_only_grows(quoting: Quoting, lead: [Char], chars: [Char], size: Int) {
+  require 0 <= size <= chars.size
+  require parse(quoting, lead + chars[..size]).breaks == parse(quoting, lead + chars).breaks
+  decreases chars.size - size
+  claim parse(quoting, lead + chars[..size]).text.is_prefix_of(parse(quoting, lead + chars).text)
+
+  if size < chars.size {
+    parse_at(quoting, lead, chars, size)
+    breaks_only_grow(quoting, lead, chars, size + 1)
+    text_only_grows(quoting, lead, chars, size + 1)
+  }
+}

@@ -6,6 +6,8 @@ import ./conventions { Quoting }
 import ./lines { Line }
 import ./matching { Candidate, Case }
 import ./menus { Direction, Menu }
+import ./reader
+import ./styles
 import ./suffixes { Suffix }
 import ./words { Word }
 import ./writer

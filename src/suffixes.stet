@@ -73,7 +73,7 @@ pub spec fn is_finished_with(
     some(char) if quoting.is_break(char) => {
       if line.before.last() != char { return false }
       written = line.before[..line.before.size - 1]
-      writer.spells(quoting, word.lead, written, text)
+      writer.is_written_as(quoting, word, written, text)
         and writer.is_inside(parse(quoting, written).mode, none)
         and line.after == if word.rest.first() == char { word.rest[1..] } else { word.rest }
     }

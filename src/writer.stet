@@ -5,6 +5,7 @@
 import ./conventions { Quoting }
 import ./lines { Line }
 import ./reader { Mode, Reading, parse }
+import ./styles { adds_in }
 import ./words { Word }
 
 // Returns the line with the word changed to `text`, its quote closed and the caret after it.
@@ -38,11 +39,16 @@ fn respell(quoting: Quoting, word: Word, text: [Char]) -> Draft {
   claim spells(quoting, word.lead, result.chars, text)
   claim is_inside(parse(quoting, result.chars).mode, result.quote)
   claim if word.reading.mode.open_quote() is some(mark) { result.quote == mark }
+  claim adds_in(quoting, word, result.chars, result.quote)
+  claim styles.keeps_typing(quoting, word, result.chars, text)
+  claim result.quote == styles.ending_quote(word.reading.mode)
+    or (styles.needs_new_quote(quoting, word, text)
+      and result.quote == styles.new_quote(quoting, word))
 
   var kept = keepable(quoting, word, text), quote = style_of(word)
   fits_bare = text[kept.text_size..].all(char => can_go_bare(quoting, char))
   if quote is none and (text.is_empty() or not fits_bare) {
-    quote = last_quote(quoting, word.raw) else quoting.default_quote()
+    quote = last_quote(quoting, word) else quoting.default_quote()
     if not must_stay_bare(quoting, word.raw[..kept.raw_size]) { kept = Kept {} }
   }
 
@@ -51,6 +57,8 @@ fn respell(quoting: Quoting, word: Word, text: [Char]) -> Draft {
   for index in kept.text_size..text.size {
     invariant spells(quoting, word.lead, chars, text[..index])
     invariant is_inside(parse(quoting, chars).mode, quote)
+    invariant adds_in(quoting, word, chars, quote)
+    invariant (word.lead + word.raw[..kept.raw_size]).is_prefix_of(chars)
 
     add_char(quoting, edit chars, quote, text[index])
   }
@@ -64,11 +72,17 @@ fn style_of(word: Word) -> Char? {
 }
 
 // Returns the last quote that the person used anywhere in their word.
-fn last_quote(quoting: Quoting, typed: [Char]) -> Char? {
+fn last_quote(quoting: Quoting, word: Word) -> Char? {
+  proved require word.is_whole(quoting)
+  claim result == styles.last_used(quoting, word.lead, word.raw)
   claim if result is some(mark) { quoting.is_mark(mark) }
 
   var mode = Mode.bare, quote: Char? = none
-  for char in typed {
+  for index, char in word.raw {
+    invariant mode == parse(quoting, word.lead + word.raw[..index]).mode
+    invariant quote == styles.last_used(quoting, word.lead, word.raw[..index])
+
+    proof reader.parse_at(quoting, word.lead, word.raw, index)
     mode = reader.step(quoting, mode, char).mode
     quote = mode.open_quote() else quote
   }
@@ -84,6 +98,7 @@ data Kept { raw_size: Size = 0, text_size: Size = 0, quote: Char? = none }
 fn keepable(quoting: Quoting, word: Word, text: [Char]) -> Kept {
   proved require word.is_whole(quoting)
   claim result.is_right(quoting, word, text)
+  claim if styles.can_stay(quoting, word, text) { result.is_longest(quoting, word, word.raw.size) }
 
   var reading = Reading {}, kept = Kept {}
   for index, char in word.raw {
@@ -93,8 +108,11 @@ fn keepable(quoting: Quoting, word: Word, text: [Char]) -> Kept {
     invariant parsed.breaks == parse(quoting, word.lead).breaks
     invariant kept.is_right(quoting, word, text)
       and text[..kept.text_size].is_prefix_of(reading.text)
+    invariant kept.is_longest(quoting, word, index)
 
     proof reader.breaks_only_grow(quoting, word.lead, word.raw, index + 1)
+    proof reader.text_only_grows(quoting, word.lead, word.raw, index + 1)
+    proof reader.parse_at(quoting, word.lead, word.raw, index)
     mode = reading.mode
     is_syntax = reading.advance(quoting, char) is :add and is_exposed(quoting, mode, char)
     size = reading.text.size
@@ -141,6 +159,9 @@ fn switch_quote(quoting: Quoting, edit chars: List<Char>, from: Char?, to: Char?
   proved require is_settled_in(parse(quoting, chars).mode, from)
   proved require if to is some(mark) { quoting.is_mark(mark) }
   claim continues(quoting, old chars, chars, []) and is_inside(parse(quoting, chars).mode, to)
+  claim every word: Word {
+    if adds_in(quoting, word, old chars, to) { adds_in(quoting, word, chars, to) }
+  }
 
   if from == to { return }
   if from is some(mark) { chars.push(mark) }
@@ -152,6 +173,9 @@ fn add_char(quoting: Quoting, edit chars: List<Char>, quote: Char?, char: Char) 
   proved require quote is not none or can_go_bare(quoting, char)
   claim continues(quoting, old chars, chars, [char])
     and is_inside(parse(quoting, chars).mode, quote)
+  claim every word: Word {
+    if adds_in(quoting, word, old chars, quote) { adds_in(quoting, word, chars, quote) }
+  }
 
   spelling = spell(quoting, quote, char)
   proof reader.parse_at(quoting, chars, spelling, 0)
@@ -184,10 +208,20 @@ fn marks(quote: Char?) -> List<Char> {
 
 // Whether `line` is the word's line with just that word replaced, by one that reads as `text`.
 pub spec fn is_rewritten_as(quoting: Quoting, word: Word, line: Line, text: [Char]) -> Bool {
-  spells(quoting, word.lead, line.before, text)
+  is_written_as(quoting, word, line.before, text)
     and words.is_at_word_end(quoting, line)
-    and (line.after == word.rest
-      or (parse(quoting, line.before).mode is :quoted(mark) and line.after == [mark] + word.rest))
+    and line.after == match parse(quoting, line.before).mode {
+      // Only a quote that the person left open may stay open.
+      :quoted(mark) if word.reading.mode.open_quote() is none => [mark] + word.rest
+      else => word.rest
+    }
+}
+
+// Whether `chars` end with the word rewritten to read as `text`, in the person's style.
+pub spec fn is_written_as(quoting: Quoting, word: Word, chars: [Char], text: [Char]) -> Bool {
+  spells(quoting, word.lead, chars, text)
+    and styles.keeps_style(quoting, word, chars, text)
+    and styles.keeps_typing(quoting, word, chars, text)
 }
 
 // The same, and the word has no quote or escape left open.
@@ -219,4 +253,11 @@ spec fn Kept.is_right(self, quoting: Quoting, word: Word, text: [Char]) -> Bool 
     and @text_size <= text.size
     and spells(quoting, word.lead, word.lead + word.raw[..@raw_size], text[..@text_size])
     and is_settled_in(parse(quoting, word.lead + word.raw[..@raw_size]).mode, @quote)
+}
+
+// Whether no more of the first `limit` typed characters could be kept.
+spec fn Kept.is_longest(self, quoting: Quoting, word: Word, limit: Int) -> Bool {
+  every size in 0..=min(limit, word.raw.size) {
+    if parse(quoting, word.lead + word.raw[..size]).mode is :bare | :quoted(_) { size <= @raw_size }
+  }
 }

@@ -1,0 +1,96 @@
+// What it means to carry on in the person's quoting style. Only claims use these definitions, and
+// they're kept apart from the writer so that one slip can't change both.
+//
+// Throughout, `chars` is a line up to the end of its rewritten word.
+
+import ./conventions { Quoting }
+import ./reader { Mode, parse }
+import ./words { Word }
+
+// Tab writes in the quote that the word ended in, or outside quotes if it ended there. Only where
+// an escape won't do may it open a quote, which is then the last one that the person used, if any.
+pub spec fn keeps_style(quoting: Quoting, word: Word, chars: [Char], text: [Char]) -> Bool {
+  opaque
+
+  is_written_in(quoting, word, chars, ending_quote(word.reading.mode))
+    or (needs_new_quote(quoting, word, text)
+      and is_written_in(quoting, word, chars, new_quote(quoting, word)))
+}
+
+pub spec fn ending_quote(mode: Mode) -> Char? {
+  match mode {
+    :quoted(mark) | :after_quoted_escape(mark) | :after_quote(mark) => mark
+    :bare | :after_escape => none
+  }
+}
+
+pub spec fn needs_new_quote(quoting: Quoting, word: Word, text: [Char]) -> Bool {
+  ending_quote(word.reading.mode) is none
+    and (text.size == 0
+      or text.any(
+        char => quoting.needs_protection(char)
+          and (quoting.escape is none or quoting.is_joined(char))
+      ))
+}
+
+pub spec fn new_quote(quoting: Quoting, word: Word) -> Char? {
+  last_used(quoting, word.lead, word.raw) else quoting.default_quote()
+}
+
+pub spec fn last_used(quoting: Quoting, lead: [Char], raw: [Char]) -> Char? {
+  if raw.size == 0 { return none }
+  parse(quoting, lead + raw).mode.open_quote() else last_used(quoting, lead, raw[..raw.size - 1])
+}
+
+pub spec fn is_written_in(quoting: Quoting, word: Word, chars: [Char], quote: Char?) -> Bool {
+  mode = parse(quoting, chars).mode
+  adds_in(quoting, word, chars, quote)
+    and if quote is none { mode.open_quote() is none } else { ending_quote(mode) == quote }
+}
+
+// Whether all that Tab added to `chars` is in the style of `quote`. It opens no other quote,
+// and steps outside this one only for a character that it can't hold.
+pub spec fn adds_in(quoting: Quoting, word: Word, chars: [Char], quote: Char?) -> Bool {
+  if chars.is_prefix_of(word.lead + word.raw) { return true }
+  earlier = chars[..chars.size - 1]
+  char = chars[chars.size - 1]
+  next = reader.step(quoting, parse(quoting, earlier).mode, char)
+  adds_in(quoting, word, earlier, quote) and match (next.mode.open_quote(), quote) {
+    (some(open), _) => quote == open
+    (none, some(mark)) => next.effect is :nothing or char == mark or quoting.excludes(mark, char)
+    (none, none) => true
+  }
+}
+
+// What was typed stays as it is, apart from a closing quote or an unfinished escape at its end.
+// That's so unless the word's case is corrected, it needs a new quote, or it has loose syntax.
+pub spec fn keeps_typing(quoting: Quoting, word: Word, chars: [Char], text: [Char]) -> Bool {
+  opaque
+
+  if not can_stay(quoting, word, text) or needs_new_quote(quoting, word, text) { return true }
+  every size in 0..=word.raw.size {
+    if parse(quoting, word.lead + word.raw[..size]).mode is :bare | :quoted(_) {
+      (word.lead + word.raw[..size]).is_prefix_of(chars)
+    }
+  }
+}
+
+// Whether `text` continues the word, and the only syntax that was typed in it is meant to expand
+// and is followed by more of the word, like the ~ of ~/.
+pub spec fn can_stay(quoting: Quoting, word: Word, text: [Char]) -> Bool {
+  word.reading.text.is_prefix_of(text) and every index in 0..word.raw.size {
+    earlier = parse(quoting, word.lead + word.raw[..index])
+    if is_syntax(quoting, earlier.mode, word.raw[index]) {
+      quoting.is_expanded(word.raw[index]) and earlier.text.size + 1 < word.reading.text.size
+    }
+  }
+}
+
+// Whether `char` is part of the word's text here, but a shell would give it some other meaning.
+pub spec fn is_syntax(quoting: Quoting, mode: Mode, char: Char) -> Bool {
+  reader.step(quoting, mode, char).effect is :add and match mode {
+    :bare | :after_quote(_) => quoting.is_special(char)
+    :quoted(mark) => quoting.escapes_inside(mark, char) or quoting.excludes(mark, char)
+    :after_escape | :after_quoted_escape(_) => false
+  }
+}
