@@ -1,5 +1,6 @@
-// What it means to carry on in the person's quoting style. Only claims use these definitions, and
-// they're kept apart from the writer so that one slip can't change both.
+// What it means to carry on in the person's quoting style, and to quote all that needs it. Only
+// claims use these definitions, and they're kept apart from the writer so that one slip can't
+// change both.
 //
 // Throughout, `chars` is a line up to the end of its rewritten word.
 
@@ -86,10 +87,27 @@ pub spec fn can_stay(quoting: Quoting, word: Word, text: [Char]) -> Bool {
   }
 }
 
+// Whether every character of the word is protected from being taken as syntax, apart from one
+// that's meant to expand and is where the person typed it. Reading back doesn't cover this, since
+// the reader takes a bare * or $ for an ordinary character.
+pub spec fn is_protected(quoting: Quoting, word: Word, chars: [Char]) -> Bool {
+  if chars.size <= word.lead.size { return true }
+  earlier = chars[..chars.size - 1]
+  char = chars[chars.size - 1]
+  mode = parse(quoting, earlier).mode
+  is_meant = quoting.is_expanded(char) and chars.is_prefix_of(word.lead + word.raw)
+
+  // An escape would remove this newline, so a quote is all the protection that it can have.
+  is_quoted_newline = quoting.is_joined(char) and mode is :quoted(_)
+  is_protected(quoting, word, earlier)
+    and (not is_syntax(quoting, mode, char) or is_meant or is_quoted_newline)
+}
+
 // Whether `char` is part of the word's text here, but a shell would give it some other meaning.
 pub spec fn is_syntax(quoting: Quoting, mode: Mode, char: Char) -> Bool {
   reader.step(quoting, mode, char).effect is :add and match mode {
-    :bare | :after_quote(_) => quoting.is_special(char)
+    :bare => quoting.is_special(char)
+    :after_quote(mark) => char != mark and quoting.is_special(char)
     :quoted(mark) => quoting.escapes_inside(mark, char) or quoting.excludes(mark, char)
     :after_escape | :after_quoted_escape(_) => false
   }

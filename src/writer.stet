@@ -5,7 +5,7 @@
 import ./conventions { Quoting }
 import ./lines { Line }
 import ./reader { Mode, Reading, parse }
-import ./styles { adds_in }
+import ./styles { adds_in, is_protected }
 import ./words { Word }
 
 // Returns the line with the word changed to `text`, its quote closed and the caret after it.
@@ -41,6 +41,7 @@ fn respell(quoting: Quoting, word: Word, text: [Char]) -> Draft {
   claim if word.reading.mode.open_quote() is some(mark) { result.quote == mark }
   claim adds_in(quoting, word, result.chars, result.quote)
   claim styles.keeps_typing(quoting, word, result.chars, text)
+  claim is_protected(quoting, word, result.chars)
   claim result.quote == styles.ending_quote(word.reading.mode)
     or (styles.needs_new_quote(quoting, word, text)
       and result.quote == styles.new_quote(quoting, word))
@@ -57,7 +58,7 @@ fn respell(quoting: Quoting, word: Word, text: [Char]) -> Draft {
   for index in kept.text_size..text.size {
     invariant spells(quoting, word.lead, chars, text[..index])
     invariant is_inside(parse(quoting, chars).mode, quote)
-    invariant adds_in(quoting, word, chars, quote)
+    invariant adds_in(quoting, word, chars, quote) and is_protected(quoting, word, chars)
     invariant (word.lead + word.raw[..kept.raw_size]).is_prefix_of(chars)
 
     add_char(quoting, edit chars, quote, text[index])
@@ -98,6 +99,7 @@ data Kept { raw_size: Size = 0, text_size: Size = 0, quote: Char? = none }
 fn keepable(quoting: Quoting, word: Word, text: [Char]) -> Kept {
   proved require word.is_whole(quoting)
   claim result.is_right(quoting, word, text)
+  claim is_protected(quoting, word, word.lead + word.raw[..result.raw_size])
   claim if styles.can_stay(quoting, word, text) { result.is_longest(quoting, word, word.raw.size) }
 
   var reading = Reading {}, kept = Kept {}
@@ -109,6 +111,8 @@ fn keepable(quoting: Quoting, word: Word, text: [Char]) -> Kept {
     invariant kept.is_right(quoting, word, text)
       and text[..kept.text_size].is_prefix_of(reading.text)
     invariant kept.is_longest(quoting, word, index)
+    invariant is_protected(quoting, word, word.lead + word.raw[..index])
+    invariant is_protected(quoting, word, word.lead + word.raw[..kept.raw_size])
 
     proof reader.breaks_only_grow(quoting, word.lead, word.raw, index + 1)
     proof reader.text_only_grows(quoting, word.lead, word.raw, index + 1)
@@ -130,6 +134,7 @@ fn keepable(quoting: Quoting, word: Word, text: [Char]) -> Kept {
 // would turn a file called $(reboot) into a command.
 fn is_exposed(quoting: Quoting, mode: Mode, char: Char) -> Bool {
   match mode {
+    :after_quote(mark) if char == mark => false
     :bare | :after_quote(_) => quoting.is_special(char)
     :quoted(mark) => quoting.escapes_inside(mark, char) or quoting.excludes(mark, char)
     :after_escape | :after_quoted_escape(_) => false
@@ -163,6 +168,10 @@ fn switch_quote(quoting: Quoting, edit chars: List<Char>, from: Char?, to: Char?
     if adds_in(quoting, word, old chars, to) { adds_in(quoting, word, chars, to) }
   }
 
+  claim every word: Word {
+    if is_protected(quoting, word, old chars) { is_protected(quoting, word, chars) }
+  }
+
   if from == to { return }
   if from is some(mark) { chars.push(mark) }
   if to is some(mark) { chars.push(mark) }
@@ -175,6 +184,10 @@ fn add_char(quoting: Quoting, edit chars: List<Char>, quote: Char?, char: Char) 
     and is_inside(parse(quoting, chars).mode, quote)
   claim every word: Word {
     if adds_in(quoting, word, old chars, quote) { adds_in(quoting, word, chars, quote) }
+  }
+
+  claim every word: Word {
+    if is_protected(quoting, word, old chars) { is_protected(quoting, word, chars) }
   }
 
   spelling = spell(quoting, quote, char)
@@ -217,11 +230,13 @@ pub spec fn is_rewritten_as(quoting: Quoting, word: Word, line: Line, text: [Cha
     }
 }
 
-// Whether `chars` end with the word rewritten to read as `text`, in the person's style.
+// Whether `chars` end with the word rewritten to read as `text`, in the person's style and with
+// nothing left for a shell to expand.
 pub spec fn is_written_as(quoting: Quoting, word: Word, chars: [Char], text: [Char]) -> Bool {
   spells(quoting, word.lead, chars, text)
     and styles.keeps_style(quoting, word, chars, text)
     and styles.keeps_typing(quoting, word, chars, text)
+    and is_protected(quoting, word, chars)
 }
 
 // The same, and the word has no quote or escape left open.
