@@ -13,8 +13,9 @@ pub fn Mode.open_quote(self) -> Char? {
   }
 }
 
-// What one character does to the word that's being read.
-pub type Effect = nothing | add | add_after(Char) | end_word
+// What one character does to the word that's being read. Each Char is an escape character that has
+// turned out to be ordinary.
+pub type Effect = nothing | add | add_after(Char) | add_only(Char) | end_word
 
 pub data Step { mode: Mode, effect: Effect = :nothing }
 
@@ -43,6 +44,11 @@ pub fn step(quoting: Quoting, mode: Mode, char: Char) -> Step {
     :after_quoted_escape(mark) => {
       if quoting.is_joined(char) { return Step { mode: :quoted(mark) } }
       if quoting.escape is some(escape) and not quoting.escapes_inside(mark, char) {
+        // The escape was ordinary, so it doesn't stop a mark from closing the quote.
+        if char == mark {
+          return Step { mode: :after_quote(mark), effect: :add_only(escape) }
+        }
+
         return Step { mode: :quoted(mark), effect: :add_after(escape) }
       }
 
@@ -66,6 +72,7 @@ pub fn Reading.advance(edit self, quoting: Quoting, char: Char) -> Effect {
     :nothing => {}
     :add => @text.push(char)
     :add_after(escape) => @text.extend([escape, char])
+    :add_only(escape) => @text.push(escape)
     :end_word => @text.clear()
   }
 
@@ -99,6 +106,7 @@ pub spec fn applied(text: [Char], effect: Effect, char: Char) -> [Char] {
     :nothing => text
     :add => text + [char]
     :add_after(escape) => text + [escape, char]
+    :add_only(escape) => text + [escape]
     :end_word => []
   }
 }
