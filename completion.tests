@@ -148,6 +148,12 @@ test "a space that was already there is stepped over, and never removed" {
   expect field.press(:remove_suffix) == (:unchanged, "cp notes ^backup")
 }
 
+test "a candidate that ends in its separator leaves an open quote open" {
+  var field = Field("cd '/^; ls", folders())
+  expect field.press(:tab) == (:finished, "cd '/^; ls")
+  expect field.session.word(field.reply.line).text() == "/"
+}
+
 test "a suffix isn't removed after another edit" {
   var field = Field("n^", files())
   _ = field.press(:tab)
@@ -235,8 +241,12 @@ test "the rules hold through any keys" (
       :finished => {
         var session = copy field.session
 
-        // The caret may have stepped over a space, so the word is found by where it starts.
-        bare = Line(session.remove_suffix(line).line.text(), session.word(was).start())
+        // The caret may have stepped over a space, so then the word is found by where it starts.
+        var bare = session.remove_suffix(line).line
+        if suffix is some(char) and dialect.is_break(char) {
+          bare = Line(bare.text(), session.word(was).start())
+        }
+
         read_back = session.word(bare).text()
 
         // A separator that the person typed can't be removed, so it's still in the word.
