@@ -1,6 +1,6 @@
 // The ways to arrive at a completed word, for the scripts that have another program read it.
 
-import completion { Candidate, Line, Outcome, Quoting, Reply, Session }
+import completion { Candidate, Line, Options, Outcome, Quoting, Reply, Session }
 
 pub type Journey =
   | finished
@@ -27,7 +27,12 @@ pub fn sample(quoting: Quoting, gap: Char, opening: Str, journey: Journey) -> Sa
     for ending in ["{char}", "{char}a", "a{char}{char}é", "\\{char}"] {
       rest = if journey is :before_another_word { "{gap}next" } else { "" }
       line = Line.around_caret(before, (after else "") + rest)
-      var field = Field { session: Session(quoting), line, gap }
+      var field = Field {
+        session: Session(quoting, Options { suffix_removers: "{gap}" }),
+        line,
+        gap,
+      }
+
       text = field.session.word(line).text() + ending
       sample.words += field.travel(journey, text)
       sample.line += field.line.text()
