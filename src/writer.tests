@@ -61,8 +61,22 @@ test "a word that needs a quote gets the kind that it already has" {
   expect finished(`a\"b^`, "a\"b\n") == "'a\"b\n'^"
 }
 
+test "a console's words are quoted for any whitespace, and for nothing else but a quote" {
+  for code in 1..128 {
+    char = Char(u8(code))
+    expected = match char {
+      ' ' | '\t' | '\r' | '\n' => "\"a{char}\"^"
+      '"' => `"a"""^`
+      else => "a{char}^"
+    }
+
+    expect finished("^", "a{char}", Quoting.double_quotes()) == expected
+  }
+}
+
 test "an exclamation mark is kept out of double quotes" {
   expect finished(`"hi^`, "hi!there") == `"hi"\!"there"^`
+  expect finished(`'hi^`, "hi!there") == `'hi!there'^`
 }
 
 test "an extended word leaves the caret inside its quotes" {

@@ -28,5 +28,36 @@ fn main() -> u8 {
     }
   }
 
-  0
+  if exec.which("bash") is none or is_nothing_expanded() { 0 } else { 1 }
+}
+
+// The proofs take the list of special characters as given, so these words check it. Each would
+// change if it weren't quoted. Bash reads them as at a prompt, where ! recalls an earlier command.
+fn is_nothing_expanded() -> Bool {
+  var script = "set -o history -o histexpand\n: earlier\n", expected = ""
+  for opening in ["", "'", "\""] {
+    for text in [
+      "/de?",
+      "/de*",
+      "/[d]ev",
+      `{a,b}`,
+      `{1..3}`,
+      "~",
+      "a=~",
+      "!!",
+      "a!:b",
+      "$$",
+      "`id`",
+    ] {
+      var session = Session(Quoting.posix())
+      word = session.tab(Line.around_caret(opening), [Candidate { text }]).line.text()
+      script += "printf '<%s>' {word}\n"
+      expected += "<{text}>"
+    }
+  }
+
+  options = exec.Start { input_permit: exec.any_input() }
+  printed = exec.output(exec.any_command(["bash"]), options, timeout: 30s, input: script.bytes)
+  if printed != expected { Log.line("bash expanded a completed word: {printed}") }
+  printed == expected
 }
