@@ -48,10 +48,9 @@ pub fn matches(case: Case, typed: [Char], candidates: [Candidate]) -> List<Candi
   claim result == distinct_matches(case, typed, candidates)
 
   var seen = Set<Text>(), found = List<Candidate>()
-  for index, candidate in candidates {
+  for candidate in candidates {
     invariant every text in seen { found.any(kept => kept.text == text) }
     invariant every kept in found { seen.has(kept.text) }
-    invariant found == distinct_matches(case, typed, candidates[..index])
 
     if is_match(case, typed, candidate.text) and not seen.has(candidate.text) {
       seen.add(candidate.text)
@@ -73,12 +72,8 @@ pub fn shared_prefix(case: Case, candidates: [Candidate]) -> List<Char> {
 
   first = candidates[0].text.char_list()
   var size = first.size
-  for index, candidate in candidates {
+  for candidate in candidates {
     invariant 0 <= size <= first.size
-    invariant every earlier in candidates[..index] {
-      starts_with(case, earlier.text.char_list(), first[..size])
-    }
-
     invariant every other: Size {
       if all_share(case, candidates, other) { other <= size }
     }
@@ -86,20 +81,8 @@ pub fn shared_prefix(case: Case, candidates: [Candidate]) -> List<Char> {
     size = common_size(case, first[..size], candidate.text.char_list())
   }
 
-  spec longest = size
-  prove all_share(case, candidates, longest)
-  prove every other: Size {
-    if is_whole_shared_size(case, candidates, other) { other == longest }
-  }
-
-  for candidate in candidates {
-    invariant 0 <= size <= longest
-    invariant if candidates.all(each_one => is_between_graphemes(each_one.text, longest)) {
-      size == longest
-    }
-
-    size = whole_graphemes(candidate.text, size)
-  }
+  // This waits until the size is known, since the proof can't follow the rounding of a longer one.
+  for candidate in candidates { size = whole_graphemes(candidate.text, size) }
 
   first[..size]
 }

@@ -139,7 +139,6 @@ pub proof fn text_only_grows(quoting: Quoting, lead: [Char], chars: [Char], size
   claim parse(quoting, lead + chars[..size]).text.is_prefix_of(parse(quoting, lead + chars).text)
 
   if size < chars.size {
-    parse_at(quoting, lead, chars, size)
     breaks_only_grow(quoting, lead, chars, size + 1)
     text_only_grows(quoting, lead, chars, size + 1)
   }

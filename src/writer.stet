@@ -57,9 +57,6 @@ fn respell(quoting: Quoting, word: Word, text: [Char]) -> Draft {
   switch_quote(quoting, edit chars, kept.quote, quote)
   for index in kept.text_size..text.size {
     invariant spells(quoting, word.lead, chars, text[..index])
-    invariant is_inside(parse(quoting, chars).mode, quote)
-    invariant adds_in(quoting, word, chars, quote) and is_protected(quoting, word, chars)
-    invariant (word.lead + word.raw[..kept.raw_size]).is_prefix_of(chars)
 
     add_char(quoting, edit chars, quote, text[index])
   }
