@@ -4,6 +4,7 @@
 - **What does Tab complete when the caret is inside a word?** The spec only says to find the word's real extent. Here the whole word is the prefix, so `do|cu` becomes `documents`, and `ma|.txt` doesn't match `main.txt`. Matching only what's before the caret would have to delete the rest of the word, or leave it stuck to the candidate.
 - **Does the menu open at once when the first press has nothing to insert?** The spec says "on another press", so here it always takes a second one.
 - **Should Tab quote a special character that the person typed bare?** Here it does when it rewrites the word, so `a*` becomes `a\*b`. The exception is a typed `~`, or `~/` could never be completed. So a shell may still expand a file that's really called `~name`. `Quoting.posix("")` quotes that too.
+- **Should Tab quote a word that a shell's grammar gives a meaning to?** Here it doesn't, since conventions only describe characters. So a file called `2`, completed directly before `>out`, reads as the redirection `2>out` while it's selected or once its space is removed. The same goes for a command called `if` or `a=b`.
 
 ## Rules that always hold
 1. A candidate that Tab inserts reads back as exactly that candidate, whatever characters it holds.
@@ -12,6 +13,7 @@
 4. Completing a word leaves the rest of my line alone.
 5. Tab carries on in the quoting style that I began.
 6. Only a space or separator that Tab has just added is ever removed for me, and an edit that I made since is never undone.
+7. When Tab rewrites my word, it leaves no special character unquoted, except one that I typed to be expanded.
 
 ## Other behavior
 - Candidates match by prefix, without Unicode normalization. They keep the caller's order, and of those with the same text only the first counts.
@@ -21,9 +23,10 @@
 - While a word is unfinished, or ends in a separator, a quote that the person left open stays open. Any other quote is closed just after the caret.
 - A word's style is the quote that it ends in, open or closed. A word that ends outside quotes gets escapes.
 - If an escape won't do, the word gets the last quote that it used, or else the conventions' first. That's for a newline in a shell, an empty candidate, or conventions with no escape character. If they have no quotes, an empty candidate inserts nothing.
-- A typed character that's meant to expand is quoted after all if Tab would put a special character or a quote right after it. So `"$` becomes `"$HOME"`, but `"\$(reboot)"`.
+- A typed character that's meant to expand is quoted after all if Tab would put a special character or a quote right after it. So `"$` becomes `"$HOME"`, but `"\$(reboot)"`. If that's a new quote, it goes around the whole word.
 - A suffix that ends words, such as a space or a list's comma, goes outside the quotes. If one is already there, the caret steps over it, and it isn't removable.
 - No space is added where spaces don't end words, and no separator after a candidate that already ends with it.
+- A suffix stays removable through an arrow, `accept` or `cancel` that had no menu to act on.
 - A typed space doesn't remove a suffix that ends words, so a list keeps its comma.
 - A selection has no suffix until it's accepted. Typing its suffix accepts it, and that suffix isn't removable. Any other character goes right after it.
 - Accepting with nothing selected cancels the menu.

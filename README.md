@@ -57,12 +57,40 @@ To find candidates, `session.word(line).text()` gives the word at the caret, unq
 demo/main.stet is a small prompt to start from. Build it with `stet build demo/main.stet -o tmp/demo`. Run `tmp/demo` for a tour, or give it keys, as in `tmp/demo 'ls Su' TAB d TAB TAB TAB ENTER`.
 
 ## What's proved
-These hold for any line, any candidates and any conventions that `Quoting.new` accepts (src/laws.stet). They're about calls that return: indexes and arithmetic that the compiler can't prove safe are checked at run time.
+These hold for any line, any candidates and any conventions that `Quoting.new` accepts. The laws are in src/laws.stet, src/press_laws.stet and src/typing_laws.stet.
+
+**The word**
 - A candidate that's finished, cycled to or accepted reads back as exactly that candidate, followed by any suffix. The rest of the line is unchanged.
-- Extending a word makes it longer, and every candidate that matched it still does.
+- In a word that Tab rewrites, every character that the conventions call special is protected, except one that's meant to expand and is where the person typed it.
+- Tab writes in the quote that the word ended in, and steps out of it only for a character that it can't hold. A word that ended outside quotes gets no new quote, unless it's empty or has a character that an escape can't protect. A quote that was closed is closed again.
+- What was typed stays as it was, apart from a closing quote or an unfinished escape at its end. That doesn't cover a word whose case is corrected, that may need a new quote, or that has an unprotected special character, other than one such as the `~` of `~/`.
+
+**Presses**
+- With no match, Tab leaves the line alone. With one, it finishes the word. With several, it extends the word if it can, and otherwise opens the menu on the second press.
+- Extending inserts all that the matches share, and every candidate that matched still does. Where what they share ends inside a flag or between a letter and its accent, how much is inserted is only tested.
+- The menu holds exactly the matches, in order and without repeats. Tab and Shift-Tab select the next and the previous one.
 - However long the cycling goes on, canceling restores the line and caret from before the menu opened.
-- If you pass a line other than the last one returned, `cancel`, `accept` and `remove_suffix` return it as it is, and `type_char` only inserts its character.
 
-"Reads back" means by this package's own reader. That it agrees with `sh` and with the `shlex` library is only tested.
+**Typing**
+- After any series of calls, a suffix is only removed if the last call to do anything was a Tab or an `accept` that added it. Then `remove_suffix` or one of the `suffix_removers` removes it, and the word still reads back as the candidate.
+- Otherwise a typed character is simply inserted, unless it's the suffix that was just added, or the suffix of the menu's selection, which it finishes.
+- If you pass a line other than the last one returned, every call acts as it would in a new session, so your edit is never undone.
 
-Also only tested are: which press does what, that the longest shared prefix is the one inserted, that the quoting style is kept, which keys remove a suffix, the menu's layout and movement, and converting lines and words to and from text and byte offsets.
+### Where the proofs stop
+- They're about calls that return. Indexes and arithmetic that the compiler can't prove safe are checked at run time.
+- "Reads back" means by this package's own reader. The proofs also take as given that a `Quoting` holds what you described, and what the `unicode` library says about case and graphemes.
+- They're about a word's quoting, and not a shell's grammar. A shell still gives its own meaning to a word such as `if`, `a=b`, or a `2` that's directly before `>`.
+
+## What's only tested
+| What | Against |
+|-|-|
+| The reader, under drawn conventions | A second reader, written from the documentation (src/plain_reader.tests) |
+| Whole sessions | A plain model that uses that reader (tests/model.tests) |
+| The POSIX conventions and their special characters | `sh`, `bash` if it's installed, and the `shlex` library |
+| The doubled-quote conventions, and three custom ones | Python's `csv` and `shlex`, so test/other_readers.stet needs `python3` |
+| How far a shared prefix moves back to keep a character whole | A plain search |
+| That a typed `$` that's meant to expand isn't completed into `$(…)` | Examples |
+| The menu's layout, and where the arrows go | Examples, and every small menu |
+| Converting lines and words to and from text and byte offsets | Examples, and drawn lines |
+
+The shells and Python read words that were finished at once, extended first, selected or accepted, and words whose separator or suffix was kept or removed.

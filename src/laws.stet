@@ -1,5 +1,6 @@
 // The rules in NOTES.md, each as a function that makes a session's public calls and says whether
-// the rule held. They're proved for every state of a session, and are never run.
+// the rule held. They're proved for every state of a session, and are never run. press_laws.stet
+// and typing_laws.stet have more.
 
 part of sessions
 
