@@ -13,7 +13,9 @@ fn main() -> u8 {
 
       // Bash also expands braces, which a plain sh leaves alone.
       for shell in if exec.which("bash") is none { ["sh"][..] } else { ["sh", "bash"][..] } {
-        printed = exec.output(exec.any_shell(shell, `printf '%s\0' ` + sample.line), timeout: 30s)
+        script = `printf '%s\0' ` + sample.line
+        options = exec.Start { input_permit: exec.any_input() }
+        printed = exec.output(exec.any_command([shell]), options, timeout: 30s, input: script.bytes)
         if not sample.is_read_as(printed, "{shell}, {journey} from {opening}") { failures += 1 }
       }
     }

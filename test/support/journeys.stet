@@ -81,7 +81,7 @@ fn Field.travel(edit self, journey: Journey, text: Str) -> List<Text> {
     }
     :selected => {
       @select_last(pair)
-      @line = Line.around_caret("{@line.text()}{@gap}")
+      @append_gap()
       [pair[1].text]
     }
     :accepted => {
@@ -114,10 +114,17 @@ fn Field.travel(edit self, journey: Journey, text: Str) -> List<Text> {
     }
     :before_another_word => {
       @tab([file], :finished)
-      @line = Line.around_caret("{@line.text()}{@gap}")
+      @append_gap()
       [text, "next"]
     }
   }
+}
+
+// Adds a gap at the end of the line, without telling the session.
+fn Field.append_gap(edit self) {
+  var text = @line.text()
+  text.push_char(@gap)
+  @line = Line.around_caret(text)
 }
 
 fn Field.select_last(edit self, pair: [Candidate]) {
