@@ -72,7 +72,7 @@ These hold for any line, any candidates and any conventions that `Quoting.new` a
 - However long the cycling goes on, canceling restores the line and caret from before the menu opened.
 
 **Typing**
-- After any series of calls, a suffix is only removed if the last call to do anything was a Tab or an `accept` that added it. Then `remove_suffix` or one of the `suffix_removers` removes it, and the word still reads back as the candidate.
+- After any series of calls, a suffix is only removed if the last call to do anything was a Tab or an `accept` that added it. Then `remove_suffix` removes it, and the word still reads back as the candidate. So does typing one of the `suffix_removers` that ends words, except for a space after a suffix that also ends them.
 - Otherwise a typed character is simply inserted, unless it's the suffix that was just added, or the suffix of the menu's selection, which it finishes.
 - If you pass a line other than the last one returned, every call acts as it would in a new session, so your edit is never undone.
 
