@@ -39,6 +39,24 @@ test "a typed $ that's meant to expand never becomes a command" {
   expect finished(`cat "${HO^`, `${HOME}`, quoting) == `cat "${HOME}"^`
 }
 
+// Bash reads $'…' as a third kind of quote, which \' doesn't close.
+test "a typed $ that's meant to expand is never left before an opening quote" {
+  (line, text, expected) = each(
+    (`$dir/'my^`, `$DIR/my\'; reboot; #`, `'$DIR/my\'\''; reboot; #'^`),
+    (`$dir/"my^`, "$DIR/my file", `"$DIR/my file"^`),
+    (`$*'^`, "$*a", `'$*a'^`),
+    (`$'a^`, `$a\n`, `'$a\n'^`),
+    ("$\\\n'a^", `$a\n`, `'$a\n'^`),
+    (`~/$'a^`, "~/$ab", `~/'$ab'^`),
+  )
+
+  expect finished(line, text, Quoting.posix("~$")) == expected
+}
+
+test "moving a closing quote doesn't join a typed $ to more syntax" {
+  expect finished(`"$"["^`, "$[1+1]", Quoting.posix("~$")) == `"\$[1+1]"^`
+}
+
 test "a closing quote moves to the end, and an unfinished escape isn't doubled" {
   expect finished(each(`"my f"^ x`, `"my f^" x`, `"my f^ x`), "my file") == `"my file"^ x`
   expect finished(`my\^`, "my file") == `my\ file^`
