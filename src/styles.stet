@@ -103,6 +103,37 @@ pub spec fn is_protected(quoting: Quoting, word: Word, chars: [Char]) -> Bool {
     and (not is_syntax(quoting, mode, char) or is_meant or is_quoted_newline)
 }
 
+// Whether nothing that follows a character that's left to expand turns it into other syntax, as in
+// $' or $(. No quote opens there, and anything else that's special is as the person typed it.
+pub spec fn makes_no_new_syntax(quoting: Quoting, word: Word, chars: [Char]) -> Bool {
+  if chars.size <= word.lead.size { return true }
+  earlier = chars[..chars.size - 1]
+  char = chars[chars.size - 1]
+  mode = parse(quoting, earlier).mode
+  opens_quote = mode is :bare and quoting.is_mark(char)
+  is_harmless =
+    not quoting.needs_protection(char) or quoting.escape == char or mode == :quoted(char)
+  is_typed = chars.is_prefix_of(word.lead + word.raw)
+  makes_no_new_syntax(quoting, word, earlier)
+    and (not begins_expansion(quoting, word, earlier)
+      or is_harmless
+      or (is_typed and not opens_quote))
+}
+
+// Whether `chars` end with a character that's left to expand. A shell joins lines first, so an
+// escaped newline after it doesn't count.
+pub spec fn begins_expansion(quoting: Quoting, word: Word, chars: [Char]) -> Bool {
+  if chars.size <= word.lead.size { return false }
+  earlier = chars[..chars.size - 1]
+  char = chars[chars.size - 1]
+  mode = parse(quoting, earlier).mode
+  if reader.step(quoting, mode, char).effect is :nothing and not quoting.is_mark(char) {
+    return begins_expansion(quoting, word, earlier)
+  }
+
+  is_syntax(quoting, mode, char) and not quoting.is_joined(char)
+}
+
 // Whether `char` is part of the word's text here, but a shell would give it some other meaning.
 pub spec fn is_syntax(quoting: Quoting, mode: Mode, char: Char) -> Bool {
   reader.step(quoting, mode, char).effect is :add and match mode {

@@ -5,7 +5,7 @@
 import ./conventions { Quoting }
 import ./lines { Line }
 import ./reader { Mode, Reading, parse }
-import ./styles { adds_in, is_protected }
+import ./styles { adds_in, is_protected, makes_no_new_syntax }
 import ./words { Word }
 
 // Returns the line with the word changed to `text`, its quote closed and the caret after it.
@@ -42,6 +42,7 @@ fn respell(quoting: Quoting, word: Word, text: [Char]) -> Draft {
   claim adds_in(quoting, word, result.chars, result.quote)
   claim styles.keeps_typing(quoting, word, result.chars, text)
   claim is_protected(quoting, word, result.chars)
+  claim makes_no_new_syntax(quoting, word, result.chars)
   claim result.quote == styles.ending_quote(word.reading.mode)
     or (styles.needs_new_quote(quoting, word, text)
       and result.quote == styles.new_quote(quoting, word))
@@ -234,6 +235,7 @@ pub spec fn is_written_as(quoting: Quoting, word: Word, chars: [Char], text: [Ch
     and styles.keeps_style(quoting, word, chars, text)
     and styles.keeps_typing(quoting, word, chars, text)
     and is_protected(quoting, word, chars)
+    and makes_no_new_syntax(quoting, word, chars)
 }
 
 // The same, and the word has no quote or escape left open.
