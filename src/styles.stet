@@ -77,12 +77,15 @@ pub spec fn keeps_typing(quoting: Quoting, word: Word, chars: [Char], text: [Cha
 }
 
 // Whether `text` continues the word, and the only syntax that was typed in it is meant to expand
-// and is followed by more of the word, like the ~ of ~/.
+// and is directly followed by a character of the word's text, like the ~ of ~/.
 pub spec fn can_stay(quoting: Quoting, word: Word, text: [Char]) -> Bool {
   word.reading.text.is_prefix_of(text) and every index in 0..word.raw.size {
-    earlier = parse(quoting, word.lead + word.raw[..index])
-    if is_syntax(quoting, earlier.mode, word.raw[index]) {
-      quoting.is_expanded(word.raw[index]) and earlier.text.size + 1 < word.reading.text.size
+    mode = parse(quoting, word.lead + word.raw[..index]).mode
+    if is_syntax(quoting, mode, word.raw[index]) {
+      quoting.is_expanded(word.raw[index])
+        and word.raw.get(index + 1) is some(next)
+        and not quoting.is_mark(next)
+        and quoting.escape != next
     }
   }
 }

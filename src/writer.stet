@@ -5,7 +5,7 @@
 import ./conventions { Quoting }
 import ./lines { Line }
 import ./reader { Mode, Reading, parse }
-import ./styles { adds_in, is_protected, makes_no_new_syntax }
+import ./styles { adds_in, begins_expansion, is_protected, makes_no_new_syntax }
 import ./words { Word }
 
 // Returns the line with the word changed to `text`, its quote closed and the caret after it.
@@ -47,10 +47,12 @@ fn respell(quoting: Quoting, word: Word, text: [Char]) -> Draft {
     or (styles.needs_new_quote(quoting, word, text)
       and result.quote == styles.new_quote(quoting, word))
 
-  var kept = keepable(quoting, word, text), quote = style_of(word)
+  var quote = style_of(word)
+  var kept = keepable(quoting, word, text, quote)
   fits_bare = text[kept.text_size..].all(char => can_go_bare(quoting, char))
   if quote is none and (text.is_empty() or not fits_bare) {
     quote = last_quote(quoting, word) else quoting.default_quote()
+    kept = keepable(quoting, word, text, quote)
     if not must_stay_bare(quoting, word.raw[..kept.raw_size]) { kept = Kept {} }
   }
 
@@ -58,6 +60,10 @@ fn respell(quoting: Quoting, word: Word, text: [Char]) -> Draft {
   switch_quote(quoting, edit chars, kept.quote, quote)
   for index in kept.text_size..text.size {
     invariant spells(quoting, word.lead, chars, text[..index])
+    invariant makes_no_new_syntax(quoting, word, chars)
+    invariant if begins_expansion(quoting, word, chars) and index < text.size {
+      not quoting.needs_protection(text[index])
+    }
 
     add_char(quoting, edit chars, quote, text[index])
   }
@@ -90,42 +96,93 @@ fn last_quote(quoting: Quoting, word: Word) -> Char? {
 }
 
 // The first `raw_size` typed characters read as the first `text_size` of the new text.
-data Kept { raw_size: Size = 0, text_size: Size = 0, quote: Char? = none }
+data Kept {
+  raw_size: Size = 0,
+  text_size: Size = 0,
+  quote: Char? = none,
+  expansion: Expansion = :outside,
+}
 
-// Finds how much of what was typed can stay as it is. That never ends with an unfinished escape,
-// which would capture the next character, or with a closing quote, which has to move.
-fn keepable(quoting: Quoting, word: Word, text: [Char]) -> Kept {
+// Whether what was typed ends with a character that's left to expand, such as the $ of $HOME.
+type Expansion = outside | begun
+
+// Finds how much of what was typed can stay as it is, if the rest is written in `quote`. That never
+// ends with an unfinished escape, which would capture the next character, or with a closing quote,
+// which has to move.
+fn keepable(quoting: Quoting, word: Word, text: [Char], quote: Char?) -> Kept {
   proved require word.is_whole(quoting)
   claim result.is_right(quoting, word, text)
-  claim is_protected(quoting, word, word.lead + word.raw[..result.raw_size])
-  claim if styles.can_stay(quoting, word, text) { result.is_longest(quoting, word, word.raw.size) }
+  claim result.can_go_on(quoting, text, quote)
+  claim if styles.can_stay(quoting, word, text)
+      and quote == styles.ending_quote(word.reading.mode) {
+    result.is_longest(quoting, word, word.raw.size)
+  }
 
-  var reading = Reading {}, kept = Kept {}
+  var reading = Reading {}, expansion = Expansion.outside
+  var kept = Kept {}, before_expansion = Kept {}
   for index, char in word.raw {
-    spec parsed = parse(quoting, word.lead + word.raw[..index])
+    spec typed = word.lead + word.raw[..index]
+    spec parsed = parse(quoting, typed)
 
     invariant reading.mode == parsed.mode and reading.text == parsed.text
-    invariant parsed.breaks == parse(quoting, word.lead).breaks
-    invariant kept.is_right(quoting, word, text)
-      and text[..kept.text_size].is_prefix_of(reading.text)
-    invariant kept.is_longest(quoting, word, index)
-    invariant is_protected(quoting, word, word.lead + word.raw[..index])
-    invariant is_protected(quoting, word, word.lead + word.raw[..kept.raw_size])
+    invariant parsed.breaks == parse(quoting, word.lead).breaks and reading.text.is_prefix_of(text)
+    invariant (expansion is :begun) == begins_expansion(quoting, word, typed)
+    invariant is_protected(quoting, word, typed) and makes_no_new_syntax(quoting, word, typed)
+    invariant kept.is_right(quoting, word, text) and kept.is_longest(quoting, word, index)
+    invariant before_expansion.is_right(quoting, word, text)
+      and before_expansion.expansion is :outside
+    invariant if styles.can_stay(quoting, word, text)
+        and (expansion is :begun or kept.expansion is :begun) {
+      reading.mode is :bare | :quoted(_)
+        and word.raw.get(index) is some(next)
+        and not quoting.is_mark(next)
+        and quoting.escape != next
+    }
 
     proof reader.breaks_only_grow(quoting, word.lead, word.raw, index + 1)
     proof reader.text_only_grows(quoting, word.lead, word.raw, index + 1)
     proof reader.parse_at(quoting, word.lead, word.raw, index)
     mode = reading.mode
-    is_syntax = reading.advance(quoting, char) is :add and is_exposed(quoting, mode, char)
+    start = reading.text.size
+    effect = reading.advance(quoting, char)
     size = reading.text.size
-    if is_syntax and not may_expand(quoting, word, text, char, size) { break }
-    if size > text.size or reading.text[kept.text_size..] != text[kept.text_size..size] { break }
+
+    // Bash takes $'…' for a different kind of quote, so this can't stay even though it was typed.
+    if expansion is :begun and mode is :bare and quoting.is_mark(char) { return before_expansion }
+
+    is_syntax = effect is :add and is_exposed(quoting, mode, char)
+    if is_syntax and not quoting.is_expanded(char) { break }
+    if size > text.size or reading.text[start..] != text[start..size] { break }
+
+    if is_syntax and not quoting.is_joined(char) {
+      expansion = :begun
+    } else if effect is not :nothing or quoting.is_mark(char) {
+      expansion = :outside
+    }
+
     if reading.mode is :bare | :quoted(_) {
-      kept = Kept { raw_size: index + 1, text_size: size, quote: reading.mode.open_quote() }
+      kept = Kept {
+        raw_size: index + 1,
+        text_size: size,
+        quote: reading.mode.open_quote(),
+        expansion,
+      }
+
+      if expansion is :outside { before_expansion = kept }
     }
   }
 
-  kept
+  if kept.can_go_on(quoting, text, quote) { kept } else { before_expansion }
+}
+
+// Whether the rest of `text` can be written in `quote` without changing what an expansion means.
+// Tab mustn't add syntax right after a $, since "$ and (reboot) make a command.
+fn Kept.can_go_on(self, quoting: Quoting, text: [Char], quote: Char?) -> Bool {
+  match @expansion {
+    :outside => true
+    :begun => @quote == quote
+      and not (text.get(@text_size) is some(next) and quoting.needs_protection(next))
+  }
 }
 
 // Whether a character that was typed in this mode would act as syntax. Left as it is, the $ of "$
@@ -139,23 +196,14 @@ fn is_exposed(quoting: Quoting, mode: Mode, char: Char) -> Bool {
   }
 }
 
-// Whether a typed character that's followed by `text[next..]` can keep its meaning. It can't if Tab
-// would add more syntax right after it, since "$ and (reboot) make a command.
-fn may_expand(quoting: Quoting, word: Word, text: [Char], char: Char, next: Int) -> Bool {
-  if not quoting.is_expanded(char) { return false }
-  following = text.get(next) else return true
-  word.reading.text.get(next) == following or not quoting.needs_protection(following)
-}
-
 fn can_go_bare(quoting: Quoting, char: Char) -> Bool {
   not quoting.needs_protection(char) or (quoting.escape is not none and not quoting.is_joined(char))
 }
 
 // A new quote looks best around the whole word, but that would stop a typed ~/ or $HOME from being
-// expanded. It still can't open directly after such a character, since bash gives $' a meaning.
+// expanded.
 fn must_stay_bare(quoting: Quoting, typed: [Char]) -> Bool {
-  last = typed.last() else return false
-  not quoting.is_expanded(last) and typed.any(char => quoting.is_expanded(char))
+  typed.any(char => quoting.is_expanded(char))
 }
 
 fn switch_quote(quoting: Quoting, edit chars: List<Char>, from: Char?, to: Char?) {
@@ -168,6 +216,13 @@ fn switch_quote(quoting: Quoting, edit chars: List<Char>, from: Char?, to: Char?
 
   claim every word: Word {
     if is_protected(quoting, word, old chars) { is_protected(quoting, word, chars) }
+  }
+
+  claim every word: Word {
+    if makes_no_new_syntax(quoting, word, old chars)
+        and not begins_expansion(quoting, word, old chars) {
+      makes_no_new_syntax(quoting, word, chars) and not begins_expansion(quoting, word, chars)
+    }
   }
 
   if from == to { return }
@@ -186,6 +241,13 @@ fn add_char(quoting: Quoting, edit chars: List<Char>, quote: Char?, char: Char) 
 
   claim every word: Word {
     if is_protected(quoting, word, old chars) { is_protected(quoting, word, chars) }
+  }
+
+  claim every word: Word {
+    if makes_no_new_syntax(quoting, word, old chars)
+        and not (begins_expansion(quoting, word, old chars) and quoting.needs_protection(char)) {
+      makes_no_new_syntax(quoting, word, chars) and not begins_expansion(quoting, word, chars)
+    }
   }
 
   spelling = spell(quoting, quote, char)
@@ -263,10 +325,13 @@ pub spec fn is_inside(mode: Mode, quote: Char?) -> Bool {
 }
 
 spec fn Kept.is_right(self, quoting: Quoting, word: Word, text: [Char]) -> Bool {
-  @raw_size <= word.raw.size
-    and @text_size <= text.size
-    and spells(quoting, word.lead, word.lead + word.raw[..@raw_size], text[..@text_size])
-    and is_settled_in(parse(quoting, word.lead + word.raw[..@raw_size]).mode, @quote)
+  if @raw_size > word.raw.size or @text_size > text.size { return false }
+  typed = word.lead + word.raw[..@raw_size]
+  spells(quoting, word.lead, typed, text[..@text_size])
+    and is_settled_in(parse(quoting, typed).mode, @quote)
+    and (@expansion is :begun) == begins_expansion(quoting, word, typed)
+    and is_protected(quoting, word, typed)
+    and makes_no_new_syntax(quoting, word, typed)
 }
 
 // Whether no more of the first `limit` typed characters could be kept.

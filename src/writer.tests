@@ -19,6 +19,8 @@ test "a word is finished in the style that it was begun in" {
 
 test "what was typed stays as it was" {
   expect finished(`~/\a'b'"c^`, "~/abc d") == `~/\a'b'"c d"^`
+  expect finished(`a~\ b^`, "a~ bc") == `a~\ bc^`
+  expect finished(`"$"a^`, "$ab", Quoting.posix("~$")) == `"$"ab^`
   expect finished(`~/"my f^`, "~/My File") == `~/"My File"^`
 }
 
@@ -43,7 +45,7 @@ test "a typed $ that's meant to expand never becomes a command" {
 test "a typed $ that's meant to expand is never left before an opening quote" {
   (line, text, expected) = each(
     (`$dir/'my^`, `$DIR/my\'; reboot; #`, `'$DIR/my\'\''; reboot; #'^`),
-    (`$dir/"my^`, "$DIR/my file", `"$DIR/my file"^`),
+    (`$dir/"my^`, "$DIR/my file", `"\$DIR/my file"^`),
     (`$*'^`, "$*a", `'$*a'^`),
     (`$'a^`, `$a\n`, `'$a\n'^`),
     ("$\\\n'a^", `$a\n`, `'$a\n'^`),
@@ -68,6 +70,7 @@ test "quotes are added where an escape won't do" {
   expect finished("a^", "a\nb") == "'a\nb'^"
   expect finished("~/a^", "~/a\nb") == "~/a'\nb'^"
   expect finished(`~/a\*^`, "~/a*\nb") == "~/a\\*'\nb'^"
+  expect finished(`~/a\~^`, "~/a~\nb") == "~/a\\~'\nb'^"
   expect finished("a$^", "a$\nb", Quoting.posix(each("~", "~$"))) == "'a$\nb'^"
   expect finished("echo ^", "") == "echo ''^"
 }
