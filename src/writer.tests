@@ -59,6 +59,19 @@ test "moving a closing quote doesn't join a typed $ to more syntax" {
   expect finished(`"$"["^`, "$[1+1]", Quoting.posix("~$")) == `"\$[1+1]"^`
 }
 
+test "a change of quotes never cuts a variable's name in two" {
+  (line, text, expected) = each(
+    (`$Dir/'my^`, "$DIR/my file", `'$DIR/my file'^`),
+    (`$DI^`, "$DIR/a\nb", "'$DIR/a\nb'^"),
+    (`~/$DI^`, "~/$DIR/a\nb", "~/'$DIR/a\nb'^"),
+    (`$DIR^`, "$DIR/a\nb", "$DIR'/a\nb'^"),
+    (`$DIR$^`, "$DIR$(a)", `$DIR\$\(a\)^`),
+    (`~/a^`, "~/ab\n", "~/a'b\n'^"),
+  )
+
+  expect finished(line, text, Quoting.posix("~$")) == expected
+}
+
 test "a closing quote moves to the end, and an unfinished escape isn't doubled" {
   expect finished(each(`"my f"^ x`, `"my f^" x`, `"my f^ x`), "my file") == `"my file"^ x`
   expect finished(`my\^`, "my file") == `my\ file^`
