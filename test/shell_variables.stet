@@ -1,0 +1,68 @@
+// Has bash read words that were completed after a typed variable. Each has to stand for its
+// candidate, either as it's spelled or with that same variable expanded.
+import completion { Candidate, Line, Options, Quoting, Session }
+import exec
+
+const value = "/value"
+
+const endings: List<Text> = ["/a", "/a b", "/A b", "/a\nb", "/a!$(echo no)", `/a\'; echo no; #`]
+
+// The ways to begin a word, in which V is the variable or the start of it.
+const beginnings: List<Text> = ["V", `V\`, `"V`, `"V"`, `"V"\`, "'V"]
+
+// The same, for a word that goes on past the whole variable.
+const paths: List<Text> = ["V/a", "V/'a", `V/"a`, "V'/a", `"V/a`, `"V"/a`, `"V"/'a`, `"V"'/a`]
+
+data Trial { typed: Text, variable: Text, must_expand: Bool = false }
+
+fn trials() -> List<Trial> {
+  var all = ["$'", `$"`, "$'D", `$"D`, "$\\\n'D"].map(typed => Trial { typed, variable: "$DIR" })
+  for spelling in ["$DIR", "$DIr", "$Dir", "$dir", `${DIR}`, `${Dir}`, `${dir}`] {
+    variable = spelling.upper_ascii()
+    for beginning in beginnings {
+      for size in 1..=spelling.size {
+        all.push(Trial { typed: beginning.replace("V", spelling[..size]), variable })
+      }
+    }
+
+    for path in paths {
+      all.push(Trial {
+        typed: path.replace("V", spelling),
+        variable,
+        must_expand: spelling == "$DIR",
+      })
+    }
+  }
+
+  all
+}
+
+fn Trial.passes(self, ending: Str) -> Bool {
+  text = @variable + ending
+  var session = Session(Quoting.posix("~$"), Options { case: :insensitive })
+  word = session.tab(Line.around_caret(@typed), [Candidate { text }]).line.text()
+
+  // The trap turns a syntax error into a wrong answer, so that the other trials still run.
+  script = "exec 2>&1\ntrap 'exit 0' EXIT\nDIR={value}\nprintf '<%s>' {word}\n"
+  options = exec.Start { input_permit: exec.any_input() }
+  printed = exec.output(exec.any_command(["bash"]), options, timeout: 30s, input: script.bytes)
+  is_right = printed == "<{value}{ending}>" or (printed == "<{text}>" and not @must_expand)
+  if not is_right {
+    Log.line("{@typed} became {word}, which bash read as {printed}")
+  }
+
+  is_right
+}
+
+fn main() -> u8 {
+  if exec.which("bash") is none { return 0 }
+
+  var failures = 0
+  for trial in trials() {
+    for ending in endings {
+      if not trial.passes(ending) { failures += 1 }
+    }
+  }
+
+  if failures == 0 { 0 } else { 1 }
+}
