@@ -86,8 +86,17 @@ pub spec fn can_stay(quoting: Quoting, word: Word, text: [Char]) -> Bool {
         and word.raw.get(index + 1) is some(next)
         and not quoting.is_mark(next)
         and quoting.escape != next
+        and not escapes_after_quote(quoting, word.lead + word.raw)
     }
   }
+}
+
+// Whether `chars` end with a closing quote and an unfinished escape. More text would go outside
+// that quote, so "$HO"\ can't be continued as $HOME.
+pub spec fn escapes_after_quote(quoting: Quoting, chars: [Char]) -> Bool {
+  chars.size > 0
+    and parse(quoting, chars).mode is :after_escape
+    and parse(quoting, chars[..chars.size - 1]).mode is :after_quote(_)
 }
 
 // Whether every character of the word is protected from being taken as syntax, apart from one

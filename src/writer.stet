@@ -2,6 +2,7 @@
 //
 // Throughout, a `quote` is the mark of an open quote, or none outside quotes.
 
+import unicode
 import ./conventions { Quoting }
 import ./lines { Line }
 import ./reader { Mode, Reading, parse }
@@ -103,8 +104,14 @@ data Kept {
   expansion: Expansion = :outside,
 }
 
-// Whether what was typed ends with a character that's left to expand, such as the $ of $HOME.
-type Expansion = outside | begun
+// Whether what was typed ends with a character that's left to expand, as in $, or in the name that
+// follows one, as in $HO.
+type Expansion = outside | begun | in_name
+
+// Conventions don't describe names, so this errs toward longer ones, such as the {HOME} of ${HOME}.
+fn may_be_in_name(quoting: Quoting, char: Char) -> Bool {
+  unicode.is_letter(char) or char.is_digit() or char == '_' or quoting.is_special(char)
+}
 
 // Finds how much of what was typed can stay as it is, if the rest is written in `quote`. That never
 // ends with an unfinished escape, which would capture the next character, or with a closing quote,
@@ -112,7 +119,7 @@ type Expansion = outside | begun
 fn keepable(quoting: Quoting, word: Word, text: [Char], quote: Char?) -> Kept {
   proved require word.is_whole(quoting)
   claim result.is_right(quoting, word, text)
-  claim result.can_go_on(quoting, text, quote)
+  claim if result.expansion is :begun { result.can_go_on(quoting, text, quote) }
   claim if styles.can_stay(quoting, word, text)
       and quote == styles.ending_quote(word.reading.mode) {
     result.is_longest(quoting, word, word.raw.size)
@@ -130,13 +137,23 @@ fn keepable(quoting: Quoting, word: Word, text: [Char], quote: Char?) -> Kept {
     invariant is_protected(quoting, word, typed) and makes_no_new_syntax(quoting, word, typed)
     invariant kept.is_right(quoting, word, text) and kept.is_longest(quoting, word, index)
     invariant before_expansion.is_right(quoting, word, text)
-      and before_expansion.expansion is :outside
+      and before_expansion.expansion is not :begun
     invariant if styles.can_stay(quoting, word, text)
         and (expansion is :begun or kept.expansion is :begun) {
       reading.mode is :bare | :quoted(_)
         and word.raw.get(index) is some(next)
         and not quoting.is_mark(next)
         and quoting.escape != next
+    }
+
+    invariant match reading.mode {
+      :after_escape => kept.quote is none or styles.escapes_after_quote(quoting, typed)
+      else => kept.quote == styles.ending_quote(reading.mode)
+    }
+
+    invariant if styles.can_stay(quoting, word, text)
+        and (expansion is not :outside or kept.expansion is not :outside) {
+      not styles.escapes_after_quote(quoting, word.lead + word.raw)
     }
 
     proof reader.breaks_only_grow(quoting, word.lead, word.raw, index + 1)
@@ -155,9 +172,11 @@ fn keepable(quoting: Quoting, word: Word, text: [Char], quote: Char?) -> Kept {
     if size > text.size or reading.text[start..] != text[start..size] { break }
 
     if is_syntax and not quoting.is_joined(char) {
+      if kept.expansion is not :begun { before_expansion = kept }
       expansion = :begun
     } else if effect is not :nothing or quoting.is_mark(char) {
-      expansion = :outside
+      is_in_name = expansion is not :outside and may_be_in_name(quoting, char)
+      expansion = if is_in_name { :in_name } else { :outside }
     }
 
     if reading.mode is :bare | :quoted(_) {
@@ -167,8 +186,6 @@ fn keepable(quoting: Quoting, word: Word, text: [Char], quote: Char?) -> Kept {
         quote: reading.mode.open_quote(),
         expansion,
       }
-
-      if expansion is :outside { before_expansion = kept }
     }
   }
 
@@ -176,12 +193,14 @@ fn keepable(quoting: Quoting, word: Word, text: [Char], quote: Char?) -> Kept {
 }
 
 // Whether the rest of `text` can be written in `quote` without changing what an expansion means.
-// Tab mustn't add syntax right after a $, since "$ and (reboot) make a command.
 fn Kept.can_go_on(self, quoting: Quoting, text: [Char], quote: Char?) -> Bool {
+  next = text.get(@text_size)
   match @expansion {
     :outside => true
-    :begun => @quote == quote
-      and not (text.get(@text_size) is some(next) and quoting.needs_protection(next))
+    // "$ and (reboot) would make a command.
+    :begun => @quote == quote and not (next is some(char) and quoting.needs_protection(char))
+    // $HO'ME' would be a different variable.
+    :in_name => @quote == quote or not (next is some(char) and may_be_in_name(quoting, char))
   }
 }
 
