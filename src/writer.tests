@@ -113,6 +113,14 @@ test "an exclamation mark is kept out of double quotes" {
   expect finished(`'hi^`, "hi!there") == `'hi!there'^`
 }
 
+test "a circumflex never starts a line" {
+  // The last ^ of each line is the caret.
+  expect finished("^", "^a^b") == `\^a\^b^`
+  expect finished("'^", "a\n^b") == "'a\n''^b'^"
+  expect finished(`"^`, "a\n^b") == "\"a\n\"\"^b\"^"
+  expect finished("'^", "a^b") == "'a^b'^"
+}
+
 test "an extended word leaves the caret inside its quotes" {
   expect extended(`"my^`, "my fi") == `"my fi^`
   expect extended(`"my"^`, "my fi") == `"my fi^"`
