@@ -28,13 +28,17 @@ fn main() -> u8 {
     }
   }
 
-  if exec.which("bash") is none or is_nothing_expanded() { 0 } else { 1 }
+  if exec.which("bash") is none or (is_nothing_expanded() and can_anything_start_a_line()) {
+    0
+  } else {
+    1
+  }
 }
 
 // The proofs take the list of special characters as given, so these words check it. Each would
-// change if it weren't quoted. Bash reads them as at a prompt, where ! recalls an earlier command.
+// change if it weren't quoted.
 fn is_nothing_expanded() -> Bool {
-  var script = "set -o history -o histexpand\n: earlier\n", expected = ""
+  var script = "", expected = ""
   for opening in ["", "'", "\""] {
     for text in [
       "/de?",
@@ -56,6 +60,32 @@ fn is_nothing_expanded() -> Bool {
     }
   }
 
+  bash_prints(script, expected)
+}
+
+// Some characters are only special at the start of a line, even one that's inside a quote.
+fn can_anything_start_a_line() -> Bool {
+  var script = `command_not_found_handle() { printf '<%s>' "$1"; }` + "\n", expected = ""
+  for opening in ["", "'", "\""] {
+    for code in 1..128 {
+      char = Char(u8(code))
+      for text in ["{char}ear{char}x", "a\n{char}ear{char}x"] {
+        // However they're quoted, bash takes these for a path or a job, and doesn't look them up.
+        command = if char is '/' | '%' { "printf '<%s>' " } else { "" }
+        var session = Session(Quoting.posix())
+        word = session.tab(Line.around_caret(opening), [Candidate { text }]).line.text()
+        script += "{command}{word}\n"
+        expected += "<{text}>"
+      }
+    }
+  }
+
+  bash_prints(script, expected)
+}
+
+// Bash reads the commands as at a prompt, where ! and ^ recall an earlier one.
+fn bash_prints(commands: Str, expected: Str) -> Bool {
+  script = "set -o history -o histexpand\n: earlier\n{commands}"
   options = exec.Start { input_permit: exec.any_input() }
   printed = exec.output(exec.any_command(["bash"]), options, timeout: 30s, input: script.bytes)
   if printed != expected { Log.line("bash expanded a completed word: {printed}") }
