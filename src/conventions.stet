@@ -112,7 +112,7 @@ pub fn Quoting.new(
 pub fn Quoting.posix(expanded: Str = "~") -> Quoting {
   // Between double quotes, bash expands ! from its history, and keeps a backslash before it.
   quotes: List<Quote> = [Quote('\''), Quote('"', escapable: "\"$`", excluded: "!")]
-  special = "$`*?[]\{}#~!\r"
+  special = "$`*?[]\{}#~!^\r"
 
   Quoting.new(
     " \t\n;&|<>()",

@@ -269,7 +269,8 @@ fn add_char(quoting: Quoting, edit chars: List<Char>, quote: Char?, char: Char) 
     }
   }
 
-  spelling = spell(quoting, quote, char)
+  starts_line = chars.last() is some(last) and quoting.is_joined(last)
+  spelling = spell(quoting, quote, char, starts_line)
   proof reader.parse_at(quoting, chars, spelling, 0)
   proof if spelling.size > 1 { reader.parse_at(quoting, chars, spelling, 1) }
   proof if spelling.size > 2 { reader.parse_at(quoting, chars, spelling, 2) }
@@ -278,7 +279,7 @@ fn add_char(quoting: Quoting, edit chars: List<Char>, quote: Char?, char: Char) 
 }
 
 // Returns what to type for one character, leaving the same quote open afterward.
-fn spell(quoting: Quoting, quote: Char?, char: Char) -> List<Char> {
+fn spell(quoting: Quoting, quote: Char?, char: Char, starts_line: Bool) -> List<Char> {
   mark = quote else {
     return if quoting.needs_protection(char) { [escape_of(quoting), char] } else { [char] }
   }
@@ -287,7 +288,10 @@ fn spell(quoting: Quoting, quote: Char?, char: Char) -> List<Char> {
   if quoting.escapes_inside(mark, char) { return [escape_of(quoting), char] }
   if char == mark and quoting.is_doubled(mark) { return [mark, mark] }
   if char == mark or quoting.excludes(mark, char) { return [mark, escape_of(quoting), char, mark] }
-  [char]
+
+  // A shell takes in a line at a time, and bash acts on a ^ that starts one even inside a quote.
+  is_seen_first = starts_line and quoting.is_special(char)
+  if is_seen_first and not quoting.is_doubled(mark) { [mark, mark, char] } else { [char] }
 }
 
 fn escape_of(quoting: Quoting) -> Char {
