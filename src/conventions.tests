@@ -16,4 +16,10 @@ test "conventions that can't express some character are refused" {
   expect Quoting.new(" ", [quote]) fails :needs_escape('"')
 }
 
+test "a quote can't leave a newline to an escape that would remove it" {
+  quotes: List<Quote> = [Quote('"'), Quote('\'', excluded: "\n")]
+  expect Quoting.new(" \n", quotes, '\\', joins_lines: true) fails :cannot_protect('\n')
+  expect Quoting.new(" \n", quotes, '\\').excludes('\'', '\n')
+}
+
 expect "{InvalidQuoting.cannot_protect('\n')}" == "there's no way to put U+000A in a word"
