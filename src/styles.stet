@@ -109,8 +109,9 @@ pub spec fn is_protected(quoting: Quoting, word: Word, chars: [Char]) -> Bool {
   mode = parse(quoting, earlier).mode
   is_meant = quoting.is_expanded(char) and chars.is_prefix_of(word.lead + word.raw)
 
-  // An escape would remove this newline, so a quote is all the protection that it can have.
-  is_quoted_newline = quoting.is_joined(char) and mode is :quoted(_)
+  // An escape would remove this newline, so a quote that can hold it is protection enough.
+  is_quoted_newline =
+    quoting.is_joined(char) and mode is :quoted(mark) and not quoting.excludes(mark, char)
   is_protected(quoting, word, earlier)
     and (not is_syntax(quoting, mode, char) or is_meant or is_quoted_newline)
 }
