@@ -42,6 +42,9 @@ pub type Quoting {
   claim if @escape is none {
     every quote in @quotes { not quote.needs_escape() }
   }
+  claim if @joins_lines {
+    every quote in @quotes { not quote.excluded.has('\n') }
+  }
   claim if @quotes.is_empty() {
     not @joins_lines and (@escape is not none or (@breaks.is_empty() and @special.is_empty()))
   }
@@ -66,7 +69,8 @@ fn code_point(char: Char) -> Text { "U+{Int(char).hex(4).upper_ascii()}" }
 // - `quotes`: the first is used when a word needs quotes and the person hasn't begun any.
 // - `escape`: outside quotes, this protects the character that follows it.
 // - `special`: other characters that have to be quoted when they're inserted, such as wildcards.
-// - `joins_lines`: an escape character before a newline removes both, as in a shell.
+// - `joins_lines`: an escape character before a newline removes both, as in a shell. Every quote
+//   then has to be able to hold a newline.
 // - `expanded`: the special characters that stay unquoted where the person typed them that way.
 pub fn Quoting.new(
   breaks: Str,
@@ -88,6 +92,9 @@ pub fn Quoting.new(
     }
 
     if escape is none and quote.needs_escape() { fail :needs_escape(quote.mark) }
+
+    // An excluded character is written with an escape, which would remove this one.
+    if joins_lines and quote.excluded.has('\n') { fail :cannot_protect('\n') }
   }
 
   if quotes.is_empty() {
