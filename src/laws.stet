@@ -37,6 +37,20 @@ spec fn offered(key: Key) -> [Candidate] {
   if key is :tab(candidates) | :back_tab(candidates) { candidates } else { [] }
 }
 
+// The other laws say that the rest of the line is left alone, and take `Session.word`'s answer for
+// what the rest is. This says that it loses none of the line, and finds the word's real extent.
+fn the_word_has_its_real_extent(session: Session, line: Line) -> ProofOnly<Bool> {
+  claim result
+
+  word = session.word(line)
+  proof_only(
+    word.lead + word.raw + word.rest == line.before + line.after
+      and word.lead.size <= line.before.size
+      and word.is_whole(session.quoting)
+      and words.is_word_end(session.quoting, line, line.after.size - word.rest.size)
+  )
+}
+
 // Extending makes the word longer, changes nothing else, and rules out no candidate that matched.
 fn extending_keeps_every_match(edit session: Session, line: Line, key: Key) -> ProofOnly<Bool> {
   claim result

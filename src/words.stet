@@ -17,6 +17,7 @@ pub fn Word.at_caret(line: Line, quoting: Quoting) -> Word {
   claim result.lead + result.raw + result.rest == line.before + line.after
   claim result.lead.size <= line.before.size and result.rest.size <= line.after.size
   claim result.is_whole(quoting)
+  claim is_word_end(quoting, line, line.after.size - result.rest.size)
   claim if is_at_word_end(quoting, line) { result.reading.text == parse(quoting, line.before).text }
 
   var reading = Reading {}, start = 0
@@ -51,6 +52,7 @@ pub fn Word.at_caret(line: Line, quoting: Quoting) -> Word {
 fn tail_size(quoting: Quoting, line: Line, at_caret: Mode) -> Int {
   proved require at_caret == parse(quoting, line.before).mode
   claim 0 <= result <= line.after.size
+  claim is_word_end(quoting, line, result)
 
   spec head = parse(quoting, line.before)
   spec whole = parse(quoting, line.before + line.after[..result])
@@ -118,6 +120,19 @@ internal spec fn is_between_words(quoting: Quoting, lead: [Char]) -> Bool {
 internal spec fn can_follow(quoting: Quoting, mode: Mode, rest: [Char]) -> Bool {
   (rest.size == 0 or quoting.is_break(rest[0]))
     and not (mode.open_quote() is some(mark) and rest.has(mark))
+}
+
+// Whether the caret's word can stop `size` characters after it. That takes an unprotected break, or
+// in a quote whose mark doesn't come again, the first break of any kind.
+internal spec fn is_word_end(quoting: Quoting, line: Line, size: Int) -> Bool {
+  if size < 0 or size > line.after.size { return false }
+  tail = line.after[..size]
+  if parse(quoting, line.before).mode.open_quote() is some(mark) and not line.after.has(mark) {
+    return size == (line.after.find_where(char => quoting.is_break(char)) else line.after.size)
+  }
+
+  next = line.after.get(size) else return true
+  reader.step(quoting, parse(quoting, line.before + tail).mode, next).effect is :end_word
 }
 
 // Whether the caret has none of its word after it, apart from a closing quote.
