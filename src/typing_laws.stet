@@ -31,6 +31,14 @@ fn only_a_fresh_suffix_is_removed(
   next.trimmed == line and (is_selections_suffix or is_typed_into(line, char, next.typed))
 }
 
+// Even right after a suffix or a selection, a reset keeps the line, and only closes the menu.
+fn a_reset_keeps_the_line(edit session: Session, line: Line) -> Bool {
+  claim result
+
+  reply = session.reset(line)
+  reply.line == line and reply.menu is none and reply.outcome is :unchanged
+}
+
 // Typing a selection's suffix finishes it, and any other character goes right after it.
 fn typing_keeps_the_selection(edit session: Session, char: Char) -> ProofOnly<Bool> {
   claim result
