@@ -1,9 +1,11 @@
 # Notes
 
 ## Open questions
+- **Should the POSIX conventions follow a shell into comments and nested commands?** Here they don't, so a hostile file's name can run if it's completed in one. After `# m`, a newline in the name ends the comment. Between backquotes, the shell removes some of Tab's escapes. With `posix("~$")`, a typed `"$(` stays a command. The alternative is a shell's parser, or a Tab that does nothing in those places.
+- **Where does a word end if its quote is still open?** Here a later mark closes it, as in a shell, so nothing matches in `cp "my f| "backup dir"`. With no later mark, it ends at the first break after the caret, so `"m|y fi` becomes `"my file" fi`. The alternative is to guess from how the line's quotes balance and what matches.
 - **What does Tab complete when the caret is inside a word?** The spec only says to find the word's real extent. Here the whole word is the prefix, so `do|cu` becomes `documents`, and `ma|.txt` doesn't match `main.txt`. Matching only what's before the caret would have to delete the rest of the word, or leave it stuck to the candidate.
 - **Does the menu open at once when the first press has nothing to insert?** The spec says "on another press", so here it always takes a second one.
-- **Should Tab quote a special character that the person typed bare?** Here it does when it rewrites the word, so `a*` becomes `a\*b`. The exception is a typed `~`, or `~/` could never be completed. So a shell may still expand a file that's really called `~name`. `Quoting.posix("")` quotes that too.
+- **Should Tab quote a special character that the person typed bare?** Here it does when it rewrites the word, so `a*` becomes `a\*b`. The exception is a typed `~`, or `~/` could never be completed. So a shell may still expand a file that's really called `~name`, and `rm -r ~` with a folder called `~` becomes `rm -r ~/`. `Quoting.posix("")` quotes that too. The alternative is for each candidate to say whether it's meant to expand.
 - **Should Tab quote a word that a shell's grammar gives a meaning to?** Here it doesn't, since conventions only describe characters. So a file called `2`, completed directly before `>out`, reads as the redirection `2>out` while it's selected or once its space is removed. The same goes for a command called `if` or `a=b`.
 
 ## Rules that always hold
@@ -13,7 +15,7 @@
 4. Completing a word leaves the rest of my line alone.
 5. Tab carries on in the quoting style that I began.
 6. Only a space or separator that Tab has just added is ever removed for me, and an edit that I made since is never undone.
-7. When Tab rewrites my word, it leaves no special character unquoted, except one that I typed to be expanded.
+7. When Tab rewrites my word, it leaves no special character unquoted, except one that I typed to be expanded, and it never turns that one into some other syntax.
 
 ## Other behavior
 - Candidates match by prefix, without Unicode normalization. They keep the caller's order, and of those with the same text only the first counts.
@@ -25,6 +27,7 @@
 - If an escape won't do, the word gets the last quote that it used, or else the conventions' first. That's for a newline in a shell, an empty candidate, or conventions with no escape character. If they have no quotes, an empty candidate inserts nothing.
 - A typed character that's meant to expand is quoted after all if Tab would put a special character right after it, or change quotes there or inside the name that follows. So `"$` becomes `"$HOME"`, but `"\$(reboot)"`. It's also quoted if the person opened a quote right after it, as in `$'a`.
 - Where the conventions join lines, as a shell's do, Tab closes and reopens a quote between a newline and a special character that it inserts, unless that would read as a doubled mark. Bash would act on a `^` that started the line.
+- Braces that are typed outside quotes are escaped, so `${HOME}/a` only keeps its meaning inside double quotes.
 - A suffix that ends words, such as a space or a list's comma, goes outside the quotes. If one is already there, the caret steps over it, and it isn't removable.
 - No space is added where spaces don't end words, and no separator after a candidate that already ends with it.
 - A suffix stays removable through an arrow, `accept` or `cancel` that had no menu to act on.

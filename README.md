@@ -47,9 +47,11 @@ Keep one `Session` for each field. Every key's call takes the current line, and 
 
 To find candidates, `session.word(line).text()` gives the word at the caret, unquoted. A candidate is a whole unquoted word too, so a folder is `Candidate { text: "src/my dir", suffix: '/', label: "my dir" }`. To ignore case, pass `Options { case: :insensitive }` to `Session`.
 
+A menu's cells are safe to print. The line holds a candidate's characters as they are, so spell out any control characters when you draw it.
+
 | Conventions | For |
 |-|-|
-| `Quoting.posix()` | Shell-style lines. A `~` that the person typed stays unquoted, and with `Quoting.posix("~$")` so does a `$`. It doesn't parse `$'…'`, comments, or commands inside quotes. |
+| `Quoting.posix()` | Shell-style lines. A `~` that the person typed stays unquoted, and with `Quoting.posix("~$")` so does a `$`. It doesn't parse `$'…'`, comments, here-documents, backquotes, or commands inside quotes, so a name that's completed in one of those isn't protected. |
 | `Quoting.double_quotes()` | Consoles where `\` is ordinary, and `""` inside quotes is one `"`. |
 | `Quoting.verbatim()` | A path field, where the whole line is the word. |
 | `Quoting.new(…)` | Your own word breaks, quotes and escape character. |
@@ -60,10 +62,11 @@ demo/main.stet is a small prompt to start from. Build it with `stet build demo/m
 These hold for any line, any candidates and any conventions that `Quoting.new` accepts. The laws are in src/laws.stet, src/press_laws.stet and src/typing_laws.stet.
 
 **The word**
+- The word runs from the last unprotected break before the caret to the first one after it. If the caret is in a quote whose mark doesn't come again, it ends at the next break of any kind.
 - A candidate that's finished, cycled to or accepted reads back as exactly that candidate, followed by any suffix. The rest of the line is unchanged.
-- In a word that Tab rewrites, every character that the conventions call special is protected, except one that's meant to expand and is where the person typed it.
+- In a word that Tab rewrites, every character that the conventions call special is protected, except one that's meant to expand and is where the person typed it. No quote opens right after that one, and Tab adds no unprotected special character or break there, so it never makes `$'` or `$(` of a `$`.
 - Tab writes in the quote that the word ended in, and steps out of it only for a character that it can't hold. A word that ended outside quotes gets no new quote, unless it's empty or has a character that an escape can't protect. A quote that was closed is closed again.
-- What was typed stays as it was, apart from a closing quote or an unfinished escape at its end. That doesn't cover a word whose case is corrected, that may need a new quote, or that has an unprotected special character, other than one such as the `~` of `~/`.
+- What was typed stays as it was, apart from a closing quote or an unfinished escape at its end. That doesn't cover a word whose case is corrected, that may need a new quote, or that has an unprotected special character, other than one such as the `~` of `~/`. Even that one isn't covered if the word ends in both a closing quote and an escape.
 
 **Presses**
 - With no match, Tab leaves the line alone. With one, it finishes the word. With several, it extends the word if it can, and otherwise opens the menu on the second press.
@@ -89,7 +92,7 @@ These hold for any line, any candidates and any conventions that `Quoting.new` a
 | The POSIX conventions and their special characters | `sh`, `bash` if it's installed, and the `shlex` library |
 | The doubled-quote conventions, and three custom ones | Python's `csv` and `shlex`, so test/other_readers.stet needs `python3` |
 | How far a shared prefix moves back to keep a character whole | A plain search |
-| That a typed `$` that's meant to expand isn't completed into `$(…)` | Examples |
+| That a change of quotes doesn't cut a variable's name, and that an inserted `^` doesn't start a line | Examples, and `bash` if it's installed |
 | The menu's layout, and where the arrows go | Examples, and every small menu |
 | Converting lines and words to and from text and byte offsets | Examples, and drawn lines |
 
