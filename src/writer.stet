@@ -60,6 +60,7 @@ fn respell(quoting: Quoting, word: Word, text: [Char]) -> Draft {
   var chars = word.lead + word.raw[..kept.raw_size]
   switch_quote(quoting, edit chars, kept.quote, quote)
   for index in kept.text_size..text.size {
+    // This is why the word reads back: after each character, it reads as that much of the text.
     invariant spells(quoting, word.lead, chars, text[..index])
     invariant makes_no_new_syntax(quoting, word, chars)
     invariant if begins_expansion(quoting, word, chars) and index < text.size {
@@ -126,6 +127,8 @@ fn keepable(quoting: Quoting, word: Word, text: [Char], quote: Char?) -> Kept {
   }
 
   var reading = Reading {}, expansion = Expansion.outside
+
+  // If Tab can't go on from inside an expansion, it goes back to before it and quotes all of it.
   var kept = Kept {}, before_expansion = Kept {}
   for index, char in word.raw {
     spec typed = word.lead + word.raw[..index]
@@ -138,6 +141,8 @@ fn keepable(quoting: Quoting, word: Word, text: [Char], quote: Char?) -> Kept {
     invariant kept.is_right(quoting, word, text) and kept.is_longest(quoting, word, index)
     invariant before_expansion.is_right(quoting, word, text)
       and before_expansion.expansion is not :begun
+
+    // The other three show that it never goes back in a word that can stay.
     invariant if styles.can_stay(quoting, word, text)
         and (expansion is :begun or kept.expansion is :begun) {
       reading.mode is :bare | :quoted(_)
@@ -171,6 +176,7 @@ fn keepable(quoting: Quoting, word: Word, text: [Char], quote: Char?) -> Kept {
     if is_syntax and not quoting.is_expanded(char) { break }
     if size > text.size or reading.text[start..] != text[start..size] { break }
 
+    // An escaped newline leaves `expansion` as it is, since a shell joins the lines first.
     if is_syntax and not quoting.is_joined(char) {
       if kept.expansion is not :begun { before_expansion = kept }
       expansion = :begun
