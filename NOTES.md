@@ -1,12 +1,7 @@
 # Notes
 
 ## Open questions
-- **Should the POSIX conventions follow a shell into comments and nested commands?** Here they don't, so a hostile file's name can run if it's completed in one. After `# m`, a newline in the name ends the comment. Between backquotes, the shell removes some of Tab's escapes. With `posix("~$")`, a typed `"$(` stays a command. The alternative is a shell's parser, or a Tab that does nothing in those places.
-- **Where does a word end if its quote is still open?** Here a later mark closes it, as in a shell, so nothing matches in `cp "my f| "backup dir"`. With no later mark, it ends at the first break after the caret, so `"m|y fi` becomes `"my file" fi`. The alternative is to guess from how the line's quotes balance and what matches.
-- **What does Tab complete when the caret is inside a word?** The spec only says to find the word's real extent. Here the whole word is the prefix, so `do|cu` becomes `documents`, and `ma|.txt` doesn't match `main.txt`. Matching only what's before the caret would have to delete the rest of the word, or leave it stuck to the candidate.
-- **Does the menu open at once when the first press has nothing to insert?** The spec says "on another press", so here it always takes a second one.
-- **Should Tab quote a special character that the person typed bare?** Here it does when it rewrites the word, so `a*` becomes `a\*b`. The exception is a typed `~`, or `~/` could never be completed. So a shell may still expand a file that's really called `~name`, and `rm -r ~` with a folder called `~` becomes `rm -r ~/`. `Quoting.posix("")` quotes that too. The alternative is for each candidate to say whether it's meant to expand.
-- **Should Tab quote a word that a shell's grammar gives a meaning to?** Here it doesn't, since conventions only describe characters. So a file called `2`, completed directly before `>out`, reads as the redirection `2>out` while it's selected or once its space is removed. The same goes for a command called `if` or `a=b`.
+None.
 
 ## Rules that always hold
 1. A candidate that Tab inserts reads back as exactly that candidate, whatever characters it holds.
@@ -16,12 +11,18 @@
 5. Tab carries on in the quoting style that I began.
 6. Only a space or separator that Tab has just added is ever removed for me, and an edit that I made since is never undone.
 7. When Tab rewrites my word, it leaves no special character unquoted, except one that I typed to be expanded, and it never turns that one into some other syntax.
+8. Tab never changes my line when my word starts inside an unread part.
+9. A literal candidate goes in with every special character protected, even one that I typed bare.
 
-## Other behavior
+## Other rules
+- The whole word is the prefix, wherever the caret is in it. So `do‸cu` becomes `documents`, and `ma‸.txt` doesn't match `main.txt`.
+- The menu always takes a second press, even if the first had nothing to insert.
+- When Tab rewrites a word, it quotes a special character that was typed bare, so `a*` becomes `a\*b`. One that's meant to expand, such as the `~` of `~/`, stays bare unless the candidate is literal.
+- Nothing is quoted for a shell's grammar. A file called `2`, completed directly before `>out`, reads as the redirection `2>out` while it's selected or once its space is removed. The same goes for a command called `if` or `a=b`.
 - Candidates match by prefix, without Unicode normalization. They keep the caller's order, and of those with the same text only the first counts.
 - When case is ignored, the word takes the spelling of the first match.
 - A shared prefix doesn't end inside a flag, or between a letter and its accent.
-- If the caret is in a quote whose mark doesn't appear again, the word ends at the first break after the caret.
+- A later mark closes an open quote, as in a shell, so nothing matches in `cp "my f‸ "backup dir"`. With no later mark, the word ends at the first break after the caret, so `"m‸y fi` becomes `"my file" fi`.
 - While a word is unfinished, or ends in a separator, a quote that the person left open stays open. Any other quote is closed just after the caret.
 - A word's style is the quote that it ends in, open or closed. A word that ends outside quotes gets escapes.
 - If an escape won't do, the word gets the last quote that it used, or else the conventions' first. That's for a newline in a shell, an empty candidate, or conventions with no escape character. If they have no quotes, an empty candidate inserts nothing.
