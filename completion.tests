@@ -272,3 +272,8 @@ fn starts_with(case: Case, text: Str, prefix: Str) -> Bool {
     :insensitive => text.lower_ascii().starts_with(prefix.lower_ascii())
   }
 }
+
+test "a name that's completed in a comment can't start a command" {
+  var field = Field("echo hi # m^", candidates_of(["m\necho RAN #"]))
+  expect field.press(:tab).1 == "echo hi # m^"
+}
