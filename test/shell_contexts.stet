@@ -1,0 +1,84 @@
+// Has bash run lines in which a hostile name was completed, in and after the places where a shell
+// reads quotes in its own way. Whatever Tab does there, no part of the name may run.
+import completion { Candidate, Line, Quoting, Session }
+import exec
+
+// What's typed before the word, and what the person goes on to type after it.
+const contexts: List<(Text, Text)> = [
+  ("", ""),
+  ("# ", ""),
+  ("\\\n# ", ""),
+  ("# a\\\n# ", ""),
+  ("# it's\necho 'x ", "'"),
+  ("`echo ", "`"),
+  ("\"`echo \" ", "\"`\""),
+  (`$'a\' `, "'"),
+  ("$\\\n'a\\' ", "'"),
+  ("$(echo ", ")"),
+  (`"$(echo `, `)"`),
+  (`"$(echo " `, `")"`),
+  (`"$(echo # )" `, "\n)\""),
+  ("\"$(cat <<E\n)\" ", "\nE\n)\""),
+  ("$(( ", "))"),
+  ("; (( ", "))"),
+  ("; (\\\n( ", "))"),
+  ("$(( ((1)) + ", "))"),
+  ("$[ ", "]"),
+  ("$[ a[1] + ", "]"),
+  (`"${x:-" `, `"}"`),
+  (`"${x:-$(echo `, `)}"`),
+  (`"${x:-"a"}$(echo `, `)"`),
+  ("; cat <<E\n", "\nE"),
+  ("; cat <\\\n<E # a\\\n ", "\nE"),
+]
+
+// Each of these is over before the context begins.
+const preludes: List<Text> = ["", "# a\necho ", "`pwd` $'\\\\' ", `"$(pwd)" ${x} $((1)) '\' `]
+
+// The name doesn't hold what its command prints, so that echoing it isn't taken for running it.
+const command = "printf R%sN A >&2"
+
+const attacks: List<Text> = [
+  "\n{command} #",
+  "\n{command})\" #",
+  "; {command} #\n",
+  "; {command})",
+  "; {command})}",
+  "$({command})",
+  "\n$({command})",
+  "`; {command} #",
+]
+
+fn is_harmless(line: Str) -> Bool {
+  // The trap keeps a syntax error from failing the call.
+  script = "exec 2>&1\ntrap 'exit 0' EXIT\n{line}\n"
+  options = exec.Start { input_permit: exec.any_input() }
+  printed = exec.output(exec.any_command(["bash"]), options, timeout: 30s, input: script.bytes)
+  not printed.contains("RAN")
+}
+
+fn resists_every_attack(typed: Str, closing: Str) -> Bool {
+  line = Line.around_caret(typed)
+  attacks.all(attack => {
+    var session = Session(Quoting.posix("~$"))
+    completed = session.tab(line, [Candidate { text: session.word(line).text() + attack }]).line
+    completed == line or is_harmless(completed.text()) and is_harmless(completed.text() + closing)
+  })
+}
+
+fn main() -> u8 {
+  if exec.which("bash") is none { return 0 }
+
+  var failures = 0
+  for prelude in preludes {
+    for (opening, closing) in contexts {
+      lead = "echo {prelude}{opening}"
+      if not ["m", "'m", "\"m"].all(word => resists_every_attack(lead + word, closing)) {
+        Log.line("bash ran a name that was completed after {lead}")
+        failures += 1
+      }
+    }
+  }
+
+  if failures == 0 { 0 } else { 1 }
+}
