@@ -19,6 +19,9 @@ None.
 - The menu always takes a second press, even if the first had nothing to insert.
 - When Tab rewrites a word, it quotes a special character that was typed bare, so `a*` becomes `a\*b`. One that's meant to expand, such as the `~` of `~/`, stays bare unless the candidate is literal.
 - Nothing is quoted for a shell's grammar. A file called `2`, completed directly before `>out`, reads as the redirection `2>out` while it's selected or once its space is removed. The same goes for a command called `if` or `a=b`.
+- Lines are joined before an unread part's opening is looked for, but an escape doesn't hide the newline that ends a comment. An escaped quote mark, backquote or bracket still makes a part run to the end.
+- A word that starts or ends halfway through a `((`, `$(` or `))` is inside that part. A `#` starts a word after any break, even the `)` of `$(a)#b`.
+- Parts can overlap, and each has its own end. Any may open inside a `$(` part. Inside `((`, `${` or `$[`, a `#`, `<<`, `((` or newline is ordinary. Inside a comment, backquotes or `$'`, everything is, except a `$(` in double quotes and the comment's newline.
 - Candidates match by prefix, without Unicode normalization. They keep the caller's order, and of those with the same text only the first counts.
 - When case is ignored, the word takes the spelling of the first match.
 - A shared prefix doesn't end inside a flag, or between a letter and its accent.

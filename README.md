@@ -51,12 +51,35 @@ A menu's cells are safe to print. The line holds a candidate's characters as the
 
 | Conventions | For |
 |-|-|
-| `Quoting.posix()` | Shell-style lines. A `~` that the person typed stays unquoted, and with `Quoting.posix("~$")` so does a `$`. It doesn't parse `$'…'`, comments, here-documents, backquotes, or commands inside quotes, so a name that's completed in one of those isn't protected. |
+| `Quoting.posix()` | Shell-style lines. A `~` that the person typed stays unquoted, and with `Quoting.posix("~$")` so does a `$`. Tab refuses in an [unread part](#unread-parts), such as a comment. |
 | `Quoting.double_quotes()` | Consoles where `\` is ordinary, and `""` inside quotes is one `"`. |
 | `Quoting.verbatim()` | A path field, where the whole line is the word. |
 | `Quoting.new(…)` | Your own word breaks, quotes and escape character. |
 
+A later mark closes an open quote, as it would in a shell. So with the caret at ‸ in `cp "my f‸ "backup dir"`, the word is `"my f "backup`, and `my file` doesn't match it.
+
 demo/main.stet is a small prompt to start from. Build it with `stet build demo/main.stet -o tmp/demo`. Run `tmp/demo` for a tour, or give it keys, as in `tmp/demo 'ls Su' TAB d TAB TAB TAB ENTER`.
+
+## Unread parts
+A shell reads quotes differently in a comment, a here-document and the like, so a name that was completed there could run as a command. Under `Quoting.posix` alone, an unread part opens at each of these, unless an escape or a quote makes it ordinary to the shell:
+
+| Opening | Where the part ends |
+|-|-|
+| `#` that starts a word | the next newline |
+| a backquote | the next unescaped backquote |
+| `$'` | the next unescaped `'` |
+| `$(` inside double quotes | the next unescaped `)` |
+| `((`, `${` or `$[` | the next unescaped `))`, `}` or `]` |
+| the first newline after a `<<` | the end of the text |
+
+A part runs to the end of the text if it has no such end, or if a quote mark, a backquote or an opening bracket of its own kind lies between its opening and that end.
+
+Tab and Shift-Tab refuse when the word starts inside an unread part, or ends inside a `$(` part. They act as with no match, whatever the candidates, but the outcome is `:refused`, so that you can say why. A word after a part that has ended is completed as usual, and so is one in which any other part opens, such as `#a‸` or `"${HO‸`.
+
+This is a rule, and not a shell's parser, so it has limits:
+- It refuses some words that are safe, such as all those after `"$(dirname "$f")"`, `"$((1+2))"`, a comment with an apostrophe, a here-document's last line, or a line with `<<<`.
+- It takes a part's first end for the real one, though a shell reads on past the `)` in `"$(case a in a)`. A name that's completed after that isn't protected.
+- Nor is a name that's completed inside a `${` or `$[` that opens in the word itself, if the conventions leave `$` to expand.
 
 ## What's proved
 These hold for any line, any candidates and any conventions that `Quoting.new` accepts. The laws are in src/laws.stet, src/press_laws.stet and src/typing_laws.stet.
@@ -69,6 +92,7 @@ These hold for any line, any candidates and any conventions that `Quoting.new` a
 - What was typed stays as it was, apart from a closing quote or an unfinished escape at its end. That doesn't cover a word whose case is corrected, that may need a new quote, or that has an unprotected special character, other than one such as the `~` of `~/`. Even that one isn't covered if the word ends in both a closing quote and an escape.
 
 **Presses**
+- A refusal leaves the line alone, and opens no menu. The rest of this list is about words that aren't refused.
 - With no match, Tab leaves the line alone. With one, it finishes the word. With several, it extends the word if it can, and otherwise opens the menu on the second press.
 - Extending inserts all that the matches share, and every candidate that matched still does. Where what they share ends inside a flag or between a letter and its accent, how much is inserted is only tested.
 - The menu holds exactly the matches, in order and without repeats. Tab and Shift-Tab select the next and the previous one.
@@ -88,6 +112,7 @@ These hold for any line, any candidates and any conventions that `Quoting.new` a
 | What | Against |
 |-|-|
 | The reader, under drawn conventions | A second reader, written from the documentation (src/plain_reader.tests) |
+| Finding the unread parts, and so which words are refused | Examples, a second version of the rule (src/plain_unread.tests), and hostile names in `bash` if it's installed |
 | Whole sessions | A plain model that uses that reader (tests/model.tests) |
 | The POSIX conventions and their special characters | `sh`, `bash` if it's installed, and the `shlex` library |
 | The doubled-quote conventions, and three custom ones | Python's `csv` and `shlex`, so test/other_readers.stet needs `python3` |

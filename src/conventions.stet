@@ -28,6 +28,8 @@ pub type Quoting {
   special: List<Char>,
   joins_lines: Bool,
   expanded: List<Char>,
+  // Only these conventions have unread parts.
+  internal readonly is_posix: Bool = false,
 }
   // No character has two roles.
   claim if @escape is some(char) {
@@ -115,13 +117,14 @@ pub fn Quoting.new(
 }
 
 // The conventions of sh and bash: 'single quotes', "double quotes" and backslashes. A typed ~
-// keeps its meaning. To complete variables too, pass "~$".
+// keeps its meaning. To complete variables too, pass "~$". Tab refuses where a shell reads quotes
+// differently, as in a comment or between backquotes.
 pub fn Quoting.posix(expanded: Str = "~") -> Quoting {
   // Between double quotes, bash expands ! from its history, and keeps a backslash before it.
   quotes: List<Quote> = [Quote('\''), Quote('"', escapable: "\"$`", excluded: "!")]
   special = "$`*?[]\{}#~!^\r"
 
-  Quoting.new(
+  quoting = Quoting.new(
     " \t\n;&|<>()",
     quotes,
     '\\',
@@ -131,6 +134,8 @@ pub fn Quoting.posix(expanded: Str = "~") -> Quoting {
   ) catch _ {
     panic("the POSIX conventions are valid")
   }
+
+  Quoting { ..quoting, is_posix: true }
 }
 
 // For a console where a backslash is ordinary, as in Windows paths. Words are separated by

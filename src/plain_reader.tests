@@ -18,10 +18,12 @@ pub data Rules {
   joins_lines: Bool = false,
 }
 
-// A line's pieces between unquoted breaks. `quote` is the one that the last piece ends in.
+// A line's pieces between unquoted breaks. The last piece begins at the byte `start`, and ends in
+// `quote`.
 pub data Split {
   earlier: List<Text> = [],
   last: Text = "",
+  start: Int = 0,
   quote: Char? = none,
   is_open: Bool = false,
 }
@@ -35,6 +37,7 @@ pub fn Rules.split(self, line: Str) -> Split {
     split.quote = none
     if @breaks.char_list().has(char) {
       split.earlier.push(replace(edit split.last, ""))
+      split.start = line.first_chars(at).size
     } else if @quotes.first_where(quote => quote.mark == char) is some(quote) {
       end = @read_quoted(quote, chars, at, edit split.last)
       split.quote = char

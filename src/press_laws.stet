@@ -3,7 +3,8 @@
 
 part of sessions
 
-// With the menu closed, the matches decide what Tab does, and a menu holds exactly those.
+// With the menu closed, Tab refuses just the words that `unread` says to. For any other, the
+// matches decide what it does, and a menu holds exactly those.
 fn the_matches_decide_a_press(edit session: Session, line: Line, key: Key) -> ProofOnly<Bool> {
   claim result
 
@@ -12,6 +13,10 @@ fn the_matches_decide_a_press(edit session: Session, line: Line, key: Key) -> Pr
   word = session.word(line)
   spec found = matching.distinct_matches(session.options.case, word.reading.text, offered(key))
   reply = handle(edit session, line, key)
+  if unread.is_refused(session.quoting, word) {
+    return proof_only(reply.outcome is :refused and reply.line == line and reply.menu is none)
+  }
+
   prove (reply.outcome is :no_match) == (found.size == 0)
   prove (reply.outcome is :finished) == (found.size == 1)
   prove if reply.outcome is :listed { reply.menu is some(menu) and menu.selected is none }
@@ -49,7 +54,7 @@ fn the_matches_decide_a_press(edit session: Session, line: Line, key: Key) -> Pr
           and menu.candidates() == found
           and menu.selected is none
       }
-      :selected | :canceled | :edited | :unchanged => false
+      :selected | :canceled | :edited | :unchanged | :refused => false
     }
   )
 }
@@ -64,6 +69,7 @@ fn the_whole_shared_prefix_goes_in(
   claim result
 
   if open_menu(session, line) is not none { return proof_only(true) }
+  if unread.is_refused(session.quoting, session.word(line)) { return proof_only(true) }
   spec case = session.options.case
   typed = session.word(line).reading.text
   spec found = matching.distinct_matches(case, typed, offered(key))
@@ -132,7 +138,8 @@ fn the_outcome_says_what_is_remembered(
         :listed | :selected => session.phase is :choosing(_)
         :finished if call is not :typed(_) => session.phase is :idle | :after_suffix(_)
         :unchanged if is_menu_key and line == was.line => identical(session.phase, was.phase)
-        :no_match | :finished | :canceled | :edited | :unchanged => session.phase is :idle
+        :no_match | :refused | :finished | :canceled | :edited | :unchanged =>
+          session.phase is :idle
       }
   )
 }

@@ -9,6 +9,7 @@ import ./menus { Direction, Menu }
 import ./reader
 import ./styles
 import ./suffixes { Suffix }
+import ./unread
 import ./words { Word }
 import ./writer
 
@@ -38,6 +39,8 @@ pub type Outcome =
   | edited
   // Nothing was done to the line, so the key can have its usual meaning.
   | unchanged
+  // The word is in an unread part of a shell's line, such as a comment, so it was left alone.
+  | refused
 
 // What to show after a key. `menu` is none if it's closed.
 pub data Reply { line: Line, menu: Menu?, outcome: Outcome }
@@ -163,6 +166,11 @@ fn Session.press(edit self, line: Line, candidates: [Candidate], is_forward: Boo
 // Handles a press while the menu is closed.
 fn Session.complete(edit self, candidates: [Candidate]) -> Outcome {
   word = @word(@line)
+  if unread.is_refused(@quoting, word) {
+    @phase = :idle
+    return :refused
+  }
+
   matches = matching.matches(@options.case, word.reading.text, candidates)
   if matches.is_empty() {
     @phase = :idle

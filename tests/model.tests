@@ -4,6 +4,7 @@
 import completion { Candidate, Case, Line, Options, Outcome, Reply, Session }
 import /src/helpers { awkward }
 import /src/plain_reader { Drawn, Rules, Split }
+import /src/plain_unread
 
 type Picks = List<u8> where it.size <= 3
 type Offers = List<Offer> where it.size <= 4
@@ -35,7 +36,14 @@ type Key =
 type Phase = idle | pressed_once | choosing(Choice) | suffixed(Char, Split)
 data Choice { origin: Line, matches: List<Candidate>, selected: Int? = none }
 
-type Model { rules: Rules, case: Case, session: Session, line: Line, phase: Phase = :idle }
+type Model {
+  rules: Rules,
+  is_posix: Bool,
+  case: Case,
+  session: Session,
+  line: Line,
+  phase: Phase = :idle,
+}
 
 fn Model.split(self, line: Line) -> Split { @rules.split(line.text()) }
 
@@ -132,6 +140,11 @@ fn Model.press(edit self, candidates: [Candidate], is_forward: Bool) {
   }
 
   was = @split(@line)
+  if @is_posix and plain_unread.refuses(@line.text(), was.start, @line.text().size) {
+    @phase = :idle
+    return @expect_line(reply, :refused, @line)
+  }
+
   var matches = List<Candidate>()
   for candidate in candidates {
     is_new = matches.all(earlier => earlier.text != candidate.text)
@@ -210,6 +223,7 @@ fn Model.type_char(edit self, char: Char) {
 test "a session agrees with a plain model" (drawn: Drawn, case: Case, start: Picks, keys: Keys) {
   var model = Model {
     rules: drawn.rules(),
+    is_posix: drawn is :posix,
     case,
     session: Session(drawn.quoting(), Options { case }),
     line: Line.around_caret(awkward(start)),
