@@ -92,7 +92,8 @@ These hold for any line, any candidates and any conventions that `Quoting.new` a
 - What was typed stays as it was, apart from a closing quote or an unfinished escape at its end. That doesn't cover a word whose case is corrected, that may need a new quote, or that has an unprotected special character, other than one such as the `~` of `~/`. Even that one isn't covered if the word ends in both a closing quote and an escape.
 
 **Presses**
-- A refusal leaves the line alone, and opens no menu. The rest of this list is about words that aren't refused.
+- After any series of calls, no press changes the line if its word starts inside an unread part that was found. Finding those parts is only tested.
+- Only the POSIX conventions refuse a word, and a refusal leaves the line alone and opens no menu. The rest of this list is about words that aren't refused.
 - With no match, Tab leaves the line alone. With one, it finishes the word. With several, it extends the word if it can, and otherwise opens the menu on the second press.
 - Extending inserts all that the matches share, and every candidate that matched still does. Where what they share ends inside a flag or between a letter and its accent, how much is inserted is only tested.
 - The menu holds exactly the matches, in order and without repeats. Tab and Shift-Tab select the next and the previous one.

@@ -174,6 +174,46 @@ fn canceling_restores_the_line(
   canceled.line == line and canceled.menu is none
 }
 
+// Whatever calls came before, no press changes the line if its word starts in an unread part. That
+// covers cycling too, since a menu only opens outside one, and a selection starts where its word
+// did.
+fn a_word_in_an_unread_part_is_left_alone(
+  quoting: Quoting,
+  options: Options,
+  history: [(Line, Call)],
+  line: Line,
+  key: Key,
+) -> Bool {
+  claim result
+
+  var session = Session(quoting, options)
+  for (given, call) in history {
+    invariant identical(session.quoting, quoting) and has_no_menu_in_part(session)
+
+    _ = make(edit session, given, call)
+  }
+
+  if not unread.ends_in_part(quoting, session.word(line).lead) { return true }
+  proof if session.phase is :choosing(choice) and line == session.line {
+    words.has_one_start(
+      quoting,
+      line.before,
+      session.word(line).lead,
+      session.word(choice.origin).lead,
+    )
+  }
+
+  reply = handle(edit session, line, key)
+  reply.line == line and reply.menu is none
+}
+
+spec fn has_no_menu_in_part(session: Session) -> Bool {
+  :choosing(choice) = session.phase else return true
+  lead = session.word(choice.origin).lead
+  not unread.ends_in_part(session.quoting, lead)
+    and words.is_lead_of(session.quoting, lead, session.line.before)
+}
+
 // Once the caller has changed the line, no key brings back an earlier one or removes a suffix.
 fn an_edit_is_never_undone(session: Session, line: Line, char: Char) -> Bool {
   claim result

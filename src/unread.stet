@@ -8,6 +8,9 @@ import ./words { Word }
 
 // Whether Tab has to leave this word alone.
 pub fn is_refused(quoting: Quoting, word: Word) -> Bool {
+  claim if ends_in_part(quoting, word.lead) { result }
+  claim if result { quoting.is_posix }
+
   if not quoting.is_posix { return false }
   var scan = Scan.of(quoting, word.lead)
   if scan.is_in_part() { return true }

@@ -16,7 +16,7 @@ pub type Word {
 pub fn Word.at_caret(line: Line, quoting: Quoting) -> Word {
   claim result.lead + result.raw + result.rest == line.before + line.after
   claim result.lead.size <= line.before.size and result.rest.size <= line.after.size
-  claim result.is_whole(quoting)
+  claim result.is_whole(quoting) and is_lead_of(quoting, result.lead, line.before)
   claim is_word_end(quoting, line, line.after.size - result.rest.size)
   claim if is_at_word_end(quoting, line) { result.reading.text == parse(quoting, line.before).text }
 
@@ -27,6 +27,7 @@ pub fn Word.at_caret(line: Line, quoting: Quoting) -> Word {
     invariant reading.mode == parsed.mode and reading.text == parsed.text
     invariant 0 <= start <= index and is_between_words(quoting, line.before[..start])
     invariant parse(quoting, line.before[..start]).breaks == parsed.breaks
+    invariant start == 0 or parse(quoting, line.before[..start - 1]).breaks < parsed.breaks
 
     if reading.advance(quoting, char) is :end_word { start = index + 1 }
   }
@@ -114,6 +115,27 @@ internal spec fn Word.is_whole(self, quoting: Quoting) -> Bool {
 
 internal spec fn is_between_words(quoting: Quoting, lead: [Char]) -> Bool {
   parse(quoting, lead).mode is :bare and parse(quoting, lead).text.size == 0
+}
+
+// Whether `lead` is all of `chars` up to and including their last unprotected break.
+internal spec fn is_lead_of(quoting: Quoting, lead: [Char], chars: [Char]) -> Bool {
+  breaks = parse(quoting, chars).breaks
+  lead.is_prefix_of(chars)
+    and parse(quoting, lead).breaks == breaks
+    and (lead.size == 0 or parse(quoting, lead[..lead.size - 1]).breaks < breaks)
+}
+
+internal proof fn has_one_start(quoting: Quoting, chars: [Char], a: [Char], b: [Char]) {
+  require is_lead_of(quoting, a, chars) and is_lead_of(quoting, b, chars)
+  claim a == b
+
+  if a.size < b.size {
+    reader.breaks_only_grow(quoting, [], b[..b.size - 1], a.size)
+  }
+
+  if b.size < a.size {
+    reader.breaks_only_grow(quoting, [], a[..a.size - 1], b.size)
+  }
 }
 
 // Whether a word ends at the start of `rest`, which mustn't go on to close the word's quote.
