@@ -337,3 +337,11 @@ test "a console has no comments" {
   var field = Field("echo # m^", candidates_of(["my file"]), Quoting.double_quotes())
   expect field.press(:tab) == (:finished, `echo # "my file" ^`)
 }
+
+test "a literal folder called ~ doesn't become the home folder" {
+  var field = Field("rm -r ~^", [Candidate { text: "~", suffix: '/', is_literal: true }])
+  expect field.press(:tab) == (:finished, `rm -r \~/^`)
+
+  (key, expected) = each((Key.remove_suffix, `rm -r \~^`), (Key.typed(';'), `rm -r \~;^`))
+  expect field.press(key) == (:edited, expected)
+}

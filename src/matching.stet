@@ -10,6 +10,9 @@ pub data Candidate {
   suffix: Char? = ' ',
   // What the menu shows in place of the text, such as a file's name without its folder.
   label: Text? = none,
+  // Whether nothing in the text is meant to expand, as with a file that's really called ~. Its
+  // special characters are then quoted even where the person typed them bare.
+  is_literal: Bool = false,
 }
 
 pub type Case = sensitive | insensitive
