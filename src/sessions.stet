@@ -1,6 +1,6 @@
 // Decides what each key does, from what the keys before it did.
 
-part laws, press_laws, typing_laws
+part laws, literal_laws, press_laws, typing_laws
 
 import ./conventions { Quoting }
 import ./lines { Line }

@@ -106,14 +106,24 @@ pub spec fn is_protected(quoting: Quoting, word: Word, chars: [Char]) -> Bool {
   if chars.size <= word.lead.size { return true }
   earlier = chars[..chars.size - 1]
   char = chars[chars.size - 1]
-  mode = parse(quoting, earlier).mode
   is_meant = quoting.is_expanded(char) and chars.is_prefix_of(word.lead + word.raw)
+  is_protected(quoting, word, earlier)
+    and (is_ordinary(quoting, parse(quoting, earlier).mode, char) or is_meant)
+}
 
+// The same, with no exception for what's meant to expand.
+pub spec fn exposes_nothing(quoting: Quoting, word: Word, chars: [Char]) -> Bool {
+  if chars.size <= word.lead.size { return true }
+  earlier = chars[..chars.size - 1]
+  exposes_nothing(quoting, word, earlier)
+    and is_ordinary(quoting, parse(quoting, earlier).mode, chars[chars.size - 1])
+}
+
+pub spec fn is_ordinary(quoting: Quoting, mode: Mode, char: Char) -> Bool {
   // An escape would remove this newline, so a quote that can hold it is protection enough.
   is_quoted_newline =
     quoting.is_joined(char) and mode is :quoted(mark) and not quoting.excludes(mark, char)
-  is_protected(quoting, word, earlier)
-    and (not is_syntax(quoting, mode, char) or is_meant or is_quoted_newline)
+  not is_syntax(quoting, mode, char) or is_quoted_newline
 }
 
 // Whether nothing that follows a character that's left to expand turns it into other syntax, as in

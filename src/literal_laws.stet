@@ -1,0 +1,52 @@
+// A literal candidate goes in with every special character protected, whatever the conventions let
+// expand and however it gets into the line.
+
+part of sessions
+
+// That holds for a lone match, with or without its suffix, and for what literal matches share.
+fn literal_matches_expose_nothing(edit session: Session, line: Line, key: Key) -> ProofOnly<Bool> {
+  claim result
+
+  word = session.word(line)
+  spec found = matching.distinct_matches(session.options.case, word.reading.text, offered(key))
+  reply = handle(edit session, line, key)
+  if reply.outcome is not :finished | :extended { return proof_only(true) }
+
+  trimmed = session.remove_suffix(copy reply.line)
+  proof_only(
+    not found.all(candidate => candidate.is_literal)
+      or (styles.exposes_nothing(session.quoting, word, reply.line.before)
+        and styles.exposes_nothing(session.quoting, word, trimmed.line.before))
+  )
+}
+
+// It holds while a literal candidate is selected.
+fn a_literal_selection_exposes_nothing(edit session: Session, key: Key) -> ProofOnly<Bool> {
+  claim result
+
+  :choosing(choice) = session.phase else return proof_only(true)
+  word = session.word(choice.origin)
+  reply = handle(edit session, session.line, key)
+  menu = reply.menu else return proof_only(false)
+  selection = menu.selection() else return proof_only(false)
+  proof_only(
+    not selection.is_literal or styles.exposes_nothing(session.quoting, word, reply.line.before)
+  )
+}
+
+// And it holds once that's accepted or its suffix is typed, and once the suffix is removed.
+fn an_accepted_literal_exposes_nothing(edit session: Session, call: Call) -> ProofOnly<Bool> {
+  claim result
+
+  :choosing(choice) = session.phase else return proof_only(true)
+  if choice.menu.selection()?.is_literal != true { return proof_only(true) }
+  word = session.word(choice.origin)
+  reply = make(edit session, session.line, call)
+  if reply.outcome is not :finished { return proof_only(true) }
+
+  trimmed = session.remove_suffix(copy reply.line)
+  proof_only(
+    styles.exposes_nothing(session.quoting, word, reply.line.before)
+      and styles.exposes_nothing(session.quoting, word, trimmed.line.before)
+  )
+}
