@@ -12,7 +12,7 @@ Add it to your project with `stet add PATH/TO/THIS/FOLDER local/completion`.
 import local/completion { Candidate, Line, Quoting, Session }
 
 fn main() {
-  files = ["my file", "my film", "notes"].map(text => Candidate { text })
+  files = ["my file", "my film", "notes"].map(text => Candidate { text, is_literal: true })
   var session = Session(Quoting.posix())
 
   var reply = session.tab(Line("cat 'm", 6), files)  // A caret is an offset in bytes.
@@ -46,6 +46,8 @@ Keep one `Session` for each field. Every key's call takes the current line, and 
 | Any other, once you've handled it | `reset(line)` |
 
 To find candidates, `session.word(line).text()` gives the word at the caret, unquoted. A candidate is a whole unquoted word too, so a folder is `Candidate { text: "src/my dir", suffix: '/', label: "my dir" }`. To ignore case, pass `Options { case: :insensitive }` to `Session`.
+
+Mark a candidate with `is_literal: true` when all of its text is a real name, such as a file that you found by listing the current folder. It's then written as if no character were meant to expand, so a folder called `~` becomes `\~/`, and not the home folder. Leave the mark off if you expanded a `~` or a variable to find the candidate, as with `~/Documents`, or if it's a variable itself. A shared prefix is only literal if every match is. Of candidates with the same text, only the first counts, with its mark.
 
 A menu's cells are safe to print. The line holds a candidate's characters as they are, so spell out any control characters when you draw it.
 
@@ -82,14 +84,15 @@ This is a rule, and not a shell's parser, so it has limits:
 - Nor is a name that's completed inside a `${` or `$[` that opens in the word itself, if the conventions leave `$` to expand.
 
 ## What's proved
-These hold for any line, any candidates and any conventions that `Quoting.new` accepts. The laws are in src/laws.stet, src/press_laws.stet and src/typing_laws.stet.
+These hold for any line, any candidates and any conventions that `Quoting.new` accepts. The laws are in src/laws.stet, src/press_laws.stet, src/typing_laws.stet and src/literal_laws.stet.
 
 **The word**
 - The word runs from the last unprotected break before the caret to the first one after it. If the caret is in a quote whose mark doesn't come again, it ends at the next break of any kind.
 - A candidate that's finished, cycled to or accepted reads back as exactly that candidate, followed by any suffix. The rest of the line is unchanged.
 - In a word that Tab rewrites, every character that the conventions call special is protected, except one that's meant to expand and is where the person typed it. No quote opens right after that one, and Tab adds no unprotected special character or break there, so it never makes `$'` or `$(` of a `$`.
+- A literal candidate has no such exception: every special character is protected when it's finished, selected or accepted, and once its suffix is removed. So is each one in a prefix that only literal matches share.
 - Tab writes in the quote that the word ended in, and steps out of it only for a character that it can't hold. A word that ended outside quotes gets no new quote, unless it's empty or has a character that an escape can't protect. A quote that was closed is closed again.
-- What was typed stays as it was, apart from a closing quote or an unfinished escape at its end. That doesn't cover a word whose case is corrected, that may need a new quote, or that has an unprotected special character, other than one such as the `~` of `~/`. Even that one isn't covered if the word ends in both a closing quote and an escape.
+- What was typed stays as it was, apart from a closing quote or an unfinished escape at its end. That doesn't cover a word whose case is corrected, that may need a new quote, or that has an unprotected special character, other than one such as the `~` of `~/` in a candidate that isn't literal. Even that one isn't covered if the word ends in both a closing quote and an escape.
 
 **Presses**
 - After any series of calls, no press changes the line if its word starts inside an unread part that was found. Finding those parts is only tested.

@@ -21,7 +21,12 @@ const tour: List<Text> = ["open 'Su", "TAB", "TAB", "TAB", "TAB", "RIGHT", "ESC"
 fn candidates_for(word: Str) -> List<Candidate> {
   paths.filter(path => path.count("/") == word.count("/")).map(path => {
     is_folder = paths.any(other => other.starts_with("{path}/"))
-    Candidate { text: path, suffix: if is_folder { '/' } else { ' ' }, label: path.cut_last('/').1 }
+    Candidate {
+      text: path,
+      suffix: if is_folder { '/' } else { ' ' },
+      label: path.cut_last('/').1,
+      is_literal: true,
+    }
   })
 }
 

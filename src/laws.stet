@@ -1,6 +1,6 @@
 // The rules in NOTES.md, each as a function that makes a session's public calls and says whether
-// the rule held. They're proved for every state of a session, and are never run. press_laws.stet
-// and typing_laws.stet have more.
+// the rule held. They're proved for every state of a session, and are never run. press_laws.stet,
+// typing_laws.stet and literal_laws.stet have more.
 
 part of sessions
 
@@ -60,10 +60,12 @@ fn extending_keeps_every_match(edit session: Session, line: Line, key: Key) -> P
   if reply.outcome is not :extended { return proof_only(true) }
 
   spec case = session.options.case
+  spec found = matching.distinct_matches(case, word.reading.text, offered(key))
+  spec is_literal = found.all(candidate => candidate.is_literal)
   longer = session.word(reply.line).reading.text
   proof_only(
     longer.size > word.reading.text.size
-      and writer.is_rewritten_as(session.quoting, word, reply.line, longer)
+      and writer.is_rewritten_as(session.quoting, word, reply.line, longer, is_literal)
       and every candidate in offered(key) {
         if matching.starts_with(case, candidate.text.char_list(), word.reading.text) {
           matching.starts_with(case, candidate.text.char_list(), longer)
@@ -83,13 +85,7 @@ fn finished_word_reads_back(edit session: Session, line: Line, key: Key) -> Proo
   proof_only(
     any candidate in offered(key) {
       matching.starts_with(session.options.case, candidate.text.char_list(), word.reading.text)
-        and suffixes.is_finished_with(
-          session.quoting,
-          word,
-          reply.line,
-          candidate.text.char_list(),
-          candidate.suffix,
-        )
+        and suffixes.is_finished_with(session.quoting, word, reply.line, candidate)
     }
   )
 }
@@ -107,7 +103,10 @@ fn selection_reads_back(edit session: Session, line: Line, key: Key) -> ProofOnl
   text = selection.text.char_list()
   word = session.word(choice.origin)
   read_back = session.word(reply.line).reading.text
-  proof_only(read_back == text and writer.is_finished_as(session.quoting, word, reply.line, text))
+  proof_only(
+    read_back == text
+      and writer.is_finished_as(session.quoting, word, reply.line, text, selection.is_literal)
+  )
 }
 
 // A word that ended in a quote ends in the same kind after any press that rewrites it, and one that
@@ -140,14 +139,14 @@ fn accepted_word_reads_back(edit session: Session) -> ProofOnly<Bool> {
   :choosing(choice) = session.phase else return proof_only(true)
   selection = choice.menu.selection() else return proof_only(true)
   text = selection.text.char_list()
-  suffix = selection.suffix
+  spec candidate = selection
   word = session.word(choice.origin)
   accepted = session.accept(session.line)
   trimmed = session.remove_suffix(copy accepted.line)
   proof_only(
-    suffixes.is_finished_with(session.quoting, word, accepted.line, text, suffix)
+    suffixes.is_finished_with(session.quoting, word, accepted.line, candidate)
       and (trimmed.line == accepted.line
-        or writer.is_finished_as(session.quoting, word, trimmed.line, text))
+        or writer.is_finished_as(session.quoting, word, trimmed.line, text, candidate.is_literal))
   )
 }
 

@@ -22,27 +22,14 @@ fn the_matches_decide_a_press(edit session: Session, line: Line, key: Key) -> Pr
   prove if reply.outcome is :listed { reply.menu is some(menu) and menu.selected is none }
   prove if reply.outcome is :listed { reply.menu is some(menu) and menu.candidates() == found }
   prove if reply.outcome is :finished {
-    suffixes.is_finished_with(
-      session.quoting,
-      word,
-      reply.line,
-      found[0].text.char_list(),
-      found[0].suffix,
-    )
+    suffixes.is_finished_with(session.quoting, word, reply.line, found[0])
   }
 
   proof_only(
     match reply.outcome {
       :no_match => found.size == 0 and reply.line == line
       :finished => {
-        found.size == 1
-          and suffixes.is_finished_with(
-            session.quoting,
-            word,
-            reply.line,
-            found[0].text.char_list(),
-            found[0].suffix,
-          )
+        found.size == 1 and suffixes.is_finished_with(session.quoting, word, reply.line, found[0])
       }
       :extended => found.size > 1
       :ambiguous => found.size > 1 and reply.line == line and not is_second_press

@@ -184,7 +184,8 @@ fn Session.complete(edit self, candidates: [Candidate]) -> Outcome {
 
   shared = matching.shared_prefix(@options.case, matches)
   if shared.size > word.reading.text.size {
-    @line = writer.extend(@quoting, word, shared)
+    is_literal = matches.all(candidate => candidate.is_literal)
+    @line = writer.extend(@quoting, word, shared, is_literal)
     @phase = :ready_to_list
     return :extended
   }
@@ -209,5 +210,6 @@ fn Session.finish(edit self, word: Word, candidate: Candidate) {
 // Returns the line with the menu's selection in it.
 fn Choice.line(self, quoting: Quoting) -> Line {
   candidate = @menu.selection() else return @origin
-  writer.finish(quoting, Word.at_caret(@origin, quoting), candidate.text.char_list())
+  word = Word.at_caret(@origin, quoting)
+  writer.finish(quoting, word, candidate.text.char_list(), candidate.is_literal)
 }

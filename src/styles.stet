@@ -65,10 +65,19 @@ pub spec fn adds_in(quoting: Quoting, word: Word, chars: [Char], quote: Char?) -
 
 // What was typed stays as it is, apart from a closing quote or an unfinished escape at its end.
 // That's so unless the word's case is corrected, it needs a new quote, or it has loose syntax.
-pub spec fn keeps_typing(quoting: Quoting, word: Word, chars: [Char], text: [Char]) -> Bool {
+pub spec fn keeps_typing(
+  quoting: Quoting,
+  word: Word,
+  chars: [Char],
+  text: [Char],
+  is_literal: Bool,
+) -> Bool {
   opaque
 
-  if not can_stay(quoting, word, text) or needs_new_quote(quoting, word, text) { return true }
+  if not can_stay(quoting, word, text, is_literal) or needs_new_quote(quoting, word, text) {
+    return true
+  }
+
   every size in 0..=word.raw.size {
     if parse(quoting, word.lead + word.raw[..size]).mode is :bare | :quoted(_) {
       (word.lead + word.raw[..size]).is_prefix_of(chars)
@@ -78,11 +87,12 @@ pub spec fn keeps_typing(quoting: Quoting, word: Word, chars: [Char], text: [Cha
 
 // Whether `text` continues the word, and the only syntax that was typed in it is meant to expand
 // and is directly followed by a character of the word's text, like the ~ of ~/.
-pub spec fn can_stay(quoting: Quoting, word: Word, text: [Char]) -> Bool {
+pub spec fn can_stay(quoting: Quoting, word: Word, text: [Char], is_literal: Bool) -> Bool {
   word.reading.text.is_prefix_of(text) and every index in 0..word.raw.size {
     mode = parse(quoting, word.lead + word.raw[..index]).mode
     if is_syntax(quoting, mode, word.raw[index]) {
-      quoting.is_expanded(word.raw[index])
+      not is_literal
+        and quoting.is_expanded(word.raw[index])
         and word.raw.get(index + 1) is some(next)
         and not quoting.is_mark(next)
         and quoting.escape != next
@@ -102,12 +112,15 @@ pub spec fn escapes_after_quote(quoting: Quoting, chars: [Char]) -> Bool {
 // Whether every character of the word is protected from being taken as syntax, apart from one
 // that's meant to expand and is where the person typed it. Reading back doesn't cover this, since
 // the reader takes a bare * or $ for an ordinary character.
-pub spec fn is_protected(quoting: Quoting, word: Word, chars: [Char]) -> Bool {
+pub spec fn is_protected(quoting: Quoting, word: Word, chars: [Char], is_literal: Bool) -> Bool {
+  claim if result and is_literal { exposes_nothing(quoting, word, chars) }
+
   if chars.size <= word.lead.size { return true }
   earlier = chars[..chars.size - 1]
   char = chars[chars.size - 1]
-  is_meant = quoting.is_expanded(char) and chars.is_prefix_of(word.lead + word.raw)
-  is_protected(quoting, word, earlier)
+  is_meant =
+    not is_literal and quoting.is_expanded(char) and chars.is_prefix_of(word.lead + word.raw)
+  is_protected(quoting, word, earlier, is_literal)
     and (is_ordinary(quoting, parse(quoting, earlier).mode, char) or is_meant)
 }
 

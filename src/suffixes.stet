@@ -16,16 +16,22 @@ pub data Finished { line: Line, suffix: Suffix? = none }
 // Replaces the word with the candidate and its suffix.
 pub fn finish(quoting: Quoting, word: Word, candidate: Candidate) -> Finished {
   proved require word.is_whole(quoting)
-  claim is_finished_with(quoting, word, result.line, candidate.text.char_list(), candidate.suffix)
+  claim is_finished_with(quoting, word, result.line, candidate)
   claim (result.suffix is not none)
     == adds_suffix(quoting, word, candidate.text.char_list(), candidate.suffix)
   claim if result.suffix is some(suffix) {
     candidate.suffix == suffix.char
-      and writer.is_finished_as(quoting, word, suffix.without, candidate.text.char_list())
+      and writer.is_finished_as(
+        quoting,
+        word,
+        suffix.without,
+        candidate.text.char_list(),
+        candidate.is_literal,
+      )
   }
 
   text = candidate.text.char_list()
-  without = writer.finish(quoting, word, text)
+  without = writer.finish(quoting, word, text, candidate.is_literal)
   char = candidate.suffix else return Finished { line: without }
 
   if quoting.is_break(char) {
@@ -45,9 +51,14 @@ pub fn finish(quoting: Quoting, word: Word, candidate: Candidate) -> Finished {
   if not is_allowed(quoting, char) { return Finished { line: without } }
 
   // The root folder already ends with its separator.
-  if text.last() == char { return Finished { line: writer.extend(quoting, word, text) } }
+  if text.last() == char {
+    return Finished { line: writer.extend(quoting, word, text, candidate.is_literal) }
+  }
 
-  Finished { line: writer.extend(quoting, word, text + [char]), suffix: Suffix { char, without } }
+  Finished {
+    line: writer.extend(quoting, word, text + [char], candidate.is_literal),
+    suffix: Suffix { char, without },
+  }
 }
 
 // Whether `char` can be a suffix. Where a space doesn't end a word, as in a path field, it would
@@ -61,29 +72,30 @@ pub fn Suffix.gives_way_to(self, typed: Char, quoting: Quoting, removers: Str) -
   removers.char_list().has(typed) and quoting.is_break(typed) and not is_spacing
 }
 
-// Whether `line` is the word's line with just that word replaced, by `text` and its suffix.
+// Whether `line` is the word's line with just that word replaced, by the candidate and its suffix.
 pub spec fn is_finished_with(
   quoting: Quoting,
   word: Word,
   line: Line,
-  text: [Char],
-  suffix: Char?,
+  candidate: Candidate,
 ) -> Bool {
-  match suffix {
+  text = candidate.text.char_list()
+  match candidate.suffix {
     some(char) if quoting.is_break(char) => {
       if line.before.last() != char { return false }
       written = line.before[..line.before.size - 1]
-      writer.is_written_as(quoting, word, written, text)
+      writer.is_written_as(quoting, word, written, text, candidate.is_literal)
         and writer.is_inside(parse(quoting, written).mode, none)
         and line.after == if word.rest.first() == char { word.rest[1..] } else { word.rest }
     }
-    none | some(' ') => writer.is_finished_as(quoting, word, line, text)
+    none | some(' ') => writer.is_finished_as(quoting, word, line, text, candidate.is_literal)
     some(char) => {
       writer.is_rewritten_as(
         quoting,
         word,
         line,
         if text.last() == char { text } else { text + [char] },
+        candidate.is_literal,
       )
     }
   }

@@ -45,7 +45,7 @@ fn typing_keeps_the_selection(edit session: Session, char: Char) -> ProofOnly<Bo
 
   :choosing(choice) = session.phase else return proof_only(true)
   selection = choice.menu.selection() else return proof_only(true)
-  text = selection.text.char_list()
+  spec candidate = selection
   is_suffix = selection.suffix == char and (char != ' ' or session.quoting.is_break(' '))
   word = session.word(choice.origin)
   line = copy session.line
@@ -53,7 +53,7 @@ fn typing_keeps_the_selection(edit session: Session, char: Char) -> ProofOnly<Bo
   proof_only(
     reply.menu is none
       and if is_suffix {
-        suffixes.is_finished_with(session.quoting, word, reply.line, text, char)
+        suffixes.is_finished_with(session.quoting, word, reply.line, candidate)
       } else {
         is_typed_into(line, char, reply.line)
       }
@@ -81,7 +81,7 @@ fn a_finished_word_loses_just_its_suffix(
   prove session.line == reply.line and session.phase is not :choosing(_)
   prove if session.phase is :after_suffix(suffix) {
     found[0].suffix == suffix.char
-      and writer.is_finished_as(session.quoting, word, suffix.without, text)
+      and writer.is_finished_as(session.quoting, word, suffix.without, text, found[0].is_literal)
   }
 
   next = next_keys(session, reply.line, char)
@@ -135,7 +135,7 @@ spec fn loses_just_its_suffix(
     and quoting.is_break(char)
     and not (char == ' ' and quoting.is_break(suffix))
 
-  writer.is_finished_as(quoting, word, next.trimmed, text)
+  writer.is_finished_as(quoting, word, next.trimmed, text, candidate.is_literal)
     and if char == suffix {
       next.typed == finished
     } else {

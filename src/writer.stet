@@ -1,6 +1,7 @@
 // Rewrites a word so that it reads as some other text, in the quoting style that the person began.
 //
-// Throughout, a `quote` is the mark of an open quote, or none outside quotes.
+// Throughout, a `quote` is the mark of an open quote, or none outside quotes. A text that
+// `is_literal` is written as if no character were meant to expand.
 
 import unicode
 import ./conventions { Quoting }
@@ -10,21 +11,21 @@ import ./styles { adds_in, begins_expansion, is_protected, makes_no_new_syntax }
 import ./words { Word }
 
 // Returns the line with the word changed to `text`, its quote closed and the caret after it.
-pub fn finish(quoting: Quoting, word: Word, text: [Char]) -> Line {
+pub fn finish(quoting: Quoting, word: Word, text: [Char], is_literal: Bool) -> Line {
   proved require word.is_whole(quoting)
-  claim is_finished_as(quoting, word, result, text)
+  claim is_finished_as(quoting, word, result, text, is_literal)
 
-  draft = respell(quoting, word, text)
+  draft = respell(quoting, word, text, is_literal)
   Line { before: draft.chars + marks(draft.quote), after: word.rest }
 }
 
 // Returns the line with the word changed to `text`, ready for more to be typed. A quote that the
 // person left open is theirs to close. Any other is closed just after the caret.
-pub fn extend(quoting: Quoting, word: Word, text: [Char]) -> Line {
+pub fn extend(quoting: Quoting, word: Word, text: [Char], is_literal: Bool) -> Line {
   proved require word.is_whole(quoting)
-  claim is_rewritten_as(quoting, word, result, text)
+  claim is_rewritten_as(quoting, word, result, text, is_literal)
 
-  draft = respell(quoting, word, text)
+  draft = respell(quoting, word, text, is_literal)
   is_left_open = word.reading.mode.open_quote() is not none
   Line {
     before: draft.chars,
@@ -35,26 +36,26 @@ pub fn extend(quoting: Quoting, word: Word, text: [Char]) -> Line {
 // The line up to the end of the rewritten word, without a closing quote.
 data Draft { chars: List<Char>, quote: Char? }
 
-fn respell(quoting: Quoting, word: Word, text: [Char]) -> Draft {
+fn respell(quoting: Quoting, word: Word, text: [Char], is_literal: Bool) -> Draft {
   proved require word.is_whole(quoting)
   claim spells(quoting, word.lead, result.chars, text)
   claim is_inside(parse(quoting, result.chars).mode, result.quote)
   claim if word.reading.mode.open_quote() is some(mark) { result.quote == mark }
   claim adds_in(quoting, word, result.chars, result.quote)
-  claim styles.keeps_typing(quoting, word, result.chars, text)
-  claim is_protected(quoting, word, result.chars)
+  claim styles.keeps_typing(quoting, word, result.chars, text, is_literal)
+  claim is_protected(quoting, word, result.chars, is_literal)
   claim makes_no_new_syntax(quoting, word, result.chars)
   claim result.quote == styles.ending_quote(word.reading.mode)
     or (styles.needs_new_quote(quoting, word, text)
       and result.quote == styles.new_quote(quoting, word))
 
   var quote = style_of(word)
-  var kept = keepable(quoting, word, text, quote)
+  var kept = keepable(quoting, word, text, quote, is_literal)
   fits_bare = text[kept.text_size..].all(char => can_go_bare(quoting, char))
   if quote is none and (text.is_empty() or not fits_bare) {
     quote = last_quote(quoting, word) else quoting.default_quote()
-    kept = keepable(quoting, word, text, quote)
-    if not must_stay_bare(quoting, word.raw[..kept.raw_size]) { kept = Kept {} }
+    kept = keepable(quoting, word, text, quote, is_literal)
+    if is_literal or not must_stay_bare(quoting, word.raw[..kept.raw_size]) { kept = Kept {} }
   }
 
   var chars = word.lead + word.raw[..kept.raw_size]
@@ -117,11 +118,11 @@ fn may_be_in_name(quoting: Quoting, char: Char) -> Bool {
 // Finds how much of what was typed can stay as it is, if the rest is written in `quote`. That never
 // ends with an unfinished escape, which would capture the next character, or with a closing quote,
 // which has to move.
-fn keepable(quoting: Quoting, word: Word, text: [Char], quote: Char?) -> Kept {
+fn keepable(quoting: Quoting, word: Word, text: [Char], quote: Char?, is_literal: Bool) -> Kept {
   proved require word.is_whole(quoting)
-  claim result.is_right(quoting, word, text)
+  claim result.is_right(quoting, word, text, is_literal)
   claim if result.expansion is :begun { result.can_go_on(quoting, text, quote) }
-  claim if styles.can_stay(quoting, word, text)
+  claim if styles.can_stay(quoting, word, text, is_literal)
       and quote == styles.ending_quote(word.reading.mode) {
     result.is_longest(quoting, word, word.raw.size)
   }
@@ -137,13 +138,15 @@ fn keepable(quoting: Quoting, word: Word, text: [Char], quote: Char?) -> Kept {
     invariant reading.mode == parsed.mode and reading.text == parsed.text
     invariant parsed.breaks == parse(quoting, word.lead).breaks and reading.text.is_prefix_of(text)
     invariant (expansion is :begun) == begins_expansion(quoting, word, typed)
-    invariant is_protected(quoting, word, typed) and makes_no_new_syntax(quoting, word, typed)
-    invariant kept.is_right(quoting, word, text) and kept.is_longest(quoting, word, index)
-    invariant before_expansion.is_right(quoting, word, text)
+    invariant is_protected(quoting, word, typed, is_literal)
+      and makes_no_new_syntax(quoting, word, typed)
+    invariant kept.is_right(quoting, word, text, is_literal)
+      and kept.is_longest(quoting, word, index)
+    invariant before_expansion.is_right(quoting, word, text, is_literal)
       and before_expansion.expansion is not :begun
 
     // The other three show that it never goes back in a word that can stay.
-    invariant if styles.can_stay(quoting, word, text)
+    invariant if styles.can_stay(quoting, word, text, is_literal)
         and (expansion is :begun or kept.expansion is :begun) {
       reading.mode is :bare | :quoted(_)
         and word.raw.get(index) is some(next)
@@ -156,7 +159,7 @@ fn keepable(quoting: Quoting, word: Word, text: [Char], quote: Char?) -> Kept {
       else => kept.quote == styles.ending_quote(reading.mode)
     }
 
-    invariant if styles.can_stay(quoting, word, text)
+    invariant if styles.can_stay(quoting, word, text, is_literal)
         and (expansion is not :outside or kept.expansion is not :outside) {
       not styles.escapes_after_quote(quoting, word.lead + word.raw)
     }
@@ -173,7 +176,7 @@ fn keepable(quoting: Quoting, word: Word, text: [Char], quote: Char?) -> Kept {
     if expansion is :begun and mode is :bare and quoting.is_mark(char) { return before_expansion }
 
     is_syntax = effect is :add and is_exposed(quoting, mode, char)
-    if is_syntax and not quoting.is_expanded(char) { break }
+    if is_syntax and (is_literal or not quoting.is_expanded(char)) { break }
     if size > text.size or reading.text[start..] != text[start..size] { break }
 
     // An escaped newline leaves `expansion` as it is, since a shell joins the lines first.
@@ -239,8 +242,10 @@ fn switch_quote(quoting: Quoting, edit chars: List<Char>, from: Char?, to: Char?
     if adds_in(quoting, word, old chars, to) { adds_in(quoting, word, chars, to) }
   }
 
-  claim every word: Word {
-    if is_protected(quoting, word, old chars) { is_protected(quoting, word, chars) }
+  claim every word: Word, is_literal: Bool {
+    if is_protected(quoting, word, old chars, is_literal) {
+      is_protected(quoting, word, chars, is_literal)
+    }
   }
 
   claim every word: Word {
@@ -264,8 +269,10 @@ fn add_char(quoting: Quoting, edit chars: List<Char>, quote: Char?, char: Char) 
     if adds_in(quoting, word, old chars, quote) { adds_in(quoting, word, chars, quote) }
   }
 
-  claim every word: Word {
-    if is_protected(quoting, word, old chars) { is_protected(quoting, word, chars) }
+  claim every word: Word, is_literal: Bool {
+    if is_protected(quoting, word, old chars, is_literal) {
+      is_protected(quoting, word, chars, is_literal)
+    }
   }
 
   claim every word: Word {
@@ -309,8 +316,14 @@ fn marks(quote: Char?) -> List<Char> {
 }
 
 // Whether `line` is the word's line with just that word replaced, by one that reads as `text`.
-pub spec fn is_rewritten_as(quoting: Quoting, word: Word, line: Line, text: [Char]) -> Bool {
-  is_written_as(quoting, word, line.before, text)
+pub spec fn is_rewritten_as(
+  quoting: Quoting,
+  word: Word,
+  line: Line,
+  text: [Char],
+  is_literal: Bool,
+) -> Bool {
+  is_written_as(quoting, word, line.before, text, is_literal)
     and words.is_at_word_end(quoting, line)
     and line.after == match parse(quoting, line.before).mode {
       // Only a quote that the person left open may stay open.
@@ -321,17 +334,30 @@ pub spec fn is_rewritten_as(quoting: Quoting, word: Word, line: Line, text: [Cha
 
 // Whether `chars` end with the word rewritten to read as `text`, in the person's style and with
 // nothing left for a shell to expand.
-pub spec fn is_written_as(quoting: Quoting, word: Word, chars: [Char], text: [Char]) -> Bool {
+pub spec fn is_written_as(
+  quoting: Quoting,
+  word: Word,
+  chars: [Char],
+  text: [Char],
+  is_literal: Bool,
+) -> Bool {
   spells(quoting, word.lead, chars, text)
     and styles.keeps_style(quoting, word, chars, text)
-    and styles.keeps_typing(quoting, word, chars, text)
-    and is_protected(quoting, word, chars)
+    and styles.keeps_typing(quoting, word, chars, text, is_literal)
+    and is_protected(quoting, word, chars, is_literal)
     and makes_no_new_syntax(quoting, word, chars)
 }
 
 // The same, and the word has no quote or escape left open.
-pub spec fn is_finished_as(quoting: Quoting, word: Word, line: Line, text: [Char]) -> Bool {
-  is_rewritten_as(quoting, word, line, text) and is_inside(parse(quoting, line.before).mode, none)
+pub spec fn is_finished_as(
+  quoting: Quoting,
+  word: Word,
+  line: Line,
+  text: [Char],
+  is_literal: Bool,
+) -> Bool {
+  is_rewritten_as(quoting, word, line, text, is_literal)
+    and is_inside(parse(quoting, line.before).mode, none)
 }
 
 // Whether `chars` are `lead` and then a single word, which reads as `text`.
@@ -353,13 +379,13 @@ pub spec fn is_inside(mode: Mode, quote: Char?) -> Bool {
   mode is :bare | :quoted(_) | :after_quote(_) and mode.open_quote() == quote
 }
 
-spec fn Kept.is_right(self, quoting: Quoting, word: Word, text: [Char]) -> Bool {
+spec fn Kept.is_right(self, quoting: Quoting, word: Word, text: [Char], is_literal: Bool) -> Bool {
   if @raw_size > word.raw.size or @text_size > text.size { return false }
   typed = word.lead + word.raw[..@raw_size]
   spells(quoting, word.lead, typed, text[..@text_size])
     and is_settled_in(parse(quoting, typed).mode, @quote)
     and (@expansion is :begun) == begins_expansion(quoting, word, typed)
-    and is_protected(quoting, word, typed)
+    and is_protected(quoting, word, typed, is_literal)
     and makes_no_new_syntax(quoting, word, typed)
 }
 

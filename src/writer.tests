@@ -2,11 +2,11 @@ import shlex
 import ./helpers { Dialect, awkward, line_of, marked }
 
 fn finished(line: Str, text: Str, quoting: Quoting = Quoting.posix()) -> Text {
-  marked(finish(quoting, Word.at_caret(line_of(line), quoting), text.char_list()))
+  marked(finish(quoting, Word.at_caret(line_of(line), quoting), text.char_list(), false))
 }
 
 fn extended(line: Str, text: Str, quoting: Quoting = Quoting.posix()) -> Text {
-  marked(extend(quoting, Word.at_caret(line_of(line), quoting), text.char_list()))
+  marked(extend(quoting, Word.at_caret(line_of(line), quoting), text.char_list(), false))
 }
 
 test "a word is finished in the style that it was begun in" {
@@ -134,14 +134,30 @@ test "any text reads back from any line" (
   kept: u8,
   added: List<u8>,
   more: Text,
+  is_literal: Bool,
 ) {
   quoting = dialect.quoting()
   word = Word.at_caret(Line.around_caret(awkward(before), awkward(after)), quoting)
   text = (word.text().first_chars(Int(kept)) + awkward(added) + more).char_list()
-  for line in [finish(quoting, word, text), extend(quoting, word, text)] {
+  for line in [finish(quoting, word, text, is_literal), extend(quoting, word, text, is_literal)] {
     rewritten = Word.at_caret(line, quoting)
     expect rewritten.reading.text == text
     expect rewritten.lead == word.lead and rewritten.rest == word.rest
+  }
+}
+
+test "a literal text is written as if no character were meant to expand" {
+  pieces = ["", "a", "/", "~", "$", "'", "\"", "\\"]
+  expanding = Quoting.posix("~$")
+  plain = Quoting.posix("")
+  start = each(pieces) + each(pieces)
+  for third in pieces {
+    word = Word.at_caret(Line.around_caret(start + third), plain)
+    for ending in ["", "b", " b", "\n", "$~"] {
+      text = (word.text() + ending).char_list()
+      expect finish(expanding, word, text, true) == finish(plain, word, text, false)
+      expect extend(expanding, word, text, true) == extend(plain, word, text, false)
+    }
   }
 }
 
@@ -157,7 +173,7 @@ test "another POSIX reader agrees on every short word" {
       for second in pieces {
         for third in pieces {
           text = first + second + third
-          line = finish(quoting, word, text.char_list())
+          line = finish(quoting, word, text.char_list(), false)
           expect shlex.split(line.text()) is some(split)
             and split[..2] == ["cat", text]
             and split[2..] == rest

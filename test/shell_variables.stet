@@ -1,5 +1,6 @@
 // Has bash read words that were completed after a typed variable. Each has to stand for its
-// candidate, either as it's spelled or with that same variable expanded.
+// candidate, either as it's spelled or with that same variable expanded. A literal one has to be
+// as it's spelled.
 import completion { Candidate, Line, Options, Quoting, Session }
 import exec
 
@@ -37,16 +38,17 @@ fn trials() -> List<Trial> {
   all
 }
 
-fn Trial.passes(self, ending: Str) -> Bool {
+fn Trial.passes(self, ending: Str, is_literal: Bool) -> Bool {
   text = @variable + ending
   var session = Session(Quoting.posix("~$"), Options { case: :insensitive })
-  word = session.tab(Line.around_caret(@typed), [Candidate { text }]).line.text()
+  word = session.tab(Line.around_caret(@typed), [Candidate { text, is_literal }]).line.text()
 
   // The trap turns a syntax error into a wrong answer, so that the other trials still run.
   script = "exec 2>&1\ntrap 'exit 0' EXIT\nDIR={value}\nprintf '<%s>' {word}\n"
   options = exec.Start { input_permit: exec.any_input() }
   printed = exec.output(exec.any_command(["bash"]), options, timeout: 30s, input: script.bytes)
-  is_right = printed == "<{value}{ending}>" or (printed == "<{text}>" and not @must_expand)
+  is_right = (printed == "<{value}{ending}>" and not is_literal)
+    or (printed == "<{text}>" and (is_literal or not @must_expand))
   if not is_right {
     Log.line("{@typed} became {word}, which bash read as {printed}")
   }
@@ -60,7 +62,7 @@ fn main() -> u8 {
   var failures = 0
   for trial in trials() {
     for ending in endings {
-      if not trial.passes(ending) { failures += 1 }
+      if not trial.passes(ending, false) or not trial.passes(ending, true) { failures += 1 }
     }
   }
 

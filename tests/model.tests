@@ -20,7 +20,7 @@ table Suffix | char: Char? {
 }
 
 // A candidate is made from the word at the caret, so that most of them match.
-data Offer { ending: Picks, suffix: Suffix, twist: Twist }
+data Offer { ending: Picks, suffix: Suffix, twist: Twist, is_literal: Bool }
 type Twist = plain | also_plain | upper_case | unrelated
 
 type Key =
@@ -62,7 +62,7 @@ fn Model.candidates(self, shared: Picks, offers: Offers) -> List<Candidate> {
       :unrelated => awkward(offer.ending)
     }
 
-    Candidate { text, suffix: offer.suffix.char }
+    Candidate { text, suffix: offer.suffix.char, is_literal: offer.is_literal }
   })
 }
 
