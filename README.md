@@ -92,7 +92,8 @@ These hold for any line, any candidates and any conventions that `Quoting.new` a
 - In a word that Tab rewrites, every character that the conventions call special is protected, except one that's meant to expand and is where the person typed it. No quote opens right after that one, and Tab adds no unprotected special character or break there, so it never makes `$'` or `$(` of a `$`.
 - A literal candidate has no such exception: every special character is protected when it's finished, selected or accepted, and once its suffix is removed. So is each one in a prefix that only literal matches share.
 - Tab writes in the quote that the word ended in, and steps out of it only for a character that it can't hold. A word that ended outside quotes gets no new quote, unless it's empty or has a character that an escape can't protect. A quote that was closed is closed again.
-- What was typed stays as it was, apart from a closing quote or an unfinished escape at its end. That doesn't cover a word whose case is corrected, that may need a new quote, or that has an unprotected special character, other than one such as the `~` of `~/` in a candidate that isn't literal. Even that one isn't covered if the word ends in both a closing quote and an escape.
+- What was typed stays as it was, apart from a closing quote or an unfinished escape at its end. That doesn't cover a word whose case is corrected, that may need a new quote, or that has an unprotected special character, other than one such as the `~` of `~/` in a candidate that isn't literal. Until a `/` has ended the name after it, even that one isn't covered if a quote mark, an escape or the word's end comes right after it, or if the word ends in both a closing quote and an escape.
+- Once a `/` has ended such a name, as in `~/` or `$HOME/`, what was typed that far stays, however the word goes on, and so does the rest up to any later `~` or `$`. That's provided that the candidate isn't literal and spells that much the same way, and that it has nothing that must be quoted, such as a bare `*` or a `$'`.
 
 **Presses**
 - After any series of calls, no press changes the line if its word starts inside an unread part that was found. Finding those parts is only tested.

@@ -387,3 +387,14 @@ test "a literal selection stays literal when it's accepted" {
   for _ in 0..3 { _ = field.press(:tab) }
   expect field.press(each(Key.accept, Key.typed(' '))) == (:finished, `ls \~old1 ^`)
 }
+
+test "a ~ or $ whose name has ended stays, though the word ends in a quote and an escape" {
+  (line, text, quoting, expected) = each(
+    (`echo ~/"a"\^`, "~/a b", Quoting.posix(), `echo ~/"a"\ b ^`),
+    (`echo $HOME/"a"\^`, "$HOME/a b", Quoting.posix("~$"), `echo $HOME/"a"\ b ^`),
+    (`echo ~/"$HO"\^`, "~/$HOME", Quoting.posix("~$"), `echo ~/""\$HOME ^`),
+  )
+
+  var field = Field(line, candidates_of([text]), quoting)
+  expect field.press(:tab) == (:finished, expected)
+}

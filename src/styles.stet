@@ -109,6 +109,52 @@ pub spec fn escapes_after_quote(quoting: Quoting, chars: [Char]) -> Bool {
     and parse(quoting, chars[..chars.size - 1]).mode is :after_quote(_)
 }
 
+// Once a / has ended the name after a character that's meant to expand, as in ~/ or $HOME/, what
+// was typed that far stays, however the word goes on and whatever quote it then needs.
+pub spec fn keeps_ended_names(quoting: Quoting, word: Word, chars: [Char], text: [Char]) -> Bool {
+  opaque
+
+  every size in 0..=word.raw.size {
+    if is_past_names(quoting, word, text, size) {
+      (word.lead + word.raw[..size]).is_prefix_of(chars)
+    }
+  }
+}
+
+// Whether `text` continues the first `size` typed characters, in which a / has ended every name.
+pub spec fn is_past_names(quoting: Quoting, word: Word, text: [Char], size: Int) -> Bool {
+  if size < 0 or size > word.raw.size { return false }
+  typed = word.lead + word.raw[..size]
+  names_in(quoting, word, typed) is :ended
+    and parse(quoting, typed).mode is :bare | :quoted(_)
+    and parse(quoting, typed).text.is_prefix_of(text)
+}
+
+// How far a word has got with the names that follow its expanding characters. It's `unsafe` once
+// it has syntax that Tab must quote, such as a bare * or a $'.
+pub spec type Names = not_begun | unfinished | ended | unsafe
+
+pub spec fn names_in(quoting: Quoting, word: Word, typed: [Char]) -> Names {
+  claim if result is :unfinished | :ended {
+    any index in word.lead.size..typed.size { quoting.is_expanded(typed[index]) }
+  }
+
+  if typed.size <= word.lead.size { return :not_begun }
+  earlier = typed[..typed.size - 1]
+  char = typed[typed.size - 1]
+  so_far = names_in(quoting, word, earlier)
+  if so_far is :unsafe or not makes_no_new_syntax(quoting, word, typed) { return :unsafe }
+  if is_syntax(quoting, parse(quoting, earlier).mode, char) {
+    return if quoting.is_expanded(char) { :unfinished } else { :unsafe }
+  }
+
+  if so_far is :unfinished and char == '/' and not quoting.needs_protection(char) {
+    :ended
+  } else {
+    so_far
+  }
+}
+
 // Whether every character of the word is protected from being taken as syntax, apart from one
 // that's meant to expand and is where the person typed it. Reading back doesn't cover this, since
 // the reader takes a bare * or $ for an ordinary character.

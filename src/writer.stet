@@ -43,6 +43,7 @@ fn respell(quoting: Quoting, word: Word, text: [Char], is_literal: Bool) -> Draf
   claim if word.reading.mode.open_quote() is some(mark) { result.quote == mark }
   claim adds_in(quoting, word, result.chars, result.quote)
   claim styles.keeps_typing(quoting, word, result.chars, text, is_literal)
+  claim is_literal or styles.keeps_ended_names(quoting, word, result.chars, text)
   claim is_protected(quoting, word, result.chars, is_literal)
   claim makes_no_new_syntax(quoting, word, result.chars)
   claim result.quote == styles.ending_quote(word.reading.mode)
@@ -127,6 +128,12 @@ fn keepable(quoting: Quoting, word: Word, text: [Char], quote: Char?, is_literal
     result.is_longest(quoting, word, word.raw.size)
   }
 
+  claim every size in 0..=word.raw.size {
+    if not is_literal and styles.is_past_names(quoting, word, text, size) {
+      size <= result.raw_size
+    }
+  }
+
   var reading = Reading {}, expansion = Expansion.outside
 
   // If Tab can't go on from inside an expansion, it goes back to before it and quotes all of it.
@@ -144,6 +151,15 @@ fn keepable(quoting: Quoting, word: Word, text: [Char], quote: Char?, is_literal
       and kept.is_longest(quoting, word, index)
     invariant before_expansion.is_right(quoting, word, text, is_literal)
       and before_expansion.expansion is not :begun
+
+    // It never goes back past a / that ended a name.
+    invariant if styles.names_in(quoting, word, typed) is :ended { expansion is :outside }
+    invariant every size in 0..=index {
+      if styles.is_past_names(quoting, word, text, size)
+          and (expansion is not :outside or kept.expansion is not :outside) {
+        size <= before_expansion.raw_size
+      }
+    }
 
     // The other three show that it never goes back in a word that can stay.
     invariant if styles.can_stay(quoting, word, text, is_literal)
@@ -167,6 +183,16 @@ fn keepable(quoting: Quoting, word: Word, text: [Char], quote: Char?, is_literal
     proof reader.breaks_only_grow(quoting, word.lead, word.raw, index + 1)
     proof reader.text_only_grows(quoting, word.lead, word.raw, index + 1)
     proof reader.parse_at(quoting, word.lead, word.raw, index)
+    prove every size in index + 1..=word.raw.size {
+      if styles.is_past_names(quoting, word, text, size) {
+        is_on_course(quoting, word, text, index + 1)
+      }
+    } by {
+      if styles.is_past_names(quoting, word, text, size) {
+        was_on_course(quoting, word, text, index + 1, size)
+      }
+    }
+
     mode = reading.mode
     start = reading.text.size
     effect = reading.advance(quoting, char)
@@ -344,6 +370,7 @@ pub spec fn is_written_as(
   spells(quoting, word.lead, chars, text)
     and styles.keeps_style(quoting, word, chars, text)
     and styles.keeps_typing(quoting, word, chars, text, is_literal)
+    and (is_literal or styles.keeps_ended_names(quoting, word, chars, text))
     and is_protected(quoting, word, chars, is_literal)
     and makes_no_new_syntax(quoting, word, chars)
 }
@@ -393,5 +420,28 @@ spec fn Kept.is_right(self, quoting: Quoting, word: Word, text: [Char], is_liter
 spec fn Kept.is_longest(self, quoting: Quoting, word: Word, limit: Int) -> Bool {
   every size in 0..=min(limit, word.raw.size) {
     if parse(quoting, word.lead + word.raw[..size]).mode is :bare | :quoted(_) { size <= @raw_size }
+  }
+}
+
+// Whether `text` continues the first `size` typed characters, and none of them has to be quoted.
+spec fn is_on_course(quoting: Quoting, word: Word, text: [Char], size: Int) -> Bool {
+  if size < 0 or size > word.raw.size { return false }
+  typed = word.lead + word.raw[..size]
+  styles.names_in(quoting, word, typed) is not :unsafe
+    and parse(quoting, typed).text.is_prefix_of(text)
+}
+
+proof fn was_on_course(quoting: Quoting, word: Word, text: [Char], earlier: Int, size: Int) {
+  require word.is_whole(quoting)
+    and 0 <= earlier <= size
+    and is_on_course(quoting, word, text, size)
+  decreases size - earlier
+  claim is_on_course(quoting, word, text, earlier)
+
+  if earlier < size {
+    was_on_course(quoting, word, text, earlier + 1, size)
+    reader.breaks_only_grow(quoting, word.lead, word.raw[..earlier], 0)
+    reader.breaks_only_grow(quoting, word.lead, word.raw, earlier + 1)
+    reader.parse_at(quoting, word.lead, word.raw, earlier)
   }
 }
