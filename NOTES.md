@@ -1,7 +1,8 @@
 # Notes
 
 ## Open questions
-None.
+- **Should Tab also refuse a word that ends inside a `${` or `$[` part?** The rule treats it as before, so that `"${HO‸` completes. But under `posix("~$")`, a hostile name that's completed in `echo "${x:-"'m‸` still runs. Refusing once a quote mark has made the part run to the end would stop that one.
+- **Should a `$(` part run to the end of the text if its first `)` may not be its own?** The rule ends it there, so a hostile name that's completed in `echo "$(case a in a) echo " m‸` still runs, even under `posix()`.
 
 ## Rules that always hold
 1. A candidate that Tab inserts reads back as exactly that candidate, whatever characters it holds.

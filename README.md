@@ -93,10 +93,10 @@ These hold for any line, any candidates and any conventions that `Quoting.new` a
 - A literal candidate has no such exception: every special character is protected when it's finished, selected or accepted, and once its suffix is removed. So is each one in a prefix that only literal matches share.
 - Tab writes in the quote that the word ended in, and steps out of it only for a character that it can't hold. A word that ended outside quotes gets no new quote, unless it's empty or has a character that an escape can't protect. A quote that was closed is closed again.
 - What was typed stays as it was, apart from a closing quote or an unfinished escape at its end. That doesn't cover a word whose case is corrected, that may need a new quote, or that has an unprotected special character, other than one such as the `~` of `~/` in a candidate that isn't literal. Until a `/` has ended the name after it, even that one isn't covered if a quote mark, an escape or the word's end comes right after it, or if the word ends in both a closing quote and an escape.
-- Once a `/` has ended such a name, as in `~/` or `$HOME/`, what was typed that far stays, however the word goes on, and so does the rest up to any later `~` or `$`. That's provided that the candidate isn't literal and spells that much the same way, and that it has nothing that must be quoted, such as a bare `*` or a `$'`.
+- Once a `/` has ended such a name, as in `~/` or `$HOME/`, what was typed that far stays, however the word goes on. That doesn't cover a literal candidate, or a beginning whose case is corrected or that has something to be quoted, such as a bare `*` or a `$'`.
 
 **Presses**
-- After any series of calls, no press changes the line if its word starts inside an unread part that was found. Finding those parts is only tested.
+- After any series of calls, no press changes the line if its word starts inside an unread part that was found. Finding those parts, and no others, is only tested.
 - Only the POSIX conventions refuse a word, and a refusal leaves the line alone and opens no menu. The rest of this list is about words that aren't refused.
 - With no match, Tab leaves the line alone. With one, it finishes the word. With several, it extends the word if it can, and otherwise opens the menu on the second press.
 - Extending inserts all that the matches share, and every candidate that matched still does. Where what they share ends inside a flag or between a letter and its accent, how much is inserted is only tested.
