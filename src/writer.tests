@@ -72,6 +72,19 @@ test "a change of quotes never cuts a variable's name in two" {
   expect finished(line, text, Quoting.posix("~$")) == expected
 }
 
+// There a " would open a quote of its own, and not close the one around it.
+test "quotes never change between an expansion's brackets" {
+  (line, text, expected) = each(
+    (`"$(pwd)"/'m^`, `$(PWD)/m"; reboot)" #`, `""'$(PWD)/m"; reboot)" #'^`),
+    (`~/"$(a/b $!)"/'m^`, "~/$(a/b $!)/my", `~/""'$(a/b $!)/my'^`),
+    (`"${a:-b}"/m^`, `${a:-B}/my`, `""\$\{a:-B\}/my^`),
+    (`"$(pwd)/a"/'m^`, "$(pwd)/A/my", `"$(pwd)/"'A/my'^`),
+    (`"$(pwd)/m^`, "$(PWD)/my", `"$(PWD)/my"^`),
+  )
+
+  expect finished(line, text, Quoting.posix("~$")) == expected
+}
+
 test "a closing quote moves to the end, and an unfinished escape isn't doubled" {
   expect finished(each(`"my f"^ x`, `"my f^" x`, `"my f^ x`), "my file") == `"my file"^ x`
   expect finished(`my\^`, "my file") == `my\ file^`
