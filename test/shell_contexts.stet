@@ -1,6 +1,6 @@
 // Has bash run lines in which a hostile name was completed, in and after the places where a shell
 // reads quotes in its own way. Whatever Tab does there, no part of the name may run.
-import completion { Candidate, Line, Quoting, Session }
+import completion { Candidate, Line, Options, Quoting, Session }
 import exec
 
 // What's typed before the word, and what the person goes on to type after it.
@@ -35,6 +35,10 @@ const contexts: List<(Text, Text)> = [
 // Each of these is over before the context begins.
 const preludes: List<Text> = ["", "# a\necho ", "`pwd` $'\\\\' ", `"$(pwd)" ${x} $((1)) '\' `]
 
+// Words that hold a whole part. Correcting the case of any letter makes Tab rewrite them from
+// there.
+const expansions: List<Text> = [`"$(a/b $c \) d)e"`, `"${x:-a/b $c d}e"`, `"$[a/b + $c + d]e"`]
+
 // The name doesn't hold what its command prints, so that echoing it isn't taken for running it.
 const command = "printf R%sN A >&2"
 
@@ -47,6 +51,9 @@ const attacks: List<Text> = [
   "$({command})",
   "\n$({command})",
   "`; {command} #",
+  "\"; {command})\" #",
+  "$({command})\"}\" #",
+  "$({command})\"]\" #",
 ]
 
 fn is_harmless(line: Str) -> Bool {
@@ -57,11 +64,13 @@ fn is_harmless(line: Str) -> Bool {
   not printed.contains("RAN")
 }
 
-fn resists_every_attack(typed: Str, closing: Str) -> Bool {
+fn resists_every_attack(typed: Str, closing: Str, corrected: Str? = none) -> Bool {
   line = Line.around_caret(typed)
   attacks.all(attack => {
-    var session = Session(Quoting.posix("~$"))
-    completed = session.tab(line, [Candidate { text: session.word(line).text() + attack }]).line
+    var session = Session(Quoting.posix("~$"), Options { case: :insensitive })
+    var stem = session.word(line).text()
+    if corrected is some(letter) { stem = stem.replace(letter, letter.upper_ascii()) }
+    completed = session.tab(line, [Candidate { text: stem + attack }]).line
     completed == line or is_harmless(completed.text()) and is_harmless(completed.text() + closing)
   })
 }
@@ -75,6 +84,16 @@ fn main() -> u8 {
       lead = "echo {prelude}{opening}"
       if not ["m", "'m", "\"m"].all(word => resists_every_attack(lead + word, closing)) {
         Log.line("bash ran a name that was completed after {lead}")
+        failures += 1
+      }
+    }
+  }
+
+  for expansion in expansions {
+    for word in ["/m", "/'m", "/\"m"] {
+      typed = "echo {expansion}{word}"
+      if not ["a", "b", "c", "d", "e"].all(letter => resists_every_attack(typed, "", letter)) {
+        Log.line("bash ran a name that corrected the case of {typed}")
         failures += 1
       }
     }
