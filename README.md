@@ -93,7 +93,7 @@ These hold for any line, any candidates and any conventions that `Quoting.new` a
 - A literal candidate has no such exception: every special character is protected when it's finished, selected or accepted, and once its suffix is removed. So is each one in a prefix that only literal matches share.
 - Tab writes in the quote that the word ended in, and steps out of it only for a character that it can't hold. A word that ended outside quotes gets no new quote, unless it's empty or has a character that an escape can't protect. A quote that was closed is closed again.
 - What was typed stays as it was, apart from a closing quote or an unfinished escape at its end. That doesn't cover a word whose case is corrected, that may need a new quote, or that has an unprotected special character, other than one such as the `~` of `~/` in a candidate that isn't literal. Until a `/` has ended the name after it, even that one isn't covered if a quote mark, an escape or the word's end comes right after it, or if the word ends in both a closing quote and an escape.
-- Once a `/` has ended such a name, as in `~/` or `$HOME/`, what was typed that far stays, however the word goes on. That doesn't cover a literal candidate, or a beginning whose case is corrected or that has something to be quoted, such as a bare `*` or a `$'`.
+- Once a `/` has ended such a name, as in `~/` or `$HOME/`, what was typed that far stays, however the word goes on. That doesn't cover a literal candidate, a `/` between brackets as in `"$(a/b)"`, or a beginning whose case is corrected or that has something to be quoted, such as a bare `*` or a `$'`.
 
 **Presses**
 - After any series of calls, no press changes the line if its word starts inside an unread part that was found. Finding those parts, and no others, is only tested.
@@ -122,7 +122,7 @@ These hold for any line, any candidates and any conventions that `Quoting.new` a
 | The POSIX conventions and their special characters | `sh`, `bash` if it's installed, and the `shlex` library |
 | The doubled-quote conventions, and three custom ones | Python's `csv` and `shlex`, so test/other_readers.stet needs `python3` |
 | How far a shared prefix moves back to keep a character whole | A plain search |
-| That a change of quotes doesn't cut a variable's name, and that an inserted `^` doesn't start a line | Examples, and `bash` if it's installed |
+| That a change of quotes doesn't cut a variable's name or a `"$(…)"`, and that an inserted `^` doesn't start a line | Examples, and `bash` if it's installed |
 | The menu's layout, and where the arrows go | Examples, and every small menu |
 | Converting lines and words to and from text and byte offsets | Examples, and drawn lines |
 

@@ -28,7 +28,7 @@ pub type Quoting {
   special: List<Char>,
   joins_lines: Bool,
   expanded: List<Char>,
-  // Only these conventions have unread parts.
+  // Only these conventions have unread parts, and expansions with brackets.
   internal readonly is_posix: Bool = false,
 }
   // No character has two roles.
@@ -156,6 +156,17 @@ internal fn Quoting.is_break(self, char: Char) -> Bool { @breaks.has(char) }
 internal fn Quoting.is_special(self, char: Char) -> Bool { @special.has(char) }
 
 internal fn Quoting.is_expanded(self, char: Char) -> Bool { @expanded.has(char) }
+
+// Returns the bracket that ends an expansion if `char` follows its $, as in $(pwd) or ${HOME}.
+internal fn Quoting.closer_of(self, char: Char) -> Char? {
+  if not @is_posix { return none }
+  match char {
+    '(' => ')'
+    '{' => '}'
+    '[' => ']'
+    else => none
+  }
+}
 
 internal fn Quoting.is_mark(self, char: Char) -> Bool { @quotes.any(quote => quote.mark == char) }
 

@@ -131,11 +131,12 @@ pub spec fn is_past_names(quoting: Quoting, word: Word, text: [Char], size: Int)
 }
 
 // How far a word has got with the names that follow its expanding characters. It's `unsafe` once
-// it has syntax that Tab must quote, such as a bare * or a $'.
-pub spec type Names = not_begun | unfinished | ended | unsafe
+// it has syntax that Tab must quote, such as a bare * or a $'. A / ends nothing while it's
+// `in_brackets`, as in "$(a/b)", where the Char is the closing one.
+pub spec type Names = not_begun | unfinished | in_brackets(Char) | ended | unsafe
 
 pub spec fn names_in(quoting: Quoting, word: Word, typed: [Char]) -> Names {
-  claim if result is :unfinished | :ended {
+  claim if result is :unfinished | :in_brackets(_) | :ended {
     any index in word.lead.size..typed.size { quoting.is_expanded(typed[index]) }
   }
 
@@ -144,10 +145,22 @@ pub spec fn names_in(quoting: Quoting, word: Word, typed: [Char]) -> Names {
   char = typed[typed.size - 1]
   so_far = names_in(quoting, word, earlier)
   if so_far is :unsafe or not makes_no_new_syntax(quoting, word, typed) { return :unsafe }
-  if is_syntax(quoting, parse(quoting, earlier).mode, char) {
-    return if quoting.is_expanded(char) { :unfinished } else { :unsafe }
+  mode = parse(quoting, earlier).mode
+  if is_syntax(quoting, mode, char) and not quoting.is_expanded(char) { return :unsafe }
+
+  is_added = reader.step(quoting, mode, char).effect is :add
+  if so_far is :in_brackets(closer) {
+    return if is_added and char == closer { :unfinished } else { so_far }
   }
 
+  if is_added
+      and mode is :quoted(_)
+      and begins_expansion(quoting, word, earlier)
+      and quoting.closer_of(char) is some(closer) {
+    return :in_brackets(closer)
+  }
+
+  if is_syntax(quoting, mode, char) { return :unfinished }
   if so_far is :unfinished and char == '/' and not quoting.needs_protection(char) {
     :ended
   } else {

@@ -105,6 +105,7 @@ data Kept {
   text_size: Size = 0,
   quote: Char? = none,
   expansion: Expansion = :outside,
+  is_in_brackets: Bool = false,
 }
 
 // Whether what was typed ends with a character that's left to expand, as in $, or in the name that
@@ -134,13 +135,17 @@ fn keepable(quoting: Quoting, word: Word, text: [Char], quote: Char?, is_literal
     }
   }
 
-  var reading = Reading {}, expansion = Expansion.outside
+  var reading = Reading {}, expansion = Expansion.outside, closer: Char? = none
 
   // If Tab can't go on from inside an expansion, it goes back to before it and quotes all of it.
   var kept = Kept {}, before_expansion = Kept {}
   for index, char in word.raw {
     spec typed = word.lead + word.raw[..index]
     spec parsed = parse(quoting, typed)
+    spec may_go_back = expansion is not :outside
+      or kept.expansion is not :outside
+      or closer is not none
+      or kept.is_in_brackets
 
     invariant reading.mode == parsed.mode and reading.text == parsed.text
     invariant parsed.breaks == parse(quoting, word.lead).breaks and reading.text.is_prefix_of(text)
@@ -153,10 +158,15 @@ fn keepable(quoting: Quoting, word: Word, text: [Char], quote: Char?, is_literal
       and before_expansion.expansion is not :begun
 
     // It never goes back past a / that ended a name.
-    invariant if styles.names_in(quoting, word, typed) is :ended { expansion is :outside }
+    invariant match styles.names_in(quoting, word, typed) {
+      :not_begun | :ended => expansion is :outside and closer is none
+      :unfinished => closer is none
+      :in_brackets(awaited) => closer == awaited
+      :unsafe => false
+    }
+
     invariant every size in 0..=index {
-      if styles.is_past_names(quoting, word, text, size)
-          and (expansion is not :outside or kept.expansion is not :outside) {
+      if styles.is_past_names(quoting, word, text, size) and may_go_back {
         size <= before_expansion.raw_size
       }
     }
@@ -175,8 +185,7 @@ fn keepable(quoting: Quoting, word: Word, text: [Char], quote: Char?, is_literal
       else => kept.quote == styles.ending_quote(reading.mode)
     }
 
-    invariant if styles.can_stay(quoting, word, text, is_literal)
-        and (expansion is not :outside or kept.expansion is not :outside) {
+    invariant if styles.can_stay(quoting, word, text, is_literal) and may_go_back {
       not styles.escapes_after_quote(quoting, word.lead + word.raw)
     }
 
@@ -205,9 +214,15 @@ fn keepable(quoting: Quoting, word: Word, text: [Char], quote: Char?, is_literal
     if is_syntax and (is_literal or not quoting.is_expanded(char)) { break }
     if size > text.size or reading.text[start..] != text[start..size] { break }
 
+    if effect is :add and closer == char {
+      closer = none
+    } else if effect is :add and closer is none and expansion is :begun and mode is :quoted(_) {
+      closer = quoting.closer_of(char)
+    }
+
     // An escaped newline leaves `expansion` as it is, since a shell joins the lines first.
     if is_syntax and not quoting.is_joined(char) {
-      if kept.expansion is not :begun { before_expansion = kept }
+      if kept.expansion is not :begun and kept.can_change_to(quote) { before_expansion = kept }
       expansion = :begun
     } else if effect is not :nothing or quoting.is_mark(char) {
       is_in_name = expansion is not :outside and may_be_in_name(quoting, char)
@@ -220,6 +235,7 @@ fn keepable(quoting: Quoting, word: Word, text: [Char], quote: Char?, is_literal
         text_size: size,
         quote: reading.mode.open_quote(),
         expansion,
+        is_in_brackets: closer is not none,
       }
     }
   }
@@ -227,10 +243,13 @@ fn keepable(quoting: Quoting, word: Word, text: [Char], quote: Char?, is_literal
   if kept.can_go_on(quoting, text, quote) { kept } else { before_expansion }
 }
 
+// Between the brackets of "$(…)", a " would open another quote and not close that one.
+fn Kept.can_change_to(self, quote: Char?) -> Bool { @quote == quote or not @is_in_brackets }
+
 // Whether the rest of `text` can be written in `quote` without changing what an expansion means.
 fn Kept.can_go_on(self, quoting: Quoting, text: [Char], quote: Char?) -> Bool {
   next = text.get(@text_size)
-  match @expansion {
+  @can_change_to(quote) and match @expansion {
     :outside => true
     // "$ and (reboot) would make a command.
     :begun => @quote == quote and not (next is some(char) and quoting.needs_protection(char))
