@@ -1,21 +1,23 @@
 # Notes
 
 ## Open questions
-- **Should Tab also refuse a word that ends inside a `${` or `$[` part?** The rule treats it as before, so that `"${HO‸` completes. But under `posix("~$")`, a hostile name that's completed in `echo "${x:-"'m‸` still runs. Refusing once a quote mark has made the part run to the end would stop that one.
-- **Should a `$(` part run to the end of the text if its first `)` may not be its own?** The rule ends it there, so a hostile name that's completed in `echo "$(case a in a) echo " m‸` still runs, even under `posix()`.
+None.
 
 ## Rules that always hold
 1. A candidate that Tab inserts reads back as exactly that candidate, whatever characters it holds.
-2. Extending my word never rules out a candidate that matched it.
+2. Extending my word, or a piece of it, never rules out a candidate that matched it.
 3. Canceling the menu gives me back the line and caret that I had before it opened.
 4. Completing a word leaves the rest of my line alone.
 5. Tab carries on in the quoting style that I began.
 6. Only a space or separator that Tab has just added is ever removed for me, and an edit that I made since is never undone.
-7. When Tab rewrites my word, it leaves no special character unquoted, except one that I typed to be expanded, and it never turns that one into some other syntax.
+7. When Tab rewrites my word or a piece of it, it leaves no special character there unquoted, except one that I typed to be expanded, and it never turns that one into some other syntax.
 8. Tab never changes my line when my word starts inside an unread part.
 9. A literal candidate goes in with every special character protected, even one that I typed bare.
+10. Completing a piece leaves the head and tail of my word exactly as I typed them, and they still read back as they did.
 
 ## Other rules
+With dividers, the rules on matching and writing a word apply to its piece alone.
+
 - The whole word is the prefix, wherever the caret is in it. So `do‸cu` becomes `documents`, and `ma‸.txt` doesn't match `main.txt`.
 - The menu always takes a second press, even if the first had nothing to insert.
 - When Tab rewrites a word, it quotes a special character that was typed bare, so `a*` becomes `a\*b`. One that's meant to expand, such as the `~` of `~/`, stays bare unless the candidate is literal.
@@ -36,8 +38,12 @@
 - A suffix that ends words, such as a space or a list's comma, goes outside the quotes. If one is already there, the caret steps over it, and it isn't removable.
 - No space is added where spaces don't end words, and no separator after a candidate that already ends with it.
 - A suffix stays removable through an arrow, `accept` or `cancel` that had no menu to act on.
-- A typed space doesn't remove a suffix that ends words, so a list keeps its comma.
-- A selection has no suffix until it's accepted. Typing its suffix accepts it, and that suffix isn't removable. Any other character goes right after it.
+- A typed space doesn't remove a suffix that ends words, so a list keeps its comma, unless a space is a divider.
+- A selection has no suffix until it's accepted. Typing its suffix accepts it, and that suffix isn't removable. Any other character goes right after it, and so does a suffix that accepting wouldn't add, such as a space before a tail.
+- A piece has used a quote that the head left open, but not one that the head closed. So under the doubled-quote conventions, `"a="m‸` becomes `"a=my file"`.
+- An empty candidate gets its quotes even beside a head or a tail, as in `--out=''`.
+- An escape character that's ordinary, as in `"a\/b"`, is the end of the piece and not the start of the tail.
+- The caret steps over a suffix that begins the tail even if it's a space, or the candidate ends with it too. Before any other tail, a separator that the candidate ends with isn't added again.
 - Accepting with nothing selected cancels the menu.
 - The menu runs down each column and then across. Cycling and the arrows wrap around.
 - The menu shows a control character as its number, such as `<1b>`, and cuts a label that's wider than the screen.
