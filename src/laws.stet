@@ -33,6 +33,9 @@ fn open_menu(session: Session, line: Line) -> Menu? {
   if line == session.line and session.phase is :choosing(choice) { choice.menu } else { none }
 }
 
+// Returns the piece that a key would complete if the menu were closed.
+fn piece_for(session: Session, line: Line, _key: Key) -> Piece { Piece.of(session.word(line)) }
+
 spec fn offered(key: Key) -> [Candidate] {
   if key is :tab(candidates) | :back_tab(candidates) { candidates } else { [] }
 }
@@ -55,19 +58,19 @@ fn the_word_has_its_real_extent(session: Session, line: Line) -> ProofOnly<Bool>
 fn extending_keeps_every_match(edit session: Session, line: Line, key: Key) -> ProofOnly<Bool> {
   claim result
 
-  word = session.word(line)
+  piece = piece_for(session, line, key)
   reply = handle(edit session, line, key)
   if reply.outcome is not :extended { return proof_only(true) }
 
   spec case = session.options.case
-  spec found = matching.distinct_matches(case, word.reading.text, offered(key))
+  spec found = matching.distinct_matches(case, piece.reading.text, offered(key))
   spec is_literal = found.all(candidate => candidate.is_literal)
   longer = session.word(reply.line).reading.text
   proof_only(
-    longer.size > word.reading.text.size
-      and writer.is_rewritten_as(session.quoting, word, reply.line, longer, is_literal)
+    longer.size > piece.reading.text.size
+      and writer.is_rewritten_as(session.quoting, piece, reply.line, longer, is_literal)
       and every candidate in offered(key) {
-        if matching.starts_with(case, candidate.text.char_list(), word.reading.text) {
+        if matching.starts_with(case, candidate.text.char_list(), piece.reading.text) {
           matching.starts_with(case, candidate.text.char_list(), longer)
         }
       }
@@ -78,14 +81,14 @@ fn extending_keeps_every_match(edit session: Session, line: Line, key: Key) -> P
 fn finished_word_reads_back(edit session: Session, line: Line, key: Key) -> ProofOnly<Bool> {
   claim result
 
-  word = session.word(line)
+  piece = piece_for(session, line, key)
   reply = handle(edit session, line, key)
   if reply.outcome is not :finished { return proof_only(true) }
 
   proof_only(
     any candidate in offered(key) {
-      matching.starts_with(session.options.case, candidate.text.char_list(), word.reading.text)
-        and suffixes.is_finished_with(session.quoting, word, reply.line, candidate)
+      matching.starts_with(session.options.case, candidate.text.char_list(), piece.reading.text)
+        and suffixes.is_finished_with(session.quoting, piece, reply.line, candidate)
     }
   )
 }
@@ -101,11 +104,11 @@ fn selection_reads_back(edit session: Session, line: Line, key: Key) -> ProofOnl
   menu = reply.menu else return proof_only(false)
   selection = menu.selection() else return proof_only(false)
   text = selection.text.char_list()
-  word = session.word(choice.origin)
+  spec piece = choice.piece
   read_back = session.word(reply.line).reading.text
   proof_only(
     read_back == text
-      and writer.is_finished_as(session.quoting, word, reply.line, text, selection.is_literal)
+      and writer.is_finished_as(session.quoting, piece, reply.line, text, selection.is_literal)
   )
 }
 
@@ -118,14 +121,19 @@ fn a_press_keeps_the_quote(edit session: Session, line: Line, key: Key) -> Proof
   reply = handle(edit session, line, key)
   if reply.outcome is not :extended | :selected { return proof_only(true) }
 
-  word = session.word(if session.phase is :choosing(choice) { choice.origin } else { line })
+  piece = if session.phase is :choosing(choice) {
+    choice.piece
+  } else {
+    piece_for(session, line, key)
+  }
+
   text = session.word(reply.line).reading.text
-  spec began = styles.ending_quote(word.reading.mode)
+  spec began = styles.ending_quote(piece.reading.mode)
   spec mode = reader.parse(session.quoting, reply.line.before).mode
   proof_only(
-    styles.keeps_style(session.quoting, word, reply.line.before, text)
+    styles.keeps_style(session.quoting, piece, reply.line.before, text)
       and if began is none {
-        mode.open_quote() is none or styles.needs_new_quote(session.quoting, word, text)
+        mode.open_quote() is none or styles.needs_new_quote(session.quoting, piece, text)
       } else {
         styles.ending_quote(mode) == began
       }
@@ -140,13 +148,13 @@ fn accepted_word_reads_back(edit session: Session) -> ProofOnly<Bool> {
   selection = choice.menu.selection() else return proof_only(true)
   text = selection.text.char_list()
   spec candidate = selection
-  word = session.word(choice.origin)
+  spec piece = choice.piece
   accepted = session.accept(session.line)
   trimmed = session.remove_suffix(copy accepted.line)
   proof_only(
-    suffixes.is_finished_with(session.quoting, word, accepted.line, candidate)
+    suffixes.is_finished_with(session.quoting, piece, accepted.line, candidate)
       and (trimmed.line == accepted.line
-        or writer.is_finished_as(session.quoting, word, trimmed.line, text, candidate.is_literal))
+        or writer.is_finished_as(session.quoting, piece, trimmed.line, text, candidate.is_literal))
   )
 }
 

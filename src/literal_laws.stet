@@ -7,16 +7,16 @@ part of sessions
 fn literal_matches_expose_nothing(edit session: Session, line: Line, key: Key) -> ProofOnly<Bool> {
   claim result
 
-  word = session.word(line)
-  spec found = matching.distinct_matches(session.options.case, word.reading.text, offered(key))
+  piece = piece_for(session, line, key)
+  spec found = matching.distinct_matches(session.options.case, piece.reading.text, offered(key))
   reply = handle(edit session, line, key)
   if reply.outcome is not :finished | :extended { return proof_only(true) }
 
   trimmed = session.remove_suffix(copy reply.line)
   proof_only(
     not found.all(candidate => candidate.is_literal)
-      or (styles.exposes_nothing(session.quoting, word, reply.line.before)
-        and styles.exposes_nothing(session.quoting, word, trimmed.line.before))
+      or (styles.exposes_nothing(session.quoting, piece, reply.line.before)
+        and styles.exposes_nothing(session.quoting, piece, trimmed.line.before))
   )
 }
 
@@ -25,12 +25,12 @@ fn a_literal_selection_exposes_nothing(edit session: Session, key: Key) -> Proof
   claim result
 
   :choosing(choice) = session.phase else return proof_only(true)
-  word = session.word(choice.origin)
+  spec piece = choice.piece
   reply = handle(edit session, session.line, key)
   menu = reply.menu else return proof_only(false)
   selection = menu.selection() else return proof_only(false)
   proof_only(
-    not selection.is_literal or styles.exposes_nothing(session.quoting, word, reply.line.before)
+    not selection.is_literal or styles.exposes_nothing(session.quoting, piece, reply.line.before)
   )
 }
 
@@ -40,13 +40,13 @@ fn an_accepted_literal_exposes_nothing(edit session: Session, call: Call) -> Pro
 
   :choosing(choice) = session.phase else return proof_only(true)
   if choice.menu.selection()?.is_literal != true { return proof_only(true) }
-  word = session.word(choice.origin)
+  spec piece = choice.piece
   reply = make(edit session, session.line, call)
   if reply.outcome is not :finished { return proof_only(true) }
 
   trimmed = session.remove_suffix(copy reply.line)
   proof_only(
-    styles.exposes_nothing(session.quoting, word, reply.line.before)
-      and styles.exposes_nothing(session.quoting, word, trimmed.line.before)
+    styles.exposes_nothing(session.quoting, piece, reply.line.before)
+      and styles.exposes_nothing(session.quoting, piece, trimmed.line.before)
   )
 }

@@ -10,10 +10,10 @@ fn the_matches_decide_a_press(edit session: Session, line: Line, key: Key) -> Pr
 
   if key is :arrow(_, _) or open_menu(session, line) is not none { return proof_only(true) }
   is_second_press = line == session.line and session.phase is :ready_to_list
-  word = session.word(line)
-  spec found = matching.distinct_matches(session.options.case, word.reading.text, offered(key))
+  piece = piece_for(session, line, key)
+  spec found = matching.distinct_matches(session.options.case, piece.reading.text, offered(key))
   reply = handle(edit session, line, key)
-  if unread.is_refused(session.quoting, word) {
+  if unread.is_refused(session.quoting, session.word(line)) {
     return proof_only(reply.outcome is :refused and reply.line == line and reply.menu is none)
   }
 
@@ -22,14 +22,14 @@ fn the_matches_decide_a_press(edit session: Session, line: Line, key: Key) -> Pr
   prove if reply.outcome is :listed { reply.menu is some(menu) and menu.selected is none }
   prove if reply.outcome is :listed { reply.menu is some(menu) and menu.candidates() == found }
   prove if reply.outcome is :finished {
-    suffixes.is_finished_with(session.quoting, word, reply.line, found[0])
+    suffixes.is_finished_with(session.quoting, piece, reply.line, found[0])
   }
 
   proof_only(
     match reply.outcome {
       :no_match => found.size == 0 and reply.line == line
       :finished => {
-        found.size == 1 and suffixes.is_finished_with(session.quoting, word, reply.line, found[0])
+        found.size == 1 and suffixes.is_finished_with(session.quoting, piece, reply.line, found[0])
       }
       :extended => found.size > 1
       :ambiguous => found.size > 1 and reply.line == line and not is_second_press

@@ -6,6 +6,7 @@ import ./conventions { Quoting }
 import ./lines { Line }
 import ./matching { Candidate, Case }
 import ./menus { Direction, Menu }
+import ./pieces { Piece }
 import ./reader
 import ./styles
 import ./suffixes { Suffix }
@@ -48,12 +49,13 @@ pub data Reply { line: Line, menu: Menu?, outcome: Outcome }
 // The state of completion in one input field. The caller owns the line, and passes it to each call.
 // If it isn't the one that was last returned, the session starts afresh, so as not to undo an edit.
 pub type Session { quoting: Quoting, options: Options, line: Line, phase: Phase = :idle }
+  claim if @phase is :choosing(choice) { choice.piece.is_sound(@quoting) }
 
 type Phase = idle | ready_to_list | choosing(Choice) | after_suffix(Suffix)
 
-// `origin` is the line from before the menu opened. Each selection is written into that, so that
-// one candidate's quotes don't carry over to the next.
-data Choice { origin: Line, menu: Menu }
+// `origin` is the line from before the menu opened. Each selection is written over its `piece`, so
+// that one candidate's quotes don't carry over to the next.
+data Choice { origin: Line, piece: Piece, menu: Menu }
 
 pub fn Session.new(take quoting: Quoting, take options: Options = Options {}) -> Session {
   Session { quoting, options, line: Line.around_caret("") }
@@ -92,7 +94,7 @@ pub fn Session.accept(edit self, line: Line) -> Reply {
   @follow(line)
   :choosing(choice) = @phase else return @reply(:unchanged)
   candidate = choice.menu.selection() else return @cancel(line)
-  @finish(@word(choice.origin), candidate)
+  @finish(choice.piece, candidate)
   @reply(:finished)
 }
 
@@ -171,27 +173,28 @@ fn Session.complete(edit self, candidates: [Candidate]) -> Outcome {
     return :refused
   }
 
-  matches = matching.matches(@options.case, word.reading.text, candidates)
+  piece = Piece.of(word)
+  matches = matching.matches(@options.case, piece.reading.text, candidates)
   if matches.is_empty() {
     @phase = :idle
     return :no_match
   }
 
   if matches.size == 1 {
-    @finish(word, matches[0])
+    @finish(piece, matches[0])
     return :finished
   }
 
   shared = matching.shared_prefix(@options.case, matches)
-  if shared.size > word.reading.text.size {
+  if shared.size > piece.reading.text.size {
     is_literal = matches.all(candidate => candidate.is_literal)
-    @line = writer.extend(@quoting, word, shared, is_literal)
+    @line = writer.extend(@quoting, piece, shared, is_literal)
     @phase = :ready_to_list
     return :extended
   }
 
   if @phase is :ready_to_list {
-    @phase = :choosing(Choice { origin: @line, menu: Menu(matches) })
+    @phase = :choosing(Choice { origin: @line, piece, menu: Menu(matches) })
     return :listed
   }
 
@@ -199,17 +202,18 @@ fn Session.complete(edit self, candidates: [Candidate]) -> Outcome {
   :ambiguous
 }
 
-fn Session.finish(edit self, word: Word, candidate: Candidate) {
-  proved require word.is_whole(@quoting)
+fn Session.finish(edit self, piece: Piece, candidate: Candidate) {
+  proved require piece.is_sound(@quoting)
 
-  finished = suffixes.finish(@quoting, word, candidate)
+  finished = suffixes.finish(@quoting, piece, candidate)
   @line = finished.line
   @phase = if finished.suffix is some(suffix) { :after_suffix(suffix) } else { :idle }
 }
 
 // Returns the line with the menu's selection in it.
 fn Choice.line(self, quoting: Quoting) -> Line {
+  proved require @piece.is_sound(quoting)
+
   candidate = @menu.selection() else return @origin
-  word = Word.at_caret(@origin, quoting)
-  writer.finish(quoting, word, candidate.text.char_list(), candidate.is_literal)
+  writer.finish(quoting, @piece, candidate.text.char_list(), candidate.is_literal)
 }

@@ -2,20 +2,20 @@
 // claims use these definitions, and they're kept apart from the writer so that one slip can't
 // change both.
 //
-// Throughout, `chars` is a line up to the end of its rewritten word.
+// Throughout, `chars` is a line up to the end of its rewritten piece.
 
 import ./conventions { Quoting }
+import ./pieces { Piece }
 import ./reader { Mode, parse }
-import ./words { Word }
 
-// Tab writes in the quote that the word ended in, or outside quotes if it ended there. Only where
+// Tab writes in the quote that the piece ended in, or outside quotes if it ended there. Only where
 // an escape won't do may it open a quote, which is then the last one that the person used, if any.
-pub spec fn keeps_style(quoting: Quoting, word: Word, chars: [Char], text: [Char]) -> Bool {
+pub spec fn keeps_style(quoting: Quoting, piece: Piece, chars: [Char], text: [Char]) -> Bool {
   opaque
 
-  is_written_in(quoting, word, chars, ending_quote(word.reading.mode))
-    or (needs_new_quote(quoting, word, text)
-      and is_written_in(quoting, word, chars, new_quote(quoting, word)))
+  is_written_in(quoting, piece, chars, ending_quote(piece.reading.mode))
+    or (needs_new_quote(quoting, piece, text)
+      and is_written_in(quoting, piece, chars, new_quote(quoting, piece)))
 }
 
 pub spec fn ending_quote(mode: Mode) -> Char? {
@@ -25,8 +25,8 @@ pub spec fn ending_quote(mode: Mode) -> Char? {
   }
 }
 
-pub spec fn needs_new_quote(quoting: Quoting, word: Word, text: [Char]) -> Bool {
-  ending_quote(word.reading.mode) is none
+pub spec fn needs_new_quote(quoting: Quoting, piece: Piece, text: [Char]) -> Bool {
+  ending_quote(piece.reading.mode) is none
     and (text.size == 0
       or text.any(
         char => quoting.needs_protection(char)
@@ -34,8 +34,8 @@ pub spec fn needs_new_quote(quoting: Quoting, word: Word, text: [Char]) -> Bool 
       ))
 }
 
-pub spec fn new_quote(quoting: Quoting, word: Word) -> Char? {
-  last_used(quoting, word.lead, word.raw) else quoting.default_quote()
+pub spec fn new_quote(quoting: Quoting, piece: Piece) -> Char? {
+  last_used(quoting, piece.lead, piece.raw) else quoting.default_quote()
 }
 
 pub spec fn last_used(quoting: Quoting, lead: [Char], raw: [Char]) -> Char? {
@@ -43,20 +43,20 @@ pub spec fn last_used(quoting: Quoting, lead: [Char], raw: [Char]) -> Char? {
   parse(quoting, lead + raw).mode.open_quote() else last_used(quoting, lead, raw[..raw.size - 1])
 }
 
-pub spec fn is_written_in(quoting: Quoting, word: Word, chars: [Char], quote: Char?) -> Bool {
+pub spec fn is_written_in(quoting: Quoting, piece: Piece, chars: [Char], quote: Char?) -> Bool {
   mode = parse(quoting, chars).mode
-  adds_in(quoting, word, chars, quote)
+  adds_in(quoting, piece, chars, quote)
     and if quote is none { mode.open_quote() is none } else { ending_quote(mode) == quote }
 }
 
 // Whether all that Tab added to `chars` is in the style of `quote`. It opens no other quote,
 // and steps outside this one only for a character that it can't hold.
-pub spec fn adds_in(quoting: Quoting, word: Word, chars: [Char], quote: Char?) -> Bool {
-  if chars.is_prefix_of(word.lead + word.raw) { return true }
+pub spec fn adds_in(quoting: Quoting, piece: Piece, chars: [Char], quote: Char?) -> Bool {
+  if chars.is_prefix_of(piece.lead + piece.raw) { return true }
   earlier = chars[..chars.size - 1]
   char = chars[chars.size - 1]
   next = reader.step(quoting, parse(quoting, earlier).mode, char)
-  adds_in(quoting, word, earlier, quote) and match (next.mode.open_quote(), quote) {
+  adds_in(quoting, piece, earlier, quote) and match (next.mode.open_quote(), quote) {
     (some(open), _) => quote == open
     (none, some(mark)) => next.effect is :nothing or char == mark or quoting.excludes(mark, char)
     (none, none) => true
@@ -64,39 +64,39 @@ pub spec fn adds_in(quoting: Quoting, word: Word, chars: [Char], quote: Char?) -
 }
 
 // What was typed stays as it is, apart from a closing quote or an unfinished escape at its end.
-// That's so unless the word's case is corrected, it needs a new quote, or it has loose syntax.
+// That's so unless the piece's case is corrected, it needs a new quote, or it has loose syntax.
 pub spec fn keeps_typing(
   quoting: Quoting,
-  word: Word,
+  piece: Piece,
   chars: [Char],
   text: [Char],
   is_literal: Bool,
 ) -> Bool {
   opaque
 
-  if not can_stay(quoting, word, text, is_literal) or needs_new_quote(quoting, word, text) {
+  if not can_stay(quoting, piece, text, is_literal) or needs_new_quote(quoting, piece, text) {
     return true
   }
 
-  every size in 0..=word.raw.size {
-    if parse(quoting, word.lead + word.raw[..size]).mode is :bare | :quoted(_) {
-      (word.lead + word.raw[..size]).is_prefix_of(chars)
+  every size in 0..=piece.raw.size {
+    if parse(quoting, piece.lead + piece.raw[..size]).mode is :bare | :quoted(_) {
+      (piece.lead + piece.raw[..size]).is_prefix_of(chars)
     }
   }
 }
 
-// Whether `text` continues the word, and the only syntax that was typed in it is meant to expand
-// and is directly followed by a character of the word's text, like the ~ of ~/.
-pub spec fn can_stay(quoting: Quoting, word: Word, text: [Char], is_literal: Bool) -> Bool {
-  word.reading.text.is_prefix_of(text) and every index in 0..word.raw.size {
-    mode = parse(quoting, word.lead + word.raw[..index]).mode
-    if is_syntax(quoting, mode, word.raw[index]) {
+// Whether `text` continues the piece, and the only syntax that was typed in it is meant to expand
+// and is directly followed by a character of the piece's text, like the ~ of ~/.
+pub spec fn can_stay(quoting: Quoting, piece: Piece, text: [Char], is_literal: Bool) -> Bool {
+  piece.reading.text.is_prefix_of(text) and every index in 0..piece.raw.size {
+    mode = parse(quoting, piece.lead + piece.raw[..index]).mode
+    if is_syntax(quoting, mode, piece.raw[index]) {
       not is_literal
-        and quoting.is_expanded(word.raw[index])
-        and word.raw.get(index + 1) is some(next)
+        and quoting.is_expanded(piece.raw[index])
+        and piece.raw.get(index + 1) is some(next)
         and not quoting.is_mark(next)
         and quoting.escape != next
-        and not escapes_after_quote(quoting, word.lead + word.raw)
+        and not escapes_after_quote(quoting, piece.lead + piece.raw)
     }
   }
 }
@@ -110,41 +110,41 @@ pub spec fn escapes_after_quote(quoting: Quoting, chars: [Char]) -> Bool {
 }
 
 // Once a / has ended the name after a character that's meant to expand, as in ~/ or $HOME/, what
-// was typed that far stays, however the word goes on and whatever quote it then needs.
-pub spec fn keeps_ended_names(quoting: Quoting, word: Word, chars: [Char], text: [Char]) -> Bool {
+// was typed that far stays, however the piece goes on and whatever quote it then needs.
+pub spec fn keeps_ended_names(quoting: Quoting, piece: Piece, chars: [Char], text: [Char]) -> Bool {
   opaque
 
-  every size in 0..=word.raw.size {
-    if is_past_names(quoting, word, text, size) {
-      (word.lead + word.raw[..size]).is_prefix_of(chars)
+  every size in 0..=piece.raw.size {
+    if is_past_names(quoting, piece, text, size) {
+      (piece.lead + piece.raw[..size]).is_prefix_of(chars)
     }
   }
 }
 
 // Whether `text` continues the first `size` typed characters, in which a / has ended every name.
-pub spec fn is_past_names(quoting: Quoting, word: Word, text: [Char], size: Int) -> Bool {
-  if size < 0 or size > word.raw.size { return false }
-  typed = word.lead + word.raw[..size]
-  names_in(quoting, word, typed) is :ended
+pub spec fn is_past_names(quoting: Quoting, piece: Piece, text: [Char], size: Int) -> Bool {
+  if size < 0 or size > piece.raw.size { return false }
+  typed = piece.lead + piece.raw[..size]
+  names_in(quoting, piece, typed) is :ended
     and parse(quoting, typed).mode is :bare | :quoted(_)
     and parse(quoting, typed).text.is_prefix_of(text)
 }
 
-// How far a word has got with the names that follow its expanding characters. It's `unsafe` once
+// How far a piece has got with the names that follow its expanding characters. It's `unsafe` once
 // it has syntax that Tab must quote, such as a bare * or a $'. A / ends nothing while it's
 // `in_brackets`, as in "$(a/b)", where the Char is the closing one.
 pub spec type Names = not_begun | unfinished | in_brackets(Char) | ended | unsafe
 
-pub spec fn names_in(quoting: Quoting, word: Word, typed: [Char]) -> Names {
+pub spec fn names_in(quoting: Quoting, piece: Piece, typed: [Char]) -> Names {
   claim if result is :unfinished | :in_brackets(_) | :ended {
-    any index in word.lead.size..typed.size { quoting.is_expanded(typed[index]) }
+    any index in piece.lead.size..typed.size { quoting.is_expanded(typed[index]) }
   }
 
-  if typed.size <= word.lead.size { return :not_begun }
+  if typed.size <= piece.lead.size { return :not_begun }
   earlier = typed[..typed.size - 1]
   char = typed[typed.size - 1]
-  so_far = names_in(quoting, word, earlier)
-  if so_far is :unsafe or not makes_no_new_syntax(quoting, word, typed) { return :unsafe }
+  so_far = names_in(quoting, piece, earlier)
+  if so_far is :unsafe or not makes_no_new_syntax(quoting, piece, typed) { return :unsafe }
   mode = parse(quoting, earlier).mode
   if is_syntax(quoting, mode, char) and not quoting.is_expanded(char) { return :unsafe }
 
@@ -155,7 +155,7 @@ pub spec fn names_in(quoting: Quoting, word: Word, typed: [Char]) -> Names {
 
   if is_added
       and mode is :quoted(_)
-      and begins_expansion(quoting, word, earlier)
+      and begins_expansion(quoting, piece, earlier)
       and quoting.closer_of(char) is some(closer) {
     return :in_brackets(closer)
   }
@@ -168,26 +168,26 @@ pub spec fn names_in(quoting: Quoting, word: Word, typed: [Char]) -> Names {
   }
 }
 
-// Whether every character of the word is protected from being taken as syntax, apart from one
+// Whether every character of the piece is protected from being taken as syntax, apart from one
 // that's meant to expand and is where the person typed it. Reading back doesn't cover this, since
 // the reader takes a bare * or $ for an ordinary character.
-pub spec fn is_protected(quoting: Quoting, word: Word, chars: [Char], is_literal: Bool) -> Bool {
-  claim if result and is_literal { exposes_nothing(quoting, word, chars) }
+pub spec fn is_protected(quoting: Quoting, piece: Piece, chars: [Char], is_literal: Bool) -> Bool {
+  claim if result and is_literal { exposes_nothing(quoting, piece, chars) }
 
-  if chars.size <= word.lead.size { return true }
+  if chars.size <= piece.lead.size { return true }
   earlier = chars[..chars.size - 1]
   char = chars[chars.size - 1]
   is_meant =
-    not is_literal and quoting.is_expanded(char) and chars.is_prefix_of(word.lead + word.raw)
-  is_protected(quoting, word, earlier, is_literal)
+    not is_literal and quoting.is_expanded(char) and chars.is_prefix_of(piece.lead + piece.raw)
+  is_protected(quoting, piece, earlier, is_literal)
     and (is_ordinary(quoting, parse(quoting, earlier).mode, char) or is_meant)
 }
 
 // The same, with no exception for what's meant to expand.
-pub spec fn exposes_nothing(quoting: Quoting, word: Word, chars: [Char]) -> Bool {
-  if chars.size <= word.lead.size { return true }
+pub spec fn exposes_nothing(quoting: Quoting, piece: Piece, chars: [Char]) -> Bool {
+  if chars.size <= piece.lead.size { return true }
   earlier = chars[..chars.size - 1]
-  exposes_nothing(quoting, word, earlier)
+  exposes_nothing(quoting, piece, earlier)
     and is_ordinary(quoting, parse(quoting, earlier).mode, chars[chars.size - 1])
 }
 
@@ -200,36 +200,36 @@ pub spec fn is_ordinary(quoting: Quoting, mode: Mode, char: Char) -> Bool {
 
 // Whether nothing that follows a character that's left to expand turns it into other syntax, as in
 // $' or $(. No quote opens there, and anything else that's special is as the person typed it.
-pub spec fn makes_no_new_syntax(quoting: Quoting, word: Word, chars: [Char]) -> Bool {
-  if chars.size <= word.lead.size { return true }
+pub spec fn makes_no_new_syntax(quoting: Quoting, piece: Piece, chars: [Char]) -> Bool {
+  if chars.size <= piece.lead.size { return true }
   earlier = chars[..chars.size - 1]
   char = chars[chars.size - 1]
   mode = parse(quoting, earlier).mode
   opens_quote = mode is :bare and quoting.is_mark(char)
   is_harmless =
     not quoting.needs_protection(char) or quoting.escape == char or mode == :quoted(char)
-  is_typed = chars.is_prefix_of(word.lead + word.raw)
-  makes_no_new_syntax(quoting, word, earlier)
-    and (not begins_expansion(quoting, word, earlier)
+  is_typed = chars.is_prefix_of(piece.lead + piece.raw)
+  makes_no_new_syntax(quoting, piece, earlier)
+    and (not begins_expansion(quoting, piece, earlier)
       or is_harmless
       or (is_typed and not opens_quote))
 }
 
 // Whether `chars` end with a character that's left to expand. A shell joins lines first, so an
 // escaped newline after it doesn't count.
-pub spec fn begins_expansion(quoting: Quoting, word: Word, chars: [Char]) -> Bool {
-  if chars.size <= word.lead.size { return false }
+pub spec fn begins_expansion(quoting: Quoting, piece: Piece, chars: [Char]) -> Bool {
+  if chars.size <= piece.lead.size { return false }
   earlier = chars[..chars.size - 1]
   char = chars[chars.size - 1]
   mode = parse(quoting, earlier).mode
   if reader.step(quoting, mode, char).effect is :nothing and not quoting.is_mark(char) {
-    return begins_expansion(quoting, word, earlier)
+    return begins_expansion(quoting, piece, earlier)
   }
 
   is_syntax(quoting, mode, char) and not quoting.is_joined(char)
 }
 
-// Whether `char` is part of the word's text here, but a shell would give it some other meaning.
+// Whether `char` is part of the piece's text here, but a shell would give it some other meaning.
 pub spec fn is_syntax(quoting: Quoting, mode: Mode, char: Char) -> Bool {
   reader.step(quoting, mode, char).effect is :add and match mode {
     :bare => quoting.is_special(char)

@@ -3,8 +3,8 @@
 import ./conventions { Quoting }
 import ./lines { Line }
 import ./matching { Candidate }
+import ./pieces { Piece }
 import ./reader { parse }
-import ./words { Word }
 import ./writer
 
 // A suffix that has just been added. `without` is the line as it would have been with no suffix,
@@ -13,17 +13,17 @@ pub data Suffix { char: Char, without: Line }
 
 pub data Finished { line: Line, suffix: Suffix? = none }
 
-// Replaces the word with the candidate and its suffix.
-pub fn finish(quoting: Quoting, word: Word, candidate: Candidate) -> Finished {
-  proved require word.is_whole(quoting)
-  claim is_finished_with(quoting, word, result.line, candidate)
+// Replaces the piece with the candidate and its suffix.
+pub fn finish(quoting: Quoting, piece: Piece, candidate: Candidate) -> Finished {
+  proved require piece.is_sound(quoting)
+  claim is_finished_with(quoting, piece, result.line, candidate)
   claim (result.suffix is not none)
-    == adds_suffix(quoting, word, candidate.text.char_list(), candidate.suffix)
+    == adds_suffix(quoting, piece, candidate.text.char_list(), candidate.suffix)
   claim if result.suffix is some(suffix) {
     candidate.suffix == suffix.char
       and writer.is_finished_as(
         quoting,
-        word,
+        piece,
         suffix.without,
         candidate.text.char_list(),
         candidate.is_literal,
@@ -31,7 +31,7 @@ pub fn finish(quoting: Quoting, word: Word, candidate: Candidate) -> Finished {
   }
 
   text = candidate.text.char_list()
-  without = writer.finish(quoting, word, text, candidate.is_literal)
+  without = writer.finish(quoting, piece, text, candidate.is_literal)
   char = candidate.suffix else return Finished { line: without }
 
   if quoting.is_break(char) {
@@ -52,11 +52,11 @@ pub fn finish(quoting: Quoting, word: Word, candidate: Candidate) -> Finished {
 
   // The root folder already ends with its separator.
   if text.last() == char {
-    return Finished { line: writer.extend(quoting, word, text, candidate.is_literal) }
+    return Finished { line: writer.extend(quoting, piece, text, candidate.is_literal) }
   }
 
   Finished {
-    line: writer.extend(quoting, word, text + [char], candidate.is_literal),
+    line: writer.extend(quoting, piece, text + [char], candidate.is_literal),
     suffix: Suffix { char, without },
   }
 }
@@ -72,10 +72,11 @@ pub fn Suffix.gives_way_to(self, typed: Char, quoting: Quoting, removers: Str) -
   removers.char_list().has(typed) and quoting.is_break(typed) and not is_spacing
 }
 
-// Whether `line` is the word's line with just that word replaced, by the candidate and its suffix.
+// Whether `line` is the piece's line with just that piece replaced, by the candidate and its
+// suffix.
 pub spec fn is_finished_with(
   quoting: Quoting,
-  word: Word,
+  piece: Piece,
   line: Line,
   candidate: Candidate,
 ) -> Bool {
@@ -84,15 +85,15 @@ pub spec fn is_finished_with(
     some(char) if quoting.is_break(char) => {
       if line.before.last() != char { return false }
       written = line.before[..line.before.size - 1]
-      writer.is_written_as(quoting, word, written, text, candidate.is_literal)
+      writer.is_written_as(quoting, piece, written, text, candidate.is_literal)
         and writer.is_inside(parse(quoting, written).mode, none)
-        and line.after == if word.rest.first() == char { word.rest[1..] } else { word.rest }
+        and line.after == if piece.rest.first() == char { piece.rest[1..] } else { piece.rest }
     }
-    none | some(' ') => writer.is_finished_as(quoting, word, line, text, candidate.is_literal)
+    none | some(' ') => writer.is_finished_as(quoting, piece, line, text, candidate.is_literal)
     some(char) => {
       writer.is_rewritten_as(
         quoting,
-        word,
+        piece,
         line,
         if text.last() == char { text } else { text + [char] },
         candidate.is_literal,
@@ -101,11 +102,11 @@ pub spec fn is_finished_with(
   }
 }
 
-// Whether finishing the word as `text` adds a suffix that wasn't in the line or the candidate.
-pub spec fn adds_suffix(quoting: Quoting, word: Word, text: [Char], suffix: Char?) -> Bool {
+// Whether finishing the piece as `text` adds a suffix that wasn't in the line or the candidate.
+pub spec fn adds_suffix(quoting: Quoting, piece: Piece, text: [Char], suffix: Char?) -> Bool {
   char = suffix else return false
   if quoting.is_break(char) {
-    word.rest.first() != char
+    piece.rest.first() != char
   } else {
     char != ' ' and text.last() != char
   }

@@ -47,13 +47,13 @@ fn typing_keeps_the_selection(edit session: Session, char: Char) -> ProofOnly<Bo
   selection = choice.menu.selection() else return proof_only(true)
   spec candidate = selection
   is_suffix = selection.suffix == char and (char != ' ' or session.quoting.is_break(' '))
-  word = session.word(choice.origin)
+  spec piece = choice.piece
   line = copy session.line
   reply = session.type_char(copy line, char)
   proof_only(
     reply.menu is none
       and if is_suffix {
-        suffixes.is_finished_with(session.quoting, word, reply.line, candidate)
+        suffixes.is_finished_with(session.quoting, piece, reply.line, candidate)
       } else {
         is_typed_into(line, char, reply.line)
       }
@@ -69,24 +69,24 @@ fn a_finished_word_loses_just_its_suffix(
 ) -> ProofOnly<Bool> {
   claim result
 
-  word = session.word(line)
-  spec found = matching.distinct_matches(session.options.case, word.reading.text, offered(key))
+  piece = piece_for(session, line, key)
+  spec found = matching.distinct_matches(session.options.case, piece.reading.text, offered(key))
   reply = handle(edit session, line, key)
   if reply.outcome is not :finished { return proof_only(true) }
 
   prove found.size == 1
   spec text = found[0].text.char_list()
   prove (session.phase is :after_suffix(_))
-    == suffixes.adds_suffix(session.quoting, word, text, found[0].suffix)
+    == suffixes.adds_suffix(session.quoting, piece, text, found[0].suffix)
   prove session.line == reply.line and session.phase is not :choosing(_)
   prove if session.phase is :after_suffix(suffix) {
     found[0].suffix == suffix.char
-      and writer.is_finished_as(session.quoting, word, suffix.without, text, found[0].is_literal)
+      and writer.is_finished_as(session.quoting, piece, suffix.without, text, found[0].is_literal)
   }
 
   next = next_keys(session, reply.line, char)
   proof_only(
-    found.size == 1 and loses_just_its_suffix(session, word, found[0], reply.line, char, next)
+    found.size == 1 and loses_just_its_suffix(session, piece, found[0], reply.line, char, next)
   )
 }
 
@@ -97,10 +97,10 @@ fn an_accepted_word_loses_just_its_suffix(edit session: Session, char: Char) -> 
   :choosing(choice) = session.phase else return proof_only(true)
   selection = choice.menu.selection() else return proof_only(true)
   spec candidate = selection
-  word = session.word(choice.origin)
+  spec piece = choice.piece
   reply = session.accept(session.line)
   next = next_keys(session, reply.line, char)
-  proof_only(loses_just_its_suffix(session, word, candidate, reply.line, char, next))
+  proof_only(loses_just_its_suffix(session, piece, candidate, reply.line, char, next))
 }
 
 // What the line would be after `remove_suffix`, or else after a typed character.
@@ -118,7 +118,7 @@ fn is_typed_into(line: Line, char: Char, typed: Line) -> Bool {
 
 spec fn loses_just_its_suffix(
   session: Session,
-  word: Word,
+  piece: Piece,
   candidate: Candidate,
   finished: Line,
   char: Char,
@@ -126,7 +126,7 @@ spec fn loses_just_its_suffix(
 ) -> Bool {
   quoting = session.quoting
   text = candidate.text.char_list()
-  if not suffixes.adds_suffix(quoting, word, text, candidate.suffix) {
+  if not suffixes.adds_suffix(quoting, piece, text, candidate.suffix) {
     return next.trimmed == finished and is_typed_into(finished, char, next.typed)
   }
 
@@ -135,7 +135,7 @@ spec fn loses_just_its_suffix(
     and quoting.is_break(char)
     and not (char == ' ' and quoting.is_break(suffix))
 
-  writer.is_finished_as(quoting, word, next.trimmed, text, candidate.is_literal)
+  writer.is_finished_as(quoting, piece, next.trimmed, text, candidate.is_literal)
     and if char == suffix {
       next.typed == finished
     } else {

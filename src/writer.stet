@@ -1,4 +1,5 @@
-// Rewrites a word so that it reads as some other text, in the quoting style that the person began.
+// Rewrites a piece of a word to read as some other text, in the quoting style that the person
+// began.
 //
 // Throughout, a `quote` is the mark of an open quote, or none outside quotes. A text that
 // `is_literal` is written as if no character were meant to expand.
@@ -6,66 +7,67 @@
 import unicode
 import ./conventions { Quoting }
 import ./lines { Line }
+import ./pieces { Piece }
 import ./reader { Mode, Reading, parse }
 import ./styles { adds_in, begins_expansion, is_protected, makes_no_new_syntax }
-import ./words { Word }
+import ./words
 
-// Returns the line with the word changed to `text`, its quote closed and the caret after it.
-pub fn finish(quoting: Quoting, word: Word, text: [Char], is_literal: Bool) -> Line {
-  proved require word.is_whole(quoting)
-  claim is_finished_as(quoting, word, result, text, is_literal)
+// Returns the line with the piece changed to `text`, its quote closed and the caret after it.
+pub fn finish(quoting: Quoting, piece: Piece, text: [Char], is_literal: Bool) -> Line {
+  proved require piece.is_sound(quoting)
+  claim is_finished_as(quoting, piece, result, text, is_literal)
 
-  draft = respell(quoting, word, text, is_literal)
-  Line { before: draft.chars + marks(draft.quote), after: word.rest }
+  draft = respell(quoting, piece, text, is_literal)
+  Line { before: draft.chars + marks(draft.quote), after: piece.rest }
 }
 
-// Returns the line with the word changed to `text`, ready for more to be typed. A quote that the
+// Returns the line with the piece changed to `text`, ready for more to be typed. A quote that the
 // person left open is theirs to close. Any other is closed just after the caret.
-pub fn extend(quoting: Quoting, word: Word, text: [Char], is_literal: Bool) -> Line {
-  proved require word.is_whole(quoting)
-  claim is_rewritten_as(quoting, word, result, text, is_literal)
+pub fn extend(quoting: Quoting, piece: Piece, text: [Char], is_literal: Bool) -> Line {
+  proved require piece.is_sound(quoting)
+  claim is_rewritten_as(quoting, piece, result, text, is_literal)
 
-  draft = respell(quoting, word, text, is_literal)
-  is_left_open = word.reading.mode.open_quote() is not none
+  draft = respell(quoting, piece, text, is_literal)
+  is_left_open = piece.reading.mode.open_quote() is not none
   Line {
     before: draft.chars,
-    after: if is_left_open { word.rest } else { marks(draft.quote) + word.rest },
+    after: if is_left_open { piece.rest } else { marks(draft.quote) + piece.rest },
   }
 }
 
-// The line up to the end of the rewritten word, without a closing quote.
+// The line up to the end of the rewritten piece, without a closing quote.
 data Draft { chars: List<Char>, quote: Char? }
 
-fn respell(quoting: Quoting, word: Word, text: [Char], is_literal: Bool) -> Draft {
-  proved require word.is_whole(quoting)
-  claim spells(quoting, word.lead, result.chars, text)
+fn respell(quoting: Quoting, piece: Piece, text: [Char], is_literal: Bool) -> Draft {
+  proved require piece.is_sound(quoting)
+  claim spells(quoting, piece.lead, result.chars, text)
   claim is_inside(parse(quoting, result.chars).mode, result.quote)
-  claim if word.reading.mode.open_quote() is some(mark) { result.quote == mark }
-  claim adds_in(quoting, word, result.chars, result.quote)
-  claim styles.keeps_typing(quoting, word, result.chars, text, is_literal)
-  claim is_literal or styles.keeps_ended_names(quoting, word, result.chars, text)
-  claim is_protected(quoting, word, result.chars, is_literal)
-  claim makes_no_new_syntax(quoting, word, result.chars)
-  claim result.quote == styles.ending_quote(word.reading.mode)
-    or (styles.needs_new_quote(quoting, word, text)
-      and result.quote == styles.new_quote(quoting, word))
+  claim if piece.reading.mode.open_quote() is some(mark) { result.quote == mark }
+  claim adds_in(quoting, piece, result.chars, result.quote)
+  claim styles.keeps_typing(quoting, piece, result.chars, text, is_literal)
+  claim is_literal or styles.keeps_ended_names(quoting, piece, result.chars, text)
+  claim is_protected(quoting, piece, result.chars, is_literal)
+  claim makes_no_new_syntax(quoting, piece, result.chars)
+  claim result.quote == styles.ending_quote(piece.reading.mode)
+    or (styles.needs_new_quote(quoting, piece, text)
+      and result.quote == styles.new_quote(quoting, piece))
 
-  var quote = style_of(word)
-  var kept = keepable(quoting, word, text, quote, is_literal)
+  var quote = style_of(piece)
+  var kept = keepable(quoting, piece, text, quote, is_literal)
   fits_bare = text[kept.text_size..].all(char => can_go_bare(quoting, char))
   if quote is none and (text.is_empty() or not fits_bare) {
-    quote = last_quote(quoting, word) else quoting.default_quote()
-    kept = keepable(quoting, word, text, quote, is_literal)
-    if is_literal or not must_stay_bare(quoting, word.raw[..kept.raw_size]) { kept = Kept {} }
+    quote = last_quote(quoting, piece) else quoting.default_quote()
+    kept = keepable(quoting, piece, text, quote, is_literal)
+    if is_literal or not must_stay_bare(quoting, piece.raw[..kept.raw_size]) { kept = Kept {} }
   }
 
-  var chars = word.lead + word.raw[..kept.raw_size]
+  var chars = piece.lead + piece.raw[..kept.raw_size]
   switch_quote(quoting, edit chars, kept.quote, quote)
   for index in kept.text_size..text.size {
-    // This is why the word reads back: after each character, it reads as that much of the text.
-    invariant spells(quoting, word.lead, chars, text[..index])
-    invariant makes_no_new_syntax(quoting, word, chars)
-    invariant if begins_expansion(quoting, word, chars) and index < text.size {
+    // This is why the piece reads back: after each character, it reads as that much of the text.
+    invariant spells(quoting, piece.lead, chars, text[..index])
+    invariant makes_no_new_syntax(quoting, piece, chars)
+    invariant if begins_expansion(quoting, piece, chars) and index < text.size {
       not quoting.needs_protection(text[index])
     }
 
@@ -75,23 +77,23 @@ fn respell(quoting: Quoting, word: Word, text: [Char], is_literal: Bool) -> Draf
   Draft { chars, quote }
 }
 
-// The person's style is the quote that their word ends in, whether or not they've closed it.
-fn style_of(word: Word) -> Char? {
-  if word.reading.mode is :after_quote(mark) { mark } else { word.reading.mode.open_quote() }
+// The person's style is the quote that their piece ends in, whether or not they've closed it.
+fn style_of(piece: Piece) -> Char? {
+  if piece.reading.mode is :after_quote(mark) { mark } else { piece.reading.mode.open_quote() }
 }
 
-// Returns the last quote that the person used anywhere in their word.
-fn last_quote(quoting: Quoting, word: Word) -> Char? {
-  proved require word.is_whole(quoting)
-  claim result == styles.last_used(quoting, word.lead, word.raw)
+// Returns the last quote that the person used anywhere in their piece.
+fn last_quote(quoting: Quoting, piece: Piece) -> Char? {
+  proved require piece.is_sound(quoting)
+  claim result == styles.last_used(quoting, piece.lead, piece.raw)
   claim if result is some(mark) { quoting.is_mark(mark) }
 
   var mode = Mode.bare, quote: Char? = none
-  for index, char in word.raw {
-    invariant mode == parse(quoting, word.lead + word.raw[..index]).mode
-    invariant quote == styles.last_used(quoting, word.lead, word.raw[..index])
+  for index, char in piece.raw {
+    invariant mode == parse(quoting, piece.lead + piece.raw[..index]).mode
+    invariant quote == styles.last_used(quoting, piece.lead, piece.raw[..index])
 
-    proof reader.parse_at(quoting, word.lead, word.raw, index)
+    proof reader.parse_at(quoting, piece.lead, piece.raw, index)
     mode = reader.step(quoting, mode, char).mode
     quote = mode.open_quote() else quote
   }
@@ -120,17 +122,17 @@ fn may_be_in_name(quoting: Quoting, char: Char) -> Bool {
 // Finds how much of what was typed can stay as it is, if the rest is written in `quote`. That never
 // ends with an unfinished escape, which would capture the next character, or with a closing quote,
 // which has to move.
-fn keepable(quoting: Quoting, word: Word, text: [Char], quote: Char?, is_literal: Bool) -> Kept {
-  proved require word.is_whole(quoting)
-  claim result.is_right(quoting, word, text, is_literal)
+fn keepable(quoting: Quoting, piece: Piece, text: [Char], quote: Char?, is_literal: Bool) -> Kept {
+  proved require piece.is_sound(quoting)
+  claim result.is_right(quoting, piece, text, is_literal)
   claim if result.expansion is :begun { result.can_go_on(quoting, text, quote) }
-  claim if styles.can_stay(quoting, word, text, is_literal)
-      and quote == styles.ending_quote(word.reading.mode) {
-    result.is_longest(quoting, word, word.raw.size)
+  claim if styles.can_stay(quoting, piece, text, is_literal)
+      and quote == styles.ending_quote(piece.reading.mode) {
+    result.is_longest(quoting, piece, piece.raw.size)
   }
 
-  claim every size in 0..=word.raw.size {
-    if not is_literal and styles.is_past_names(quoting, word, text, size) {
+  claim every size in 0..=piece.raw.size {
+    if not is_literal and styles.is_past_names(quoting, piece, text, size) {
       size <= result.raw_size
     }
   }
@@ -139,8 +141,8 @@ fn keepable(quoting: Quoting, word: Word, text: [Char], quote: Char?, is_literal
 
   // If Tab can't go on from inside an expansion, it goes back to before it and quotes all of it.
   var kept = Kept {}, before_expansion = Kept {}
-  for index, char in word.raw {
-    spec typed = word.lead + word.raw[..index]
+  for index, char in piece.raw {
+    spec typed = piece.lead + piece.raw[..index]
     spec parsed = parse(quoting, typed)
     spec may_go_back = expansion is not :outside
       or kept.expansion is not :outside
@@ -148,17 +150,17 @@ fn keepable(quoting: Quoting, word: Word, text: [Char], quote: Char?, is_literal
       or kept.is_in_brackets
 
     invariant reading.mode == parsed.mode and reading.text == parsed.text
-    invariant parsed.breaks == parse(quoting, word.lead).breaks and reading.text.is_prefix_of(text)
-    invariant (expansion is :begun) == begins_expansion(quoting, word, typed)
-    invariant is_protected(quoting, word, typed, is_literal)
-      and makes_no_new_syntax(quoting, word, typed)
-    invariant kept.is_right(quoting, word, text, is_literal)
-      and kept.is_longest(quoting, word, index)
-    invariant before_expansion.is_right(quoting, word, text, is_literal)
+    invariant parsed.breaks == parse(quoting, piece.lead).breaks and reading.text.is_prefix_of(text)
+    invariant (expansion is :begun) == begins_expansion(quoting, piece, typed)
+    invariant is_protected(quoting, piece, typed, is_literal)
+      and makes_no_new_syntax(quoting, piece, typed)
+    invariant kept.is_right(quoting, piece, text, is_literal)
+      and kept.is_longest(quoting, piece, index)
+    invariant before_expansion.is_right(quoting, piece, text, is_literal)
       and before_expansion.expansion is not :begun
 
     // It never goes back past a / that ended a name.
-    invariant match styles.names_in(quoting, word, typed) {
+    invariant match styles.names_in(quoting, piece, typed) {
       :not_begun | :ended => expansion is :outside and closer is none
       :unfinished => closer is none
       :in_brackets(awaited) => closer == awaited
@@ -166,16 +168,16 @@ fn keepable(quoting: Quoting, word: Word, text: [Char], quote: Char?, is_literal
     }
 
     invariant every size in 0..=index {
-      if styles.is_past_names(quoting, word, text, size) and may_go_back {
+      if styles.is_past_names(quoting, piece, text, size) and may_go_back {
         size <= before_expansion.raw_size
       }
     }
 
-    // The other three show that it never goes back in a word that can stay.
-    invariant if styles.can_stay(quoting, word, text, is_literal)
+    // The other three show that it never goes back in a piece that can stay.
+    invariant if styles.can_stay(quoting, piece, text, is_literal)
         and (expansion is :begun or kept.expansion is :begun) {
       reading.mode is :bare | :quoted(_)
-        and word.raw.get(index) is some(next)
+        and piece.raw.get(index) is some(next)
         and not quoting.is_mark(next)
         and quoting.escape != next
     }
@@ -185,20 +187,20 @@ fn keepable(quoting: Quoting, word: Word, text: [Char], quote: Char?, is_literal
       else => kept.quote == styles.ending_quote(reading.mode)
     }
 
-    invariant if styles.can_stay(quoting, word, text, is_literal) and may_go_back {
-      not styles.escapes_after_quote(quoting, word.lead + word.raw)
+    invariant if styles.can_stay(quoting, piece, text, is_literal) and may_go_back {
+      not styles.escapes_after_quote(quoting, piece.lead + piece.raw)
     }
 
-    proof reader.breaks_only_grow(quoting, word.lead, word.raw, index + 1)
-    proof reader.text_only_grows(quoting, word.lead, word.raw, index + 1)
-    proof reader.parse_at(quoting, word.lead, word.raw, index)
-    prove every size in index + 1..=word.raw.size {
-      if styles.is_past_names(quoting, word, text, size) {
-        is_on_course(quoting, word, text, index + 1)
+    proof reader.breaks_only_grow(quoting, piece.lead, piece.raw, index + 1)
+    proof reader.text_only_grows(quoting, piece.lead, piece.raw, index + 1)
+    proof reader.parse_at(quoting, piece.lead, piece.raw, index)
+    prove every size in index + 1..=piece.raw.size {
+      if styles.is_past_names(quoting, piece, text, size) {
+        is_on_course(quoting, piece, text, index + 1)
       }
     } by {
-      if styles.is_past_names(quoting, word, text, size) {
-        was_on_course(quoting, word, text, index + 1, size)
+      if styles.is_past_names(quoting, piece, text, size) {
+        was_on_course(quoting, piece, text, index + 1, size)
       }
     }
 
@@ -273,7 +275,7 @@ fn can_go_bare(quoting: Quoting, char: Char) -> Bool {
   not quoting.needs_protection(char) or (quoting.escape is not none and not quoting.is_joined(char))
 }
 
-// A new quote looks best around the whole word, but that would stop a typed ~/ or $HOME from being
+// A new quote looks best around the whole piece, but that would stop a typed ~/ or $HOME from being
 // expanded.
 fn must_stay_bare(quoting: Quoting, typed: [Char]) -> Bool {
   typed.any(char => quoting.is_expanded(char))
@@ -283,20 +285,20 @@ fn switch_quote(quoting: Quoting, edit chars: List<Char>, from: Char?, to: Char?
   proved require is_settled_in(parse(quoting, chars).mode, from)
   proved require if to is some(mark) { quoting.is_mark(mark) }
   claim continues(quoting, old chars, chars, []) and is_inside(parse(quoting, chars).mode, to)
-  claim every word: Word {
-    if adds_in(quoting, word, old chars, to) { adds_in(quoting, word, chars, to) }
+  claim every piece: Piece {
+    if adds_in(quoting, piece, old chars, to) { adds_in(quoting, piece, chars, to) }
   }
 
-  claim every word: Word, is_literal: Bool {
-    if is_protected(quoting, word, old chars, is_literal) {
-      is_protected(quoting, word, chars, is_literal)
+  claim every piece: Piece, is_literal: Bool {
+    if is_protected(quoting, piece, old chars, is_literal) {
+      is_protected(quoting, piece, chars, is_literal)
     }
   }
 
-  claim every word: Word {
-    if makes_no_new_syntax(quoting, word, old chars)
-        and not begins_expansion(quoting, word, old chars) {
-      makes_no_new_syntax(quoting, word, chars) and not begins_expansion(quoting, word, chars)
+  claim every piece: Piece {
+    if makes_no_new_syntax(quoting, piece, old chars)
+        and not begins_expansion(quoting, piece, old chars) {
+      makes_no_new_syntax(quoting, piece, chars) and not begins_expansion(quoting, piece, chars)
     }
   }
 
@@ -310,20 +312,20 @@ fn add_char(quoting: Quoting, edit chars: List<Char>, quote: Char?, char: Char) 
   proved require quote is not none or can_go_bare(quoting, char)
   claim continues(quoting, old chars, chars, [char])
     and is_inside(parse(quoting, chars).mode, quote)
-  claim every word: Word {
-    if adds_in(quoting, word, old chars, quote) { adds_in(quoting, word, chars, quote) }
+  claim every piece: Piece {
+    if adds_in(quoting, piece, old chars, quote) { adds_in(quoting, piece, chars, quote) }
   }
 
-  claim every word: Word, is_literal: Bool {
-    if is_protected(quoting, word, old chars, is_literal) {
-      is_protected(quoting, word, chars, is_literal)
+  claim every piece: Piece, is_literal: Bool {
+    if is_protected(quoting, piece, old chars, is_literal) {
+      is_protected(quoting, piece, chars, is_literal)
     }
   }
 
-  claim every word: Word {
-    if makes_no_new_syntax(quoting, word, old chars)
-        and not (begins_expansion(quoting, word, old chars) and quoting.needs_protection(char)) {
-      makes_no_new_syntax(quoting, word, chars) and not begins_expansion(quoting, word, chars)
+  claim every piece: Piece {
+    if makes_no_new_syntax(quoting, piece, old chars)
+        and not (begins_expansion(quoting, piece, old chars) and quoting.needs_protection(char)) {
+      makes_no_new_syntax(quoting, piece, chars) and not begins_expansion(quoting, piece, chars)
     }
   }
 
@@ -360,53 +362,53 @@ fn marks(quote: Char?) -> List<Char> {
   if quote is some(mark) { [mark] } else { [] }
 }
 
-// Whether `line` is the word's line with just that word replaced, by one that reads as `text`.
+// Whether `line` is the piece's line with just that piece replaced, by one that reads as `text`.
 pub spec fn is_rewritten_as(
   quoting: Quoting,
-  word: Word,
+  piece: Piece,
   line: Line,
   text: [Char],
   is_literal: Bool,
 ) -> Bool {
-  is_written_as(quoting, word, line.before, text, is_literal)
+  is_written_as(quoting, piece, line.before, text, is_literal)
     and words.is_at_word_end(quoting, line)
     and line.after == match parse(quoting, line.before).mode {
       // Only a quote that the person left open may stay open.
-      :quoted(mark) if word.reading.mode.open_quote() is none => [mark] + word.rest
-      else => word.rest
+      :quoted(mark) if piece.reading.mode.open_quote() is none => [mark] + piece.rest
+      else => piece.rest
     }
 }
 
-// Whether `chars` end with the word rewritten to read as `text`, in the person's style and with
+// Whether `chars` end with the piece rewritten to read as `text`, in the person's style and with
 // nothing left for a shell to expand.
 pub spec fn is_written_as(
   quoting: Quoting,
-  word: Word,
+  piece: Piece,
   chars: [Char],
   text: [Char],
   is_literal: Bool,
 ) -> Bool {
-  spells(quoting, word.lead, chars, text)
-    and styles.keeps_style(quoting, word, chars, text)
-    and styles.keeps_typing(quoting, word, chars, text, is_literal)
-    and (is_literal or styles.keeps_ended_names(quoting, word, chars, text))
-    and is_protected(quoting, word, chars, is_literal)
-    and makes_no_new_syntax(quoting, word, chars)
+  spells(quoting, piece.lead, chars, text)
+    and styles.keeps_style(quoting, piece, chars, text)
+    and styles.keeps_typing(quoting, piece, chars, text, is_literal)
+    and (is_literal or styles.keeps_ended_names(quoting, piece, chars, text))
+    and is_protected(quoting, piece, chars, is_literal)
+    and makes_no_new_syntax(quoting, piece, chars)
 }
 
-// The same, and the word has no quote or escape left open.
+// The same, and the piece has no quote or escape left open.
 pub spec fn is_finished_as(
   quoting: Quoting,
-  word: Word,
+  piece: Piece,
   line: Line,
   text: [Char],
   is_literal: Bool,
 ) -> Bool {
-  is_rewritten_as(quoting, word, line, text, is_literal)
+  is_rewritten_as(quoting, piece, line, text, is_literal)
     and is_inside(parse(quoting, line.before).mode, none)
 }
 
-// Whether `chars` are `lead` and then a single word, which reads as `text`.
+// Whether `chars` are `lead` and then a single piece, which reads as `text`.
 pub spec fn spells(quoting: Quoting, lead: [Char], chars: [Char], text: [Char]) -> Bool {
   lead.is_prefix_of(chars)
     and parse(quoting, chars).breaks == parse(quoting, lead).breaks
@@ -425,42 +427,50 @@ pub spec fn is_inside(mode: Mode, quote: Char?) -> Bool {
   mode is :bare | :quoted(_) | :after_quote(_) and mode.open_quote() == quote
 }
 
-spec fn Kept.is_right(self, quoting: Quoting, word: Word, text: [Char], is_literal: Bool) -> Bool {
-  if @raw_size > word.raw.size or @text_size > text.size { return false }
-  typed = word.lead + word.raw[..@raw_size]
-  spells(quoting, word.lead, typed, text[..@text_size])
+spec fn Kept.is_right(
+  self,
+  quoting: Quoting,
+  piece: Piece,
+  text: [Char],
+  is_literal: Bool,
+) -> Bool {
+  if @raw_size > piece.raw.size or @text_size > text.size { return false }
+  typed = piece.lead + piece.raw[..@raw_size]
+  spells(quoting, piece.lead, typed, text[..@text_size])
     and is_settled_in(parse(quoting, typed).mode, @quote)
-    and (@expansion is :begun) == begins_expansion(quoting, word, typed)
-    and is_protected(quoting, word, typed, is_literal)
-    and makes_no_new_syntax(quoting, word, typed)
+    and (@expansion is :begun) == begins_expansion(quoting, piece, typed)
+    and is_protected(quoting, piece, typed, is_literal)
+    and makes_no_new_syntax(quoting, piece, typed)
 }
 
 // Whether no more of the first `limit` typed characters could be kept.
-spec fn Kept.is_longest(self, quoting: Quoting, word: Word, limit: Int) -> Bool {
-  every size in 0..=min(limit, word.raw.size) {
-    if parse(quoting, word.lead + word.raw[..size]).mode is :bare | :quoted(_) { size <= @raw_size }
+spec fn Kept.is_longest(self, quoting: Quoting, piece: Piece, limit: Int) -> Bool {
+  every size in 0..=min(limit, piece.raw.size) {
+    if parse(quoting, piece.lead + piece.raw[..size]).mode is :bare | :quoted(_) {
+      size <= @raw_size
+    }
   }
 }
 
 // Whether `text` continues the first `size` typed characters, and none of them has to be quoted.
-spec fn is_on_course(quoting: Quoting, word: Word, text: [Char], size: Int) -> Bool {
-  if size < 0 or size > word.raw.size { return false }
-  typed = word.lead + word.raw[..size]
-  styles.names_in(quoting, word, typed) is not :unsafe
+spec fn is_on_course(quoting: Quoting, piece: Piece, text: [Char], size: Int) -> Bool {
+  if size < 0 or size > piece.raw.size { return false }
+  typed = piece.lead + piece.raw[..size]
+  styles.names_in(quoting, piece, typed) is not :unsafe
     and parse(quoting, typed).text.is_prefix_of(text)
 }
 
-proof fn was_on_course(quoting: Quoting, word: Word, text: [Char], earlier: Int, size: Int) {
-  require word.is_whole(quoting)
+proof fn was_on_course(quoting: Quoting, piece: Piece, text: [Char], earlier: Int, size: Int) {
+  require piece.is_sound(quoting)
     and 0 <= earlier <= size
-    and is_on_course(quoting, word, text, size)
+    and is_on_course(quoting, piece, text, size)
   decreases size - earlier
-  claim is_on_course(quoting, word, text, earlier)
+  claim is_on_course(quoting, piece, text, earlier)
 
   if earlier < size {
-    was_on_course(quoting, word, text, earlier + 1, size)
-    reader.breaks_only_grow(quoting, word.lead, word.raw[..earlier], 0)
-    reader.breaks_only_grow(quoting, word.lead, word.raw, earlier + 1)
-    reader.parse_at(quoting, word.lead, word.raw, earlier)
+    was_on_course(quoting, piece, text, earlier + 1, size)
+    reader.breaks_only_grow(quoting, piece.lead, piece.raw[..earlier], 0)
+    reader.breaks_only_grow(quoting, piece.lead, piece.raw, earlier + 1)
+    reader.parse_at(quoting, piece.lead, piece.raw, earlier)
   }
 }

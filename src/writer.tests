@@ -1,12 +1,15 @@
 import shlex
 import ./helpers { Dialect, awkward, line_of, marked }
+import ./words { Word }
+
+fn whole_word(line: Line, quoting: Quoting) -> Piece { Piece.of(Word.at_caret(line, quoting)) }
 
 fn finished(line: Str, text: Str, quoting: Quoting = Quoting.posix()) -> Text {
-  marked(finish(quoting, Word.at_caret(line_of(line), quoting), text.char_list(), false))
+  marked(finish(quoting, whole_word(line_of(line), quoting), text.char_list(), false))
 }
 
 fn extended(line: Str, text: Str, quoting: Quoting = Quoting.posix()) -> Text {
-  marked(extend(quoting, Word.at_caret(line_of(line), quoting), text.char_list(), false))
+  marked(extend(quoting, whole_word(line_of(line), quoting), text.char_list(), false))
 }
 
 test "a word is finished in the style that it was begun in" {
@@ -150,10 +153,11 @@ test "any text reads back from any line" (
   is_literal: Bool,
 ) {
   quoting = dialect.quoting()
-  word = Word.at_caret(Line.around_caret(awkward(before), awkward(after)), quoting)
-  text = (word.text().first_chars(Int(kept)) + awkward(added) + more).char_list()
+  word = whole_word(Line.around_caret(awkward(before), awkward(after)), quoting)
+  text =
+    (Text.from_chars(word.reading.text).first_chars(Int(kept)) + awkward(added) + more).char_list()
   for line in [finish(quoting, word, text, is_literal), extend(quoting, word, text, is_literal)] {
-    rewritten = Word.at_caret(line, quoting)
+    rewritten = whole_word(line, quoting)
     expect rewritten.reading.text == text
     expect rewritten.lead == word.lead and rewritten.rest == word.rest
   }
@@ -165,9 +169,9 @@ test "a literal text is written as if no character were meant to expand" {
   plain = Quoting.posix("")
   start = each(pieces) + each(pieces)
   for third in pieces {
-    word = Word.at_caret(Line.around_caret(start + third), plain)
+    word = whole_word(Line.around_caret(start + third), plain)
     for ending in ["", "b", " b", "\n", "$~"] {
-      text = (word.text() + ending).char_list()
+      text = (Text.from_chars(word.reading.text) + ending).char_list()
       expect finish(expanding, word, text, true) == finish(plain, word, text, false)
       expect extend(expanding, word, text, true) == extend(plain, word, text, false)
     }
@@ -178,7 +182,7 @@ test "another POSIX reader agrees on every short word" {
   pieces = ["", "a", " ", "'", "\"", "\\", "\n", "$", "!"]
   quoting = Quoting.posix()
   for typed in ["", "a", "'", "\"", "\\", "'a'", "\"a\\", "a\\ ", "a\"", "\\\n"] {
-    word = Word.at_caret(Line.around_caret("cat {typed}", " last"), quoting)
+    word = whole_word(Line.around_caret("cat {typed}", " last"), quoting)
 
     // A lone backslash escapes the space after the caret, so "last" is part of the word.
     rest: List<Text> = if typed == "\\" { [] } else { ["last"] }
