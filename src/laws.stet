@@ -34,9 +34,11 @@ fn open_menu(session: Session, line: Line) -> Menu? {
 }
 
 // Returns the piece that a key would complete if the menu were closed.
-fn piece_for(session: Session, line: Line, _key: Key) -> Piece { Piece.of(session.word(line)) }
+fn piece_for(session: Session, line: Line, key: Key) -> Piece {
+  session.piece(line, session.word(line), offered(key))
+}
 
-spec fn offered(key: Key) -> [Candidate] {
+fn offered(key: Key) -> List<Candidate> {
   if key is :tab(candidates) | :back_tab(candidates) { candidates } else { [] }
 }
 

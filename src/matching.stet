@@ -64,6 +64,28 @@ pub fn matches(case: Case, typed: [Char], candidates: [Candidate]) -> List<Candi
   found
 }
 
+// Returns which of `starts` is the first from which some candidate matches the rest of `typed`, or
+// else the last. They're positions in `typed`, in order.
+pub fn first_start(case: Case, typed: [Char], starts: [Size], candidates: [Candidate]) -> Int {
+  var first = starts.size - 1
+  for candidate in candidates {
+    if first == 0 { break }
+    text = candidate.text.char_list()
+
+    // A word with many dividers mustn't slow down every candidate.
+    too_early = starts.partition_point(start => typed.size - start > text.size)
+    for index in too_early..first {
+      piece = typed[starts[index]..]
+      if common_size(case, piece, text) == piece.size {
+        first = index
+        break
+      }
+    }
+  }
+
+  first
+}
+
 // Returns what all the candidates start with, as the first of them spells it.
 pub fn shared_prefix(case: Case, candidates: [Candidate]) -> List<Char> {
   require not candidates.is_empty()

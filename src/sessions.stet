@@ -19,6 +19,9 @@ pub data Options {
   // Typing one of these right after a finished match removes its suffix, provided that it also ends
   // a word. The default leaves out < and >, since "echo 2 >" and "echo 2>" differ in a shell.
   suffix_removers: Text = " \t\n;&|),",
+  // These divide a word into pieces that are completed one at a time, as "=:,/" would. A break, a
+  // quote mark, an escape or a special character is ignored here.
+  dividers: Text = "",
 }
 
 // What a call did.
@@ -173,7 +176,7 @@ fn Session.complete(edit self, candidates: [Candidate]) -> Outcome {
     return :refused
   }
 
-  piece = Piece.of(word)
+  piece = @piece(@line, word, candidates)
   matches = matching.matches(@options.case, piece.reading.text, candidates)
   if matches.is_empty() {
     @phase = :idle
@@ -200,6 +203,10 @@ fn Session.complete(edit self, candidates: [Candidate]) -> Outcome {
 
   @phase = :ready_to_list
   :ambiguous
+}
+
+fn Session.piece(self, line: Line, word: Word, candidates: [Candidate]) -> Piece {
+  Piece.at_caret(@quoting, @options.dividers.char_list(), line, word, @options.case, candidates)
 }
 
 fn Session.finish(edit self, piece: Piece, candidate: Candidate) {

@@ -39,7 +39,7 @@ pub spec fn new_quote(quoting: Quoting, piece: Piece) -> Char? {
 }
 
 pub spec fn last_used(quoting: Quoting, lead: [Char], raw: [Char]) -> Char? {
-  if raw.size == 0 { return none }
+  if raw.size == 0 { return parse(quoting, lead).mode.open_quote() }
   parse(quoting, lead + raw).mode.open_quote() else last_used(quoting, lead, raw[..raw.size - 1])
 }
 
@@ -127,7 +127,7 @@ pub spec fn is_past_names(quoting: Quoting, piece: Piece, text: [Char], size: In
   typed = piece.lead + piece.raw[..size]
   names_in(quoting, piece, typed) is :ended
     and parse(quoting, typed).mode is :bare | :quoted(_)
-    and parse(quoting, typed).text.is_prefix_of(text)
+    and parse(quoting, typed).text.is_prefix_of(parse(quoting, piece.lead).text + text)
 }
 
 // How far a piece has got with the names that follow its expanding characters. It's `unsafe` once

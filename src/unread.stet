@@ -35,6 +35,20 @@ pub fn ends_in_part(quoting: Quoting, chars: [Char]) -> Bool {
   quoting.is_posix and Scan.of(quoting, chars).is_in_part()
 }
 
+// Returns whether each of `chars` is inside a part that opened before it, when they follow `lead`.
+pub fn coverage(quoting: Quoting, lead: [Char], chars: [Char]) -> List<Bool> {
+  var is_inside = List.filled(chars.size, false)
+  if not quoting.is_posix { return is_inside }
+
+  var scan = Scan.of(quoting, lead)
+  for index, char in chars {
+    is_inside[index] = scan.is_in_part()
+    scan.advance(quoting, char)
+  }
+
+  is_inside
+}
+
 // A `command` is a $( inside double quotes. Outside them, the reader follows one well enough.
 table Kind      | closer: Char? | bracket: Char? {
   comment       | '\n'          | none

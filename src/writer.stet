@@ -58,7 +58,9 @@ fn respell(quoting: Quoting, piece: Piece, text: [Char], is_literal: Bool) -> Dr
   if quote is none and (text.is_empty() or not fits_bare) {
     quote = last_quote(quoting, piece) else quoting.default_quote()
     kept = keepable(quoting, piece, text, quote, is_literal)
-    if is_literal or not must_stay_bare(quoting, piece.raw[..kept.raw_size]) { kept = Kept {} }
+    if is_literal or not must_stay_bare(quoting, piece.raw[..kept.raw_size]) {
+      kept = Kept.nothing(piece)
+    }
   }
 
   var chars = piece.lead + piece.raw[..kept.raw_size]
@@ -88,7 +90,7 @@ fn last_quote(quoting: Quoting, piece: Piece) -> Char? {
   claim result == styles.last_used(quoting, piece.lead, piece.raw)
   claim if result is some(mark) { quoting.is_mark(mark) }
 
-  var mode = Mode.bare, quote: Char? = none
+  var mode = piece.start_mode, quote = piece.start_mode.open_quote()
   for index, char in piece.raw {
     invariant mode == parse(quoting, piece.lead + piece.raw[..index]).mode
     invariant quote == styles.last_used(quoting, piece.lead, piece.raw[..index])
@@ -109,6 +111,8 @@ data Kept {
   expansion: Expansion = :outside,
   is_in_brackets: Bool = false,
 }
+
+fn Kept.nothing(piece: Piece) -> Kept { Kept { quote: piece.start_mode.open_quote() } }
 
 // Whether what was typed ends with a character that's left to expand, as in $, or in the name that
 // follows one, as in $HO.
@@ -137,10 +141,11 @@ fn keepable(quoting: Quoting, piece: Piece, text: [Char], quote: Char?, is_liter
     }
   }
 
-  var reading = Reading {}, expansion = Expansion.outside, closer: Char? = none
+  var reading = Reading { mode: piece.start_mode }
+  var expansion = Expansion.outside, closer: Char? = none
 
   // If Tab can't go on from inside an expansion, it goes back to before it and quotes all of it.
-  var kept = Kept {}, before_expansion = Kept {}
+  var kept = Kept.nothing(piece), before_expansion = Kept.nothing(piece)
   for index, char in piece.raw {
     spec typed = piece.lead + piece.raw[..index]
     spec parsed = parse(quoting, typed)
@@ -149,7 +154,8 @@ fn keepable(quoting: Quoting, piece: Piece, text: [Char], quote: Char?, is_liter
       or closer is not none
       or kept.is_in_brackets
 
-    invariant reading.mode == parsed.mode and reading.text == parsed.text
+    invariant reading.mode == parsed.mode
+      and parse(quoting, piece.lead).text + reading.text == parsed.text
     invariant parsed.breaks == parse(quoting, piece.lead).breaks and reading.text.is_prefix_of(text)
     invariant (expansion is :begun) == begins_expansion(quoting, piece, typed)
     invariant is_protected(quoting, piece, typed, is_literal)
@@ -284,7 +290,7 @@ fn must_stay_bare(quoting: Quoting, typed: [Char]) -> Bool {
 fn switch_quote(quoting: Quoting, edit chars: List<Char>, from: Char?, to: Char?) {
   proved require is_settled_in(parse(quoting, chars).mode, from)
   proved require if to is some(mark) { quoting.is_mark(mark) }
-  claim continues(quoting, old chars, chars, []) and is_inside(parse(quoting, chars).mode, to)
+  claim spells(quoting, old chars, chars, []) and is_inside(parse(quoting, chars).mode, to)
   claim every piece: Piece {
     if adds_in(quoting, piece, old chars, to) { adds_in(quoting, piece, chars, to) }
   }
@@ -310,8 +316,7 @@ fn switch_quote(quoting: Quoting, edit chars: List<Char>, from: Char?, to: Char?
 fn add_char(quoting: Quoting, edit chars: List<Char>, quote: Char?, char: Char) {
   proved require is_inside(parse(quoting, chars).mode, quote)
   proved require quote is not none or can_go_bare(quoting, char)
-  claim continues(quoting, old chars, chars, [char])
-    and is_inside(parse(quoting, chars).mode, quote)
+  claim spells(quoting, old chars, chars, [char]) and is_inside(parse(quoting, chars).mode, quote)
   claim every piece: Piece {
     if adds_in(quoting, piece, old chars, quote) { adds_in(quoting, piece, chars, quote) }
   }
@@ -408,15 +413,11 @@ pub spec fn is_finished_as(
     and is_inside(parse(quoting, line.before).mode, none)
 }
 
-// Whether `chars` are `lead` and then a single piece, which reads as `text`.
+// Whether `chars` are `lead` and then more of the same word, which reads as `text`.
 pub spec fn spells(quoting: Quoting, lead: [Char], chars: [Char], text: [Char]) -> Bool {
   lead.is_prefix_of(chars)
     and parse(quoting, chars).breaks == parse(quoting, lead).breaks
-    and parse(quoting, chars).text == text
-}
-
-spec fn continues(quoting: Quoting, was: [Char], now: [Char], added: [Char]) -> Bool {
-  spells(quoting, was, now, parse(quoting, was).text + added)
+    and parse(quoting, chars).text == parse(quoting, lead).text + text
 }
 
 spec fn is_settled_in(mode: Mode, quote: Char?) -> Bool {
@@ -457,7 +458,7 @@ spec fn is_on_course(quoting: Quoting, piece: Piece, text: [Char], size: Int) ->
   if size < 0 or size > piece.raw.size { return false }
   typed = piece.lead + piece.raw[..size]
   styles.names_in(quoting, piece, typed) is not :unsafe
-    and parse(quoting, typed).text.is_prefix_of(text)
+    and parse(quoting, typed).text.is_prefix_of(parse(quoting, piece.lead).text + text)
 }
 
 proof fn was_on_course(quoting: Quoting, piece: Piece, text: [Char], earlier: Int, size: Int) {

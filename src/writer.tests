@@ -2,7 +2,9 @@ import shlex
 import ./helpers { Dialect, awkward, line_of, marked }
 import ./words { Word }
 
-fn whole_word(line: Line, quoting: Quoting) -> Piece { Piece.of(Word.at_caret(line, quoting)) }
+fn whole_word(line: Line, quoting: Quoting) -> Piece {
+  Piece.at_caret(quoting, [], line, Word.at_caret(line, quoting), :sensitive, [])
+}
 
 fn finished(line: Str, text: Str, quoting: Quoting = Quoting.posix()) -> Text {
   marked(finish(quoting, whole_word(line_of(line), quoting), text.char_list(), false))
