@@ -64,8 +64,14 @@ pub fn Session.new(take quoting: Quoting, take options: Options = Options {}) ->
   Session { quoting, options, line: Line.around_caret("") }
 }
 
-// Returns the word at the caret, for finding its candidates.
+// Returns the word at the caret.
 pub fn Session.word(self, line: Line) -> Word { Word.at_caret(line, @quoting) }
+
+// Returns that word's unquoted text up to any divider after the caret, for finding its candidates.
+pub fn Session.text_without_tail(self, line: Line) -> Text {
+  dividers = @options.dividers.char_list()
+  Text.from_chars(pieces.text_without_tail(@quoting, dividers, line, @word(line)))
+}
 
 // Handles Tab. A lone match is finished at once. With several, the first press inserts what they
 // share, the second opens the menu, and later ones cycle through it.
@@ -115,7 +121,7 @@ pub fn Session.type_char(edit self, take line: Line, char: Char) -> Reply {
   @follow(line)
   if @phase is :choosing(choice)
       and choice.menu.selection()?.suffix == char
-      and suffixes.is_allowed(@quoting, char) {
+      and suffixes.is_allowed(@quoting, choice.piece, char) {
     // The person typed this suffix, so the next key mustn't remove it.
     accepted = @accept(line)
     return @settle(accepted.line, :finished)

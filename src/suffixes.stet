@@ -33,22 +33,21 @@ pub fn finish(quoting: Quoting, piece: Piece, candidate: Candidate) -> Finished 
   text = candidate.text.char_list()
   without = writer.finish(quoting, piece, text, candidate.is_literal)
   char = candidate.suffix else return Finished { line: without }
+  if not is_allowed(quoting, piece, char) { return Finished { line: without } }
+
+  // One that's already there is the person's own, so it's stepped over and isn't removable.
+  if piece.divider == char {
+    return Finished { line: step_over(without, piece.divider_size()) }
+  }
 
   if quoting.is_break(char) {
-    before = without.before + [char]
-
-    // One that's already there is the person's own, so it's stepped over and isn't removable.
-    if without.after.first() == char {
-      return Finished { line: Line { before, after: without.after[1..] } }
-    }
+    if without.after.first() == char { return Finished { line: step_over(without, 1) } }
 
     return Finished {
-      line: Line { before, after: without.after },
+      line: Line { before: without.before + [char], after: without.after },
       suffix: Suffix { char, without },
     }
   }
-
-  if not is_allowed(quoting, char) { return Finished { line: without } }
 
   // The root folder already ends with its separator.
   if text.last() == char {
@@ -61,9 +60,15 @@ pub fn finish(quoting: Quoting, piece: Piece, candidate: Candidate) -> Finished 
   }
 }
 
-// Whether `char` can be a suffix. Where a space doesn't end a word, as in a path field, it would
-// change the file's name.
-pub fn is_allowed(quoting: Quoting, char: Char) -> Bool { char != ' ' or quoting.is_break(char) }
+fn step_over(line: Line, count: Int) -> Line {
+  Line { before: line.before + line.after[..count], after: line.after[count..] }
+}
+
+// Whether `char` can be the piece's suffix. A break would cut the tail off. Where a space doesn't
+// end a word, as in a path field, adding one would change the file's name.
+pub fn is_allowed(quoting: Quoting, piece: Piece, char: Char) -> Bool {
+  if quoting.is_break(char) { not piece.has_tail() } else { char != ' ' or piece.divider == char }
+}
 
 // Whether `typed` takes the suffix's place. Only a character that ends the word can, since any
 // other would stick to the candidate. A space after a comma is just spacing, and leaves it there.
@@ -82,6 +87,18 @@ pub spec fn is_finished_with(
 ) -> Bool {
   text = candidate.text.char_list()
   match candidate.suffix {
+    some(char) if piece.divider == char => {
+      size = piece.divider_size()
+      if size > min(line.before.size, piece.rest.size) { return false }
+      written = line.before[..line.before.size - size]
+      writer.is_written_as(quoting, piece, written, text, candidate.is_literal)
+        and writer.is_inside(parse(quoting, written).mode, piece.reading.mode.open_quote())
+        and line.before == written + piece.rest[..size]
+        and line.after == piece.rest[size..]
+    }
+    some(char) if quoting.is_break(char) and piece.has_tail() => {
+      writer.is_finished_as(quoting, piece, line, text, candidate.is_literal)
+    }
     some(char) if quoting.is_break(char) => {
       if line.before.last() != char { return false }
       written = line.before[..line.before.size - 1]
@@ -106,8 +123,8 @@ pub spec fn is_finished_with(
 pub spec fn adds_suffix(quoting: Quoting, piece: Piece, text: [Char], suffix: Char?) -> Bool {
   char = suffix else return false
   if quoting.is_break(char) {
-    piece.rest.first() != char
+    not piece.has_tail() and piece.rest.first() != char
   } else {
-    char != ' ' and text.last() != char
+    char != ' ' and text.last() != char and piece.divider != char
   }
 }

@@ -46,7 +46,13 @@ fn typing_keeps_the_selection(edit session: Session, char: Char) -> ProofOnly<Bo
   :choosing(choice) = session.phase else return proof_only(true)
   selection = choice.menu.selection() else return proof_only(true)
   spec candidate = selection
-  is_suffix = selection.suffix == char and (char != ' ' or session.quoting.is_break(' '))
+  is_suffix = selection.suffix == char
+    and if choice.piece.has_tail() {
+      choice.piece.divider == char or (char != ' ' and not session.quoting.is_break(char))
+    } else {
+      char != ' ' or session.quoting.is_break(' ')
+    }
+
   spec piece = choice.piece
   line = copy session.line
   reply = session.type_char(copy line, char)

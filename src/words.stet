@@ -32,9 +32,9 @@ pub fn Word.at_caret(line: Line, quoting: Quoting) -> Word {
     if reading.advance(quoting, char) is :end_word { start = index + 1 }
   }
 
-  tail = line.after[..tail_size(quoting, line, reading.mode)]
-  for index, char in tail {
-    spec parsed = parse(quoting, line.before + tail[..index])
+  ending = line.after[..ending_size(quoting, line, reading.mode)]
+  for index, char in ending {
+    spec parsed = parse(quoting, line.before + ending[..index])
 
     invariant reading.mode == parsed.mode and reading.text == parsed.text
 
@@ -43,23 +43,23 @@ pub fn Word.at_caret(line: Line, quoting: Quoting) -> Word {
 
   Word {
     lead: line.before[..start],
-    raw: line.before[start..] + tail,
-    rest: line.after[tail.size..],
+    raw: line.before[start..] + ending,
+    rest: line.after[ending.size..],
     reading,
   }
 }
 
 // Returns how many of the characters after the caret belong to its word.
-fn tail_size(quoting: Quoting, line: Line, at_caret: Mode) -> Int {
+fn ending_size(quoting: Quoting, line: Line, at_caret: Mode) -> Int {
   proved require at_caret == parse(quoting, line.before).mode
   claim 0 <= result <= line.after.size
   claim is_word_end(quoting, line, result)
 
-  spec head = parse(quoting, line.before)
+  spec so_far = parse(quoting, line.before)
   spec whole = parse(quoting, line.before + line.after[..result])
 
-  claim whole.breaks == head.breaks and can_follow(quoting, whole.mode, line.after[result..])
-  claim if is_at_word_end(quoting, line) { whole.text == head.text }
+  claim whole.breaks == so_far.breaks and can_follow(quoting, whole.mode, line.after[result..])
+  claim if is_at_word_end(quoting, line) { whole.text == so_far.text }
 
   after = line.after
 
@@ -67,7 +67,7 @@ fn tail_size(quoting: Quoting, line: Line, at_caret: Mode) -> Int {
   if at_caret.open_quote() is some(mark) and not after.has(mark) {
     prove every size in 0..=after.size {
       parse(quoting, line.before + after[..size]).mode.open_quote() == mark
-        and parse(quoting, line.before + after[..size]).breaks == head.breaks
+        and parse(quoting, line.before + after[..size]).breaks == so_far.breaks
     } by {
       if size > 0 { reader.parse_at(quoting, line.before, after, size - 1) }
     }
@@ -79,9 +79,9 @@ fn tail_size(quoting: Quoting, line: Line, at_caret: Mode) -> Int {
   for index, char in after {
     spec parsed = parse(quoting, line.before + after[..index])
 
-    invariant mode == parsed.mode and parsed.breaks == head.breaks
+    invariant mode == parsed.mode and parsed.breaks == so_far.breaks
     invariant if is_at_word_end(quoting, line) {
-      parsed.text == head.text
+      parsed.text == so_far.text
         and (index == 0 or (index == 1 and at_caret is :quoted(_) and mode is :after_quote(_)))
     }
 
@@ -94,7 +94,7 @@ fn tail_size(quoting: Quoting, line: Line, at_caret: Mode) -> Int {
   after.size
 }
 
-// Returns the word without its quoting. This is what candidates are matched against.
+// Returns the word without its quoting. With no dividers, candidates are matched against this.
 pub fn Word.text(self) -> Text { Text.from_chars(@reading.text) }
 
 // Returns the byte offset at which the word starts, including any opening quote.
@@ -148,13 +148,13 @@ internal spec fn can_follow(quoting: Quoting, mode: Mode, rest: [Char]) -> Bool 
 // in a quote whose mark doesn't come again, the first break of any kind.
 internal spec fn is_word_end(quoting: Quoting, line: Line, size: Int) -> Bool {
   if size < 0 or size > line.after.size { return false }
-  tail = line.after[..size]
+  ending = line.after[..size]
   if parse(quoting, line.before).mode.open_quote() is some(mark) and not line.after.has(mark) {
     return size == (line.after.find_where(char => quoting.is_break(char)) else line.after.size)
   }
 
   next = line.after.get(size) else return true
-  reader.step(quoting, parse(quoting, line.before + tail).mode, next).effect is :end_word
+  reader.step(quoting, parse(quoting, line.before + ending).mode, next).effect is :end_word
 }
 
 // Whether the caret has none of its word after it, apart from a closing quote.

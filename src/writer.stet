@@ -12,13 +12,15 @@ import ./reader { Mode, Reading, parse }
 import ./styles { adds_in, begins_expansion, is_protected, makes_no_new_syntax }
 import ./words
 
-// Returns the line with the piece changed to `text`, its quote closed and the caret after it.
+// Returns the line with the piece changed to `text`, and the caret after it. Its quote is closed,
+// unless the tail is inside that.
 pub fn finish(quoting: Quoting, piece: Piece, text: [Char], is_literal: Bool) -> Line {
   proved require piece.is_sound(quoting)
   claim is_finished_as(quoting, piece, result, text, is_literal)
 
   draft = respell(quoting, piece, text, is_literal)
-  Line { before: draft.chars + marks(draft.quote), after: piece.rest }
+  holds_tail = piece.has_tail() and piece.reading.mode.open_quote() is not none
+  Line { before: draft.chars + if holds_tail { [] } else { marks(draft.quote) }, after: piece.rest }
 }
 
 // Returns the line with the piece changed to `text`, ready for more to be typed. A quote that the
@@ -376,12 +378,22 @@ pub spec fn is_rewritten_as(
   is_literal: Bool,
 ) -> Bool {
   is_written_as(quoting, piece, line.before, text, is_literal)
-    and words.is_at_word_end(quoting, line)
+    and parse(quoting, line.before).mode is :bare | :quoted(_) | :after_quote(_)
+    and if piece.has_tail() {
+      keeps_tail_quoted(quoting, piece, line)
+    } else {
+      words.is_at_word_end(quoting, line)
+    }
     and line.after == match parse(quoting, line.before).mode {
       // Only a quote that the person left open may stay open.
       :quoted(mark) if piece.reading.mode.open_quote() is none => [mark] + piece.rest
       else => piece.rest
     }
+}
+
+spec fn keeps_tail_quoted(quoting: Quoting, piece: Piece, line: Line) -> Bool {
+  mark = piece.reading.mode.open_quote() else return true
+  parse(quoting, line.before).mode == :quoted(mark)
 }
 
 // Whether `chars` end with the piece rewritten to read as `text`, in the person's style and with
@@ -401,7 +413,7 @@ pub spec fn is_written_as(
     and makes_no_new_syntax(quoting, piece, chars)
 }
 
-// The same, and the piece has no quote or escape left open.
+// The same, and the piece has no escape left open, nor any quote but the one that its tail is in.
 pub spec fn is_finished_as(
   quoting: Quoting,
   piece: Piece,
@@ -409,8 +421,9 @@ pub spec fn is_finished_as(
   text: [Char],
   is_literal: Bool,
 ) -> Bool {
+  tail_quote = if piece.has_tail() { piece.reading.mode.open_quote() } else { none }
   is_rewritten_as(quoting, piece, line, text, is_literal)
-    and is_inside(parse(quoting, line.before).mode, none)
+    and is_inside(parse(quoting, line.before).mode, tail_quote)
 }
 
 // Whether `chars` are `lead` and then more of the same word, which reads as `text`.

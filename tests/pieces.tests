@@ -31,6 +31,14 @@ fn Field.show(edit self, take reply: Reply) -> Text {
 
 fn Field.tab(edit self) -> Text { @show(@session.tab(@reply.line, @candidates)) }
 
+fn Field.accept(edit self) -> Text { @show(@session.accept(@reply.line)) }
+
+fn Field.cancel(edit self) -> Text { @show(@session.cancel(@reply.line)) }
+
+fn Field.remove_suffix(edit self) -> Text { @show(@session.remove_suffix(@reply.line)) }
+
+fn Field.type_char(edit self, char: Char) -> Text { @show(@session.type_char(@reply.line, char)) }
+
 fn Field.tabbed(take self) -> Text { @tab() }
 
 fn Field.outcome_of_tab(take self) -> Outcome { @session.tab(@reply.line, @candidates).outcome }
@@ -85,4 +93,83 @@ test "nothing divides a word inside an unread part" {
   expect Field(each("echo # a=m^", `echo a="$(b=m^`), files).outcome_of_tab() == :refused
   expect Field(`echo ${HOME}/m^`, files).tabbed() == `echo ${HOME}/my\ file ^`
   expect Field(`echo "$(pwd)/m^`, files).tabbed() == `echo "$(pwd)/my file" ^`
+}
+
+test "the tail runs from the first divider after the caret" {
+  (line, expected) = each(
+    ("cd sr^/lib/x.c -v", "sr"),
+    ("cd a/s^r/lib", "a/sr"),
+    ("cd a/^/lib", "a/"),
+    ("cd ^/lib", ""),
+    ("cd a/^b c/d", "a/b"),
+    (`cd 'a b'\^/c`, "a b"),
+    (`cd "a^\/b"`, `a\`),
+    (`cd ${x^:-a/b}/c`, `${x:-a/b}`),
+  )
+
+  expect Field(line, []).session.text_without_tail(line_of(line)) == expected
+}
+
+test "the caret steps over a suffix that begins the tail, which isn't removable" {
+  var field = Field(each("cd sr^/lib/x.c -v", "cd s^r/lib/x.c -v"), [folder("src")])
+  expect field.tab() == "cd src/^lib/x.c -v"
+  expect field.remove_suffix() == "cd src/^lib/x.c -v"
+}
+
+test "a path field has pieces too" {
+  path = Quoting.verbatim()
+  expect Field("pics/S^/a b.txt", [folder("Summer photos")], path).tabbed()
+    == "pics/Summer photos/^a b.txt"
+  expect Field("al^ beta", [file("alpha")], path, " ").tabbed() == "alpha ^beta"
+}
+
+test "the tail keeps its quote and its escape" {
+  (line, text, expected) = each(
+    (`cd "my d^/x y"`, "my dir", `cd "my dir/^x y"`),
+    (`cd "my d^"/x`, "my dir", `cd "my dir"/^x`),
+    (`cd "my d^/x y`, "my dir", `cd "my dir/^x y`),
+    (`cd my^"/x y"`, "my dir", `cd my" dir/^x y"`),
+    (`cd 'B^/x y'`, "Bo's", `cd 'Bo'\''s/^x y'`),
+    (`cd a^\/x`, "a b", `cd a\ b\/^x`),
+    (`cd a\^/x`, "a b", `cd a\ b\/^x`),
+    (`cd "a^\/x"`, `a\b`, `cd "a\\b/^x"`),
+    ("cd a^/*", "a\nb", "cd 'a\nb'/^*"),
+  )
+
+  expect Field(line, [folder(text)]).tabbed() == expected
+}
+
+test "only the piece is quoted, or has its case corrected" {
+  expect Field("ls $HOME/*/a^/*.c", [folder("a*b", true)]).tabbed() == `ls $HOME/*/a\*b/^*.c`
+  expect Field("ls SRC/re^/X", [folder("Reports")], case: :insensitive).tabbed()
+    == "ls SRC/Reports/^X"
+  expect Field("a=~^:~", [folder("~bo")]).tabbed() == "a=~bo/^:~"
+  expect Field("a=~^:~", [folder("~bo", true)]).tabbed() == `a=\~bo/^:~`
+}
+
+test "a menu works on a piece before a tail" {
+  var field = Field("PATH=sdk/l^:bin", [folder("lib32"), folder("lib64")])
+  expect field.tab() == "PATH=sdk/lib^:bin"
+  expect field.tab() == "PATH=sdk/lib^:bin" and field.reply.outcome is :listed
+  expect field.tab() == "PATH=sdk/lib32^:bin"
+
+  var canceling = copy field
+  expect canceling.cancel() == "PATH=sdk/lib^:bin"
+  expect field.accept() == "PATH=sdk/lib32/^:bin"
+  expect field.remove_suffix() == "PATH=sdk/lib32^:bin"
+}
+
+test "before a tail, no space or break is added, and no second separator" {
+  alpha = Candidate { text: "alpha", suffix: each(' ', ';') }
+  expect Field("run --tags=al^,beta", [alpha]).tabbed() == "run --tags=alpha^,beta"
+  expect Field("al^,beta", [file("alpha")], Quoting.verbatim()).tabbed() == "alpha^,beta"
+  expect Field("PATH=^:bin", [folder("/")]).tabbed() == "PATH=/^:bin"
+}
+
+test "typing a selection's suffix before a tail never loses the key" {
+  (suffix, expected, outcome) =
+    each((',', "a1,^b", Outcome.finished), ('/', "a1/^,b", :finished), (' ', "a1 ^,b", :edited))
+  var field = Field("a^,b", ["a1", "a2"].map(text => Candidate { text, suffix }))
+  for _ in 0..3 { _ = field.tab() }
+  expect field.type_char(suffix) == expected and field.reply.outcome == outcome
 }
