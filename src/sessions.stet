@@ -17,7 +17,8 @@ import ./writer
 pub data Options {
   case: Case = :sensitive,
   // Typing one of these right after a finished match removes its suffix, provided that it also ends
-  // a word. The default leaves out < and >, since "echo 2 >" and "echo 2>" differ in a shell.
+  // a word or is a divider. Before a tail, only a divider does. The default leaves out < and >,
+  // since "echo 2 >" and "echo 2>" differ in a shell.
   suffix_removers: Text = " \t\n;&|),",
   // These divide a word into pieces that are completed one at a time, as "=:,/" would. A break, a
   // quote mark, an escape or a special character is ignored here.
@@ -130,7 +131,9 @@ pub fn Session.type_char(edit self, take line: Line, char: Char) -> Reply {
   var edited = line
   if @phase is :after_suffix(suffix) {
     if char == suffix.char { return @settle(edited, :edited) }
-    if suffix.gives_way_to(char, @quoting, @options.suffix_removers) { edited = suffix.without }
+    if suffix.gives_way_to(char, @quoting, @options.suffix_removers, @options.dividers) {
+      edited = suffix.without
+    }
   }
 
   edited.before.push(char)

@@ -9,7 +9,7 @@ import ./writer
 
 // A suffix that has just been added. `without` is the line as it would have been with no suffix,
 // which also closes a quote that was left open for more of a path.
-pub data Suffix { char: Char, without: Line }
+pub data Suffix { char: Char, without: Line, is_before_tail: Bool }
 
 pub data Finished { line: Line, suffix: Suffix? = none }
 
@@ -45,7 +45,7 @@ pub fn finish(quoting: Quoting, piece: Piece, candidate: Candidate) -> Finished 
 
     return Finished {
       line: Line { before: without.before + [char], after: without.after },
-      suffix: Suffix { char, without },
+      suffix: Suffix { char, without, is_before_tail: piece.has_tail() },
     }
   }
 
@@ -56,7 +56,7 @@ pub fn finish(quoting: Quoting, piece: Piece, candidate: Candidate) -> Finished 
 
   Finished {
     line: writer.extend(quoting, piece, text + [char], candidate.is_literal),
-    suffix: Suffix { char, without },
+    suffix: Suffix { char, without, is_before_tail: piece.has_tail() },
   }
 }
 
@@ -70,11 +70,21 @@ pub fn is_allowed(quoting: Quoting, piece: Piece, char: Char) -> Bool {
   if quoting.is_break(char) { not piece.has_tail() } else { char != ' ' or piece.divider == char }
 }
 
-// Whether `typed` takes the suffix's place. Only a character that ends the word can, since any
-// other would stick to the candidate. A space after a comma is just spacing, and leaves it there.
-pub fn Suffix.gives_way_to(self, typed: Char, quoting: Quoting, removers: Str) -> Bool {
+// Whether `typed` takes the suffix's place. Only a character that ends the piece or the word can,
+// since any other would stick to the candidate. A space after a comma is just spacing, and leaves
+// it there.
+pub fn Suffix.gives_way_to(
+  self,
+  typed: Char,
+  quoting: Quoting,
+  removers: Str,
+  dividers: Str,
+) -> Bool {
+  if not removers.char_list().has(typed) { return false }
+  if pieces.is_divider(quoting, dividers.char_list(), typed) { return true }
+
   is_spacing = typed == ' ' and quoting.is_break(@char)
-  removers.char_list().has(typed) and quoting.is_break(typed) and not is_spacing
+  quoting.is_break(typed) and not is_spacing and not @is_before_tail
 }
 
 // Whether `line` is the piece's line with just that piece replaced, by the candidate and its

@@ -137,9 +137,10 @@ spec fn loses_just_its_suffix(
   }
 
   suffix = candidate.suffix else return false
+  is_divider = session.options.dividers.char_list().has(char) and not quoting.needs_protection(char)
+  ends_word = quoting.is_break(char) and not (char == ' ' and quoting.is_break(suffix))
   is_remover = session.options.suffix_removers.char_list().has(char)
-    and quoting.is_break(char)
-    and not (char == ' ' and quoting.is_break(suffix))
+    and (is_divider or (ends_word and not piece.has_tail()))
 
   writer.is_finished_as(quoting, piece, next.trimmed, text, candidate.is_literal)
     and if char == suffix {

@@ -173,3 +173,24 @@ test "typing a selection's suffix before a tail never loses the key" {
   for _ in 0..3 { _ = field.tab() }
   expect field.type_char(suffix) == expected and field.reply.outcome == outcome
 }
+
+test "a remover that's a divider takes a fresh suffix's place" {
+  (dividers, char, expected) = each(
+    ("=:,/", ',', "run --tags=alpha,^"),
+    ("=:,/", '/', "run --tags=alpha /^"),
+    ("=:,/", ';', "run --tags=alpha;^"),
+    ("=", ',', "run --tags=alpha ,^"),
+  )
+
+  var field = Field("run --tags=al^", [file("alpha")], dividers: dividers)
+  expect field.tab() == "run --tags=alpha ^"
+  expect field.type_char(char) == expected
+}
+
+test "before a tail, no other character removes a suffix" {
+  (char, expected) =
+    each((',', "lib,^:bin"), (';', "lib/;^:bin"), (' ', "lib/ ^:bin"), ('/', "lib/^:bin"))
+  var field = Field("l^:bin", [folder("lib")])
+  expect field.tab() == "lib/^:bin"
+  expect field.type_char(char) == expected
+}
