@@ -33,6 +33,7 @@ With dividers, the rules on matching and writing a word apply to its piece alone
 - A word's style is the quote that it ends in, open or closed. A word that ends outside quotes gets escapes.
 - If an escape won't do, the word gets the last quote that it used, or else the conventions' first. That's for a newline in a shell, an empty candidate, or conventions with no escape character. If they have no quotes, an empty candidate inserts nothing.
 - A typed character that's meant to expand is quoted after all if Tab would put a special character right after it, or change quotes there or inside the name or the brackets that follow. So `"$` becomes `"$HOME"`, but `"\$(reboot)"`. It's also quoted if the person opened a quote right after it, as in `$'a`.
+- A piece is written as a literal if keeping what's meant to expand would leave its tail inside an unread part, as in `"${!a}‸/x"`.
 - Where the conventions join lines, as a shell's do, Tab closes and reopens a quote between a newline and a special character that it inserts, unless that would read as a doubled mark. Bash would act on a `^` that started the line.
 - Braces that are typed outside quotes are escaped, so `${HOME}/a` only keeps its meaning inside double quotes.
 - A suffix that ends words, such as a space or a list's comma, goes outside the quotes. If one is already there, the caret steps over it, and it isn't removable.

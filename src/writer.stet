@@ -10,6 +10,7 @@ import ./lines { Line }
 import ./pieces { Piece }
 import ./reader { Mode, Reading, parse }
 import ./styles { adds_in, begins_expansion, is_protected, makes_no_new_syntax }
+import ./unread
 import ./words
 
 // Returns the line with the piece changed to `text`, and the caret after it. Its quote is closed,
@@ -18,7 +19,7 @@ pub fn finish(quoting: Quoting, piece: Piece, text: [Char], is_literal: Bool) ->
   proved require piece.is_sound(quoting)
   claim is_finished_as(quoting, piece, result, text, is_literal)
 
-  draft = respell(quoting, piece, text, is_literal)
+  draft = Draft.of(quoting, piece, text, is_literal)
   holds_tail = piece.has_tail() and piece.reading.mode.open_quote() is not none
   Line { before: draft.chars + if holds_tail { [] } else { marks(draft.quote) }, after: piece.rest }
 }
@@ -29,7 +30,7 @@ pub fn extend(quoting: Quoting, piece: Piece, text: [Char], is_literal: Bool) ->
   proved require piece.is_sound(quoting)
   claim is_rewritten_as(quoting, piece, result, text, is_literal)
 
-  draft = respell(quoting, piece, text, is_literal)
+  draft = Draft.of(quoting, piece, text, is_literal)
   is_left_open = piece.reading.mode.open_quote() is not none
   Line {
     before: draft.chars,
@@ -39,6 +40,20 @@ pub fn extend(quoting: Quoting, piece: Piece, text: [Char], is_literal: Bool) ->
 
 // The line up to the end of the rewritten piece, without a closing quote.
 data Draft { chars: List<Char>, quote: Char? }
+
+// An unread part that's kept halfway can lose its end, as "${!a}" does when Tab steps out of the
+// quote for the !. The tail would then be inside it, so the part is quoted after all.
+fn Draft.of(quoting: Quoting, piece: Piece, text: [Char], is_literal: Bool) -> Draft {
+  proved require piece.is_sound(quoting)
+
+  draft = respell(quoting, piece, text, is_literal)
+  hides_tail = has_part_before_tail(quoting, piece) and unread.ends_in_part(quoting, draft.chars)
+  if hides_tail { respell(quoting, piece, text, true) } else { draft }
+}
+
+fn has_part_before_tail(quoting: Quoting, piece: Piece) -> Bool {
+  piece.has_tail() and unread.coverage(quoting, piece.lead, piece.raw).has(true)
+}
 
 fn respell(quoting: Quoting, piece: Piece, text: [Char], is_literal: Bool) -> Draft {
   proved require piece.is_sound(quoting)
@@ -405,10 +420,11 @@ pub spec fn is_written_as(
   text: [Char],
   is_literal: Bool,
 ) -> Bool {
+  keeps_typed = styles.keeps_typing(quoting, piece, chars, text, is_literal)
+    and (is_literal or styles.keeps_ended_names(quoting, piece, chars, text))
   spells(quoting, piece.lead, chars, text)
     and styles.keeps_style(quoting, piece, chars, text)
-    and styles.keeps_typing(quoting, piece, chars, text, is_literal)
-    and (is_literal or styles.keeps_ended_names(quoting, piece, chars, text))
+    and (keeps_typed or has_part_before_tail(quoting, piece))
     and is_protected(quoting, piece, chars, is_literal)
     and makes_no_new_syntax(quoting, piece, chars)
 }

@@ -194,3 +194,18 @@ test "before a tail, no other character removes a suffix" {
   expect field.tab() == "lib/^:bin"
   expect field.type_char(char) == expected
 }
+
+// Stepping out of the quote for a !, or escaping a closer, would leave the part with no end.
+test "a rewritten piece never leaves its tail inside an unread part" {
+  (line, stem, expanded, expected) = each(
+    (`"${!a}^/x"`, `${!a}b`, "~$", `"\${"\!"a}b^/x"`),
+    (`"$(a!)^/x"`, "$(a!)b", "~$", `"\$(a"\!")b^/x"`),
+    ("`a`^/x", "`A`b", "`", "\\`A\\`b^/x"),
+    (`"${ho^me}/x"`, `${HOME}b`, "~$", `"${HOME}b^/x"`),
+  )
+
+  pair: List<Candidate> = [file("{stem}1"), file("{stem}2")]
+  var field = Field(line, pair, Quoting.posix(expanded), case: :insensitive)
+  extended = field.tab()
+  expect field.outcome_of_tab() == :listed and extended == expected
+}
