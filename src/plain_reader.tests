@@ -99,7 +99,13 @@ pub fn Drawn.rules(self) -> Rules {
         PlainQuote { mark: '\'' },
         PlainQuote { mark: '"', escapable: "\"$`" },
       ]
-      Rules { breaks: " \t\n;&|<>()", quotes, escape: '\\', joins_lines: true }
+      Rules {
+        breaks: " \t\n;&|<>()",
+        quotes,
+        escape: '\\',
+        special: "$`*?[]\{}#~!^\r",
+        joins_lines: true,
+      }
     }
     :double_quotes => Rules {
       breaks: " \t\r\n",

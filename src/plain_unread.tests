@@ -11,6 +11,8 @@ pub fn refuses(line: Str, start: Int, end: Int) -> Bool {
   spans(line).any(span => span.holds(start) or (span.opening == "$(" and span.holds(end)))
 }
 
+pub fn is_in_part(line: Str, at: Int) -> Bool { spans(line).any(span => span.holds(at)) }
+
 fn Span.holds(self, at: Int) -> Bool { @start < at < @end }
 
 fn spans(line: Str) -> List<Span> {

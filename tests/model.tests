@@ -1,8 +1,9 @@
 // Plays drawn keys through a session and through a plain model, which only knows what a line means
-// and reads it with the plain reader.
+// and reads it with the plain reader. Its words have heads, and piece_model.tests covers tails.
 
 import completion { Candidate, Case, Line, Options, Outcome, Reply, Session }
 import /src/helpers { awkward }
+import /src/plain_pieces
 import /src/plain_reader { Drawn, Rules, Split }
 import /src/plain_unread
 
@@ -21,7 +22,7 @@ table Suffix | char: Char? {
 
 // A candidate is made from the word at the caret, so that most of them match.
 data Offer { ending: Picks, suffix: Suffix, twist: Twist, is_literal: Bool }
-type Twist = plain | also_plain | upper_case | unrelated
+type Twist = plain | also_plain | last_piece | upper_case | unrelated
 
 type Key =
   | tabs(Presses, Picks, Offers)
@@ -40,9 +41,12 @@ type Model {
   rules: Rules,
   is_posix: Bool,
   case: Case,
+  dividers: Text,
   session: Session,
   line: Line,
   phase: Phase = :idle,
+  // The unquoted head that the last press found.
+  head: Text = "",
 }
 
 fn Model.split(self, line: Line) -> Split { @rules.split(line.text()) }
@@ -53,11 +57,23 @@ fn Model.fold(self, text: Str) -> Text {
   if @case is :insensitive { text.lower_ascii() } else { text }
 }
 
+// Returns each head that the word could have, shortest first.
+fn Model.heads(self) -> List<Text> {
+  var heads: List<Text> = [""]
+  for divider in plain_pieces.dividers(@rules, @is_posix, @dividers, @line.text()) {
+    heads.push(divider.head())
+  }
+
+  heads
+}
+
 fn Model.candidates(self, shared: Picks, offers: Offers) -> List<Candidate> {
   stem = @split(@line).last + awkward(shared)
+  heads = @heads()
   offers.map(offer => {
     text = match offer.twist {
       :plain | :also_plain => stem + awkward(offer.ending)
+      :last_piece => stem[heads[heads.size - 1].size..] + awkward(offer.ending)
       :upper_case => stem.upper_ascii() + awkward(offer.ending)
       :unrelated => awkward(offer.ending)
     }
@@ -85,16 +101,16 @@ fn Model.expect_line(edit self, reply: Reply, outcome: Outcome, line: Line) {
   @receive(reply, outcome)
 }
 
-// Expects `line` to be `was` with its last word changed to `text`, in the same style.
+// Expects `line` to be `was` with what follows the head changed to `text`, in the same style.
 fn Model.expect_word(self, was: Split, line: Str, text: Str, is_open: Bool) {
   now = @rules.split(line)
-  expect (now.earlier, now.last, now.is_open) == (was.earlier, text, is_open)
+  expect (now.earlier, now.last, now.is_open) == (was.earlier, @head + text, is_open)
 
   can_escape = @rules.escape is not none and not (@rules.joins_lines and text.has('\n'))
   is_simple = text.bytes.all(byte => byte.is_letter() or byte == '/')
   if was.quote is not none {
     expect now.quote == was.quote
-  } else if not text.is_empty() and (can_escape or is_simple) and text != was.last {
+  } else if not text.is_empty() and (can_escape or is_simple) and @head + text != was.last {
     expect now.quote is none
   }
 }
@@ -107,7 +123,7 @@ fn Model.finish(edit self, reply: Reply, was: Split, candidate: Candidate, is_re
       expect line.pop() == char
       @expect_word(was, line, candidate.text, false)
       if is_removable {
-        @phase = :suffixed(char, Split { ..was, last: candidate.text })
+        @phase = :suffixed(char, Split { ..was, last: @head + candidate.text })
       }
     }
     none | some(' ') => @expect_word(was, line, candidate.text, false)
@@ -116,7 +132,7 @@ fn Model.finish(edit self, reply: Reply, was: Split, candidate: Candidate, is_re
     some(char) => {
       @expect_word(was, line, "{candidate.text}{char}", was.is_open)
       if is_removable {
-        @phase = :suffixed(char, Split { ..was, last: candidate.text })
+        @phase = :suffixed(char, Split { ..was, last: @head + candidate.text })
       }
     }
   }
@@ -145,10 +161,16 @@ fn Model.press(edit self, candidates: [Candidate], is_forward: Bool) {
     return @expect_line(reply, :refused, @line)
   }
 
+  @head = @heads().first_where(head => {
+    candidates.any(candidate => @fold(candidate.text).starts_with(@fold(was.last[head.size..])))
+  }) else ""
+
+  piece = was.last[@head.size..]
+
   var matches = List<Candidate>()
   for candidate in candidates {
     is_new = matches.all(earlier => earlier.text != candidate.text)
-    if is_new and @fold(candidate.text).starts_with(@fold(was.last)) { matches.push(candidate) }
+    if is_new and @fold(candidate.text).starts_with(@fold(piece)) { matches.push(candidate) }
   }
 
   if matches.is_empty() {
@@ -160,7 +182,7 @@ fn Model.press(edit self, candidates: [Candidate], is_forward: Bool) {
 
   var shared = copy matches[0].text
   while not matches.all(other => @fold(other.text).starts_with(@fold(shared))) { _ = shared.pop() }
-  if shared.size > was.last.size {
+  if shared.size > piece.size {
     @expect_word(was, reply.line.text(), shared, was.is_open)
     @phase = :pressed_once
     @receive(reply, :extended)
@@ -189,7 +211,7 @@ fn Model.remove_suffix(edit self) {
   reply = @session.remove_suffix(@line)
   :suffixed(_, word) =
     replace(edit @phase, :idle) else return @expect_line(reply, :unchanged, @line)
-  @expect_word(word, reply.line.text(), word.last, false)
+  @expect_word(word, reply.line.text(), word.last[@head.size..], false)
   @receive(reply, :edited)
 }
 
@@ -203,12 +225,12 @@ fn Model.type_char(edit self, char: Char) {
     }
     :suffixed(suffix, word) => {
       if char == suffix { return @expect_line(reply, :edited, @line) }
+      ends_word = @is_break(char) and not (char == ' ' and @is_break(suffix))
       if " \n;,".char_list().has(char)
-          and @is_break(char)
-          and not (char == ' ' and @is_break(suffix)) {
+          and (ends_word or plain_pieces.is_divider(@rules, @dividers, char)) {
         var line = reply.line.text()
         expect line.pop() == char
-        @expect_word(word, line, word.last, false)
+        @expect_word(word, line, word.last[@head.size..], false)
         return @receive(reply, :edited)
       }
     }
@@ -221,11 +243,20 @@ fn Model.type_char(edit self, char: Char) {
 }
 
 test "a session agrees with a plain model" (drawn: Drawn, case: Case, start: Picks, keys: Keys) {
+  play(drawn, case, "", start, keys)
+}
+
+test "so does a session with dividers" (drawn: Drawn, case: Case, start: Picks, keys: Keys) {
+  for dividers in ["/,", "/, \n$!\\'*"] { play(drawn, case, dividers, start, keys) }
+}
+
+fn play(drawn: Drawn, case: Case, dividers: Str, start: Picks, keys: Keys) {
   var model = Model {
     rules: drawn.rules(),
     is_posix: drawn is :posix,
     case,
-    session: Session(drawn.quoting(), Options { case }),
+    dividers,
+    session: Session(drawn.quoting(), Options { case, dividers }),
     line: Line.around_caret(awkward(start)),
   }
 
