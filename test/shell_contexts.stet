@@ -75,6 +75,18 @@ fn resists_every_attack(typed: Str, closing: Str, corrected: Str? = none) -> Boo
   })
 }
 
+// The same for a name that only continues the m after a divider, with or without a tail.
+fn resists_attacks_on_a_piece(typed: Str, closing: Str) -> Bool {
+  attacks.all(attack => {
+    ["", "/x{closing}"].all(after => {
+      line = Line.around_caret(typed, after)
+      var session = Session(Quoting.posix("~$"), Options { dividers: "=/" })
+      completed = session.tab(line, [Candidate { text: "m{attack}" }]).line
+      completed == line or is_harmless(completed.text() + if after == "" { closing } else { "" })
+    })
+  })
+}
+
 fn main() -> u8 {
   if exec.which("bash") is none { return 0 }
 
@@ -86,6 +98,15 @@ fn main() -> u8 {
         Log.line("bash ran a name that was completed after {lead}")
         failures += 1
       }
+    }
+  }
+
+  for (opening, closing) in contexts {
+    // With no space, the context opens in the word itself.
+    lead = "echo {opening.trim_suffix(" ")}"
+    if not ["=m", "='m", "\"=m"].all(word => resists_attacks_on_a_piece(lead + word, closing)) {
+      Log.line("bash ran a piece that was completed after {lead}")
+      failures += 1
     }
   }
 

@@ -1,0 +1,39 @@
+// Has bash read words in which a piece was completed. The piece has to be its candidate, and the
+// head and tail have to mean what they did, even where they expand.
+import completion { Candidate, Line, Options, Quoting, Session }
+import exec
+
+// What's typed on each side of the caret, and what bash makes of it.
+data Frame { before: Text, after: Text, head: Text, tail: Text }
+
+const frames: List<Frame> = [
+  Frame { before: "~/", after: "/$V", head: "/home/", tail: "/value" },
+  Frame { before: `${V}='`, after: ":$V'", head: "value=", tail: ":$V" },
+  Frame { before: `"$(echo a)/`, after: `,$V b"`, head: "a/", tail: ",value b" },
+  Frame { before: `"$V=`, after: `"\/'$V'`, head: "value=", tail: "/$V" },
+  Frame { before: `'*'\=`, after: `"/$V"`, head: "*=", tail: "/value" },
+  Frame { before: "'a b=", after: "", head: "a b=", tail: "" },
+]
+
+fn Frame.is_kept(self) -> Bool {
+  var script = "HOME=/home V=value\n", expected = ""
+  for code in 1..128 {
+    char = Char(u8(code))
+    for text in ["{char}", "{char}a", "a{char}{char}é", "\\{char}"] {
+      var session = Session(Quoting.posix(), Options { dividers: "=:,/" })
+      reply =
+        session.tab(Line.around_caret(@before, @after), [Candidate { text, is_literal: true }])
+      script += "printf '<%s>' {reply.line.text()}\n"
+      expected += "<{@head}{text}{@tail}>"
+    }
+  }
+
+  options = exec.Start { input_permit: exec.any_input() }
+  printed = exec.output(exec.any_command(["bash"]), options, timeout: 30s, input: script.bytes)
+  if printed != expected { Log.line("bash misread a piece after {@before}: {printed}") }
+  printed == expected
+}
+
+fn main() -> u8 {
+  if exec.which("bash") is none or frames.all(frame => frame.is_kept()) { 0 } else { 1 }
+}
