@@ -38,8 +38,18 @@ fn piece_for(session: Session, line: Line, key: Key) -> Piece {
   session.piece(line, session.word(line), offered(key))
 }
 
-fn offered(key: Key) -> List<Candidate> {
+fn offered(key: Key) -> [Candidate] {
   if key is :tab(candidates) | :back_tab(candidates) { candidates } else { [] }
+}
+
+// Returns what the word reads as from the end of the piece's head to the caret.
+spec fn inserted(session: Session, piece: Piece, line: Line) -> [Char] {
+  text = reader.parse(session.quoting, line.before).text
+  text[min(head_of(session, piece).size, text.size)..]
+}
+
+spec fn head_of(session: Session, piece: Piece) -> [Char] {
+  reader.parse(session.quoting, piece.lead).text
 }
 
 // The other laws say that the rest of the line is left alone, and take `Session.word`'s answer for
@@ -56,7 +66,7 @@ fn the_word_has_its_real_extent(session: Session, line: Line) -> ProofOnly<Bool>
   )
 }
 
-// Extending makes the word longer, changes nothing else, and rules out no candidate that matched.
+// Extending makes the piece longer, changes nothing else, and rules out no candidate that matched.
 fn extending_keeps_every_match(edit session: Session, line: Line, key: Key) -> ProofOnly<Bool> {
   claim result
 
@@ -67,9 +77,19 @@ fn extending_keeps_every_match(edit session: Session, line: Line, key: Key) -> P
   spec case = session.options.case
   spec found = matching.distinct_matches(case, piece.reading.text, offered(key))
   spec is_literal = found.all(candidate => candidate.is_literal)
-  longer = session.word(reply.line).reading.text
+  spec longer = inserted(session, piece, reply.line)
+  shared = matching.shared_prefix(
+    session.options.case,
+    matching.matches(session.options.case, piece.reading.text, offered(key)),
+  )
+
+  // Naming what was inserted keeps the search short.
+  prove writer.is_rewritten_as(session.quoting, piece, reply.line, shared, is_literal)
+    and longer == shared
+  read_back = session.word(reply.line).reading.text
   proof_only(
     longer.size > piece.reading.text.size
+      and (piece.has_tail() or read_back == head_of(session, piece) + longer)
       and writer.is_rewritten_as(session.quoting, piece, reply.line, longer, is_literal)
       and every candidate in offered(key) {
         if matching.starts_with(case, candidate.text.char_list(), piece.reading.text) {
@@ -79,7 +99,7 @@ fn extending_keeps_every_match(edit session: Session, line: Line, key: Key) -> P
   )
 }
 
-// A word that Tab finishes reads back as a candidate that matched it, followed by its suffix.
+// A piece that Tab finishes reads back as a candidate that matched it, followed by its suffix.
 fn finished_word_reads_back(edit session: Session, line: Line, key: Key) -> ProofOnly<Bool> {
   claim result
 
@@ -87,15 +107,16 @@ fn finished_word_reads_back(edit session: Session, line: Line, key: Key) -> Proo
   reply = handle(edit session, line, key)
   if reply.outcome is not :finished { return proof_only(true) }
 
+  spec found = matching.distinct_matches(session.options.case, piece.reading.text, offered(key))
   proof_only(
-    any candidate in offered(key) {
-      matching.starts_with(session.options.case, candidate.text.char_list(), piece.reading.text)
-        and suffixes.is_finished_with(session.quoting, piece, reply.line, candidate)
-    }
+    found.size == 1
+      and offered(key).has(found[0])
+      and matching.starts_with(session.options.case, found[0].text.char_list(), piece.reading.text)
+      and suffixes.is_finished_with(session.quoting, piece, reply.line, found[0])
   )
 }
 
-// While cycling, the word at the caret reads back as the menu's selection.
+// While cycling, the piece at the caret reads back as the menu's selection.
 fn selection_reads_back(edit session: Session, line: Line, key: Key) -> ProofOnly<Bool> {
   claim result
 
@@ -109,14 +130,14 @@ fn selection_reads_back(edit session: Session, line: Line, key: Key) -> ProofOnl
   spec piece = choice.piece
   read_back = session.word(reply.line).reading.text
   proof_only(
-    read_back == text
+    (piece.has_tail() or read_back == head_of(session, piece) + text)
       and writer.is_finished_as(session.quoting, piece, reply.line, text, selection.is_literal)
   )
 }
 
-// A word that ended in a quote ends in the same kind after any press that rewrites it, and one that
-// ended outside quotes stays out of them unless an escape won't do. The laws above and below say
-// more about the style, by `writer.is_written_as`.
+// A piece that ended in a quote ends in the same kind after any press that rewrites it, and one
+// that ended outside quotes stays out of them unless an escape won't do. The laws above and below
+// say more about the style, by `writer.is_written_as`.
 fn a_press_keeps_the_quote(edit session: Session, line: Line, key: Key) -> ProofOnly<Bool> {
   claim result
 
@@ -129,7 +150,7 @@ fn a_press_keeps_the_quote(edit session: Session, line: Line, key: Key) -> Proof
     piece_for(session, line, key)
   }
 
-  text = session.word(reply.line).reading.text
+  spec text = inserted(session, piece, reply.line)
   spec began = styles.ending_quote(piece.reading.mode)
   spec mode = reader.parse(session.quoting, reply.line.before).mode
   proof_only(
@@ -220,6 +241,7 @@ spec fn has_no_menu_in_part(session: Session) -> Bool {
   :choosing(choice) = session.phase else return true
   lead = session.word(choice.origin).lead
   not unread.ends_in_part(session.quoting, lead)
+    and words.is_lead_of(session.quoting, lead, choice.piece.lead)
     and words.is_lead_of(session.quoting, lead, session.line.before)
 }
 

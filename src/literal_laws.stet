@@ -12,11 +12,29 @@ fn literal_matches_expose_nothing(edit session: Session, line: Line, key: Key) -
   reply = handle(edit session, line, key)
   if reply.outcome is not :finished | :extended { return proof_only(true) }
 
+  spec is_literal = found.all(candidate => candidate.is_literal)
+  prove if reply.outcome is :finished {
+    found.size == 1 and suffixes.is_finished_with(session.quoting, piece, reply.line, found[0])
+  }
+
+  prove if is_literal and reply.outcome is :finished { exposes_nothing(session, piece, reply.line) }
+  prove if is_literal and reply.outcome is :extended { exposes_nothing(session, piece, reply.line) }
+  prove if is_literal and session.phase is :after_suffix(suffix) {
+    reply.outcome is :finished
+      and writer.is_finished_as(
+        session.quoting,
+        piece,
+        suffix.without,
+        found[0].text.char_list(),
+        true,
+      )
+  }
+
   trimmed = session.remove_suffix(copy reply.line)
   proof_only(
-    not found.all(candidate => candidate.is_literal)
-      or (styles.exposes_nothing(session.quoting, piece, reply.line.before)
-        and styles.exposes_nothing(session.quoting, piece, trimmed.line.before))
+    not is_literal
+      or (exposes_nothing(session, piece, reply.line)
+        and exposes_nothing(session, piece, trimmed.line))
   )
 }
 
@@ -46,7 +64,13 @@ fn an_accepted_literal_exposes_nothing(edit session: Session, call: Call) -> Pro
 
   trimmed = session.remove_suffix(copy reply.line)
   proof_only(
-    styles.exposes_nothing(session.quoting, piece, reply.line.before)
-      and styles.exposes_nothing(session.quoting, piece, trimmed.line.before)
+    exposes_nothing(session, piece, reply.line) and exposes_nothing(session, piece, trimmed.line)
   )
+}
+
+// The caret may have stepped over the tail's first divider, which Tab didn't write.
+spec fn exposes_nothing(session: Session, piece: Piece, line: Line) -> Bool {
+  has_stepped = piece.has_tail() and line.after.size < piece.rest.size
+  end = line.before.size - if has_stepped { piece.divider_size() } else { 0 }
+  end >= 0 and styles.exposes_nothing(session.quoting, piece, line.before[..end])
 }

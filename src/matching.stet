@@ -67,8 +67,20 @@ pub fn matches(case: Case, typed: [Char], candidates: [Candidate]) -> List<Candi
 // Returns which of `starts` is the first from which some candidate matches the rest of `typed`, or
 // else the last. They're positions in `typed`, in order.
 pub fn first_start(case: Case, typed: [Char], starts: [Size], candidates: [Candidate]) -> Int {
+  proved require starts.size > 0 and starts.is_sorted()
+  proved require every start in starts { start <= typed.size }
+  claim 0 <= result < starts.size
+  claim result == starts.size - 1 or has_match(case, typed[starts[result]..], candidates)
+  claim every index in 0..result { not has_match(case, typed[starts[index]..], candidates) }
+
   var first = starts.size - 1
-  for candidate in candidates {
+  for tried, candidate in candidates {
+    invariant 0 <= first < starts.size
+    invariant first == starts.size - 1 or has_match(case, typed[starts[first]..], candidates)
+    invariant every index in 0..first {
+      not has_match(case, typed[starts[index]..], candidates[..tried])
+    }
+
     if first == 0 { break }
     text = candidate.text.char_list()
 
@@ -127,6 +139,10 @@ fn whole_graphemes(text: Str, char_count: Int) -> Int {
 pub spec fn starts_with(case: Case, text: [Char], prefix: [Char]) -> Bool {
   prefix.size <= text.size
     and every i in 0..prefix.size { is_same_letter(case, prefix[i], text[i]) }
+}
+
+pub spec fn has_match(case: Case, typed: [Char], candidates: [Candidate]) -> Bool {
+  any candidate in candidates { starts_with(case, candidate.text.char_list(), typed) }
 }
 
 // The candidates that match, in order, without those whose text has come up before.

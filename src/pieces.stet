@@ -4,7 +4,7 @@
 import ./conventions { Quoting }
 import ./lines { Line }
 import ./matching { Candidate, Case }
-import ./reader { Mode, Reading, parse }
+import ./reader { Mode, Parsed, Reading, parse }
 import ./unread
 import ./words { Word }
 
@@ -19,7 +19,10 @@ pub type Piece {
   internal readonly start_mode: Mode,
   // The divider that the tail begins with, or none if there's no tail.
   internal readonly divider: Char?,
+  // Whether there's a tail, and the piece holds an unread part.
+  internal readonly has_part_before_tail: Bool,
 }
+  claim if @has_part_before_tail { @divider is not none }
 
 pub fn Piece.has_tail(self) -> Bool { @divider is not none }
 
@@ -43,25 +46,38 @@ pub fn Piece.at_caret(
   case: Case,
   candidates: [Candidate],
 ) -> Piece {
+  proved require word.is_whole(quoting)
+  claim result.is_sound(quoting) and result.is_in(quoting, word)
+
   Bounds { starts, end, divider } = Bounds.find(quoting, dividers, line, word)
   text = word.reading.text[..end.text_size]
   start = starts[matching.first_start(case, text, starts.map(cut => cut.text_size), candidates)]
+  lead = word.lead + word.raw[..start.raw_size]
+  raw = word.raw[start.raw_size..end.raw_size]
+  has_part_before_tail = divider is not none and unread.coverage(quoting, lead, raw).has(true)
   Piece {
-    lead: word.lead + word.raw[..start.raw_size],
-    raw: word.raw[start.raw_size..end.raw_size],
+    lead,
+    raw,
     rest: word.raw[end.raw_size..] + word.rest,
     reading: Reading { mode: end.mode, text: text[start.text_size..] },
     start_mode: start.mode,
     divider,
+    has_part_before_tail,
   }
 }
 
 // Returns what the head and the piece read as together.
 pub fn text_without_tail(quoting: Quoting, dividers: [Char], line: Line, word: Word) -> List<Char> {
+  proved require word.is_whole(quoting)
+
   word.reading.text[..Bounds.find(quoting, dividers, line, word).end.text_size]
 }
 
 fn Bounds.find(quoting: Quoting, dividers: [Char], line: Line, word: Word) -> Bounds {
+  proved require word.is_whole(quoting)
+  claim are_starts(quoting, word, result.starts, result.end)
+  claim result.end.is_end(quoting, word, result.divider)
+
   var starts: List<Cut> = [Cut {}]
   word_end = Cut.after(word.raw.size, word.reading)
   if dividers.is_empty() { return Bounds { starts, end: word_end } }
@@ -69,6 +85,18 @@ fn Bounds.find(quoting: Quoting, dividers: [Char], line: Line, word: Word) -> Bo
   is_unread = unread.coverage(quoting, word.lead, word.raw)
   var reading = Reading {}, here = Cut {}, previous = Cut {}
   for index, char in word.raw {
+    spec parsed = parse(quoting, word.lead + word.raw[..index])
+
+    invariant reading.mode == parsed.mode and reading.text == parsed.text
+    invariant here.raw_size == index and here.is_in(quoting, word)
+    invariant previous.raw_size == max(index - 1, 0) and previous.is_in(quoting, word)
+    invariant are_starts(quoting, word, starts, here)
+    invariant here.mode is :bare | :quoted(_) or are_starts(quoting, word, starts, previous)
+
+    proof reader.breaks_only_grow(quoting, word.lead, word.raw, index + 1)
+    proof reader.parse_at(quoting, word.lead, word.raw, index)
+    proof reader.text_only_grows(quoting, word.lead, word.raw, index + 1)
+    proof if index > 0 { reader.parse_at(quoting, word.lead, word.raw, index - 1) }
     effect = reading.advance(quoting, char)
     next = Cut.after(index + 1, reading)
     is_text = effect is :add | :add_after(_)
@@ -107,23 +135,75 @@ internal spec fn Piece.is_sound(self, quoting: Quoting) -> Bool {
     and @start_mode is :bare | :quoted(_)
     and parsed.breaks == head.breaks
     and parsed.mode == @reading.mode
-    and if @divider is some(divider) {
-      @is_before(quoting, divider)
-    } else {
-      parsed.text == head.text + @reading.text and words.can_follow(quoting, @reading.mode, @rest)
-    }
+    and ends_as(quoting, parsed, head.text + @reading.text, @rest, @divider)
 }
 
-// Whether `divider` is read right after the piece, and inside whichever quote that left open.
-spec fn Piece.is_before(self, quoting: Quoting, divider: Char) -> Bool {
-  size = @divider_size()
-  if @rest.get(size - 1) != divider or quoting.needs_protection(divider) { return false }
-  text = parse(quoting, @lead).text + @reading.text
-  past = parse(quoting, @lead + @raw + @rest[..size])
-  past.text == text + [divider]
-    and past.mode.open_quote() == @reading.mode.open_quote()
-    and (size == 1
-      or (quoting.escape == @rest[0]
-        and @reading.mode is :bare | :quoted(_) | :after_quote(_)
-        and parse(quoting, @lead + @raw).text == text))
+// Whether what has been parsed reads as `text`, when `rest` follows it. That has to end the word,
+// or else to begin with the divider and any escape on it.
+spec fn ends_as(
+  quoting: Quoting,
+  parsed: Parsed,
+  text: [Char],
+  rest: [Char],
+  divider: Char?,
+) -> Bool {
+  opaque
+
+  char = divider else return parsed.text == text and words.can_follow(quoting, parsed.mode, rest)
+  if quoting.needs_protection(char) or rest.size == 0 { return false }
+  next = reader.step(quoting, parsed.mode, rest[0])
+  match parsed.mode {
+    :after_escape => false
+    :after_quoted_escape(_) => {
+      rest[0] == char and next.effect is :add_after(escape) and parsed.text + [escape] == text
+    }
+    :bare | :quoted(_) | :after_quote(_) => {
+      is_escaped = next.mode is :after_escape | :after_quoted_escape(_)
+        and rest.get(1) == char
+        and reader.step(quoting, next.mode, char).effect is :add
+      parsed.text == text and (rest[0] == char or is_escaped)
+    }
+  }
+}
+
+// Whether the piece is in this word, and loses none of its line.
+internal spec fn Piece.is_in(self, quoting: Quoting, word: Word) -> Bool {
+  @lead + @raw + @rest == word.lead + word.raw + word.rest
+    and word.lead.is_prefix_of(@lead)
+    and parse(quoting, @lead).breaks == parse(quoting, word.lead).breaks
+}
+
+spec fn Cut.is_in(self, quoting: Quoting, word: Word) -> Bool {
+  if @raw_size > word.raw.size or @text_size > word.reading.text.size { return false }
+  parsed = parse(quoting, word.lead + word.raw[..@raw_size])
+  parsed.mode == @mode
+    and parsed.text == word.reading.text[..@text_size]
+    and parsed.breaks == parse(quoting, word.lead).breaks
+}
+
+spec fn Cut.is_end(self, quoting: Quoting, word: Word, divider: Char?) -> Bool {
+  opaque
+
+  if @raw_size > word.raw.size or @text_size > word.reading.text.size { return false }
+  parsed = parse(quoting, word.lead + word.raw[..@raw_size])
+  rest = word.raw[@raw_size..] + word.rest
+  parsed.mode == @mode
+    and parsed.breaks == parse(quoting, word.lead).breaks
+    and ends_as(quoting, parsed, word.reading.text[..@text_size], rest, divider)
+}
+
+// Whether a piece could run from each of `starts` to `end`.
+spec fn are_starts(quoting: Quoting, word: Word, starts: [Cut], end: Cut) -> Bool {
+  opaque
+
+  starts.size > 0
+    and (every i in 0..starts.size, j in i..starts.size {
+      starts[i].text_size <= starts[j].text_size
+    })
+    and every cut in starts {
+      cut.is_in(quoting, word)
+        and cut.mode is :bare | :quoted(_)
+        and cut.raw_size <= end.raw_size
+        and cut.text_size <= end.text_size
+    }
 }

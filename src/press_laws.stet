@@ -58,10 +58,11 @@ fn the_whole_shared_prefix_goes_in(
   if open_menu(session, line) is not none { return proof_only(true) }
   if unread.is_refused(session.quoting, session.word(line)) { return proof_only(true) }
   spec case = session.options.case
-  typed = session.word(line).reading.text
+  piece = piece_for(session, line, key)
+  typed = piece.reading.text
   spec found = matching.distinct_matches(case, typed, offered(key))
   reply = handle(edit session, line, key)
-  read_back = session.word(reply.line).reading.text
+  spec read_back = inserted(session, piece, reply.line)
   proof_only(
     if found.size > 1 and matching.is_whole_shared_size(case, found, size) {
       (reply.outcome is :extended) == (size > typed.size)

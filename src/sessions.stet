@@ -179,6 +179,43 @@ fn Session.press(edit self, line: Line, candidates: [Candidate], is_forward: Boo
 
 // Handles a press while the menu is closed.
 fn Session.complete(edit self, candidates: [Candidate]) -> Outcome {
+  spec was = (old self).piece(old @line, (old self).word(old @line), candidates)
+  spec found = matching.distinct_matches(old @options.case, was.reading.text, candidates)
+
+  // The laws start from these, so that each needn't find the piece again.
+  claim if result is not :refused {
+    (result is :no_match) == (found.size == 0) and (result is :finished) == (found.size == 1)
+  }
+
+  claim if result is not :refused and found.size > 1 {
+    shared = matching.shared_prefix(
+      @options.case,
+      matching.matches(@options.case, was.reading.text, candidates),
+    )
+    (result is :extended) == (shared.size > was.reading.text.size)
+      and (result is not :extended
+        or writer.is_rewritten_as(
+          @quoting,
+          was,
+          @line,
+          shared,
+          found.all(candidate => candidate.is_literal),
+        ))
+  }
+
+  claim if result is :finished and found.first() is some(only) {
+    text = only.text.char_list()
+    suffixes.is_finished_with(@quoting, was, @line, only)
+      and (@phase is :after_suffix(_)) == suffixes.adds_suffix(@quoting, was, text, only.suffix)
+  }
+
+  claim if result is :finished and found.first() is some(only) and @phase is :after_suffix(suffix) {
+    text = only.text.char_list()
+    only.suffix == suffix.char
+      and suffix.is_before_tail == was.has_tail()
+      and writer.is_finished_as(@quoting, was, suffix.without, text, only.is_literal)
+  }
+
   word = @word(@line)
   if unread.is_refused(@quoting, word) {
     @phase = :idle
@@ -215,6 +252,8 @@ fn Session.complete(edit self, candidates: [Candidate]) -> Outcome {
 }
 
 fn Session.piece(self, line: Line, word: Word, candidates: [Candidate]) -> Piece {
+  proved require word.is_whole(@quoting)
+
   Piece.at_caret(@quoting, @options.dividers.char_list(), line, word, @options.case, candidates)
 }
 

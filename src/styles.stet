@@ -173,6 +173,7 @@ pub spec fn names_in(quoting: Quoting, piece: Piece, typed: [Char]) -> Names {
 // the reader takes a bare * or $ for an ordinary character.
 pub spec fn is_protected(quoting: Quoting, piece: Piece, chars: [Char], is_literal: Bool) -> Bool {
   claim if result and is_literal { exposes_nothing(quoting, piece, chars) }
+  claim if exposes_nothing(quoting, piece, chars) { result }
 
   if chars.size <= piece.lead.size { return true }
   earlier = chars[..chars.size - 1]

@@ -21,6 +21,7 @@ pub fn finish(quoting: Quoting, piece: Piece, candidate: Candidate) -> Finished 
     == adds_suffix(quoting, piece, candidate.text.char_list(), candidate.suffix)
   claim if result.suffix is some(suffix) {
     candidate.suffix == suffix.char
+      and suffix.is_before_tail == piece.has_tail()
       and writer.is_finished_as(
         quoting,
         piece,

@@ -37,6 +37,8 @@ pub fn ends_in_part(quoting: Quoting, chars: [Char]) -> Bool {
 
 // Returns whether each of `chars` is inside a part that opened before it, when they follow `lead`.
 pub fn coverage(quoting: Quoting, lead: [Char], chars: [Char]) -> List<Bool> {
+  claim result.size == chars.size
+
   var is_inside = List.filled(chars.size, false)
   if not quoting.is_posix { return is_inside }
 

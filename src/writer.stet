@@ -47,12 +47,8 @@ fn Draft.of(quoting: Quoting, piece: Piece, text: [Char], is_literal: Bool) -> D
   proved require piece.is_sound(quoting)
 
   draft = respell(quoting, piece, text, is_literal)
-  hides_tail = has_part_before_tail(quoting, piece) and unread.ends_in_part(quoting, draft.chars)
+  hides_tail = piece.has_part_before_tail and unread.ends_in_part(quoting, draft.chars)
   if hides_tail { respell(quoting, piece, text, true) } else { draft }
-}
-
-fn has_part_before_tail(quoting: Quoting, piece: Piece) -> Bool {
-  piece.has_tail() and unread.coverage(quoting, piece.lead, piece.raw).has(true)
 }
 
 fn respell(quoting: Quoting, piece: Piece, text: [Char], is_literal: Bool) -> Draft {
@@ -420,16 +416,35 @@ pub spec fn is_written_as(
   text: [Char],
   is_literal: Bool,
 ) -> Bool {
-  keeps_typed = styles.keeps_typing(quoting, piece, chars, text, is_literal)
-    and (is_literal or styles.keeps_ended_names(quoting, piece, chars, text))
+  opaque
+
+  claim if result { spells(quoting, piece.lead, chars, text) }
+  claim if result { styles.keeps_style(quoting, piece, chars, text) }
+  claim if result and is_literal { styles.exposes_nothing(quoting, piece, chars) }
+
   spells(quoting, piece.lead, chars, text)
     and styles.keeps_style(quoting, piece, chars, text)
-    and (keeps_typed or has_part_before_tail(quoting, piece))
+    and keeps_what_was_typed(quoting, piece, chars, text, is_literal)
     and is_protected(quoting, piece, chars, is_literal)
     and makes_no_new_syntax(quoting, piece, chars)
 }
 
-// The same, and the piece has no escape left open, nor any quote but the one that its tail is in.
+spec fn keeps_what_was_typed(
+  quoting: Quoting,
+  piece: Piece,
+  chars: [Char],
+  text: [Char],
+  is_literal: Bool,
+) -> Bool {
+  opaque
+
+  (styles.keeps_typing(quoting, piece, chars, text, is_literal)
+      and (is_literal or styles.keeps_ended_names(quoting, piece, chars, text)))
+    or piece.has_part_before_tail
+}
+
+// Whether it's rewritten, and has no escape left open, nor any quote but the one that its tail is
+// in.
 pub spec fn is_finished_as(
   quoting: Quoting,
   piece: Piece,
