@@ -151,6 +151,21 @@ fn a_press_keeps_the_quote(edit session: Session, line: Line, key: Key) -> Proof
   }
 
   spec text = inserted(session, piece, reply.line)
+
+  // Naming what was inserted keeps the search short.
+  prove if reply.outcome is :selected {
+    reply.menu is some(menu)
+      and menu.selection() is some(selection)
+      and writer.is_written_as(
+        session.quoting,
+        piece,
+        reply.line.before,
+        selection.text.char_list(),
+        selection.is_literal,
+      )
+      and text == selection.text.char_list()
+  }
+
   spec began = styles.ending_quote(piece.reading.mode)
   spec mode = reader.parse(session.quoting, reply.line.before).mode
   proof_only(

@@ -2,6 +2,7 @@
 // after.
 
 import ./conventions { Quoting }
+import ./divisions { Division }
 import ./lines { Line }
 import ./matching { Candidate, Case }
 import ./reader { Mode, Parsed, Reading, parse }
@@ -49,6 +50,16 @@ pub fn Piece.at_caret(
   proved require word.is_whole(quoting)
   claim result.is_sound(quoting) and result.is_in(quoting, word)
 
+  spec division =
+    Division.of(quoting, dividers, line, word, unread.coverage(quoting, word.lead, word.raw))
+
+  claim division.has_piece(result, case, candidates)
+  claim text_without_tail(quoting, dividers, line, word)
+    == parse(quoting, result.lead).text + result.reading.text
+  claim if result.has_part_before_tail {
+    unread.coverage(quoting, result.lead, result.raw).has(true)
+  }
+
   Bounds { starts, end, divider } = Bounds.find(quoting, dividers, line, word)
   text = word.reading.text[..end.text_size]
   start = starts[matching.first_start(case, text, starts.map(cut => cut.text_size), candidates)]
@@ -78,6 +89,12 @@ fn Bounds.find(quoting: Quoting, dividers: [Char], line: Line, word: Word) -> Bo
   claim are_starts(quoting, word, result.starts, result.end)
   claim result.end.is_end(quoting, word, result.divider)
 
+  spec division =
+    Division.of(quoting, dividers, line, word, unread.coverage(quoting, word.lead, word.raw))
+
+  claim are_all_starts(division, result.starts, word.raw.size)
+  claim division.ends_at(result.end.raw_size, result.divider)
+
   var starts: List<Cut> = [Cut {}]
   word_end = Cut.after(word.raw.size, word.reading)
   if dividers.is_empty() { return Bounds { starts, end: word_end } }
@@ -92,6 +109,8 @@ fn Bounds.find(quoting: Quoting, dividers: [Char], line: Line, word: Word) -> Bo
     invariant previous.raw_size == max(index - 1, 0) and previous.is_in(quoting, word)
     invariant are_starts(quoting, word, starts, here)
     invariant here.mode is :bare | :quoted(_) or are_starts(quoting, word, starts, previous)
+    invariant are_all_starts(division, starts, index)
+    invariant division.has_no_tail_before(index)
 
     proof reader.breaks_only_grow(quoting, word.lead, word.raw, index + 1)
     proof reader.parse_at(quoting, word.lead, word.raw, index)
@@ -206,4 +225,15 @@ spec fn are_starts(quoting: Quoting, word: Word, starts: [Cut], end: Cut) -> Boo
         and cut.raw_size <= end.raw_size
         and cut.text_size <= end.text_size
     }
+}
+
+// Whether these are all the places where a piece may start, within `limit` typed characters.
+spec fn are_all_starts(division: Division, starts: [Cut], limit: Int) -> Bool {
+  opaque
+
+  (every cut in starts { division.can_start_at(cut.raw_size) }) and every size in 0..=limit {
+    if division.can_start_at(size) {
+      any cut in starts { cut.raw_size == size }
+    }
+  }
 }

@@ -1,8 +1,9 @@
 // Decides what each key does, from what the keys before it did.
 
-part laws, literal_laws, press_laws, typing_laws
+part laws, literal_laws, piece_laws, press_laws, typing_laws
 
 import ./conventions { Quoting }
+import ./divisions { Division }
 import ./lines { Line }
 import ./matching { Candidate, Case }
 import ./menus { Direction, Menu }
@@ -216,6 +217,8 @@ fn Session.complete(edit self, candidates: [Candidate]) -> Outcome {
       and writer.is_finished_as(@quoting, was, suffix.without, text, only.is_literal)
   }
 
+  claim if result is :listed { @phase is :choosing(choice) and identical(choice.piece, was) }
+
   word = @word(@line)
   if unread.is_refused(@quoting, word) {
     @phase = :idle
@@ -253,6 +256,11 @@ fn Session.complete(edit self, candidates: [Candidate]) -> Outcome {
 
 fn Session.piece(self, line: Line, word: Word, candidates: [Candidate]) -> Piece {
   proved require word.is_whole(@quoting)
+
+  spec is_unread = unread.coverage(@quoting, word.lead, word.raw)
+  spec division = Division.of(@quoting, @options.dividers.char_list(), line, word, is_unread)
+
+  claim division.has_piece(result, @options.case, candidates)
 
   Piece.at_caret(@quoting, @options.dividers.char_list(), line, word, @options.case, candidates)
 }

@@ -1,0 +1,32 @@
+// Which piece of a word Tab completes, and what becomes of the head and tail around it. The other
+// laws take `piece_for` and a menu's piece as given.
+
+part of sessions
+
+// With no dividers, the piece is the whole word, so every law about one is about the other.
+fn without_dividers_the_piece_is_the_word(session: Session, line: Line, key: Key) -> Bool {
+  claim result
+
+  dividers = session.options.dividers.char_list()
+  if not dividers.all(char => session.quoting.needs_protection(char)) { return true }
+
+  word = session.word(line)
+  piece = piece_for(session, line, key)
+  piece.lead == word.lead
+    and piece.raw == word.raw
+    and piece.rest == word.rest
+    and piece.reading == word.reading
+    and not piece.has_tail()
+}
+
+// However long the cycling goes on, a menu writes over the piece that its matches were found for.
+fn a_menu_keeps_its_piece(edit session: Session, line: Line, key: Key) -> ProofOnly<Bool> {
+  claim result
+
+  spec was = session.phase
+  piece = piece_for(session, line, key)
+  reply = handle(edit session, line, key)
+  :choosing(choice) = session.phase else return proof_only(true)
+  if reply.outcome is :listed { return proof_only(identical(choice.piece, piece)) }
+  proof_only(was is :choosing(earlier) and identical(choice.piece, earlier.piece))
+}
