@@ -19,15 +19,10 @@ fn literal_matches_expose_nothing(edit session: Session, line: Line, key: Key) -
 
   prove if is_literal and reply.outcome is :finished { exposes_nothing(session, piece, reply.line) }
   prove if is_literal and reply.outcome is :extended { exposes_nothing(session, piece, reply.line) }
-  prove if is_literal and session.phase is :after_suffix(suffix) {
-    reply.outcome is :finished
-      and writer.is_finished_as(
-        session.quoting,
-        piece,
-        suffix.without,
-        found[0].text.char_list(),
-        true,
-      )
+  prove if reply.outcome is :finished { is_literal == found[0].is_literal }
+  prove if reply.outcome is :finished and session.phase is :after_suffix(suffix) {
+    text = found[0].text.char_list()
+    writer.is_finished_as(session.quoting, piece, suffix.without, text, found[0].is_literal)
   }
 
   trimmed = session.remove_suffix(copy reply.line)

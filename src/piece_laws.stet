@@ -30,3 +30,45 @@ fn a_menu_keeps_its_piece(edit session: Session, line: Line, key: Key) -> ProofO
   if reply.outcome is :listed { return proof_only(identical(choice.piece, piece)) }
   proof_only(was is :choosing(earlier) and identical(choice.piece, earlier.piece))
 }
+
+// Extending or finishing leaves the head and tail as I typed them, and they read as they did.
+// That's still so once any suffix is removed.
+fn a_press_keeps_head_and_tail(edit session: Session, line: Line, key: Key) -> ProofOnly<Bool> {
+  claim result
+
+  piece = piece_for(session, line, key)
+  reply = handle(edit session, line, key)
+  if reply.outcome is not :extended | :finished { return proof_only(true) }
+
+  trimmed = session.remove_suffix(copy reply.line)
+  proof_only(
+    surroundings.are_kept(session.quoting, piece, reply.line)
+      and surroundings.are_kept(session.quoting, piece, trimmed.line)
+  )
+}
+
+// The same goes for cycling.
+fn cycling_keeps_head_and_tail(edit session: Session, key: Key) -> ProofOnly<Bool> {
+  claim result
+
+  :choosing(choice) = session.phase else return proof_only(true)
+  spec piece = choice.piece
+  reply = handle(edit session, session.line, key)
+  proof_only(surroundings.are_kept(session.quoting, piece, reply.line))
+}
+
+// And for accepting a selection.
+fn accepting_keeps_head_and_tail(edit session: Session) -> ProofOnly<Bool> {
+  claim result
+
+  :choosing(choice) = session.phase else return proof_only(true)
+  spec piece = choice.piece
+  reply = session.accept(session.line)
+  if reply.outcome is not :finished { return proof_only(true) }
+
+  trimmed = session.remove_suffix(copy reply.line)
+  proof_only(
+    surroundings.are_kept(session.quoting, piece, reply.line)
+      and surroundings.are_kept(session.quoting, piece, trimmed.line)
+  )
+}

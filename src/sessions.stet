@@ -11,6 +11,7 @@ import ./pieces { Piece }
 import ./reader
 import ./styles
 import ./suffixes { Suffix }
+import ./surroundings
 import ./unread
 import ./words { Word }
 import ./writer
@@ -214,9 +215,12 @@ fn Session.complete(edit self, candidates: [Candidate]) -> Outcome {
     text = only.text.char_list()
     only.suffix == suffix.char
       and suffix.is_before_tail == was.has_tail()
+      and surroundings.are_kept(@quoting, was, suffix.without)
       and writer.is_finished_as(@quoting, was, suffix.without, text, only.is_literal)
   }
 
+  claim if result is :extended | :finished { surroundings.are_kept(@quoting, was, @line) }
+  claim if @phase is :after_suffix(_) { result is :finished }
   claim if result is :listed { @phase is :choosing(choice) and identical(choice.piece, was) }
 
   word = @word(@line)

@@ -5,6 +5,7 @@ import ./lines { Line }
 import ./matching { Candidate }
 import ./pieces { Piece }
 import ./reader { parse }
+import ./surroundings
 import ./writer
 
 // A suffix that has just been added. `without` is the line as it would have been with no suffix,
@@ -17,11 +18,13 @@ pub data Finished { line: Line, suffix: Suffix? = none }
 pub fn finish(quoting: Quoting, piece: Piece, candidate: Candidate) -> Finished {
   proved require piece.is_sound(quoting)
   claim is_finished_with(quoting, piece, result.line, candidate)
+  claim surroundings.are_kept(quoting, piece, result.line)
   claim (result.suffix is not none)
     == adds_suffix(quoting, piece, candidate.text.char_list(), candidate.suffix)
   claim if result.suffix is some(suffix) {
     candidate.suffix == suffix.char
       and suffix.is_before_tail == piece.has_tail()
+      and surroundings.are_kept(quoting, piece, suffix.without)
       and writer.is_finished_as(
         quoting,
         piece,

@@ -10,6 +10,7 @@ import ./lines { Line }
 import ./pieces { Piece }
 import ./reader { Mode, Reading, parse }
 import ./styles { adds_in, begins_expansion, is_protected, makes_no_new_syntax }
+import ./surroundings
 import ./unread
 import ./words
 
@@ -18,10 +19,13 @@ import ./words
 pub fn finish(quoting: Quoting, piece: Piece, text: [Char], is_literal: Bool) -> Line {
   proved require piece.is_sound(quoting)
   claim is_finished_as(quoting, piece, result, text, is_literal)
+  claim surroundings.are_kept(quoting, piece, result)
 
   draft = Draft.of(quoting, piece, text, is_literal)
   holds_tail = piece.has_tail() and piece.reading.mode.open_quote() is not none
-  Line { before: draft.chars + if holds_tail { [] } else { marks(draft.quote) }, after: piece.rest }
+  before = draft.chars + if holds_tail { [] } else { marks(draft.quote) }
+  proof surroundings.kept_if_quote_is(quoting, piece, before)
+  Line { before, after: piece.rest }
 }
 
 // Returns the line with the piece changed to `text`, ready for more to be typed. A quote that the
@@ -29,13 +33,13 @@ pub fn finish(quoting: Quoting, piece: Piece, text: [Char], is_literal: Bool) ->
 pub fn extend(quoting: Quoting, piece: Piece, text: [Char], is_literal: Bool) -> Line {
   proved require piece.is_sound(quoting)
   claim is_rewritten_as(quoting, piece, result, text, is_literal)
+  claim surroundings.are_kept(quoting, piece, result)
 
   draft = Draft.of(quoting, piece, text, is_literal)
   is_left_open = piece.reading.mode.open_quote() is not none
-  Line {
-    before: draft.chars,
-    after: if is_left_open { piece.rest } else { marks(draft.quote) + piece.rest },
-  }
+  closing = if is_left_open { [] } else { marks(draft.quote) }
+  proof surroundings.kept_if_quote_is(quoting, piece, draft.chars + closing)
+  Line { before: draft.chars, after: closing + piece.rest }
 }
 
 // The line up to the end of the rewritten piece, without a closing quote.
