@@ -1,6 +1,6 @@
 // A pretend shell prompt. It takes keys as arguments, and prints the screen after each one.
 // TAB, SHIFT-TAB, UP, DOWN, LEFT, RIGHT, ENTER and ESC are keys, and anything else is typed.
-import completion { Candidate, Line, Quoting, Reply, Session }
+import completion { Candidate, Line, Options, Quoting, Reply, Session }
 
 const width = 40
 const menu_height = 5
@@ -17,24 +17,30 @@ const paths: List<Text> = [
 
 const tour: List<Text> = ["open 'Su", "TAB", "TAB", "TAB", "TAB", "RIGHT", "ESC", "B", "TAB", ";"]
 
-// Candidates are whole words, so each has its folder in front. The session does the matching.
+fn new_session() -> Session { Session(Quoting.posix(), Options { dividers: "=:,/" }) }
+
+// Lists the folder that the word's last path is in. The session finds the piece, and matches it.
 fn candidates_for(word: Str) -> List<Candidate> {
-  paths.filter(path => path.count("/") == word.count("/")).map(path => {
+  path_start = (word.bytes.find_last_where(byte => byte is '=' | ':' | ',') else -1) + 1
+  folder = folder_of(word[path_start..])
+  paths.filter(path => folder_of(path) == folder).map(path => {
     is_folder = paths.any(other => other.starts_with("{path}/"))
     Candidate {
-      text: path,
+      text: path[folder.size..],
       suffix: if is_folder { '/' } else { ' ' },
-      label: path.cut_last('/').1,
       is_literal: true,
     }
   })
 }
 
+// Returns the path through its last /, if it has one.
+fn folder_of(path: Str) -> Str { path[..(path.find_last('/') else -1) + 1] }
+
 fn handle(edit session: Session, take shown: Reply, key: Str) -> Reply {
   line = shown.line
   match key {
-    "TAB" => session.tab(line, candidates_for(session.word(line).text()))
-    "SHIFT-TAB" => session.back_tab(line, candidates_for(session.word(line).text()))
+    "TAB" => session.tab(line, candidates_for(session.text_without_tail(line)))
+    "SHIFT-TAB" => session.back_tab(line, candidates_for(session.text_without_tail(line)))
     "UP" => session.move(line, :up, width)
     "DOWN" => session.move(line, :down, width)
     "LEFT" => session.move(line, :left, width)
@@ -64,7 +70,7 @@ fn draw(key: Str, shown: Reply) {
 
 fn main() {
   keys = Env.args().map(arg => arg.utf8_lossy())
-  var session = Session(Quoting.posix())
+  var session = new_session()
   var shown = session.reset(Line.around_caret(""))
   for key in if keys.is_empty() { tour } else { keys } {
     shown = handle(edit session, shown, key)
