@@ -42,6 +42,7 @@ With dividers, the rules on matching and writing a word apply to its piece alone
 - A typed space doesn't remove a suffix that ends words, so a list keeps its comma, unless a space is a divider.
 - A selection has no suffix until it's accepted. Typing its suffix accepts it, and that suffix isn't removable. Any other character goes right after it, and so does a suffix that accepting wouldn't add, such as a space before a tail.
 - A piece has used a quote that the head left open, but not one that the head closed. So under the doubled-quote conventions, `"a="m‸` becomes `"a=my file"`.
+- The caret can end up inside a quote that opens before the tail and never closes, as when `m‸"/x y` becomes `m"y dir/‸x y`. The tail is unchanged, but the word at the caret then ends at the next break.
 - An empty candidate gets its quotes even beside a head or a tail, as in `--out=''`.
 - An escape character that's ordinary, as in `"a\/b"`, is the end of the piece and not the start of the tail.
 - The caret steps over a suffix that begins the tail even if it's a space, or the candidate ends with it too. Before any other tail, a separator that the candidate ends with isn't added again.

@@ -4,6 +4,7 @@ Tab completion for a console or a path field, as a Stet package. You give it the
 - The first Tab inserts what all the matches share. The second opens a column menu, and later ones cycle through it.
 - A lone match is finished at once, with a space or separator that the next key can remove.
 - A word keeps the quoting that it was begun with: `my\ file`, `'my file'` or `"my file"`.
+- With dividers, Tab completes one [piece](#pieces) of a word, as in `--out=bu‸` or `sr‸/lib/x.c`, where ‸ is the caret.
 
 ## Using it
 Add it to your project with `stet add PATH/TO/THIS/FOLDER local/completion`.
@@ -45,7 +46,7 @@ Keep one `Session` for each field. Every key's call takes the current line, and 
 | Enter, to submit the line | `remove_suffix(line)` |
 | Any other, once you've handled it | `reset(line)` |
 
-To find candidates, `session.word(line).text()` gives the word at the caret, unquoted. A candidate is a whole unquoted word too, so a folder is `Candidate { text: "src/my dir", suffix: '/', label: "my dir" }`. To ignore case, pass `Options { case: :insensitive }` to `Session`.
+To find candidates, `session.word(line).text()` gives the word at the caret, unquoted. Without dividers, a candidate is a whole unquoted word too, so a folder is `Candidate { text: "src/my dir", suffix: '/', label: "my dir" }`. To ignore case, pass `Options { case: :insensitive }` to `Session`.
 
 Mark a candidate with `is_literal: true` when all of its text is a real name, such as a file that you found by listing the current folder. It's then written as if no character were meant to expand, so a folder called `~` becomes `\~/`, and not the home folder. Leave the mark off if you expanded a `~` or a variable to find the candidate, as with `~/Documents`, or if it's a variable itself. A shared prefix is only literal if every match is. Of candidates with the same text, only the first counts, with its mark.
 
@@ -60,7 +61,45 @@ A menu's cells are safe to print. The line holds a candidate's characters as the
 
 A later mark closes an open quote, as it would in a shell. So with the caret at ‸ in `cp "my f‸ "backup dir"`, the word is `"my f "backup`, and `my file` doesn't match it.
 
-demo/main.stet is a small prompt to start from. Build it with `stet build demo/main.stet -o tmp/demo`. Run `tmp/demo` for a tour, or give it keys, as in `tmp/demo 'ls Su' TAB d TAB TAB TAB ENTER`.
+demo/main.stet is a small prompt to start from. Build it with `stet build demo/main.stet -o tmp/demo`. Run `tmp/demo` for a tour, or give it keys, as in `tmp/demo 'ls --in=Su' TAB d TAB TAB TAB ENTER`.
+
+## Pieces
+Give a session `dividers`, and a candidate only has to match one piece of the word. There are none by default.
+
+```stet
+import local/completion { Candidate, Line, Options, Quoting, Session }
+
+fn main() {
+  var session = Session(Quoting.posix(), Options { dividers: "=:,/" })
+  line = Line.around_caret("cc --in=$HOME/my", "/*.c")
+  Console.print(session.text_without_tail(line))  // --in=$HOME/my
+
+  reply = session.tab(line, [Candidate { text: "my code", suffix: '/', is_literal: true }])
+  Console.print(reply.line.text())  // cc --in=$HOME/my\ code/*.c
+}
+```
+
+A divider divides the word's unquoted text whether or not it's quoted, unless it's inside an [unread part](#unread-parts). A break, a quote mark, an escape or a special character is ignored as a divider.
+
+- The **tail** runs from the first divider after the caret to the word's end. To find candidates, `session.text_without_tail(line)` gives the rest of the word, unquoted.
+- The **piece** ends where the tail begins. It starts at the word's start, or just after a divider before the caret: the first of those at which some candidate matches. So a name like `12:30.log` still completes.
+- The **head** is what comes before the piece.
+
+Every key works on the piece as it would on a word, and so do the rules on quoting, literal candidates and case. The head stays as typed through its last divider, and the tail from its first, even a bare `~`, `$` or `*`. The piece carries on in the quote that it ends in, a new quote goes around just the piece, and a quote that the tail is in stays open.
+
+With no tail, a suffix is added as usual. Before a tail:
+
+| The suffix | What happens | Example |
+|-|-|-|
+| begins the tail | The caret steps over it, and it isn't removable. | `sr‸/lib` gives `src/‸lib` |
+| is a space, or ends words | It isn't added. | `al‸,beta` gives `alpha‸,beta` |
+| is any other | It's added, and is removable. | `l‸:bin` gives `lib/‸:bin` |
+
+One of the `suffix_removers` that's also a divider removes a fresh suffix, so typing `,` after `--tags=alpha ‸` gives `--tags=alpha,‸`. Before a tail, no other typed character removes one.
+
+Pieces have limits:
+- A tail is never matched, so `12‸:3` with `12:30.log` gives `12:30.log‸:3`.
+- Syntax that's typed in the head still acts on the piece. After `{a,`, a shell takes a candidate's own comma for one more alternative.
 
 ## Unread parts
 A shell reads quotes differently in a comment, a here-document and the like, so a name that was completed there could run as a command. Under `Quoting.posix` alone, an unread part opens at each of these, unless an escape or a quote makes it ordinary to the shell:
@@ -84,28 +123,34 @@ This is a rule, and not a shell's parser, so it has limits:
 - Nor is a name that's completed inside a `${` or `$[` that opens in the word itself, if the conventions leave `$` to expand.
 
 ## What's proved
-These hold for any line, any candidates and any conventions that `Quoting.new` accepts. The laws are in src/laws.stet, src/press_laws.stet, src/typing_laws.stet and src/literal_laws.stet.
+These hold for any line, candidates and dividers, and any conventions that `Quoting.new` accepts. The laws are in src/laws.stet, src/piece_laws.stet, src/press_laws.stet, src/typing_laws.stet and src/literal_laws.stet.
 
-**The word**
+**The word and its piece**
 - The word runs from the last unprotected break before the caret to the first one after it. If the caret is in a quote whose mark doesn't come again, it ends at the next break of any kind.
+- The piece ends at the first divider after the caret, and starts at the first place where a candidate matches. That takes the unread parts that were found as given. With no dividers, it's the whole word.
+- Extending, finishing, cycling, accepting and `remove_suffix` leave the head and tail as they were typed. They read back as they did, and the tail stays in its quote.
+
+**Writing**
+
+From here on, a word that's matched or written means its piece. Refusals go by the whole word.
 - A candidate that's finished, cycled to or accepted reads back as exactly that candidate, followed by any suffix. The rest of the line is unchanged.
 - In a word that Tab rewrites, every character that the conventions call special is protected, except one that's meant to expand and is where the person typed it. No quote opens right after that one, and Tab adds no unprotected special character or break there, so it never makes `$'` or `$(` of a `$`.
 - A literal candidate has no such exception: every special character is protected when it's finished, selected or accepted, and once its suffix is removed. So is each one in a prefix that only literal matches share.
 - Tab writes in the quote that the word ended in, and steps out of it only for a character that it can't hold. A word that ended outside quotes gets no new quote, unless it's empty or has a character that an escape can't protect. A quote that was closed is closed again.
-- What was typed stays as it was, apart from a closing quote or an unfinished escape at its end. That doesn't cover a word whose case is corrected, that may need a new quote, or that has an unprotected special character, other than one such as the `~` of `~/` in a candidate that isn't literal. Until a `/` has ended the name after it, even that one isn't covered if a quote mark, an escape or the word's end comes right after it, or if the word ends in both a closing quote and an escape.
+- What was typed stays as it was, apart from a closing quote or an unfinished escape at its end. That doesn't cover a word whose case is corrected, that may need a new quote, or that has an unprotected special character, other than one such as the `~` of `~/` in a candidate that isn't literal. Until a `/` has ended the name after it, even that one isn't covered if a quote mark, an escape or the word's end comes right after it, or if the word ends in both a closing quote and an escape. This rule and the next leave out a piece that holds an unread part and has a tail.
 - Once a `/` has ended such a name, as in `~/` or `$HOME/`, what was typed that far stays, however the word goes on. That doesn't cover a literal candidate, a `/` between brackets as in `"$(a/b)"`, or a beginning whose case is corrected or that has something to be quoted, such as a bare `*` or a `$'`.
 
 **Presses**
 - After any series of calls, no press changes the line if its word starts inside an unread part that was found. Finding those parts, and no others, is only tested.
 - Only the POSIX conventions refuse a word, and a refusal leaves the line alone and opens no menu. The rest of this list is about words that aren't refused.
 - With no match, Tab leaves the line alone. With one, it finishes the word. With several, it extends the word if it can, and otherwise opens the menu on the second press.
-- Extending inserts all that the matches share, and every candidate that matched still does. Where what they share ends inside a flag or between a letter and its accent, how much is inserted is only tested.
+- Extending inserts all that the matches share, and every candidate that matched still matches what was inserted. With dividers, that the next press picks the same piece is only tested. Where what they share ends inside a flag or between a letter and its accent, how much is inserted is only tested.
 - The menu holds exactly the matches, in order and without repeats. Tab and Shift-Tab select the next and the previous one.
 - However long the cycling goes on, canceling restores the line and caret from before the menu opened.
 
 **Typing**
-- After any series of calls, a suffix is only removed if the last call to do anything was a Tab or an `accept` that added it. Then `remove_suffix` removes it, and the word still reads back as the candidate. So does typing one of the `suffix_removers` that ends words, except for a space after a suffix that also ends them.
-- Otherwise a typed character is simply inserted, unless it's the suffix that was just added, or the suffix of the menu's selection, which it finishes.
+- After any series of calls, a suffix is only removed if the last call to do anything was a Tab or an `accept` that added it. Then `remove_suffix` removes it, and the word still reads back as the candidate. So does typing one of the `suffix_removers` that's a divider. With no tail, so does one that ends words, except for a space after a suffix that also ends them.
+- Otherwise a typed character is simply inserted, unless it's the suffix that was just added, or the suffix of the menu's selection, which it finishes if that suffix is allowed there.
 - If you pass a line other than the last one returned, every call acts as it would in a new session, so your edit is never undone.
 
 ### Where the proofs stop
@@ -119,6 +164,7 @@ These hold for any line, any candidates and any conventions that `Quoting.new` a
 | The reader, under drawn conventions | A second reader, written from the documentation (src/plain_reader.tests) |
 | Finding the unread parts, and so which words are refused | Examples, a second version of the rule (src/plain_unread.tests), and hostile names in `bash` if it's installed |
 | Whole sessions | A plain model that uses that reader (tests/model.tests) |
+| That the next press finds an extended piece again, and that a shell reads the head and tail as it did | A second version of the rule (src/plain_pieces.tests, tests/piece_model.tests), and `bash` if it's installed |
 | The POSIX conventions and their special characters | `sh`, `bash` if it's installed, and the `shlex` library |
 | The doubled-quote conventions, and three custom ones | Python's `csv` and `shlex`, so test/other_readers.stet needs `python3` |
 | How far a shared prefix moves back to keep a character whole | A plain search |
