@@ -76,7 +76,11 @@ pub fn first_start(case: Case, typed: [Char], starts: [Size], candidates: [Candi
   var first = starts.size - 1
   for tried, candidate in candidates {
     invariant 0 <= first < starts.size
+
+    // It only moves left, to a start that has a match.
     invariant first == starts.size - 1 or has_match(case, typed[starts[first]..], candidates)
+
+    // No candidate so far matches from further left.
     invariant every index in 0..first {
       not has_match(case, typed[starts[index]..], candidates[..tried])
     }

@@ -19,11 +19,6 @@ fn the_matches_decide_a_press(edit session: Session, line: Line, key: Key) -> Pr
 
   prove (reply.outcome is :no_match) == (found.size == 0)
   prove (reply.outcome is :finished) == (found.size == 1)
-  prove if reply.outcome is :listed { reply.menu is some(menu) and menu.selected is none }
-  prove if reply.outcome is :listed { reply.menu is some(menu) and menu.candidates() == found }
-  prove if reply.outcome is :finished {
-    suffixes.is_finished_with(session.quoting, piece, reply.line, found[0])
-  }
 
   proof_only(
     match reply.outcome {

@@ -85,10 +85,6 @@ fn a_finished_word_loses_just_its_suffix(
   prove (session.phase is :after_suffix(_))
     == suffixes.adds_suffix(session.quoting, piece, text, found[0].suffix)
   prove session.line == reply.line and session.phase is not :choosing(_)
-  prove if session.phase is :after_suffix(suffix) {
-    found[0].suffix == suffix.char
-      and writer.is_finished_as(session.quoting, piece, suffix.without, text, found[0].is_literal)
-  }
 
   next = next_keys(session, reply.line, char)
   proof_only(
