@@ -1,7 +1,7 @@
 # Notes
 
 ## Open questions
-None.
+- Should the second press remember that the first one completed in the middle? With `report.txt` and `report-2.txt`, extending `r‸.txt` by all that they share gives `report‸.txt`. Tab has always finished that as `report.txt`, and the ticket says that it still must, so `report-2.txt` would be ruled out, against rule 2. For now Tab stops short, at `repor‸.txt`. Going all the way would take an exception to rule 11.
 
 ## Rules that always hold
 1. A candidate that Tab inserts reads back as exactly that candidate, whatever characters it holds.
@@ -14,18 +14,25 @@ None.
 8. Tab never changes my line when my word starts inside an unread part.
 9. A literal candidate goes in with every special character protected, even one that I typed bare.
 10. Completing a piece leaves the head and tail of my word exactly as I typed them, and they still read back as they did.
+11. Tab only completes in the middle of my word if it isn't refused, and no candidate starts with the whole of any piece at the caret.
+12. A name that's finished from the middle reads back as exactly that candidate, so what was after my caret is neither lost nor doubled.
 
 ## Other rules
 With dividers, the rules on matching and writing a word apply to its piece alone.
 
-- The whole word is the prefix, wherever the caret is in it. So `do‸cu` becomes `documents`, and `ma‸.txt` doesn't match `main.txt`.
+- The whole word is tried first as a prefix, wherever the caret is in it, so `do‸cu` becomes `documents`. If nothing matches, the caret splits it into a front and a back, which a candidate has to start and end with, without overlap. So `ma‸.txt` becomes `main.txt`.
+- A character is in the front only if all that spells it is before the caret. An escape character that's ordinary spells itself, so the front of `"a\‸b"` is `a\`.
+- Several matches extend the front by what they share before their backs, or by the most of it after which the next press still finds them all. If they all start with the whole word by then, that press goes by the prefix.
+- The front isn't extended if the rewritten word would be refused, or its back would end somewhere else, as in `m‸' x` with its quote left open. The menu still opens.
+- The back is written again in the word's style, so `m‸'a b'c` becomes `mya\ bc`. But from a character that's meant to expand, it stays as a typed front would, so `/ho‸/$USER` becomes `/home/$USER`. What's inserted then takes the style of what comes before that character. If that takes a new quote, the whole back is quoted.
+- If the caret splits an unread part other than `${…}`, as in `"$(a‸)"`, nothing in the word is left to expand.
 - The menu always takes a second press, even if the first had nothing to insert.
 - When Tab rewrites a word, it quotes a special character that was typed bare, so `a*` becomes `a\*b`. One that's meant to expand, such as the `~` of `~/`, stays bare unless the candidate is literal.
 - Nothing is quoted for a shell's grammar. A file called `2`, completed directly before `>out`, reads as the redirection `2>out` while it's selected or once its space is removed. The same goes for a command called `if` or `a=b`.
 - Lines are joined before an unread part's opening is looked for, but an escape doesn't hide the newline that ends a comment. An escaped quote mark, backquote or bracket still makes a part run to the end.
 - A word that starts or ends halfway through a `((`, `$(` or `))` is inside that part. A `#` starts a word after any break, even the `)` of `$(a)#b`.
 - Parts can overlap, and each has its own end. Any may open inside a `$(` part. Inside `((`, `${` or `$[`, a `#`, `<<`, `((` or newline is ordinary. Inside a comment, backquotes or `$'`, everything is, except a `$(` in double quotes and the comment's newline.
-- Candidates match by prefix, without Unicode normalization. They keep the caller's order, and of those with the same text only the first counts.
+- Candidates match without Unicode normalization. They keep the caller's order, and of those with the same text only the first counts.
 - When case is ignored, the word takes the spelling of the first match.
 - A shared prefix doesn't end inside a flag, or between a letter and its accent.
 - A later mark closes an open quote, as in a shell, so nothing matches in `cp "my f‸ "backup dir"`. With no later mark, the word ends at the first break after the caret, so `"m‸y fi` becomes `"my file" fi`.
