@@ -10,6 +10,8 @@ pub type Word {
   internal readonly raw: List<Char>,
   internal readonly rest: List<Char>,
   internal readonly reading: Reading,
+  // How many characters of its unquoted text are spelled wholly before the caret.
+  internal readonly front_size: Size,
 }
 
 // Returns the word that the caret is in or touches, which is empty if there isn't one.
@@ -33,6 +35,12 @@ pub fn Word.at_caret(line: Line, quoting: Quoting) -> Word {
   }
 
   ending = line.after[..ending_size(quoting, line, reading.mode)]
+
+  // The reader only adds an ordinary escape character once it has seen what follows.
+  has_ordinary_escape = ending.first() is some(next)
+    and reader.step(quoting, reading.mode, next).effect is :add_after(_) | :add_only(_)
+  front_size = reading.text.size + if has_ordinary_escape { 1 } else { 0 }
+
   for index, char in ending {
     spec parsed = parse(quoting, line.before + ending[..index])
 
@@ -46,6 +54,7 @@ pub fn Word.at_caret(line: Line, quoting: Quoting) -> Word {
     raw: line.before[start..] + ending,
     rest: line.after[ending.size..],
     reading,
+    front_size,
   }
 }
 
@@ -96,6 +105,9 @@ fn ending_size(quoting: Quoting, line: Line, at_caret: Mode) -> Int {
 
 // Returns the word without its quoting. With no dividers, candidates are matched against this.
 pub fn Word.text(self) -> Text { Text.from_chars(@reading.text) }
+
+// Returns as much of that text as is spelled wholly before the caret, for finding candidates.
+pub fn Word.text_before_caret(self) -> Text { Text.from_chars(@reading.text[..@front_size]) }
 
 // Returns the byte offset at which the word starts, including any opening quote.
 pub fn Word.start(self) -> Int { lines.utf8_size(@lead) }

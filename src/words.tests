@@ -35,3 +35,22 @@ test "a word is a piece of the line that holds the caret" (
   expect word.lead + word.raw + word.rest == line.text().char_list()
   expect word.start() <= line.caret() <= word.end()
 }
+
+fn before_caret(marked: Str, quoting: Quoting = Quoting.posix()) -> Text {
+  Word.at_caret(line_of(marked), quoting).text_before_caret()
+}
+
+test "a character is before the caret only if all that spells it is" {
+  expect before_caret(each(`cat a\^ b`, `cat a^\ b`, `cat 'a'^b`, `cat "a\^$"`, "a\\^\nb")) == "a"
+  expect before_caret(`cat a\ ^b`) == "a "
+  expect before_caret("cc --in=s^-old/x.c") == "--in=s"
+  expect before_caret(each("cat ^.c", "cat '^.c'", "cat ^")) == ""
+  expect before_caret(`"a"^"b"`, Quoting.double_quotes()) == "a"
+  expect before_caret(`"a""^b"`, Quoting.double_quotes()) == `a"`
+}
+
+test "an ordinary escape character spells itself, and an unfinished one spells nothing" {
+  expect before_caret(each(`"a\^b"`, `'a\^b'`)) == `a\`
+  expect before_caret(`éa\^éb`, Dialect.mixed.quoting()) == `a\`
+  expect before_caret(each(`"a^\b"`, `"a\^`, `"a\^ b`, `a\^`)) == "a"
+}
