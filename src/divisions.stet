@@ -34,14 +34,15 @@ pub spec fn Division.has_piece(self, piece: Piece, case: Case, candidates: [Cand
   opaque
 
   head_size = piece.lead.size - @word.lead.size
-  text = parse(@quoting, piece.lead).text + piece.reading.text
+  text = parse(@quoting, piece.lead).text + piece.front()
   @can_start_at(head_size)
     and @ends_at(head_size + piece.raw.size, piece.divider)
     and every size in 0..=@word.raw.size {
       skipped = min(@parsed(size).text.size, text.size)
-      if @can_start_at(size) and matching.has_match(case, text[skipped..], candidates) {
-        text.size - skipped <= piece.reading.text.size
-          and matching.has_match(case, piece.reading.text, candidates)
+      if @can_start_at(size)
+          and matching.has_match(case, text[skipped..], piece.back(), candidates) {
+        text.size - skipped <= piece.front().size
+          and matching.has_match(case, piece.front(), piece.back(), candidates)
       }
     }
 }

@@ -75,12 +75,12 @@ fn extending_keeps_every_match(edit session: Session, line: Line, key: Key) -> P
   if reply.outcome is not :extended { return proof_only(true) }
 
   spec case = session.options.case
-  spec found = matching.distinct_matches(case, piece.reading.text, offered(key))
+  spec found = matching.distinct_matches(case, piece.front(), piece.back(), offered(key))
   spec is_literal = found.all(candidate => candidate.is_literal)
   spec longer = inserted(session, piece, reply.line)
   shared = matching.shared_prefix(
     session.options.case,
-    matching.matches(session.options.case, piece.reading.text, offered(key)),
+    matching.matches(session.options.case, piece.front(), piece.back(), offered(key)),
   )
 
   // Naming what was inserted keeps the search short.
@@ -92,7 +92,7 @@ fn extending_keeps_every_match(edit session: Session, line: Line, key: Key) -> P
       and (piece.has_tail() or read_back == head_of(session, piece) + longer)
       and writer.is_rewritten_as(session.quoting, piece, reply.line, longer, is_literal)
       and every candidate in offered(key) {
-        if matching.starts_with(case, candidate.text.char_list(), piece.reading.text) {
+        if matching.fits(case, candidate.text.char_list(), piece.front(), piece.back()) {
           matching.starts_with(case, candidate.text.char_list(), longer)
         }
       }
@@ -107,11 +107,17 @@ fn finished_word_reads_back(edit session: Session, line: Line, key: Key) -> Proo
   reply = handle(edit session, line, key)
   if reply.outcome is not :finished { return proof_only(true) }
 
-  spec found = matching.distinct_matches(session.options.case, piece.reading.text, offered(key))
+  spec found =
+    matching.distinct_matches(session.options.case, piece.front(), piece.back(), offered(key))
   proof_only(
     found.size == 1
       and offered(key).has(found[0])
-      and matching.starts_with(session.options.case, found[0].text.char_list(), piece.reading.text)
+      and matching.fits(
+        session.options.case,
+        found[0].text.char_list(),
+        piece.front(),
+        piece.back(),
+      )
       and suffixes.is_finished_with(session.quoting, piece, reply.line, found[0])
   )
 }

@@ -8,7 +8,8 @@ fn literal_matches_expose_nothing(edit session: Session, line: Line, key: Key) -
   claim result
 
   piece = piece_for(session, line, key)
-  spec found = matching.distinct_matches(session.options.case, piece.reading.text, offered(key))
+  spec found =
+    matching.distinct_matches(session.options.case, piece.front(), piece.back(), offered(key))
   reply = handle(edit session, line, key)
   if reply.outcome is not :finished | :extended { return proof_only(true) }
 

@@ -1,4 +1,6 @@
 // Candidates, which of them match a word, and how far they agree.
+//
+// Throughout, a candidate has to start with a `front` and end with a `back`, which is often empty.
 
 import unicode
 
@@ -34,28 +36,35 @@ fn common_size(case: Case, a: [Char], b: [Char]) -> Int {
   limit
 }
 
-fn is_match(case: Case, typed: [Char], text: Str) -> Bool {
-  claim result == starts_with(case, text.char_list(), typed)
+pub fn is_match(case: Case, front: [Char], back: [Char], text: [Char]) -> Bool {
+  claim result == fits(case, text, front, back)
 
-  common_size(case, typed, text.char_list()) == typed.size
+  front.size + back.size <= text.size
+    and common_size(case, front, text) == front.size
+    and common_size(case, back, text[text.size - back.size..]) == back.size
 }
 
-// Returns the candidates that start with `typed`, in order. Of those with the same text, only the
-// first is kept, so that a command that's in two folders still counts as one match.
-pub fn matches(case: Case, typed: [Char], candidates: [Candidate]) -> List<Candidate> {
+// Returns the candidates that match, in order. Of those with the same text, only the first is kept,
+// so that a command that's in two folders still counts as one match.
+pub fn matches(
+  case: Case,
+  front: [Char],
+  back: [Char],
+  candidates: [Candidate],
+) -> List<Candidate> {
   claim every kept in result {
-    candidates.has(kept) and starts_with(case, kept.text.char_list(), typed)
+    candidates.has(kept) and fits(case, kept.text.char_list(), front, back)
   }
 
-  claim has_every_match(case, typed, candidates, result)
-  claim result == distinct_matches(case, typed, candidates)
+  claim has_every_match(case, front, back, candidates, result)
+  claim result == distinct_matches(case, front, back, candidates)
 
   var seen = Set<Text>(), found = List<Candidate>()
   for candidate in candidates {
     invariant every text in seen { found.any(kept => kept.text == text) }
     invariant every kept in found { seen.has(kept.text) }
 
-    if is_match(case, typed, candidate.text) and not seen.has(candidate.text) {
+    if is_match(case, front, back, candidate.text.char_list()) and not seen.has(candidate.text) {
       seen.add(candidate.text)
       found.push(candidate)
     }
@@ -64,35 +73,42 @@ pub fn matches(case: Case, typed: [Char], candidates: [Candidate]) -> List<Candi
   found
 }
 
-// Returns which of `starts` is the first from which some candidate matches the rest of `typed`, or
-// else the last. They're positions in `typed`, in order.
-pub fn first_start(case: Case, typed: [Char], starts: [Size], candidates: [Candidate]) -> Int {
+// Returns which of `starts` is the first from which some candidate matches the rest of `front`, or
+// else the last. They're positions in `front`, in order.
+pub fn first_start(
+  case: Case,
+  front: [Char],
+  back: [Char],
+  starts: [Size],
+  candidates: [Candidate],
+) -> Int {
   proved require starts.size > 0 and starts.is_sorted()
-  proved require every start in starts { start <= typed.size }
+  proved require every start in starts { start <= front.size }
   claim 0 <= result < starts.size
-  claim result == starts.size - 1 or has_match(case, typed[starts[result]..], candidates)
-  claim every index in 0..result { not has_match(case, typed[starts[index]..], candidates) }
+  claim result == starts.size - 1 or has_match(case, front[starts[result]..], back, candidates)
+  claim every index in 0..result {
+    not has_match(case, front[starts[index]..], back, candidates)
+  }
 
   var first = starts.size - 1
   for tried, candidate in candidates {
     invariant 0 <= first < starts.size
 
     // It only moves left, to a start that has a match.
-    invariant first == starts.size - 1 or has_match(case, typed[starts[first]..], candidates)
+    invariant first == starts.size - 1 or has_match(case, front[starts[first]..], back, candidates)
 
     // No candidate so far matches from further left.
     invariant every index in 0..first {
-      not has_match(case, typed[starts[index]..], candidates[..tried])
+      not has_match(case, front[starts[index]..], back, candidates[..tried])
     }
 
     if first == 0 { break }
     text = candidate.text.char_list()
 
     // A word with many dividers mustn't slow down every candidate.
-    too_early = starts.partition_point(start => typed.size - start > text.size)
+    too_early = starts.partition_point(start => front.size - start > text.size)
     for index in too_early..first {
-      piece = typed[starts[index]..]
-      if common_size(case, piece, text) == piece.size {
+      if is_match(case, front[starts[index]..], back, text) {
         first = index
         break
       }
@@ -140,21 +156,32 @@ fn whole_graphemes(text: Str, char_count: Int) -> Int {
 }
 
 // What it means for a candidate to match a word.
+pub spec fn fits(case: Case, text: [Char], front: [Char], back: [Char]) -> Bool {
+  front.size + back.size <= text.size
+    and starts_with(case, text, front)
+    and starts_with(case, text[text.size - back.size..], back)
+}
+
 pub spec fn starts_with(case: Case, text: [Char], prefix: [Char]) -> Bool {
   prefix.size <= text.size
     and every i in 0..prefix.size { is_same_letter(case, prefix[i], text[i]) }
 }
 
-pub spec fn has_match(case: Case, typed: [Char], candidates: [Candidate]) -> Bool {
-  any candidate in candidates { starts_with(case, candidate.text.char_list(), typed) }
+pub spec fn has_match(case: Case, front: [Char], back: [Char], candidates: [Candidate]) -> Bool {
+  any candidate in candidates { fits(case, candidate.text.char_list(), front, back) }
 }
 
 // The candidates that match, in order, without those whose text has come up before.
-pub spec fn distinct_matches(case: Case, typed: [Char], candidates: [Candidate]) -> [Candidate] {
+pub spec fn distinct_matches(
+  case: Case,
+  front: [Char],
+  back: [Char],
+  candidates: [Candidate],
+) -> [Candidate] {
   last = candidates.last() else return []
-  earlier = distinct_matches(case, typed, candidates[..candidates.size - 1])
+  earlier = distinct_matches(case, front, back, candidates[..candidates.size - 1])
   is_repeat = earlier.any(kept => kept.text == last.text)
-  if starts_with(case, last.text.char_list(), typed) and not is_repeat {
+  if fits(case, last.text.char_list(), front, back) and not is_repeat {
     earlier + [last]
   } else {
     earlier
@@ -192,12 +219,13 @@ spec fn is_same_letter(case: Case, a: Char, b: Char) -> Bool {
 
 spec fn has_every_match(
   case: Case,
-  typed: [Char],
+  front: [Char],
+  back: [Char],
   candidates: [Candidate],
   found: [Candidate],
 ) -> Bool {
   every candidate in candidates {
-    if starts_with(case, candidate.text.char_list(), typed) {
+    if fits(case, candidate.text.char_list(), front, back) {
       found.any(kept => kept.text == candidate.text)
     }
   }

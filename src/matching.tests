@@ -1,7 +1,8 @@
 import ./helpers { candidates_of }
 
-fn matched(case: Case, typed: Str, texts: [Str]) -> Text {
-  matches(case, typed.char_list(), candidates_of(texts)).map(found => found.text).join(" ")
+fn matched(case: Case, front: Str, texts: [Str], back: Str = "") -> Text {
+  found = matches(case, front.char_list(), back.char_list(), candidates_of(texts))
+  found.map(candidate => candidate.text).join(" ")
 }
 
 fn shared(case: Case, texts: [Str]) -> Text {
@@ -12,6 +13,13 @@ test "matches keep their order, and lose their repeats" {
   expect matched(:sensitive, "ma", ["map", "m", "Make", "ma", "map", "ama"]) == "map ma"
   expect matched(:insensitive, "éc", ["École", "ecu", "éCU"]) == "École éCU"
   expect matched(:sensitive, "", ["b", "a"]) == "b a"
+}
+
+test "a match ends with the back, which doesn't overlap the front" {
+  names = ["aba", "abba", "abxba", "abbax", "xabba", "ABxBA", ""]
+  expect matched(:sensitive, "ab", names, "ba") == "abba abxba"
+  expect matched(:insensitive, "ab", names, "ba") == "abba abxba ABxBA"
+  expect matched(:sensitive, "", names, "bba") == "abba xabba"
 }
 
 test "the shared prefix is the longest that all have" {

@@ -22,10 +22,19 @@ pub type Piece {
   internal readonly divider: Char?,
   // Whether there's a tail, and the piece holds an unread part.
   internal readonly has_part_before_tail: Bool,
+  // How many characters of its text are its back. It has none unless the caret splits it.
+  internal readonly back_size: Size,
 }
+  claim @back_size <= @reading.text.size
   claim if @has_part_before_tail { @divider is not none }
 
 pub fn Piece.has_tail(self) -> Bool { @divider is not none }
+
+// Returns the text that a candidate has to start with.
+pub fn Piece.front(self) -> [Char] { @reading.text[..@reading.text.size - @back_size] }
+
+// Returns the text that a candidate has to end with.
+pub fn Piece.back(self) -> [Char] { @reading.text[@reading.text.size - @back_size..] }
 
 // Returns how many typed characters the tail's first divider takes up, with any escape on it.
 pub fn Piece.divider_size(self) -> Int {
@@ -62,7 +71,7 @@ pub fn Piece.at_caret(
 
   Bounds { starts, end, divider } = Bounds.find(quoting, dividers, line, word)
   text = word.reading.text[..end.text_size]
-  start = starts[matching.first_start(case, text, starts.map(cut => cut.text_size), candidates)]
+  start = starts[matching.first_start(case, text, [], starts.map(cut => cut.text_size), candidates)]
   lead = word.lead + word.raw[..start.raw_size]
   raw = word.raw[start.raw_size..end.raw_size]
   has_part_before_tail = divider is not none and unread.coverage(quoting, lead, raw).has(true)
@@ -74,6 +83,7 @@ pub fn Piece.at_caret(
     start_mode: start.mode,
     divider,
     has_part_before_tail,
+    back_size: 0,
   }
 }
 

@@ -11,7 +11,8 @@ fn the_matches_decide_a_press(edit session: Session, line: Line, key: Key) -> Pr
   if key is :arrow(_, _) or open_menu(session, line) is not none { return proof_only(true) }
   is_second_press = line == session.line and session.phase is :ready_to_list
   piece = piece_for(session, line, key)
-  spec found = matching.distinct_matches(session.options.case, piece.reading.text, offered(key))
+  spec found =
+    matching.distinct_matches(session.options.case, piece.front(), piece.back(), offered(key))
   reply = handle(edit session, line, key)
   if unread.is_refused(session.quoting, session.word(line)) {
     return proof_only(reply.outcome is :refused and reply.line == line and reply.menu is none)
@@ -54,8 +55,8 @@ fn the_whole_shared_prefix_goes_in(
   if unread.is_refused(session.quoting, session.word(line)) { return proof_only(true) }
   spec case = session.options.case
   piece = piece_for(session, line, key)
-  typed = piece.reading.text
-  spec found = matching.distinct_matches(case, typed, offered(key))
+  typed = piece.front()
+  spec found = matching.distinct_matches(case, typed, piece.back(), offered(key))
   reply = handle(edit session, line, key)
   spec read_back = inserted(session, piece, reply.line)
   proof_only(

@@ -182,7 +182,7 @@ fn Session.press(edit self, line: Line, candidates: [Candidate], is_forward: Boo
 // Handles a press while the menu is closed.
 fn Session.complete(edit self, candidates: [Candidate]) -> Outcome {
   spec was = (old self).piece(old @line, (old self).word(old @line), candidates)
-  spec found = matching.distinct_matches(old @options.case, was.reading.text, candidates)
+  spec found = matching.distinct_matches(old @options.case, was.front(), was.back(), candidates)
 
   // The laws start from these, so that each needn't find the piece again.
   claim if result is not :refused {
@@ -192,7 +192,7 @@ fn Session.complete(edit self, candidates: [Candidate]) -> Outcome {
   claim if result is not :refused and found.size > 1 {
     shared = matching.shared_prefix(
       @options.case,
-      matching.matches(@options.case, was.reading.text, candidates),
+      matching.matches(@options.case, was.front(), was.back(), candidates),
     )
     (result is :extended) == (shared.size > was.reading.text.size)
       and (result is not :extended
@@ -230,7 +230,7 @@ fn Session.complete(edit self, candidates: [Candidate]) -> Outcome {
   }
 
   piece = @piece(@line, word, candidates)
-  matches = matching.matches(@options.case, piece.reading.text, candidates)
+  matches = matching.matches(@options.case, piece.front(), piece.back(), candidates)
   if matches.is_empty() {
     @phase = :idle
     return :no_match

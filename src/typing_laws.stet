@@ -76,7 +76,8 @@ fn a_finished_word_loses_just_its_suffix(
   claim result
 
   piece = piece_for(session, line, key)
-  spec found = matching.distinct_matches(session.options.case, piece.reading.text, offered(key))
+  spec found =
+    matching.distinct_matches(session.options.case, piece.front(), piece.back(), offered(key))
   reply = handle(edit session, line, key)
   if reply.outcome is not :finished { return proof_only(true) }
 
