@@ -1,47 +1,8 @@
 // Examples of completing one piece of a word.
 
-import completion { Candidate, Case, Line, Options, Outcome, Quoting, Reply, Session }
-import /src/helpers { line_of, marked }
-
-fn file(text: Str) -> Candidate { Candidate { text } }
-
-fn folder(text: Str, is_literal: Bool = false) -> Candidate {
-  Candidate { text, suffix: '/', is_literal }
-}
-
-// Stands in for a caller. Each key returns the line that it leaves.
-type Field { session: Session, candidates: List<Candidate>, reply: Reply }
-
-fn Field.new(
-  line: Str,
-  take candidates: List<Candidate>,
-  quoting: Quoting = Quoting.posix(),
-  dividers: Str = "=:,/",
-  case: Case = :sensitive,
-) -> Field {
-  var session = Session(quoting, Options { case, dividers })
-  reply = session.reset(line_of(line))
-  Field { session, candidates, reply }
-}
-
-fn Field.show(edit self, take reply: Reply) -> Text {
-  @reply = reply
-  marked(@reply.line)
-}
-
-fn Field.tab(edit self) -> Text { @show(@session.tab(@reply.line, @candidates)) }
-
-fn Field.accept(edit self) -> Text { @show(@session.accept(@reply.line)) }
-
-fn Field.cancel(edit self) -> Text { @show(@session.cancel(@reply.line)) }
-
-fn Field.remove_suffix(edit self) -> Text { @show(@session.remove_suffix(@reply.line)) }
-
-fn Field.type_char(edit self, char: Char) -> Text { @show(@session.type_char(@reply.line, char)) }
-
-fn Field.tabbed(take self) -> Text { @tab() }
-
-fn Field.outcome_of_tab(take self) -> Outcome { @session.tab(@reply.line, @candidates).outcome }
+import completion { Candidate, Outcome, Quoting }
+import /src/helpers { line_of }
+import ./fields { Field, file, folder }
 
 test "a piece starts after a divider" {
   expect Field(each("cc --out=bu^", "cc --out=^"), [folder("build")]).tabbed() == "cc --out=build/^"
