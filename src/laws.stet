@@ -35,7 +35,7 @@ fn open_menu(session: Session, line: Line) -> Menu? {
 
 // Returns the piece that a key would complete if the menu were closed.
 fn piece_for(session: Session, line: Line, key: Key) -> Piece {
-  session.piece(line, session.word(line), offered(key))
+  session.find(line, session.word(line), offered(key)).piece
 }
 
 fn offered(key: Key) -> [Candidate] {

@@ -47,7 +47,8 @@ data Cut { raw_size: Size = 0, text_size: Size = 0, mode: Mode = :bare }
 // Where a piece may start, from left to right, and where it ends, before any `divider`.
 data Bounds { starts: List<Cut>, end: Cut, divider: Char? = none }
 
-// Returns the longest piece at the caret that some candidate matches, or else the shortest.
+// Returns the longest piece at the caret that some candidate matches, or else the shortest. If it
+// `is_split`, its text after the caret is its back.
 pub fn Piece.at_caret(
   quoting: Quoting,
   dividers: [Char],
@@ -55,6 +56,7 @@ pub fn Piece.at_caret(
   word: Word,
   case: Case,
   candidates: [Candidate],
+  is_split: Bool = false,
 ) -> Piece {
   proved require word.is_whole(quoting)
   claim result.is_sound(quoting) and result.is_in(quoting, word)
@@ -71,7 +73,10 @@ pub fn Piece.at_caret(
 
   Bounds { starts, end, divider } = Bounds.find(quoting, dividers, line, word)
   text = word.reading.text[..end.text_size]
-  start = starts[matching.first_start(case, text, [], starts.map(cut => cut.text_size), candidates)]
+  front = if is_split { text[..word.front_size] } else { text }
+  back = text[front.size..]
+  offsets = starts.map(cut => cut.text_size)
+  start = starts[matching.first_start(case, front, back, offsets, candidates)]
   lead = word.lead + word.raw[..start.raw_size]
   raw = word.raw[start.raw_size..end.raw_size]
   has_part_before_tail = divider is not none and unread.coverage(quoting, lead, raw).has(true)
@@ -83,7 +88,7 @@ pub fn Piece.at_caret(
     start_mode: start.mode,
     divider,
     has_part_before_tail,
-    back_size: 0,
+    back_size: back.size,
   }
 }
 

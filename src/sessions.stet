@@ -77,7 +77,9 @@ pub fn Session.text_without_tail(self, line: Line) -> Text {
 }
 
 // Handles Tab. A lone match is finished at once. With several, the first press inserts what they
-// share, the second opens the menu, and later ones cycle through it.
+// share, the second opens the menu, and later ones cycle through it. If no candidate starts with
+// the word, it looks for those that start with what's before the caret and end with what's after
+// it.
 //
 // `candidates` may include ones that don't match. They aren't used while the menu is open.
 pub fn Session.tab(edit self, line: Line, candidates: [Candidate]) -> Reply {
@@ -181,7 +183,7 @@ fn Session.press(edit self, line: Line, candidates: [Candidate], is_forward: Boo
 
 // Handles a press while the menu is closed.
 fn Session.complete(edit self, candidates: [Candidate]) -> Outcome {
-  spec was = (old self).piece(old @line, (old self).word(old @line), candidates)
+  spec was = (old self).find(old @line, (old self).word(old @line), candidates).piece
   spec found = matching.distinct_matches(old @options.case, was.front(), was.back(), candidates)
 
   // The laws start from these, so that each needn't find the piece again.
@@ -229,8 +231,7 @@ fn Session.complete(edit self, candidates: [Candidate]) -> Outcome {
     return :refused
   }
 
-  piece = @piece(@line, word, candidates)
-  matches = matching.matches(@options.case, piece.front(), piece.back(), candidates)
+  Found { piece, matches } = @find(@line, word, candidates)
   if matches.is_empty() {
     @phase = :idle
     return :no_match
@@ -242,7 +243,7 @@ fn Session.complete(edit self, candidates: [Candidate]) -> Outcome {
   }
 
   shared = matching.shared_prefix(@options.case, matches)
-  if shared.size > piece.reading.text.size {
+  if piece.back_size == 0 and shared.size > piece.reading.text.size {
     is_literal = matches.all(candidate => candidate.is_literal)
     @line = writer.extend(@quoting, piece, shared, is_literal)
     @phase = :ready_to_list
@@ -258,15 +259,31 @@ fn Session.complete(edit self, candidates: [Candidate]) -> Outcome {
   :ambiguous
 }
 
-fn Session.piece(self, line: Line, word: Word, candidates: [Candidate]) -> Piece {
+data Found { piece: Piece, matches: List<Candidate> }
+
+// Finds the piece to complete. The caret only splits it if nothing matches otherwise.
+fn Session.find(self, line: Line, word: Word, candidates: [Candidate]) -> Found {
+  proved require word.is_whole(@quoting)
+
+  whole = @search(line, word, candidates, false)
+  if not whole.matches.is_empty() { return whole }
+
+  text = pieces.text_without_tail(@quoting, @options.dividers.char_list(), line, word)
+  if text.size == word.front_size { whole } else { @search(line, word, candidates, true) }
+}
+
+fn Session.search(self, line: Line, word: Word, candidates: [Candidate], is_split: Bool) -> Found {
   proved require word.is_whole(@quoting)
 
   spec is_unread = unread.coverage(@quoting, word.lead, word.raw)
   spec division = Division.of(@quoting, @options.dividers.char_list(), line, word, is_unread)
 
-  claim division.has_piece(result, @options.case, candidates)
+  claim division.has_piece(result.piece, @options.case, candidates)
 
-  Piece.at_caret(@quoting, @options.dividers.char_list(), line, word, @options.case, candidates)
+  dividers = @options.dividers.char_list()
+  piece = Piece.at_caret(@quoting, dividers, line, word, @options.case, candidates, is_split)
+  matches = matching.matches(@options.case, piece.front(), piece.back(), candidates)
+  Found { piece, matches }
 }
 
 fn Session.finish(edit self, piece: Piece, candidate: Candidate) {

@@ -31,6 +31,8 @@ pub fn Field.show(edit self, take reply: Reply) -> Text {
 
 pub fn Field.tab(edit self) -> Text { @show(@session.tab(@reply.line, @candidates)) }
 
+pub fn Field.back_tab(edit self) -> Text { @show(@session.back_tab(@reply.line, @candidates)) }
+
 pub fn Field.accept(edit self) -> Text { @show(@session.accept(@reply.line)) }
 
 pub fn Field.cancel(edit self) -> Text { @show(@session.cancel(@reply.line)) }

@@ -1,0 +1,73 @@
+// Examples of completing in the middle of a name.
+
+import completion { Candidate, Quoting }
+import /src/helpers { candidates_of }
+import ./fields { Field, file, folder }
+
+// A field with no dividers, whose candidates are files.
+fn plain(line: Str, names: [Str], quoting: Quoting = Quoting.posix()) -> Field {
+  Field(line, candidates_of(names), quoting, "")
+}
+
+test "what's after the caret tells two names apart" {
+  names = ["main.txt", "main.c"]
+  expect plain("cat ma^.txt", names).tabbed() == "cat main.txt ^"
+  expect plain("cat ^.c -n", names).tabbed() == "cat main.c ^-n"
+  expect plain(each("cat ma^.h", "cat ma^.tx"), names).outcome_of_tab() == :no_match
+  expect plain("cat # ma^.txt", names).outcome_of_tab() == :refused
+}
+
+test "a match for the whole word comes first" {
+  expect plain("cat do^c", ["do.c", "docs"]).tabbed() == "cat docs ^"
+  expect plain("cat do^c", ["do.c"]).tabbed() == "cat do.c ^"
+}
+
+test "the front and the back don't overlap" {
+  expect plain("cat ab^ba", ["aba"]).outcome_of_tab() == :no_match
+  expect plain("cat ab^ba", ["abxba"]).tabbed() == "cat abxba ^"
+}
+
+test "a character whose spelling the caret splits is in the back" {
+  expect plain(`cat a\^ b`, ["ax b"]).tabbed() == `cat ax\ b ^`
+  expect plain(`cat "a"^"b"`, [`ax"b`], Quoting.double_quotes()).tabbed() == `cat "ax""b" ^`
+  expect plain(`cat "a\^b"`, [`a\xb`, `ax\b`]).tabbed() == `cat "a\\xb" ^`
+}
+
+test "the back stops where the tail begins" {
+  var field = Field("cc --in=s^-old/x.c", [folder("src-new"), folder("src-old")])
+  expect field.session.word(field.reply.line).text_before_caret() == "--in=s"
+  expect field.tab() == "cc --in=src-old/^x.c"
+  expect Field("s^-old/x.c", [file("src-old/x.c")]).outcome_of_tab() == :no_match
+}
+
+test "every start is tried with the whole piece, and then again in the same order" {
+  expect Field("a=b^c", candidates_of(["a=bxc", "bcd"])).tabbed() == "a=bcd ^"
+  expect Field("a=b^c", candidates_of(["byc", "a=bxc"])).tabbed() == "a=bxc ^"
+  expect Field("a=b^c", candidates_of(["byc", "a=bxd"])).tabbed() == "a=byc ^"
+}
+
+test "the back's case is ignored and corrected like the front's" {
+  expect Field("cat ma^.TXT", [file("Main.txt")], dividers: "", case: :insensitive).tabbed()
+    == "cat Main.txt ^"
+  expect plain(each("cat ma^.TXT", "cat Ma^.TXT"), ["Main.txt"]).outcome_of_tab() == :no_match
+}
+
+test "a special character is quoted on both sides of the caret" {
+  expect plain("rm a*^?.c", ["a*b?.c"]).tabbed() == `rm a\*b\?.c ^`
+  expect Field("rm ~^~", [folder("~a~", true)]).tabbed() == `rm \~a\~/^`
+}
+
+test "a selection replaces the whole piece, and has its suffix as usual" {
+  var field = Field("cd '^-old' x", [folder("a-old"), folder("a-new"), folder("b-old")])
+  expect field.tab() == "cd '^-old' x" and field.reply.outcome is :ambiguous
+  expect field.tab() == "cd '^-old' x" and field.reply.outcome is :listed
+  expect field.back_tab() == "cd 'b-old'^ x"
+  expect field.accept() == "cd 'b-old/^' x"
+  expect field.remove_suffix() == "cd 'b-old'^ x"
+}
+
+test "Shift-Tab completes in the middle too" {
+  var field = plain("cat ma^.txt", ["main.txt"])
+  expect field.back_tab() == "cat main.txt ^"
+  expect field.type_char(';') == "cat main.txt;^"
+}
