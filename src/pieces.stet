@@ -24,8 +24,11 @@ pub type Piece {
   internal readonly has_part_before_tail: Bool,
   // How many characters of its text are its back. It has none unless the caret splits it.
   internal readonly back_size: Size,
+  // How many typed characters may stay ahead of what's inserted. With no back, they all may.
+  internal readonly keepable_size: Size,
 }
   claim @back_size <= @reading.text.size
+  claim if @back_size == 0 { @keepable_size == @raw.size }
   claim if @has_part_before_tail { @divider is not none }
 
 pub fn Piece.has_tail(self) -> Bool { @divider is not none }
@@ -80,6 +83,12 @@ pub fn Piece.at_caret(
   lead = word.lead + word.raw[..start.raw_size]
   raw = word.raw[start.raw_size..end.raw_size]
   has_part_before_tail = divider is not none and unread.coverage(quoting, lead, raw).has(true)
+  keepable_size = if back.is_empty() {
+    raw.size
+  } else {
+    unread.safe_size(quoting, lead, line.before[lead.size..])
+  }
+
   Piece {
     lead,
     raw,
@@ -89,6 +98,7 @@ pub fn Piece.at_caret(
     divider,
     has_part_before_tail,
     back_size: back.size,
+    keepable_size,
   }
 }
 

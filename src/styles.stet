@@ -88,17 +88,19 @@ pub spec fn keeps_typing(
 // Whether `text` continues the piece, and the only syntax that was typed in it is meant to expand
 // and is directly followed by a character of the piece's text, like the ~ of ~/.
 pub spec fn can_stay(quoting: Quoting, piece: Piece, text: [Char], is_literal: Bool) -> Bool {
-  piece.reading.text.is_prefix_of(text) and every index in 0..piece.raw.size {
-    mode = parse(quoting, piece.lead + piece.raw[..index]).mode
-    if is_syntax(quoting, mode, piece.raw[index]) {
-      not is_literal
-        and quoting.is_expanded(piece.raw[index])
-        and piece.raw.get(index + 1) is some(next)
-        and not quoting.is_mark(next)
-        and quoting.escape != next
-        and not escapes_after_quote(quoting, piece.lead + piece.raw)
+  piece.back_size == 0
+    and piece.reading.text.is_prefix_of(text)
+    and every index in 0..piece.raw.size {
+      mode = parse(quoting, piece.lead + piece.raw[..index]).mode
+      if is_syntax(quoting, mode, piece.raw[index]) {
+        not is_literal
+          and quoting.is_expanded(piece.raw[index])
+          and piece.raw.get(index + 1) is some(next)
+          and not quoting.is_mark(next)
+          and quoting.escape != next
+          and not escapes_after_quote(quoting, piece.lead + piece.raw)
+      }
     }
-  }
 }
 
 // Whether `chars` end with a closing quote and an unfinished escape. More text would go outside
@@ -123,7 +125,7 @@ pub spec fn keeps_ended_names(quoting: Quoting, piece: Piece, chars: [Char], tex
 
 // Whether `text` continues the first `size` typed characters, in which a / has ended every name.
 pub spec fn is_past_names(quoting: Quoting, piece: Piece, text: [Char], size: Int) -> Bool {
-  if size < 0 or size > piece.raw.size { return false }
+  if size < 0 or size > min(piece.raw.size, piece.keepable_size) { return false }
   typed = piece.lead + piece.raw[..size]
   names_in(quoting, piece, typed) is :ended
     and parse(quoting, typed).mode is :bare | :quoted(_)

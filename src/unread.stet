@@ -51,6 +51,23 @@ pub fn coverage(quoting: Quoting, lead: [Char], chars: [Char]) -> List<Bool> {
   is_inside
 }
 
+// Returns how many of `chars` can stay as they are when they follow `lead`, and a name is inserted
+// after them. A part that's open there could run the name, so that stops short of the last
+// character of its opening. A ${ is let off, so that a variable can be completed.
+pub fn safe_size(quoting: Quoting, lead: [Char], chars: [Char]) -> Size {
+  claim result <= chars.size
+
+  if not quoting.is_posix { return chars.size }
+
+  var scan = Scan.of(quoting, lead), last_outside = 0
+  for index, char in chars {
+    if not scan.is_in_part() { last_outside = index }
+    scan.advance(quoting, char)
+  }
+
+  if scan.open.all(open => open.kind is :braces) { chars.size } else { last_outside }
+}
+
 // A `command` is a $( inside double quotes. Outside them, the reader follows one well enough.
 table Kind      | closer: Char? | bracket: Char? {
   comment       | '\n'          | none

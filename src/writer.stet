@@ -227,6 +227,9 @@ fn keepable(quoting: Quoting, piece: Piece, text: [Char], quote: Char?, is_liter
       }
     }
 
+    // What's inserted may begin as the back does, but the person didn't type it.
+    if index >= piece.keepable_size { break }
+
     mode = reading.mode
     start = reading.text.size
     effect = reading.advance(quoting, char)

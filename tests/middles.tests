@@ -71,3 +71,28 @@ test "Shift-Tab completes in the middle too" {
   expect field.back_tab() == "cat main.txt ^"
   expect field.type_char(';') == "cat main.txt;^"
 }
+
+test "what's inserted never borrows the syntax that was typed in the back" {
+  (line, text, expected) = each(
+    (`echo ^"$(a)"`, "$(a; reboot)$(a)", `echo "\$(a; reboot)`),
+    (`echo ^"$(a)"b`, "$(a\nreboot)$(a)b", "echo \"\\$(a\nreboot)"),
+    ("echo a^$x", "a$y$x", `echo a\$y`),
+    ("echo ^~/x", "~root/~/x", `echo \~root/`),
+  )
+
+  expect plain(line, [text], Quoting.posix("~$")).tabbed().starts_with(expected)
+}
+
+test "a command that the caret splits is quoted, so that what's inserted can't run" {
+  (line, text, expected) = each(
+    (`echo "$(a^)"`, "$(a; reboot)", `echo "\$(a; reboot)" ^`),
+    (`echo ~/"$V$(r^)"`, "~/$V$(reboot)", `echo ~/"$V\$(reboot)" ^`),
+    (`echo "${x:-$(r^)}"`, `${x:-$(reboot)}`, `echo "\${x:-\$(reboot)}" ^`),
+    (`echo "$[a^]"`, "$[a=1]", `echo "\$[a=1]" ^`),
+    ("echo `r^`", "`reboot`", "echo \\`reboot\\` ^"),
+    (`echo "${HO^}"`, `${HOME}`, `echo "${HOME}" ^`),
+    (`echo "$(pwd)/m^.c"`, "$(pwd)/main.c", `echo "$(pwd)/main.c" ^`),
+  )
+
+  expect plain(line, [text], Quoting.posix("~$`")).tabbed() == expected
+}
