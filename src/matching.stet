@@ -118,13 +118,14 @@ pub fn first_start(
   first
 }
 
-// Returns what all the candidates start with, as the first of them spells it.
-pub fn shared_prefix(case: Case, candidates: [Candidate]) -> List<Char> {
+// Returns what all the candidates start with, as the first of them spells it. That leaves out the
+// last `back_size` characters of each.
+pub fn shared_prefix(case: Case, candidates: [Candidate], back_size: Size = 0) -> List<Char> {
   require not candidates.is_empty()
   claim every candidate in candidates { starts_with(case, candidate.text.char_list(), result) }
   claim result.is_prefix_of(candidates[0].text.char_list())
   claim every size: Size {
-    if is_whole_shared_size(case, candidates, size) { result.size == size }
+    if is_whole_shared_size(case, candidates, back_size, size) { result.size == size }
   }
 
   first = candidates[0].text.char_list()
@@ -132,10 +133,11 @@ pub fn shared_prefix(case: Case, candidates: [Candidate]) -> List<Char> {
   for candidate in candidates {
     invariant 0 <= size <= first.size
     invariant every other: Size {
-      if all_share(case, candidates, other) { other <= size }
+      if all_share(case, candidates, back_size, other) { other <= size }
     }
 
-    size = common_size(case, first[..size], candidate.text.char_list())
+    text = candidate.text.char_list()
+    size = common_size(case, first[..size], text[..text.size - back_size])
   }
 
   // This waits until the size is known, since the proof can't follow the rounding of a longer one.
@@ -145,7 +147,7 @@ pub fn shared_prefix(case: Case, candidates: [Candidate]) -> List<Char> {
 }
 
 // Rounds a count of characters down, so that it doesn't split a flag or a letter from its accent.
-fn whole_graphemes(text: Str, char_count: Int) -> Int {
+pub fn whole_graphemes(text: Str, char_count: Int) -> Int {
   claim 0 <= result <= max(char_count, 0)
   claim if is_between_graphemes(text, char_count) { result == char_count }
 
@@ -188,19 +190,25 @@ pub spec fn distinct_matches(
   }
 }
 
-// Whether the candidates have exactly `size` characters in common, and a cut there would split
-// nothing that a person sees as one character.
-pub spec fn is_whole_shared_size(case: Case, candidates: [Candidate], size: Int) -> Bool {
-  all_share(case, candidates, size)
-    and not all_share(case, candidates, size + 1)
+// Whether the candidates have exactly `size` characters in common before their backs, and a cut
+// there would split nothing that a person sees as one character.
+pub spec fn is_whole_shared_size(
+  case: Case,
+  candidates: [Candidate],
+  back_size: Int,
+  size: Int,
+) -> Bool {
+  all_share(case, candidates, back_size, size)
+    and not all_share(case, candidates, back_size, size + 1)
     and every candidate in candidates { is_between_graphemes(candidate.text, size) }
 }
 
-spec fn all_share(case: Case, candidates: [Candidate], size: Int) -> Bool {
+spec fn all_share(case: Case, candidates: [Candidate], back_size: Int, size: Int) -> Bool {
   if candidates.size == 0 { return false }
   first = candidates[0].text.char_list()
   0 <= size <= first.size and every candidate in candidates {
-    starts_with(case, candidate.text.char_list(), first[..size])
+    text = candidate.text.char_list()
+    size + back_size <= text.size and starts_with(case, text, first[..size])
   }
 }
 

@@ -60,7 +60,7 @@ fn the_whole_shared_prefix_goes_in(
   reply = handle(edit session, line, key)
   spec read_back = inserted(session, piece, reply.line)
   proof_only(
-    if found.size > 1 and matching.is_whole_shared_size(case, found, size) {
+    if found.size > 1 and matching.is_whole_shared_size(case, found, piece.back_size, size) {
       (reply.outcome is :extended) == (size > typed.size)
         and (reply.outcome is not :extended or read_back == found[0].text.char_list()[..size])
     } else {

@@ -7,6 +7,7 @@ import ./divisions { Division }
 import ./lines { Line }
 import ./matching { Candidate, Case }
 import ./menus { Direction, Menu }
+import ./middles
 import ./pieces { Piece }
 import ./reader
 import ./styles
@@ -242,10 +243,8 @@ fn Session.complete(edit self, candidates: [Candidate]) -> Outcome {
     return :finished
   }
 
-  shared = matching.shared_prefix(@options.case, matches)
-  if piece.back_size == 0 and shared.size > piece.reading.text.size {
-    is_literal = matches.all(candidate => candidate.is_literal)
-    @line = writer.extend(@quoting, piece, shared, is_literal)
+  if @extension(piece, matches, candidates) is some(line) {
+    @line = line
     @phase = :ready_to_list
     return :extended
   }
@@ -266,10 +265,8 @@ fn Session.find(self, line: Line, word: Word, candidates: [Candidate]) -> Found 
   proved require word.is_whole(@quoting)
 
   whole = @search(line, word, candidates, false)
-  if not whole.matches.is_empty() { return whole }
-
-  text = pieces.text_without_tail(@quoting, @options.dividers.char_list(), line, word)
-  if text.size == word.front_size { whole } else { @search(line, word, candidates, true) }
+  if not whole.matches.is_empty() or @back(line, word).is_empty() { return whole }
+  @search(line, word, candidates, true)
 }
 
 fn Session.search(self, line: Line, word: Word, candidates: [Candidate], is_split: Bool) -> Found {
@@ -284,6 +281,59 @@ fn Session.search(self, line: Line, word: Word, candidates: [Candidate], is_spli
   piece = Piece.at_caret(@quoting, dividers, line, word, @options.case, candidates, is_split)
   matches = matching.matches(@options.case, piece.front(), piece.back(), candidates)
   Found { piece, matches }
+}
+
+// Returns the word's unquoted text from the caret to its tail.
+fn Session.back(self, line: Line, word: Word) -> List<Char> {
+  proved require word.is_whole(@quoting)
+
+  pieces.text_without_tail(@quoting, @options.dividers.char_list(), line, word)[word.front_size..]
+}
+
+// Returns the line with what the matches share inserted, or none if there's nothing to insert.
+fn Session.extension(self, piece: Piece, matches: [Candidate], candidates: [Candidate]) -> Line? {
+  proved require piece.is_sound(@quoting)
+
+  if piece.back_size > 0 { return @front_extension(piece, matches, candidates) }
+
+  shared = matching.shared_prefix(@options.case, matches)
+  if shared.size <= piece.reading.text.size { return none }
+  writer.extend(@quoting, piece, shared, matches.all(candidate => candidate.is_literal))
+}
+
+// The next press tries the whole piece first, and would finish report‸.txt as report.txt even
+// though report-2.txt matched too. So the front only grows as far as that press still finds every
+// match.
+fn Session.front_extension(
+  self,
+  piece: Piece,
+  matches: [Candidate],
+  candidates: [Candidate],
+) -> Line? {
+  proved require piece.is_sound(@quoting)
+
+  is_literal = matches.all(candidate => candidate.is_literal)
+  first = matches[0].text.char_list()
+  back = first[first.size - piece.back_size..]
+  var size = matching.shared_prefix(@options.case, matches, piece.back_size).size
+  while size > piece.front().size {
+    line = middles.extend(@quoting, piece, first[..size] + back, is_literal)
+    word = @word(line)
+
+    // It's the back's new spelling that does this, so a shorter front wouldn't help.
+    if unread.is_refused(@quoting, word) or @back(line, word) != back { return none }
+
+    next = @find(line, word, candidates).piece
+    keeps_matches = matches.all(candidate => {
+      matching.is_match(@options.case, next.front(), next.back(), candidate.text.char_list())
+    })
+
+    if next.lead == piece.lead and keeps_matches { return line }
+
+    size = matching.whole_graphemes(matches[0].text, size - 1)
+  }
+
+  none
 }
 
 fn Session.finish(edit self, piece: Piece, candidate: Candidate) {

@@ -96,3 +96,72 @@ test "a command that the caret splits is quoted, so that what's inserted can't r
 
   expect plain(line, [text], Quoting.posix("~$`")).tabbed() == expected
 }
+
+test "presses extend the front, open the menu, and then cycle" {
+  var field = plain("cat r^.txt", ["report-1.txt", "readme.md", "report-2.txt"])
+  expect field.tab() == "cat report-^.txt" and field.reply.outcome is :extended
+  expect field.tab() == "cat report-^.txt"
+  expect field.reply.menu is some(menu)
+    and menu.candidates() == candidates_of(["report-1.txt", "report-2.txt"])
+  expect field.tab() == "cat report-1.txt^"
+
+  var canceling = copy field
+  expect canceling.cancel() == "cat report-^.txt"
+  expect field.accept() == "cat report-1.txt ^"
+}
+
+test "a quote goes around both the front and the back, and typing carries on between them" {
+  (line, quoting, extended, finished) = each(
+    ("cat m^.txt", Quoting.posix(), `cat my\ file\ ^.txt`, `cat my\ file\ 2.txt ^`),
+    ("cat 'm^.txt'", Quoting.posix(), "cat 'my file ^.txt'", "cat 'my file 2.txt' ^"),
+    ("cat 'm^.txt -n", Quoting.posix(), "cat 'my file ^.txt -n", "cat 'my file 2.txt' ^-n"),
+    ("cat m^.txt", Quoting.double_quotes(), `cat "my file ^.txt"`, `cat "my file 2.txt" ^`),
+    ("m^.txt", Quoting.verbatim(), "my file ^.txt", "my file 2.txt^"),
+  )
+
+  var field = plain(line, ["my file 1.txt", "my file 2.txt"], quoting)
+  expect field.tab() == extended
+  _ = field.type_char('2')
+  expect field.tab() == finished
+}
+
+test "the caret stays inside the quote, beside a character that it can't hold" {
+  expect plain("'B^.c'", ["Bo'1.c", "Bo'2.c"]).tabbed() == `'Bo'\''^.c'`
+  expect plain(`'B^'\''s'`, ["Bo1's", "Bo2's"]).tabbed() == `'Bo^'\''s'`
+}
+
+test "extending corrects the case on both sides" {
+  names = candidates_of(["Report-1.Txt", "report-2.txt"])
+  expect Field("r^.TXT", names, case: :insensitive).tabbed() == "Report-^.Txt"
+}
+
+// Expects Tab to leave this line, and a second press to list the first two candidates.
+fn expect_both_listed(take field: Field, line: Str) {
+  expect field.tab() == line
+  expect field.tab() == line
+  expect field.reply.menu is some(menu) and menu.candidates() == field.candidates[..2]
+}
+
+test "the front never grows into a match's back" {
+  expect_both_listed(plain("a^b", ["axb", "axbb"]), "ax^b")
+  expect_both_listed(plain("^.c", ["a.c", "a.c.c"]), "a^.c")
+}
+
+test "the front stops short where the next press would lose a match" {
+  expect_both_listed(plain("r^.txt", ["report.txt", "report-2.txt"]), "repor^.txt")
+  expect_both_listed(plain("repor^.txt", ["report.txt", "report-2.txt"]), "repor^.txt")
+  expect_both_listed(plain("a^.c", ["abcd1.c", "abcd2.c", "abcd.cpp", "abc.cpp"]), "ab^.c")
+  expect_both_listed(plain("c^.c", ["cafe\u{301}.c", "cafe\u{301}s.c"]), "caf^.c")
+}
+
+test "it stops short where the next press would take another piece" {
+  expect_both_listed(Field("1^.log", candidates_of(["12:3.log", "12:4.log"])), "12:^.log")
+  expect_both_listed(Field("1^.log", candidates_of(["12:3.log", "12:4.log", ".logs"])), "12^.log")
+  expect_both_listed(Field("a=^z", candidates_of(["bc1z", "bc2z", "a=bczy"])), "a=b^z")
+}
+
+test "the front doesn't grow if the back would then end somewhere else" {
+  expect_both_listed(plain("m^' x", ["my1 x", "my2 x"]), "m^' x")
+  expect_both_listed(plain(`"m^!x -n`, ["my1!x", "my2!x"]), `"m^!x -n`)
+  expect_both_listed(Field("m^`a/b`", candidates_of(["my1`a/b`", "my2`a/b`"])), "m^`a/b`")
+}
