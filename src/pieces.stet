@@ -44,6 +44,31 @@ pub fn Piece.divider_size(self) -> Int {
   if @rest.first() == @divider { 1 } else { 2 }
 }
 
+// Returns the first `raw_size` typed characters, as a piece that ends its line. They read as
+// `reading`, which includes the front.
+pub fn Piece.cut_short(self, raw_size: Size, reading: Reading) -> Piece {
+  back_size = reading.text.size - @front().size
+  Piece {
+    lead: @lead,
+    raw: @raw[..raw_size],
+    rest: [],
+    reading,
+    start_mode: @start_mode,
+    divider: none,
+    has_part_before_tail: false,
+    back_size,
+    keepable_size: if back_size == 0 { raw_size } else { @keepable_size },
+  }
+}
+
+// Returns the piece with `start` changed to read as `text`, and with no back. `chars` is the new
+// line up to there.
+pub fn Piece.with_start(self, start: Piece, chars: [Char], text: [Char]) -> Piece {
+  raw = chars[@lead.size..] + @raw[start.raw.size..]
+  reading = Reading { mode: @reading.mode, text: text + @reading.text[start.reading.text.size..] }
+  Piece { ..self, back_size: 0, keepable_size: raw.size, raw, reading }
+}
+
 // A place in a word: after `raw_size` typed characters, and `text_size` unquoted ones.
 data Cut { raw_size: Size = 0, text_size: Size = 0, mode: Mode = :bare }
 

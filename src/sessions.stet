@@ -339,7 +339,8 @@ fn Session.front_extension(
 fn Session.finish(edit self, piece: Piece, candidate: Candidate) {
   proved require piece.is_sound(@quoting)
 
-  finished = suffixes.finish(@quoting, piece, candidate)
+  filled = middles.fill(@quoting, piece, candidate.text.char_list(), candidate.is_literal)
+  finished = suffixes.finish(@quoting, filled, candidate)
   @line = finished.line
   @phase = if finished.suffix is some(suffix) { :after_suffix(suffix) } else { :idle }
 }
@@ -349,5 +350,7 @@ fn Choice.line(self, quoting: Quoting) -> Line {
   proved require @piece.is_sound(quoting)
 
   candidate = @menu.selection() else return @origin
-  writer.finish(quoting, @piece, candidate.text.char_list(), candidate.is_literal)
+  text = candidate.text.char_list()
+  filled = middles.fill(quoting, @piece, text, candidate.is_literal)
+  writer.finish(quoting, filled, text, candidate.is_literal)
 }

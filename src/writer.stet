@@ -288,7 +288,7 @@ fn Kept.can_go_on(self, quoting: Quoting, text: [Char], quote: Char?) -> Bool {
 
 // Whether a character that was typed in this mode would act as syntax. Left as it is, the $ of "$
 // would turn a file called $(reboot) into a command.
-fn is_exposed(quoting: Quoting, mode: Mode, char: Char) -> Bool {
+pub fn is_exposed(quoting: Quoting, mode: Mode, char: Char) -> Bool {
   match mode {
     :after_quote(mark) if char == mark => false
     :bare | :after_quote(_) => quoting.is_special(char)

@@ -74,13 +74,13 @@ test "Shift-Tab completes in the middle too" {
 
 test "what's inserted never borrows the syntax that was typed in the back" {
   (line, text, expected) = each(
-    (`echo ^"$(a)"`, "$(a; reboot)$(a)", `echo "\$(a; reboot)`),
-    (`echo ^"$(a)"b`, "$(a\nreboot)$(a)b", "echo \"\\$(a\nreboot)"),
-    ("echo a^$x", "a$y$x", `echo a\$y`),
-    ("echo ^~/x", "~root/~/x", `echo \~root/`),
+    (`echo ^"$(a)"`, "$(a; reboot)$(a)", `echo "\$(a; reboot)$(a)" ^`),
+    (`echo ^"$(a)"b`, "$(a\nreboot)$(a)b", "echo \"\\$(a\nreboot)$(a)\"b ^"),
+    ("echo a^$x", "a$y$x", `echo a\$y$x ^`),
+    ("echo ^~/x", "~root/~/x", `echo \~root/~/x ^`),
   )
 
-  expect plain(line, [text], Quoting.posix("~$")).tabbed().starts_with(expected)
+  expect plain(line, [text], Quoting.posix("~$")).tabbed() == expected
 }
 
 test "a command that the caret splits is quoted, so that what's inserted can't run" {
@@ -164,4 +164,30 @@ test "the front doesn't grow if the back would then end somewhere else" {
   expect_both_listed(plain("m^' x", ["my1 x", "my2 x"]), "m^' x")
   expect_both_listed(plain(`"m^!x -n`, ["my1!x", "my2!x"]), `"m^!x -n`)
   expect_both_listed(Field("m^`a/b`", candidates_of(["my1`a/b`", "my2`a/b`"])), "m^`a/b`")
+}
+
+test "what's meant to expand in the back stays bare, unless the candidate is literal" {
+  (line, text, expanding, literal) = each(
+    ("ma^.txt~", "main.txt~", "main.txt~ ^", `main.txt\~ ^`),
+    ("/ho^/$USER/*", "/home/$USER/*", `/home/$USER/\* ^`, `/home/\$USER/\* ^`),
+    (`~/"r^.${E}"`, `~/r s.${E}`, `~/"r s.${E}" ^`, `"~/r s.\${E}" ^`),
+    (`'a^'$B"c"`, "a $Bc", `'a '$B"c" ^`, `'a'" \$Bc" ^`),
+    (`"$^$B"`, "$(reboot)$B", `"\$(reboot)$B" ^`, `"\$(reboot)\$B" ^`),
+    (`a^\$B`, "ax$B", `ax\$B ^`, `ax\$B ^`),
+    ("a^/$B", "a\n/$B", "'a\n/$B' ^", "'a\n/$B' ^"),
+  )
+
+  is_literal = each(false, true)
+  expect Field(line, [Candidate { text, is_literal }], Quoting.posix("~$"), "").tabbed()
+    == if is_literal { literal } else { expanding }
+}
+
+test "it stays bare through extending, the menu and a suffix" {
+  names: List<Candidate> = [folder("my 1/$USER", true), folder("my 2/$USER")]
+  var field = Field(`cd "m^/$USER"`, names, Quoting.posix("~$"), "")
+  for _ in 0..2 { expect field.tab() == `cd "my ^/$USER"` }
+  expect field.tab() == `cd "my 1/\$USER"^`
+  expect field.tab() == `cd "my 2/$USER"^`
+  expect field.accept() == `cd "my 2/$USER/^"`
+  expect field.remove_suffix() == `cd "my 2/$USER"^`
 }
