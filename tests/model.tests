@@ -3,6 +3,7 @@
 
 import completion { Candidate, Case, Line, Options, Outcome, Reply, Session }
 import /src/helpers { awkward }
+import /src/plain_middles { Found, Typed }
 import /src/plain_pieces
 import /src/plain_reader { Drawn, Rules, Split }
 import /src/plain_unread
@@ -161,18 +162,10 @@ fn Model.press(edit self, candidates: [Candidate], is_forward: Bool) {
     return @expect_line(reply, :refused, @line)
   }
 
-  @head = @heads().first_where(head => {
-    candidates.any(candidate => @fold(candidate.text).starts_with(@fold(was.last[head.size..])))
-  }) else ""
-
-  piece = was.last[@head.size..]
-
-  var matches = List<Candidate>()
-  for candidate in candidates {
-    is_new = matches.all(earlier => earlier.text != candidate.text)
-    if is_new and @fold(candidate.text).starts_with(@fold(piece)) { matches.push(candidate) }
-  }
-
+  front = plain_middles.text_before(@rules, @line.text(), @line.caret())
+  typed = Typed { case: @case, heads: @heads(), front, back: was.last[front.size..] }
+  Found { head, matches, is_split } = typed.find(candidates)
+  @head = head
   if matches.is_empty() {
     @phase = :idle
     return @expect_line(reply, :no_match, @line)
@@ -182,7 +175,13 @@ fn Model.press(edit self, candidates: [Candidate], is_forward: Bool) {
 
   var shared = copy matches[0].text
   while not matches.all(other => @fold(other.text).starts_with(@fold(shared))) { _ = shared.pop() }
-  if shared.size > piece.size {
+  if is_split {
+    first = matches[0].text
+    shared = (typed.longer_front(@rules, @dividers, candidates) else "")
+      + first[first.size - typed.back.size..]
+  }
+
+  if @head.size + shared.size > was.last.size {
     @expect_word(was, reply.line.text(), shared, was.is_open)
     @phase = :pressed_once
     @receive(reply, :extended)

@@ -1,7 +1,8 @@
 // Completes a piece with the caret anywhere in a drawn line, and judges each step by the plain
 // reader. model.tests has longer series of keys, but no tails.
 
-import completion { Candidate, Case, Line, Options, Quoting, Session }
+import completion { Candidate, Case, Line, Options, Quoting, Session, Word }
+import /src/plain_middles { Typed }
 import /src/plain_pieces { Divider }
 import /src/plain_reader { Drawn, Rules }
 import /src/plain_unread
@@ -56,16 +57,12 @@ fn Frame.expect_around(self, line: Line, inserted: Str) -> Int? {
 
 data Trial { dividers: Dividers, case: Case, start: u8, suffix: Suffix, is_literal: Bool }
 
-fn Trial.run(self, drawn: Drawn, quoting: Quoting, line: Line, added: Str) {
-  var session = Session(quoting, Options { case: @case, dividers: @dividers.chars })
+// Returns a frame for each place where the piece may start, in order.
+fn Trial.frames(self, drawn: Drawn, line: Line, word: Word) -> List<Frame> {
   rules = drawn.rules()
   text = line.text()
-  word = session.word(line)
   found = plain_pieces.dividers(rules, drawn is :posix, @dividers.chars, text[..word.end()])
   tail = found.first_where(divider => divider.at >= line.caret())
-  typed: Text = tail?.text else rules.split(text[..word.end()]).last
-  expect session.text_without_tail(line) == typed
-
   var frames: List<Frame> = [
     Frame { rules, line: text, lead: text[..word.start()], head: "", tail },
   ]
@@ -78,6 +75,19 @@ fn Trial.run(self, drawn: Drawn, quoting: Quoting, line: Line, added: Str) {
       tail,
     })
   }
+
+  frames
+}
+
+fn Trial.run(self, drawn: Drawn, quoting: Quoting, line: Line, added: Str) {
+  var session = Session(quoting, Options { case: @case, dividers: @dividers.chars })
+  rules = drawn.rules()
+  text = line.text()
+  word = session.word(line)
+  frames = @frames(drawn, line, word)
+  tail = frames[0].tail
+  typed: Text = tail?.text else rules.split(text[..word.end()]).last
+  expect session.text_without_tail(line) == typed
 
   // The candidates continue one of the pieces, but a longer one may match them too.
   stem = @fold(typed[frames[Int(@start) % frames.size].head.size..] + added + "z")
@@ -150,5 +160,85 @@ test "that holds in a shell, whatever is meant to expand" (
   line = Line.around_caret(text_of(before), text_of(after))
   for expanded in ["~", "~$", "~$`#\{}!"] {
     trial.run(:posix, Quoting.posix(expanded), line, text_of(added))
+  }
+}
+
+// What the candidates have after the text that they share, and before the back.
+table Middles     | first: Str | second: Str {
+  distinct        | "1"        | "2"
+  one_empty       | ""         | "2"
+  like_some_backs | "a"        | "aaB"
+}
+
+fn Trial.run_split(self, drawn: Drawn, expanded: Str, line: Line, added: Str, middles: Middles) {
+  quoting = if drawn is :posix { Quoting.posix(expanded) } else { drawn.quoting() }
+  var session = Session(quoting, Options { case: @case, dividers: @dividers.chars })
+  rules = drawn.rules()
+  text = line.text()
+  word = session.word(line)
+  front = plain_middles.text_before(rules, text[..word.end()], line.caret())
+  expect word.text_before_caret() == front
+
+  frames = @frames(drawn, line, word)
+  whole: Text = frames[0].tail?.text else rules.split(text[..word.end()]).last
+  heads = frames.map(frame => frame.head)
+  typed = Typed { case: @case, heads, front, back: whole[front.size..] }
+  stem = front[heads[Int(@start) % heads.size].size..] + added + "z"
+  names = ["{stem}{middles.first}{typed.back}", "{stem}{middles.second}{typed.back}", "{stem}3"]
+  candidates =
+    names.map(name => Candidate { text: @fold(name), suffix: none, is_literal: @is_literal })
+
+  first = session.tab(line, candidates)
+  if drawn is :posix and plain_unread.refuses(text, word.start(), word.end()) {
+    expect first.outcome is :refused and first.line == line
+    return
+  }
+
+  // `run` covers a piece that isn't split.
+  found = typed.find(candidates)
+  if not found.is_split { return }
+
+  frame = frames[heads.find(found.head) else panic("the head is one of those given")]
+  longer = typed.longer_front(rules, @dividers.chars, candidates)
+  has_part = drawn is :posix and text.bytes.any(byte => byte is '$' | '`' | '#')
+  if first.outcome is :extended {
+    grown = session.word(first.line).text_before_caret()
+    expect grown.size > front.size and first.line.text().starts_with(frame.lead)
+    expect session.text_without_tail(first.line) == grown + @fold(typed.back)
+    expect longer == grown[found.head.size..] or (has_part and expanded != "~")
+  } else {
+    // Only an unread part or an open quote can move the end of the back.
+    expect first.outcome is :ambiguous and first.line == line
+    expect longer is none or has_part or rules.split(text[..word.end()]).is_open
+  }
+
+  // The same press has to find them all in a session that doesn't remember the first.
+  var fresh = Session(quoting, Options { case: @case, dividers: @dividers.chars })
+  var listed = fresh.tab(first.line, candidates)
+  listed = fresh.tab(listed.line, candidates)
+  menu = listed.menu else panic("two presses open the menu")
+  expect found.matches.all(candidate => menu.candidates().has(candidate))
+
+  selected = fresh.tab(listed.line, []).line
+  _ = frame.expect_around(selected, menu.candidates()[0].text)
+  expect fresh.cancel(selected).line == listed.line
+
+  finished = fresh.tab(line, found.matches[..1])
+  expect finished.outcome is :finished
+  _ = frame.expect_around(finished.line, found.matches[0].text)
+}
+
+test "a piece is completed in its middle" (
+  trial: Trial,
+  drawn: Drawn,
+  before: Picks,
+  after: Picks,
+  added: Picks,
+  middles: Middles,
+) {
+  line = Line.around_caret(text_of(before), text_of(after))
+  trial.run_split(drawn, "~", line, text_of(added), middles)
+  for expanded in ["~", "~$", "~$`#\{}!"] {
+    trial.run_split(:posix, expanded, line, text_of(added), middles)
   }
 }
