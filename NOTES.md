@@ -25,7 +25,7 @@ With dividers, the rules on matching and writing a word apply to its piece alone
 - Several matches extend the front by what they share before their backs, or by the most of it after which the next press still finds them all. If they all start with the whole word by then, that press goes by the prefix.
 - The front isn't extended if the rewritten word would be refused, or its back would end somewhere else, as in `m‸' x` with its quote left open. The menu still opens.
 - The back is written again in the word's style, so `m‸'a b'c` becomes `mya\ bc`. But from a character that's meant to expand, it stays as a typed front would, so `/ho‸/$USER` becomes `/home/$USER`. What's inserted then takes the style of what comes before that character. If that takes a new quote, the whole back is quoted.
-- If the caret splits an unread part other than `${…}`, as in `"$(a‸)"`, that part is quoted, so that what's inserted can't run.
+- If the caret splits an unread part other than `${…}`, as in `"$(a‸)"`, that part is quoted, so that what's inserted can't run. So are backquotes anywhere in the front.
 - The menu always takes a second press, even if the first had nothing to insert.
 - When Tab rewrites a word, it quotes a special character that was typed bare, so `a*` becomes `a\*b`. One that's meant to expand, such as the `~` of `~/`, stays bare unless the candidate is literal.
 - Nothing is quoted for a shell's grammar. A file called `2`, completed directly before `>out`, reads as the redirection `2>out` while it's selected or once its space is removed. The same goes for a command called `if` or `a=b`.

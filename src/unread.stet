@@ -63,6 +63,9 @@ pub fn safe_size(quoting: Quoting, lead: [Char], chars: [Char]) -> Size {
   for index, char in chars {
     if not scan.is_in_part() { last_outside = index }
     scan.advance(quoting, char)
+
+    // The writer can't tell a closing backquote from an opening one, and might stop between them.
+    if scan.is_in(:backquotes) { break }
   }
 
   if scan.open.all(open => open.kind is :braces) { chars.size } else { last_outside }

@@ -39,6 +39,9 @@ const preludes: List<Text> = ["", "# a\necho ", "`pwd` $'\\\\' ", `"$(pwd)" ${x}
 // there.
 const expansions: List<Text> = [`"$(a/b $c \) d)e"`, `"${x:-a/b $c d}e"`, `"$[a/b + $c + d]e"`]
 
+// Words that hold a whole command, and go on with something else that expands.
+const commands: List<Text> = [`"$(true)$c"`, "`true`$c", "\"`true`$c\"", `"${x:-$(true)}$c"`]
+
 // The name doesn't hold what its command prints, so that echoing it isn't taken for running it.
 const command = "printf R%sN A >&2"
 
@@ -87,6 +90,32 @@ fn resists_attacks_on_a_piece(typed: Str, closing: Str) -> Bool {
   })
 }
 
+// The same for a name that's completed in the middle, with the caret at each place in the line.
+fn resists_attacks_in_the_middle(typed: Str) -> Bool {
+  for caret in 0..typed.size {
+    line = Line.around_caret("echo " + typed[..caret], typed[caret..])
+    for attack in attacks {
+      var session = Session(Quoting.posix("~$`"))
+      word = session.word(line)
+      front = word.text_before_caret()
+      back = word.text()[front.size..]
+      if back.is_empty() { continue }
+
+      // The second name begins as if the caret were further on, so it could reuse the back's
+      // syntax.
+      for stem in [front, front + back[..back.size / 2]] {
+        completed = session.tab(line, [Candidate { text: stem + attack + back }]).line
+        if completed != line and not is_harmless(completed.text()) {
+          Log.line("bash ran a name that was completed in the middle of {completed.text()}")
+          return false
+        }
+      }
+    }
+  }
+
+  true
+}
+
 fn main() -> u8 {
   if exec.which("bash") is none { return 0 }
 
@@ -118,6 +147,10 @@ fn main() -> u8 {
         failures += 1
       }
     }
+  }
+
+  for typed in contexts.map(((opening, closing)) => "{opening}m{closing}") + expansions + commands {
+    if not resists_attacks_in_the_middle(typed) { failures += 1 }
   }
 
   if failures == 0 { 0 } else { 1 }

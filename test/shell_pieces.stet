@@ -15,6 +15,17 @@ const frames: List<Frame> = [
   Frame { before: "'a b=", after: "", head: "a b=", tail: "" },
 ]
 
+const back = ".*$V"
+
+// Extends an empty front to `stem`, types a 2 after it, and finishes the name.
+fn Frame.completed_in_the_middle(self, stem: Str) -> Line {
+  pair = [1, 2].map(number => Candidate { text: "{stem}{number}{back}", is_literal: true })
+  var session = Session(Quoting.posix("~$"), Options { dividers: "=:,/" })
+  extended = session.tab(Line.around_caret(@before, back + @after), pair)
+  typed = session.type_char(extended.line, '2')
+  session.tab(typed.line, pair).line
+}
+
 fn Frame.is_kept(self) -> Bool {
   var script = "HOME=/home V=value\n", expected = ""
   for code in 1..128 {
@@ -25,6 +36,9 @@ fn Frame.is_kept(self) -> Bool {
         session.tab(Line.around_caret(@before, @after), [Candidate { text, is_literal: true }])
       script += "printf '<%s>' {reply.line.text()}\n"
       expected += "<{@head}{text}{@tail}>"
+
+      script += "printf '<%s>' {@completed_in_the_middle(text).text()}\n"
+      expected += "<{@head}{text}2{back}{@tail}>"
     }
   }
 

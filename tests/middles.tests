@@ -90,6 +90,7 @@ test "a command that the caret splits is quoted, so that what's inserted can't r
     (`echo "${x:-$(r^)}"`, `${x:-$(reboot)}`, `echo "\${x:-\$(reboot)}" ^`),
     (`echo "$[a^]"`, "$[a=1]", `echo "\$[a=1]" ^`),
     ("echo `r^`", "`reboot`", "echo \\`reboot\\` ^"),
+    ("echo `a`^b", "`a`\nreboot #b", "echo '`a`\nreboot #b' ^"),
     (`echo "${HO^}"`, `${HOME}`, `echo "${HOME}" ^`),
     (`echo "$(pwd)/m^.c"`, "$(pwd)/main.c", `echo "$(pwd)/main.c" ^`),
   )
