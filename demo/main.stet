@@ -1,5 +1,6 @@
 // A pretend shell prompt. It takes keys as arguments, and prints the screen after each one.
-// TAB, SHIFT-TAB, UP, DOWN, LEFT, RIGHT, ENTER and ESC are keys, and anything else is typed.
+// TAB, SHIFT-TAB, UP, DOWN, LEFT, RIGHT, ENTER and ESC are keys, and anything else is typed. With
+// no menu, LEFT and RIGHT move the caret.
 import completion { Candidate, Line, Options, Quoting, Reply, Session }
 
 const width = 40
@@ -36,13 +37,27 @@ fn candidates_for(word: Str) -> List<Candidate> {
 // Returns the path through its last /, if it has one.
 fn folder_of(path: Str) -> Str { path[..(path.find_last('/') else -1) + 1] }
 
+// Moves the caret by one character, unless it's at that end of the line.
+fn with_caret_moved(line: Line, is_forward: Bool) -> Line {
+  text = line.text()
+  var caret = line.caret()
+  if is_forward {
+    caret += text[caret..].first_chars(1).size
+  } else if text[..caret].char_list().last() is some(char) {
+    caret -= char.utf8_size()
+  }
+
+  Line.around_caret(text[..caret], text[caret..])
+}
+
 fn handle(edit session: Session, take shown: Reply, key: Str) -> Reply {
   line = shown.line
   match key {
-    "TAB" => session.tab(line, candidates_for(session.text_without_tail(line)))
-    "SHIFT-TAB" => session.back_tab(line, candidates_for(session.text_without_tail(line)))
+    "TAB" => session.tab(line, candidates_for(session.word(line).text_before_caret()))
+    "SHIFT-TAB" => session.back_tab(line, candidates_for(session.word(line).text_before_caret()))
     "UP" => session.move(line, :up, width)
     "DOWN" => session.move(line, :down, width)
+    "LEFT" | "RIGHT" if shown.menu is none => session.reset(with_caret_moved(line, key == "RIGHT"))
     "LEFT" => session.move(line, :left, width)
     "RIGHT" => session.move(line, :right, width)
     "ENTER" => if shown.menu is none { session.remove_suffix(line) } else { session.accept(line) }
