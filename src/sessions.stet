@@ -287,6 +287,7 @@ fn Session.search(self, line: Line, word: Word, candidates: [Candidate], is_spli
 fn Session.back(self, line: Line, word: Word) -> List<Char> {
   proved require word.is_whole(@quoting)
 
+  if word.front_size == word.reading.text.size { return [] }
   pieces.text_without_tail(@quoting, @options.dividers.char_list(), line, word)[word.front_size..]
 }
 
