@@ -38,6 +38,14 @@ fn piece_for(session: Session, line: Line, key: Key) -> Piece {
   session.find(line, session.word(line), offered(key)).piece
 }
 
+// Returns the piece that a candidate is written over. It's `piece` itself, unless that has a back
+// with something to expand. `middles.fill` says what's so of it then.
+fn filled(session: Session, piece: Piece, candidate: Candidate) -> Piece {
+  proved require piece.is_sound(session.quoting)
+
+  middles.fill(session.quoting, piece, candidate.text.char_list(), candidate.is_literal)
+}
+
 fn offered(key: Key) -> [Candidate] {
   if key is :tab(candidates) | :back_tab(candidates) { candidates } else { [] }
 }
@@ -67,12 +75,13 @@ fn the_word_has_its_real_extent(session: Session, line: Line) -> ProofOnly<Bool>
 }
 
 // Extending makes the piece longer, changes nothing else, and rules out no candidate that matched.
+// middle_laws.stet covers a piece with a back.
 fn extending_keeps_every_match(edit session: Session, line: Line, key: Key) -> ProofOnly<Bool> {
   claim result
 
   piece = piece_for(session, line, key)
   reply = handle(edit session, line, key)
-  if reply.outcome is not :extended { return proof_only(true) }
+  if reply.outcome is not :extended or piece.back_size > 0 { return proof_only(true) }
 
   spec case = session.options.case
   spec found = matching.distinct_matches(case, piece.front(), piece.back(), offered(key))
@@ -118,7 +127,12 @@ fn finished_word_reads_back(edit session: Session, line: Line, key: Key) -> Proo
         piece.front(),
         piece.back(),
       )
-      and suffixes.is_finished_with(session.quoting, piece, reply.line, found[0])
+      and suffixes.is_finished_with(
+        session.quoting,
+        filled(session, piece, found[0]),
+        reply.line,
+        found[0],
+      )
   )
 }
 
@@ -137,7 +151,13 @@ fn selection_reads_back(edit session: Session, line: Line, key: Key) -> ProofOnl
   read_back = session.word(reply.line).reading.text
   proof_only(
     (piece.has_tail() or read_back == head_of(session, piece) + text)
-      and writer.is_finished_as(session.quoting, piece, reply.line, text, selection.is_literal)
+      and writer.is_finished_as(
+        session.quoting,
+        filled(session, piece, selection),
+        reply.line,
+        text,
+        selection.is_literal,
+      )
   )
 }
 
@@ -150,11 +170,14 @@ fn a_press_keeps_the_quote(edit session: Session, line: Line, key: Key) -> Proof
   reply = handle(edit session, line, key)
   if reply.outcome is not :extended | :selected { return proof_only(true) }
 
-  piece = if session.phase is :choosing(choice) {
-    choice.piece
+  piece = if session.phase is :choosing(choice) and choice.menu.selection() is some(selection) {
+    filled(session, choice.piece, selection)
   } else {
     piece_for(session, line, key)
   }
+
+  // `middles.extend` has the claim for this, since the caret isn't at the piece's end.
+  if reply.outcome is :extended and piece.back_size > 0 { return proof_only(true) }
 
   spec text = inserted(session, piece, reply.line)
 
@@ -192,7 +215,7 @@ fn accepted_word_reads_back(edit session: Session) -> ProofOnly<Bool> {
   selection = choice.menu.selection() else return proof_only(true)
   text = selection.text.char_list()
   spec candidate = selection
-  spec piece = choice.piece
+  piece = filled(session, choice.piece, selection)
   accepted = session.accept(session.line)
   trimmed = session.remove_suffix(copy accepted.line)
   proof_only(

@@ -13,9 +13,18 @@ fn literal_matches_expose_nothing(edit session: Session, line: Line, key: Key) -
   reply = handle(edit session, line, key)
   if reply.outcome is not :finished | :extended { return proof_only(true) }
 
+  // The caret is then short of the piece's end, and middle_laws.stet covers all of it.
+  if reply.outcome is :extended and piece.back_size > 0 { return proof_only(true) }
+
   spec is_literal = found.all(candidate => candidate.is_literal)
   prove if reply.outcome is :finished {
-    found.size == 1 and suffixes.is_finished_with(session.quoting, piece, reply.line, found[0])
+    found.size == 1
+      and suffixes.is_finished_with(
+        session.quoting,
+        filled(session, piece, found[0]),
+        reply.line,
+        found[0],
+      )
   }
 
   prove if is_literal and reply.outcome is :finished { exposes_nothing(session, piece, reply.line) }

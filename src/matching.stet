@@ -123,6 +123,7 @@ pub fn first_start(
 pub fn shared_prefix(case: Case, candidates: [Candidate], back_size: Size = 0) -> List<Char> {
   require not candidates.is_empty()
   claim every candidate in candidates { starts_with(case, candidate.text.char_list(), result) }
+  claim every candidate in candidates { result.size + back_size <= candidate.text.char_list().size }
   claim result.is_prefix_of(candidates[0].text.char_list())
   claim every size: Size {
     if is_whole_shared_size(case, candidates, back_size, size) { result.size == size }
@@ -130,8 +131,9 @@ pub fn shared_prefix(case: Case, candidates: [Candidate], back_size: Size = 0) -
 
   first = candidates[0].text.char_list()
   var size = first.size
-  for candidate in candidates {
+  for index, candidate in candidates {
     invariant 0 <= size <= first.size
+    invariant every done in candidates[..index] { size + back_size <= done.text.char_list().size }
     invariant every other: Size {
       if all_share(case, candidates, back_size, other) { other <= size }
     }

@@ -28,7 +28,6 @@ pub type Piece {
   internal readonly keepable_size: Size,
 }
   claim @back_size <= @reading.text.size
-  claim if @back_size == 0 { @keepable_size == @raw.size }
   claim if @has_part_before_tail { @divider is not none }
 
 pub fn Piece.has_tail(self) -> Bool { @divider is not none }
@@ -47,7 +46,6 @@ pub fn Piece.divider_size(self) -> Int {
 // Returns the first `raw_size` typed characters, as a piece that ends its line. They read as
 // `reading`, which includes the front.
 pub fn Piece.cut_short(self, raw_size: Size, reading: Reading) -> Piece {
-  back_size = reading.text.size - @front().size
   Piece {
     lead: @lead,
     raw: @raw[..raw_size],
@@ -56,8 +54,8 @@ pub fn Piece.cut_short(self, raw_size: Size, reading: Reading) -> Piece {
     start_mode: @start_mode,
     divider: none,
     has_part_before_tail: false,
-    back_size,
-    keepable_size: if back_size == 0 { raw_size } else { @keepable_size },
+    back_size: reading.text.size - @front().size,
+    keepable_size: @keepable_size,
   }
 }
 
@@ -86,7 +84,7 @@ pub fn Piece.at_caret(
   candidates: [Candidate],
   is_split: Bool = false,
 ) -> Piece {
-  proved require word.is_whole(quoting)
+  proved require word.is_whole(quoting) and word.holds_caret(quoting, line)
   claim result.is_sound(quoting) and result.is_in(quoting, word)
 
   spec division =
@@ -95,6 +93,18 @@ pub fn Piece.at_caret(
   claim division.has_piece(result, case, candidates)
   claim text_without_tail(quoting, dividers, line, word)
     == parse(quoting, result.lead).text + result.reading.text
+  claim if is_split {
+    parse(quoting, result.lead).text.size + result.front().size == word.front_size
+  } else {
+    result.back_size == 0
+  }
+
+  claim if result.back_size == 0 {
+    result.keepable_size == result.raw.size
+  } else {
+    result.lead.size + result.keepable_size <= line.before.size
+  }
+
   claim if result.has_part_before_tail {
     unread.coverage(quoting, result.lead, result.raw).has(true)
   }
@@ -103,6 +113,10 @@ pub fn Piece.at_caret(
   text = word.reading.text[..end.text_size]
   front = if is_split { text[..word.front_size] } else { text }
   back = text[front.size..]
+  prove every cut in starts { cut.text_size <= word.front_size } by {
+    words.is_in_front(quoting, line, word, cut.raw_size)
+  }
+
   offsets = starts.map(cut => cut.text_size)
   start = starts[matching.first_start(case, front, back, offsets, candidates)]
   lead = word.lead + word.raw[..start.raw_size]
@@ -112,6 +126,16 @@ pub fn Piece.at_caret(
     raw.size
   } else {
     unread.safe_size(quoting, lead, line.before[lead.size..])
+  }
+
+  prove parse(quoting, lead).text + front[start.text_size..] == front
+  prove text[start.text_size..][..front.size - start.text_size] == front[start.text_size..]
+  prove text[start.text_size..][front.size - start.text_size..] == back
+  prove every cut in starts {
+    if matching.has_match(case, front[cut.text_size..], back, candidates) {
+      start.text_size <= cut.text_size
+        and matching.has_match(case, front[start.text_size..], back, candidates)
+    }
   }
 
   Piece {
@@ -233,6 +257,51 @@ spec fn ends_as(
       parsed.text == text and (rest[0] == char or is_escaped)
     }
   }
+}
+
+// Whether this is `piece` with all but its last `size` typed characters changed, and those read as
+// they did.
+internal spec fn Piece.ends_like(self, quoting: Quoting, piece: Piece, size: Int) -> Bool {
+  opaque
+
+  claim if result {
+    @has_place_of(piece) and 1 <= size <= min(@raw.size, piece.raw.size)
+  }
+
+  if size < 1 or size > min(@raw.size, piece.raw.size) { return false }
+  ending = piece.raw[piece.raw.size - size..]
+  was = piece.lead + piece.raw[..piece.raw.size - size]
+  now = @lead + @raw[..@raw.size - size]
+  skipped = parse(quoting, was).text.size
+  @has_place_of(piece)
+    and @raw[@raw.size - size..] == ending
+    and reader.goes_on_alike(quoting, was, now, ending[..1])
+    and parse(quoting, was).breaks == parse(quoting, piece.lead).breaks
+    and skipped <= parse(quoting, piece.lead).text.size + piece.reading.text.size
+    and parse(quoting, @lead).text + @reading.text
+      == parse(quoting, now).text
+        + (parse(quoting, piece.lead).text + piece.reading.text)[skipped..]
+}
+
+// Whether this has the same line around it as `piece`, and starts and ends in the same quotes.
+internal spec fn Piece.has_place_of(self, piece: Piece) -> Bool {
+  @lead == piece.lead
+    and @rest == piece.rest
+    and @divider == piece.divider
+    and @start_mode == piece.start_mode
+    and @reading.mode == piece.reading.mode
+}
+
+internal proof fn sound_if_it_ends_like(quoting: Quoting, filled: Piece, piece: Piece, size: Int) {
+  require piece.is_sound(quoting) and filled.ends_like(quoting, piece, size)
+  claim filled.is_sound(quoting)
+
+  ending = piece.raw[piece.raw.size - size..]
+  was = piece.lead + piece.raw[..piece.raw.size - size]
+  now = filled.lead + filled.raw[..filled.raw.size - size]
+  reader.stays_alike(quoting, was, now, ending, size)
+  prove was + ending[..size] == piece.lead + piece.raw
+  prove now + ending[..size] == filled.lead + filled.raw
 }
 
 // Whether the piece is in this word, and loses none of its line.

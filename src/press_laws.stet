@@ -25,7 +25,13 @@ fn the_matches_decide_a_press(edit session: Session, line: Line, key: Key) -> Pr
     match reply.outcome {
       :no_match => found.size == 0 and reply.line == line
       :finished => {
-        found.size == 1 and suffixes.is_finished_with(session.quoting, piece, reply.line, found[0])
+        found.size == 1
+          and suffixes.is_finished_with(
+            session.quoting,
+            filled(session, piece, found[0]),
+            reply.line,
+            found[0],
+          )
       }
       :extended => found.size > 1
       :ambiguous => found.size > 1 and reply.line == line and not is_second_press
@@ -43,6 +49,7 @@ fn the_matches_decide_a_press(edit session: Session, line: Line, key: Key) -> Pr
 }
 
 // If several matches share more than was typed, Tab inserts all of it, as the first one spells it.
+// With a back, it may have to stop short.
 fn the_whole_shared_prefix_goes_in(
   edit session: Session,
   line: Line,
@@ -55,6 +62,7 @@ fn the_whole_shared_prefix_goes_in(
   if unread.is_refused(session.quoting, session.word(line)) { return proof_only(true) }
   spec case = session.options.case
   piece = piece_for(session, line, key)
+  if piece.back_size > 0 { return proof_only(true) }
   typed = piece.front()
   spec found = matching.distinct_matches(case, typed, piece.back(), offered(key))
   reply = handle(edit session, line, key)

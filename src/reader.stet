@@ -143,3 +143,29 @@ pub proof fn text_only_grows(quoting: Quoting, lead: [Char], chars: [Char], size
     text_only_grows(quoting, lead, chars, size + 1)
   }
 }
+
+// Whether `more` does the same after `a` as after `b`: it ends in the same mode, passes the same
+// breaks, and adds the same text.
+pub spec fn goes_on_alike(quoting: Quoting, a: [Char], b: [Char], more: [Char]) -> Bool {
+  was = parse(quoting, a + more)
+  now = parse(quoting, b + more)
+  start = parse(quoting, a)
+  if now.mode != was.mode or now.breaks != was.breaks { return false }
+  if was.breaks > start.breaks { return now.text == was.text }
+
+  was.breaks == start.breaks
+    and start.text.size < was.text.size
+    and now.text == parse(quoting, b).text + was.text[start.text.size..]
+}
+
+pub proof fn stays_alike(quoting: Quoting, a: [Char], b: [Char], more: [Char], size: Int) {
+  require 1 <= size <= more.size and goes_on_alike(quoting, a, b, more[..1])
+  decreases size
+  claim goes_on_alike(quoting, a, b, more[..size])
+
+  if size > 1 {
+    stays_alike(quoting, a, b, more, size - 1)
+    parse_at(quoting, a, more, size - 1)
+    parse_at(quoting, b, more, size - 1)
+  }
+}

@@ -1,6 +1,6 @@
 // Decides what each key does, from what the keys before it did.
 
-part laws, literal_laws, piece_laws, press_laws, typing_laws
+part laws, literal_laws, middle_laws, piece_laws, press_laws, typing_laws
 
 import ./conventions { Quoting }
 import ./divisions { Division }
@@ -192,7 +192,7 @@ fn Session.complete(edit self, candidates: [Candidate]) -> Outcome {
     (result is :no_match) == (found.size == 0) and (result is :finished) == (found.size == 1)
   }
 
-  claim if result is not :refused and found.size > 1 {
+  claim if result is not :refused and found.size > 1 and was.back_size == 0 {
     shared = matching.shared_prefix(
       @options.case,
       matching.matches(@options.case, was.front(), was.back(), candidates),
@@ -210,8 +210,12 @@ fn Session.complete(edit self, candidates: [Candidate]) -> Outcome {
 
   claim if result is :finished and found.first() is some(only) {
     text = only.text.char_list()
-    suffixes.is_finished_with(@quoting, was, @line, only)
-      and (@phase is :after_suffix(_)) == suffixes.adds_suffix(@quoting, was, text, only.suffix)
+    suffixes.is_finished_with(
+      @quoting,
+      middles.fill(@quoting, was, text, only.is_literal),
+      @line,
+      only,
+    ) and (@phase is :after_suffix(_)) == suffixes.adds_suffix(@quoting, was, text, only.suffix)
   }
 
   claim if result is :finished and found.first() is some(only) and @phase is :after_suffix(suffix) {
@@ -219,7 +223,17 @@ fn Session.complete(edit self, candidates: [Candidate]) -> Outcome {
     only.suffix == suffix.char
       and suffix.is_before_tail == was.has_tail()
       and surroundings.are_kept(@quoting, was, suffix.without)
-      and writer.is_finished_as(@quoting, was, suffix.without, text, only.is_literal)
+      and writer.is_finished_as(
+        @quoting,
+        middles.fill(@quoting, was, text, only.is_literal),
+        suffix.without,
+        text,
+        only.is_literal,
+      )
+  }
+
+  claim if result is :extended and was.back_size > 0 {
+    is_front_extended(old self, was, found, @line)
   }
 
   claim if result is :extended | :finished { surroundings.are_kept(@quoting, was, @line) }
@@ -262,7 +276,14 @@ data Found { piece: Piece, matches: List<Candidate> }
 
 // Finds the piece to complete. The caret only splits it if nothing matches otherwise.
 fn Session.find(self, line: Line, word: Word, candidates: [Candidate]) -> Found {
-  proved require word.is_whole(@quoting)
+  proved require word.is_whole(@quoting) and word.holds_caret(@quoting, line)
+  claim result.piece.is_sound(@quoting) and result.piece.is_in(@quoting, word)
+  claim result.matches == matching.distinct_matches(
+    @options.case,
+    result.piece.front(),
+    result.piece.back(),
+    candidates,
+  )
 
   whole = @search(line, word, candidates, false)
   if not whole.matches.is_empty() or @back(line, word).is_empty() { return whole }
@@ -270,7 +291,7 @@ fn Session.find(self, line: Line, word: Word, candidates: [Candidate]) -> Found 
 }
 
 fn Session.search(self, line: Line, word: Word, candidates: [Candidate], is_split: Bool) -> Found {
-  proved require word.is_whole(@quoting)
+  proved require word.is_whole(@quoting) and word.holds_caret(@quoting, line)
 
   spec is_unread = unread.coverage(@quoting, word.lead, word.raw)
   spec division = Division.of(@quoting, @options.dividers.char_list(), line, word, is_unread)
@@ -312,6 +333,13 @@ fn Session.front_extension(
   candidates: [Candidate],
 ) -> Line? {
   proved require piece.is_sound(@quoting)
+  claim if result is some(line) { surroundings.are_kept(@quoting, piece, line) }
+  claim if result is some(line) { is_front_extended(self, piece, matches, line) }
+  claim if result is some(line) {
+    next = @find(line, @word(line), candidates).piece
+    not unread.is_refused(@quoting, @word(line))
+      and still_match(@options.case, matches, piece, next)
+  }
 
   is_literal = matches.all(candidate => candidate.is_literal)
   first = matches[0].text.char_list()

@@ -88,7 +88,7 @@ pub spec fn keeps_typing(
 // Whether `text` continues the piece, and the only syntax that was typed in it is meant to expand
 // and is directly followed by a character of the piece's text, like the ~ of ~/.
 pub spec fn can_stay(quoting: Quoting, piece: Piece, text: [Char], is_literal: Bool) -> Bool {
-  piece.back_size == 0
+  piece.keepable_size >= piece.raw.size
     and piece.reading.text.is_prefix_of(text)
     and every index in 0..piece.raw.size {
       mode = parse(quoting, piece.lead + piece.raw[..index]).mode
@@ -180,8 +180,10 @@ pub spec fn is_protected(quoting: Quoting, piece: Piece, chars: [Char], is_liter
   if chars.size <= piece.lead.size { return true }
   earlier = chars[..chars.size - 1]
   char = chars[chars.size - 1]
-  is_meant =
-    not is_literal and quoting.is_expanded(char) and chars.is_prefix_of(piece.lead + piece.raw)
+  is_meant = not is_literal
+    and quoting.is_expanded(char)
+    and chars.is_prefix_of(piece.lead + piece.raw)
+    and chars.size <= piece.lead.size + piece.keepable_size
   is_protected(quoting, piece, earlier, is_literal)
     and (is_ordinary(quoting, parse(quoting, earlier).mode, char) or is_meant)
 }

@@ -76,3 +76,47 @@ proof fn tail_reads_alike(quoting: Quoting, piece: Piece, written: [Char], size:
     reader.parse_at(quoting, piece.lead + piece.raw, piece.rest, 0)
   }
 }
+
+// What's kept around a filled piece is kept around the one that was typed.
+pub proof fn kept_if_it_ends_like(
+  quoting: Quoting,
+  filled: Piece,
+  piece: Piece,
+  size: Int,
+  line: Line,
+) {
+  require piece.is_sound(quoting) and filled.ends_like(quoting, piece, size)
+  require are_kept(quoting, filled, line)
+  claim are_kept(quoting, piece, line)
+
+  chars = line.before + line.after
+  written = chars[..chars.size - piece.rest.size]
+  if piece.has_tail() {
+    prove every count in piece.divider_size()..=piece.rest.size {
+      reads_alike(quoting, piece, written, piece.rest[..count])
+    } by {
+      prove filled.rest == piece.rest and filled.divider_size() == piece.divider_size()
+      prove reads_alike(quoting, filled, written, filled.rest[..count])
+      alike_if_it_ends_like(quoting, filled, piece, size, written, piece.rest[..count])
+    }
+  }
+}
+
+proof fn alike_if_it_ends_like(
+  quoting: Quoting,
+  filled: Piece,
+  piece: Piece,
+  size: Int,
+  written: [Char],
+  more: [Char],
+) {
+  require filled.ends_like(quoting, piece, size) and reads_alike(quoting, filled, written, more)
+  claim reads_alike(quoting, piece, written, more)
+
+  rest = piece.raw[piece.raw.size - size..] + more
+  was = piece.lead + piece.raw[..piece.raw.size - size]
+  now = filled.lead + filled.raw[..filled.raw.size - size]
+  reader.stays_alike(quoting, was, now, rest, rest.size)
+  prove was + rest[..rest.size] == piece.lead + piece.raw + more
+  prove now + rest[..rest.size] == filled.lead + filled.raw + more
+}

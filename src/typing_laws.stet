@@ -53,7 +53,7 @@ fn typing_keeps_the_selection(edit session: Session, char: Char) -> ProofOnly<Bo
       char != ' ' or session.quoting.is_break(' ')
     }
 
-  spec piece = choice.piece
+  piece = filled(session, choice.piece, selection)
   line = copy session.line
   reply = session.type_char(copy line, char)
   proof_only(
@@ -89,7 +89,15 @@ fn a_finished_word_loses_just_its_suffix(
 
   next = next_keys(session, reply.line, char)
   proof_only(
-    found.size == 1 and loses_just_its_suffix(session, piece, found[0], reply.line, char, next)
+    found.size == 1
+      and loses_just_its_suffix(
+        session,
+        filled(session, piece, found[0]),
+        found[0],
+        reply.line,
+        char,
+        next,
+      )
   )
 }
 
@@ -100,7 +108,7 @@ fn an_accepted_word_loses_just_its_suffix(edit session: Session, char: Char) -> 
   :choosing(choice) = session.phase else return proof_only(true)
   selection = choice.menu.selection() else return proof_only(true)
   spec candidate = selection
-  spec piece = choice.piece
+  piece = filled(session, choice.piece, selection)
   reply = session.accept(session.line)
   next = next_keys(session, reply.line, char)
   proof_only(loses_just_its_suffix(session, piece, candidate, reply.line, char, next))

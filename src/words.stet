@@ -20,6 +20,7 @@ pub fn Word.at_caret(line: Line, quoting: Quoting) -> Word {
   claim result.lead.size <= line.before.size and result.rest.size <= line.after.size
   claim result.is_whole(quoting) and is_lead_of(quoting, result.lead, line.before)
   claim is_word_end(quoting, line, line.after.size - result.rest.size)
+  claim result.holds_caret(quoting, line)
   claim if is_at_word_end(quoting, line) { result.reading.text == parse(quoting, line.before).text }
 
   var reading = Reading {}, start = 0
@@ -123,6 +124,33 @@ internal spec fn Word.is_whole(self, quoting: Quoting) -> Bool {
     and parsed.mode == @reading.mode
     and parsed.text == @reading.text
     and can_follow(quoting, @reading.mode, @rest)
+}
+
+// Whether this line's caret is in the word, and its front is all that's spelled before that.
+internal spec fn Word.holds_caret(self, quoting: Quoting, line: Line) -> Bool {
+  opaque
+
+  caret = line.before.size - @lead.size
+  if caret < 0 or caret > @raw.size { return false }
+  parsed = parse(quoting, line.before)
+  has_ordinary_escape = @raw.get(caret) is some(next)
+    and reader.step(quoting, parsed.mode, next).effect is :add_after(_) | :add_only(_)
+  line.before == @lead + @raw[..caret]
+    and @front_size == parsed.text.size + if has_ordinary_escape { 1 } else { 0 }
+}
+
+// What's typed before the caret reads as part of the front.
+internal proof fn is_in_front(quoting: Quoting, line: Line, word: Word, size: Int) {
+  require word.is_whole(quoting) and word.holds_caret(quoting, line)
+  require size == 0 or 0 <= size <= line.before.size - word.lead.size
+  claim size <= word.raw.size
+    and parse(quoting, word.lead + word.raw[..size]).text.size <= word.front_size
+
+  caret = line.before.size - word.lead.size
+  reader.breaks_only_grow(quoting, word.lead, word.raw, caret)
+  reader.breaks_only_grow(quoting, word.lead, word.raw[..caret], size)
+  reader.breaks_only_grow(quoting, word.lead, word.raw[..size], 0)
+  reader.text_only_grows(quoting, word.lead, word.raw[..caret], size)
 }
 
 internal spec fn is_between_words(quoting: Quoting, lead: [Char]) -> Bool {
