@@ -35,7 +35,7 @@ fn open_menu(session: Session, line: Line) -> Menu? {
 
 // Returns the piece that a key would complete if the menu were closed.
 fn piece_for(session: Session, line: Line, key: Key) -> Piece {
-  session.find(line, session.word(line), offered(key)).piece
+  searches.find(session.quoting, session.options, line, session.word(line), offered(key)).piece
 }
 
 // Returns the piece that a candidate is written over. It's `piece` itself, unless that has a back

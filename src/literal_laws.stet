@@ -29,7 +29,7 @@ fn literal_matches_expose_nothing(edit session: Session, line: Line, key: Key) -
 
   prove if is_literal and reply.outcome is :finished { exposes_nothing(session, piece, reply.line) }
   prove if is_literal and reply.outcome is :extended { exposes_nothing(session, piece, reply.line) }
-  prove if reply.outcome is :finished and session.phase is :after_suffix(suffix) {
+  prove if is_literal and reply.outcome is :finished and session.phase is :after_suffix(suffix) {
     text = found[0].text.char_list()
     writer.is_finished_as(session.quoting, piece, suffix.without, text, found[0].is_literal)
   }

@@ -13,7 +13,7 @@ fn a_whole_piece_comes_first(session: Session, line: Line, key: Key) -> ProofOnl
   spec case = session.options.case
   spec division =
     Division.of(session.quoting, session.options.dividers.char_list(), line, word, is_unread)
-  whole = session.search(line, word, offered(key), false).piece
+  whole = searches.search(session.quoting, session.options, line, word, offered(key), false).piece
   piece = piece_for(session, line, key)
   proof_only(
     whole.back_size == 0
@@ -44,29 +44,8 @@ fn extending_a_front_keeps_every_match(
   next = piece_for(session, reply.line, key)
   is_refused = unread.is_refused(session.quoting, session.word(reply.line))
   proof_only(
-    is_front_extended(session, piece, found, reply.line)
+    searches.is_front_extended(session.quoting, piece, found, reply.line)
       and not is_refused
-      and still_match(session.options.case, found, piece, next)
+      and searches.still_match(session.options.case, found, piece, next)
   )
-}
-
-// Whether the piece has grown, and has nothing exposed on either side of the caret if every match
-// is literal.
-spec fn is_front_extended(
-  session: Session,
-  piece: Piece,
-  matches: [Candidate],
-  line: Line,
-) -> Bool {
-  chars = middles.through_piece(piece, line)
-  reader.parse(session.quoting, chars).text.size
-      > head_of(session, piece).size + piece.reading.text.size
-    and (not matches.all(candidate => candidate.is_literal)
-      or styles.exposes_nothing(session.quoting, piece, chars))
-}
-
-spec fn still_match(case: Case, matches: [Candidate], piece: Piece, next: Piece) -> Bool {
-  next.lead == piece.lead and every candidate in matches {
-    matching.fits(case, candidate.text.char_list(), next.front(), next.back())
-  }
 }

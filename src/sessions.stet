@@ -10,6 +10,7 @@ import ./menus { Direction, Menu }
 import ./middles
 import ./pieces { Piece }
 import ./reader
+import ./searches { Found }
 import ./styles
 import ./suffixes { Suffix }
 import ./surroundings
@@ -184,7 +185,13 @@ fn Session.press(edit self, line: Line, candidates: [Candidate], is_forward: Boo
 
 // Handles a press while the menu is closed.
 fn Session.complete(edit self, candidates: [Candidate]) -> Outcome {
-  spec was = (old self).find(old @line, (old self).word(old @line), candidates).piece
+  spec was = searches.find(
+    old @quoting,
+    old @options,
+    old @line,
+    (old self).word(old @line),
+    candidates,
+  ).piece
   spec found = matching.distinct_matches(old @options.case, was.front(), was.back(), candidates)
 
   // The laws start from these, so that each needn't find the piece again.
@@ -233,7 +240,11 @@ fn Session.complete(edit self, candidates: [Candidate]) -> Outcome {
   }
 
   claim if result is :extended and was.back_size > 0 {
-    is_front_extended(old self, was, found, @line)
+    longer = @word(@line)
+    next = searches.find(@quoting, @options, @line, longer, candidates).piece
+    searches.is_front_extended(@quoting, was, found, @line)
+      and not unread.is_refused(@quoting, longer)
+      and searches.still_match(@options.case, found, was, next)
   }
 
   claim if result is :extended | :finished { surroundings.are_kept(@quoting, was, @line) }
@@ -246,7 +257,7 @@ fn Session.complete(edit self, candidates: [Candidate]) -> Outcome {
     return :refused
   }
 
-  Found { piece, matches } = @find(@line, word, candidates)
+  Found { piece, matches } = searches.find(@quoting, @options, @line, word, candidates)
   if matches.is_empty() {
     @phase = :idle
     return :no_match
@@ -257,7 +268,7 @@ fn Session.complete(edit self, candidates: [Candidate]) -> Outcome {
     return :finished
   }
 
-  if @extension(piece, matches, candidates) is some(line) {
+  if searches.extension(@quoting, @options, piece, matches, candidates) is some(line) {
     @line = line
     @phase = :ready_to_list
     return :extended
@@ -270,99 +281,6 @@ fn Session.complete(edit self, candidates: [Candidate]) -> Outcome {
 
   @phase = :ready_to_list
   :ambiguous
-}
-
-data Found { piece: Piece, matches: List<Candidate> }
-
-// Finds the piece to complete. The caret only splits it if nothing matches otherwise.
-fn Session.find(self, line: Line, word: Word, candidates: [Candidate]) -> Found {
-  proved require word.is_whole(@quoting) and word.holds_caret(@quoting, line)
-  claim result.piece.is_sound(@quoting) and result.piece.is_in(@quoting, word)
-  claim result.matches == matching.distinct_matches(
-    @options.case,
-    result.piece.front(),
-    result.piece.back(),
-    candidates,
-  )
-
-  whole = @search(line, word, candidates, false)
-  if not whole.matches.is_empty() or @back(line, word).is_empty() { return whole }
-  @search(line, word, candidates, true)
-}
-
-fn Session.search(self, line: Line, word: Word, candidates: [Candidate], is_split: Bool) -> Found {
-  proved require word.is_whole(@quoting) and word.holds_caret(@quoting, line)
-
-  spec is_unread = unread.coverage(@quoting, word.lead, word.raw)
-  spec division = Division.of(@quoting, @options.dividers.char_list(), line, word, is_unread)
-
-  claim division.has_piece(result.piece, @options.case, candidates)
-
-  dividers = @options.dividers.char_list()
-  piece = Piece.at_caret(@quoting, dividers, line, word, @options.case, candidates, is_split)
-  matches = matching.matches(@options.case, piece.front(), piece.back(), candidates)
-  Found { piece, matches }
-}
-
-// Returns the word's unquoted text from the caret to its tail.
-fn Session.back(self, line: Line, word: Word) -> List<Char> {
-  proved require word.is_whole(@quoting)
-
-  if word.front_size == word.reading.text.size { return [] }
-  pieces.text_without_tail(@quoting, @options.dividers.char_list(), line, word)[word.front_size..]
-}
-
-// Returns the line with what the matches share inserted, or none if there's nothing to insert.
-fn Session.extension(self, piece: Piece, matches: [Candidate], candidates: [Candidate]) -> Line? {
-  proved require piece.is_sound(@quoting)
-
-  if piece.back_size > 0 { return @front_extension(piece, matches, candidates) }
-
-  shared = matching.shared_prefix(@options.case, matches)
-  if shared.size <= piece.reading.text.size { return none }
-  writer.extend(@quoting, piece, shared, matches.all(candidate => candidate.is_literal))
-}
-
-// The next press tries the whole piece first, and would finish report‸.txt as report.txt even
-// though report-2.txt matched too. So the front only grows as far as that press still finds every
-// match.
-fn Session.front_extension(
-  self,
-  piece: Piece,
-  matches: [Candidate],
-  candidates: [Candidate],
-) -> Line? {
-  proved require piece.is_sound(@quoting)
-  claim if result is some(line) { surroundings.are_kept(@quoting, piece, line) }
-  claim if result is some(line) { is_front_extended(self, piece, matches, line) }
-  claim if result is some(line) {
-    next = @find(line, @word(line), candidates).piece
-    not unread.is_refused(@quoting, @word(line))
-      and still_match(@options.case, matches, piece, next)
-  }
-
-  is_literal = matches.all(candidate => candidate.is_literal)
-  first = matches[0].text.char_list()
-  back = first[first.size - piece.back_size..]
-  var size = matching.shared_prefix(@options.case, matches, piece.back_size).size
-  while size > piece.front().size {
-    line = middles.extend(@quoting, piece, first[..size] + back, is_literal)
-    word = @word(line)
-
-    // It's the back's new spelling that does this, so a shorter front wouldn't help.
-    if unread.is_refused(@quoting, word) or @back(line, word) != back { return none }
-
-    next = @find(line, word, candidates).piece
-    keeps_matches = matches.all(candidate => {
-      matching.is_match(@options.case, next.front(), next.back(), candidate.text.char_list())
-    })
-
-    if next.lead == piece.lead and keeps_matches { return line }
-
-    size = matching.whole_graphemes(matches[0].text, size - 1)
-  }
-
-  none
 }
 
 fn Session.finish(edit self, piece: Piece, candidate: Candidate) {

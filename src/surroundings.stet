@@ -92,12 +92,17 @@ pub proof fn kept_if_it_ends_like(
   chars = line.before + line.after
   written = chars[..chars.size - piece.rest.size]
   if piece.has_tail() {
+    prove filled.rest == piece.rest and filled.divider_size() == piece.divider_size()
+    prove every count in piece.divider_size()..=piece.rest.size {
+      reads_alike(quoting, filled, written, piece.rest[..count])
+    } by {
+      unfold are_kept_in(quoting, filled, chars)
+    }
+
     prove every count in piece.divider_size()..=piece.rest.size {
       reads_alike(quoting, piece, written, piece.rest[..count])
     } by {
-      prove filled.rest == piece.rest and filled.divider_size() == piece.divider_size()
-      prove reads_alike(quoting, filled, written, filled.rest[..count])
-      alike_if_it_ends_like(quoting, filled, piece, size, written, piece.rest[..count])
+      alike_if_it_ends_like(quoting, filled, piece, size, written, count)
     }
   }
 }
@@ -108,11 +113,14 @@ proof fn alike_if_it_ends_like(
   piece: Piece,
   size: Int,
   written: [Char],
-  more: [Char],
+  count: Int,
 ) {
-  require filled.ends_like(quoting, piece, size) and reads_alike(quoting, filled, written, more)
-  claim reads_alike(quoting, piece, written, more)
+  require filled.ends_like(quoting, piece, size) and 0 <= count <= piece.rest.size
+  claim if reads_alike(quoting, filled, written, piece.rest[..count]) {
+    reads_alike(quoting, piece, written, piece.rest[..count])
+  }
 
+  more = piece.rest[..count]
   rest = piece.raw[piece.raw.size - size..] + more
   was = piece.lead + piece.raw[..piece.raw.size - size]
   now = filled.lead + filled.raw[..filled.raw.size - size]
