@@ -40,10 +40,17 @@ fn piece_for(session: Session, line: Line, key: Key) -> Piece {
 
 // Returns the piece that a candidate is written over. It's `piece` itself, unless that has a back
 // with something to expand. `middles.fill` says what's so of it then.
-fn filled(session: Session, piece: Piece, candidate: Candidate) -> Piece {
+fn filled(quoting: Quoting, piece: Piece, candidate: Candidate) -> Piece {
+  proved require piece.is_sound(quoting)
+
+  middles.fill(quoting, piece, candidate.text.char_list(), candidate.is_literal)
+}
+
+fn filled_for_first_match(session: Session, piece: Piece, key: Key) -> Piece? {
   proved require piece.is_sound(session.quoting)
 
-  middles.fill(session.quoting, piece, candidate.text.char_list(), candidate.is_literal)
+  matches = matching.matches(session.options.case, piece.front(), piece.back(), offered(key))
+  filled(session.quoting, piece, try matches.first())
 }
 
 fn offered(key: Key) -> [Candidate] {
@@ -93,6 +100,7 @@ fn extending_keeps_every_match(edit session: Session, line: Line, key: Key) -> P
   )
 
   // Naming what was inserted keeps the search short.
+  prove found.size > 1
   prove writer.is_rewritten_as(session.quoting, piece, reply.line, shared, is_literal)
     and longer == shared
   read_back = session.word(reply.line).reading.text
@@ -118,6 +126,7 @@ fn finished_word_reads_back(edit session: Session, line: Line, key: Key) -> Proo
 
   spec found =
     matching.distinct_matches(session.options.case, piece.front(), piece.back(), offered(key))
+  over = filled_for_first_match(session, piece, key) else return proof_only(false)
   proof_only(
     found.size == 1
       and offered(key).has(found[0])
@@ -127,12 +136,7 @@ fn finished_word_reads_back(edit session: Session, line: Line, key: Key) -> Proo
         piece.front(),
         piece.back(),
       )
-      and suffixes.is_finished_with(
-        session.quoting,
-        filled(session, piece, found[0]),
-        reply.line,
-        found[0],
-      )
+      and suffixes.is_finished_with(session.quoting, over, reply.line, found[0])
   )
 }
 
@@ -148,16 +152,11 @@ fn selection_reads_back(edit session: Session, line: Line, key: Key) -> ProofOnl
   selection = menu.selection() else return proof_only(false)
   text = selection.text.char_list()
   spec piece = choice.piece
+  over = filled(session.quoting, choice.piece, selection)
   read_back = session.word(reply.line).reading.text
   proof_only(
     (piece.has_tail() or read_back == head_of(session, piece) + text)
-      and writer.is_finished_as(
-        session.quoting,
-        filled(session, piece, selection),
-        reply.line,
-        text,
-        selection.is_literal,
-      )
+      and writer.is_finished_as(session.quoting, over, reply.line, text, selection.is_literal)
   )
 }
 
@@ -171,7 +170,7 @@ fn a_press_keeps_the_quote(edit session: Session, line: Line, key: Key) -> Proof
   if reply.outcome is not :extended | :selected { return proof_only(true) }
 
   piece = if session.phase is :choosing(choice) and choice.menu.selection() is some(selection) {
-    filled(session, choice.piece, selection)
+    filled(session.quoting, choice.piece, selection)
   } else {
     piece_for(session, line, key)
   }
@@ -195,6 +194,17 @@ fn a_press_keeps_the_quote(edit session: Session, line: Line, key: Key) -> Proof
       and text == selection.text.char_list()
   }
 
+  spec found =
+    matching.distinct_matches(session.options.case, piece.front(), piece.back(), offered(key))
+  prove if reply.outcome is :extended { found.size > 1 }
+  if reply.outcome is :extended {
+    matches = matching.matches(session.options.case, piece.front(), piece.back(), offered(key))
+    shared = matching.shared_prefix(session.options.case, matches)
+    prove styles.keeps_style(session.quoting, piece, reply.line.before, shared) and text == shared
+  }
+
+  prove styles.keeps_style(session.quoting, piece, reply.line.before, text)
+
   spec began = styles.ending_quote(piece.reading.mode)
   spec mode = reader.parse(session.quoting, reply.line.before).mode
   proof_only(
@@ -215,7 +225,7 @@ fn accepted_word_reads_back(edit session: Session) -> ProofOnly<Bool> {
   selection = choice.menu.selection() else return proof_only(true)
   text = selection.text.char_list()
   spec candidate = selection
-  piece = filled(session, choice.piece, selection)
+  piece = filled(session.quoting, choice.piece, selection)
   accepted = session.accept(session.line)
   trimmed = session.remove_suffix(copy accepted.line)
   proof_only(

@@ -36,7 +36,11 @@ pub fn Piece.has_tail(self) -> Bool { @divider is not none }
 pub fn Piece.front(self) -> [Char] { @reading.text[..@reading.text.size - @back_size] }
 
 // Returns the text that a candidate has to end with.
-pub fn Piece.back(self) -> [Char] { @reading.text[@reading.text.size - @back_size..] }
+pub fn Piece.back(self) -> [Char] {
+  claim @front() + result == @reading.text and result.size == @back_size
+
+  @reading.text[@reading.text.size - @back_size..]
+}
 
 // Returns how many typed characters the tail's first divider takes up, with any escape on it.
 pub fn Piece.divider_size(self) -> Int {

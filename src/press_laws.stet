@@ -21,17 +21,12 @@ fn the_matches_decide_a_press(edit session: Session, line: Line, key: Key) -> Pr
   prove (reply.outcome is :no_match) == (found.size == 0)
   prove (reply.outcome is :finished) == (found.size == 1)
 
+  over = filled_for_first_match(session, piece, key) else piece
   proof_only(
     match reply.outcome {
       :no_match => found.size == 0 and reply.line == line
       :finished => {
-        found.size == 1
-          and suffixes.is_finished_with(
-            session.quoting,
-            filled(session, piece, found[0]),
-            reply.line,
-            found[0],
-          )
+        found.size == 1 and suffixes.is_finished_with(session.quoting, over, reply.line, found[0])
       }
       :extended => found.size > 1
       :ambiguous => found.size > 1 and reply.line == line and not is_second_press

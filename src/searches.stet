@@ -27,12 +27,29 @@ pub fn find(
 ) -> Found {
   proved require word.is_whole(quoting) and word.holds_caret(quoting, line)
   claim result.piece.is_sound(quoting) and result.piece.is_in(quoting, word)
+  claim if result.piece.back_size == 0 { result.piece.keepable_size == result.piece.raw.size }
   claim result.matches == matching.distinct_matches(
     options.case,
     result.piece.front(),
     result.piece.back(),
     candidates,
   )
+
+  spec is_unread = unread.coverage(quoting, word.lead, word.raw)
+  spec division = Division.of(quoting, options.dividers.char_list(), line, word, is_unread)
+  spec unsplit = search(quoting, options, line, word, candidates, false).piece
+
+  // It's the longest piece whose whole text some candidate starts with. Only if there's none is it
+  // split at the caret, and it's then the longest whose front and back some candidate has.
+  claim unsplit.back_size == 0 and division.has_piece(unsplit, options.case, candidates)
+  claim if matching.has_match(options.case, unsplit.front(), unsplit.back(), candidates) {
+    identical(result.piece, unsplit)
+  } else {
+    head = reader.parse(quoting, result.piece.lead).text
+    division.has_piece(result.piece, options.case, candidates)
+      and head.size + result.piece.front().size
+        == min(word.front_size, head.size + result.piece.reading.text.size)
+  }
 
   whole = search(quoting, options, line, word, candidates, false)
   if not whole.matches.is_empty() or back_of(quoting, options, line, word).is_empty() {
@@ -42,7 +59,8 @@ pub fn find(
   search(quoting, options, line, word, candidates, true)
 }
 
-pub fn search(
+// Makes one of those two tries.
+fn search(
   quoting: Quoting,
   options: Options,
   line: Line,
@@ -54,8 +72,14 @@ pub fn search(
 
   spec is_unread = unread.coverage(quoting, word.lead, word.raw)
   spec division = Division.of(quoting, options.dividers.char_list(), line, word, is_unread)
+  spec text_size =
+    reader.parse(quoting, result.piece.lead).text.size + result.piece.reading.text.size
 
   claim division.has_piece(result.piece, options.case, candidates)
+  claim text_size <= word.reading.text.size
+  claim text_size
+    == pieces.text_without_tail(quoting, options.dividers.char_list(), line, word).size
+  claim result.piece.back_size == if is_split { text_size - word.front_size } else { 0 }
   claim (result.matches.size > 0)
     == matching.has_match(options.case, result.piece.front(), result.piece.back(), candidates)
 

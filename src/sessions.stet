@@ -222,7 +222,21 @@ fn Session.complete(edit self, candidates: [Candidate]) -> Outcome {
       middles.fill(@quoting, was, text, only.is_literal),
       @line,
       only,
-    ) and (@phase is :after_suffix(_)) == suffixes.adds_suffix(@quoting, was, text, only.suffix)
+    )
+  }
+
+  claim if result is :finished and found.first() is some(only) {
+    (@phase is :after_suffix(_))
+      == suffixes.adds_suffix(@quoting, was, only.text.char_list(), only.suffix)
+  }
+
+  claim if result is :finished and found.first() is some(only) and only.is_literal {
+    exposes_nothing(self, was, @line)
+      and if @phase is :after_suffix(suffix) {
+        exposes_nothing(self, was, suffix.without)
+      } else {
+        true
+      }
   }
 
   claim if result is :finished and found.first() is some(only) and @phase is :after_suffix(suffix) {
@@ -249,7 +263,15 @@ fn Session.complete(edit self, candidates: [Candidate]) -> Outcome {
 
   claim if result is :extended | :finished { surroundings.are_kept(@quoting, was, @line) }
   claim if @phase is :after_suffix(_) { result is :finished }
+  claim if @phase is :choosing(_) { result is :listed }
   claim if result is :listed { @phase is :choosing(choice) and identical(choice.piece, was) }
+  claim if @phase is :choosing(choice) {
+    identical(choice.origin, @line) and choice.piece.is_in(@quoting, @word(@line))
+  }
+
+  claim result is :extended | :finished or identical(@line, old @line)
+  claim (result is :refused) == unread.is_refused(@quoting, (old self).word(old @line))
+  claim result is not :selected | :canceled | :edited | :unchanged
 
   word = @word(@line)
   if unread.is_refused(@quoting, word) {
@@ -295,6 +317,9 @@ fn Session.finish(edit self, piece: Piece, candidate: Candidate) {
 // Returns the line with the menu's selection in it.
 fn Choice.line(self, quoting: Quoting) -> Line {
   proved require @piece.is_sound(quoting)
+  claim if @menu.selection() is some(selection) {
+    writer.spells(quoting, @piece.lead, result.before, selection.text.char_list())
+  }
 
   candidate = @menu.selection() else return @origin
   text = candidate.text.char_list()

@@ -27,6 +27,8 @@ spec fn are_kept_in(quoting: Quoting, piece: Piece, chars: [Char]) -> Bool {
 // Whether `more` reads the same after `written` as it did after the piece: in the same quote, with
 // the same breaks, and as the same text.
 spec fn reads_alike(quoting: Quoting, piece: Piece, written: [Char], more: [Char]) -> Bool {
+  opaque
+
   head = parse(quoting, piece.lead)
   tail_start = head.text.size + piece.reading.text.size
   was = parse(quoting, piece.lead + piece.raw + more)
@@ -85,25 +87,37 @@ pub proof fn kept_if_it_ends_like(
   size: Int,
   line: Line,
 ) {
-  require piece.is_sound(quoting) and filled.ends_like(quoting, piece, size)
+  require filled.ends_like(quoting, piece, size)
   require are_kept(quoting, filled, line)
   claim are_kept(quoting, piece, line)
 
-  chars = line.before + line.after
-  written = chars[..chars.size - piece.rest.size]
   if piece.has_tail() {
-    prove filled.rest == piece.rest and filled.divider_size() == piece.divider_size()
-    prove every count in piece.divider_size()..=piece.rest.size {
-      reads_alike(quoting, filled, written, piece.rest[..count])
-    } by {
-      unfold are_kept_in(quoting, filled, chars)
-    }
+    alike_up_to(quoting, filled, piece, size, line.before + line.after, piece.rest.size)
+  }
+}
 
-    prove every count in piece.divider_size()..=piece.rest.size {
-      reads_alike(quoting, piece, written, piece.rest[..count])
-    } by {
-      alike_if_it_ends_like(quoting, filled, piece, size, written, count)
-    }
+proof fn alike_up_to(
+  quoting: Quoting,
+  filled: Piece,
+  piece: Piece,
+  size: Int,
+  chars: [Char],
+  limit: Int,
+) {
+  require filled.ends_like(quoting, piece, size) and are_kept_in(quoting, filled, chars)
+  require piece.has_tail() and 0 <= limit <= piece.rest.size <= chars.size
+  decreases limit
+
+  spec written = chars[..chars.size - piece.rest.size]
+
+  claim every count in piece.divider_size()..=limit {
+    reads_alike(quoting, piece, written, piece.rest[..count])
+  }
+
+  if limit >= piece.divider_size() {
+    alike_up_to(quoting, filled, piece, size, chars, limit - 1)
+    prove reads_alike(quoting, filled, written, filled.rest[..limit])
+    alike_if_it_ends_like(quoting, filled, piece, size, written, piece.rest[..limit])
   }
 }
 
@@ -113,14 +127,11 @@ proof fn alike_if_it_ends_like(
   piece: Piece,
   size: Int,
   written: [Char],
-  count: Int,
+  more: [Char],
 ) {
-  require filled.ends_like(quoting, piece, size) and 0 <= count <= piece.rest.size
-  claim if reads_alike(quoting, filled, written, piece.rest[..count]) {
-    reads_alike(quoting, piece, written, piece.rest[..count])
-  }
+  require filled.ends_like(quoting, piece, size) and reads_alike(quoting, filled, written, more)
+  claim reads_alike(quoting, piece, written, more)
 
-  more = piece.rest[..count]
   rest = piece.raw[piece.raw.size - size..] + more
   was = piece.lead + piece.raw[..piece.raw.size - size]
   now = filled.lead + filled.raw[..filled.raw.size - size]

@@ -53,7 +53,7 @@ fn typing_keeps_the_selection(edit session: Session, char: Char) -> ProofOnly<Bo
       char != ' ' or session.quoting.is_break(' ')
     }
 
-  piece = filled(session, choice.piece, selection)
+  piece = filled(session.quoting, choice.piece, selection)
   line = copy session.line
   reply = session.type_char(copy line, char)
   proof_only(
@@ -87,17 +87,18 @@ fn a_finished_word_loses_just_its_suffix(
     == suffixes.adds_suffix(session.quoting, piece, text, found[0].suffix)
   prove session.line == reply.line and session.phase is not :choosing(_)
 
+  over = filled_for_first_match(session, piece, key) else return proof_only(false)
+  prove (session.phase is :after_suffix(_))
+    == suffixes.adds_suffix(session.quoting, over, text, found[0].suffix)
+  prove if session.phase is :after_suffix(suffix) {
+    found[0].suffix == suffix.char
+      and suffix.is_before_tail == over.has_tail()
+      and writer.is_finished_as(session.quoting, over, suffix.without, text, found[0].is_literal)
+  }
+
   next = next_keys(session, reply.line, char)
   proof_only(
-    found.size == 1
-      and loses_just_its_suffix(
-        session,
-        filled(session, piece, found[0]),
-        found[0],
-        reply.line,
-        char,
-        next,
-      )
+    found.size == 1 and loses_just_its_suffix(session, over, found[0], reply.line, char, next)
   )
 }
 
@@ -108,7 +109,7 @@ fn an_accepted_word_loses_just_its_suffix(edit session: Session, char: Char) -> 
   :choosing(choice) = session.phase else return proof_only(true)
   selection = choice.menu.selection() else return proof_only(true)
   spec candidate = selection
-  piece = filled(session, choice.piece, selection)
+  piece = filled(session.quoting, choice.piece, selection)
   reply = session.accept(session.line)
   next = next_keys(session, reply.line, char)
   proof_only(loses_just_its_suffix(session, piece, candidate, reply.line, char, next))
