@@ -5,6 +5,7 @@ Tab completion for a console or a path field, as a Stet package. You give it the
 - A lone match is finished at once, with a space or separator that the next key can remove.
 - A word keeps the quoting that it was begun with: `my\ file`, `'my file'` or `"my file"`.
 - With dividers, Tab completes one [piece](#pieces) of a word, as in `--out=bu‸` or `sr‸/lib/x.c`, where ‸ is the caret.
+- If nothing else matches, Tab completes [in the middle](#in-the-middle-of-a-name) of a name, so `ma‸.txt` finds `main.txt`.
 
 ## Using it
 Add it to your project with `stet add PATH/TO/THIS/FOLDER local/completion`.
@@ -46,7 +47,7 @@ Keep one `Session` for each field. Every key's call takes the current line, and 
 | Enter, to submit the line | `remove_suffix(line)` |
 | Any other, once you've handled it | `reset(line)` |
 
-To find candidates, `session.word(line).text()` gives the word at the caret, unquoted. Without dividers, a candidate is a whole unquoted word too, so a folder is `Candidate { text: "src/my dir", suffix: '/', label: "my dir" }`. To ignore case, pass `Options { case: :insensitive }` to `Session`.
+To find candidates, `session.word(line).text_before_caret()` gives the word as far as the caret, unquoted. `text()` gives all of it, but a name that's completed in the middle doesn't start with that. Without dividers, a candidate is a whole unquoted word too, so a folder is `Candidate { text: "src/my dir", suffix: '/', label: "my dir" }`. To ignore case, pass `Options { case: :insensitive }` to `Session`.
 
 Mark a candidate with `is_literal: true` when all of its text is a real name, such as a file that you found by listing the current folder. It's then written as if no character were meant to expand, so a folder called `~` becomes `\~/`, and not the home folder. Leave the mark off if you expanded a `~` or a variable to find the candidate, as with `~/Documents`, or if it's a variable itself. A shared prefix is only literal if every match is. Of candidates with the same text, only the first counts, with its mark.
 
@@ -81,7 +82,7 @@ fn main() {
 
 A divider divides the word's unquoted text whether or not it's quoted, unless it's inside an [unread part](#unread-parts). A break, a quote mark, an escape or a special character is ignored as a divider.
 
-- The **tail** runs from the first divider after the caret to the word's end. To find candidates, `session.text_without_tail(line)` gives the rest of the word, unquoted.
+- The **tail** runs from the first divider after the caret to the word's end. `session.text_without_tail(line)` gives the rest of the word, unquoted.
 - The **piece** ends where the tail begins. It starts at the word's start, or just after a divider before the caret: the first of those at which some candidate matches. So a name like `12:30.log` still completes.
 - The **head** is what comes before the piece.
 
@@ -100,6 +101,35 @@ One of the `suffix_removers` that's also a divider removes a fresh suffix, so ty
 Pieces have limits:
 - A tail is never matched, so `12‸:3` with `12:30.log` gives `12:30.log‸:3`.
 - Syntax that's typed in the head still acts on the piece. After `{a,`, a shell takes a candidate's own comma for one more alternative.
+
+## In the middle of a name
+If no candidate starts with the word, Tab tries once more. The caret splits the word's unquoted text into a **front** and a **back**, and a candidate matches if it starts with the one and ends with the other, with no overlap. A character is in the front only if all that spells it is before the caret, so the front of `a\‸ b` is `a`.
+
+```stet
+import local/completion { Candidate, Line, Quoting, Session }
+
+fn main() {
+  files = ["report-1.txt", "readme.md", "report-2.txt"].map(text => Candidate { text })
+  var session = Session(Quoting.posix())
+  line = Line.around_caret("cat r", ".txt")
+  Console.print(session.word(line).text_before_caret())  // r
+
+  var reply = session.tab(line, files)
+  Console.print("{reply.line.text()} at {reply.line.caret()}")  // cat report-.txt at 11
+
+  reply = session.type_char(reply.line, '2')
+  reply = session.tab(reply.line, files)
+  Console.print(reply.line.text())  // cat report-2.txt
+}
+```
+
+- A lone match or a selection replaces the whole word. Several matches extend the front, and leave the caret ahead of the back. The menu and suffixes work as usual.
+- The rules on quoting, literal candidates and case cover both sides. So a new quote goes around both, as in `"my file ‸.txt"`, and a `~` that was typed in the back stays bare unless the candidate is literal.
+- With dividers, each start is tried with the whole piece, and then again with its front and back. The back stops where the tail begins, so `--in=s‸-old/x.c` gives `--in=src-old/‸x.c`.
+- Extending stops short where the next press would lose a match. With `report.txt` and `report-2.txt`, `r‸.txt` gives `repor‸.txt`, since Tab would finish `report‸.txt` as `report.txt`.
+- A command that the caret splits, as in `"$(a‸)"`, is quoted, so that what's inserted can't run.
+
+To try it in the demo, run `tmp/demo 'cat n.txt' LEFT LEFT LEFT LEFT TAB`.
 
 ## Unread parts
 A shell reads quotes differently in a comment, a here-document and the like, so a name that was completed there could run as a command. Under `Quoting.posix` alone, an unread part opens at each of these, unless an escape or a quote makes it ordinary to the shell:
@@ -121,13 +151,15 @@ This is a rule, and not a shell's parser, so it has limits:
 - It refuses some words that are safe, such as all those after `"$(dirname "$f")"`, `"$((1+2))"`, a comment with an apostrophe, a here-document's last line, or a line with `<<<`.
 - It takes a part's first end for the real one, though a shell reads on past the `)` in `"$(case a in a)`. A name that's completed after that isn't protected.
 - Nor is a name that's completed inside a `${` or `$[` that opens in the word itself, if the conventions leave `$` to expand.
+- Don't pass a backquote to `Quoting.posix`. A name that's completed between backquotes, or right after the closing one, could then run.
 
 ## What's proved
-These hold for any line, candidates and dividers, and any conventions that `Quoting.new` accepts. The laws are in src/laws.stet, src/piece_laws.stet, src/press_laws.stet, src/typing_laws.stet and src/literal_laws.stet.
+These hold for any line, candidates and dividers, and any conventions that `Quoting.new` accepts. The laws are in src/laws.stet, src/piece_laws.stet, src/middle_laws.stet, src/press_laws.stet, src/typing_laws.stet and src/literal_laws.stet.
 
 **The word and its piece**
 - The word runs from the last unprotected break before the caret to the first one after it. If the caret is in a quote whose mark doesn't come again, it ends at the next break of any kind.
 - The piece ends at the first divider after the caret, and starts at the first place where a candidate matches. That takes the unread parts that were found as given. With no dividers, it's the whole word.
+- The caret only splits a piece if no candidate starts with the whole of one. Its front then ends with the last character that's spelled before the caret.
 - Extending, finishing, cycling, accepting and `remove_suffix` leave the head and tail as they were typed. They read back as they did, and the tail stays in its quote.
 
 **Writing**
@@ -139,12 +171,14 @@ From here on, a word that's matched or written means its piece. Refusals go by t
 - Tab writes in the quote that the word ended in, and steps out of it only for a character that it can't hold. A word that ended outside quotes gets no new quote, unless it's empty or has a character that an escape can't protect. A quote that was closed is closed again.
 - What was typed stays as it was, apart from a closing quote or an unfinished escape at its end. That doesn't cover a word whose case is corrected, that may need a new quote, or that has an unprotected special character, other than one such as the `~` of `~/` in a candidate that isn't literal. Until a `/` has ended the name after it, even that one isn't covered if a quote mark, an escape or the word's end comes right after it, or if the word ends in both a closing quote and an escape. This rule and the next leave out a piece that holds an unread part and has a tail.
 - Once a `/` has ended such a name, as in `~/` or `$HOME/`, what was typed that far stays, however the word goes on. That doesn't cover a literal candidate, a `/` between brackets as in `"$(a/b)"`, or a beginning whose case is corrected or that has something to be quoted, such as a bare `*` or a `$'`.
+- Where the caret splits a word, the first of those two rules doesn't apply, and the second only covers the front, up to any backquote or any command that's split. If the back has a character that's meant to expand, the rules on special characters are proved in two halves: for what's written before that character, and then for the whole word, taking that half as typed. That the character stays bare, and that the first half keeps its style and what was typed, are only tested.
 
 **Presses**
 - After any series of calls, no press changes the line if its word starts inside an unread part that was found. Finding those parts, and no others, is only tested.
 - Only the POSIX conventions refuse a word, and a refusal leaves the line alone and opens no menu. The rest of this list is about words that aren't refused.
 - With no match, Tab leaves the line alone. With one, it finishes the word. With several, it extends the word if it can, and otherwise opens the menu on the second press.
-- Extending inserts all that the matches share, and every candidate that matched still matches what was inserted. With dividers, that the next press picks the same piece is only tested. Where what they share ends inside a flag or between a letter and its accent, how much is inserted is only tested.
+- Unless the caret splits the word, extending inserts all that the matches share, and every candidate that matched still matches what was inserted. With dividers, that the next press picks the same piece is only tested. Where what they share ends inside a flag or between a letter and its accent, how much is inserted is only tested.
+- Where the caret does split it, extending makes the word longer. That the next press, given the same candidates, takes the same piece and finds every match again is checked on every call. Whether and how far the front grows, that the back is kept and where the caret lands are only tested.
 - The menu holds exactly the matches, in order and without repeats. Tab and Shift-Tab select the next and the previous one.
 - However long the cycling goes on, canceling restores the line and caret from before the menu opened.
 
@@ -165,6 +199,8 @@ From here on, a word that's matched or written means its piece. Refusals go by t
 | Finding the unread parts, and so which words are refused | Examples, a second version of the rule (src/plain_unread.tests), and hostile names in `bash` if it's installed |
 | Whole sessions | A plain model that uses that reader (tests/model.tests) |
 | That the next press finds an extended piece again, and that a shell reads the head and tail as it did | A second version of the rule (src/plain_pieces.tests, tests/piece_model.tests), and `bash` if it's installed |
+| Extending in the middle of a name, and that the second press then opens the menu | Examples, and a second version of the rules (src/plain_middles.tests, tests/piece_model.tests) |
+| That a name which is inserted in the middle can't run | Examples, and hostile names in `bash` if it's installed |
 | The POSIX conventions and their special characters | `sh`, `bash` if it's installed, and the `shlex` library |
 | The doubled-quote conventions, and three custom ones | Python's `csv` and `shlex`, so test/other_readers.stet needs `python3` |
 | How far a shared prefix moves back to keep a character whole | A plain search |
