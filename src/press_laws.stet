@@ -22,6 +22,10 @@ fn the_matches_decide_a_press(edit session: Session, line: Line, key: Key) -> Pr
   prove (reply.outcome is :finished) == (found.size == 1)
 
   over = filled_for_first_match(session, piece, key) else piece
+  prove if reply.outcome is :finished {
+    suffixes.is_finished_with(session.quoting, over, reply.line, found[0])
+  }
+
   proof_only(
     match reply.outcome {
       :no_match => found.size == 0 and reply.line == line
