@@ -17,12 +17,6 @@ fn literal_matches_expose_nothing(edit session: Session, line: Line, key: Key) -
   if reply.outcome is :extended and piece.back_size > 0 { return proof_only(true) }
 
   spec is_literal = found.all(candidate => candidate.is_literal)
-  prove if reply.outcome is :finished { found.size == 1 }
-  prove if is_literal and reply.outcome is :finished { exposes_nothing(session, piece, reply.line) }
-  prove if is_literal and reply.outcome is :extended { exposes_nothing(session, piece, reply.line) }
-  prove if is_literal and reply.outcome is :finished and session.phase is :after_suffix(suffix) {
-    exposes_nothing(session, piece, suffix.without)
-  }
 
   trimmed = session.remove_suffix(copy reply.line)
   proof_only(

@@ -116,7 +116,6 @@ proof fn alike_up_to(
 
   if limit >= piece.divider_size() {
     alike_up_to(quoting, filled, piece, size, chars, limit - 1)
-    prove reads_alike(quoting, filled, written, filled.rest[..limit])
     alike_if_it_ends_like(quoting, filled, piece, size, written, piece.rest[..limit])
   }
 }
@@ -136,6 +135,4 @@ proof fn alike_if_it_ends_like(
   was = piece.lead + piece.raw[..piece.raw.size - size]
   now = filled.lead + filled.raw[..filled.raw.size - size]
   reader.stays_alike(quoting, was, now, rest, rest.size)
-  prove was + rest[..rest.size] == piece.lead + piece.raw + more
-  prove now + rest[..rest.size] == filled.lead + filled.raw + more
 }

@@ -147,7 +147,6 @@ internal proof fn is_in_front(quoting: Quoting, line: Line, word: Word, size: In
     and parse(quoting, word.lead + word.raw[..size]).text.size <= word.front_size
 
   caret = line.before.size - word.lead.size
-  reader.breaks_only_grow(quoting, word.lead, word.raw, caret)
   reader.breaks_only_grow(quoting, word.lead, word.raw[..caret], size)
   reader.breaks_only_grow(quoting, word.lead, word.raw[..size], 0)
   reader.text_only_grows(quoting, word.lead, word.raw[..caret], size)
