@@ -72,7 +72,8 @@ pub fn Session.new(take quoting: Quoting, take options: Options = Options {}) ->
 // Returns the word at the caret.
 pub fn Session.word(self, line: Line) -> Word { Word.at_caret(line, @quoting) }
 
-// Returns that word's unquoted text up to any divider after the caret, for finding its candidates.
+// Returns that word's unquoted text up to any divider after the caret. A name that's completed in
+// the middle doesn't start with this, so find candidates by `Word.text_before_caret`.
 pub fn Session.text_without_tail(self, line: Line) -> Text {
   dividers = @options.dividers.char_list()
   Text.from_chars(pieces.text_without_tail(@quoting, dividers, line, @word(line)))
