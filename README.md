@@ -166,18 +166,23 @@ These hold for any line, candidates and dividers, and any conventions that `Quot
 
 From here on, a word that's matched or written means its piece. Refusals go by the whole word.
 - A candidate that's finished, cycled to or accepted reads back as exactly that candidate, followed by any suffix. The rest of the line is unchanged.
-- In a word that Tab rewrites, every character that the conventions call special is protected, except one that's meant to expand and is where the person typed it. No quote opens right after that one, and Tab adds no unprotected special character or break there, so it never makes `$'` or `$(` of a `$`.
+- In a word that Tab rewrites, every character that the conventions call special is protected, except one that's meant to expand and is where the person typed it. Right after that one, no quote opens and the candidate adds nothing unprotected that's special or a break, so a name never makes `$'` or `$(` of a `$`. A suffix of `(` still can.
 - A literal candidate has no such exception: every special character is protected when it's finished, selected or accepted, and once its suffix is removed. So is each one in a prefix that only literal matches share.
 - Tab writes in the quote that the word ended in, and steps out of it only for a character that it can't hold. A word that ended outside quotes gets no new quote, unless it's empty or has a character that an escape can't protect. A quote that was closed is closed again.
-- What was typed stays as it was, apart from a closing quote or an unfinished escape at its end. That doesn't cover a word whose case is corrected, that may need a new quote, or that has an unprotected special character, other than one such as the `~` of `~/` in a candidate that isn't literal. Until a `/` has ended the name after it, even that one isn't covered if a quote mark, an escape or the word's end comes right after it, or if the word ends in both a closing quote and an escape. This rule and the next leave out a piece that holds an unread part and has a tail.
-- Once a `/` has ended such a name, as in `~/` or `$HOME/`, what was typed that far stays, however the word goes on. That doesn't cover a literal candidate, a `/` between brackets as in `"$(a/b)"`, or a beginning whose case is corrected or that has something to be quoted, such as a bare `*` or a `$'`.
-- Where the caret splits a word, the first of those two rules doesn't apply, and the second only covers the front, up to any backquote or any command that's split. If the back has a character that's meant to expand, the rules on special characters are proved in two halves: for what's written before that character, and then for the whole word, taking that half as typed. That the character stays bare, and that the first half keeps its style and what was typed, are only tested.
+- What was typed stays as it was, apart from a closing quote or an unfinished escape at its end. That's proved for a word that needs no correction of case and no new quote, and has no unprotected special character.
+- A typed `~/` or `$HOME/` that's meant to expand stays as it was, along with all that's before it. That's only so if the candidate isn't literal, and nothing up to the `/` needs its case corrected or has to be quoted, as a bare `*` does. A `/` between brackets, as in `"$(a/b)"`, doesn't count.
+
+These gaps don't affect reading back or literal candidates:
+- The two rules on what stays as typed are only tested where the caret splits the word, as in `~/ma‸.txt`, or where a piece holds an unread part and has a tail.
+- If the back has a character that's meant to expand, as in `/ho‸/$USER`, what's inserted before it is proved to be protected. That it's written in the word's style is only tested.
+- When Tab extends in the middle, the rules on quotes and special characters are proved of the code that writes the word. That Tab returns what this code wrote is only tested.
+- Nothing proves that a typed expansion keeps its meaning to a shell, and REVIEWS.md has cases where it doesn't.
 
 **Presses**
 - After any series of calls, no press changes the line if its word starts inside an unread part that was found. Finding those parts, and no others, is only tested.
 - Only the POSIX conventions refuse a word, and a refusal leaves the line alone and opens no menu. The rest of this list is about words that aren't refused.
 - With no match, Tab leaves the line alone. With one, it finishes the word. With several, it extends the word if it can, and otherwise opens the menu on the second press.
-- Unless the caret splits the word, extending inserts all that the matches share, and every candidate that matched still matches what was inserted. With dividers, that the next press picks the same piece is only tested. Where what they share ends inside a flag or between a letter and its accent, how much is inserted is only tested.
+- Unless the caret splits the word, extending inserts all that the matches share, and every candidate that matched still matches what was inserted. That the next press finds them again is only tested, and REVIEWS.md has a case where that press is refused. Where what they share ends inside a flag or between a letter and its accent, how much is inserted is only tested.
 - Where the caret does split it, extending makes the word longer. That the next press, given the same candidates, takes the same piece and finds every match again is checked on every call. Whether and how far the front grows, that the back is kept and where the caret lands are only tested.
 - The menu holds exactly the matches, in order and without repeats. Tab and Shift-Tab select the next and the previous one.
 - However long the cycling goes on, canceling restores the line and caret from before the menu opened.
@@ -200,7 +205,7 @@ From here on, a word that's matched or written means its piece. Refusals go by t
 | Whole sessions | A plain model that uses that reader (tests/model.tests) |
 | That the next press finds an extended piece again, and that a shell reads the head and tail as it did | A second version of the rule (src/plain_pieces.tests, tests/piece_model.tests), and `bash` if it's installed |
 | Extending in the middle of a name, and that the second press then opens the menu | Examples, and a second version of the rules (src/plain_middles.tests, tests/piece_model.tests) |
-| That a name which is inserted in the middle can't run | Examples, and hostile names in `bash` if it's installed |
+| That a name which is inserted in the middle can't run, apart from the limits under [Unread parts](#unread-parts) | Examples, and hostile names in `bash` if it's installed |
 | The POSIX conventions and their special characters | `sh`, `bash` if it's installed, and the `shlex` library |
 | The doubled-quote conventions, and three custom ones | Python's `csv` and `shlex`, so test/other_readers.stet needs `python3` |
 | How far a shared prefix moves back to keep a character whole | A plain search |
