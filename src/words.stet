@@ -23,6 +23,12 @@ pub fn Word.at_caret(line: Line, quoting: Quoting) -> Word {
   claim result.holds_caret(quoting, line)
   claim if is_at_word_end(quoting, line) { result.reading.text == parse(quoting, line.before).text }
 
+  // Tab drops an unfinished escape, so one that's after the caret is never cut off from what
+  // follows it.
+  claim if result.reading.mode is :after_escape | :after_quoted_escape(_) {
+    result.rest.size == 0 or result.rest.size == line.after.size
+  }
+
   var reading = Reading {}, start = 0
   for index, char in line.before {
     spec parsed = parse(quoting, line.before[..index])

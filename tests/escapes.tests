@@ -1,7 +1,8 @@
 // What becomes of an escape character that comes after the caret.
 
-import completion { Quoting }
+import completion { Candidate, Line, Quoting, Session }
 import /src/helpers { candidates_of }
+import /src/plain_reader { Drawn }
 import ./fields { Field, file }
 
 test "a line that's continued after an open quote stays continued" {
@@ -21,4 +22,41 @@ test "a backslash before any other break is part of the word, as in single quote
 test "an escape that's still being typed is dropped" {
   expect Field(each(`echo "m\^`, `echo "m^\`), [file("my file")]).tabbed() == `echo "my file" ^`
   expect Field(`echo "m\^ next`, [file("my file")]).tabbed() == `echo "my file" ^next`
+}
+
+// Each escape here is complete, so the one that the test adds is never itself escaped.
+const tokens: List<Text> = ["a", " ", "\"", "'", `\\`, `\"`, "\\\n", "$"]
+
+type Picks = List<u8> where it.size <= 3
+
+fn text_of(picks: Picks) -> Text { picks.map(pick => tokens[Int(pick) % tokens.size]).join("") }
+
+test "a break that's escaped after the caret never becomes a bare one" (
+  drawn: Drawn,
+  before: Picks,
+  after: Picks,
+  added: Picks,
+  is_literal: Bool,
+) {
+  rules = drawn.rules()
+  for opening in ["", "\"", "'"] {
+    front = opening + text_of(before)
+    typed = front + text_of(after)
+
+    // An escape is ordinary in some quotes, and under some conventions.
+    if rules.split(typed + `\\`).last != rules.split(typed).last + `\` { continue }
+    for char in rules.breaks.chars {
+      line = Line.around_caret(front, "{text_of(after)}\\{char}end")
+      word = Session(drawn.quoting()).word(line)
+      start = word.text_before_caret()
+      back = word.text()[start.size..]
+      for text in [word.text() + text_of(added), "{start}z{back}", "{start}z"] {
+        var session = Session(drawn.quoting())
+        completed = session.tab(line, [Candidate { text, suffix: none, is_literal }]).line.text()
+        expect rules.split(completed).start != completed.size - "end".size
+          or not completed.ends_with("{char}end")
+          or completed.ends_with("\\{char}end")
+      }
+    }
+  }
 }
