@@ -1,7 +1,7 @@
 # Notes
 
 ## Open questions
-- Should the second press remember that the first one completed in the middle? With `report.txt` and `report-2.txt`, extending `r‸.txt` by all that they share gives `report‸.txt`. Tab has always finished that as `report.txt`, and the ticket says that it still must, so `report-2.txt` would be ruled out, against rule 2. For now Tab stops short, at `repor‸.txt`. Going all the way would take an exception to rule 11.
+- Should a backslash just before the caret keep a break that follows it, in an open double quote? For now it only does before a newline. Otherwise it's taken for an escape that's still being typed, so `"m\‸;` becomes `"my file" ‸;`.
 
 ## Rules that always hold
 1. A candidate that Tab inserts reads back as exactly that candidate, whatever characters it holds.
@@ -16,6 +16,7 @@
 10. Completing a piece leaves the head and tail of my word exactly as I typed them, and they still read back as they did.
 11. Tab only completes in the middle of my word if it isn't refused, and no candidate starts with the whole of any piece at the caret.
 12. A name that's finished from the middle reads back as exactly that candidate, so what was after my caret is neither lost nor doubled.
+13. What a backslash after my caret escaped never becomes a bare newline or other break.
 
 ## Other rules
 With dividers, the rules on matching and writing a word apply to its piece alone.
@@ -35,7 +36,7 @@ With dividers, the rules on matching and writing a word apply to its piece alone
 - Candidates match without Unicode normalization. They keep the caller's order, and of those with the same text only the first counts.
 - When case is ignored, the word takes the spelling of the first match.
 - A shared prefix doesn't end inside a flag, or between a letter and its accent.
-- A later mark closes an open quote, as in a shell, so nothing matches in `cp "my f‸ "backup dir"`. With no later mark, the word ends at the first break after the caret, so `"m‸y fi` becomes `"my file" fi`.
+- A later mark closes an open quote, as in a shell, so nothing matches in `cp "my f‸ "backup dir"`. With no later mark, the word ends at the first break after the caret, so `"m‸y fi` becomes `"my file" fi`. A break that follows an escape doesn't end it, unless the escape is ordinary throughout that quote, as in `'m‸\;`.
 - While a word is unfinished, or ends in a separator, a quote that the person left open stays open. Any other quote is closed just after the caret.
 - A word's style is the quote that it ends in, open or closed. A word that ends outside quotes gets escapes.
 - If an escape won't do, the word gets the last quote that it used, or else the conventions' first. That's for a newline in a shell, an empty candidate, or conventions with no escape character. If they have no quotes, an empty candidate inserts nothing.

@@ -157,7 +157,7 @@ This is a rule, and not a shell's parser, so it has limits:
 These hold for any line, candidates and dividers, and any conventions that `Quoting.new` accepts. The laws are in src/laws.stet, src/piece_laws.stet, src/middle_laws.stet, src/press_laws.stet, src/typing_laws.stet and src/literal_laws.stet.
 
 **The word and its piece**
-- The word runs from the last unprotected break before the caret to the first one after it. If the caret is in a quote whose mark doesn't come again, it ends at the next break of any kind.
+- The word runs from the last unprotected break before the caret to the first one after it. If the caret is in a quote whose mark doesn't come again, it ends at the next break that isn't escaped. An escape that's after the caret is never cut off from what it escapes.
 - The piece ends at the first divider after the caret, and starts at the first place where a candidate matches. That takes the unread parts that were found as given. With no dividers, it's the whole word.
 - The caret only splits a piece if no candidate starts with the whole of one. Its front then ends with the last character that's spelled before the caret.
 - Extending, finishing, cycling, accepting and `remove_suffix` leave the head and tail as they were typed. They read back as they did, and the tail stays in its quote.

@@ -80,28 +80,28 @@ fn ending_size(quoting: Quoting, line: Line, at_caret: Mode) -> Int {
   after = line.after
 
   // A quote that's never closed is still being typed, and mustn't swallow the words that follow.
-  if at_caret.open_quote() is some(mark) and not after.has(mark) {
-    prove every size in 0..=after.size {
-      parse(quoting, line.before + after[..size]).mode.open_quote() == mark
-        and parse(quoting, line.before + after[..size]).breaks == so_far.breaks
-    } by {
-      if size > 0 { reader.parse_at(quoting, line.before, after, size - 1) }
-    }
-
-    return after.find_where(char => quoting.is_break(char)) else after.size
-  }
+  is_left_open = at_caret.open_quote() is some(mark) and not after.has(mark)
 
   var mode = at_caret
   for index, char in after {
     spec parsed = parse(quoting, line.before + after[..index])
 
     invariant mode == parsed.mode and parsed.breaks == so_far.breaks
+    invariant if is_left_open {
+      mode.open_quote() == at_caret.open_quote() and has_no_stop_before(quoting, line, index)
+    }
+
     invariant if is_at_word_end(quoting, line) {
       parsed.text == so_far.text
         and (index == 0 or (index == 1 and at_caret is :quoted(_) and mode is :after_quote(_)))
     }
 
     proof reader.parse_at(quoting, line.before, after, index)
+
+    // An escape just before the caret may still be being typed, unless it continues the line.
+    is_escaped = mode is :after_quoted_escape(_) and (index > 0 or quoting.is_joined(char))
+    if is_left_open and quoting.is_break(char) and not is_escaped { return index }
+
     next = reader.step(quoting, mode, char)
     if next.effect is :end_word { return index }
     mode = next.mode
@@ -190,16 +190,28 @@ internal spec fn can_follow(quoting: Quoting, mode: Mode, rest: [Char]) -> Bool 
 }
 
 // Whether the caret's word can stop `size` characters after it. That takes an unprotected break, or
-// in a quote whose mark doesn't come again, the first break of any kind.
+// in a quote whose mark doesn't come again, the first break that isn't escaped.
 internal spec fn is_word_end(quoting: Quoting, line: Line, size: Int) -> Bool {
   if size < 0 or size > line.after.size { return false }
   ending = line.after[..size]
   if parse(quoting, line.before).mode.open_quote() is some(mark) and not line.after.has(mark) {
-    return size == (line.after.find_where(char => quoting.is_break(char)) else line.after.size)
+    return has_no_stop_before(quoting, line, size)
+      and (size == line.after.size or stops_open_quote(quoting, line, size))
   }
 
   next = line.after.get(size) else return true
   reader.step(quoting, parse(quoting, line.before + ending).mode, next).effect is :end_word
+}
+
+spec fn has_no_stop_before(quoting: Quoting, line: Line, size: Int) -> Bool {
+  every index in 0..size { not stops_open_quote(quoting, line, index) }
+}
+
+// An escape before the caret only counts if it joins two lines.
+spec fn stops_open_quote(quoting: Quoting, line: Line, index: Int) -> Bool {
+  char = line.after.get(index) else return false
+  follows_escape = parse(quoting, line.before + line.after[..index]).mode is :after_quoted_escape(_)
+  quoting.is_break(char) and (not follows_escape or (index == 0 and not quoting.is_joined(char)))
 }
 
 // Whether the caret has none of its word after it, apart from a closing quote.
