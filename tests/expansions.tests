@@ -1,0 +1,64 @@
+// Examples of what becomes of an expansion that was typed.
+
+import completion { Candidate, Case, Quoting }
+import /src/helpers { candidates_of }
+import ./fields { Field }
+
+// A field with no dividers, which leaves both ~ and $ to expand.
+fn shell(line: Str, names: [Str], case: Case = :sensitive) -> Field {
+  Field(line, candidates_of(names), Quoting.posix("~$"), "", case)
+}
+
+test "a ! that was typed inside an expansion stays as it is" {
+  expansion = each(`${!d}`, "$(test ! -e nope && echo src)", "$[a[1] + !b]", `${a:-${b}!}`, "$!")
+  line = each("echo \"{expansion}/m^\"", "echo \"{expansion}/m^.c\"")
+  expect shell(line, ["{expansion}/main.c"]).tabbed() == "echo \"{expansion}/main.c\" ^"
+  expect shell(`"${!^`, [`${!d}`]).tabbed() == `"${!d}" ^`
+  expect shell(`"${^!d}"`, [`${a:-!d}`]).tabbed() == `"${a:-!d}" ^`
+}
+
+test "any other ! is protected" {
+  (line, text, expected) = each(
+    (`echo "${!d}/m^"`, `${!d}/m!x`, `echo "${!d}/m"\!"x" ^`),
+    (`"${d}!m^"`, `${d}!my`, `"${d}"\!"my" ^`),
+    (`"${d:-{}!m^"`, `${d:-{}!my`, `"${d:-{}"\!"my" ^`),
+    (`"$d!m^"`, "$d!my", `"$d"\!"my" ^`),
+    (`"${d^!}"`, `${d}x!}`, `"${d}x"\!"}" ^`),
+    ("~!m^", "~!my", `\~\!my ^`),
+  )
+
+  expect shell(line, [text]).tabbed() == expected
+}
+
+test "a word whose expansion holds a ! is extended, and then listed" {
+  names = ["$(find . ! -name x)/main.c", "$(find . ! -name x)/main.h"]
+  var field = shell(`ls "$(find . ! -name x)/m^"`, names)
+  for _ in 0..2 { expect field.tab() == `ls "$(find . ! -name x)/main.^"` }
+  expect field.reply.menu is some(menu) and menu.candidates() == field.candidates
+}
+
+test "an expansion is quoted whole if Tab would have to quote something between its brackets" {
+  (line, text, expected) = each(
+    (`"${^`, `${!d}`, `"\${"\!"d}" ^`),
+    (`"${d^}"`, `${d:-$e}`, `"\${d:-\$e}" ^`),
+    (`"${d:-$^`, `${d:-$(e)}`, `"\${d:-\$(e)}" ^`),
+    ("\"$\{d:-`e`}/m^\"", "$\{d:-`e`}/my", "\"\\$\{d:-\\`e\\`}/my\" ^"),
+  )
+
+  expect shell(line, [text]).tabbed() == expected
+}
+
+test "an escape that was typed between its brackets stays" {
+  expect shell(`"${d:-^\$e}"`, [`${d:-a$e}`]).tabbed() == `"${d:-a\$e}" ^`
+  expect shell(`"$(a \$e \))/m^"`, [`$(a $e \))/my`]).tabbed() == `"$(a \$e \))/my" ^`
+}
+
+test "a literal candidate has its expansions quoted" {
+  (line, text, expected) = each(
+    (`echo "${!d}/m^"`, `${!d}/main.c`, `echo "\${"\!"d}/main.c" ^`),
+    ("echo /users/$USER/Doc^", "/Users/$USER/Documents", `echo /Users/\$USER/Documents ^`),
+  )
+
+  literal = Candidate { text, is_literal: true }
+  expect Field(line, [literal], Quoting.posix("~$"), "", :insensitive).tabbed() == expected
+}
