@@ -17,6 +17,7 @@
 11. Tab only completes in the middle of my word if it isn't refused, and no candidate starts with the whole of any piece at the caret.
 12. A name that's finished from the middle reads back as exactly that candidate, so what was after my caret is neither lost nor doubled.
 13. What a backslash after my caret escaped never becomes a bare newline or other break.
+14. Tab never turns an expansion that I typed into one that neither I nor the candidate spelled.
 
 ## Other rules
 With dividers, the rules on matching and writing a word apply to its piece alone.
@@ -41,7 +42,9 @@ With dividers, the rules on matching and writing a word apply to its piece alone
 - A word's style is the quote that it ends in, open or closed. A word that ends outside quotes gets escapes.
 - If an escape won't do, the word gets the last quote that it used, or else the conventions' first. That's for a newline in a shell, an empty candidate, or conventions with no escape character. If they have no quotes, an empty candidate inserts nothing.
 - A typed character that's meant to expand is quoted after all if Tab would put a special character right after it, or change quotes there or inside the name or the brackets that follow. So `"$` becomes `"$HOME"`, but `"\$(reboot)"`. It's also quoted if the person opened a quote right after it, as in `$'a`.
-- A piece is written as a literal if keeping what's meant to expand would leave its tail inside an unread part, as in `"${!a}‸/x"`.
+- A `!` that was typed between an expansion's brackets, or right after its `$`, is meant to expand. Any other is protected.
+- Tab adds no quoting between an expansion's brackets. If something there needs it, the whole expansion is quoted, so `"${‸` with `${!d}` becomes `"\${"\!"d}"`.
+- A piece is written as a literal if keeping what's meant to expand would leave its tail inside an unread part, as in `"${a‸}/x"` with `${a{}`.
 - Where the conventions join lines, as a shell's do, Tab closes and reopens a quote between a newline and a special character that it inserts, unless that would read as a doubled mark. Bash would act on a `^` that started the line.
 - Braces that are typed outside quotes are escaped, so `${HOME}/a` only keeps its meaning inside double quotes.
 - A suffix that ends words, such as a space or a list's comma, goes outside the quotes. If one is already there, the caret steps over it, and it isn't removable.

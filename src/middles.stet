@@ -1,6 +1,7 @@
 // Writes between the front and the back of a piece that the caret splits.
 
 import ./conventions { Quoting }
+import ./expansions { Expansion }
 import ./lines { Line }
 import ./pieces { Piece }
 import ./reader { Reading, parse }
@@ -54,8 +55,8 @@ pub fn fill(quoting: Quoting, piece: Piece, text: [Char], is_literal: Bool) -> P
   filled
 }
 
-// Returns the piece up to the first character of its back that's meant to expand. There's none if
-// that's in an unread part which is going to be quoted.
+// Returns the piece up to the first character of its back that an expansion depends on. There's
+// none if that's in an unread part which is going to be quoted.
 fn before_expansion(quoting: Quoting, piece: Piece) -> Piece? {
   proved require piece.is_sound(quoting)
   claim if result is some(start) {
@@ -66,7 +67,7 @@ fn before_expansion(quoting: Quoting, piece: Piece) -> Piece? {
         == parse(quoting, piece.lead).text + start.reading.text
   }
 
-  var reading = Reading { mode: piece.start_mode }
+  var reading = Reading { mode: piece.start_mode }, expansion = Expansion {}
   for index, char in piece.raw {
     spec parsed = parse(quoting, piece.lead + piece.raw[..index])
 
@@ -75,13 +76,13 @@ fn before_expansion(quoting: Quoting, piece: Piece) -> Piece? {
 
     proof reader.breaks_only_grow(quoting, piece.lead, piece.raw, index + 1)
     proof reader.parse_at(quoting, piece.lead, piece.raw, index)
-    is_syntax = reader.step(quoting, reading.mode, char).effect is :add
-      and writer.is_exposed(quoting, reading.mode, char)
-    if is_syntax and quoting.is_expanded(char) and reading.text.size >= piece.front().size {
+    if expansion.depends_on(quoting, reading.mode, char)
+        and reading.text.size >= piece.front().size {
       if unread.safe_size(quoting, piece.lead, piece.raw[..index]) < index { return none }
       return piece.cut_short(index, reading)
     }
 
+    expansion = expansion.after(quoting, reading.mode, char)
     _ = reading.advance(quoting, char)
   }
 

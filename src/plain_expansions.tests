@@ -25,7 +25,7 @@ pub fn found_in(word: Str) -> List<Text> {
   found
 }
 
-// Returns every expansion that a candidate's text spells, which has no quoting.
+// Returns the expansion that each $ would begin, even one that's quoted or inside another.
 pub fn spelled_in(text: Str) -> List<Text> {
   var spelled = List<Text>()
   for at, byte in text.bytes {

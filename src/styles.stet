@@ -133,12 +133,12 @@ pub spec fn is_past_names(quoting: Quoting, piece: Piece, text: [Char], size: In
 }
 
 // How far a piece has got with the names that follow its expanding characters. It's `unsafe` once
-// it has syntax that Tab must quote, such as a bare * or a $'. A / ends nothing while it's
-// `in_brackets`, as in "$(a/b)", where the Char is the closing one.
-pub spec type Names = not_begun | unfinished | in_brackets(Char) | ended | unsafe
+// it has syntax that Tab must quote, such as a bare * or a $'. A / ends nothing between brackets,
+// as in "$(a/b)".
+pub spec type Names = not_begun | unfinished | ended | unsafe
 
 pub spec fn names_in(quoting: Quoting, piece: Piece, typed: [Char]) -> Names {
-  claim if result is :unfinished | :in_brackets(_) | :ended {
+  claim if result is :unfinished | :ended {
     any index in piece.lead.size..typed.size { quoting.is_expanded(typed[index]) }
   }
 
@@ -147,22 +147,11 @@ pub spec fn names_in(quoting: Quoting, piece: Piece, typed: [Char]) -> Names {
   char = typed[typed.size - 1]
   so_far = names_in(quoting, piece, earlier)
   if so_far is :unsafe or not makes_no_new_syntax(quoting, piece, typed) { return :unsafe }
-  mode = parse(quoting, earlier).mode
-  if is_syntax(quoting, mode, char) and not quoting.is_expanded(char) { return :unsafe }
-
-  is_added = reader.step(quoting, mode, char).effect is :add
-  if so_far is :in_brackets(closer) {
-    return if is_added and char == closer { :unfinished } else { so_far }
+  if is_syntax(quoting, parse(quoting, earlier).mode, char) {
+    return if may_expand(quoting, piece, earlier, char) { :unfinished } else { :unsafe }
   }
 
-  if is_added
-      and mode is :quoted(_)
-      and begins_expansion(quoting, piece, earlier)
-      and quoting.closer_of(char) is some(closer) {
-    return :in_brackets(closer)
-  }
-
-  if is_syntax(quoting, mode, char) { return :unfinished }
+  if open_brackets(quoting, piece, earlier).closer is not none { return so_far }
   if so_far is :unfinished and char == '/' and not quoting.needs_protection(char) {
     :ended
   } else {
@@ -181,7 +170,7 @@ pub spec fn is_protected(quoting: Quoting, piece: Piece, chars: [Char], is_liter
   earlier = chars[..chars.size - 1]
   char = chars[chars.size - 1]
   is_meant = not is_literal
-    and quoting.is_expanded(char)
+    and may_expand(quoting, piece, earlier, char)
     and chars.is_prefix_of(piece.lead + piece.raw)
     and chars.size <= piece.lead.size + piece.keepable_size
   is_protected(quoting, piece, earlier, is_literal)
@@ -201,6 +190,40 @@ pub spec fn is_ordinary(quoting: Quoting, mode: Mode, char: Char) -> Bool {
   is_quoted_newline =
     quoting.is_joined(char) and mode is :quoted(mark) and not quoting.excludes(mark, char)
   not is_syntax(quoting, mode, char) or is_quoted_newline
+}
+
+// Whether the person could mean `char` to expand after `earlier`. A ! has to be inside an
+// expansion.
+pub spec fn may_expand(quoting: Quoting, piece: Piece, earlier: [Char], char: Char) -> Bool {
+  is_inside = open_brackets(quoting, piece, earlier).closer is not none
+    or (quoting.is_posix and ends_with_dollar(quoting, piece, earlier))
+  quoting.is_expanded(char) or (char == '!' and is_inside)
+}
+
+// What would close an expansion's outermost brackets, and how many times it has to come.
+pub spec data OpenBrackets { closer: Char?, depth: Int }
+
+pub spec fn open_brackets(quoting: Quoting, piece: Piece, chars: [Char]) -> OpenBrackets {
+  if chars.size <= piece.lead.size { return OpenBrackets { closer: none, depth: 0 } }
+  earlier = chars[..chars.size - 1]
+  char = chars[chars.size - 1]
+  open = open_brackets(quoting, piece, earlier)
+  mode = parse(quoting, earlier).mode
+  if mode is :after_escape or reader.step(quoting, mode, char).effect is not :add { return open }
+  if open.closer == char {
+    return OpenBrackets {
+      closer: if open.depth > 1 { char } else { none },
+      depth: max(open.depth - 1, 0),
+    }
+  }
+
+  closer = quoting.closer_of(char)
+  can_open = ends_with_dollar(quoting, piece, earlier) or (open.closer is not none and char != '{')
+  if closer is not none and can_open and (open.closer is none or open.closer == closer) {
+    OpenBrackets { closer, depth: open.depth + 1 }
+  } else {
+    open
+  }
 }
 
 // Whether nothing that follows a character that's left to expand turns it into other syntax, as in
@@ -232,6 +255,19 @@ pub spec fn begins_expansion(quoting: Quoting, piece: Piece, chars: [Char]) -> B
   }
 
   is_syntax(quoting, mode, char) and not quoting.is_joined(char)
+}
+
+// Whether they do, and that character is a $.
+pub spec fn ends_with_dollar(quoting: Quoting, piece: Piece, chars: [Char]) -> Bool {
+  if chars.size <= piece.lead.size { return false }
+  earlier = chars[..chars.size - 1]
+  char = chars[chars.size - 1]
+  mode = parse(quoting, earlier).mode
+  if reader.step(quoting, mode, char).effect is :nothing and not quoting.is_mark(char) {
+    return ends_with_dollar(quoting, piece, earlier)
+  }
+
+  char == '$' and is_syntax(quoting, mode, char)
 }
 
 // Whether `char` is part of the piece's text here, but a shell would give it some other meaning.

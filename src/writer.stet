@@ -4,8 +4,8 @@
 // Throughout, a `quote` is the mark of an open quote, or none outside quotes. A text that
 // `is_literal` is written as if no character were meant to expand.
 
-import unicode
 import ./conventions { Quoting }
+import ./expansions { Expansion }
 import ./lines { Line }
 import ./pieces { Piece }
 import ./reader { Mode, Reading, parse }
@@ -45,8 +45,8 @@ pub fn extend(quoting: Quoting, piece: Piece, text: [Char], is_literal: Bool) ->
 // The line up to the end of the rewritten piece, without a closing quote.
 data Draft { chars: List<Char>, quote: Char? }
 
-// An unread part that's kept halfway can lose its end, as "${!a}" does when Tab steps out of the
-// quote for the !. The tail would then be inside it, so the part is quoted after all.
+// An unread part that's kept halfway can lose its end, as "${a}" does when Tab puts a { in it. The
+// tail would then be inside it, so the part is quoted after all.
 fn Draft.of(quoting: Quoting, piece: Piece, text: [Char], is_literal: Bool) -> Draft {
   proved require piece.is_sound(quoting)
 
@@ -125,20 +125,10 @@ data Kept {
   raw_size: Size = 0,
   text_size: Size = 0,
   quote: Char? = none,
-  expansion: Expansion = :outside,
-  is_in_brackets: Bool = false,
+  expansion: Expansion = Expansion {},
 }
 
 fn Kept.nothing(piece: Piece) -> Kept { Kept { quote: piece.start_mode.open_quote() } }
-
-// Whether what was typed ends with a character that's left to expand, as in $, or in the name that
-// follows one, as in $HO.
-type Expansion = outside | begun | in_name
-
-// Conventions don't describe names, so this errs toward longer ones, such as the {HOME} of ${HOME}.
-fn may_be_in_name(quoting: Quoting, char: Char) -> Bool {
-  unicode.is_letter(char) or char.is_digit() or char == '_' or quoting.is_special(char)
-}
 
 // Finds how much of what was typed can stay as it is, if the rest is written in `quote`. That never
 // ends with an unfinished escape, which would capture the next character, or with a closing quote,
@@ -146,7 +136,7 @@ fn may_be_in_name(quoting: Quoting, char: Char) -> Bool {
 fn keepable(quoting: Quoting, piece: Piece, text: [Char], quote: Char?, is_literal: Bool) -> Kept {
   proved require piece.is_sound(quoting)
   claim result.is_right(quoting, piece, text, is_literal)
-  claim if result.expansion is :begun { result.can_go_on(quoting, text, quote) }
+  claim if result.has_begun() { result.can_go_on(quoting, text, quote) }
   claim if styles.can_stay(quoting, piece, text, is_literal)
       and quote == styles.ending_quote(piece.reading.mode) {
     result.is_longest(quoting, piece, piece.raw.size)
@@ -159,34 +149,33 @@ fn keepable(quoting: Quoting, piece: Piece, text: [Char], quote: Char?, is_liter
   }
 
   var reading = Reading { mode: piece.start_mode }
-  var expansion = Expansion.outside, closer: Char? = none
+  var expansion = Expansion {}
 
   // If Tab can't go on from inside an expansion, it goes back to before it and quotes all of it.
   var kept = Kept.nothing(piece), before_expansion = Kept.nothing(piece)
   for index, char in piece.raw {
     spec typed = piece.lead + piece.raw[..index]
     spec parsed = parse(quoting, typed)
-    spec may_go_back = expansion is not :outside
-      or kept.expansion is not :outside
-      or closer is not none
-      or kept.is_in_brackets
+    spec may_go_back = expansion.stage is not :outside
+      or kept.expansion.stage is not :outside
+      or expansion.brackets.are_open()
+      or kept.expansion.brackets.are_open()
 
     invariant reading.mode == parsed.mode
       and parse(quoting, piece.lead).text + reading.text == parsed.text
     invariant parsed.breaks == parse(quoting, piece.lead).breaks and reading.text.is_prefix_of(text)
-    invariant (expansion is :begun) == begins_expansion(quoting, piece, typed)
+    invariant is_state_after(quoting, piece, typed, expansion)
     invariant is_protected(quoting, piece, typed, is_literal)
       and makes_no_new_syntax(quoting, piece, typed)
     invariant kept.is_right(quoting, piece, text, is_literal)
       and kept.is_longest(quoting, piece, index)
     invariant before_expansion.is_right(quoting, piece, text, is_literal)
-      and before_expansion.expansion is not :begun
+      and not before_expansion.has_begun()
 
     // It never goes back past a / that ended a name.
     invariant match styles.names_in(quoting, piece, typed) {
-      :not_begun | :ended => expansion is :outside and closer is none
-      :unfinished => closer is none
-      :in_brackets(awaited) => closer == awaited
+      :not_begun | :ended => expansion.stage is :outside and not expansion.brackets.are_open()
+      :unfinished => true
       :unsafe => false
     }
 
@@ -198,7 +187,7 @@ fn keepable(quoting: Quoting, piece: Piece, text: [Char], quote: Char?, is_liter
 
     // The other three show that it never goes back in a piece that can stay.
     invariant if styles.can_stay(quoting, piece, text, is_literal)
-        and (expansion is :begun or kept.expansion is :begun) {
+        and (expansion.stage is :begun(_) or kept.has_begun()) {
       reading.mode is :bare | :quoted(_)
         and piece.raw.get(index) is some(next)
         and not quoting.is_mark(next)
@@ -232,29 +221,21 @@ fn keepable(quoting: Quoting, piece: Piece, text: [Char], quote: Char?, is_liter
 
     mode = reading.mode
     start = reading.text.size
-    effect = reading.advance(quoting, char)
+    _ = reading.advance(quoting, char)
     size = reading.text.size
 
     // Bash takes $'…' for a different kind of quote, so this can't stay even though it was typed.
-    if expansion is :begun and mode is :bare and quoting.is_mark(char) { return before_expansion }
-
-    is_syntax = effect is :add and is_exposed(quoting, mode, char)
-    if is_syntax and (is_literal or not quoting.is_expanded(char)) { break }
-    if size > text.size or reading.text[start..] != text[start..size] { break }
-
-    if effect is :add and closer == char {
-      closer = none
-    } else if effect is :add and closer is none and expansion is :begun and mode is :quoted(_) {
-      closer = quoting.closer_of(char)
+    if expansion.stage is :begun(_) and mode is :bare and quoting.is_mark(char) {
+      return before_expansion
     }
 
-    // An escaped newline leaves `expansion` as it is, since a shell joins the lines first.
-    if is_syntax and not quoting.is_joined(char) {
-      if kept.expansion is not :begun and kept.can_change_to(quote) { before_expansion = kept }
-      expansion = :begun
-    } else if effect is not :nothing or quoting.is_mark(char) {
-      is_in_name = expansion is not :outside and may_be_in_name(quoting, char)
-      expansion = if is_in_name { :in_name } else { :outside }
+    is_exposed = expansions.is_exposed(quoting, mode, char)
+    if is_exposed and (is_literal or not expansion.is_meant(quoting, char)) { break }
+    if size > text.size or reading.text[start..] != text[start..size] { break }
+
+    expansion = expansion.after(quoting, mode, char)
+    if is_exposed and not kept.has_begun() and not kept.expansion.brackets.are_open() {
+      before_expansion = kept
     }
 
     if reading.mode is :bare | :quoted(_) {
@@ -263,38 +244,52 @@ fn keepable(quoting: Quoting, piece: Piece, text: [Char], quote: Char?, is_liter
         text_size: size,
         quote: reading.mode.open_quote(),
         expansion,
-        is_in_brackets: closer is not none,
       }
     }
   }
 
-  if kept.can_go_on(quoting, text, quote) { kept } else { before_expansion }
+  can_stay =
+    kept.can_go_on(quoting, text, quote) and kept.can_fill_brackets(quoting, piece, text, quote)
+  if can_stay { kept } else { before_expansion }
 }
 
-// Between the brackets of "$(…)", a " would open another quote and not close that one.
-fn Kept.can_change_to(self, quote: Char?) -> Bool { @quote == quote or not @is_in_brackets }
+fn Kept.has_begun(self) -> Bool { @expansion.stage is :begun(_) }
 
 // Whether the rest of `text` can be written in `quote` without changing what an expansion means.
 fn Kept.can_go_on(self, quoting: Quoting, text: [Char], quote: Char?) -> Bool {
   next = text.get(@text_size)
-  @can_change_to(quote) and match @expansion {
+  match @expansion.stage {
     :outside => true
     // "$ and (reboot) would make a command.
-    :begun => @quote == quote and not (next is some(char) and quoting.needs_protection(char))
+    :begun(_) => @quote == quote and not (next is some(char) and quoting.needs_protection(char))
     // $HO'ME' would be a different variable.
-    :in_name => @quote == quote or not (next is some(char) and may_be_in_name(quoting, char))
+    :in_name =>
+      @quote == quote or not (next is some(char) and expansions.may_be_in_name(quoting, char))
   }
 }
 
-// Whether a character that was typed in this mode would act as syntax. Left as it is, the $ of "$
-// would turn a file called $(reboot) into a command.
-pub fn is_exposed(quoting: Quoting, mode: Mode, char: Char) -> Bool {
-  match mode {
-    :after_quote(mark) if char == mark => false
-    :bare | :after_quote(_) => quoting.is_special(char)
-    :quoted(mark) => quoting.escapes_inside(mark, char) or quoting.excludes(mark, char)
-    :after_escape | :after_quoted_escape(_) => false
+// Whether `text` can be written with no quoting for as long as an expansion's brackets are open.
+// Between those of "$(…)", a " would open another quote, and an escape would change the command.
+fn Kept.can_fill_brackets(
+  self,
+  quoting: Quoting,
+  piece: Piece,
+  text: [Char],
+  quote: Char?,
+) -> Bool {
+  var brackets = @expansion.brackets
+  if not brackets.are_open() { return true }
+  if @quote != quote { return false }
+
+  var previous = piece.raw[@raw_size - 1]
+  for char in text[@text_size..] {
+    if spell(quoting, quote, char, quoting.is_joined(previous)) != [char] { return false }
+    brackets = brackets.after(quoting, char, false)
+    if not brackets.are_open() { break }
+    previous = char
   }
+
+  true
 }
 
 fn can_go_bare(quoting: Quoting, char: Char) -> Bool {
@@ -490,9 +485,22 @@ spec fn Kept.is_right(
   typed = piece.lead + piece.raw[..@raw_size]
   spells(quoting, piece.lead, typed, text[..@text_size])
     and is_settled_in(parse(quoting, typed).mode, @quote)
-    and (@expansion is :begun) == begins_expansion(quoting, piece, typed)
+    and is_state_after(quoting, piece, typed, @expansion)
     and is_protected(quoting, piece, typed, is_literal)
     and makes_no_new_syntax(quoting, piece, typed)
+}
+
+spec fn is_state_after(
+  quoting: Quoting,
+  piece: Piece,
+  typed: [Char],
+  expansion: Expansion,
+) -> Bool {
+  open = styles.open_brackets(quoting, piece, typed)
+  (expansion.stage is :begun(_)) == begins_expansion(quoting, piece, typed)
+    and (expansion.stage is :begun('$')) == styles.ends_with_dollar(quoting, piece, typed)
+    and expansion.brackets.closer == open.closer
+    and expansion.brackets.depth == open.depth
 }
 
 // Whether no more of the first `limit` typed characters could be kept.

@@ -81,7 +81,8 @@ test "a change of quotes never cuts a variable's name in two" {
 test "quotes never change between an expansion's brackets" {
   (line, text, expected) = each(
     (`"$(pwd)"/'m^`, `$(PWD)/m"; reboot)" #`, `""'$(PWD)/m"; reboot)" #'^`),
-    (`~/"$(a/b $!)"/'m^`, "~/$(a/b $!)/my", `~/""'$(a/b $!)/my'^`),
+    (`~/"$(a/b $!)"/'m^`, "~/$(a/b $!)/my", `~/"$(a/b $!)"/'my'^`),
+    (`~/"$(a/b c)"/'m^`, "~/$(a/b C)/my", `~/""'$(a/b C)/my'^`),
     (`"${a:-b}"/m^`, `${a:-B}/my`, `""\$\{a:-B\}/my^`),
     (`"$(pwd)/a"/'m^`, "$(pwd)/A/my", `"$(pwd)/"'A/my'^`),
     (`"$(pwd)/m^`, "$(PWD)/my", `"$(PWD)/my"^`),

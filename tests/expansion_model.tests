@@ -56,7 +56,7 @@ test "every expansion in a completed word was spelled by the person or the candi
   picks: Picks,
 ) {
   word = text_of(scraps, picks)
-  typed = plain_expansions.found_in(word)
+  typed = plain_expansions.spelled_in(word.replace("\\\n", ""))
   for caret in 0..=word.size {
     line = Line(word, caret)
     extent = trial.session().word(line)
@@ -73,7 +73,9 @@ test "every expansion in a completed word was spelled by the person or the candi
         // have spelled one stretch and the candidate another, but Tab adds no quoting of its own.
         expansion = found.trim_suffix("\"")
         is_typed = typed.any(other => quoting_in(other).starts_with(quoting_in(expansion)))
-        expect (completed, spelled.has(expansion) or is_typed) == (completed, true)
+        if not spelled.has(expansion) and not is_typed {
+          panic("{word} became {completed}, in which nobody spelled {found}")
+        }
       }
     }
   }

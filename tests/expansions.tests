@@ -10,9 +10,10 @@ fn shell(line: Str, names: [Str], case: Case = :sensitive) -> Field {
 }
 
 test "a ! that was typed inside an expansion stays as it is" {
-  expansion = each(`${!d}`, "$(test ! -e nope && echo src)", "$[a[1] + !b]", `${a:-${b}!}`, "$!")
+  expansion = each(`${!d}`, "$(test ! -e nope && echo src)", "$[!b]", `${a:-${b}!}`, "$!")
   line = each("echo \"{expansion}/m^\"", "echo \"{expansion}/m^.c\"")
   expect shell(line, ["{expansion}/main.c"]).tabbed() == "echo \"{expansion}/main.c\" ^"
+  expect shell(`"$[a[1] + !b]/m^"`, ["$[a[1] + !b]/my"]).tabbed() == `"$[a[1] + !b]/my" ^`
   expect shell(`"${!^`, [`${!d}`]).tabbed() == `"${!d}" ^`
   expect shell(`"${^!d}"`, [`${a:-!d}`]).tabbed() == `"${a:-!d}" ^`
 }
@@ -46,6 +47,10 @@ test "an expansion is quoted whole if Tab would have to quote something between 
   )
 
   expect shell(line, [text]).tabbed() == expected
+}
+
+test "it's also quoted if the tail would otherwise be inside an unread part" {
+  expect Field(`"${a^}/x"`, candidates_of([`${a{}`]), Quoting.posix("~$")).tabbed() == `"\${a{}^/x"`
 }
 
 test "an escape that was typed between its brackets stays" {

@@ -159,8 +159,8 @@ test "before a tail, no other character removes a suffix" {
 // Stepping out of the quote for a !, or escaping a closer, would leave the part with no end.
 test "a rewritten piece never leaves its tail inside an unread part" {
   (line, stem, expanded, expected) = each(
-    (`"${!a}^/x"`, `${!a}b`, "~$", `"\${"\!"a}b^/x"`),
-    (`"$(a!)^/x"`, "$(a!)b", "~$", `"\$(a"\!")b^/x"`),
+    (`"${!a}^/x"`, `${!a}b`, "~$", `"${!a}b^/x"`),
+    (`"$(a!)^/x"`, "$(a!)b", "~$", `"$(a!)b^/x"`),
     ("`a`^/x", "`A`b", "`", "\\`A\\`b^/x"),
     (`"${ho^me}/x"`, `${HOME}b`, "~$", `"${HOME}b^/x"`),
   )

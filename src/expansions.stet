@@ -1,0 +1,91 @@
+// Follows what's meant to expand through a piece, one typed character at a time.
+
+import unicode
+import ./conventions { Quoting }
+import ./reader { Mode }
+
+// Whether a character that was typed in this mode would act as syntax. Left as it is, the $ of "$
+// would turn a file called $(reboot) into a command.
+pub fn is_exposed(quoting: Quoting, mode: Mode, char: Char) -> Bool {
+  reader.step(quoting, mode, char).effect is :add and match mode {
+    :after_quote(mark) if char == mark => false
+    :bare | :after_quote(_) => quoting.is_special(char)
+    :quoted(mark) => quoting.escapes_inside(mark, char) or quoting.excludes(mark, char)
+    :after_escape | :after_quoted_escape(_) => false
+  }
+}
+
+// Whether what was typed ends with a character that's left to expand, as in $, or in the name that
+// follows one, as in $HO.
+pub type Stage = outside | begun(Char) | in_name
+
+// The state after part of a piece.
+pub data Expansion { stage: Stage = :outside, brackets: Brackets = Brackets {} }
+
+// Whether `char` is meant to expand if it's exposed next. A ! is when it's part of an expansion.
+pub fn Expansion.is_meant(self, quoting: Quoting, char: Char) -> Bool {
+  quoting.is_expanded(char) or (char == '!' and (@brackets.are_open() or @follows_dollar(quoting)))
+}
+
+// Whether `char` would mean something else if Tab wrote it again. That's so of one that's meant to
+// expand, and of an escape between brackets.
+pub fn Expansion.depends_on(self, quoting: Quoting, mode: Mode, char: Char) -> Bool {
+  if is_exposed(quoting, mode, char) { return @is_meant(quoting, char) }
+  @brackets.are_open()
+    and reader.step(quoting, mode, char).mode is :after_escape | :after_quoted_escape(_)
+}
+
+fn Expansion.follows_dollar(self, quoting: Quoting) -> Bool {
+  quoting.is_posix and @stage is :begun('$')
+}
+
+// Returns the state once `char` has been typed in this mode.
+pub fn Expansion.after(self, quoting: Quoting, mode: Mode, char: Char) -> Expansion {
+  effect = reader.step(quoting, mode, char).effect
+  brackets = if effect is :add and mode is not :after_escape {
+    @brackets.after(quoting, char, @follows_dollar(quoting))
+  } else {
+    @brackets
+  }
+
+  stage: Stage = if is_exposed(quoting, mode, char) and not quoting.is_joined(char) {
+    :begun(char)
+  } else if effect is :nothing and not quoting.is_mark(char) {
+    // A shell joins lines first, so an escaped newline changes nothing.
+    @stage
+  } else if @stage is not :outside and may_be_in_name(quoting, char) {
+    :in_name
+  } else {
+    :outside
+  }
+
+  Expansion { stage, brackets }
+}
+
+// Conventions don't describe names, so this errs toward longer ones, such as the {HOME} of ${HOME}.
+pub fn may_be_in_name(quoting: Quoting, char: Char) -> Bool {
+  unicode.is_letter(char) or char.is_digit() or char == '_' or quoting.is_special(char)
+}
+
+// The outermost brackets that are open after a $, and how many of their kind are.
+pub data Brackets { closer: Char? = none, depth: Size = 0 }
+
+pub fn Brackets.are_open(self) -> Bool { @closer is not none }
+
+// Returns those that are open after one more character, which isn't escaped.
+pub fn Brackets.after(self, quoting: Quoting, char: Char, follows_dollar: Bool) -> Brackets {
+  if @closer == char {
+    return if @depth > 1 { Brackets { closer: char, depth: @depth - 1 } } else { Brackets {} }
+  }
+
+  closer = quoting.closer_of(char) else return self
+
+  // A shell pairs the other two kinds wherever they are, but a { only after a $.
+  opens = if @are_open() {
+    @closer == closer and (follows_dollar or char != '{')
+  } else {
+    follows_dollar
+  }
+
+  if opens { Brackets { closer, depth: @depth + 1 } } else { self }
+}
