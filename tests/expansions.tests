@@ -2,7 +2,7 @@
 
 import completion { Candidate, Case, Quoting }
 import /src/helpers { candidates_of }
-import ./fields { Field }
+import ./fields { Field, folder }
 
 // A field with no dividers, which leaves both ~ and $ to expand.
 fn shell(line: Str, names: [Str], case: Case = :sensitive) -> Field {
@@ -56,6 +56,26 @@ test "it's also quoted if the tail would otherwise be inside an unread part" {
 test "an escape that was typed between its brackets stays" {
   expect shell(`"${d:-^\$e}"`, [`${d:-a$e}`]).tabbed() == `"${d:-a\$e}" ^`
   expect shell(`"$(a \$e \))/m^"`, [`$(a $e \))/my`]).tabbed() == `"$(a \$e \))/my" ^`
+}
+
+test "a variable's name is finished ahead of a quote mark that follows it" {
+  (line, dividers, expected) = each(
+    (`echo $HO^"/My Files"`, "=:,/", `echo $HOME"/^My Files"`),
+    (`echo "$HO^"'/My Files'`, "=:,/", `echo "$HOME"'/^My Files'`),
+    (`echo "$HO^""/My Files"`, "=:,/", `echo "$HOME/^My Files"`),
+    (`echo $HO"^`, "", `echo $HOME"/^`),
+    (`echo $HO"^E"`, "", `echo $HOME"/^"`),
+    ("echo \"$HO\"\\\n^", "", `echo "$HOME"/^`),
+  )
+
+  expect Field(line, [folder("$HOME")], Quoting.posix("~$"), dividers).tabbed() == expected
+  expect shell(`echo $HO"^`, ["$HOME"]).tabbed() == `echo $HOME"" ^`
+  expect shell(`echo $HO'^.txt'`, ["$HOME/a b.txt"]).tabbed() == `echo $HOME'/a b.txt' ^`
+}
+
+test "a name that the person ended with a quote mark stays ended" {
+  expect shell(`$USER"_^`, ["$USER_1.log"]).tabbed() == `$USER"_1.log" ^`
+  expect shell(`$USER"^`, ["$USER-1.log"]).tabbed() == `$USER"-1.log" ^`
 }
 
 test "a literal candidate has its expansions quoted" {
