@@ -1,7 +1,7 @@
 // Completes drawn words that hold expansions, with the caret at each place, and judges the result
 // by what a shell would expand in it.
 
-import completion { Candidate, Line, Options, Quoting, Session }
+import completion { Candidate, Line, Options, Quoting, Session, Word }
 import /src/plain_expansions
 
 type Picks = List<u8> where it.size <= 4
@@ -33,7 +33,7 @@ const scraps: List<Text> = [
 // What a candidate adds to the word.
 const additions: List<Text> = ["a", "/", "!", "$", "}", " ", "\"", "\n"]
 
-data Trial { is_upper_case: Bool, has_dividers: Bool, added: Picks }
+data Trial { is_upper_case: Bool, has_dividers: Bool }
 
 fn Trial.session(self) -> Session {
   dividers = if @has_dividers { "/" } else { "" }
@@ -51,32 +51,55 @@ fn Trial.names(self, line: Line, added: Str) -> List<Text> {
 
 fn quoting_in(expansion: Str) -> List<u8> { expansion.bytes.filter(byte => byte is '\\' | '"') }
 
-test "every expansion in a completed word was spelled by the person or the candidate" (
-  trial: Trial,
-  picks: Picks,
-) {
-  word = text_of(scraps, picks)
-  typed = plain_expansions.spelled_in(word.replace("\\\n", ""))
+fn was_typed(line: Line, word: Word, expansion: Str) -> Bool {
+  typed = plain_expansions.spelled_in(line.text().replace("\\\n", ""))
+
+  // The person may have spelled one stretch and the candidate another, but Tab adds no quoting.
+  if plain_expansions.has_brackets(expansion) {
+    return typed.any(other => quoting_in(other).starts_with(quoting_in(expansion)))
+  }
+
+  // A name that stops short of the candidate's has to be one that they had already gone on from.
+  front = word.text_before_caret()
+  typed.has(expansion) and [front, word.text()[front.size..]].any(side => {
+    plain_expansions.spelled_in(side)
+      .any(other => other != expansion and other.starts_with(expansion))
+  })
+}
+
+fn Trial.expect_all_spelled(self, word: Str, added: Str) {
   for caret in 0..=word.size {
     line = Line(word, caret)
-    extent = trial.session().word(line)
+    extent = @session().word(line)
     if extent.start() > 0 or extent.end() < word.size { continue }
 
-    for text in trial.names(line, text_of(additions, trial.added)) {
-      var session = trial.session()
-      completed = session.tab(line, [Candidate { text, suffix: none }]).line.text()
-      spelled = plain_expansions.spelled_in(text)
-      for found in plain_expansions.found_in(completed) {
-        if not plain_expansions.has_brackets(found) { continue }
-
-        // Brackets that are still open take in the closing quote. Between them, the person may
-        // have spelled one stretch and the candidate another, but Tab adds no quoting of its own.
+    for text in @names(line, added) {
+      var session = @session()
+      completed = session.tab(line, [Candidate { text, suffix: none }]).line
+      spelled = plain_expansions.spelled_in(session.word(completed).text())
+      for found in plain_expansions.found_in(completed.text()) {
+        // Brackets that are still open take in the closing quote.
         expansion = found.trim_suffix("\"")
-        is_typed = typed.any(other => quoting_in(other).starts_with(quoting_in(expansion)))
-        if not spelled.has(expansion) and not is_typed {
-          panic("{word} became {completed}, in which nobody spelled {found}")
+        if not spelled.has(expansion) and not was_typed(line, extent, expansion) {
+          panic("{word} became {completed.text()}, in which nobody spelled {found}")
         }
       }
     }
+  }
+}
+
+test "every expansion in a completed word was spelled by the person or the candidate" (
+  trial: Trial,
+  picks: Picks,
+  added: Picks,
+) {
+  trial.expect_all_spelled(text_of(scraps, picks), text_of(additions, added))
+}
+
+test "that holds for every short word" {
+  trial = Trial { is_upper_case: each(false, true), has_dividers: each(false, true) }
+  added = each(additions)
+  for first in scraps {
+    for second in scraps { trial.expect_all_spelled(first + second, added) }
   }
 }
