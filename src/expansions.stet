@@ -15,9 +15,9 @@ pub fn is_exposed(quoting: Quoting, mode: Mode, char: Char) -> Bool {
   }
 }
 
-// Whether what was typed ends with a character that's left to expand, as in $, or in the name that
-// follows one, as in $HO.
-pub type Stage = outside | begun(Char) | in_name
+// Whether what was typed ends with a character that's left to expand, as in $, in the name that
+// follows one, as in $HO, or with quote marks after that name, as in $HO".
+pub type Stage = outside | begun(Char) | in_name | after_name
 
 // The state after part of a piece.
 pub data Expansion { stage: Stage = :outside, brackets: Brackets = Brackets {} }
@@ -53,7 +53,9 @@ pub fn Expansion.after(self, quoting: Quoting, mode: Mode, char: Char) -> Expans
   } else if effect is :nothing and not quoting.is_mark(char) {
     // A shell joins lines first, so an escaped newline changes nothing.
     @stage
-  } else if @stage is not :outside and may_be_in_name(quoting, char) {
+  } else if effect is :nothing and @stage is :in_name | :after_name {
+    :after_name
+  } else if @stage is :begun(_) | :in_name and may_be_in_name(quoting, char) {
     :in_name
   } else {
     :outside
@@ -64,7 +66,14 @@ pub fn Expansion.after(self, quoting: Quoting, mode: Mode, char: Char) -> Expans
 
 // Conventions don't describe names, so this errs toward longer ones, such as the {HOME} of ${HOME}.
 pub fn may_be_in_name(quoting: Quoting, char: Char) -> Bool {
-  unicode.is_letter(char) or char.is_digit() or char == '_' or quoting.is_special(char)
+  is_name_char(char) or quoting.is_special(char)
+}
+
+fn is_name_char(char: Char) -> Bool { unicode.is_letter(char) or char.is_digit() or char == '_' }
+
+// Returns how many of the first characters of `text` would go on a name, and need no quoting.
+pub fn name_size(quoting: Quoting, text: [Char]) -> Size {
+  text.find_where(char => not is_name_char(char) or quoting.needs_protection(char)) else text.size
 }
 
 // The outermost brackets that are open after a $, and how many of their kind are.

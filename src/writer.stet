@@ -81,8 +81,10 @@ fn respell(quoting: Quoting, piece: Piece, text: [Char], is_literal: Bool) -> Dr
   }
 
   var chars = piece.lead + piece.raw[..kept.raw_size]
+  name_end = kept.text_size + kept.name_size
+  for char in text[kept.text_size..name_end] { add_char(quoting, edit chars, kept.quote, char) }
   switch_quote(quoting, edit chars, kept.quote, quote)
-  for index in kept.text_size..text.size {
+  for index in name_end..text.size {
     // This is why the piece reads back: after each character, it reads as that much of the text.
     invariant spells(quoting, piece.lead, chars, text[..index])
     invariant makes_no_new_syntax(quoting, piece, chars)
@@ -126,6 +128,8 @@ data Kept {
   text_size: Size = 0,
   quote: Char? = none,
   expansion: Expansion = Expansion {},
+  // How many more characters of the text finish a name, ahead of any change of quotes.
+  name_size: Size = 0,
 }
 
 fn Kept.nothing(piece: Piece) -> Kept { Kept { quote: piece.start_mode.open_quote() } }
@@ -239,6 +243,12 @@ fn keepable(quoting: Quoting, piece: Piece, text: [Char], quote: Char?, is_liter
     }
 
     if reading.mode is :bare | :quoted(_) {
+      // $HO"ME" would be a different variable, so the rest of the name goes ahead of the mark.
+      if expansion.stage is :after_name and size == piece.front().size {
+        kept.name_size = expansions.name_size(quoting, text[size..])
+        if kept.name_size > 0 { break }
+      }
+
       kept = Kept {
         raw_size: index + 1,
         text_size: size,
@@ -257,9 +267,9 @@ fn Kept.has_begun(self) -> Bool { @expansion.stage is :begun(_) }
 
 // Whether the rest of `text` can be written in `quote` without changing what an expansion means.
 fn Kept.can_go_on(self, quoting: Quoting, text: [Char], quote: Char?) -> Bool {
-  next = text.get(@text_size)
+  next = text.get(@text_size + @name_size)
   match @expansion.stage {
-    :outside => true
+    :outside | :after_name => true
     // "$ and (reboot) would make a command.
     :begun(_) => @quote == quote and not (next is some(char) and quoting.needs_protection(char))
     // $HO'ME' would be a different variable.
@@ -279,7 +289,9 @@ fn Kept.can_fill_brackets(
 ) -> Bool {
   var brackets = @expansion.brackets
   if not brackets.are_open() { return true }
-  if @quote != quote { return false }
+
+  // The ' of "${a"' is ordinary to a shell, though the reader takes it for a quote.
+  if @quote != quote or quote == '\'' { return false }
 
   var previous = piece.raw[@raw_size - 1]
   for char in text[@text_size..] {

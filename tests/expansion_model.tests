@@ -1,7 +1,7 @@
 // Completes drawn words that hold expansions, with the caret at each place, and judges the result
 // by what a shell would expand in it.
 
-import completion { Candidate, Line, Options, Quoting, Session, Word }
+import completion { Candidate, Line, Options, Quoting, Session }
 import /src/plain_expansions
 
 type Picks = List<u8> where it.size <= 4
@@ -51,8 +51,9 @@ fn Trial.names(self, line: Line, added: Str) -> List<Text> {
 
 fn quoting_in(expansion: Str) -> List<u8> { expansion.bytes.filter(byte => byte is '\\' | '"') }
 
-fn was_typed(line: Line, word: Word, expansion: Str) -> Bool {
-  typed = plain_expansions.spelled_in(line.text().replace("\\\n", ""))
+// `sides` are the word's unquoted text, on each side of where the candidate adds to it.
+fn was_typed(word: Str, sides: [Text], expansion: Str) -> Bool {
+  typed = plain_expansions.spelled_in(word.replace("\\\n", ""))
 
   // The person may have spelled one stretch and the candidate another, but Tab adds no quoting.
   if plain_expansions.has_brackets(expansion) {
@@ -60,8 +61,7 @@ fn was_typed(line: Line, word: Word, expansion: Str) -> Bool {
   }
 
   // A name that stops short of the candidate's has to be one that they had already gone on from.
-  front = word.text_before_caret()
-  typed.has(expansion) and [front, word.text()[front.size..]].any(side => {
+  typed.has(expansion) and sides.any(side => {
     plain_expansions.spelled_in(side)
       .any(other => other != expansion and other.starts_with(expansion))
   })
@@ -77,13 +77,19 @@ fn Trial.expect_all_spelled(self, word: Str, added: Str) {
       var session = @session()
       completed = session.tab(line, [Candidate { text, suffix: none }]).line
       spelled = plain_expansions.spelled_in(session.word(completed).text())
-      for found in plain_expansions.found_in(completed.text()) {
-        // Brackets that are still open take in the closing quote.
-        expansion = found.trim_suffix("\"")
-        if not spelled.has(expansion) and not was_typed(line, extent, expansion) {
-          panic("{word} became {completed.text()}, in which nobody spelled {found}")
-        }
+      front = extent.text_before_caret()
+      is_split = not text.lower_ascii().starts_with(session.text_without_tail(line).lower_ascii())
+      sides: List<Text> = if is_split {
+        [front, extent.text()[front.size..]]
+      } else {
+        [extent.text()]
       }
+
+      // Brackets that are still open take in the closing quote.
+      unspelled = plain_expansions.found_in(completed.text())
+        .map(found => copy found.trim_suffix("\""))
+        .filter(found => not spelled.has(found) and not was_typed(word, sides, found))
+      expect unspelled.map(found => "{found} in {completed.text()}, from {word}") == []
     }
   }
 }

@@ -41,6 +41,7 @@ test "a word whose expansion holds a ! is extended, and then listed" {
 test "an expansion is quoted whole if Tab would have to quote something between its brackets" {
   (line, text, expected) = each(
     (`"${^`, `${!d}`, `"\${"\!"d}" ^`),
+    (`"${d"'^`, `${d"}`, `""'${d"}' ^`),
     (`"${d^}"`, `${d:-$e}`, `"\${d:-\$e}" ^`),
     (`"${d:-$^`, `${d:-$(e)}`, `"\${d:-\$(e)}" ^`),
     ("\"$\{d:-`e`}/m^\"", "$\{d:-`e`}/my", "\"\\$\{d:-\\`e\\`}/my\" ^"),
