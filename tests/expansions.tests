@@ -79,6 +79,20 @@ test "a name that the person ended with a quote mark stays ended" {
   expect shell(`$USER"^`, ["$USER-1.log"]).tabbed() == `$USER"-1.log" ^`
 }
 
+test "an expansion stays when Tab completes right after it" {
+  (line, text, expected) = each(
+    (`echo "${USER}"^.log`, `${USER}_1.log`, `echo "${USER}"_1.log ^`),
+    (`echo "${USER}"^'.log'`, `${USER}1.log`, `echo "${USER}"'1.log' ^`),
+    (`echo "$[1]"^.log`, "$[1]a.log", `echo "$[1]"a.log ^`),
+    (`echo "$1"^.log`, "$1_a.log", `echo "$1"_a.log ^`),
+    (`echo "$?"^.log`, "$?_a.log", `echo "$?"_a.log ^`),
+    (`echo "$USER"^.log`, "$USER#1.log", `echo "$USER"\#1.log ^`),
+    (`echo ~www-data^/"a b"`, "~www-data/x/a b", `echo ~www-data/"x/a b" ^`),
+  )
+
+  expect shell(line, [text]).tabbed() == expected
+}
+
 test "a literal candidate has its expansions quoted" {
   (line, text, expected) = each(
     (`echo "${!d}/m^"`, `${!d}/main.c`, `echo "\${"\!"d}/main.c" ^`),
