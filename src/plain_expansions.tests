@@ -1,7 +1,8 @@
 // Finds what a shell would expand in one word. It's written from the shell's rules, and uses
 // nothing of the package's.
 
-// Returns each outermost expansion that begins with a $, as it's spelled once lines are joined.
+// Returns each bare ~, and each outermost expansion that begins with a $, as it's spelled once
+// lines are joined.
 pub fn found_in(word: Str) -> List<Text> {
   var found = List<Text>(), quote: u8? = none, at = 0
   while at < word.size {
@@ -12,6 +13,8 @@ pub fn found_in(word: Str) -> List<Text> {
       quote = byte
     } else if quote != '\'' and byte == '\\' {
       at += 1
+    } else if quote is none and byte == '~' {
+      found.push("~")
     } else if quote != '\'' and byte == '$' {
       end = end_of(word, at)
       expansion = word[at..end].replace("\\\n", "")

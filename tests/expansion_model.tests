@@ -109,3 +109,53 @@ test "that holds for every short word" {
     for second in scraps { trial.expect_all_spelled(first + second, added) }
   }
 }
+
+// Each of these is complete, so that none of the exceptions in NOTES.md quotes it.
+const expanding: List<Text> = [
+  "$A.",
+  "=~/",
+  `"$A"`,
+  `"$1"`,
+  `"${A}"`,
+  `"$(A ! B)"`,
+  `"${!A:-$B\$}"`,
+]
+
+const ordinary: List<Text> = ["x", "/", "'x y'", `"x"`, `\*`]
+
+fn Trial.expect_all_kept(self, parts: [Text], added: Str) {
+  word = parts.join("")
+  wanted =
+    parts.filter(part => expanding.has(part)).flat_map(part => plain_expansions.found_in(part))
+  for count in 0..=parts.size {
+    line = Line(word, parts[..count].join("").size)
+    [continued, filled] = @names(line, added) else panic("there are two names")
+    var names = List<Text>()
+
+    // A name that the candidate goes on with is another variable.
+    if not (parts.last() == `"$A"` and added.starts_with("a")) { names.push(continued) }
+
+    // A newline takes a new quote, which goes around the whole back.
+    if not (parts[..count].last() == `"$A"` and added.starts_with("a")) and not added.has('\n') {
+      names.push(filled)
+    }
+
+    for text in names {
+      var session = Session(Quoting.posix("~$"), Options { case: :insensitive })
+      reply = session.tab(line, [Candidate { text, suffix: none }])
+      found = plain_expansions.found_in(reply.line.text())
+      expect reply.outcome is :finished
+      expect found.map(each_found => "{each_found} in {reply.line.text()}")
+        == wanted.map(each_wanted => "{each_wanted} in {reply.line.text()}")
+    }
+  }
+}
+
+test "an expansion that was typed still expands" (picks: Picks, added: Picks) {
+  tokens = expanding + ordinary
+  parts = picks.map(pick => tokens[Int(pick) % tokens.size])
+  Trial { is_upper_case: false, has_dividers: false }.expect_all_kept(
+    parts,
+    text_of(additions, added),
+  )
+}
