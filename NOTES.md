@@ -18,6 +18,7 @@
 12. A name that's finished from the middle reads back as exactly that candidate, so what was after my caret is neither lost nor doubled.
 13. What a backslash after my caret escaped never becomes a bare newline or other break.
 14. Tab never turns an expansion that I typed into one that neither I nor the candidate spelled.
+15. An expansion that I typed still expands, unless the candidate is literal or one of the rules below quotes it.
 
 ## Other rules
 With dividers, the rules on matching and writing a word apply to its piece alone.
@@ -42,7 +43,7 @@ With dividers, the rules on matching and writing a word apply to its piece alone
 - A word's style is the quote that it ends in, open or closed. A word that ends outside quotes gets escapes.
 - If an escape won't do, the word gets the last quote that it used, or else the conventions' first. That's for a newline in a shell, an empty candidate, or conventions with no escape character. If they have no quotes, an empty candidate inserts nothing.
 - A typed character that's meant to expand is quoted after all if Tab would put a special character right after it, or change quotes there or inside the name or the brackets that follow. So `"$` becomes `"$HOME"`, but `"\$(reboot)"`. It's also quoted if the person opened a quote right after it, as in `$'a`.
-- If a quote opens right after a name that isn't finished, the rest of the name goes ahead of it, so `$HO‸"/x"` becomes `$HOME"/‸x"`.
+- If a quote opens right after a name that isn't finished, the rest of the name goes ahead of it, so `$HO‸"/x"` becomes `$HOME"/‸x"`. The `/` of `~bob/` goes ahead of a new quote too.
 - A `!` that was typed between an expansion's brackets, or right after its `$`, is meant to expand. Any other is protected.
 - Tab adds no quoting between an expansion's brackets. If something there needs it, the whole expansion is quoted, so `"${‸` with `${!d}` becomes `"\${"\!"d}"`.
 - A piece is written as a literal if keeping what's meant to expand would leave its tail inside an unread part, as in `"${a‸}/x"` with `${a{}`.

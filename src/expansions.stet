@@ -16,8 +16,9 @@ pub fn is_exposed(quoting: Quoting, mode: Mode, char: Char) -> Bool {
 }
 
 // Whether what was typed ends with a character that's left to expand, as in $, in the name that
-// follows one, as in $HO, or with quote marks after that name, as in $HO".
-pub type Stage = outside | begun(Char) | in_name | after_name
+// follows one, as in $HO, or with quote marks after that name, as in $HO". Each Char is the one
+// that expands.
+pub type Stage = outside | begun(Char) | in_name(Char) | after_name
 
 // The state after part of a piece.
 pub data Expansion { stage: Stage = :outside, brackets: Brackets = Brackets {} }
@@ -53,10 +54,13 @@ pub fn Expansion.after(self, quoting: Quoting, mode: Mode, char: Char) -> Expans
   } else if effect is :nothing and not quoting.is_mark(char) {
     // A shell joins lines first, so an escaped newline changes nothing.
     @stage
-  } else if effect is :nothing and @stage is :in_name | :after_name {
+  } else if effect is :nothing and @stage is :in_name(_) | :after_name {
     :after_name
-  } else if @stage is :begun(_) | :in_name and may_be_in_name(quoting, char) {
-    :in_name
+  } else if @follows_dollar(quoting) and char.is_digit() {
+    // A shell's $1 takes no more characters.
+    :outside
+  } else if @stage is :begun(sign) | :in_name(sign) and may_be_in_name(quoting, sign, char) {
+    :in_name(sign)
   } else {
     :outside
   }
@@ -64,9 +68,11 @@ pub fn Expansion.after(self, quoting: Quoting, mode: Mode, char: Char) -> Expans
   Expansion { stage, brackets }
 }
 
-// Conventions don't describe names, so this errs toward longer ones, such as the {HOME} of ${HOME}.
-pub fn may_be_in_name(quoting: Quoting, char: Char) -> Bool {
-  is_name_char(char) or quoting.is_special(char)
+// Whether `char` could be in the name after `sign`. Only a shell's names are known, so for other
+// conventions this errs toward longer ones, such as the {HOME} of ${HOME}.
+pub fn may_be_in_name(quoting: Quoting, sign: Char, char: Char) -> Bool {
+  is_name_char(char)
+    or if quoting.is_posix { sign == '~' and char is '-' | '.' } else { quoting.is_special(char) }
 }
 
 fn is_name_char(char: Char) -> Bool { unicode.is_letter(char) or char.is_digit() or char == '_' }

@@ -258,6 +258,13 @@ fn keepable(quoting: Quoting, piece: Piece, text: [Char], quote: Char?, is_liter
     }
   }
 
+  // A shell only expands ~bob/ if its / isn't quoted either.
+  if quoting.is_posix
+      and kept.expansion.stage is :in_name('~')
+      and text.get(kept.text_size) == '/' {
+    kept.name_size = 1
+  }
+
   can_stay =
     kept.can_go_on(quoting, text, quote) and kept.can_fill_brackets(quoting, piece, text, quote)
   if can_stay { kept } else { before_expansion }
@@ -267,14 +274,15 @@ fn Kept.has_begun(self) -> Bool { @expansion.stage is :begun(_) }
 
 // Whether the rest of `text` can be written in `quote` without changing what an expansion means.
 fn Kept.can_go_on(self, quoting: Quoting, text: [Char], quote: Char?) -> Bool {
-  next = text.get(@text_size + @name_size)
+  next = text.get(@text_size)
   match @expansion.stage {
     :outside | :after_name => true
     // "$ and (reboot) would make a command.
     :begun(_) => @quote == quote and not (next is some(char) and quoting.needs_protection(char))
     // $HO'ME' would be a different variable.
-    :in_name =>
-      @quote == quote or not (next is some(char) and expansions.may_be_in_name(quoting, char))
+    :in_name(sign) => @quote == quote
+      or @name_size > 0
+      or not (next is some(char) and expansions.may_be_in_name(quoting, sign, char))
   }
 }
 

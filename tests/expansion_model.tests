@@ -49,6 +49,11 @@ fn Trial.names(self, line: Line, added: Str) -> List<Text> {
   })
 }
 
+// Whether a name is only found by splitting the word, since it doesn't start with all of it.
+fn Trial.splits(self, line: Line, name: Str) -> Bool {
+  not name.lower_ascii().starts_with(@session().text_without_tail(line).lower_ascii())
+}
+
 fn quoting_in(expansion: Str) -> List<u8> { expansion.bytes.filter(byte => byte is '\\' | '"') }
 
 // `sides` are the word's unquoted text, on each side of where the candidate adds to it.
@@ -78,8 +83,7 @@ fn Trial.expect_all_spelled(self, word: Str, added: Str) {
       completed = session.tab(line, [Candidate { text, suffix: none }]).line
       spelled = plain_expansions.spelled_in(session.word(completed).text())
       front = extent.text_before_caret()
-      is_split = not text.lower_ascii().starts_with(session.text_without_tail(line).lower_ascii())
-      sides: List<Text> = if is_split {
+      sides: List<Text> = if @splits(line, text) {
         [front, extent.text()[front.size..]]
       } else {
         [extent.text()]
@@ -136,7 +140,9 @@ fn Trial.expect_all_kept(self, parts: [Text], added: Str) {
     if not (parts.last() == `"$A"` and added.starts_with("a")) { names.push(continued) }
 
     // A newline takes a new quote, which goes around the whole back.
-    if not (parts[..count].last() == `"$A"` and added.starts_with("a")) and not added.has('\n') {
+    if @splits(line, filled)
+        and not (parts[..count].last() == `"$A"` and added.starts_with("a"))
+        and not added.has('\n') {
       names.push(filled)
     }
 
