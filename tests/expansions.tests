@@ -1,6 +1,6 @@
 // Examples of what becomes of an expansion that was typed.
 
-import completion { Candidate, Case, Quoting }
+import completion { Candidate, Case, Quote, Quoting }
 import /src/helpers { candidates_of }
 import ./fields { Field, folder }
 
@@ -91,6 +91,52 @@ test "an expansion stays when Tab completes right after it" {
   )
 
   expect shell(line, [text]).tabbed() == expected
+}
+
+test "an expansion stays when something before it is corrected or quoted" {
+  (line, text, expected) = each(
+    ("echo /users/$USER/Doc^", "/Users/$USER/Documents", "echo /Users/$USER/Documents ^"),
+    ("echo /srv/c#/$USER/a^", "/srv/c#/$USER/ab", `echo /srv/c\#/$USER/ab ^`),
+    ("echo prefix=~/bu^", "PREFIX=~/build", "echo PREFIX=~/build ^"),
+    (`"a!$B"/'c^`, "A!$B/c d", `"A"\!"$B"/'c d' ^`),
+    ("a*/$B/c^", "a*/$B/c\n", "a\\*/$B/c'\n' ^"),
+    (`"$(TEST ! -e \$x)/m^"`, "$(test ! -e $x)/my", `"$(test ! -e \$x)/my" ^`),
+    (`"${home:-$USER}/m^"`, `${HOME:-$USER}/my`, `"${HOME:-$USER}/my" ^`),
+    (`"$USER"doc^`, "$USERDocs", `"$USER"Docs ^`),
+  )
+
+  expect shell(line, [text], :insensitive).tabbed() == expected
+}
+
+test "it stays on either side of the caret, and after one that has to be quoted" {
+  (line, text, expected) = each(
+    ("a*/$B/c^d/$E/f*/$G", "A*/$B/c-d/$E/F*/$G", `A\*/$B/c-d/$E/F\*/$G ^`),
+    (`${A}/$*/$'b'/$C/d^`, `${A}/$*/$b/$C/de`, `\$\{A\}/\$\*/\$'b'/$C/de ^`),
+    (`"$(a^ $b)/$C"`, "$(az $b)/$C", `"\$(az \$b)/$C" ^`),
+    ("`a`/$B/c^`d`/$E", "`a`/$B/cz`d`/$E", "\\`a\\`/$B/cz\\`d\\`/$E ^"),
+    ("#/$B/c^.d", "#/$B/cz.d", `\#/$B/cz.d ^`),
+    (`"$a"_b/$C/d^`, "$A_b/$C/de", `"\$A"_b/$C/de ^`),
+  )
+
+  expect shell(line, [text], :insensitive).tabbed() == expected
+}
+
+test "it stays through extending, the menu and a suffix, between a head and a tail" {
+  names: List<Candidate> = [folder("A*$B-cd1"), folder("a*$B-cd2")]
+  var field = Field("*=a*$B-c^:*", names, Quoting.posix("~$"), case: :insensitive)
+  for _ in 0..2 { expect field.tab() == `*=A\*$B-cd^:*` }
+  expect field.tab() == `*=A\*$B-cd1^:*`
+  expect field.tab() == `*=a\*$B-cd2^:*`
+  expect field.accept() == `*=a\*$B-cd2/^:*`
+  expect field.remove_suffix() == `*=a\*$B-cd2^:*`
+}
+
+test "with no escape character, what's before it gets a quote of its own" {
+  quoting = Quoting.new(" ", [Quote('"', is_doubled: true)], special: "*$", expanded: "$")
+  (line, text, expected) =
+    each(("a*/$B/c^", "a*/$B/cd", `a"*"/$B/cd ^`), (`"a"**"b"$C/d^`, "a**b$C/de", `"a**b"$C/de ^`))
+
+  expect Field(line, candidates_of([text]), quoting, "").tabbed() == expected
 }
 
 test "a literal candidate has its expansions quoted" {
