@@ -125,7 +125,21 @@ const expanding: List<Text> = [
   `"${!A:-$B\$}"`,
 ]
 
-const ordinary: List<Text> = ["x", "/", "'x y'", `"x"`, `\*`]
+// Tab may have to correct the case of these, or quote something in them.
+const ordinary: List<Text> = [
+  "x",
+  "/",
+  "'x y'",
+  `"x"`,
+  `\*`,
+  "*",
+  "#",
+  `"!"`,
+  "`X`",
+  "$*",
+  `${X}`,
+  "$'x'",
+]
 
 fn Trial.expect_all_kept(self, parts: [Text], added: Str) {
   word = parts.join("")
@@ -157,11 +171,9 @@ fn Trial.expect_all_kept(self, parts: [Text], added: Str) {
   }
 }
 
-test "an expansion that was typed still expands" (picks: Picks, added: Picks) {
+test "an expansion that was typed still expands" (is_upper_case: Bool, picks: Picks, added: Picks) {
   tokens = expanding + ordinary
   parts = picks.map(pick => tokens[Int(pick) % tokens.size])
-  Trial { is_upper_case: false, has_dividers: false }.expect_all_kept(
-    parts,
-    text_of(additions, added),
-  )
+  trial = Trial { is_upper_case, has_dividers: false }
+  trial.expect_all_kept(parts, text_of(additions, added))
 }
