@@ -30,7 +30,7 @@ With dividers, the rules on matching and writing a word apply to its piece alone
 - The back is written again in the word's style, so `m‸'a b'c` becomes `mya\ bc`. But from a character that's meant to expand, it stays as a typed front would, so `/ho‸/$USER` becomes `/home/$USER`. What's inserted then takes the style of what comes before that character. If that takes a new quote, the whole back is quoted.
 - If the caret splits an unread part other than `${…}`, as in `"$(a‸)"`, that part is quoted, so that what's inserted can't run. So are backquotes anywhere in the front.
 - The menu always takes a second press, even if the first had nothing to insert.
-- When Tab rewrites a word, it quotes a special character that was typed bare, so `a*` becomes `a\*b`. One that's meant to expand, such as the `~` of `~/`, stays bare unless the candidate is literal.
+- When Tab rewrites a word, it quotes a special character that was typed bare, so `a*` becomes `a\*b`. One that's meant to expand, such as the `~` of `~/`, stays bare unless the candidate is literal. What's before it is corrected or quoted where it stands, so `c#/$USER/a` becomes `c\#/$USER/ab`.
 - Nothing is quoted for a shell's grammar. A file called `2`, completed directly before `>out`, reads as the redirection `2>out` while it's selected or once its space is removed. The same goes for a command called `if` or `a=b`.
 - Lines are joined before an unread part's opening is looked for, but an escape doesn't hide the newline that ends a comment. An escaped quote mark, backquote or bracket still makes a part run to the end.
 - A word that starts or ends halfway through a `((`, `$(` or `))` is inside that part. A `#` starts a word after any break, even the `)` of `$(a)#b`.
@@ -42,7 +42,7 @@ With dividers, the rules on matching and writing a word apply to its piece alone
 - While a word is unfinished, or ends in a separator, a quote that the person left open stays open. Any other quote is closed just after the caret.
 - A word's style is the quote that it ends in, open or closed. A word that ends outside quotes gets escapes.
 - If an escape won't do, the word gets the last quote that it used, or else the conventions' first. That's for a newline in a shell, an empty candidate, or conventions with no escape character. If they have no quotes, an empty candidate inserts nothing.
-- A typed character that's meant to expand is quoted after all if Tab would put a special character right after it, or change quotes there or inside the name or the brackets that follow. So `"$` becomes `"$HOME"`, but `"\$(reboot)"`. It's also quoted if the person opened a quote right after it, as in `$'a`.
+- A typed character that's meant to expand is quoted after all if Tab would put a special character right after it, or change quotes there or inside the name or the brackets that follow. So `"$` becomes `"$HOME"`, but `"\$(reboot)"`. It's also quoted if the person opened a quote right after it, as in `$'a`, or if its name's case is corrected and only quoting keeps the next letter out of it, as in `"$a"b`.
 - If a quote opens right after a name that isn't finished, the rest of the name goes ahead of it, so `$HO‸"/x"` becomes `$HOME"/‸x"`. The `/` of `~bob/` goes ahead of a new quote too.
 - A `!` that was typed between an expansion's brackets, or right after its `$`, is meant to expand. Any other is protected.
 - Tab adds no quoting between an expansion's brackets. If something there needs it, the whole expansion is quoted, so `"${‸` with `${!d}` becomes `"\${"\!"d}"`.

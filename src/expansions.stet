@@ -36,6 +36,22 @@ pub fn Expansion.depends_on(self, quoting: Quoting, mode: Mode, char: Char) -> B
     and reader.step(quoting, mode, char).mode is :after_escape | :after_quoted_escape(_)
 }
 
+// Whether what comes next is part of an expansion, whatever it is.
+pub fn Expansion.is_unfinished(self) -> Bool { @stage is :begun(_) or @brackets.are_open() }
+
+// Whether `char` opens a quote right after a character that's left to expand. Bash takes $'…' for a
+// different kind of quote, so this can't stay even though it was typed.
+pub fn Expansion.is_quoted_by(self, quoting: Quoting, mode: Mode, char: Char) -> Bool {
+  @stage is :begun(_) and mode is :bare and quoting.is_mark(char)
+}
+
+// Whether only quoting keeps `char` out of a name, as with the b of "$a"b or $a\b.
+pub fn Expansion.is_cut_off_from(self, mode: Mode, char: Char) -> Bool {
+  is_name_char(char)
+    and not @brackets.are_open()
+    and (@stage is :after_name or (@stage is :in_name(_) and mode is :after_escape))
+}
+
 fn Expansion.follows_dollar(self, quoting: Quoting) -> Bool {
   quoting.is_posix and @stage is :begun('$')
 }
@@ -56,8 +72,9 @@ pub fn Expansion.after(self, quoting: Quoting, mode: Mode, char: Char) -> Expans
     @stage
   } else if effect is :nothing and @stage is :in_name(_) | :after_name {
     :after_name
-  } else if @follows_dollar(quoting) and char.is_digit() {
-    // A shell's $1 takes no more characters.
+  } else if mode is :after_escape | :after_quoted_escape(_)
+      or (@follows_dollar(quoting) and char.is_digit()) {
+    // An escape ends a name, and so does the digit of a shell's $1.
     :outside
   } else if @stage is :begun(sign) | :in_name(sign) and may_be_in_name(quoting, sign, char) {
     :in_name(sign)

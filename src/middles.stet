@@ -55,8 +55,8 @@ pub fn fill(quoting: Quoting, piece: Piece, text: [Char], is_literal: Bool) -> P
   filled
 }
 
-// Returns the piece up to the first character of its back that an expansion depends on. There's
-// none if that's in an unread part which is going to be quoted.
+// Returns the piece up to the first character of its back that an expansion depends on. That skips
+// an unread part which is going to be quoted.
 fn before_expansion(quoting: Quoting, piece: Piece) -> Piece? {
   proved require piece.is_sound(quoting)
   claim if result is some(start) {
@@ -67,6 +67,7 @@ fn before_expansion(quoting: Quoting, piece: Piece) -> Piece? {
         == parse(quoting, piece.lead).text + start.reading.text
   }
 
+  safe_sizes = unread.safe_sizes(quoting, piece.lead, piece.raw)
   var reading = Reading { mode: piece.start_mode }, expansion = Expansion {}
   for index, char in piece.raw {
     spec parsed = parse(quoting, piece.lead + piece.raw[..index])
@@ -77,8 +78,8 @@ fn before_expansion(quoting: Quoting, piece: Piece) -> Piece? {
     proof reader.breaks_only_grow(quoting, piece.lead, piece.raw, index + 1)
     proof reader.parse_at(quoting, piece.lead, piece.raw, index)
     if expansion.depends_on(quoting, reading.mode, char)
-        and reading.text.size >= piece.front().size {
-      if unread.safe_size(quoting, piece.lead, piece.raw[..index]) < index { return none }
+        and reading.text.size >= piece.front().size
+        and safe_sizes[index] == index {
       return piece.cut_short(index, reading)
     }
 

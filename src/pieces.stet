@@ -63,6 +63,24 @@ pub fn Piece.cut_short(self, raw_size: Size, reading: Reading) -> Piece {
   }
 }
 
+// Returns a piece that ends its line, with the same head as this one and `raw` typed after that.
+pub fn Piece.retyped(self, quoting: Quoting, raw: [Char]) -> Piece {
+  var reading = Reading { mode: @start_mode }
+  for char in raw { _ = reading.advance(quoting, char) }
+
+  Piece {
+    lead: @lead,
+    raw,
+    rest: [],
+    reading,
+    start_mode: @start_mode,
+    divider: none,
+    has_part_before_tail: false,
+    back_size: 0,
+    keepable_size: raw.size,
+  }
+}
+
 // Returns the piece with `start` changed to read as `text`, and with no back. `chars` is the new
 // line up to there.
 pub fn Piece.with_start(self, start: Piece, chars: [Char], text: [Char]) -> Piece {
@@ -129,7 +147,7 @@ pub fn Piece.at_caret(
   keepable_size = if back.is_empty() {
     raw.size
   } else {
-    unread.safe_size(quoting, lead, line.before[lead.size..])
+    unread.safe_sizes(quoting, lead, line.before[lead.size..])[line.before.size - lead.size]
   }
 
   prove parse(quoting, lead).text + front[start.text_size..] == front

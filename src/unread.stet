@@ -3,6 +3,7 @@
 // gives the rule.
 
 import ./conventions { Quoting }
+import ./expansions
 import ./reader { Mode }
 import ./words { Word }
 
@@ -51,24 +52,31 @@ pub fn coverage(quoting: Quoting, lead: [Char], chars: [Char]) -> List<Bool> {
   is_inside
 }
 
-// Returns how many of `chars` can stay as they are when they follow `lead`, and a name is inserted
-// after them. A part that's open there could run the name, so that stops short of the last
-// character of its opening. A ${ is let off, so that a variable can be completed.
-pub fn safe_size(quoting: Quoting, lead: [Char], chars: [Char]) -> Size {
-  claim result <= chars.size
+// For each number of `chars`, returns how many of those can stay as they are when they follow
+// `lead`, and a name is inserted after them. A part that's open there could run the name, so that
+// stops short of the last character of its opening. A ${ is let off, so that a variable can be
+// completed.
+pub fn safe_sizes(quoting: Quoting, lead: [Char], chars: [Char]) -> List<Size> {
+  claim result.size == chars.size + 1 and every size in 0..=chars.size { result[size] <= size }
 
-  if not quoting.is_posix { return chars.size }
+  var sizes = List.filled_by(chars.size + 1, size => Size(size))
+  if not quoting.is_posix { return sizes }
 
   var scan = Scan.of(quoting, lead), last_outside = 0
   for index, char in chars {
     if not scan.is_in_part() { last_outside = index }
-    scan.advance(quoting, char)
 
     // The writer can't tell a closing backquote from an opening one, and might stop between them.
-    if scan.is_in(:backquotes) { break }
+    if not scan.is_in(:backquotes) {
+      // Tab quotes what isn't meant to expand, so that opens nothing.
+      is_quoted = expansions.is_exposed(quoting, scan.mode, char) and not quoting.is_expanded(char)
+      scan.advance(quoting, if is_quoted { '_' } else { char })
+    }
+
+    if scan.open.any(open => open.kind is not :braces) { sizes[index + 1] = last_outside }
   }
 
-  if scan.open.all(open => open.kind is :braces) { chars.size } else { last_outside }
+  sizes
 }
 
 // A `command` is a $( inside double quotes. Outside them, the reader follows one well enough.

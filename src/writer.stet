@@ -5,6 +5,7 @@
 // `is_literal` is written as if no character were meant to expand.
 
 import ./conventions { Quoting }
+import ./corrections
 import ./expansions { Expansion }
 import ./lines { Line }
 import ./pieces { Piece }
@@ -70,17 +71,19 @@ fn respell(quoting: Quoting, piece: Piece, text: [Char], is_literal: Bool) -> Dr
       and result.quote == styles.new_quote(quoting, piece))
 
   var quote = style_of(piece)
-  var kept = keepable(quoting, piece, text, quote, is_literal)
+  corrected = if is_literal { none } else { corrections.apply(quoting, piece, text) }
+  typed = corrected else piece
+  var kept = keepable(quoting, typed, text, quote, is_literal)
   fits_bare = text[kept.text_size..].all(char => can_go_bare(quoting, char))
   if quote is none and (text.is_empty() or not fits_bare) {
     quote = last_quote(quoting, piece) else quoting.default_quote()
-    kept = keepable(quoting, piece, text, quote, is_literal)
-    if is_literal or not must_stay_bare(quoting, piece.raw[..kept.raw_size]) {
+    kept = keepable(quoting, typed, text, quote, is_literal)
+    if is_literal or not must_stay_bare(quoting, typed.raw[..kept.raw_size]) {
       kept = Kept.nothing(piece)
     }
   }
 
-  var chars = piece.lead + piece.raw[..kept.raw_size]
+  var chars = piece.lead + typed.raw[..kept.raw_size]
   name_end = kept.text_size + kept.name_size
   for char in text[kept.text_size..name_end] { add_char(quoting, edit chars, kept.quote, char) }
   switch_quote(quoting, edit chars, kept.quote, quote)
@@ -228,19 +231,14 @@ fn keepable(quoting: Quoting, piece: Piece, text: [Char], quote: Char?, is_liter
     _ = reading.advance(quoting, char)
     size = reading.text.size
 
-    // Bash takes $'…' for a different kind of quote, so this can't stay even though it was typed.
-    if expansion.stage is :begun(_) and mode is :bare and quoting.is_mark(char) {
-      return before_expansion
-    }
+    if expansion.is_quoted_by(quoting, mode, char) { return before_expansion }
 
     is_exposed = expansions.is_exposed(quoting, mode, char)
     if is_exposed and (is_literal or not expansion.is_meant(quoting, char)) { break }
     if size > text.size or reading.text[start..] != text[start..size] { break }
 
     expansion = expansion.after(quoting, mode, char)
-    if is_exposed and not kept.has_begun() and not kept.expansion.brackets.are_open() {
-      before_expansion = kept
-    }
+    if is_exposed and not kept.expansion.is_unfinished() { before_expansion = kept }
 
     if reading.mode is :bare | :quoted(_) {
       // $HO"ME" would be a different variable, so the rest of the name goes ahead of the mark.
@@ -348,7 +346,7 @@ fn switch_quote(quoting: Quoting, edit chars: List<Char>, from: Char?, to: Char?
   if to is some(mark) { chars.push(mark) }
 }
 
-fn add_char(quoting: Quoting, edit chars: List<Char>, quote: Char?, char: Char) {
+pub fn add_char(quoting: Quoting, edit chars: List<Char>, quote: Char?, char: Char) {
   proved require is_inside(parse(quoting, chars).mode, quote)
   proved require quote is not none or can_go_bare(quoting, char)
   claim spells(quoting, old chars, chars, [char]) and is_inside(parse(quoting, chars).mode, quote)
