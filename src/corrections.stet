@@ -99,17 +99,14 @@ fn find_needed(quoting: Quoting, start_mode: Mode, typed: [Char], text: [Char]) 
   var start = 0, is_corrected = false
   for index, char in typed {
     mode = reading.mode
-    is_exposed = expansions.is_exposed(quoting, mode, char)
-    if is_exposed and not expansion.is_unfinished() {
+    if expansions.is_exposed(quoting, mode, char) and not expansion.is_unfinished() {
       start = index
       is_corrected = false
     }
 
     // Nobody spelled $A if "$a"b is completed as $Ab.
     cuts_name = expansion.is_cut_off_from(mode, char)
-    if (is_exposed and not expansion.is_meant(quoting, char))
-        or expansion.is_quoted_by(quoting, mode, char)
-        or (cuts_name and is_corrected) {
+    if expansion.is_spoiled_by(quoting, mode, char) or (cuts_name and is_corrected) {
       for earlier in start..index { is_needed[earlier] = false }
       expansion = Expansion {}
     } else {

@@ -45,6 +45,12 @@ pub fn Expansion.is_quoted_by(self, quoting: Quoting, mode: Mode, char: Char) ->
   @stage is :begun(_) and mode is :bare and quoting.is_mark(char)
 }
 
+// Whether `char` makes Tab quote any expansion that's unfinished.
+pub fn Expansion.is_spoiled_by(self, quoting: Quoting, mode: Mode, char: Char) -> Bool {
+  @is_quoted_by(quoting, mode, char)
+    or (is_exposed(quoting, mode, char) and not @is_meant(quoting, char))
+}
+
 // Whether only quoting keeps `char` out of a name, as with the b of "$a"b or $a\b.
 pub fn Expansion.is_cut_off_from(self, mode: Mode, char: Char) -> Bool {
   is_name_char(char)
@@ -58,6 +64,8 @@ fn Expansion.follows_dollar(self, quoting: Quoting) -> Bool {
 
 // Returns the state once `char` has been typed in this mode.
 pub fn Expansion.after(self, quoting: Quoting, mode: Mode, char: Char) -> Expansion {
+  if @is_spoiled_by(quoting, mode, char) { return Expansion {} }
+
   effect = reader.step(quoting, mode, char).effect
   brackets = if effect is :add and mode is not :after_escape {
     @brackets.after(quoting, char, @follows_dollar(quoting))

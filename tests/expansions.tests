@@ -31,6 +31,10 @@ test "any other ! is protected" {
   expect shell(line, [text]).tabbed() == expected
 }
 
+test "a $ that isn't meant to expand begins no expansion" {
+  expect Field(`"${^!a}"b`, candidates_of([`${z!a}b`])).tabbed() == `""\$\{z\!a\}b ^`
+}
+
 test "a word whose expansion holds a ! is extended, and then listed" {
   names = ["$(find . ! -name x)/main.c", "$(find . ! -name x)/main.h"]
   var field = shell(`ls "$(find . ! -name x)/m^"`, names)
