@@ -15,6 +15,8 @@ pub fn apply(quoting: Quoting, piece: Piece, text: [Char]) -> Piece? {
   claim if result is some(corrected) { corrected.is_sound(quoting) }
 
   typed = piece.raw[..min(piece.raw.size, piece.keepable_size)]
+  if not typed.any(char => quoting.is_expanded(char)) { return none }
+
   is_needed = find_needed(quoting, piece.start_mode, typed, text)
   last = try last_needed(typed, is_needed)
 

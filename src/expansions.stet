@@ -53,9 +53,9 @@ pub fn Expansion.is_spoiled_by(self, quoting: Quoting, mode: Mode, char: Char) -
 
 // Whether only quoting keeps `char` out of a name, as with the b of "$a"b or $a\b.
 pub fn Expansion.is_cut_off_from(self, mode: Mode, char: Char) -> Bool {
-  is_name_char(char)
+  (@stage is :after_name or (@stage is :in_name(_) and mode is :after_escape))
     and not @brackets.are_open()
-    and (@stage is :after_name or (@stage is :in_name(_) and mode is :after_escape))
+    and is_name_char(char)
 }
 
 fn Expansion.follows_dollar(self, quoting: Quoting) -> Bool {
@@ -64,7 +64,8 @@ fn Expansion.follows_dollar(self, quoting: Quoting) -> Bool {
 
 // Returns the state once `char` has been typed in this mode.
 pub fn Expansion.after(self, quoting: Quoting, mode: Mode, char: Char) -> Expansion {
-  if @is_spoiled_by(quoting, mode, char) { return Expansion {} }
+  is_idle = @stage is :outside and not @brackets.are_open() and not quoting.is_expanded(char)
+  if is_idle or @is_spoiled_by(quoting, mode, char) { return Expansion {} }
 
   effect = reader.step(quoting, mode, char).effect
   brackets = if effect is :add and mode is not :after_escape {

@@ -67,6 +67,8 @@ fn before_expansion(quoting: Quoting, piece: Piece) -> Piece? {
         == parse(quoting, piece.lead).text + start.reading.text
   }
 
+  if not piece.raw.any(char => quoting.is_expanded(char)) { return none }
+
   safe_sizes = unread.safe_sizes(quoting, piece.lead, piece.raw)
   var reading = Reading { mode: piece.start_mode }, expansion = Expansion {}
   for index, char in piece.raw {
