@@ -9,7 +9,7 @@ import ./reader { Mode, Reading, parse }
 import ./writer
 
 // Returns as much of the piece as may stay, with its case corrected and its syntax protected up to
-// its last expansion. It's none if there's no expansion.
+// its last expansion. It's none if that changes nothing.
 pub fn apply(quoting: Quoting, piece: Piece, text: [Char]) -> Piece? {
   proved require piece.is_sound(quoting)
   claim if result is some(corrected) { corrected.is_sound(quoting) }
@@ -39,8 +39,8 @@ pub fn apply(quoting: Quoting, piece: Piece, text: [Char]) -> Piece? {
     } else if index <= last
         and effect is :add | :add_after(_)
         and text.get(reading.text.size - 1) is some(wanted)
-        and is_plain(quoting, mode, char)
-        and is_plain(quoting, mode, wanted) {
+        and expansions.is_plain(quoting, mode.open_quote(), char)
+        and expansions.is_plain(quoting, mode.open_quote(), wanted) {
       chars.push(wanted)
     } else {
       chars.push(char)
@@ -49,7 +49,8 @@ pub fn apply(quoting: Quoting, piece: Piece, text: [Char]) -> Piece? {
     added_mark = none
   }
 
-  piece.retyped(quoting, chars[piece.lead.size..])
+  raw = chars[piece.lead.size..]
+  if raw == typed { none } else { piece.retyped(quoting, raw) }
 }
 
 // Adds a character that was exposed in `mode`. With no escape character, that takes a quote, and it
@@ -70,13 +71,6 @@ fn protect(
   if added_mark == mark or mode == :after_quote(mark) { _ = chars.pop() } else { chars.push(mark) }
   chars += [char, mark]
   mark
-}
-
-// Whether `char` has no role in this mode, so that another such character can take its place.
-fn is_plain(quoting: Quoting, mode: Mode, char: Char) -> Bool {
-  not quoting.needs_protection(char)
-    and not (mode.open_quote() is some(mark)
-      and (quoting.escapes_inside(mark, char) or quoting.excludes(mark, char)))
 }
 
 // Nothing is corrected for the sake of a backquote, since a name that's completed after one could

@@ -15,6 +15,13 @@ pub fn is_exposed(quoting: Quoting, mode: Mode, char: Char) -> Bool {
   }
 }
 
+// Whether `char` has no role, either outside quotes or in this one.
+pub fn is_plain(quoting: Quoting, quote: Char?, char: Char) -> Bool {
+  not quoting.needs_protection(char)
+    and not (quote is some(mark)
+      and (quoting.escapes_inside(mark, char) or quoting.excludes(mark, char)))
+}
+
 // Whether what was typed ends with a character that's left to expand, as in $, in the name that
 // follows one, as in $HO, or with quote marks after that name, as in $HO". Each Char is the one
 // that expands.
@@ -104,8 +111,9 @@ pub fn may_be_in_name(quoting: Quoting, sign: Char, char: Char) -> Bool {
 fn is_name_char(char: Char) -> Bool { unicode.is_letter(char) or char.is_digit() or char == '_' }
 
 // Returns how many of the first characters of `text` would go on a name, and need no quoting.
-pub fn name_size(quoting: Quoting, text: [Char]) -> Size {
-  text.find_where(char => not is_name_char(char) or quoting.needs_protection(char)) else text.size
+pub fn name_size(quoting: Quoting, quote: Char?, text: [Char]) -> Size {
+  text.find_where(char => not is_name_char(char) or not is_plain(quoting, quote, char))
+    else text.size
 }
 
 // The outermost brackets that are open after a $, and how many of their kind are.

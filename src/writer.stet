@@ -71,23 +71,19 @@ fn respell(quoting: Quoting, piece: Piece, text: [Char], is_literal: Bool) -> Dr
       and result.quote == styles.new_quote(quoting, piece))
 
   var quote = style_of(piece)
-  corrected = if is_literal { none } else { corrections.apply(quoting, piece, text) }
-  typed = corrected else piece
-  var kept = keepable(quoting, typed, text, quote, is_literal)
-  fits_bare = text[kept.text_size..].all(char => can_go_bare(quoting, char))
+  var start = Start.of(quoting, piece, text, quote, is_literal)
+  fits_bare = text[start.text_size..].all(char => can_go_bare(quoting, char))
   if quote is none and (text.is_empty() or not fits_bare) {
     quote = last_quote(quoting, piece) else quoting.default_quote()
-    kept = keepable(quoting, typed, text, quote, is_literal)
-    if is_literal or not must_stay_bare(quoting, typed.raw[..kept.raw_size]) {
-      kept = Kept.nothing(piece)
+    start = Start.of(quoting, piece, text, quote, is_literal)
+    if is_literal or not must_stay_bare(quoting, start.chars[piece.lead.size..]) {
+      start = Start { chars: piece.lead, text_size: 0, quote: piece.start_mode.open_quote() }
     }
   }
 
-  var chars = piece.lead + typed.raw[..kept.raw_size]
-  name_end = kept.text_size + kept.name_size
-  for char in text[kept.text_size..name_end] { add_char(quoting, edit chars, kept.quote, char) }
-  switch_quote(quoting, edit chars, kept.quote, quote)
-  for index in name_end..text.size {
+  var chars = take start.chars
+  switch_quote(quoting, edit chars, start.quote, quote)
+  for index in start.text_size..text.size {
     // This is why the piece reads back: after each character, it reads as that much of the text.
     invariant spells(quoting, piece.lead, chars, text[..index])
     invariant makes_no_new_syntax(quoting, piece, chars)
@@ -125,17 +121,41 @@ fn last_quote(quoting: Quoting, piece: Piece) -> Char? {
   quote
 }
 
+// The line as far as it keeps the quoting that was typed. That reads as the first `text_size`
+// characters of the new text.
+data Start { chars: List<Char>, text_size: Size, quote: Char? }
+
+// Returns what can stay if the rest is written in `quote`. What was typed is only corrected where
+// it stands if that saves an expansion.
+fn Start.of(quoting: Quoting, piece: Piece, text: [Char], quote: Char?, is_literal: Bool) -> Start {
+  proved require piece.is_sound(quoting)
+
+  if not is_literal and corrections.apply(quoting, piece, text) is some(corrected) {
+    kept = keepable(quoting, corrected, text, quote, false)
+    if kept.has_expansion { return kept.as_start(quoting, corrected, text) }
+  }
+
+  keepable(quoting, piece, text, quote, is_literal).as_start(quoting, piece, text)
+}
+
 // The first `raw_size` typed characters read as the first `text_size` of the new text.
 data Kept {
   raw_size: Size = 0,
   text_size: Size = 0,
   quote: Char? = none,
   expansion: Expansion = Expansion {},
+  has_expansion: Bool = false,
   // How many more characters of the text finish a name, ahead of any change of quotes.
   name_size: Size = 0,
 }
 
 fn Kept.nothing(piece: Piece) -> Kept { Kept { quote: piece.start_mode.open_quote() } }
+
+fn Kept.as_start(self, quoting: Quoting, piece: Piece, text: [Char]) -> Start {
+  text_size = @text_size + @name_size
+  chars = piece.lead + piece.raw[..@raw_size] + text[@text_size..text_size]
+  Start { chars, text_size, quote: @quote }
+}
 
 // Finds how much of what was typed can stay as it is, if the rest is written in `quote`. That never
 // ends with an unfinished escape, which would capture the next character, or with a closing quote,
@@ -243,7 +263,7 @@ fn keepable(quoting: Quoting, piece: Piece, text: [Char], quote: Char?, is_liter
     if reading.mode is :bare | :quoted(_) {
       // $HO"ME" would be a different variable, so the rest of the name goes ahead of the mark.
       if expansion.stage is :after_name and size == piece.front().size {
-        kept.name_size = expansions.name_size(quoting, text[size..])
+        kept.name_size = expansions.name_size(quoting, kept.quote, text[size..])
         if kept.name_size > 0 { break }
       }
 
@@ -252,14 +272,15 @@ fn keepable(quoting: Quoting, piece: Piece, text: [Char], quote: Char?, is_liter
         text_size: size,
         quote: reading.mode.open_quote(),
         expansion,
+        has_expansion: kept.has_expansion or is_exposed,
       }
     }
   }
 
   // A shell only expands ~bob/ if its / isn't quoted either.
-  if quoting.is_posix
-      and kept.expansion.stage is :in_name('~')
-      and text.get(kept.text_size) == '/' {
+  if kept.expansion.stage is :in_name('~')
+      and text.get(kept.text_size) == '/'
+      and expansions.is_plain(quoting, kept.quote, '/') {
     kept.name_size = 1
   }
 

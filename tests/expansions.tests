@@ -125,6 +125,10 @@ test "it stays on either side of the caret, and after one that has to be quoted"
   expect shell(line, [text], :insensitive).tabbed() == expected
 }
 
+test "if it has to be quoted anyway, the word is written in its style as usual" {
+  expect shell(`Ab"$^`, ["ab$(c)"], :insensitive).tabbed() == `"ab\$(c)" ^`
+}
+
 test "it stays through extending, the menu and a suffix, between a head and a tail" {
   names: List<Candidate> = [folder("A*$B-cd1"), folder("a*$B-cd2")]
   var field = Field("*=a*$B-c^:*", names, Quoting.posix("~$"), case: :insensitive)
