@@ -3,26 +3,47 @@
 // where they stand first, and an expansion that comes after them can stay.
 
 import ./conventions { Quoting }
+import ./courses
 import ./expansions { Expansion }
 import ./pieces { Piece }
 import ./reader { Mode, Reading, parse }
+import ./styles { has_only_typed_syntax }
 import ./writer
 
 // Returns as much of the piece as may stay, with its case corrected and its syntax protected up to
 // its last expansion. It's none if that changes nothing.
 pub fn apply(quoting: Quoting, piece: Piece, text: [Char]) -> Piece? {
   proved require piece.is_sound(quoting)
-  claim if result is some(corrected) { corrected.is_sound(quoting) }
+  claim if result is some(corrected) { is_correction(quoting, piece, corrected, text) }
 
   typed = piece.raw[..min(piece.raw.size, piece.keepable_size)]
   if not typed.any(char => quoting.is_expanded(char)) { return none }
 
-  is_needed = find_needed(quoting, piece.start_mode, typed, text)
+  is_needed = find_needed(quoting, piece, text)
   last = try last_needed(typed, is_needed)
 
   var reading = Reading { mode: piece.start_mode }
   var chars = copy piece.lead, added_mark: Char? = none
+  spec fixed = courses.fixed_size(quoting, piece, text)
   for index, char in typed {
+    spec was = parse(quoting, piece.lead + piece.raw[..index])
+    spec now = parse(quoting, chars)
+
+    invariant reading.mode == was.mode
+      and parse(quoting, piece.lead).text.size + reading.text.size == was.text.size
+    invariant is_written_for(quoting, piece, chars)
+    invariant now.text.size == was.text.size and now.breaks == parse(quoting, piece.lead).breaks
+    invariant is_in_step(quoting, now.mode, was.mode, added_mark)
+    invariant if index <= fixed {
+      chars == piece.lead + piece.raw[..index] and added_mark is none
+    } else {
+      (piece.lead + piece.raw[..fixed]).is_prefix_of(chars)
+    }
+
+    proof courses.stays_in_word(quoting, piece, index)
+    proof if index < fixed { courses.on_course_if_fixed(quoting, piece, text, index) }
+    prove is_typed_at(quoting, piece, now.text.size, char)
+    prove added_mark == char or styles.is_in_place(quoting, piece, chars, char)
     mode = reading.mode
     effect = reading.advance(quoting, char)
     if index < last
@@ -33,28 +54,66 @@ pub fn apply(quoting: Quoting, piece: Piece, text: [Char]) -> Piece? {
       continue
     }
 
-    if added_mark == char {
-      // Two marks in a row would read as one, so Tab's quote runs on into the person's.
-      _ = chars.pop()
-    } else if index <= last
-        and effect is :add | :add_after(_)
-        and text.get(reading.text.size - 1) is some(wanted)
-        and expansions.is_plain(quoting, mode.open_quote(), char)
-        and expansions.is_plain(quoting, mode.open_quote(), wanted) {
-      chars.push(wanted)
+    wanted = if index <= last and effect is :add | :add_after(_) {
+      text.get(reading.text.size - 1)
     } else {
-      chars.push(char)
+      none
     }
 
+    add_typed(quoting, edit chars, mode, added_mark, char, wanted else char)
     added_mark = none
   }
 
   raw = chars[piece.lead.size..]
-  if raw == typed { none } else { piece.retyped(quoting, raw) }
+  prove piece.lead + raw == chars
+  proof courses.stays_in_word(quoting, piece, typed.size - 1)
+  if raw == typed { return none }
+
+  prove not styles.can_stay(quoting, piece, text, false)
+  prove piece.raw[..fixed].is_prefix_of(raw)
+  piece.retyped(quoting, raw)
+}
+
+// Adds a character that was typed in `mode`, or `wanted` in its place if neither has a role.
+// `added_mark` is the closing mark that `chars` end with, if Tab added it.
+fn add_typed(
+  quoting: Quoting,
+  edit chars: List<Char>,
+  mode: Mode,
+  added_mark: Char?,
+  char: Char,
+  wanted: Char,
+) {
+  spec was = parse(quoting, old chars)
+  spec step = reader.step(quoting, mode, char)
+
+  proved require is_in_step(quoting, parse(quoting, chars).mode, mode, added_mark)
+  proved require reader.step(quoting, mode, char).effect is not :end_word
+  claim parse(quoting, chars).text.size == reader.applied(was.text, step.effect, char).size
+  claim parse(quoting, chars).breaks == was.breaks and parse(quoting, chars).mode == step.mode
+  claim if added_mark is none and wanted == char { chars == old chars + [char] }
+  claim only_reopens(quoting, old chars, chars)
+  claim every piece: Piece {
+    if is_written_for(quoting, piece, old chars)
+        and (added_mark == char or styles.is_in_place(quoting, piece, old chars, char)) {
+      is_written_for(quoting, piece, chars)
+    }
+  }
+
+  quote = mode.open_quote()
+  if added_mark == char {
+    // Two marks in a row would read as one, so Tab's quote runs on into the person's.
+    _ = chars.pop()
+  } else if expansions.is_plain(quoting, quote, char)
+      and expansions.is_plain(quoting, quote, wanted) {
+    chars.push(wanted)
+  } else {
+    chars.push(char)
+  }
 }
 
 // Adds a character that was exposed in `mode`. With no escape character, that takes a quote, and it
-// returns the mark that closes it. `added_mark` is the one that `chars` end with, if Tab added it.
+// returns the mark that closes it.
 fn protect(
   quoting: Quoting,
   edit chars: List<Char>,
@@ -62,14 +121,40 @@ fn protect(
   added_mark: Char?,
   char: Char,
 ) -> Char? {
+  spec was = parse(quoting, old chars)
+
+  proved require is_in_step(quoting, parse(quoting, chars).mode, mode, added_mark)
+  proved require expansions.is_exposed(quoting, mode, char) and not quoting.is_joined(char)
+  claim parse(quoting, chars).text.size == was.text.size + 1
+  claim parse(quoting, chars).breaks == was.breaks
+  claim is_in_step(
+    quoting,
+    parse(quoting, chars).mode,
+    reader.step(quoting, mode, char).mode,
+    result,
+  )
+  claim only_reopens(quoting, old chars, chars)
+  claim every piece: Piece {
+    if is_written_for(quoting, piece, old chars)
+        and is_typed_at(quoting, piece, was.text.size, char) {
+      is_written_for(quoting, piece, chars)
+    }
+  }
+
   if quoting.escape is not none {
-    writer.add_char(quoting, edit chars, mode.open_quote(), char)
+    spelling = writer.spell(quoting, mode.open_quote(), char, false)
+    proof reader.parse_at(quoting, chars, spelling, 0)
+    proof if spelling.size > 1 { reader.parse_at(quoting, chars, spelling, 1) }
+    proof if spelling.size > 2 { reader.parse_at(quoting, chars, spelling, 2) }
+    proof if spelling.size > 3 { reader.parse_at(quoting, chars, spelling, 3) }
+    chars += spelling
     return none
   }
 
   mark = quoting.default_quote() else panic("conventions with no escape character have a quote")
   if added_mark == mark or mode == :after_quote(mark) { _ = chars.pop() } else { chars.push(mark) }
-  chars += [char, mark]
+  chars.push(char)
+  chars.push(mark)
   mark
 }
 
@@ -85,15 +170,41 @@ fn last_needed(typed: [Char], is_needed: [Bool]) -> Int? {
 
 // Returns which of the typed characters have to stay for an expansion to keep its meaning. That
 // leaves out an expansion which has to be quoted anyway.
-fn find_needed(quoting: Quoting, start_mode: Mode, typed: [Char], text: [Char]) -> List<Bool> {
-  claim result.size == typed.size
+fn find_needed(quoting: Quoting, piece: Piece, text: [Char]) -> List<Bool> {
+  proved require piece.is_sound(quoting)
 
+  spec fixed = courses.fixed_size(quoting, piece, text)
+
+  claim result.size == min(piece.raw.size, piece.keepable_size)
+  claim has_all_exposed(quoting, piece, result, fixed)
+
+  typed = piece.raw[..min(piece.raw.size, piece.keepable_size)]
   var is_needed = List.filled(typed.size, false)
-  var reading = Reading { mode: start_mode }, expansion = Expansion {}
+  var reading = Reading { mode: piece.start_mode }, expansion = Expansion {}
 
   // Where the latest expansion began, and whether its case has been corrected since.
   var start = 0, is_corrected = false
   for index, char in typed {
+    spec so_far = piece.lead + piece.raw[..index]
+    spec is_idle = expansion.stage is :outside and not expansion.brackets.are_open()
+
+    invariant reading.mode == parse(quoting, so_far).mode
+    invariant parse(quoting, piece.lead).text.size + reading.text.size
+      == parse(quoting, so_far).text.size
+    invariant is_needed.size == typed.size and 0 <= start <= index
+    invariant has_all_exposed(quoting, piece, is_needed, min(index, fixed))
+    invariant if index <= fixed {
+      courses.is_state_after(quoting, piece, so_far, expansion) and not is_corrected
+    }
+
+    invariant if index >= fixed and index < typed.size { is_idle or fixed <= start }
+
+    proof courses.stays_in_word(quoting, piece, index)
+    proof if index < fixed {
+      courses.on_course_if_fixed(quoting, piece, text, index)
+      courses.follows_state(quoting, piece, index, expansion)
+    }
+
     mode = reading.mode
     if expansions.is_exposed(quoting, mode, char) and not expansion.is_unfinished() {
       start = index
@@ -116,4 +227,103 @@ fn find_needed(quoting: Quoting, start_mode: Mode, typed: [Char], text: [Char]) 
   }
 
   is_needed
+}
+
+// Whether `corrected` has no syntax but what was typed for the piece, and begins with all that has
+// to stay.
+pub spec fn is_correction(quoting: Quoting, piece: Piece, corrected: Piece, text: [Char]) -> Bool {
+  chars = piece.lead + corrected.raw
+  corrected.is_sound(quoting)
+    and corrected.lead == piece.lead
+    and corrected.back_size == 0
+    and corrected.keepable_size == corrected.raw.size
+    and not corrected.has_tail()
+    and has_only_typed_syntax(quoting, piece, chars)
+    and parse(quoting, chars).text.size == styles.keepable_text(quoting, piece).size
+    and not styles.can_stay(quoting, piece, text, false)
+    and piece.raw[..courses.fixed_size(quoting, piece, text)].is_prefix_of(corrected.raw)
+}
+
+// Whether what's written is in the mode that what's typed is in, or just after Tab's own quote.
+spec fn is_in_step(quoting: Quoting, written: Mode, typed: Mode, added_mark: Char?) -> Bool {
+  mark = added_mark else return written == typed
+  written == :after_quote(mark) and typed is :bare and quoting.escape is none
+}
+
+// Whether `char` was typed after this much text, so that it's in place there once it's protected.
+spec fn is_typed_at(quoting: Quoting, piece: Piece, text_size: Int, char: Char) -> Bool {
+  any index in 0..min(piece.raw.size, piece.keepable_size) {
+    piece.raw[index] == char
+      and parse(quoting, piece.lead + piece.raw[..index]).text.size == text_size
+  }
+}
+
+spec fn is_written_for(quoting: Quoting, piece: Piece, chars: [Char]) -> Bool {
+  piece.lead.is_prefix_of(chars)
+    and parse(quoting, piece.lead).mode is :bare | :quoted(_)
+    and has_only_typed_syntax(quoting, piece, chars)
+}
+
+// Whether `chars` begin with all of `earlier`, apart from any closing mark at its end.
+spec fn only_reopens(quoting: Quoting, earlier: [Char], chars: [Char]) -> Bool {
+  earlier.is_prefix_of(chars)
+    or (parse(quoting, earlier).mode is :after_quote(_)
+      and earlier[..max(earlier.size - 1, 0)].is_prefix_of(chars))
+}
+
+// Whether each exposed character among the first `size` is needed.
+spec fn has_all_exposed(quoting: Quoting, piece: Piece, is_needed: [Bool], size: Int) -> Bool {
+  every index in 0..min(size, piece.raw.size) {
+    mode = parse(quoting, piece.lead + piece.raw[..index]).mode
+    not styles.is_syntax(quoting, mode, piece.raw[index]) or is_needed.get(index) == true
+  }
+}
+
+// What the writer can safely keep of a corrected piece is safe for the one that was typed.
+pub proof fn safe_if_kept(quoting: Quoting, piece: Piece, corrected: Piece, size: Int) {
+  spec chars = piece.lead + corrected.raw[..size]
+
+  require corrected.lead == piece.lead and 0 <= size <= corrected.raw.size
+  require has_only_typed_syntax(quoting, piece, piece.lead + corrected.raw)
+  decreases size
+
+  claim has_only_typed_syntax(quoting, piece, chars)
+  claim if styles.is_protected(quoting, corrected, chars, false) {
+    styles.is_protected(quoting, piece, chars, false)
+  }
+
+  claim if styles.makes_no_new_syntax(quoting, corrected, chars) {
+    styles.makes_no_new_syntax(quoting, piece, chars)
+  }
+
+  typed_syntax_so_far(quoting, piece, corrected.raw, size)
+  if size > 0 {
+    safe_if_kept(quoting, piece, corrected, size - 1)
+    courses.alike_after_the_head(quoting, piece, corrected, piece.lead + corrected.raw[..size - 1])
+    reader.parse_at(quoting, piece.lead, corrected.raw, size - 1)
+  }
+}
+
+proof fn typed_syntax_so_far(quoting: Quoting, piece: Piece, raw: [Char], size: Int) {
+  require 0 <= size <= raw.size and has_only_typed_syntax(quoting, piece, piece.lead + raw)
+  decreases raw.size - size
+  claim has_only_typed_syntax(quoting, piece, piece.lead + raw[..size])
+
+  if size < raw.size { typed_syntax_so_far(quoting, piece, raw, size + 1) }
+}
+
+pub proof fn past_the_same_names(
+  quoting: Quoting,
+  piece: Piece,
+  corrected: Piece,
+  text: [Char],
+  size: Int,
+) {
+  require is_correction(quoting, piece, corrected, text)
+    and styles.is_past_names(quoting, piece, text, size)
+  claim styles.is_past_names(quoting, corrected, text, size)
+  claim piece.raw[..size].is_prefix_of(corrected.raw)
+
+  courses.names_alike(quoting, piece, corrected, size)
+  if size > 0 { courses.stays_in_word(quoting, corrected, size - 1) }
 }

@@ -3,6 +3,7 @@
 import unicode
 import ./conventions { Quoting }
 import ./reader { Mode }
+import ./styles
 
 // Whether a character that was typed in this mode would act as syntax. Left as it is, the $ of "$
 // would turn a file called $(reboot) into a command.
@@ -18,6 +19,7 @@ pub fn is_exposed(quoting: Quoting, mode: Mode, char: Char) -> Bool {
 // Whether `char` has no role, either outside quotes or in this one.
 pub fn is_plain(quoting: Quoting, quote: Char?, char: Char) -> Bool {
   not quoting.needs_protection(char)
+    and not quoting.is_joined(char)
     and not (quote is some(mark)
       and (quoting.escapes_inside(mark, char) or quoting.excludes(mark, char)))
 }
@@ -86,8 +88,8 @@ pub fn Expansion.after(self, quoting: Quoting, mode: Mode, char: Char) -> Expans
   } else if effect is :nothing and not quoting.is_mark(char) {
     // A shell joins lines first, so an escaped newline changes nothing.
     @stage
-  } else if effect is :nothing and @stage is :in_name(_) | :after_name {
-    :after_name
+  } else if effect is :nothing {
+    if @stage is :in_name(_) | :after_name { :after_name } else { :outside }
   } else if mode is :after_escape | :after_quoted_escape(_)
       or (@follows_dollar(quoting) and char.is_digit()) {
     // An escape ends a name, and so does the digit of a shell's $1.
@@ -112,6 +114,11 @@ fn is_name_char(char: Char) -> Bool { unicode.is_letter(char) or char.is_digit()
 
 // Returns how many of the first characters of `text` would go on a name, and need no quoting.
 pub fn name_size(quoting: Quoting, quote: Char?, text: [Char]) -> Size {
+  claim result <= text.size
+  claim every char in text[..result] {
+    styles.is_name_char(char) and is_plain(quoting, quote, char)
+  }
+
   text.find_where(char => not is_name_char(char) or not is_plain(quoting, quote, char))
     else text.size
 }

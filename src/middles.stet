@@ -1,6 +1,7 @@
 // Writes between the front and the back of a piece that the caret splits.
 
 import ./conventions { Quoting }
+import ./courses
 import ./expansions { Expansion }
 import ./lines { Line }
 import ./pieces { Piece }
@@ -152,8 +153,11 @@ spec fn is_filled(quoting: Quoting, filled: Piece, piece: Piece, size: Int) -> B
 spec fn expands_in_back(quoting: Quoting, piece: Piece, index: Int) -> Bool {
   char = piece.raw.get(index) else return false
   parsed = parse(quoting, piece.lead + piece.raw[..index])
-  styles.is_syntax(quoting, parsed.mode, char)
-    and quoting.is_expanded(char)
+  may_expand =
+    styles.is_syntax(quoting, parsed.mode, char) and (quoting.is_expanded(char) or char == '!')
+  is_escape =
+    reader.step(quoting, parsed.mode, char).mode is :after_escape | :after_quoted_escape(_)
+  (may_expand or is_escape)
     and parsed.text.size >= parse(quoting, piece.lead).text.size + piece.front().size
 }
 
@@ -168,8 +172,6 @@ spec fn is_start_of(start: Piece, piece: Piece) -> Bool {
 proof fn safe_for_the_whole(quoting: Quoting, start: Piece, piece: Piece, chars: [Char]) {
   require is_start_of(start, piece)
   decreases chars.size
-  claim styles.begins_expansion(quoting, start, chars)
-    == styles.begins_expansion(quoting, piece, chars)
   claim if styles.is_protected(quoting, start, chars, false) {
     styles.is_protected(quoting, piece, chars, false)
   }
@@ -179,6 +181,11 @@ proof fn safe_for_the_whole(quoting: Quoting, start: Piece, piece: Piece, chars:
   }
 
   if chars.size > 0 {
-    safe_for_the_whole(quoting, start, piece, chars[..chars.size - 1])
+    earlier = chars[..chars.size - 1]
+    safe_for_the_whole(quoting, start, piece, earlier)
+    courses.alike_after_the_head(quoting, start, piece, earlier)
+    prove if styles.is_in_place(quoting, start, earlier, chars[chars.size - 1]) {
+      styles.is_in_place(quoting, piece, earlier, chars[chars.size - 1])
+    }
   }
 }

@@ -65,8 +65,22 @@ pub fn Piece.cut_short(self, raw_size: Size, reading: Reading) -> Piece {
 
 // Returns a piece that ends its line, with the same head as this one and `raw` typed after that.
 pub fn Piece.retyped(self, quoting: Quoting, raw: [Char]) -> Piece {
+  proved require @is_sound(quoting)
+  proved require parse(quoting, @lead + raw).breaks == parse(quoting, @lead).breaks
+  claim result.is_sound(quoting) and result.lead == @lead and result.raw == raw
+  claim result.back_size == 0 and result.keepable_size == raw.size and not result.has_tail()
+
   var reading = Reading { mode: @start_mode }
-  for char in raw { _ = reading.advance(quoting, char) }
+  for index, char in raw {
+    spec parsed = parse(quoting, @lead + raw[..index])
+
+    invariant reading.mode == parsed.mode and parsed.breaks == parse(quoting, @lead).breaks
+    invariant parse(quoting, @lead).text + reading.text == parsed.text
+
+    proof reader.breaks_only_grow(quoting, @lead, raw, index + 1)
+    proof reader.parse_at(quoting, @lead, raw, index)
+    _ = reading.advance(quoting, char)
+  }
 
   Piece {
     lead: @lead,

@@ -154,7 +154,7 @@ pub spec fn goes_on_alike(quoting: Quoting, a: [Char], b: [Char], more: [Char]) 
   if was.breaks > start.breaks { return now.text == was.text }
 
   was.breaks == start.breaks
-    and start.text.size < was.text.size
+    and start.text.size <= was.text.size
     and now.text == parse(quoting, b).text + was.text[start.text.size..]
 }
 

@@ -6,6 +6,7 @@
 
 import ./conventions { Quoting }
 import ./corrections
+import ./courses { is_state_after }
 import ./expansions { Expansion }
 import ./lines { Line }
 import ./pieces { Piece }
@@ -129,13 +130,61 @@ data Start { chars: List<Char>, text_size: Size, quote: Char? }
 // it stands if that saves an expansion.
 fn Start.of(quoting: Quoting, piece: Piece, text: [Char], quote: Char?, is_literal: Bool) -> Start {
   proved require piece.is_sound(quoting)
+  claim result.is_right(quoting, piece, text, is_literal)
+  claim every style: Char? { adds_in(quoting, piece, result.chars, style) }
+  claim if begins_expansion(quoting, piece, result.chars) {
+    result.quote == quote
+      and not (text.get(result.text_size) is some(next) and quoting.needs_protection(next))
+  }
+
+  claim if quote == styles.ending_quote(piece.reading.mode) {
+    styles.keeps_typing(quoting, piece, result.chars, text, is_literal)
+  }
+
+  claim is_literal or styles.keeps_ended_names(quoting, piece, result.chars, text)
 
   if not is_literal and corrections.apply(quoting, piece, text) is some(corrected) {
     kept = keepable(quoting, corrected, text, quote, false)
-    if kept.has_expansion { return kept.as_start(quoting, corrected, text) }
+    if kept.has_expansion {
+      spec typed = piece.lead + corrected.raw[..kept.raw_size]
+      proof corrections.safe_if_kept(quoting, piece, corrected, kept.raw_size)
+      proof courses.alike_after_the_head(quoting, piece, corrected, typed)
+      proof if kept.raw_size > 0 { courses.stays_in_word(quoting, corrected, kept.raw_size - 1) }
+      prove styles.is_corrected(quoting, piece, typed)
+      prove every size in 0..=piece.raw.size {
+        if styles.is_past_names(quoting, piece, text, size) {
+          styles.is_past_names(quoting, corrected, text, size)
+            and (piece.lead + piece.raw[..size]).is_prefix_of(typed)
+        }
+      } by {
+        if styles.is_past_names(quoting, piece, text, size) {
+          corrections.past_the_same_names(quoting, piece, corrected, text, size)
+        }
+      }
+
+      proof finishes_name(
+        quoting,
+        piece,
+        typed,
+        kept.quote,
+        text[kept.text_size..][..kept.name_size],
+        false,
+      )
+      return kept.as_start(piece, corrected.raw, text)
+    }
   }
 
-  keepable(quoting, piece, text, quote, is_literal).as_start(quoting, piece, text)
+  kept = keepable(quoting, piece, text, quote, is_literal)
+  spec typed = piece.lead + piece.raw[..kept.raw_size]
+  proof finishes_name(
+    quoting,
+    piece,
+    typed,
+    kept.quote,
+    text[kept.text_size..][..kept.name_size],
+    is_literal,
+  )
+  kept.as_start(piece, piece.raw, text)
 }
 
 // The first `raw_size` typed characters read as the first `text_size` of the new text.
@@ -151,9 +200,10 @@ data Kept {
 
 fn Kept.nothing(piece: Piece) -> Kept { Kept { quote: piece.start_mode.open_quote() } }
 
-fn Kept.as_start(self, quoting: Quoting, piece: Piece, text: [Char]) -> Start {
+// `raw` is what was typed for the piece, with any corrections.
+fn Kept.as_start(self, piece: Piece, raw: [Char], text: [Char]) -> Start {
   text_size = @text_size + @name_size
-  chars = piece.lead + piece.raw[..@raw_size] + text[@text_size..text_size]
+  chars = piece.lead + raw[..@raw_size] + text[@text_size..text_size]
   Start { chars, text_size, quote: @quote }
 }
 
@@ -163,8 +213,10 @@ fn Kept.as_start(self, quoting: Quoting, piece: Piece, text: [Char]) -> Start {
 fn keepable(quoting: Quoting, piece: Piece, text: [Char], quote: Char?, is_literal: Bool) -> Kept {
   proved require piece.is_sound(quoting)
   claim result.is_right(quoting, piece, text, is_literal)
+  claim result.has_name_to_finish(quoting, text)
   claim if result.has_begun() { result.can_go_on(quoting, text, quote) }
   claim if styles.can_stay(quoting, piece, text, is_literal)
+      and styles.fits_expansion(quoting, piece, text)
       and quote == styles.ending_quote(piece.reading.mode) {
     result.is_longest(quoting, piece, piece.raw.size)
   }
@@ -198,14 +250,14 @@ fn keepable(quoting: Quoting, piece: Piece, text: [Char], quote: Char?, is_liter
       and kept.is_longest(quoting, piece, index)
     invariant before_expansion.is_right(quoting, piece, text, is_literal)
       and not before_expansion.has_begun()
-
-    // It never goes back past a / that ended a name.
-    invariant match styles.names_in(quoting, piece, typed) {
-      :not_begun | :ended => expansion.stage is :outside and not expansion.brackets.are_open()
-      :unfinished => true
-      :unsafe => false
+    invariant kept.name_size == 0 and before_expansion.name_size == 0
+    invariant not kept.has_expansion or not styles.exposes_nothing(quoting, piece, typed)
+    invariant if expansion.stage is :begun(_) { not styles.exposes_nothing(quoting, piece, typed) }
+    invariant if expansion.stage is :in_name(_) | :after_name {
+      kept.expansion.stage is :in_name(_) | :after_name and kept.text_size == reading.text.size
     }
 
+    // It never goes back past a / that ended a name.
     invariant every size in 0..=index {
       if styles.is_past_names(quoting, piece, text, size) and may_go_back {
         size <= before_expansion.raw_size
@@ -230,18 +282,10 @@ fn keepable(quoting: Quoting, piece: Piece, text: [Char], quote: Char?, is_liter
       not styles.escapes_after_quote(quoting, piece.lead + piece.raw)
     }
 
-    proof reader.breaks_only_grow(quoting, piece.lead, piece.raw, index + 1)
+    proof courses.stays_in_word(quoting, piece, index)
     proof reader.text_only_grows(quoting, piece.lead, piece.raw, index + 1)
-    proof reader.parse_at(quoting, piece.lead, piece.raw, index)
-    prove every size in index + 1..=piece.raw.size {
-      if styles.is_past_names(quoting, piece, text, size) {
-        is_on_course(quoting, piece, text, index + 1)
-      }
-    } by {
-      if styles.is_past_names(quoting, piece, text, size) {
-        was_on_course(quoting, piece, text, index + 1, size)
-      }
-    }
+    proof courses.follows_state(quoting, piece, index, expansion)
+    proof courses.on_course_if_names_end(quoting, piece, text, index + 1)
 
     // What's inserted may begin as the back does, but the person didn't type it.
     if index >= piece.keepable_size { break }
@@ -262,7 +306,9 @@ fn keepable(quoting: Quoting, piece: Piece, text: [Char], quote: Char?, is_liter
 
     if reading.mode is :bare | :quoted(_) {
       // $HO"ME" would be a different variable, so the rest of the name goes ahead of the mark.
-      if expansion.stage is :after_name and size == piece.front().size {
+      if expansion.stage is :after_name
+          and kept.expansion.stage is :in_name(_)
+          and size == piece.front().size {
         kept.name_size = expansions.name_size(quoting, kept.quote, text[size..])
         if kept.name_size > 0 { break }
       }
@@ -272,7 +318,7 @@ fn keepable(quoting: Quoting, piece: Piece, text: [Char], quote: Char?, is_liter
         text_size: size,
         quote: reading.mode.open_quote(),
         expansion,
-        has_expansion: kept.has_expansion or is_exposed,
+        has_expansion: kept.has_expansion or expansion.stage is :begun(_),
       }
     }
   }
@@ -314,6 +360,15 @@ fn Kept.can_fill_brackets(
   text: [Char],
   quote: Char?,
 ) -> Bool {
+  claim if not @expansion.brackets.are_open() { result }
+  claim if quote == @quote
+      and quote == '"'
+      and not quoting.is_joined(piece.raw.get(@raw_size - 1) else '\n')
+      and @raw_size >= 1
+      and every index in @text_size..text.size { styles.goes_as_it_is(quoting, text[index]) } {
+    result
+  }
+
   var brackets = @expansion.brackets
   if not brackets.are_open() { return true }
 
@@ -321,7 +376,10 @@ fn Kept.can_fill_brackets(
   if @quote != quote or quote == '\'' { return false }
 
   var previous = piece.raw[@raw_size - 1]
-  for char in text[@text_size..] {
+  for index, char in text[@text_size..] {
+    invariant previous
+      == if index == 0 { piece.raw[@raw_size - 1] } else { text[@text_size + index - 1] }
+
     if spell(quoting, quote, char, quoting.is_joined(previous)) != [char] { return false }
     brackets = brackets.after(quoting, char, false)
     if not brackets.are_open() { break }
@@ -367,7 +425,7 @@ fn switch_quote(quoting: Quoting, edit chars: List<Char>, from: Char?, to: Char?
   if to is some(mark) { chars.push(mark) }
 }
 
-pub fn add_char(quoting: Quoting, edit chars: List<Char>, quote: Char?, char: Char) {
+fn add_char(quoting: Quoting, edit chars: List<Char>, quote: Char?, char: Char) {
   proved require is_inside(parse(quoting, chars).mode, quote)
   proved require quote is not none or can_go_bare(quoting, char)
   claim spells(quoting, old chars, chars, [char]) and is_inside(parse(quoting, chars).mode, quote)
@@ -398,7 +456,7 @@ pub fn add_char(quoting: Quoting, edit chars: List<Char>, quote: Char?, char: Ch
 }
 
 // Returns what to type for one character, leaving the same quote open afterward.
-fn spell(quoting: Quoting, quote: Char?, char: Char, starts_line: Bool) -> List<Char> {
+pub fn spell(quoting: Quoting, quote: Char?, char: Char, starts_line: Bool) -> List<Char> {
   mark = quote else {
     return if quoting.needs_protection(char) { [escape_of(quoting), char] } else { [char] }
   }
@@ -527,19 +585,71 @@ spec fn Kept.is_right(
     and is_state_after(quoting, piece, typed, @expansion)
     and is_protected(quoting, piece, typed, is_literal)
     and makes_no_new_syntax(quoting, piece, typed)
+    and not (@has_expansion and styles.exposes_nothing(quoting, piece, typed))
 }
 
-spec fn is_state_after(
+// Whether any more of the text that it takes goes on with a name, or is the / that ends one.
+spec fn Kept.has_name_to_finish(self, quoting: Quoting, text: [Char]) -> Bool {
+  if @text_size + @name_size > text.size { return false }
+  (@name_size == 0 or @expansion.stage is :in_name(_))
+    and is_rest_of_name(quoting, @quote, text[@text_size..@text_size + @name_size])
+}
+
+spec fn is_rest_of_name(quoting: Quoting, quote: Char?, chars: [Char]) -> Bool {
+  every char in chars {
+    expansions.is_plain(quoting, quote, char)
+      and (styles.is_name_char(char) or (char == '/' and chars.size == 1))
+  }
+}
+
+spec fn Start.is_right(
+  self,
+  quoting: Quoting,
+  piece: Piece,
+  text: [Char],
+  is_literal: Bool,
+) -> Bool {
+  @text_size <= text.size
+    and spells(quoting, piece.lead, @chars, text[..@text_size])
+    and is_safe_in(quoting, piece, @chars, @quote, is_literal)
+}
+
+spec fn is_safe_in(
+  quoting: Quoting,
+  piece: Piece,
+  chars: [Char],
+  quote: Char?,
+  is_literal: Bool,
+) -> Bool {
+  is_settled_in(parse(quoting, chars).mode, quote)
+    and is_protected(quoting, piece, chars, is_literal)
+    and makes_no_new_syntax(quoting, piece, chars)
+    and every style: Char? { adds_in(quoting, piece, chars, style) }
+}
+
+proof fn finishes_name(
   quoting: Quoting,
   piece: Piece,
   typed: [Char],
-  expansion: Expansion,
-) -> Bool {
-  open = styles.open_brackets(quoting, piece, typed)
-  (expansion.stage is :begun(_)) == begins_expansion(quoting, piece, typed)
-    and (expansion.stage is :begun('$')) == styles.ends_with_dollar(quoting, piece, typed)
-    and expansion.brackets.closer == open.closer
-    and expansion.brackets.depth == open.depth
+  quote: Char?,
+  name: [Char],
+  is_literal: Bool,
+) {
+  require piece.lead.is_prefix_of(typed) and is_safe_in(quoting, piece, typed, quote, is_literal)
+  require name.size == 0 or styles.ends_in_name(quoting, piece, typed)
+  require is_rest_of_name(quoting, quote, name)
+  decreases name.size
+  claim is_safe_in(quoting, piece, typed + name, quote, is_literal)
+  claim spells(quoting, typed, typed + name, name)
+  claim name.size == 0 or not begins_expansion(quoting, piece, typed + name)
+  claim if name.last() is some(last) and last != '/' {
+    styles.ends_in_name(quoting, piece, typed + name)
+  }
+
+  if name.size > 0 {
+    finishes_name(quoting, piece, typed, quote, name[..name.size - 1], is_literal)
+    reader.parse_at(quoting, typed, name, name.size - 1)
+  }
 }
 
 // Whether no more of the first `limit` typed characters could be kept.
@@ -548,28 +658,5 @@ spec fn Kept.is_longest(self, quoting: Quoting, piece: Piece, limit: Int) -> Boo
     if parse(quoting, piece.lead + piece.raw[..size]).mode is :bare | :quoted(_) {
       size <= @raw_size
     }
-  }
-}
-
-// Whether `text` continues the first `size` typed characters, and none of them has to be quoted.
-spec fn is_on_course(quoting: Quoting, piece: Piece, text: [Char], size: Int) -> Bool {
-  if size < 0 or size > piece.raw.size { return false }
-  typed = piece.lead + piece.raw[..size]
-  styles.names_in(quoting, piece, typed) is not :unsafe
-    and parse(quoting, typed).text.is_prefix_of(parse(quoting, piece.lead).text + text)
-}
-
-proof fn was_on_course(quoting: Quoting, piece: Piece, text: [Char], earlier: Int, size: Int) {
-  require piece.is_sound(quoting)
-    and 0 <= earlier <= size
-    and is_on_course(quoting, piece, text, size)
-  decreases size - earlier
-  claim is_on_course(quoting, piece, text, earlier)
-
-  if earlier < size {
-    was_on_course(quoting, piece, text, earlier + 1, size)
-    reader.breaks_only_grow(quoting, piece.lead, piece.raw[..earlier], 0)
-    reader.breaks_only_grow(quoting, piece.lead, piece.raw, earlier + 1)
-    reader.parse_at(quoting, piece.lead, piece.raw, earlier)
   }
 }
