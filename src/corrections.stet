@@ -192,7 +192,6 @@ fn find_needed(quoting: Quoting, piece: Piece, text: [Char]) -> List<Bool> {
     invariant parse(quoting, piece.lead).text.size + reading.text.size
       == parse(quoting, so_far).text.size
     invariant is_needed.size == typed.size and 0 <= start <= index
-    invariant has_all_exposed(quoting, piece, is_needed, min(index, fixed))
     invariant if index <= fixed {
       courses.is_state_after(quoting, piece, so_far, expansion) and not is_corrected
     }
@@ -297,11 +296,7 @@ pub proof fn safe_if_kept(quoting: Quoting, piece: Piece, corrected: Piece, size
   }
 
   typed_syntax_so_far(quoting, piece, corrected.raw, size)
-  if size > 0 {
-    safe_if_kept(quoting, piece, corrected, size - 1)
-    courses.alike_after_the_head(quoting, piece, corrected, piece.lead + corrected.raw[..size - 1])
-    reader.parse_at(quoting, piece.lead, corrected.raw, size - 1)
-  }
+  if size > 0 { safe_if_kept(quoting, piece, corrected, size - 1) }
 }
 
 proof fn typed_syntax_so_far(quoting: Quoting, piece: Piece, raw: [Char], size: Int) {

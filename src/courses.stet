@@ -148,9 +148,7 @@ pub proof fn stays_in_word(quoting: Quoting, piece: Piece, index: Int) {
   claim head.text.size <= was.text.size
     and now.text.size <= parse(quoting, piece.lead + piece.raw).text.size
 
-  reader.parse_at(quoting, piece.lead, piece.raw, index)
   reader.breaks_only_grow(quoting, piece.lead, piece.raw[..index], 0)
-  reader.breaks_only_grow(quoting, piece.lead, piece.raw, index + 1)
   reader.text_only_grows(quoting, piece.lead, piece.raw[..index], 0)
   reader.text_only_grows(quoting, piece.lead, piece.raw, index + 1)
 }
@@ -231,8 +229,5 @@ pub proof fn names_alike(quoting: Quoting, a: Piece, b: Piece, size: Int) {
   claim styles.makes_no_new_syntax(quoting, a, typed)
     == styles.makes_no_new_syntax(quoting, b, typed)
 
-  if size > 0 {
-    names_alike(quoting, a, b, size - 1)
-    alike_after_the_head(quoting, a, b, a.lead + a.raw[..size - 1])
-  }
+  if size > 0 { names_alike(quoting, a, b, size - 1) }
 }

@@ -183,7 +183,6 @@ proof fn safe_for_the_whole(quoting: Quoting, start: Piece, piece: Piece, chars:
   if chars.size > 0 {
     earlier = chars[..chars.size - 1]
     safe_for_the_whole(quoting, start, piece, earlier)
-    courses.alike_after_the_head(quoting, start, piece, earlier)
     prove if styles.is_in_place(quoting, start, earlier, chars[chars.size - 1]) {
       styles.is_in_place(quoting, piece, earlier, chars[chars.size - 1])
     }

@@ -150,7 +150,6 @@ fn Start.of(quoting: Quoting, piece: Piece, text: [Char], quote: Char?, is_liter
       proof corrections.safe_if_kept(quoting, piece, corrected, kept.raw_size)
       proof courses.alike_after_the_head(quoting, piece, corrected, typed)
       proof if kept.raw_size > 0 { courses.stays_in_word(quoting, corrected, kept.raw_size - 1) }
-      prove styles.is_corrected(quoting, piece, typed)
       prove every size in 0..=piece.raw.size {
         if styles.is_past_names(quoting, piece, text, size) {
           styles.is_past_names(quoting, corrected, text, size)
@@ -376,10 +375,7 @@ fn Kept.can_fill_brackets(
   if @quote != quote or quote == '\'' { return false }
 
   var previous = piece.raw[@raw_size - 1]
-  for index, char in text[@text_size..] {
-    invariant previous
-      == if index == 0 { piece.raw[@raw_size - 1] } else { text[@text_size + index - 1] }
-
+  for char in text[@text_size..] {
     if spell(quoting, quote, char, quoting.is_joined(previous)) != [char] { return false }
     brackets = brackets.after(quoting, char, false)
     if not brackets.are_open() { break }
