@@ -8,7 +8,7 @@
 2. Extending my word, or a piece of it, never rules out a candidate that matched it.
 3. Canceling the menu gives me back the line and caret that I had before it opened.
 4. Completing a word leaves the rest of my line alone.
-5. Tab carries on in the quoting style that I began.
+5. Tab carries on in the quoting style that I began. The rest of an expansion's name takes the style that the name began in.
 6. Only a space or separator that Tab has just added is ever removed for me, and an edit that I made since is never undone.
 7. When Tab rewrites my word or a piece of it, it leaves no special character there unquoted, except one that I typed to be expanded, and it never turns that one into some other syntax.
 8. Tab never changes my line when my word starts inside an unread part.
@@ -39,10 +39,12 @@ With dividers, the rules on matching and writing a word apply to its piece alone
 - When case is ignored, the word takes the spelling of the first match.
 - A shared prefix doesn't end inside a flag, or between a letter and its accent.
 - A later mark closes an open quote, as in a shell, so nothing matches in `cp "my f‸ "backup dir"`. With no later mark, the word ends at the first break after the caret, so `"m‸y fi` becomes `"my file" fi`. A break that follows an escape doesn't end it, unless the escape is ordinary throughout that quote, as in `'m‸\;`.
+- A continued line is part of the word before it, so `"m‸\⏎ x` becomes `"m\⏎y file" ‸x`, where ⏎ is a newline. If Tab has to change something ahead of the `\⏎`, it may join the two lines.
 - While a word is unfinished, or ends in a separator, a quote that the person left open stays open. Any other quote is closed just after the caret.
 - A word's style is the quote that it ends in, open or closed. A word that ends outside quotes gets escapes.
 - If an escape won't do, the word gets the last quote that it used, or else the conventions' first. That's for a newline in a shell, an empty candidate, or conventions with no escape character. If they have no quotes, an empty candidate inserts nothing.
 - A typed character that's meant to expand is quoted after all if Tab would put a special character right after it, or change quotes there or inside the name or the brackets that follow. So `"$` becomes `"$HOME"`, but `"\$(reboot)"`. It's also quoted if the person opened a quote right after it, as in `$'a`, or if its name's case is corrected and only quoting keeps the next letter out of it, as in `"$a"b`.
+- Under the POSIX conventions, an expansion ends at its closing bracket, after the digit of `$1`, or at a special character, so `"${USER}"‸.log` can become `"${USER}"_1.log`.
 - If a quote opens right after a name that isn't finished, the rest of the name goes ahead of it, so `$HO‸"/x"` becomes `$HOME"/‸x"`. The `/` of `~bob/` goes ahead of a new quote too.
 - A `!` that was typed between an expansion's brackets, or right after its `$`, is meant to expand. Any other is protected.
 - Tab adds no quoting between an expansion's brackets. If something there needs it, the whole expansion is quoted, so `"${‸` with `${!d}` becomes `"\${"\!"d}"`.

@@ -49,6 +49,8 @@ Keep one `Session` for each field. Every key's call takes the current line, and 
 
 To find candidates, `session.word(line).text_before_caret()` gives the word as far as the caret, unquoted. `text()` gives all of it, but a name that's completed in the middle doesn't start with that. Without dividers, a candidate is a whole unquoted word too, so a folder is `Candidate { text: "src/my dir", suffix: '/', label: "my dir" }`. To ignore case, pass `Options { case: :insensitive }` to `Session`.
 
+Give a candidate without its suffix. With `=` as a divider, `--ou‸=x` and the candidate `--out=` give `--out==‸x`, so pass `--out` with the suffix `=`.
+
 Mark a candidate with `is_literal: true` when all of its text is a real name, such as a file that you found by listing the current folder. It's then written as if no character were meant to expand, so a folder called `~` becomes `\~/`, and not the home folder. Leave the mark off if you expanded a `~` or a variable to find the candidate, as with `~/Documents`, or if it's a variable itself. A shared prefix is only literal if every match is. Of candidates with the same text, only the first counts, with its mark.
 
 A menu's cells are safe to print. The line holds a candidate's characters as they are, so spell out any control characters when you draw it.
@@ -61,6 +63,8 @@ A menu's cells are safe to print. The line holds a candidate's characters as the
 | `Quoting.new(…)` | Your own word breaks, quotes and escape character. |
 
 A later mark closes an open quote, as it would in a shell. So with the caret at ‸ in `cp "my f‸ "backup dir"`, the word is `"my f "backup`, and `my file` doesn't match it.
+
+An expansion that the person typed stays as it is, even where Tab corrects or quotes something before it, so `/users/$USER/Doc‸` can become `/Users/$USER/Documents`. That includes a `!` inside one, as in `"${!d}"`. Where it can't stay, Tab quotes all of it, and NOTES.md says when that is.
 
 demo/main.stet is a small prompt to start from. Build it with `stet build demo/main.stet -o tmp/demo`. Run `tmp/demo` for a tour, or give it keys, as in `tmp/demo 'ls --in=Su' TAB d TAB TAB TAB ENTER`.
 
@@ -151,13 +155,16 @@ This is a rule, and not a shell's parser, so it has limits:
 - It refuses some words that are safe, such as all those after `"$(dirname "$f")"`, `"$((1+2))"`, a comment with an apostrophe, a here-document's last line, or a line with `<<<`.
 - It takes a part's first end for the real one, though a shell reads on past the `)` in `"$(case a in a)`. A name that's completed after that isn't protected.
 - Nor is a name that's completed inside a `${` or `$[` that opens in the word itself, if the conventions leave `$` to expand.
+- Even a literal name can run or be misread after `>&`, where bash expands a word twice. Use `&>` in its place.
+- So can one in an array's subscript, as in `a[ 'm‸' ]=1`, or in a here-document that follows `$(a)#b`, whose `#` Tab takes for a comment.
+- Completing at a comment's `#` makes the comment part of the command. With a file `C#`, `rm ‸# keep notes` becomes `rm C\# ‸keep notes`.
 - Don't pass a backquote to `Quoting.posix`. A name that's completed between backquotes, or right after the closing one, could then run.
 
 ## What's proved
 These hold for any line, candidates and dividers, and any conventions that `Quoting.new` accepts. The laws are in src/laws.stet, src/piece_laws.stet, src/middle_laws.stet, src/press_laws.stet, src/typing_laws.stet and src/literal_laws.stet.
 
 **The word and its piece**
-- The word runs from the last unprotected break before the caret to the first one after it. If the caret is in a quote whose mark doesn't come again, it ends at the next break that isn't escaped. An escape that's after the caret is never cut off from what it escapes.
+- The word runs from the last unprotected break before the caret to the first one after it. If the caret is in a quote whose mark doesn't come again, it ends at the next break that isn't escaped. The word never ends between an escape that's after the caret and what that escapes.
 - The piece ends at the first divider after the caret, and starts at the first place where a candidate matches. That takes the unread parts that were found as given. With no dividers, it's the whole word.
 - The caret only splits a piece if no candidate starts with the whole of one. Its front then ends with the last character that's spelled before the caret.
 - Extending, finishing, cycling, accepting and `remove_suffix` leave the head and tail as they were typed. They read back as they did, and the tail stays in its quote.
@@ -166,9 +173,9 @@ These hold for any line, candidates and dividers, and any conventions that `Quot
 
 From here on, a word that's matched or written means its piece. Refusals go by the whole word.
 - A candidate that's finished, cycled to or accepted reads back as exactly that candidate, followed by any suffix. The rest of the line is unchanged.
-- In a word that Tab rewrites, every character that the conventions call special is protected, except one that's meant to expand and is where the person typed it. Right after that one, no quote opens and the candidate adds nothing unprotected that's special or a break, so a name never makes `$'` or `$(` of a `$`. A suffix of `(` still can.
+- In a word that Tab rewrites, every character that the conventions call special is protected, except one that's meant to expand and is at the place in the text where the person typed it. A `!` counts as meant to expand only between an expansion's brackets, or right after its `$`. Right after such a character, no quote opens and the candidate adds nothing unprotected that's special or a break, so a name never makes `$'` or `$(` of a `$`. A suffix of `(` still can.
 - A literal candidate has no such exception: every special character is protected when it's finished, selected or accepted, and once its suffix is removed. So is each one in a prefix that only literal matches share.
-- Tab writes in the quote that the word ended in, and steps out of it only for a character that it can't hold. A word that ended outside quotes gets no new quote, unless it's empty or has a character that an escape can't protect. A quote that was closed is closed again.
+- Tab writes in the quote that the word ended in, and steps out of it only for a character that it can't hold. A word that ended outside quotes gets no new quote, unless it's empty or has a character that an escape can't protect. A quote that was closed is closed again. In a word that keeps an expansion, this leaves out the part that was typed, and the rest of a name, as in `$HO‸"/x"`.
 - What was typed stays as it was, apart from a closing quote or an unfinished escape at its end. That's proved for a word that needs no correction of case and no new quote, and has no unprotected special character.
 - A typed `~/` or `$HOME/` that's meant to expand stays as it was, along with all that's before it. That's only so if the candidate isn't literal, and nothing up to the `/` needs its case corrected or has to be quoted, as a bare `*` does. A `/` between brackets, as in `"$(a/b)"`, doesn't count.
 
@@ -176,13 +183,13 @@ These gaps don't affect reading back or literal candidates:
 - The two rules on what stays as typed are only tested where the caret splits the word, as in `~/ma‸.txt`, or where a piece holds an unread part and has a tail.
 - If the back has a character that's meant to expand, as in `/ho‸/$USER`, what's inserted before it is proved to be protected. That it's written in the word's style is only tested.
 - When Tab extends in the middle, the rules on quotes and special characters are proved of the code that writes the word. That Tab returns what this code wrote is only tested.
-- Nothing proves that a typed expansion keeps its meaning to a shell, and REVIEWS.md has cases where it doesn't.
+- Apart from that `~/` or `$HOME/`, it's only tested that a typed expansion still expands, and that Tab never turns it into one that nobody spelled.
 
 **Presses**
 - After any series of calls, no press changes the line if its word starts inside an unread part that was found. Finding those parts, and no others, is only tested.
 - Only the POSIX conventions refuse a word, and a refusal leaves the line alone and opens no menu. The rest of this list is about words that aren't refused.
 - With no match, Tab leaves the line alone. With one, it finishes the word. With several, it extends the word if it can, and otherwise opens the menu on the second press.
-- Unless the caret splits the word, extending inserts all that the matches share, and every candidate that matched still matches what was inserted. That the next press finds them again is only tested, and REVIEWS.md has a case where that press is refused. Where what they share ends inside a flag or between a letter and its accent, how much is inserted is only tested.
+- Unless the caret splits the word, extending inserts all that the matches share, and every candidate that matched still matches what was inserted. That the next press finds them again is only tested. Where what they share ends inside a flag or between a letter and its accent, how much is inserted is only tested.
 - Where the caret does split it, extending makes the word longer. That the next press, given the same candidates, takes the same piece and finds every match again is checked on every call. Whether and how far the front grows, that the back is kept and where the caret lands are only tested.
 - The menu holds exactly the matches, in order and without repeats. Tab and Shift-Tab select the next and the previous one.
 - However long the cycling goes on, canceling restores the line and caret from before the menu opened.
@@ -209,7 +216,9 @@ These gaps don't affect reading back or literal candidates:
 | The POSIX conventions and their special characters | `sh`, `bash` if it's installed, and the `shlex` library |
 | The doubled-quote conventions, and three custom ones | Python's `csv` and `shlex`, so test/other_readers.stet needs `python3` |
 | How far a shared prefix moves back to keep a character whole | A plain search |
-| That a change of quotes doesn't cut a variable's name or a `"$(…)"`, and that an inserted `^` doesn't start a line | Examples, and `bash` if it's installed |
+| That a typed expansion still expands, and never becomes one that nobody spelled | Examples, drawn words and a plain version of a shell's rules (src/plain_expansions.tests, tests/expansion_model.tests), and `bash` if it's installed |
+| That a break which is escaped after the caret never becomes a bare one | Examples, and drawn lines (tests/escapes.tests) |
+| That an inserted `^` doesn't start a line | Examples, and `bash` if it's installed |
 | The menu's layout, and where the arrows go | Examples, and every small menu |
 | Converting lines and words to and from text and byte offsets | Examples, and drawn lines |
 

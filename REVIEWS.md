@@ -1,4 +1,5 @@
 # Reviews
+The five bugs below have since been fixed. The owner decided that the other points need no change of behavior.
 
 ## 2027-01-08, at c3defae
 Here ‸ is the caret. Unless a case says otherwise, there are no dividers and no candidate is literal.

@@ -5,7 +5,7 @@
 import unicode
 
 pub data Candidate {
-  // The whole word or piece, without any quoting.
+  // The whole word or piece, without any quoting or its suffix.
   text: Text,
   // What follows a finished match. One that ends words, such as a space, goes after the closing
   // quote. Any other, such as a folder's /, becomes part of the word.
