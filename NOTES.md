@@ -1,8 +1,5 @@
 # Notes
 
-## Open questions
-- Should a backslash just before the caret keep a break that follows it, in an open double quote? For now it only does before a newline. Otherwise it's taken for an escape that's still being typed, so `"m\‸;` becomes `"my file" ‸;`.
-
 ## Rules that always hold
 1. A candidate that Tab inserts reads back as exactly that candidate, whatever characters it holds.
 2. Extending my word, or a piece of it, never rules out a candidate that matched it.
@@ -39,13 +36,14 @@ With dividers, the rules on matching and writing a word apply to its piece alone
 - When case is ignored, the word takes the spelling of the first match.
 - A shared prefix doesn't end inside a flag, or between a letter and its accent.
 - A later mark closes an open quote, as in a shell, so nothing matches in `cp "my f‸ "backup dir"`. With no later mark, the word ends at the first break after the caret, so `"m‸y fi` becomes `"my file" fi`. A break that follows an escape doesn't end it, unless the escape is ordinary throughout that quote, as in `'m‸\;`.
+- In a double quote that's left open, a backslash just before the caret only keeps a newline that follows it. Before any other break it's an escape that's still being typed, so `"m\‸;next` becomes `"my file" ‸;next`.
 - A continued line is part of the word before it, so `"m‸\⏎ x` becomes `"m\⏎y file" ‸x`, where ⏎ is a newline. If Tab has to change something ahead of the `\⏎`, it may join the two lines.
 - While a word is unfinished, or ends in a separator, a quote that the person left open stays open. Any other quote is closed just after the caret.
 - A word's style is the quote that it ends in, open or closed. A word that ends outside quotes gets escapes.
 - If an escape won't do, the word gets the last quote that it used, or else the conventions' first. That's for a newline in a shell, an empty candidate, or conventions with no escape character. If they have no quotes, an empty candidate inserts nothing.
 - A typed character that's meant to expand is quoted after all if Tab would put a special character right after it, or change quotes there or inside the name or the brackets that follow. So `"$` becomes `"$HOME"`, but `"\$(reboot)"`. It's also quoted if the person opened a quote right after it, as in `$'a`, or if its name's case is corrected and only quoting keeps the next letter out of it, as in `"$a"b`.
 - Under the POSIX conventions, an expansion ends at its closing bracket, after the digit of `$1`, or at a special character, so `"${USER}"‸.log` can become `"${USER}"_1.log`.
-- If a quote opens right after a name that isn't finished, the rest of the name goes ahead of it, so `$HO‸"/x"` becomes `$HOME"/‸x"`. The `/` of `~bob/` goes ahead of a new quote too.
+- If a quote opens right after a name that isn't finished, the rest of the name goes ahead of it, so with `/` as a divider, `$HO‸"/x"` becomes `$HOME"/‸x"`. With no dividers, `$HOME/x` turns it into `"\$HOME/x" ‸`. The `/` of `~bob/` goes ahead of a new quote too.
 - A `!` that was typed between an expansion's brackets, or right after its `$`, is meant to expand. Any other is protected.
 - Tab adds no quoting between an expansion's brackets. If something there needs it, the whole expansion is quoted, so `"${‸` with `${!d}` becomes `"\${"\!"d}"`.
 - A piece is written as a literal if keeping what's meant to expand would leave its tail inside an unread part, as in `"${a‸}/x"` with `${a{}`.
