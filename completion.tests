@@ -1,36 +1,5 @@
 import ./src/helpers { Dialect, awkward, candidates_of, line_of, marked }
-
-type Key = tab | back_tab | arrow(Direction) | accept | cancel | reset | typed(Char) | remove_suffix
-
-// Stands in for a caller, which keeps the line and hands each key to the session.
-type Field { session: Session, candidates: List<Candidate>, reply: Reply }
-
-fn Field.new(
-  line: Str,
-  take candidates: List<Candidate>,
-  quoting: Quoting = Quoting.posix(),
-  options: Options = Options {},
-) -> Field {
-  var session = Session(quoting, options)
-  reply = session.reset(line_of(line))
-  Field { session, candidates, reply }
-}
-
-fn Field.press(edit self, key: Key) -> (Outcome, Text) {
-  line = @reply.line
-  @reply = match key {
-    :tab => @session.tab(line, @candidates)
-    :back_tab => @session.back_tab(line, @candidates)
-    :arrow(direction) => @session.move(line, direction, 30)
-    :accept => @session.accept(line)
-    :cancel => @session.cancel(line)
-    :reset => @session.reset(line)
-    :typed(char) => @session.type_char(line, char)
-    :remove_suffix => @session.remove_suffix(line)
-  }
-
-  (@reply.outcome, marked(@reply.line))
-}
+import ./tests/fields { Field, Key, any_case, with_variables }
 
 fn files() -> List<Candidate> { candidates_of(["my file", "my film", "my fig's", "notes"]) }
 
@@ -74,7 +43,7 @@ test "accepting with nothing selected just closes the menu" {
 }
 
 test "a match that ignores case corrects what was typed" {
-  var field = Field(`"MY^`, files(), options: Options { case: :insensitive })
+  var field = Field(`"MY^`, files(), options: any_case)
   expect field.press(:tab) == (:extended, `"my fi^`)
 }
 
@@ -304,7 +273,7 @@ test "Tab refuses a word that starts in any unread part" {
 }
 
 test "Tab refuses a word that ends in a quoted command" {
-  quoting = each(Quoting.posix(), Quoting.posix("~$"))
+  quoting = each(Quoting.posix(), with_variables)
   var field = Field(`echo "$(echo m^`, candidates_of(["$(echo m; echo RAN)"]), quoting)
   expect field.press(:tab) == (:refused, `echo "$(echo m^`)
 }
@@ -324,8 +293,8 @@ test "Tab completes a word that's outside every unread part" {
 
 test "Tab completes a word in which some other part opens" {
   (line, text, quoting, expected) = each(
-    (`echo "$(pwd)/m^`, "$(pwd)/my file", Quoting.posix("~$"), `echo "$(pwd)/my file" ^`),
-    (`echo "${HO^`, `${HOME}`, Quoting.posix("~$"), `echo "${HOME}" ^`),
+    (`echo "$(pwd)/m^`, "$(pwd)/my file", with_variables, `echo "$(pwd)/my file" ^`),
+    (`echo "${HO^`, `${HOME}`, with_variables, `echo "${HOME}" ^`),
     ("echo #a^", "#auto#", Quoting.posix(), `echo \#auto\# ^`),
   )
 
@@ -355,7 +324,7 @@ test "only a literal candidate has a typed ~ or $ quoted" {
     ("cat ~/'a^", "~/a b", ' ', true, "cat '~/a b' ^"),
   )
 
-  quoting = if text.has('$') { Quoting.posix("~$") } else { Quoting.posix() }
+  quoting = if text.has('$') { with_variables } else { Quoting.posix() }
   var field = Field(line, [Candidate { text, suffix, is_literal }], quoting)
   expect field.press(:tab) == (:finished, expected)
 }
@@ -391,8 +360,8 @@ test "a literal selection stays literal when it's accepted" {
 test "a ~ or $ whose name has ended stays, though the word ends in a quote and an escape" {
   (line, text, quoting, expected) = each(
     (`echo ~/"a"\^`, "~/a b", Quoting.posix(), `echo ~/"a"\ b ^`),
-    (`echo $HOME/"a"\^`, "$HOME/a b", Quoting.posix("~$"), `echo $HOME/"a"\ b ^`),
-    (`echo ~/"$HO"\^`, "~/$HOME", Quoting.posix("~$"), `echo ~/""\$HOME ^`),
+    (`echo $HOME/"a"\^`, "$HOME/a b", with_variables, `echo $HOME/"a"\ b ^`),
+    (`echo ~/"$HO"\^`, "~/$HOME", with_variables, `echo ~/""\$HOME ^`),
   )
 
   var field = Field(line, candidates_of([text]), quoting)

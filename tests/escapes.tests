@@ -3,25 +3,28 @@
 import completion { Candidate, Line, Quoting, Session }
 import /src/helpers { candidates_of }
 import /src/plain_reader { Drawn }
-import ./fields { Field, file }
+import ./fields { Field, divided, file }
 
 test "a line that's continued after an open quote stays continued" {
   line = each("echo \"m^\\\n  next", "echo \"m\\^\n  next")
-  expect Field(line, [file("my file")]).tabbed() == "echo \"m\\\ny file\" ^ next"
+  expect Field(line, [file("my file")], options: divided).tabbed() == "echo \"m\\\ny file\" ^ next"
 
-  var field = Field(line, candidates_of(["my file", "my film"]), Quoting.posix(), "")
-  for _ in 0..2 { expect field.tab() == "echo \"m\\\ny fil^  next" }
+  var field = Field(line, candidates_of(["my file", "my film"]))
+  expect field.press(:tab) == (:extended, "echo \"m\\\ny fil^  next")
+  expect field.press(:tab) == (:listed, "echo \"m\\\ny fil^  next")
   expect field.reply.menu is some(menu) and menu.candidates() == field.candidates
 }
 
 test "a backslash before any other break is part of the word, as in single quotes" {
   line = each(`echo "m^\;next`, `find . -exec echo "m^\;`, `echo "m^\ next`, `echo 'm^\;next`)
-  expect Field(line, [file("my file")]).outcome_of_tab() == :no_match
+  expect Field(line, [file("my file")], options: divided).outcome_of_tab() == :no_match
 }
 
 test "an escape that's still being typed is dropped" {
-  expect Field(each(`echo "m\^`, `echo "m^\`), [file("my file")]).tabbed() == `echo "my file" ^`
-  expect Field(`echo "m\^ next`, [file("my file")]).tabbed() == `echo "my file" ^next`
+  expect Field(each(`echo "m\^`, `echo "m^\`), [file("my file")], options: divided).tabbed()
+    == `echo "my file" ^`
+  expect Field(`echo "m\^ next`, [file("my file")], options: divided).tabbed()
+    == `echo "my file" ^next`
 }
 
 // Each escape here is complete, so the one that the test adds is never itself escaped.

@@ -1,21 +1,18 @@
 // Examples of what becomes of an expansion that was typed.
 
-import completion { Candidate, Case, Quote, Quoting }
+import completion { Candidate, Options, Quote, Quoting }
 import /src/helpers { candidates_of }
-import ./fields { Field, folder }
-
-// A field with no dividers, which leaves both ~ and $ to expand.
-fn shell(line: Str, names: [Str], case: Case = :sensitive) -> Field {
-  Field(line, candidates_of(names), Quoting.posix("~$"), "", case)
-}
+import ./fields { Field, any_case, divided, divided_any_case, file, folder, with_variables }
 
 test "a ! that was typed inside an expansion stays as it is" {
   expansion = each(`${!d}`, "$(test ! -e nope && echo src)", "$[!b]", `${a:-${b}!}`, "$!")
   line = each("echo \"{expansion}/m^\"", "echo \"{expansion}/m^.c\"")
-  expect shell(line, ["{expansion}/main.c"]).tabbed() == "echo \"{expansion}/main.c\" ^"
-  expect shell(`"$[a[1] + !b]/m^"`, ["$[a[1] + !b]/my"]).tabbed() == `"$[a[1] + !b]/my" ^`
-  expect shell(`"${!^`, [`${!d}`]).tabbed() == `"${!d}" ^`
-  expect shell(`"${^!d}"`, [`${a:-!d}`]).tabbed() == `"${a:-!d}" ^`
+  expect Field(line, [file("{expansion}/main.c")], with_variables).tabbed()
+    == "echo \"{expansion}/main.c\" ^"
+  expect Field(`"$[a[1] + !b]/m^"`, [file("$[a[1] + !b]/my")], with_variables).tabbed()
+    == `"$[a[1] + !b]/my" ^`
+  expect Field(`"${!^`, [file(`${!d}`)], with_variables).tabbed() == `"${!d}" ^`
+  expect Field(`"${^!d}"`, [file(`${a:-!d}`)], with_variables).tabbed() == `"${a:-!d}" ^`
 }
 
 test "any other ! is protected" {
@@ -28,17 +25,18 @@ test "any other ! is protected" {
     ("~!m^", "~!my", `\~\!my ^`),
   )
 
-  expect shell(line, [text]).tabbed() == expected
+  expect Field(line, [file(text)], with_variables).tabbed() == expected
 }
 
 test "a $ that isn't meant to expand begins no expansion" {
-  expect Field(`"${^!a}"b`, candidates_of([`${z!a}b`])).tabbed() == `""\$\{z\!a\}b ^`
+  expect Field(`"${^!a}"b`, [file(`${z!a}b`)], options: divided).tabbed() == `""\$\{z\!a\}b ^`
 }
 
 test "a word whose expansion holds a ! is extended, and then listed" {
   names = ["$(find . ! -name x)/main.c", "$(find . ! -name x)/main.h"]
-  var field = shell(`ls "$(find . ! -name x)/m^"`, names)
-  for _ in 0..2 { expect field.tab() == `ls "$(find . ! -name x)/main.^"` }
+  var field = Field(`ls "$(find . ! -name x)/m^"`, candidates_of(names), with_variables)
+  expect field.press(:tab) == (:extended, `ls "$(find . ! -name x)/main.^"`)
+  expect field.press(:tab) == (:listed, `ls "$(find . ! -name x)/main.^"`)
   expect field.reply.menu is some(menu) and menu.candidates() == field.candidates
 }
 
@@ -51,16 +49,17 @@ test "an expansion is quoted whole if Tab would have to quote something between 
     ("\"$\{d:-`e`}/m^\"", "$\{d:-`e`}/my", "\"\\$\{d:-\\`e\\`}/my\" ^"),
   )
 
-  expect shell(line, [text]).tabbed() == expected
+  expect Field(line, [file(text)], with_variables).tabbed() == expected
 }
 
 test "it's also quoted if the tail would otherwise be inside an unread part" {
-  expect Field(`"${a^}/x"`, candidates_of([`${a{}`]), Quoting.posix("~$")).tabbed() == `"\${a{}^/x"`
+  expect Field(`"${a^}/x"`, [file(`${a{}`)], with_variables, divided).tabbed() == `"\${a{}^/x"`
 }
 
 test "an escape that was typed between its brackets stays" {
-  expect shell(`"${d:-^\$e}"`, [`${d:-a$e}`]).tabbed() == `"${d:-a\$e}" ^`
-  expect shell(`"$(a \$e \))/m^"`, [`$(a $e \))/my`]).tabbed() == `"$(a \$e \))/my" ^`
+  expect Field(`"${d:-^\$e}"`, [file(`${d:-a$e}`)], with_variables).tabbed() == `"${d:-a\$e}" ^`
+  expect Field(`"$(a \$e \))/m^"`, [file(`$(a $e \))/my`)], with_variables).tabbed()
+    == `"$(a \$e \))/my" ^`
 }
 
 test "a variable's name is finished ahead of a quote mark that follows it" {
@@ -73,14 +72,15 @@ test "a variable's name is finished ahead of a quote mark that follows it" {
     ("echo \"$HO\"\\\n^", "", `echo "$HOME"/^`),
   )
 
-  expect Field(line, [folder("$HOME")], Quoting.posix("~$"), dividers).tabbed() == expected
-  expect shell(`echo $HO"^`, ["$HOME"]).tabbed() == `echo $HOME"" ^`
-  expect shell(`echo $HO'^.txt'`, ["$HOME/a b.txt"]).tabbed() == `echo $HOME'/a b.txt' ^`
+  expect Field(line, [folder("$HOME")], with_variables, Options { dividers }).tabbed() == expected
+  expect Field(`echo $HO"^`, [file("$HOME")], with_variables).tabbed() == `echo $HOME"" ^`
+  expect Field(`echo $HO'^.txt'`, [file("$HOME/a b.txt")], with_variables).tabbed()
+    == `echo $HOME'/a b.txt' ^`
 }
 
 test "a name that the person ended with a quote mark stays ended" {
-  expect shell(`$USER"_^`, ["$USER_1.log"]).tabbed() == `$USER"_1.log" ^`
-  expect shell(`$USER"^`, ["$USER-1.log"]).tabbed() == `$USER"-1.log" ^`
+  expect Field(`$USER"_^`, [file("$USER_1.log")], with_variables).tabbed() == `$USER"_1.log" ^`
+  expect Field(`$USER"^`, [file("$USER-1.log")], with_variables).tabbed() == `$USER"-1.log" ^`
 }
 
 test "an expansion stays when Tab completes right after it" {
@@ -94,7 +94,7 @@ test "an expansion stays when Tab completes right after it" {
     (`echo ~www-data^/"a b"`, "~www-data/x/a b", `echo ~www-data/"x/a b" ^`),
   )
 
-  expect shell(line, [text]).tabbed() == expected
+  expect Field(line, [file(text)], with_variables).tabbed() == expected
 }
 
 test "an expansion stays when something before it is corrected or quoted" {
@@ -109,7 +109,7 @@ test "an expansion stays when something before it is corrected or quoted" {
     (`"$USER"doc^`, "$USERDocs", `"$USER"Docs ^`),
   )
 
-  expect shell(line, [text], :insensitive).tabbed() == expected
+  expect Field(line, [file(text)], with_variables, any_case).tabbed() == expected
 }
 
 test "it stays on either side of the caret, and after one that has to be quoted" {
@@ -122,21 +122,22 @@ test "it stays on either side of the caret, and after one that has to be quoted"
     (`"$a"_b/$C/d^`, "$A_b/$C/de", `"\$A"_b/$C/de ^`),
   )
 
-  expect shell(line, [text], :insensitive).tabbed() == expected
+  expect Field(line, [file(text)], with_variables, any_case).tabbed() == expected
 }
 
 test "if it has to be quoted anyway, the word is written in its style as usual" {
-  expect shell(`Ab"$^`, ["ab$(c)"], :insensitive).tabbed() == `"ab\$(c)" ^`
+  expect Field(`Ab"$^`, [file("ab$(c)")], with_variables, any_case).tabbed() == `"ab\$(c)" ^`
 }
 
 test "it stays through extending, the menu and a suffix, between a head and a tail" {
   names: List<Candidate> = [folder("A*$B-cd1"), folder("a*$B-cd2")]
-  var field = Field("*=a*$B-c^:*", names, Quoting.posix("~$"), case: :insensitive)
-  for _ in 0..2 { expect field.tab() == `*=A\*$B-cd^:*` }
-  expect field.tab() == `*=A\*$B-cd1^:*`
-  expect field.tab() == `*=a\*$B-cd2^:*`
-  expect field.accept() == `*=a\*$B-cd2/^:*`
-  expect field.remove_suffix() == `*=a\*$B-cd2^:*`
+  var field = Field("*=a*$B-c^:*", names, with_variables, divided_any_case)
+  expect field.press(:tab) == (:extended, `*=A\*$B-cd^:*`)
+  expect field.press(:tab) == (:listed, `*=A\*$B-cd^:*`)
+  expect field.press(:tab) == (:selected, `*=A\*$B-cd1^:*`)
+  expect field.press(:tab) == (:selected, `*=a\*$B-cd2^:*`)
+  expect field.press(:accept) == (:finished, `*=a\*$B-cd2/^:*`)
+  expect field.press(:remove_suffix) == (:edited, `*=a\*$B-cd2^:*`)
 }
 
 test "with no escape character, what's before it gets a quote of its own" {
@@ -144,7 +145,7 @@ test "with no escape character, what's before it gets a quote of its own" {
   (line, text, expected) =
     each(("a*/$B/c^", "a*/$B/cd", `a"*"/$B/cd ^`), (`"a"**"b"$C/d^`, "a**b$C/de", `"a**b"$C/de ^`))
 
-  expect Field(line, candidates_of([text]), quoting, "").tabbed() == expected
+  expect Field(line, [file(text)], quoting).tabbed() == expected
 }
 
 test "a literal candidate has its expansions quoted" {
@@ -154,5 +155,5 @@ test "a literal candidate has its expansions quoted" {
   )
 
   literal = Candidate { text, is_literal: true }
-  expect Field(line, [literal], Quoting.posix("~$"), "", :insensitive).tabbed() == expected
+  expect Field(line, [literal], with_variables, any_case).tabbed() == expected
 }
