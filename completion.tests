@@ -1,4 +1,4 @@
-import ./src/helpers { Dialect, awkward, candidates_of, line_of, marked }
+import ./src/helpers { Dialect, awkward, candidates_of, fold, line_of, marked }
 import ./tests/fields { Field, Key, any_case, with_variables }
 
 fn files() -> List<Candidate> { candidates_of(["my file", "my film", "my fig's", "notes"]) }
@@ -236,10 +236,7 @@ test "the rules hold through any keys" (
 }
 
 fn starts_with(case: Case, text: Str, prefix: Str) -> Bool {
-  match case {
-    :sensitive => text.starts_with(prefix)
-    :insensitive => text.lower_ascii().starts_with(prefix.lower_ascii())
-  }
+  fold(case, text).starts_with(fold(case, prefix))
 }
 
 test "a name that's completed in a comment can't start a command" {

@@ -1,6 +1,6 @@
 import ./conventions { Quote, Quoting }
 import ./lines { Line }
-import ./matching { Candidate }
+import ./matching { Candidate, Case }
 
 // Tests write a line with ^ for its caret.
 pub fn line_of(marked: Str) -> Line {
@@ -12,6 +12,18 @@ pub fn marked(line: Line) -> Text {
   var text = line.text()
   text.insert(line.caret(), "^")
   text
+}
+
+// Returns the token that each drawn number stands for.
+pub fn picked(tokens: [Text], picks: [u8]) -> List<Text> {
+  picks.map(pick => tokens[Int(pick) % tokens.size])
+}
+
+pub fn text_of(tokens: [Text], picks: [u8]) -> Text { picked(tokens, picks).join("") }
+
+// Returns the text as the plain models compare it. Only ASCII letters have a case there.
+pub fn fold(case: Case, text: Str) -> Text {
+  if case is :insensitive { text.lower_ascii() } else { text }
 }
 
 // Random text seldom has a quote in the right place, so tests draw from the awkward characters.

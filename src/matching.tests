@@ -41,11 +41,11 @@ test "the shared prefix doesn't split what a person sees as one character" {
 
 // The proofs leave out where a cut has to move back, so this compares that with a plain search.
 test "the shared prefix is the longest run of whole graphemes that all have" {
-  pieces = ["", "e", "\u{301}", "🇩", "🇪", "\r", "\n", "\u{200d}", "👩"]
-  start = each(pieces) + each(pieces)
-  for first in pieces {
-    for second in pieces {
-      for third in pieces {
+  tokens = ["", "e", "\u{301}", "🇩", "🇪", "\r", "\n", "\u{200d}", "👩"]
+  start = each(tokens) + each(tokens)
+  for first in tokens {
+    for second in tokens {
+      for third in tokens {
         texts = [start + first + "e", start + second + first, start + third]
         split = texts.map(text => unicode.graphemes(text).list())
         var expected = ""

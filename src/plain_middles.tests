@@ -1,6 +1,7 @@
-// The rules for matching and extending in the middle of a name, written from the ticket and
+// The rules for matching and extending in the middle of a name, written from README.md and
 // NOTES.md on unquoted text. Only ASCII letters have a case here.
 
+import ./helpers { fold }
 import ./matching { Candidate, Case }
 import ./plain_pieces
 import ./plain_reader { Rules }
@@ -18,18 +19,19 @@ pub data Typed { case: Case, heads: List<Text>, front: Text, back: Text }
 
 pub data Found { head: Text = "", matches: List<Candidate> = [], is_split: Bool = false }
 
-fn Typed.fold(self, text: Str) -> Text {
-  if @case is :insensitive { text.lower_ascii() } else { text }
-}
-
 pub fn Typed.find(self, candidates: [Candidate]) -> Found {
   for is_split in [false, true] {
     for head in @heads {
       var matches = List<Candidate>()
       for candidate in candidates {
-        text = @fold(candidate.text)
-        rest = text.strip_prefix(@fold(@front[head.size..])) else continue
-        fits = if is_split { rest.ends_with(@fold(@back)) } else { rest.starts_with(@fold(@back)) }
+        text = fold(@case, candidate.text)
+        rest = text.strip_prefix(fold(@case, @front[head.size..])) else continue
+        fits = if is_split {
+          rest.ends_with(fold(@case, @back))
+        } else {
+          rest.starts_with(fold(@case, @back))
+        }
+
         if fits and matches.all(other => other.text != candidate.text) { matches.push(candidate) }
       }
 
@@ -51,7 +53,7 @@ pub fn Typed.longer_front(self, rules: Rules, dividers: Str, candidates: [Candid
     if plain_pieces.is_divider(rules, dividers, char) { longer.heads.push(longer.front) }
     front = longer.front[head.size..]
     is_shared = matches.all(other => {
-      @fold(other.text[..other.text.size - @back.size]).starts_with(@fold(front))
+      fold(@case, other.text[..other.text.size - @back.size]).starts_with(fold(@case, front))
     })
 
     next = longer.find(candidates)

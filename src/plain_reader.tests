@@ -18,7 +18,7 @@ pub data Rules {
   joins_lines: Bool = false,
 }
 
-// A line's pieces between unquoted breaks. The last piece begins at the byte `start`, and ends in
+// A line's words, between unquoted breaks. The last one begins at the byte `start`, and ends in
 // `quote`.
 pub data Split {
   earlier: List<Text> = [],

@@ -58,7 +58,7 @@ test "a plain reader agrees on every short line" {
   var lines: List<Text> = [""]
   for _ in 0..4 {
     lines =
-      lines.flat_map(line => ["", "a", " ", "'", "\"", "\\", "\n", "$"].map(piece => line + piece))
+      lines.flat_map(line => ["", "a", " ", "'", "\"", "\\", "\n", "$"].map(token => line + token))
   }
 
   quote = DrawnQuote {

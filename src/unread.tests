@@ -1,4 +1,4 @@
-import ./helpers { line_of }
+import ./helpers { line_of, text_of }
 import ./lines { Line }
 import ./plain_unread
 
@@ -76,9 +76,9 @@ test "other conventions have no unread parts, however like a shell's they are" {
   expect not refuses(each("# m^", "` m^", `"$(m^`), each(shell_like, Quoting.double_quotes()))
 }
 
-const pieces: List<Text> =
+const tokens: List<Text> =
   "a| | |\n|#|`|$|'|\"|\\|\\\n|(|)|))|\{|}|[|]|<|<<|$'|\"$(|$(|((|$\{|$[".split('|')
-    .map(piece => "{piece}")
+    .map(token => "{token}")
 
 type Picks = List<u8> where it.size <= 16
 
@@ -92,12 +92,12 @@ fn expect_plain_rule_agrees(text: Str) {
 }
 
 test "a plain version of the rule agrees on any line" (picks: Picks) {
-  expect_plain_rule_agrees(picks.map(pick => pieces[Int(pick) % pieces.size]).join(""))
+  expect_plain_rule_agrees(text_of(tokens, picks))
 }
 
 test "a plain version of the rule agrees on each part, whatever is in it and after it" {
   (opening, end) = each(delimiters)
-  for inside in pieces {
-    for after in pieces { expect_plain_rule_agrees("{opening}{inside}{end}{after}\n") }
+  for inside in tokens {
+    for after in tokens { expect_plain_rule_agrees("{opening}{inside}{end}{after}\n") }
   }
 }

@@ -167,11 +167,11 @@ test "any text reads back from any line" (
 }
 
 test "a literal text is written as if no character were meant to expand" {
-  pieces = ["", "a", "/", "~", "$", "'", "\"", "\\"]
+  tokens = ["", "a", "/", "~", "$", "'", "\"", "\\"]
   expanding = Quoting.posix("~$")
   plain = Quoting.posix("")
-  start = each(pieces) + each(pieces)
-  for third in pieces {
+  start = each(tokens) + each(tokens)
+  for third in tokens {
     word = whole_word(Line.around_caret(start + third), plain)
     for ending in ["", "b", " b", "\n", "$~"] {
       text = (Text.from_chars(word.reading.text) + ending).char_list()
@@ -182,16 +182,16 @@ test "a literal text is written as if no character were meant to expand" {
 }
 
 test "another POSIX reader agrees on every short word" {
-  pieces = ["", "a", " ", "'", "\"", "\\", "\n", "$", "!"]
+  tokens = ["", "a", " ", "'", "\"", "\\", "\n", "$", "!"]
   quoting = Quoting.posix()
   for typed in ["", "a", "'", "\"", "\\", "'a'", "\"a\\", "a\\ ", "a\"", "\\\n"] {
     word = whole_word(Line.around_caret("cat {typed}", " last"), quoting)
 
     // A lone backslash escapes the space after the caret, so "last" is part of the word.
     rest: List<Text> = if typed == "\\" { [] } else { ["last"] }
-    for first in pieces {
-      for second in pieces {
-        for third in pieces {
+    for first in tokens {
+      for second in tokens {
+        for third in tokens {
           text = first + second + third
           line = finish(quoting, word, text.char_list(), false)
           expect shlex.split(line.text()) is some(split)

@@ -1,7 +1,7 @@
 // What becomes of an escape character that comes after the caret.
 
 import completion { Candidate, Line, Quoting, Session }
-import /src/helpers { candidates_of }
+import /src/helpers { candidates_of, text_of }
 import /src/plain_reader { Drawn }
 import ./fields { Field, divided, file }
 
@@ -32,8 +32,6 @@ const tokens: List<Text> = ["a", " ", "\"", "'", `\\`, `\"`, "\\\n", "$"]
 
 type Picks = List<u8> where it.size <= 3
 
-fn text_of(picks: Picks) -> Text { picks.map(pick => tokens[Int(pick) % tokens.size]).join("") }
-
 test "a break that's escaped after the caret never becomes a bare one" (
   drawn: Drawn,
   before: Picks,
@@ -43,17 +41,17 @@ test "a break that's escaped after the caret never becomes a bare one" (
 ) {
   rules = drawn.rules()
   for opening in ["", "\"", "'"] {
-    front = opening + text_of(before)
-    typed = front + text_of(after)
+    front = opening + text_of(tokens, before)
+    typed = front + text_of(tokens, after)
 
     // An escape is ordinary in some quotes, and under some conventions.
     if rules.split(typed + `\\`).last != rules.split(typed).last + `\` { continue }
     for char in rules.breaks.chars {
-      line = Line.around_caret(front, "{text_of(after)}\\{char}end")
+      line = Line.around_caret(front, "{text_of(tokens, after)}\\{char}end")
       word = Session(drawn.quoting()).word(line)
       start = word.text_before_caret()
       back = word.text()[start.size..]
-      for text in [word.text() + text_of(added), "{start}z{back}", "{start}z"] {
+      for text in [word.text() + text_of(tokens, added), "{start}z{back}", "{start}z"] {
         var session = Session(drawn.quoting())
         completed = session.tab(line, [Candidate { text, suffix: none, is_literal }]).line.text()
         expect rules.split(completed).start != completed.size - "end".size

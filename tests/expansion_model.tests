@@ -2,13 +2,10 @@
 // by what a shell would expand in it.
 
 import completion { Candidate, Line, Options, Quoting, Session }
+import /src/helpers { picked, text_of }
 import /src/plain_expansions
 
 type Picks = List<u8> where it.size <= 4
-
-fn text_of(tokens: [Text], picks: Picks) -> Text {
-  picks.map(pick => tokens[Int(pick) % tokens.size]).join("")
-}
 
 const scraps: List<Text> = [
   "a",
@@ -172,8 +169,7 @@ fn Trial.expect_all_kept(self, parts: [Text], added: Str) {
 }
 
 test "an expansion that was typed still expands" (is_upper_case: Bool, picks: Picks, added: Picks) {
-  tokens = expanding + ordinary
-  parts = picks.map(pick => tokens[Int(pick) % tokens.size])
+  parts = picked(expanding + ordinary, picks)
   trial = Trial { is_upper_case, has_dividers: false }
   trial.expect_all_kept(parts, text_of(additions, added))
 }

@@ -2,7 +2,7 @@
 // and reads it with the plain reader. Its words have heads, and piece_model.tests covers tails.
 
 import completion { Candidate, Case, Line, Options, Outcome, Reply, Session }
-import /src/helpers { awkward }
+import /src/helpers { awkward, fold }
 import /src/plain_middles { Found, Typed }
 import /src/plain_pieces
 import /src/plain_reader { Drawn, Rules, Split }
@@ -53,10 +53,6 @@ type Model {
 fn Model.split(self, line: Line) -> Split { @rules.split(line.text()) }
 
 fn Model.is_break(self, char: Char) -> Bool { @rules.breaks.char_list().has(char) }
-
-fn Model.fold(self, text: Str) -> Text {
-  if @case is :insensitive { text.lower_ascii() } else { text }
-}
 
 // Returns each head that the word could have, shortest first.
 fn Model.heads(self) -> List<Text> {
@@ -174,7 +170,10 @@ fn Model.press(edit self, candidates: [Candidate], is_forward: Bool) {
   if matches.size == 1 { return @finish(reply, was, matches[0], true) }
 
   var shared = copy matches[0].text
-  while not matches.all(other => @fold(other.text).starts_with(@fold(shared))) { _ = shared.pop() }
+  while not matches.all(other => fold(@case, other.text).starts_with(fold(@case, shared))) {
+    _ = shared.pop()
+  }
+
   if is_split {
     first = matches[0].text
     shared = (typed.longer_front(@rules, @dividers, candidates) else "")

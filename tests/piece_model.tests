@@ -2,6 +2,7 @@
 // reader. model.tests has longer series of keys, but no tails.
 
 import completion { Candidate, Case, Line, Options, Quoting, Session, Word }
+import /src/helpers { text_of }
 import /src/plain_middles { Typed }
 import /src/plain_pieces { Divider }
 import /src/plain_reader { Drawn, Rules }
@@ -12,8 +13,6 @@ const tokens: List<Text> =
     .map(token => "{token}")
 
 type Picks = List<u8> where it.size <= 5
-
-fn text_of(picks: Picks) -> Text { picks.map(pick => tokens[Int(pick) % tokens.size]).join("") }
 
 table Dividers | chars: Str {
   usual        | "/,"
@@ -90,9 +89,10 @@ fn Trial.run(self, drawn: Drawn, quoting: Quoting, line: Line, added: Str) {
   expect session.text_without_tail(line) == typed
 
   // The candidates continue one of the pieces, but a longer one may match them too.
-  stem = @fold(typed[frames[Int(@start) % frames.size].head.size..] + added + "z")
-  frame = frames.first_where(each_frame => stem.starts_with(@fold(typed[each_frame.head.size..])))
-    else panic("the stem continues a piece")
+  stem = @as_offered(typed[frames[Int(@start) % frames.size].head.size..] + added + "z")
+  frame = frames.first_where(
+    each_frame => stem.starts_with(@as_offered(typed[each_frame.head.size..]))
+  ) else panic("the stem continues a piece")
   pair = ["{stem}1", "{stem}2"].map(name => Candidate {
     text: name,
     suffix: @suffix.char,
@@ -136,7 +136,8 @@ fn Trial.run(self, drawn: Drawn, quoting: Quoting, line: Line, added: Str) {
   }
 }
 
-fn Trial.fold(self, text: Str) -> Text {
+// Where case is ignored, the candidates are in upper case, so that Tab has something to correct.
+fn Trial.as_offered(self, text: Str) -> Text {
   if @case is :insensitive { text.upper_ascii() } else { text }
 }
 
@@ -147,8 +148,8 @@ test "a piece is completed between its head and tail" (
   after: Picks,
   added: Picks,
 ) {
-  line = Line.around_caret(text_of(before), text_of(after))
-  trial.run(drawn, drawn.quoting(), line, text_of(added))
+  line = Line.around_caret(text_of(tokens, before), text_of(tokens, after))
+  trial.run(drawn, drawn.quoting(), line, text_of(tokens, added))
 }
 
 test "that holds in a shell, whatever is meant to expand" (
@@ -157,9 +158,9 @@ test "that holds in a shell, whatever is meant to expand" (
   after: Picks,
   added: Picks,
 ) {
-  line = Line.around_caret(text_of(before), text_of(after))
+  line = Line.around_caret(text_of(tokens, before), text_of(tokens, after))
   for expanded in ["~", "~$", "~$`#\{}!"] {
-    trial.run(:posix, Quoting.posix(expanded), line, text_of(added))
+    trial.run(:posix, Quoting.posix(expanded), line, text_of(tokens, added))
   }
 }
 
@@ -186,7 +187,7 @@ fn Trial.run_split(self, drawn: Drawn, expanded: Str, line: Line, added: Str, mi
   stem = front[heads[Int(@start) % heads.size].size..] + added + "z"
   names = ["{stem}{middles.first}{typed.back}", "{stem}{middles.second}{typed.back}", "{stem}3"]
   candidates =
-    names.map(name => Candidate { text: @fold(name), suffix: none, is_literal: @is_literal })
+    names.map(name => Candidate { text: @as_offered(name), suffix: none, is_literal: @is_literal })
 
   first = session.tab(line, candidates)
   if drawn is :posix and plain_unread.refuses(text, word.start(), word.end()) {
@@ -204,7 +205,7 @@ fn Trial.run_split(self, drawn: Drawn, expanded: Str, line: Line, added: Str, mi
   if first.outcome is :extended {
     grown = session.word(first.line).text_before_caret()
     expect grown.size > front.size and first.line.text().starts_with(frame.lead)
-    expect session.text_without_tail(first.line) == grown + @fold(typed.back)
+    expect session.text_without_tail(first.line) == grown + @as_offered(typed.back)
     expect longer == grown[found.head.size..] or (has_part and expanded != "~")
   } else {
     // Only an unread part or an open quote can move the end of the back.
@@ -236,9 +237,9 @@ test "a piece is completed in its middle" (
   added: Picks,
   middles: Middles,
 ) {
-  line = Line.around_caret(text_of(before), text_of(after))
-  trial.run_split(drawn, "~", line, text_of(added), middles)
+  line = Line.around_caret(text_of(tokens, before), text_of(tokens, after))
+  trial.run_split(drawn, "~", line, text_of(tokens, added), middles)
   for expanded in ["~", "~$", "~$`#\{}!"] {
-    trial.run_split(:posix, expanded, line, text_of(added), middles)
+    trial.run_split(:posix, expanded, line, text_of(tokens, added), middles)
   }
 }
