@@ -1,5 +1,7 @@
+// Examples of what each key does. Those on other subjects are in tests/.
+
 import ./src/helpers { Dialect, awkward, candidates_of, fold, line_of, marked }
-import ./tests/fields { Field, Key, any_case, with_variables }
+import ./tests/fields { Field, Key, any_case }
 
 fn files() -> List<Candidate> { candidates_of(["my file", "my film", "my fig's", "notes"]) }
 
@@ -182,7 +184,7 @@ test "a suffix that was typed to accept a selection is never removed" {
   expect field.press(key).1 == expected
 }
 
-test "the rules hold through any keys" (
+test "any keys keep the matches, read back as a candidate, and cancel to the same line" (
   dialect: Dialect,
   case: Case,
   before: List<u8>,
@@ -237,130 +239,4 @@ test "the rules hold through any keys" (
 
 fn starts_with(case: Case, text: Str, prefix: Str) -> Bool {
   fold(case, text).starts_with(fold(case, prefix))
-}
-
-test "a name that's completed in a comment can't start a command" {
-  var field = Field("echo hi # m^", candidates_of(["m\necho RAN #"]))
-  expect field.press(:tab) == (:refused, "echo hi # m^")
-  expect field.reply.menu is none
-}
-
-test "every press is refused in a comment, whatever the candidates" {
-  var field = Field("echo hi # m^", each(candidates_of(["ma", "mb"]), []))
-  for key in [Key.tab, :tab, :tab, :back_tab] {
-    expect field.press(key) == (:refused, "echo hi # m^")
-    expect field.reply.menu is none
-  }
-}
-
-test "Tab refuses a word that starts in any unread part" {
-  line = each(
-    "echo `echo \"m^",
-    "echo `echo 'm^",
-    `echo $'a\' m^`,
-    "echo $(( 'm^",
-    `echo "${x:-" m^`,
-    "cat <<E\n'm^",
-    "echo a # it's\necho 'x m^",
-    `echo "$(dirname "$f")" m^`,
-  )
-
-  var field = Field(line, candidates_of(["my file"]))
-  expect field.press(:tab) == (:refused, line)
-}
-
-test "Tab refuses a word that ends in a quoted command" {
-  quoting = each(Quoting.posix(), with_variables)
-  var field = Field(`echo "$(echo m^`, candidates_of(["$(echo m; echo RAN)"]), quoting)
-  expect field.press(:tab) == (:refused, `echo "$(echo m^`)
-}
-
-test "Tab completes a word that's outside every unread part" {
-  lead = each(
-    "echo \"$(pwd)\" `pwd` $'\\t' $((1+2)) ",
-    "echo '#' a#b \\` ",
-    "# list\necho ",
-    "echo $(echo ",
-    "cat <<E ",
-  )
-
-  var field = Field("{lead}m^", candidates_of(["my file"]))
-  expect field.press(:tab) == (:finished, lead + `my\ file ^`)
-}
-
-test "Tab completes a word in which some other part opens" {
-  (line, text, quoting, expected) = each(
-    (`echo "$(pwd)/m^`, "$(pwd)/my file", with_variables, `echo "$(pwd)/my file" ^`),
-    (`echo "${HO^`, `${HOME}`, with_variables, `echo "${HOME}" ^`),
-    ("echo #a^", "#auto#", Quoting.posix(), `echo \#auto\# ^`),
-  )
-
-  var field = Field(line, candidates_of([text]), quoting)
-  expect field.press(:tab) == (:finished, expected)
-}
-
-test "a console has no comments" {
-  var field = Field("echo # m^", candidates_of(["my file"]), Quoting.double_quotes())
-  expect field.press(:tab) == (:finished, `echo # "my file" ^`)
-}
-
-test "a literal folder called ~ doesn't become the home folder" {
-  var field = Field("rm -r ~^", [Candidate { text: "~", suffix: '/', is_literal: true }])
-  expect field.press(:tab) == (:finished, `rm -r \~/^`)
-
-  (key, expected) = each((Key.remove_suffix, `rm -r \~^`), (Key.typed(';'), `rm -r \~;^`))
-  expect field.press(key) == (:edited, expected)
-}
-
-test "only a literal candidate has a typed ~ or $ quoted" {
-  (line, text, suffix, is_literal, expected) = each(
-    ("rm -r ~^", "~", '/', false, "rm -r ~/^"),
-    ("cat $HO^", "$HOME", ' ', false, "cat $HOME ^"),
-    ("cat $HO^", "$HOME", ' ', true, `cat \$HOME ^`),
-    (`cat "$HO^`, "$HOME", ' ', true, `cat "\$HOME" ^`),
-    ("cat ~/'a^", "~/a b", ' ', true, "cat '~/a b' ^"),
-  )
-
-  quoting = if text.has('$') { with_variables } else { Quoting.posix() }
-  var field = Field(line, [Candidate { text, suffix, is_literal }], quoting)
-  expect field.press(:tab) == (:finished, expected)
-}
-
-fn backups(is_second_literal: Bool) -> List<Candidate> {
-  [
-    Candidate { text: "~old1", is_literal: true },
-    Candidate { text: "~old2", is_literal: is_second_literal },
-    Candidate { text: "other" },
-  ]
-}
-
-test "a shared prefix is literal if every match is" {
-  var field = Field("ls ~^", backups(true))
-  expect field.press(:tab) == (:extended, `ls \~old^`)
-}
-
-test "in a mixed menu, each selection is written in its own way" {
-  var field = Field("ls ~^", backups(false))
-  expect field.press(:tab) == (:extended, "ls ~old^")
-  expect field.press(:tab) == (:listed, "ls ~old^")
-  expect field.press(:tab) == (:selected, `ls \~old1^`)
-  expect field.press(:tab) == (:selected, "ls ~old2^")
-  expect field.press(:cancel) == (:canceled, "ls ~old^")
-}
-
-test "a literal selection stays literal when it's accepted" {
-  var field = Field("ls ~^", backups(false))
-  for _ in 0..3 { _ = field.press(:tab) }
-  expect field.press(each(Key.accept, Key.typed(' '))) == (:finished, `ls \~old1 ^`)
-}
-
-test "a ~ or $ whose name has ended stays, though the word ends in a quote and an escape" {
-  (line, text, quoting, expected) = each(
-    (`echo ~/"a"\^`, "~/a b", Quoting.posix(), `echo ~/"a"\ b ^`),
-    (`echo $HOME/"a"\^`, "$HOME/a b", with_variables, `echo $HOME/"a"\ b ^`),
-    (`echo ~/"$HO"\^`, "~/$HOME", with_variables, `echo ~/""\$HOME ^`),
-  )
-
-  var field = Field(line, candidates_of([text]), quoting)
-  expect field.press(:tab) == (:finished, expected)
 }

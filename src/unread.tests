@@ -31,7 +31,7 @@ test "a word after a part that has ended isn't refused" {
   expect not refuses(each("# a\n^", "((1))^", "# a\\\nb m^", `${a[(]} $[({)] (([{)) m^`))
 }
 
-test "an escaped end doesn't count" {
+test "an escaped closer doesn't end an unread part" {
   expect refuses(each(`"$(a\)" m^`, `((a\)) m^`, `((a)\) m^`, "((a) ) m^", `${a\} m^`, `$[a\] m^`))
   expect refuses(`"$(a #\)m^`)
   expect not refuses(each(`"$(a\))" m^`, `((a\))) m^`, `${a\}} m^`, `$[a\]] m^`))
@@ -91,11 +91,11 @@ fn expect_plain_rule_agrees(text: Str) {
   }
 }
 
-test "a plain version of the rule agrees on any line" (picks: Picks) {
+test "a plain version of the rule on refusals agrees on any line" (picks: Picks) {
   expect_plain_rule_agrees(text_of(tokens, picks))
 }
 
-test "a plain version of the rule agrees on each part, whatever is in it and after it" {
+test "a plain version of the rule on refusals agrees on each part, whatever is in and after it" {
   (opening, end) = each(delimiters)
   for inside in tokens {
     for after in tokens { expect_plain_rule_agrees("{opening}{inside}{end}{after}\n") }

@@ -25,7 +25,7 @@ test "in a path field, the word is the whole line" {
   expect found(`/my ^"files`, Quoting.verbatim()) == (`/my "files`, `/my "files`)
 }
 
-test "a word is a piece of the line that holds the caret" (
+test "a word holds the caret, and loses none of its line" (
   dialect: Dialect,
   before: List<u8>,
   after: List<u8>,

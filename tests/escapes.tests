@@ -15,7 +15,7 @@ test "a line that's continued after an open quote stays continued" {
   expect field.reply.menu is some(menu) and menu.candidates() == field.candidates
 }
 
-test "a backslash before any other break is part of the word, as in single quotes" {
+test "in an open quote, a break that's escaped after the caret is part of the word" {
   line = each(`echo "m^\;next`, `find . -exec echo "m^\;`, `echo "m^\ next`, `echo 'm^\;next`)
   expect Field(line, [file("my file")], options: divided).outcome_of_tab() == :no_match
 }

@@ -103,7 +103,7 @@ test "every expansion in a completed word was spelled by the person or the candi
   trial.expect_all_spelled(text_of(scraps, picks), text_of(additions, added))
 }
 
-test "that holds for every short word" {
+test "no short word is completed with an expansion that nobody spelled" {
   trial = Trial { is_upper_case: each(false, true), has_dividers: each(false, true) }
   added = each(additions)
   for first in scraps {

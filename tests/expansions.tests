@@ -15,7 +15,7 @@ test "a ! that was typed inside an expansion stays as it is" {
   expect Field(`"${^!d}"`, [file(`${a:-!d}`)], with_variables).tabbed() == `"${a:-!d}" ^`
 }
 
-test "any other ! is protected" {
+test "a ! that wasn't typed inside an expansion is protected" {
   (line, text, expected) = each(
     (`echo "${!d}/m^"`, `${!d}/m!x`, `echo "${!d}/m"\!"x" ^`),
     (`"${d}!m^"`, `${d}!my`, `"${d}"\!"my" ^`),
@@ -52,11 +52,11 @@ test "an expansion is quoted whole if Tab would have to quote something between 
   expect Field(line, [file(text)], with_variables).tabbed() == expected
 }
 
-test "it's also quoted if the tail would otherwise be inside an unread part" {
+test "an expansion is quoted if the tail would otherwise be inside an unread part" {
   expect Field(`"${a^}/x"`, [file(`${a{}`)], with_variables, divided).tabbed() == `"\${a{}^/x"`
 }
 
-test "an escape that was typed between its brackets stays" {
+test "an escape that was typed between an expansion's brackets stays" {
   expect Field(`"${d:-^\$e}"`, [file(`${d:-a$e}`)], with_variables).tabbed() == `"${d:-a\$e}" ^`
   expect Field(`"$(a \$e \))/m^"`, [file(`$(a $e \))/my`)], with_variables).tabbed()
     == `"$(a \$e \))/my" ^`
@@ -112,7 +112,7 @@ test "an expansion stays when something before it is corrected or quoted" {
   expect Field(line, [file(text)], with_variables, any_case).tabbed() == expected
 }
 
-test "it stays on either side of the caret, and after one that has to be quoted" {
+test "an expansion stays on either side of the caret, and after one that has to be quoted" {
   (line, text, expected) = each(
     ("a*/$B/c^d/$E/f*/$G", "A*/$B/c-d/$E/F*/$G", `A\*/$B/c-d/$E/F\*/$G ^`),
     (`${A}/$*/$'b'/$C/d^`, `${A}/$*/$b/$C/de`, `\$\{A\}/\$\*/\$'b'/$C/de ^`),
@@ -125,11 +125,11 @@ test "it stays on either side of the caret, and after one that has to be quoted"
   expect Field(line, [file(text)], with_variables, any_case).tabbed() == expected
 }
 
-test "if it has to be quoted anyway, the word is written in its style as usual" {
+test "a word whose expansion has to be quoted anyway is written in its style as usual" {
   expect Field(`Ab"$^`, [file("ab$(c)")], with_variables, any_case).tabbed() == `"ab\$(c)" ^`
 }
 
-test "it stays through extending, the menu and a suffix, between a head and a tail" {
+test "an expansion in a piece stays through extending, the menu and a suffix" {
   names: List<Candidate> = [folder("A*$B-cd1"), folder("a*$B-cd2")]
   var field = Field("*=a*$B-c^:*", names, with_variables, divided_any_case)
   expect field.press(:tab) == (:extended, `*=A\*$B-cd^:*`)
@@ -140,7 +140,7 @@ test "it stays through extending, the menu and a suffix, between a head and a ta
   expect field.press(:remove_suffix) == (:edited, `*=a\*$B-cd2^:*`)
 }
 
-test "with no escape character, what's before it gets a quote of its own" {
+test "with no escape character, a special character before an expansion gets a quote of its own" {
   quoting = Quoting.new(" ", [Quote('"', is_doubled: true)], special: "*$", expanded: "$")
   (line, text, expected) =
     each(("a*/$B/c^", "a*/$B/cd", `a"*"/$B/cd ^`), (`"a"**"b"$C/d^`, "a**b$C/de", `"a**b"$C/de ^`))
@@ -148,12 +148,13 @@ test "with no escape character, what's before it gets a quote of its own" {
   expect Field(line, [file(text)], quoting).tabbed() == expected
 }
 
-test "a literal candidate has its expansions quoted" {
-  (line, text, expected) = each(
-    (`echo "${!d}/m^"`, `${!d}/main.c`, `echo "\${"\!"d}/main.c" ^`),
-    ("echo /users/$USER/Doc^", "/Users/$USER/Documents", `echo /Users/\$USER/Documents ^`),
+test "a ~ or $ whose name has ended stays, though the word ends in a quote and an escape" {
+  (line, text, quoting, expected) = each(
+    (`echo ~/"a"\^`, "~/a b", Quoting.posix(), `echo ~/"a"\ b ^`),
+    (`echo $HOME/"a"\^`, "$HOME/a b", with_variables, `echo $HOME/"a"\ b ^`),
+    (`echo ~/"$HO"\^`, "~/$HOME", with_variables, `echo ~/""\$HOME ^`),
   )
 
-  literal = Candidate { text, is_literal: true }
-  expect Field(line, [literal], with_variables, any_case).tabbed() == expected
+  var field = Field(line, [file(text)], quoting)
+  expect field.press(:tab) == (:finished, expected)
 }

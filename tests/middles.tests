@@ -151,7 +151,7 @@ test "the front stops short where the next press would lose a match" {
   expect_both_listed("c^.c", ["cafe\u{301}.c", "cafe\u{301}s.c"], "caf^.c")
 }
 
-test "it stops short where the next press would take another piece" {
+test "the front stops short where the next press would take another piece" {
   expect_both_listed("1^.log", ["12:3.log", "12:4.log"], "12:^.log", divided)
   expect_both_listed("1^.log", ["12:3.log", "12:4.log", ".logs"], "12^.log", divided)
   expect_both_listed("a=^z", ["bc1z", "bc2z", "a=bczy"], "a=b^z", divided)
@@ -179,7 +179,7 @@ test "what's meant to expand in the back stays bare, unless the candidate is lit
     == if is_literal { literal } else { expanding }
 }
 
-test "it stays bare through extending, the menu and a suffix" {
+test "an expansion in the back stays bare through extending, the menu and a suffix" {
   names: List<Candidate> = [folder("my 1/$USER", true), folder("my 2/$USER")]
   var field = Field(`cd "m^/$USER"`, names, with_variables)
   expect field.press(:tab) == (:extended, `cd "my ^/$USER"`)

@@ -244,7 +244,12 @@ test "a session agrees with a plain model" (drawn: Drawn, case: Case, start: Pic
   play(drawn, case, "", start, keys)
 }
 
-test "so does a session with dividers" (drawn: Drawn, case: Case, start: Picks, keys: Keys) {
+test "a session with dividers agrees with a plain model" (
+  drawn: Drawn,
+  case: Case,
+  start: Picks,
+  keys: Keys,
+) {
   for dividers in ["/,", "/, \n$!\\'*"] { play(drawn, case, dividers, start, keys) }
 }
 

@@ -152,7 +152,7 @@ test "a piece is completed between its head and tail" (
   trial.run(drawn, drawn.quoting(), line, text_of(tokens, added))
 }
 
-test "that holds in a shell, whatever is meant to expand" (
+test "a shell's piece is completed between its head and tail, whatever is meant to expand" (
   trial: Trial,
   before: Picks,
   after: Picks,

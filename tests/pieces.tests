@@ -157,7 +157,7 @@ test "a remover that's a divider takes a fresh suffix's place" {
   expect field.press(:typed(char)) == (:edited, expected)
 }
 
-test "before a tail, no other character removes a suffix" {
+test "before a tail, only a remover that's a divider removes a suffix" {
   (char, expected) =
     each((',', "lib,^:bin"), (';', "lib/;^:bin"), (' ', "lib/ ^:bin"), ('/', "lib/^:bin"))
   var field = Field("l^:bin", [folder("lib")], options: divided)
