@@ -56,6 +56,13 @@ test "one candidate's quotes don't carry over to the next" {
   expect field.press(:tab).1 == "ac^"
 }
 
+test "typing doesn't step over a closing quote that Tab added" {
+  var field = Field("cd m^", candidates_of(["my file", "my film"]), Quoting.double_quotes())
+  expect field.press(:tab) == (:extended, `cd "my fil^"`)
+  _ = field.press(:typed('e'))
+  expect field.press(:typed('"')) == (:edited, `cd "my file"^"`)
+}
+
 test "the second press uses the candidates that it's given" {
   var field = Field("m^", files())
   _ = field.press(:tab)
@@ -111,6 +118,13 @@ test "the next character decides whether a suffix stays" {
   _ = field.press(:tab)
   for char in typed.chars { _ = field.press(:typed(char)) }
   expect marked(field.reply.line) == expected
+}
+
+test "the caller chooses which characters remove a suffix" {
+  (char, expected) = each(('>', "cat notes>^"), ('|', "cat notes |^"))
+  var field = Field("cat n^", files(), options: Options { suffix_removers: ";>" })
+  expect field.press(:tab) == (:finished, "cat notes ^")
+  expect field.press(:typed(char)) == (:edited, expected)
 }
 
 test "a space that was already there is stepped over, and never removed" {
@@ -169,6 +183,19 @@ test "a selection is kept by accepting it or by typing on" {
   for _ in 0..3 { _ = field.press(:tab) }
   expect field.press(key).1 == expected
   expect field.reply.menu is none
+}
+
+test "the menu shows a candidate's label, and the line gets its text" {
+  labeled =
+    ["my dir", "my docs"].map(label => Candidate { text: "src/{label}", suffix: '/', label })
+  var field = Field("cd src/m^", labeled)
+  expect field.press(:tab) == (:extended, `cd src/my\ d^`)
+  expect field.press(:tab) == (:listed, `cd src/my\ d^`)
+  expect field.reply.menu is some(menu)
+    and menu.page(80, 10).map(row => row.map(cell => cell.text)) == [["my dir ", "my docs"]]
+  expect field.press(:back_tab) == (:selected, `cd src/my\ docs^`)
+  expect field.press(:accept) == (:finished, `cd src/my\ docs/^`)
+  expect field.press(:typed(' ')) == (:edited, `cd src/my\ docs ^`)
 }
 
 test "a suffix that was typed to accept a selection is never removed" {

@@ -3,7 +3,7 @@
 import completion { Candidate, Line, Quoting, Session }
 import /src/helpers { candidates_of, text_of }
 import /src/plain_reader { Drawn }
-import ./fields { Field, divided, file }
+import ./fields { Field, any_case, divided, file }
 
 test "a line that's continued after an open quote stays continued" {
   line = each("echo \"m^\\\n  next", "echo \"m\\^\n  next")
@@ -25,6 +25,15 @@ test "an escape that's still being typed is dropped" {
     == `echo "my file" ^`
   expect Field(`echo "m\^ next`, [file("my file")], options: divided).tabbed()
     == `echo "my file" ^next`
+}
+
+test "a backslash just before the caret doesn't keep a break other than a newline" {
+  expect Field(`echo "m\^;next`, [file("my file")]).tabbed() == `echo "my file" ^;next`
+}
+
+test "correcting the case ahead of a continued line joins the two lines" {
+  expect Field("echo \"M^\\\n  next", [file("my file")], options: any_case).tabbed()
+    == `echo "my file" ^ next`
 }
 
 // Each escape here is complete, so the one that the test adds is never itself escaped.

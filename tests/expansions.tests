@@ -78,6 +78,15 @@ test "a variable's name is finished ahead of a quote mark that follows it" {
     == `echo $HOME'/a b.txt' ^`
 }
 
+test "with no dividers, a variable whose name a quoted back cuts off is quoted" {
+  expect Field(`echo $HO^"/x"`, [file("$HOME/x")], with_variables).tabbed() == `echo "\$HOME/x" ^`
+}
+
+test "a candidate can't say where its variable's name ends" {
+  expect Field(`echo "$USER"^`, [file("$USER_1.log")], with_variables).tabbed()
+    == `echo "$USER_1.log" ^`
+}
+
 test "a name that the person ended with a quote mark stays ended" {
   expect Field(`$USER"_^`, [file("$USER_1.log")], with_variables).tabbed() == `$USER"_1.log" ^`
   expect Field(`$USER"^`, [file("$USER-1.log")], with_variables).tabbed() == `$USER"-1.log" ^`

@@ -157,6 +157,20 @@ test "the front stops short where the next press would take another piece" {
   expect_both_listed("a=^z", ["bc1z", "bc2z", "a=bczy"], "a=b^z", divided)
 }
 
+test "after the front stops short, the next press may find more candidates" {
+  var field = Field("cat ^s", candidates_of(["docs", "docs-tests", "docs.md"]))
+  expect field.press(:tab) == (:extended, "cat doc^s")
+  expect field.press(:tab) == (:listed, "cat doc^s")
+  expect field.reply.menu is some(menu) and menu.candidates() == field.candidates
+}
+
+test "after the front stops short, the next press may extend again before it lists" {
+  var field = Field("m^e", candidates_of(["muse\u{301}e", "muse\u{301}ologie", "muse\u{301}um"]))
+  expect field.press(:tab) == (:extended, "mus^e")
+  expect field.press(:tab) == (:extended, "muse\u{301}^")
+  expect field.press(:tab) == (:listed, "muse\u{301}^")
+}
+
 test "the front doesn't grow if the back would then end somewhere else" {
   expect_both_listed("m^' x", ["my1 x", "my2 x"], "m^' x")
   expect_both_listed(`"m^!x -n`, ["my1!x", "my2!x"], `"m^!x -n`)
