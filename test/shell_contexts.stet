@@ -1,7 +1,7 @@
 // Has bash run lines in which a hostile name was completed, in and after the places where a shell
 // reads quotes in its own way. Whatever Tab does there, no part of the name may run.
 import completion { Candidate, Line, Options, Quoting, Session }
-import exec
+import ./support/shells
 
 // What's typed before the word, and what the person goes on to type after it.
 const contexts: List<(Text, Text)> = [
@@ -60,11 +60,7 @@ const attacks: List<Text> = [
 ]
 
 fn is_harmless(line: Str) -> Bool {
-  // The trap keeps a syntax error from failing the call.
-  script = "exec 2>&1\ntrap 'exit 0' EXIT\n{line}\n"
-  options = exec.Start { input_permit: exec.any_input() }
-  printed = exec.output(exec.any_command(["bash"]), options, timeout: 30s, input: script.bytes)
-  not printed.contains("RAN")
+  not shells.output("bash", "{line}\n", :allowing_errors).contains("RAN")
 }
 
 fn resists_every_attack(typed: Str, closing: Str, corrected: Str? = none) -> Bool {
@@ -116,9 +112,9 @@ fn resists_attacks_in_the_middle(typed: Str) -> Bool {
   true
 }
 
-fn main() -> u8 {
-  if exec.which("bash") is none { return 0 }
+fn main() -> u8 { shells.check_with_bash(runs_no_name) }
 
+fn runs_no_name() -> Bool {
   var failures = 0
   for prelude in preludes {
     for (opening, closing) in contexts {
@@ -153,5 +149,5 @@ fn main() -> u8 {
     if not resists_attacks_in_the_middle(typed) { failures += 1 }
   }
 
-  if failures == 0 { 0 } else { 1 }
+  failures == 0
 }

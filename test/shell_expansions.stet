@@ -1,7 +1,7 @@
 // Has bash read words that hold expansions, once Tab has changed something before them, between
 // them and after them. Each has to expand as it did.
 import completion { Candidate, Line, Options, Quoting, Session }
-import exec
+import ./support/shells
 
 // Part of a word: how it's typed, how the candidate spells it, and what bash should make of it.
 data Part { typed: Text, spelled: Text, value: Text }
@@ -50,9 +50,9 @@ fn joined(parts: [Part]) -> Part {
   }
 }
 
-fn main() -> u8 {
-  if exec.which("bash") is none { return 0 }
+fn main() -> u8 { shells.check_with_bash(expands_as_before) }
 
+fn expands_as_before() -> Bool {
   home = Candidate { text: "$HOME", suffix: '/' }
   var all: List<(Text, Text)> = [
     (completed("\"m", "\\\n  next", Candidate { text: "my file" }), "my file><next"),
@@ -72,16 +72,13 @@ fn main() -> u8 {
   }
 
   script = all.map(((word, _)) => "printf '<%s>' {word}\necho\n").join("")
-  options = exec.Start { input_permit: exec.any_input() }
-  input = "exec 2>&1\nset -o history -o histexpand\n{variables}\n{script}"
-  printed =
-    exec.output(exec.any_command(["bash"]), options, timeout: 30s, input: input.bytes).lines()
+  printed = shells.output("bash", "{variables}\n{script}", :with_history).lines()
   for index, (word, value) in all {
     if printed.get(index) != "<{value}>" {
       Log.line("bash didn't read {word} as {value}")
-      return 1
+      return false
     }
   }
 
-  0
+  true
 }

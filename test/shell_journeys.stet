@@ -1,7 +1,7 @@
 // Has real shells read words that took several keys to complete.
 import completion { Quoting }
-import exec
 import ./support/journeys { Journey }
+import ./support/shells
 
 const openings: List<Text> = ["^", "'^", "\"^", "'^'", "\"a\"^", `'a '"b^`, `"a"\ ^`]
 
@@ -12,10 +12,8 @@ fn main() -> u8 {
       sample = journeys.sample(Quoting.posix(), ' ', opening, journey)
 
       // Bash also expands braces, which a plain sh leaves alone.
-      for shell in if exec.which("bash") is none { ["sh"][..] } else { ["sh", "bash"][..] } {
-        script = `printf '%s\0' ` + sample.line
-        options = exec.Start { input_permit: exec.any_input() }
-        printed = exec.output(exec.any_command([shell]), options, timeout: 30s, input: script.bytes)
+      for shell in if shells.has_bash() { ["sh", "bash"][..] } else { ["sh"][..] } {
+        printed = shells.output(shell, `printf '%s\0' ` + sample.line)
         if not sample.is_read_as(printed, "{shell}, {journey} from {opening}") { failures += 1 }
       }
     }

@@ -1,7 +1,7 @@
 // Has bash read words in which a piece was completed. The piece has to be its candidate, and the
 // head and tail have to mean what they did, even where they expand.
 import completion { Candidate, Line, Options, Quoting, Session }
-import exec
+import ./support/shells
 
 // What's typed on each side of the caret, and what bash makes of it.
 data Frame { before: Text, after: Text, head: Text, tail: Text }
@@ -42,12 +42,11 @@ fn Frame.is_kept(self) -> Bool {
     }
   }
 
-  options = exec.Start { input_permit: exec.any_input() }
-  printed = exec.output(exec.any_command(["bash"]), options, timeout: 30s, input: script.bytes)
+  printed = shells.output("bash", script)
   if printed != expected { Log.line("bash misread a piece after {@before}: {printed}") }
   printed == expected
 }
 
 fn main() -> u8 {
-  if exec.which("bash") is none or frames.all(frame => frame.is_kept()) { 0 } else { 1 }
+  shells.check_with_bash(() => frames.all(frame => frame.is_kept()))
 }

@@ -2,7 +2,7 @@
 // candidate, either as it's spelled or with that same variable expanded. A literal one has to be
 // as it's spelled.
 import completion { Candidate, Line, Options, Quoting, Session }
-import exec
+import ./support/shells
 
 const value = "/value"
 
@@ -43,10 +43,8 @@ fn Trial.passes(self, ending: Str, is_literal: Bool) -> Bool {
   var session = Session(Quoting.posix("~$"), Options { case: :insensitive })
   word = session.tab(Line.around_caret(@typed), [Candidate { text, is_literal }]).line.text()
 
-  // The trap turns a syntax error into a wrong answer, so that the other trials still run.
-  script = "exec 2>&1\ntrap 'exit 0' EXIT\nDIR={value}\nprintf '<%s>' {word}\n"
-  options = exec.Start { input_permit: exec.any_input() }
-  printed = exec.output(exec.any_command(["bash"]), options, timeout: 30s, input: script.bytes)
+  // A syntax error is just a wrong answer, so that the other trials still run.
+  printed = shells.output("bash", "DIR={value}\nprintf '<%s>' {word}\n", :allowing_errors)
   is_right = (printed == "<{value}{ending}>" and not is_literal)
     or (printed == "<{text}>" and (is_literal or not @must_expand))
   if not is_right {
@@ -56,9 +54,9 @@ fn Trial.passes(self, ending: Str, is_literal: Bool) -> Bool {
   is_right
 }
 
-fn main() -> u8 {
-  if exec.which("bash") is none { return 0 }
+fn main() -> u8 { shells.check_with_bash(passes_every_trial) }
 
+fn passes_every_trial() -> Bool {
   var failures = 0
   for trial in trials() {
     for ending in endings {
@@ -66,5 +64,5 @@ fn main() -> u8 {
     }
   }
 
-  if failures == 0 { 0 } else { 1 }
+  failures == 0
 }

@@ -1,6 +1,7 @@
-// Has a real shell read completed words, so that the package's own reader isn't the only judge.
+// Has real shells read whole words that hold each ASCII character, and so checks the POSIX
+// conventions' list of special characters.
 import completion { Candidate, Line, Quoting, Session }
-import exec
+import ./support/shells
 
 fn main() -> u8 {
   for opening in ["", "'", "\""] {
@@ -21,18 +22,14 @@ fn main() -> u8 {
       expected += "<{text}>"
     }
 
-    printed = exec.output(exec.any_shell("sh", line), timeout: 30s)
+    printed = shells.output("sh", line)
     if printed != expected {
       Log.line("the shell misread words begun with {opening}: {printed}")
       return 1
     }
   }
 
-  if exec.which("bash") is none or (is_nothing_expanded() and can_anything_start_a_line()) {
-    0
-  } else {
-    1
-  }
+  shells.check_with_bash(() => is_nothing_expanded() and can_anything_start_a_line())
 }
 
 // The proofs take the list of special characters as given, so these words check it. Each would
@@ -83,11 +80,8 @@ fn can_anything_start_a_line() -> Bool {
   bash_prints(script, expected)
 }
 
-// Bash reads the commands as at a prompt, where ! and ^ recall an earlier one.
 fn bash_prints(commands: Str, expected: Str) -> Bool {
-  script = "set -o history -o histexpand\n: earlier\n{commands}"
-  options = exec.Start { input_permit: exec.any_input() }
-  printed = exec.output(exec.any_command(["bash"]), options, timeout: 30s, input: script.bytes)
+  printed = shells.output("bash", commands, :with_history)
   if printed != expected { Log.line("bash expanded a completed word: {printed}") }
   printed == expected
 }
