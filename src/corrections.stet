@@ -7,8 +7,8 @@ import ./courses
 import ./expansions { Expansion }
 import ./pieces { Piece }
 import ./reader { Mode, Reading, parse }
+import ./spellings
 import ./styles { has_only_typed_syntax }
-import ./writer
 
 // Returns as much of the piece as may stay, with its case corrected and its syntax protected up to
 // its last expansion. It's none if that changes nothing.
@@ -142,7 +142,7 @@ fn protect(
   }
 
   if quoting.escape is not none {
-    spelling = writer.spell(quoting, mode.open_quote(), char, false)
+    spelling = spellings.spell(quoting, mode.open_quote(), char, false)
     proof reader.parse_at(quoting, chars, spelling, 0)
     proof if spelling.size > 1 { reader.parse_at(quoting, chars, spelling, 1) }
     proof if spelling.size > 2 { reader.parse_at(quoting, chars, spelling, 2) }

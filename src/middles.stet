@@ -6,6 +6,7 @@ import ./expansions { Expansion }
 import ./lines { Line }
 import ./pieces { Piece }
 import ./reader { Reading, parse }
+import ./spellings
 import ./styles
 import ./surroundings
 import ./unread
@@ -35,8 +36,8 @@ pub fn fill(quoting: Quoting, piece: Piece, text: [Char], is_literal: Bool) -> P
   filled = piece.with_start(start, chars, start_text)
 
   spec size = piece.raw.size - start.raw.size
-  prove writer.spells(quoting, piece.lead, chars, start_text)
-  prove writer.is_inside(parse(quoting, chars).mode, start.reading.mode.open_quote())
+  prove spellings.spells(quoting, piece.lead, chars, start_text)
+  prove spellings.is_inside(parse(quoting, chars).mode, start.reading.mode.open_quote())
   prove filled.lead + filled.raw[..filled.raw.size - size] == chars
   prove reader.goes_on_alike(quoting, piece.lead + start.raw, chars, [piece.raw[start.raw.size]])
   prove filled.ends_like(quoting, piece, size)
@@ -97,7 +98,7 @@ fn before_expansion(quoting: Quoting, piece: Piece) -> Piece? {
 pub fn extend(quoting: Quoting, piece: Piece, text: [Char], is_literal: Bool) -> Line {
   proved require piece.is_sound(quoting)
   claim surroundings.are_kept(quoting, piece, result)
-  claim writer.spells(quoting, piece.lead, through_piece(piece, result), text)
+  claim spellings.spells(quoting, piece.lead, through_piece(piece, result), text)
   claim if is_literal {
     styles.exposes_nothing(quoting, piece, through_piece(piece, result))
   }

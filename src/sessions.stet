@@ -11,6 +11,7 @@ import ./middles
 import ./pieces { Piece }
 import ./reader
 import ./searches { Found }
+import ./spellings
 import ./styles
 import ./suffixes { Suffix }
 import ./surroundings
@@ -319,7 +320,7 @@ fn Session.finish(edit self, piece: Piece, candidate: Candidate) {
 fn Choice.line(self, quoting: Quoting) -> Line {
   proved require @piece.is_sound(quoting)
   claim if @menu.selection() is some(selection) {
-    writer.spells(quoting, @piece.lead, result.before, selection.text.char_list())
+    spellings.spells(quoting, @piece.lead, result.before, selection.text.char_list())
   }
 
   candidate = @menu.selection() else return @origin

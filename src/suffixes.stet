@@ -5,6 +5,7 @@ import ./lines { Line }
 import ./matching { Candidate }
 import ./pieces { Piece }
 import ./reader { parse }
+import ./spellings
 import ./surroundings
 import ./writer
 
@@ -106,7 +107,7 @@ pub spec fn is_finished_with(
       if size > min(line.before.size, piece.rest.size) { return false }
       written = line.before[..line.before.size - size]
       writer.is_written_as(quoting, piece, written, text, candidate.is_literal)
-        and writer.is_inside(parse(quoting, written).mode, piece.reading.mode.open_quote())
+        and spellings.is_inside(parse(quoting, written).mode, piece.reading.mode.open_quote())
         and line.before == written + piece.rest[..size]
         and line.after == piece.rest[size..]
     }
@@ -117,7 +118,7 @@ pub spec fn is_finished_with(
       if line.before.last() != char { return false }
       written = line.before[..line.before.size - 1]
       writer.is_written_as(quoting, piece, written, text, candidate.is_literal)
-        and writer.is_inside(parse(quoting, written).mode, none)
+        and spellings.is_inside(parse(quoting, written).mode, none)
         and line.after == if piece.rest.first() == char { piece.rest[1..] } else { piece.rest }
     }
     none | some(' ') => writer.is_finished_as(quoting, piece, line, text, candidate.is_literal)
