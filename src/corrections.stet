@@ -3,12 +3,15 @@
 // where they stand first, and an expansion that comes after them can stay.
 
 import ./conventions { Quoting }
-import ./courses
+import ./expansion_lemmas
+import ./expansion_rules
 import ./expansions { Expansion }
 import ./pieces { Piece }
+import ./protection { has_only_typed_syntax }
 import ./reader { Mode, Reading, parse }
 import ./spellings
-import ./styles { has_only_typed_syntax }
+import ./styles
+import ./syntax
 
 // Returns as much of the piece as may stay, with its case corrected and its syntax protected up to
 // its last expansion. It's none if that changes nothing.
@@ -24,7 +27,7 @@ pub fn apply(quoting: Quoting, piece: Piece, text: [Char]) -> Piece? {
 
   var reading = Reading { mode: piece.start_mode }
   var chars = copy piece.lead, added_mark: Char? = none
-  spec fixed = courses.fixed_size(quoting, piece, text)
+  spec fixed = expansion_lemmas.fixed_size(quoting, piece, text)
   for index, char in typed {
     spec was = parse(quoting, piece.lead + piece.raw[..index])
     spec now = parse(quoting, chars)
@@ -40,10 +43,13 @@ pub fn apply(quoting: Quoting, piece: Piece, text: [Char]) -> Piece? {
       (piece.lead + piece.raw[..fixed]).is_prefix_of(chars)
     }
 
-    proof courses.stays_in_word(quoting, piece, index)
-    proof if index < fixed { courses.on_course_if_fixed(quoting, piece, text, index) }
+    proof pieces.stays_in_word(quoting, piece, index)
+    proof if index < fixed {
+      expansion_lemmas.keepable_if_fixed(quoting, piece, text, index)
+    }
+
     prove is_typed_at(quoting, piece, now.text.size, char)
-    prove added_mark == char or styles.is_in_place(quoting, piece, chars, char)
+    prove added_mark == char or protection.is_in_place(quoting, piece, chars, char)
     mode = reading.mode
     effect = reading.advance(quoting, char)
     if index < last
@@ -66,7 +72,7 @@ pub fn apply(quoting: Quoting, piece: Piece, text: [Char]) -> Piece? {
 
   raw = chars[piece.lead.size..]
   prove piece.lead + raw == chars
-  proof courses.stays_in_word(quoting, piece, typed.size - 1)
+  proof pieces.stays_in_word(quoting, piece, typed.size - 1)
   if raw == typed { return none }
 
   prove not styles.can_stay(quoting, piece, text, false)
@@ -95,7 +101,7 @@ fn add_typed(
   claim only_reopens(quoting, old chars, chars)
   claim every piece: Piece {
     if is_written_for(quoting, piece, old chars)
-        and (added_mark == char or styles.is_in_place(quoting, piece, old chars, char)) {
+        and (added_mark == char or protection.is_in_place(quoting, piece, old chars, char)) {
       is_written_for(quoting, piece, chars)
     }
   }
@@ -173,7 +179,7 @@ fn last_needed(typed: [Char], is_needed: [Bool]) -> Int? {
 fn find_needed(quoting: Quoting, piece: Piece, text: [Char]) -> List<Bool> {
   proved require piece.is_sound(quoting)
 
-  spec fixed = courses.fixed_size(quoting, piece, text)
+  spec fixed = expansion_lemmas.fixed_size(quoting, piece, text)
 
   claim result.size == min(piece.raw.size, piece.keepable_size)
   claim has_all_exposed(quoting, piece, result, fixed)
@@ -193,15 +199,15 @@ fn find_needed(quoting: Quoting, piece: Piece, text: [Char]) -> List<Bool> {
       == parse(quoting, so_far).text.size
     invariant is_needed.size == typed.size and 0 <= start <= index
     invariant if index <= fixed {
-      courses.is_state_after(quoting, piece, so_far, expansion) and not is_corrected
+      expansion_lemmas.is_state_after(quoting, piece, so_far, expansion) and not is_corrected
     }
 
     invariant if index >= fixed and index < typed.size { is_idle or fixed <= start }
 
-    proof courses.stays_in_word(quoting, piece, index)
+    proof pieces.stays_in_word(quoting, piece, index)
     proof if index < fixed {
-      courses.on_course_if_fixed(quoting, piece, text, index)
-      courses.follows_state(quoting, piece, index, expansion)
+      expansion_lemmas.keepable_if_fixed(quoting, piece, text, index)
+      expansion_lemmas.follows_state(quoting, piece, index, expansion)
     }
 
     mode = reading.mode
@@ -240,7 +246,7 @@ pub spec fn is_correction(quoting: Quoting, piece: Piece, corrected: Piece, text
     and has_only_typed_syntax(quoting, piece, chars)
     and parse(quoting, chars).text.size == styles.keepable_text(quoting, piece).size
     and not styles.can_stay(quoting, piece, text, false)
-    and piece.raw[..courses.fixed_size(quoting, piece, text)].is_prefix_of(corrected.raw)
+    and piece.raw[..expansion_lemmas.fixed_size(quoting, piece, text)].is_prefix_of(corrected.raw)
 }
 
 // Whether what's written is in the mode that what's typed is in, or just after Tab's own quote.
@@ -274,7 +280,7 @@ spec fn only_reopens(quoting: Quoting, earlier: [Char], chars: [Char]) -> Bool {
 spec fn has_all_exposed(quoting: Quoting, piece: Piece, is_needed: [Bool], size: Int) -> Bool {
   every index in 0..min(size, piece.raw.size) {
     mode = parse(quoting, piece.lead + piece.raw[..index]).mode
-    not styles.is_syntax(quoting, mode, piece.raw[index]) or is_needed.get(index) == true
+    not syntax.is_syntax(quoting, mode, piece.raw[index]) or is_needed.get(index) == true
   }
 }
 
@@ -287,12 +293,12 @@ pub proof fn safe_if_kept(quoting: Quoting, piece: Piece, corrected: Piece, size
   decreases size
 
   claim has_only_typed_syntax(quoting, piece, chars)
-  claim if styles.is_protected(quoting, corrected, chars, false) {
-    styles.is_protected(quoting, piece, chars, false)
+  claim if protection.is_protected(quoting, corrected, chars, false) {
+    protection.is_protected(quoting, piece, chars, false)
   }
 
-  claim if styles.makes_no_new_syntax(quoting, corrected, chars) {
-    styles.makes_no_new_syntax(quoting, piece, chars)
+  claim if protection.makes_no_new_syntax(quoting, corrected, chars) {
+    protection.makes_no_new_syntax(quoting, piece, chars)
   }
 
   typed_syntax_so_far(quoting, piece, corrected.raw, size)
@@ -315,10 +321,10 @@ pub proof fn past_the_same_names(
   size: Int,
 ) {
   require is_correction(quoting, piece, corrected, text)
-    and styles.is_past_names(quoting, piece, text, size)
-  claim styles.is_past_names(quoting, corrected, text, size)
+    and expansion_rules.is_past_names(quoting, piece, text, size)
+  claim expansion_rules.is_past_names(quoting, corrected, text, size)
   claim piece.raw[..size].is_prefix_of(corrected.raw)
 
-  courses.names_alike(quoting, piece, corrected, size)
-  if size > 0 { courses.stays_in_word(quoting, corrected, size - 1) }
+  expansion_lemmas.names_alike(quoting, piece, corrected, size)
+  if size > 0 { pieces.stays_in_word(quoting, corrected, size - 1) }
 }

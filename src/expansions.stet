@@ -3,7 +3,7 @@
 import unicode
 import ./conventions { Quoting }
 import ./reader { Mode }
-import ./styles
+import ./syntax
 
 // Whether a character that was typed in this mode would act as syntax. Left as it is, the $ of "$
 // would turn a file called $(reboot) into a command.
@@ -116,7 +116,7 @@ fn is_name_char(char: Char) -> Bool { unicode.is_letter(char) or char.is_digit()
 pub fn name_size(quoting: Quoting, quote: Char?, text: [Char]) -> Size {
   claim result <= text.size
   claim every char in text[..result] {
-    styles.is_name_char(char) and is_plain(quoting, quote, char)
+    syntax.is_name_char(char) and is_plain(quoting, quote, char)
   }
 
   text.find_where(char => not is_name_char(char) or not is_plain(quoting, quote, char))

@@ -36,7 +36,8 @@ fn a_literal_selection_exposes_nothing(edit session: Session, key: Key) -> Proof
   menu = reply.menu else return proof_only(false)
   selection = menu.selection() else return proof_only(false)
   proof_only(
-    not selection.is_literal or styles.exposes_nothing(session.quoting, piece, reply.line.before)
+    not selection.is_literal
+      or protection.exposes_nothing(session.quoting, piece, reply.line.before)
   )
 }
 
@@ -60,5 +61,5 @@ fn an_accepted_literal_exposes_nothing(edit session: Session, call: Call) -> Pro
 spec fn exposes_nothing(session: Session, piece: Piece, line: Line) -> Bool {
   has_stepped = piece.has_tail() and line.after.size < piece.rest.size
   end = line.before.size - if has_stepped { piece.divider_size() } else { 0 }
-  end >= 0 and styles.exposes_nothing(session.quoting, piece, line.before[..end])
+  end >= 0 and protection.exposes_nothing(session.quoting, piece, line.before[..end])
 }

@@ -1,14 +1,14 @@
 // Writes between the front and the back of a piece that the caret splits.
 
 import ./conventions { Quoting }
-import ./courses
 import ./expansions { Expansion }
 import ./lines { Line }
 import ./pieces { Piece }
+import ./protection
 import ./reader { Reading, parse }
 import ./spellings
-import ./styles
 import ./surroundings
+import ./syntax
 import ./unread
 import ./writer
 
@@ -41,8 +41,8 @@ pub fn fill(quoting: Quoting, piece: Piece, text: [Char], is_literal: Bool) -> P
   prove filled.lead + filled.raw[..filled.raw.size - size] == chars
   prove reader.goes_on_alike(quoting, piece.lead + start.raw, chars, [piece.raw[start.raw.size]])
   prove filled.ends_like(quoting, piece, size)
-  prove styles.is_protected(quoting, start, chars, false)
-    and styles.makes_no_new_syntax(quoting, start, chars)
+  prove protection.is_protected(quoting, start, chars, false)
+    and protection.makes_no_new_syntax(quoting, start, chars)
   proof safe_for_the_whole(quoting, start, piece, chars)
   prove is_filled(quoting, filled, piece, size)
   proof pieces.sound_if_it_ends_like(quoting, filled, piece, size)
@@ -100,7 +100,7 @@ pub fn extend(quoting: Quoting, piece: Piece, text: [Char], is_literal: Bool) ->
   claim surroundings.are_kept(quoting, piece, result)
   claim spellings.spells(quoting, piece.lead, through_piece(piece, result), text)
   claim if is_literal {
-    styles.exposes_nothing(quoting, piece, through_piece(piece, result))
+    protection.exposes_nothing(quoting, piece, through_piece(piece, result))
   }
 
   // Apart from a closing quote, it's written as any other piece would be.
@@ -147,15 +147,15 @@ spec fn is_filled(quoting: Quoting, filled: Piece, piece: Piece, size: Int) -> B
   if not filled.ends_like(quoting, piece, size) { return false }
   written = filled.lead + filled.raw[..filled.raw.size - size]
   expands_in_back(quoting, piece, piece.raw.size - size)
-    and styles.is_protected(quoting, piece, written, false)
-    and styles.makes_no_new_syntax(quoting, piece, written)
+    and protection.is_protected(quoting, piece, written, false)
+    and protection.makes_no_new_syntax(quoting, piece, written)
 }
 
 spec fn expands_in_back(quoting: Quoting, piece: Piece, index: Int) -> Bool {
   char = piece.raw.get(index) else return false
   parsed = parse(quoting, piece.lead + piece.raw[..index])
   may_expand =
-    styles.is_syntax(quoting, parsed.mode, char) and (quoting.is_expanded(char) or char == '!')
+    syntax.is_syntax(quoting, parsed.mode, char) and (quoting.is_expanded(char) or char == '!')
   is_escape =
     reader.step(quoting, parsed.mode, char).mode is :after_escape | :after_quoted_escape(_)
   (may_expand or is_escape)
@@ -173,19 +173,19 @@ spec fn is_start_of(start: Piece, piece: Piece) -> Bool {
 proof fn safe_for_the_whole(quoting: Quoting, start: Piece, piece: Piece, chars: [Char]) {
   require is_start_of(start, piece)
   decreases chars.size
-  claim if styles.is_protected(quoting, start, chars, false) {
-    styles.is_protected(quoting, piece, chars, false)
+  claim if protection.is_protected(quoting, start, chars, false) {
+    protection.is_protected(quoting, piece, chars, false)
   }
 
-  claim if styles.makes_no_new_syntax(quoting, start, chars) {
-    styles.makes_no_new_syntax(quoting, piece, chars)
+  claim if protection.makes_no_new_syntax(quoting, start, chars) {
+    protection.makes_no_new_syntax(quoting, piece, chars)
   }
 
   if chars.size > 0 {
     earlier = chars[..chars.size - 1]
     safe_for_the_whole(quoting, start, piece, earlier)
-    prove if styles.is_in_place(quoting, start, earlier, chars[chars.size - 1]) {
-      styles.is_in_place(quoting, piece, earlier, chars[chars.size - 1])
+    prove if protection.is_in_place(quoting, start, earlier, chars[chars.size - 1]) {
+      protection.is_in_place(quoting, piece, earlier, chars[chars.size - 1])
     }
   }
 }

@@ -392,3 +392,21 @@ spec fn are_all_starts(division: Division, starts: [Cut], limit: Int) -> Bool {
     }
   }
 }
+
+// The next typed character is read in the usual way, and doesn't end the word.
+internal proof fn stays_in_word(quoting: Quoting, piece: Piece, index: Int) {
+  require piece.is_sound(quoting) and 0 <= index < piece.raw.size
+
+  spec head = parse(quoting, piece.lead)
+  spec was = parse(quoting, piece.lead + piece.raw[..index])
+  spec now = parse(quoting, piece.lead + piece.raw[..index + 1])
+
+  claim now == reader.parse_next(quoting, was, piece.raw[index])
+  claim was.breaks == head.breaks and now.breaks == head.breaks
+  claim head.text.size <= was.text.size
+    and now.text.size <= parse(quoting, piece.lead + piece.raw).text.size
+
+  reader.breaks_only_grow(quoting, piece.lead, piece.raw[..index], 0)
+  reader.text_only_grows(quoting, piece.lead, piece.raw[..index], 0)
+  reader.text_only_grows(quoting, piece.lead, piece.raw, index + 1)
+}

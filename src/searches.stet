@@ -7,9 +7,9 @@ import ./lines { Line }
 import ./matching { Candidate, Case }
 import ./middles
 import ./pieces { Piece }
+import ./protection
 import ./reader
 import ./sessions { Options }
-import ./styles
 import ./surroundings
 import ./unread
 import ./words { Word }
@@ -173,7 +173,7 @@ pub spec fn is_front_extended(
   reader.parse(quoting, chars).text.size
       > reader.parse(quoting, piece.lead).text.size + piece.reading.text.size
     and (not matches.all(candidate => candidate.is_literal)
-      or styles.exposes_nothing(quoting, piece, chars))
+      or protection.exposes_nothing(quoting, piece, chars))
 }
 
 pub spec fn still_match(case: Case, matches: [Candidate], piece: Piece, next: Piece) -> Bool {

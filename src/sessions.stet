@@ -3,12 +3,12 @@
 part laws, literal_laws, middle_laws, piece_laws, press_laws, typing_laws
 
 import ./conventions { Quoting }
-import ./divisions { Division }
 import ./lines { Line }
 import ./matching { Candidate, Case }
 import ./menus { Direction, Menu }
 import ./middles
 import ./pieces { Piece }
+import ./protection
 import ./reader
 import ./searches { Found }
 import ./spellings

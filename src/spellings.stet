@@ -4,8 +4,10 @@
 
 import ./conventions { Quoting }
 import ./pieces { Piece }
+import ./protection { is_protected, makes_no_new_syntax }
 import ./reader { Mode, parse }
-import ./styles { adds_in, begins_expansion, is_protected, makes_no_new_syntax }
+import ./styles { adds_in }
+import ./syntax { begins_expansion }
 
 // Returns what to type for one character, leaving the same quote open afterward.
 pub fn spell(quoting: Quoting, quote: Char?, char: Char, starts_line: Bool) -> List<Char> {

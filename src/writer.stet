@@ -6,16 +6,19 @@
 
 import ./conventions { Quoting }
 import ./corrections
-import ./courses { is_state_after }
+import ./expansion_lemmas { is_state_after }
+import ./expansion_rules
 import ./expansions { Expansion }
 import ./lines { Line }
 import ./pieces { Piece }
+import ./protection { is_protected, makes_no_new_syntax }
 import ./reader { Reading, parse }
 import ./spellings {
   add_char, can_go_bare, is_inside, is_settled_in, marks, spell, spells, switch_quote,
 }
-import ./styles { adds_in, begins_expansion, is_protected, makes_no_new_syntax }
+import ./styles { adds_in }
 import ./surroundings
+import ./syntax { begins_expansion }
 import ./unread
 import ./words
 
@@ -67,7 +70,7 @@ fn respell(quoting: Quoting, piece: Piece, text: [Char], is_literal: Bool) -> Dr
   claim if piece.reading.mode.open_quote() is some(mark) { result.quote == mark }
   claim adds_in(quoting, piece, result.chars, result.quote)
   claim styles.keeps_typing(quoting, piece, result.chars, text, is_literal)
-  claim is_literal or styles.keeps_ended_names(quoting, piece, result.chars, text)
+  claim is_literal or expansion_rules.keeps_ended_names(quoting, piece, result.chars, text)
   claim is_protected(quoting, piece, result.chars, is_literal)
   claim makes_no_new_syntax(quoting, piece, result.chars)
   claim result.quote == styles.ending_quote(piece.reading.mode)
@@ -144,22 +147,22 @@ fn Start.of(quoting: Quoting, piece: Piece, text: [Char], quote: Char?, is_liter
     styles.keeps_typing(quoting, piece, result.chars, text, is_literal)
   }
 
-  claim is_literal or styles.keeps_ended_names(quoting, piece, result.chars, text)
+  claim is_literal or expansion_rules.keeps_ended_names(quoting, piece, result.chars, text)
 
   if not is_literal and corrections.apply(quoting, piece, text) is some(corrected) {
     kept = keepable(quoting, corrected, text, quote, false)
     if kept.has_expansion {
       spec typed = piece.lead + corrected.raw[..kept.raw_size]
       proof corrections.safe_if_kept(quoting, piece, corrected, kept.raw_size)
-      proof courses.alike_after_the_head(quoting, piece, corrected, typed)
-      proof if kept.raw_size > 0 { courses.stays_in_word(quoting, corrected, kept.raw_size - 1) }
+      proof expansion_lemmas.alike_after_the_head(quoting, piece, corrected, typed)
+      proof if kept.raw_size > 0 { pieces.stays_in_word(quoting, corrected, kept.raw_size - 1) }
       prove every size in 0..=piece.raw.size {
-        if styles.is_past_names(quoting, piece, text, size) {
-          styles.is_past_names(quoting, corrected, text, size)
+        if expansion_rules.is_past_names(quoting, piece, text, size) {
+          expansion_rules.is_past_names(quoting, corrected, text, size)
             and (piece.lead + piece.raw[..size]).is_prefix_of(typed)
         }
       } by {
-        if styles.is_past_names(quoting, piece, text, size) {
+        if expansion_rules.is_past_names(quoting, piece, text, size) {
           corrections.past_the_same_names(quoting, piece, corrected, text, size)
         }
       }
@@ -218,13 +221,13 @@ fn keepable(quoting: Quoting, piece: Piece, text: [Char], quote: Char?, is_liter
   claim result.has_name_to_finish(quoting, text)
   claim if result.has_begun() { result.can_go_on(quoting, text, quote) }
   claim if styles.can_stay(quoting, piece, text, is_literal)
-      and styles.fits_expansion(quoting, piece, text)
+      and expansion_rules.fits_expansion(quoting, piece, text)
       and quote == styles.ending_quote(piece.reading.mode) {
     result.is_longest(quoting, piece, piece.raw.size)
   }
 
   claim every size in 0..=piece.raw.size {
-    if not is_literal and styles.is_past_names(quoting, piece, text, size) {
+    if not is_literal and expansion_rules.is_past_names(quoting, piece, text, size) {
       size <= result.raw_size
     }
   }
@@ -253,15 +256,18 @@ fn keepable(quoting: Quoting, piece: Piece, text: [Char], quote: Char?, is_liter
     invariant before_expansion.is_right(quoting, piece, text, is_literal)
       and not before_expansion.has_begun()
     invariant kept.name_size == 0 and before_expansion.name_size == 0
-    invariant not kept.has_expansion or not styles.exposes_nothing(quoting, piece, typed)
-    invariant if expansion.stage is :begun(_) { not styles.exposes_nothing(quoting, piece, typed) }
+    invariant not kept.has_expansion or not protection.exposes_nothing(quoting, piece, typed)
+    invariant if expansion.stage is :begun(_) {
+      not protection.exposes_nothing(quoting, piece, typed)
+    }
+
     invariant if expansion.stage is :in_name(_) | :after_name {
       kept.expansion.stage is :in_name(_) | :after_name and kept.text_size == reading.text.size
     }
 
     // It never goes back past a / that ended a name.
     invariant every size in 0..=index {
-      if styles.is_past_names(quoting, piece, text, size) and may_go_back {
+      if expansion_rules.is_past_names(quoting, piece, text, size) and may_go_back {
         size <= before_expansion.raw_size
       }
     }
@@ -284,10 +290,10 @@ fn keepable(quoting: Quoting, piece: Piece, text: [Char], quote: Char?, is_liter
       not styles.escapes_after_quote(quoting, piece.lead + piece.raw)
     }
 
-    proof courses.stays_in_word(quoting, piece, index)
+    proof pieces.stays_in_word(quoting, piece, index)
     proof reader.text_only_grows(quoting, piece.lead, piece.raw, index + 1)
-    proof courses.follows_state(quoting, piece, index, expansion)
-    proof courses.on_course_if_names_end(quoting, piece, text, index + 1)
+    proof expansion_lemmas.follows_state(quoting, piece, index, expansion)
+    proof expansion_lemmas.keepable_if_names_end(quoting, piece, text, index + 1)
 
     // What's inserted may begin as the back does, but the person didn't type it.
     if index >= piece.keepable_size { break }
@@ -367,7 +373,9 @@ fn Kept.can_fill_brackets(
       and quote == '"'
       and not quoting.is_joined(piece.raw.get(@raw_size - 1) else '\n')
       and @raw_size >= 1
-      and every index in @text_size..text.size { styles.goes_as_it_is(quoting, text[index]) } {
+      and every index in @text_size..text.size {
+        expansion_rules.goes_as_it_is(quoting, text[index])
+      } {
     result
   }
 
@@ -434,7 +442,7 @@ pub spec fn is_written_as(
 
   claim if result { spells(quoting, piece.lead, chars, text) }
   claim if result { styles.keeps_style(quoting, piece, chars, text) }
-  claim if result and is_literal { styles.exposes_nothing(quoting, piece, chars) }
+  claim if result and is_literal { protection.exposes_nothing(quoting, piece, chars) }
 
   spells(quoting, piece.lead, chars, text)
     and styles.keeps_style(quoting, piece, chars, text)
@@ -453,7 +461,7 @@ spec fn keeps_what_was_typed(
   opaque
 
   (styles.keeps_typing(quoting, piece, chars, text, is_literal)
-      and (is_literal or styles.keeps_ended_names(quoting, piece, chars, text)))
+      and (is_literal or expansion_rules.keeps_ended_names(quoting, piece, chars, text)))
     or piece.has_part_before_tail
 }
 
@@ -485,7 +493,7 @@ spec fn Kept.is_right(
     and is_state_after(quoting, piece, typed, @expansion)
     and is_protected(quoting, piece, typed, is_literal)
     and makes_no_new_syntax(quoting, piece, typed)
-    and not (@has_expansion and styles.exposes_nothing(quoting, piece, typed))
+    and not (@has_expansion and protection.exposes_nothing(quoting, piece, typed))
 }
 
 // Whether any more of the text that it takes goes on with a name, or is the / that ends one.
@@ -498,7 +506,7 @@ spec fn Kept.has_name_to_finish(self, quoting: Quoting, text: [Char]) -> Bool {
 spec fn is_rest_of_name(quoting: Quoting, quote: Char?, chars: [Char]) -> Bool {
   every char in chars {
     expansions.is_plain(quoting, quote, char)
-      and (styles.is_name_char(char) or (char == '/' and chars.size == 1))
+      and (syntax.is_name_char(char) or (char == '/' and chars.size == 1))
   }
 }
 
@@ -536,14 +544,14 @@ proof fn finishes_name(
   is_literal: Bool,
 ) {
   require piece.lead.is_prefix_of(typed) and is_safe_in(quoting, piece, typed, quote, is_literal)
-  require name.size == 0 or styles.ends_in_name(quoting, piece, typed)
+  require name.size == 0 or syntax.ends_in_name(quoting, piece, typed)
   require is_rest_of_name(quoting, quote, name)
   decreases name.size
   claim is_safe_in(quoting, piece, typed + name, quote, is_literal)
   claim spells(quoting, typed, typed + name, name)
   claim name.size == 0 or not begins_expansion(quoting, piece, typed + name)
   claim if name.last() is some(last) and last != '/' {
-    styles.ends_in_name(quoting, piece, typed + name)
+    syntax.ends_in_name(quoting, piece, typed + name)
   }
 
   if name.size > 0 {

@@ -1,28 +1,31 @@
-// Lemmas about how far what was typed is sure to stay, which the writer's and the corrections'
-// proofs share.
+// Lemmas that tie the state in expansions.stet to the definitions in syntax.stet and
+// expansion_rules.stet, and say how far what was typed is sure to stay.
 //
 // Throughout, a `size` or an `index` counts a piece's characters as they were typed.
 
 import ./conventions { Quoting }
+import ./expansion_rules { names_in }
 import ./expansions { Expansion }
 import ./pieces { Piece }
+import ./protection
 import ./reader { parse }
-import ./styles { begins_expansion, ends_with_dollar, names_in, open_brackets }
+import ./styles
+import ./syntax { begins_expansion, ends_with_dollar, open_brackets }
 
 // Whether `text` continues the first `size` typed characters, and none of them has to be quoted.
-pub spec fn is_on_course(quoting: Quoting, piece: Piece, text: [Char], size: Int) -> Bool {
+pub spec fn is_keepable(quoting: Quoting, piece: Piece, text: [Char], size: Int) -> Bool {
   if size < 0 or size > piece.raw.size { return false }
   typed = piece.lead + piece.raw[..size]
   names_in(quoting, piece, typed) is not :unsafe
     and parse(quoting, typed).text.is_prefix_of(parse(quoting, piece.lead).text + text)
 }
 
-pub proof fn was_on_course(quoting: Quoting, piece: Piece, text: [Char], earlier: Int, size: Int) {
+pub proof fn was_keepable(quoting: Quoting, piece: Piece, text: [Char], earlier: Int, size: Int) {
   require piece.is_sound(quoting)
     and 0 <= earlier <= size
-    and is_on_course(quoting, piece, text, size)
+    and is_keepable(quoting, piece, text, size)
   decreases size - earlier
-  claim is_on_course(quoting, piece, text, earlier)
+  claim is_keepable(quoting, piece, text, earlier)
 
   // Only a / ends a name, and that adds to the text.
   claim {
@@ -34,38 +37,38 @@ pub proof fn was_on_course(quoting: Quoting, piece: Piece, text: [Char], earlier
   }
 
   if earlier < size {
-    was_on_course(quoting, piece, text, earlier + 1, size)
+    was_keepable(quoting, piece, text, earlier + 1, size)
     reader.breaks_only_grow(quoting, piece.lead, piece.raw[..earlier], 0)
     reader.breaks_only_grow(quoting, piece.lead, piece.raw, earlier + 1)
     reader.parse_at(quoting, piece.lead, piece.raw, earlier)
   }
 }
 
-// If a / is still to end a name, the text is on course so far, and the front has more to come.
-pub proof fn on_course_if_names_end(quoting: Quoting, piece: Piece, text: [Char], earlier: Int) {
+// If a / is still to end a name, what was typed so far can be kept, and the front has more to come.
+pub proof fn keepable_if_names_end(quoting: Quoting, piece: Piece, text: [Char], earlier: Int) {
   require piece.is_sound(quoting) and 0 <= earlier <= piece.raw.size
 
   spec typed = piece.lead + piece.raw[..earlier]
   spec front_end = parse(quoting, piece.lead).text.size + piece.front().size
 
   claim every size in earlier..=piece.raw.size {
-    if styles.is_past_names(quoting, piece, text, size) {
-      is_on_course(quoting, piece, text, earlier)
+    if expansion_rules.is_past_names(quoting, piece, text, size) {
+      is_keepable(quoting, piece, text, earlier)
         and (names_in(quoting, piece, typed) is not :unfinished
           or parse(quoting, typed).text.size < front_end)
     }
   } by {
-    if styles.is_past_names(quoting, piece, text, size) {
-      was_on_course(quoting, piece, text, earlier, size)
+    if expansion_rules.is_past_names(quoting, piece, text, size) {
+      was_keepable(quoting, piece, text, earlier, size)
     }
   }
 }
 
-pub proof fn on_course_if_it_can_stay(quoting: Quoting, piece: Piece, text: [Char], size: Int) {
+pub proof fn keepable_if_it_can_stay(quoting: Quoting, piece: Piece, text: [Char], size: Int) {
   require piece.is_sound(quoting) and styles.can_stay(quoting, piece, text, false)
   require 0 <= size <= piece.raw.size
   decreases size
-  claim is_on_course(quoting, piece, text, size)
+  claim is_keepable(quoting, piece, text, size)
   claim if begins_expansion(quoting, piece, piece.lead + piece.raw[..size]) {
     piece.raw.get(size) is some(next)
       and not quoting.is_mark(next)
@@ -77,7 +80,7 @@ pub proof fn on_course_if_it_can_stay(quoting: Quoting, piece: Piece, text: [Cha
   reader.breaks_only_grow(quoting, piece.lead, piece.raw, size)
   reader.text_only_grows(quoting, piece.lead, piece.raw, size)
   if size > 0 {
-    on_course_if_it_can_stay(quoting, piece, text, size - 1)
+    keepable_if_it_can_stay(quoting, piece, text, size - 1)
     reader.parse_at(quoting, piece.lead, piece.raw, size - 1)
   }
 }
@@ -91,11 +94,11 @@ pub spec fn fixed_size(quoting: Quoting, piece: Piece, text: [Char]) -> Int {
   claim if styles.can_stay(quoting, piece, text, false) {
     result == piece.raw.size
   } else {
-    result == 0 or styles.is_past_names(quoting, piece, text, result)
+    result == 0 or expansion_rules.is_past_names(quoting, piece, text, result)
   }
 
   claim every size in 0..=piece.raw.size {
-    if styles.is_past_names(quoting, piece, text, size) { size <= result }
+    if expansion_rules.is_past_names(quoting, piece, text, size) { size <= result }
   }
 
   if styles.can_stay(quoting, piece, text, false) { return piece.raw.size }
@@ -103,20 +106,20 @@ pub spec fn fixed_size(quoting: Quoting, piece: Piece, text: [Char]) -> Int {
 }
 
 spec fn last_past_names(quoting: Quoting, piece: Piece, text: [Char], limit: Int) -> Int {
-  claim result == 0 or styles.is_past_names(quoting, piece, text, result)
+  claim result == 0 or expansion_rules.is_past_names(quoting, piece, text, result)
   claim every size in 0..=limit {
-    if styles.is_past_names(quoting, piece, text, size) { size <= result }
+    if expansion_rules.is_past_names(quoting, piece, text, size) { size <= result }
   }
 
   if limit <= 0 { return 0 }
-  if styles.is_past_names(quoting, piece, text, limit) { return limit }
+  if expansion_rules.is_past_names(quoting, piece, text, limit) { return limit }
   last_past_names(quoting, piece, text, limit - 1)
 }
 
-// Each character that has to stay is on course, and so is read as the text spells it.
-pub proof fn on_course_if_fixed(quoting: Quoting, piece: Piece, text: [Char], index: Int) {
+// Each character that has to stay can be kept, and so is read as the text spells it.
+pub proof fn keepable_if_fixed(quoting: Quoting, piece: Piece, text: [Char], index: Int) {
   require piece.is_sound(quoting) and 0 <= index < fixed_size(quoting, piece, text)
-  claim is_on_course(quoting, piece, text, index + 1)
+  claim is_keepable(quoting, piece, text, index + 1)
   claim {
     head = parse(quoting, piece.lead).text
     was = parse(quoting, piece.lead + piece.raw[..index])
@@ -127,30 +130,12 @@ pub proof fn on_course_if_fixed(quoting: Quoting, piece: Piece, text: [Char], in
   }
 
   if styles.can_stay(quoting, piece, text, false) {
-    on_course_if_it_can_stay(quoting, piece, text, index + 1)
+    keepable_if_it_can_stay(quoting, piece, text, index + 1)
   } else {
-    was_on_course(quoting, piece, text, index + 1, fixed_size(quoting, piece, text))
+    was_keepable(quoting, piece, text, index + 1, fixed_size(quoting, piece, text))
   }
 
-  stays_in_word(quoting, piece, index)
-}
-
-// The next typed character is read in the usual way, and doesn't end the word.
-pub proof fn stays_in_word(quoting: Quoting, piece: Piece, index: Int) {
-  require piece.is_sound(quoting) and 0 <= index < piece.raw.size
-
-  spec head = parse(quoting, piece.lead)
-  spec was = parse(quoting, piece.lead + piece.raw[..index])
-  spec now = parse(quoting, piece.lead + piece.raw[..index + 1])
-
-  claim now == reader.parse_next(quoting, was, piece.raw[index])
-  claim was.breaks == head.breaks and now.breaks == head.breaks
-  claim head.text.size <= was.text.size
-    and now.text.size <= parse(quoting, piece.lead + piece.raw).text.size
-
-  reader.breaks_only_grow(quoting, piece.lead, piece.raw[..index], 0)
-  reader.text_only_grows(quoting, piece.lead, piece.raw[..index], 0)
-  reader.text_only_grows(quoting, piece.lead, piece.raw, index + 1)
+  pieces.stays_in_word(quoting, piece, index)
 }
 
 // Whether `expansion` is the state after `typed`, none of which has to be quoted.
@@ -165,8 +150,8 @@ pub spec fn is_state_after(
     and (expansion.stage is :begun('$')) == ends_with_dollar(quoting, piece, typed)
     and expansion.brackets.closer == open.closer
     and expansion.brackets.depth == open.depth
-    and (expansion.stage is not :in_name(_) or styles.ends_in_name(quoting, piece, typed))
-    and (expansion.stage is not :after_name or styles.ends_after_name(quoting, piece, typed))
+    and (expansion.stage is not :in_name(_) or syntax.ends_in_name(quoting, piece, typed))
+    and (expansion.stage is not :after_name or syntax.ends_after_name(quoting, piece, typed))
     and match names_in(quoting, piece, typed) {
       :not_begun | :ended => expansion.stage is :outside
       :unfinished => true
@@ -197,8 +182,8 @@ pub proof fn follows_state(quoting: Quoting, piece: Piece, index: Int, expansion
     prove (next.stage is :begun('$')) == ends_with_dollar(quoting, piece, typed)
     prove next.brackets.closer == open_brackets(quoting, piece, typed).closer
     prove next.brackets.depth == open_brackets(quoting, piece, typed).depth
-    prove next.stage is not :in_name(_) or styles.ends_in_name(quoting, piece, typed)
-    prove next.stage is not :after_name or styles.ends_after_name(quoting, piece, typed)
+    prove next.stage is not :in_name(_) or syntax.ends_in_name(quoting, piece, typed)
+    prove next.stage is not :after_name or syntax.ends_after_name(quoting, piece, typed)
     prove names_in(quoting, piece, typed) is :unfinished or next.stage is :outside
   }
 }
@@ -210,8 +195,9 @@ pub proof fn alike_after_the_head(quoting: Quoting, a: Piece, b: Piece, chars: [
   claim begins_expansion(quoting, a, chars) == begins_expansion(quoting, b, chars)
   claim ends_with_dollar(quoting, a, chars) == ends_with_dollar(quoting, b, chars)
   claim open_brackets(quoting, a, chars) == open_brackets(quoting, b, chars)
-  claim styles.ends_in_name(quoting, a, chars) == styles.ends_in_name(quoting, b, chars)
-  claim styles.exposes_nothing(quoting, a, chars) == styles.exposes_nothing(quoting, b, chars)
+  claim syntax.ends_in_name(quoting, a, chars) == syntax.ends_in_name(quoting, b, chars)
+  claim protection.exposes_nothing(quoting, a, chars)
+    == protection.exposes_nothing(quoting, b, chars)
 
   if chars.size > 0 { alike_after_the_head(quoting, a, b, chars[..chars.size - 1]) }
 }
@@ -226,8 +212,8 @@ pub proof fn names_alike(quoting: Quoting, a: Piece, b: Piece, size: Int) {
   spec typed = a.lead + a.raw[..size]
 
   claim names_in(quoting, a, typed) == names_in(quoting, b, typed)
-  claim styles.makes_no_new_syntax(quoting, a, typed)
-    == styles.makes_no_new_syntax(quoting, b, typed)
+  claim protection.makes_no_new_syntax(quoting, a, typed)
+    == protection.makes_no_new_syntax(quoting, b, typed)
 
   if size > 0 { names_alike(quoting, a, b, size - 1) }
 }
