@@ -69,6 +69,8 @@ pub proof fn keepable_if_it_can_stay(quoting: Quoting, piece: Piece, text: [Char
   require 0 <= size <= piece.raw.size
   decreases size
   claim is_keepable(quoting, piece, text, size)
+  claim names_in(quoting, piece, piece.lead + piece.raw[..size]) is :not_begun
+    or not styles.escapes_after_quote(quoting, piece.lead + piece.raw)
   claim if begins_expansion(quoting, piece, piece.lead + piece.raw[..size]) {
     piece.raw.get(size) is some(next)
       and not quoting.is_mark(next)
@@ -83,6 +85,24 @@ pub proof fn keepable_if_it_can_stay(quoting: Quoting, piece: Piece, text: [Char
     keepable_if_it_can_stay(quoting, piece, text, size - 1)
     reader.parse_at(quoting, piece.lead, piece.raw, size - 1)
   }
+}
+
+// In a piece that can stay, only a closing quote or an unfinished escape comes after `size`
+// characters. Any expansion has then got past its sign, and is in the quote that the piece ends in.
+pub proof fn ends_settled_if_it_can_stay(quoting: Quoting, piece: Piece, text: [Char], size: Int) {
+  require piece.is_sound(quoting) and styles.can_stay(quoting, piece, text, false)
+  require expansion_rules.is_last_settled(quoting, piece, size)
+
+  spec typed = piece.lead + piece.raw[..size]
+
+  claim not begins_expansion(quoting, piece, typed)
+  claim names_in(quoting, piece, typed) is :not_begun
+    or parse(quoting, typed).mode.open_quote() == styles.ending_quote(piece.reading.mode)
+
+  keepable_if_it_can_stay(quoting, piece, text, size)
+  if size < piece.raw.size { pieces.stays_in_word(quoting, piece, size) }
+  if size + 1 < piece.raw.size { pieces.stays_in_word(quoting, piece, size + 1) }
+  if size + 2 < piece.raw.size { pieces.stays_in_word(quoting, piece, size + 2) }
 }
 
 // How many typed characters have to stay: all of them if they can, or else those up to the last /

@@ -112,15 +112,19 @@ pub fn may_be_in_name(quoting: Quoting, sign: Char, char: Char) -> Bool {
 
 fn is_name_char(char: Char) -> Bool { unicode.is_letter(char) or char.is_digit() or char == '_' }
 
-// Returns how many of the first characters of `text` would go on a name, and need no quoting.
+// Whether `char` would go on a name, and needs no quoting.
+pub fn can_finish_name(quoting: Quoting, quote: Char?, char: Char) -> Bool {
+  is_name_char(char) and is_plain(quoting, quote, char)
+}
+
+// Returns how many of the first characters of `text` are like that.
 pub fn name_size(quoting: Quoting, quote: Char?, text: [Char]) -> Size {
   claim result <= text.size
   claim every char in text[..result] {
     syntax.is_name_char(char) and is_plain(quoting, quote, char)
   }
 
-  text.find_where(char => not is_name_char(char) or not is_plain(quoting, quote, char))
-    else text.size
+  text.find_where(char => not can_finish_name(quoting, quote, char)) else text.size
 }
 
 // The outermost brackets that are open after a $, and how many of their kind are.
