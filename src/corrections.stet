@@ -1,5 +1,5 @@
-// Corrects what was typed ahead of an expansion. The writer keeps what was typed as far as the
-// first character that has to change, and quotes all that follows. So those characters are changed
+// Corrects what was typed ahead of an expansion. What was typed only stays as far as the first
+// character that has to change, and all that follows is quoted. So those characters are changed
 // where they stand first, and an expansion that comes after them can stay.
 
 import ./conventions { Quoting }
@@ -22,7 +22,7 @@ pub fn apply(quoting: Quoting, piece: Piece, text: [Char]) -> Piece? {
   typed = piece.raw[..min(piece.raw.size, piece.keepable_size)]
   if not typed.any(char => quoting.is_expanded(char)) { return none }
 
-  is_needed = find_needed(quoting, piece, text)
+  is_needed = needed_by_expansions(quoting, piece, text)
   last = try last_needed(typed, is_needed)
 
   var reading = Reading { mode: piece.start_mode }
@@ -77,7 +77,30 @@ pub fn apply(quoting: Quoting, piece: Piece, text: [Char]) -> Piece? {
 
   prove not styles.can_stay(quoting, piece, text, false)
   prove piece.raw[..fixed].is_prefix_of(raw)
-  piece.retyped(quoting, raw)
+  piece.stand_in(:corrected, raw, reading_of(quoting, piece, raw))
+}
+
+// Returns what `raw` would read as in the piece's place.
+fn reading_of(quoting: Quoting, piece: Piece, raw: [Char]) -> Reading {
+  spec head = parse(quoting, piece.lead)
+
+  proved require piece.is_sound(quoting) and parse(quoting, piece.lead + raw).breaks == head.breaks
+  claim result.mode == parse(quoting, piece.lead + raw).mode
+  claim head.text + result.text == parse(quoting, piece.lead + raw).text
+
+  var reading = Reading { mode: piece.start_mode }
+  for index, char in raw {
+    spec parsed = parse(quoting, piece.lead + raw[..index])
+
+    invariant reading.mode == parsed.mode and parsed.breaks == head.breaks
+    invariant head.text + reading.text == parsed.text
+
+    proof reader.breaks_only_grow(quoting, piece.lead, raw, index + 1)
+    proof reader.parse_at(quoting, piece.lead, raw, index)
+    _ = reading.advance(quoting, char)
+  }
+
+  reading
 }
 
 // Adds a character that was typed in `mode`, or `wanted` in its place if neither has a role.
@@ -176,7 +199,7 @@ fn last_needed(typed: [Char], is_needed: [Bool]) -> Int? {
 
 // Returns which of the typed characters have to stay for an expansion to keep its meaning. That
 // leaves out an expansion which has to be quoted anyway.
-fn find_needed(quoting: Quoting, piece: Piece, text: [Char]) -> List<Bool> {
+fn needed_by_expansions(quoting: Quoting, piece: Piece, text: [Char]) -> List<Bool> {
   proved require piece.is_sound(quoting)
 
   spec fixed = expansion_lemmas.fixed_size(quoting, piece, text)
@@ -189,7 +212,7 @@ fn find_needed(quoting: Quoting, piece: Piece, text: [Char]) -> List<Bool> {
   var reading = Reading { mode: piece.start_mode }, expansion = Expansion {}
 
   // Where the latest expansion began, and whether its case has been corrected since.
-  var start = 0, is_corrected = false
+  var start = 0, has_new_case = false
   for index, char in typed {
     spec so_far = piece.lead + piece.raw[..index]
     spec is_idle = expansion.stage is :outside and not expansion.brackets.are_open()
@@ -199,7 +222,7 @@ fn find_needed(quoting: Quoting, piece: Piece, text: [Char]) -> List<Bool> {
       == parse(quoting, so_far).text.size
     invariant is_needed.size == typed.size and 0 <= start <= index
     invariant if index <= fixed {
-      expansion_lemmas.is_state_after(quoting, piece, so_far, expansion) and not is_corrected
+      expansion_lemmas.is_state_after(quoting, piece, so_far, expansion) and not has_new_case
     }
 
     invariant if index >= fixed and index < typed.size { is_idle or fixed <= start }
@@ -213,12 +236,12 @@ fn find_needed(quoting: Quoting, piece: Piece, text: [Char]) -> List<Bool> {
     mode = reading.mode
     if expansions.is_exposed(quoting, mode, char) and not expansion.is_unfinished() {
       start = index
-      is_corrected = false
+      has_new_case = false
     }
 
     // Nobody spelled $A if "$a"b is completed as $Ab.
     cuts_name = expansion.is_cut_off_from(mode, char)
-    if expansion.is_spoiled_by(quoting, mode, char) or (cuts_name and is_corrected) {
+    if expansion.is_spoiled_by(quoting, mode, char) or (cuts_name and has_new_case) {
       for earlier in start..index { is_needed[earlier] = false }
       expansion = Expansion {}
     } else {
@@ -227,7 +250,7 @@ fn find_needed(quoting: Quoting, piece: Piece, text: [Char]) -> List<Bool> {
     }
 
     if reading.advance(quoting, char) is :add and text.get(reading.text.size - 1) != char {
-      is_corrected = true
+      has_new_case = true
     }
   }
 

@@ -39,11 +39,11 @@ fn piece_for(session: Session, line: Line, key: Key) -> Piece {
 }
 
 // Returns the piece that a candidate is written over. It's `piece` itself, unless that has a back
-// with something to expand. `middles.fill` says what's so of it then.
+// with something to expand. `expansion_steps.fill` says what's so of it then.
 fn filled(quoting: Quoting, piece: Piece, candidate: Candidate) -> Piece {
   proved require piece.is_sound(quoting)
 
-  middles.fill(quoting, piece, candidate.text.char_list(), candidate.is_literal)
+  expansion_steps.fill(quoting, piece, candidate.text.char_list(), candidate.is_literal)
 }
 
 fn filled_for_first_match(session: Session, piece: Piece, key: Key) -> Piece? {

@@ -47,60 +47,30 @@ pub fn Piece.divider_size(self) -> Int {
   if @rest.first() == @divider { 1 } else { 2 }
 }
 
-// Returns the first `raw_size` typed characters, as a piece that ends its line. They read as
-// `reading`, which includes the front.
-pub fn Piece.cut_short(self, raw_size: Size, reading: Reading) -> Piece {
-  Piece {
-    lead: @lead,
-    raw: @raw[..raw_size],
-    rest: [],
-    reading,
-    start_mode: @start_mode,
-    divider: none,
-    has_part_before_tail: false,
-    back_size: reading.text.size - @front().size,
-    keepable_size: @keepable_size,
-  }
+// The pieces that nobody typed, which expansion_steps.stet has written over in place of the real
+// one. One that has no `rest` ends its line. In one that has no back, all of `raw` may stay.
+pub table StandIn | has_rest: Bool | has_back: Bool {
+  // The piece as far as an expansion in its back.
+  cut_short       | false          | true
+  // The whole piece, with the text ahead of that expansion written in.
+  filled          | true           | false
+  // As much of the piece as may stay, corrected ahead of its expansions.
+  corrected       | false          | false
 }
 
-// Returns a piece that ends its line, with the same head as this one and `raw` typed after that.
-pub fn Piece.retyped(self, quoting: Quoting, raw: [Char]) -> Piece {
-  proved require @is_sound(quoting)
-  proved require parse(quoting, @lead + raw).breaks == parse(quoting, @lead).breaks
-  claim result.is_sound(quoting) and result.lead == @lead and result.raw == raw
-  claim result.back_size == 0 and result.keepable_size == raw.size and not result.has_tail()
-
-  var reading = Reading { mode: @start_mode }
-  for index, char in raw {
-    spec parsed = parse(quoting, @lead + raw[..index])
-
-    invariant reading.mode == parsed.mode and parsed.breaks == parse(quoting, @lead).breaks
-    invariant parse(quoting, @lead).text + reading.text == parsed.text
-
-    proof reader.breaks_only_grow(quoting, @lead, raw, index + 1)
-    proof reader.parse_at(quoting, @lead, raw, index)
-    _ = reading.advance(quoting, char)
-  }
-
+// Returns a piece with the same head as this one and `raw` after that, which reads as `reading`.
+pub fn Piece.stand_in(self, kind: StandIn, take raw: List<Char>, take reading: Reading) -> Piece {
   Piece {
     lead: @lead,
+    rest: if kind.has_rest { @rest } else { [] },
+    start_mode: @start_mode,
+    divider: if kind.has_rest { @divider } else { none },
+    has_part_before_tail: kind.has_rest and @has_part_before_tail,
+    back_size: if kind.has_back { reading.text.size - @front().size } else { 0 },
+    keepable_size: if kind.has_back { @keepable_size } else { raw.size },
     raw,
-    rest: [],
     reading,
-    start_mode: @start_mode,
-    divider: none,
-    has_part_before_tail: false,
-    back_size: 0,
-    keepable_size: raw.size,
   }
-}
-
-// Returns the piece with `start` changed to read as `text`, and with no back. `chars` is the new
-// line up to there.
-pub fn Piece.with_start(self, start: Piece, chars: [Char], text: [Char]) -> Piece {
-  raw = chars[@lead.size..] + @raw[start.raw.size..]
-  reading = Reading { mode: @reading.mode, text: text + @reading.text[start.reading.text.size..] }
-  Piece { ..self, back_size: 0, keepable_size: raw.size, raw, reading }
 }
 
 // A place in a word: after `raw_size` typed characters, and `text_size` unquoted ones.

@@ -3,10 +3,10 @@
 part laws, literal_laws, middle_laws, piece_laws, press_laws, typing_laws
 
 import ./conventions { Quoting }
+import ./expansion_steps
 import ./lines { Line }
 import ./matching { Candidate, Case }
 import ./menus { Direction, Menu }
-import ./middles
 import ./pieces { Piece }
 import ./protection
 import ./reader
@@ -221,7 +221,7 @@ fn Session.complete(edit self, candidates: [Candidate]) -> Outcome {
     text = only.text.char_list()
     suffixes.is_finished_with(
       @quoting,
-      middles.fill(@quoting, was, text, only.is_literal),
+      expansion_steps.fill(@quoting, was, text, only.is_literal),
       @line,
       only,
     )
@@ -248,7 +248,7 @@ fn Session.complete(edit self, candidates: [Candidate]) -> Outcome {
       and surroundings.are_kept(@quoting, was, suffix.without)
       and writer.is_finished_as(
         @quoting,
-        middles.fill(@quoting, was, text, only.is_literal),
+        expansion_steps.fill(@quoting, was, text, only.is_literal),
         suffix.without,
         text,
         only.is_literal,
@@ -310,7 +310,7 @@ fn Session.complete(edit self, candidates: [Candidate]) -> Outcome {
 fn Session.finish(edit self, piece: Piece, candidate: Candidate) {
   proved require piece.is_sound(@quoting)
 
-  filled = middles.fill(@quoting, piece, candidate.text.char_list(), candidate.is_literal)
+  filled = expansion_steps.fill(@quoting, piece, candidate.text.char_list(), candidate.is_literal)
   finished = suffixes.finish(@quoting, filled, candidate)
   @line = finished.line
   @phase = if finished.suffix is some(suffix) { :after_suffix(suffix) } else { :idle }
@@ -325,6 +325,6 @@ fn Choice.line(self, quoting: Quoting) -> Line {
 
   candidate = @menu.selection() else return @origin
   text = candidate.text.char_list()
-  filled = middles.fill(quoting, @piece, text, candidate.is_literal)
+  filled = expansion_steps.fill(quoting, @piece, text, candidate.is_literal)
   writer.finish(quoting, filled, text, candidate.is_literal)
 }

@@ -66,7 +66,7 @@ pub fn safe_sizes(quoting: Quoting, lead: [Char], chars: [Char]) -> List<Size> {
   for index, char in chars {
     if not scan.is_in_part() { last_outside = index }
 
-    // The writer can't tell a closing backquote from an opening one, and might stop between them.
+    // `Kept.of` can't tell a closing backquote from an opening one, and might stop between them.
     if not scan.is_in(:backquotes) {
       // Tab quotes what isn't meant to expand, so that opens nothing.
       is_quoted = expansions.is_exposed(quoting, scan.mode, char) and not quoting.is_expanded(char)
