@@ -1,6 +1,8 @@
-// Decides what each key does, from what the keys before it did.
+// Decides what each key does, from what the keys before it did. laws/helpers.stet lists what's
+// proved about that.
 
-part laws, literal_laws, middle_laws, piece_laws, press_laws, typing_laws
+part laws/helpers
+part laws/extending, laws/literals, laws/pieces, laws/presses, laws/typing, laws/writing
 
 import ./conventions { Quoting }
 import ./expansion_steps
@@ -233,9 +235,9 @@ fn Session.complete(edit self, candidates: [Candidate]) -> Outcome {
   }
 
   claim if result is :finished and found.first() is some(only) and only.is_literal {
-    exposes_nothing(self, was, @line)
+    has_protected_piece(self, was, @line)
       and if @phase is :after_suffix(suffix) {
-        exposes_nothing(self, was, suffix.without)
+        has_protected_piece(self, was, suffix.without)
       } else {
         true
       }

@@ -1,5 +1,5 @@
-// Which press does what. The laws in laws.stet start from an outcome, so without these a session
-// that never completed anything would keep them all.
+// Which press does what. Most other laws start from an outcome, so without these a session that
+// never completed anything would keep them all.
 
 part of sessions
 
@@ -11,8 +11,7 @@ fn the_matches_decide_a_press(edit session: Session, line: Line, key: Key) -> Pr
   if key is :arrow(_, _) or open_menu(session, line) is not none { return proof_only(true) }
   is_second_press = line == session.line and session.phase is :ready_to_list
   piece = piece_for(session, line, key)
-  spec found =
-    matching.distinct_matches(session.options.case, piece.front(), piece.back(), offered(key))
+  spec found = matches_for(session, piece, key)
   reply = handle(edit session, line, key)
   if unread.is_refused(session.quoting, session.word(line)) {
     return proof_only(reply.outcome is :refused and reply.line == line and reply.menu is none)
@@ -43,35 +42,6 @@ fn the_matches_decide_a_press(edit session: Session, line: Line, key: Key) -> Pr
           and menu.selected is none
       }
       :selected | :canceled | :edited | :unchanged | :refused => false
-    }
-  )
-}
-
-// If several matches share more than was typed, Tab inserts all of it, as the first one spells it.
-// With a back, it may have to stop short.
-fn the_whole_shared_prefix_goes_in(
-  edit session: Session,
-  line: Line,
-  key: Key,
-  size: Size,
-) -> ProofOnly<Bool> {
-  claim result
-
-  if open_menu(session, line) is not none { return proof_only(true) }
-  if unread.is_refused(session.quoting, session.word(line)) { return proof_only(true) }
-  spec case = session.options.case
-  piece = piece_for(session, line, key)
-  if piece.back_size > 0 { return proof_only(true) }
-  typed = piece.front()
-  spec found = matching.distinct_matches(case, typed, piece.back(), offered(key))
-  reply = handle(edit session, line, key)
-  spec read_back = inserted(session, piece, reply.line)
-  proof_only(
-    if found.size > 1 and matching.is_whole_shared_size(case, found, piece.back_size, size) {
-      (reply.outcome is :extended) == (size > typed.size)
-        and (reply.outcome is not :extended or read_back == found[0].text.char_list()[..size])
-    } else {
-      true
     }
   )
 }
@@ -133,4 +103,68 @@ fn the_outcome_says_what_is_remembered(
           session.phase is :idle
       }
   )
+}
+
+// However long the cycling goes on, canceling gives back the line from before the menu opened.
+fn canceling_restores_the_line(
+  edit session: Session,
+  line: Line,
+  opener: Key,
+  keys: [Key],
+) -> Bool {
+  claim result
+
+  var reply = handle(edit session, line, opener)
+  if reply.outcome is not :listed { return true }
+  for key in keys {
+    invariant session.line == reply.line
+      and session.phase is :choosing(choice)
+      and choice.origin == line
+
+    reply = handle(edit session, reply.line, key)
+  }
+
+  canceled = session.cancel(reply.line)
+  canceled.line == line and canceled.menu is none
+}
+
+// Whatever calls came before, no press changes the line if its word starts in an unread part. That
+// covers cycling too, since a menu only opens outside one, and a selection starts where its word
+// did.
+fn a_word_in_an_unread_part_is_left_alone(
+  quoting: Quoting,
+  options: Options,
+  history: [(Line, Call)],
+  line: Line,
+  key: Key,
+) -> Bool {
+  claim result
+
+  var session = Session(quoting, options)
+  for (given, call) in history {
+    invariant identical(session.quoting, quoting) and has_no_menu_in_part(session)
+
+    _ = make(edit session, given, call)
+  }
+
+  if not unread.ends_in_part(quoting, session.word(line).lead) { return true }
+  proof if session.phase is :choosing(choice) and line == session.line {
+    words.has_one_start(
+      quoting,
+      line.before,
+      session.word(line).lead,
+      session.word(choice.origin).lead,
+    )
+  }
+
+  reply = handle(edit session, line, key)
+  reply.line == line and reply.menu is none
+}
+
+spec fn has_no_menu_in_part(session: Session) -> Bool {
+  :choosing(choice) = session.phase else return true
+  lead = session.word(choice.origin).lead
+  not unread.ends_in_part(session.quoting, lead)
+    and words.is_lead_of(session.quoting, lead, choice.piece.lead)
+    and words.is_lead_of(session.quoting, lead, session.line.before)
 }

@@ -1,7 +1,21 @@
-// Which piece of a word Tab completes, and what becomes of the head and tail around it. The other
+// Which word and piece Tab completes, and what becomes of the head and tail around it. The other
 // laws take `piece_for` and a menu's piece as given.
 
 part of sessions
+
+// The other laws say that the rest of the line is left alone, and take `Session.word`'s answer for
+// what the rest is. This says that it loses none of the line, and finds the word's real extent.
+fn the_word_has_its_real_extent(session: Session, line: Line) -> ProofOnly<Bool> {
+  claim result
+
+  word = session.word(line)
+  proof_only(
+    word.lead + word.raw + word.rest == line.before + line.after
+      and word.lead.size <= line.before.size
+      and word.is_whole(session.quoting)
+      and words.is_word_end(session.quoting, line, line.after.size - word.rest.size)
+  )
+}
 
 // With no dividers, the piece is the whole word, so every law about one is about the other.
 fn without_dividers_the_piece_is_the_word(session: Session, line: Line, key: Key) -> Bool {

@@ -8,12 +8,11 @@ fn literal_matches_expose_nothing(edit session: Session, line: Line, key: Key) -
   claim result
 
   piece = piece_for(session, line, key)
-  spec found =
-    matching.distinct_matches(session.options.case, piece.front(), piece.back(), offered(key))
+  spec found = matches_for(session, piece, key)
   reply = handle(edit session, line, key)
   if reply.outcome is not :finished | :extended { return proof_only(true) }
 
-  // The caret is then short of the piece's end, and middle_laws.stet covers all of it.
+  // The caret is then short of the piece's end, and extending.stet covers all of it.
   if reply.outcome is :extended and piece.back_size > 0 { return proof_only(true) }
 
   spec is_literal = found.all(candidate => candidate.is_literal)
@@ -21,8 +20,8 @@ fn literal_matches_expose_nothing(edit session: Session, line: Line, key: Key) -
   trimmed = session.remove_suffix(copy reply.line)
   proof_only(
     not is_literal
-      or (exposes_nothing(session, piece, reply.line)
-        and exposes_nothing(session, piece, trimmed.line))
+      or (has_protected_piece(session, piece, reply.line)
+        and has_protected_piece(session, piece, trimmed.line))
   )
 }
 
@@ -53,12 +52,14 @@ fn an_accepted_literal_exposes_nothing(edit session: Session, call: Call) -> Pro
 
   trimmed = session.remove_suffix(copy reply.line)
   proof_only(
-    exposes_nothing(session, piece, reply.line) and exposes_nothing(session, piece, trimmed.line)
+    has_protected_piece(session, piece, reply.line)
+      and has_protected_piece(session, piece, trimmed.line)
   )
 }
 
-// The caret may have stepped over the tail's first divider, which Tab didn't write.
-spec fn exposes_nothing(session: Session, piece: Piece, line: Line) -> Bool {
+// Whether nothing is exposed in the piece that ends at the caret. The caret may have stepped over
+// the tail's first divider, which Tab didn't write.
+spec fn has_protected_piece(session: Session, piece: Piece, line: Line) -> Bool {
   has_stepped = piece.has_tail() and line.after.size < piece.rest.size
   end = line.before.size - if has_stepped { piece.divider_size() } else { 0 }
   end >= 0 and protection.exposes_nothing(session.quoting, piece, line.before[..end])

@@ -1,4 +1,4 @@
-// What a typed character does, and when a suffix is removed.
+// What a typed character does, when a suffix is removed, and what becomes of the caller's edits.
 
 part of sessions
 
@@ -76,8 +76,7 @@ fn a_finished_word_loses_just_its_suffix(
   claim result
 
   piece = piece_for(session, line, key)
-  spec found =
-    matching.distinct_matches(session.options.case, piece.front(), piece.back(), offered(key))
+  spec found = matches_for(session, piece, key)
   reply = handle(edit session, line, key)
   if reply.outcome is not :finished { return proof_only(true) }
 
@@ -113,6 +112,34 @@ fn an_accepted_word_loses_just_its_suffix(edit session: Session, char: Char) -> 
   reply = session.accept(session.line)
   next = next_keys(session, reply.line, char)
   proof_only(loses_just_its_suffix(session, piece, candidate, reply.line, char, next))
+}
+
+// Once the caller has changed the line, no key brings back an earlier one or removes a suffix.
+fn an_edit_is_never_undone(session: Session, line: Line, char: Char) -> Bool {
+  claim result
+
+  if line == session.line { return true }
+  var canceling = copy session
+  var accepting = copy session
+  var trimming = copy session
+  var typing = copy session
+  typed = typing.type_char(line, char).line
+  canceling.cancel(line).line == line
+    and accepting.accept(line).line == line
+    and trimming.remove_suffix(line).line == line
+    and typed.before == line.before + [char]
+    and typed.after == line.after
+}
+
+// Nor does any other call, Tab included: it does just what it would do in a new session.
+fn an_edit_starts_afresh(edit session: Session, line: Line, call: Call) -> ProofOnly<Bool> {
+  claim result
+
+  if line == session.line { return proof_only(true) }
+  var fresh = Session(session.quoting, session.options)
+  expected = make(edit fresh, line, call)
+  reply = make(edit session, line, call)
+  proof_only(identical(reply, expected) and identical(session, fresh))
 }
 
 // What the line would be after `remove_suffix`, or else after a typed character.
