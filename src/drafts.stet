@@ -52,10 +52,13 @@ pub fn Draft.of(
   }
 
   var chars = piece.lead + kept.raw + kept.name
+  prove is_protected(quoting, piece, chars, is_literal)
+  prove makes_no_new_syntax(quoting, piece, chars)
   switch_quote(quoting, edit chars, kept.quote, quote)
   for index in kept.text_end()..text.size {
     // This is why the piece reads back: after each character, it reads as that much of the text.
     invariant spells(quoting, piece.lead, chars, text[..index])
+    invariant is_protected(quoting, piece, chars, is_literal)
     invariant makes_no_new_syntax(quoting, piece, chars)
     invariant if begins_expansion(quoting, piece, chars) and index < text.size {
       not quoting.needs_protection(text[index])

@@ -106,6 +106,23 @@ pub fn extension(
   candidates: [Candidate],
 ) -> Line? {
   proved require piece.is_sound(quoting)
+  claim if result is some(line) { surroundings.are_kept(quoting, piece, line) }
+  claim if piece.back_size == 0 {
+    prefix = matching.shared_prefix(options.case, matches)
+    is_literal = matches.all(candidate => candidate.is_literal)
+    match result {
+      some(line) => prefix.size > piece.reading.text.size
+        and writer.is_rewritten_as(quoting, piece, line, prefix, is_literal)
+      none => prefix.size <= piece.reading.text.size
+    }
+  }
+
+  claim if result is some(line) and piece.back_size > 0 {
+    next = find(quoting, options, line, Word.at_caret(line, quoting), candidates).piece
+    is_front_extended(quoting, piece, matches, line)
+      and not unread.is_refused(quoting, Word.at_caret(line, quoting))
+      and still_match(options.case, matches, piece, next)
+  }
 
   if piece.back_size > 0 {
     return front_extension(quoting, options, piece, matches, candidates)

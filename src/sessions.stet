@@ -187,95 +187,37 @@ fn Session.press(edit self, line: Line, candidates: [Candidate], is_forward: Boo
   @reply(outcome)
 }
 
-// Handles a press while the menu is closed.
+// Handles a press while the menu is closed. The laws start from its claims, so that each needn't
+// find the piece again.
 fn Session.complete(edit self, candidates: [Candidate]) -> Outcome {
-  spec was = searches.find(
-    old @quoting,
-    old @options,
-    old @line,
-    (old self).word(old @line),
-    candidates,
-  ).piece
+  spec word_before = (old self).word(old @line)
+  spec was = searches.find(old @quoting, old @options, old @line, word_before, candidates).piece
   spec found = matching.distinct_matches(old @options.case, was.front(), was.back(), candidates)
 
-  // The laws start from these, so that each needn't find the piece again.
-  claim if result is not :refused {
-    (result is :no_match) == (found.size == 0) and (result is :finished) == (found.size == 1)
+  // The word and its matches decide the outcome, and that says what has changed.
+  claim (result is :refused) == unread.is_refused(@quoting, word_before)
+  claim suits_match_count(result, found.size)
+  claim @agrees_with(result, old @line, was)
+  claim if @phase is :choosing(choice) { choice.piece.is_in(@quoting, @word(@line)) }
+
+  // A lone match is finished.
+  claim if result is :finished and found.first() is some(only) {
+    @has_finished(was, filled(@quoting, was, only), only)
   }
 
+  // Several extend a piece with no back by all that they share.
   claim if result is not :refused and found.size > 1 and was.back_size == 0 {
-    shared = matching.shared_prefix(
-      @options.case,
-      matching.matches(@options.case, was.front(), was.back(), candidates),
-    )
-    (result is :extended) == (shared.size > was.reading.text.size)
-      and (result is not :extended
-        or writer.is_rewritten_as(
-          @quoting,
-          was,
-          @line,
-          shared,
-          found.all(candidate => candidate.is_literal),
-        ))
+    @has_extended_if_longer(result, was, found, shared_prefix_for(self, was, candidates))
   }
 
-  claim if result is :finished and found.first() is some(only) {
-    text = only.text.char_list()
-    suffixes.is_finished_with(
-      @quoting,
-      expansion_steps.fill(@quoting, was, text, only.is_literal),
-      @line,
-      only,
-    )
-  }
-
-  claim if result is :finished and found.first() is some(only) {
-    (@phase is :after_suffix(_))
-      == suffixes.adds_suffix(@quoting, was, only.text.char_list(), only.suffix)
-  }
-
-  claim if result is :finished and found.first() is some(only) and only.is_literal {
-    has_protected_piece(self, was, @line)
-      and if @phase is :after_suffix(suffix) {
-        has_protected_piece(self, was, suffix.without)
-      } else {
-        true
-      }
-  }
-
-  claim if result is :finished and found.first() is some(only) and @phase is :after_suffix(suffix) {
-    text = only.text.char_list()
-    only.suffix == suffix.char
-      and suffix.is_before_tail == was.has_tail()
-      and surroundings.are_kept(@quoting, was, suffix.without)
-      and writer.is_finished_as(
-        @quoting,
-        expansion_steps.fill(@quoting, was, text, only.is_literal),
-        suffix.without,
-        text,
-        only.is_literal,
-      )
-  }
-
+  // They only extend a front if the next press finds them all again.
   claim if result is :extended and was.back_size > 0 {
-    longer = @word(@line)
+    longer = Word.at_caret(@line, @quoting)
     next = searches.find(@quoting, @options, @line, longer, candidates).piece
     searches.is_front_extended(@quoting, was, found, @line)
       and not unread.is_refused(@quoting, longer)
       and searches.still_match(@options.case, found, was, next)
   }
-
-  claim if result is :extended | :finished { surroundings.are_kept(@quoting, was, @line) }
-  claim if @phase is :after_suffix(_) { result is :finished }
-  claim if @phase is :choosing(_) { result is :listed }
-  claim if result is :listed { @phase is :choosing(choice) and identical(choice.piece, was) }
-  claim if @phase is :choosing(choice) {
-    identical(choice.origin, @line) and choice.piece.is_in(@quoting, @word(@line))
-  }
-
-  claim result is :extended | :finished or identical(@line, old @line)
-  claim (result is :refused) == unread.is_refused(@quoting, (old self).word(old @line))
-  claim result is not :selected | :canceled | :edited | :unchanged
 
   word = @word(@line)
   if unread.is_refused(@quoting, word) {
@@ -284,6 +226,7 @@ fn Session.complete(edit self, candidates: [Candidate]) -> Outcome {
   }
 
   Found { piece, matches } = searches.find(@quoting, @options, @line, word, candidates)
+  prove identical(piece, was) and identical(matches, found)
   if matches.is_empty() {
     @phase = :idle
     return :no_match
@@ -329,4 +272,65 @@ fn Choice.line(self, quoting: Quoting) -> Line {
   text = candidate.text.char_list()
   filled = expansion_steps.fill(quoting, @piece, text, candidate.is_literal)
   writer.finish(quoting, filled, text, candidate.is_literal)
+}
+
+// Whether a press with the menu closed can have this outcome when `count` candidates match.
+spec fn suits_match_count(outcome: Outcome, count: Int) -> Bool {
+  match outcome {
+    :refused => true
+    :no_match => count == 0
+    :finished => count == 1
+    :extended | :ambiguous | :listed => count > 1
+    :selected | :canceled | :edited | :unchanged => false
+  }
+}
+
+// Whether the line and the phase go with the outcome of a press on `piece`, in the line `earlier`.
+spec fn Session.agrees_with(self, outcome: Outcome, earlier: Line, piece: Piece) -> Bool {
+  has_right_line = if outcome is :extended | :finished {
+    surroundings.are_kept(@quoting, piece, @line)
+  } else {
+    identical(@line, earlier)
+  }
+
+  has_right_line and match @phase {
+    :after_suffix(_) => outcome is :finished
+    :choosing(choice) => {
+      outcome is :listed and identical(choice.piece, piece) and identical(choice.origin, @line)
+    }
+    :idle | :ready_to_list => outcome is not :listed
+  }
+}
+
+// Whether the line has the candidate in the piece's place, with any suffix and once that's removed.
+// `over` is what `filled` makes of the piece.
+spec fn Session.has_finished(self, piece: Piece, over: Piece, candidate: Candidate) -> Bool {
+  text = candidate.text.char_list()
+  suffixes.is_finished_with(@quoting, over, @line, candidate)
+    and (not candidate.is_literal or has_protected_piece(self, piece, @line))
+    and (@phase is :after_suffix(_))
+      == suffixes.adds_suffix(@quoting, piece, text, candidate.suffix)
+    and if @phase is :after_suffix(suffix) {
+      candidate.suffix == suffix.char
+        and suffix.is_before_tail == piece.has_tail()
+        and surroundings.are_kept(@quoting, piece, suffix.without)
+        and writer.is_finished_as(@quoting, over, suffix.without, text, candidate.is_literal)
+        and (not candidate.is_literal or has_protected_piece(self, piece, suffix.without))
+    } else {
+      true
+    }
+}
+
+// Whether the piece was extended to `shared` just if that's longer.
+spec fn Session.has_extended_if_longer(
+  self,
+  outcome: Outcome,
+  piece: Piece,
+  matches: [Candidate],
+  shared: [Char],
+) -> Bool {
+  is_literal = matches.all(candidate => candidate.is_literal)
+  (outcome is :extended) == (shared.size > piece.reading.text.size)
+    and (outcome is not :extended
+      or writer.is_rewritten_as(@quoting, piece, @line, shared, is_literal))
 }
