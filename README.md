@@ -62,8 +62,6 @@ A menu's cells are safe to print. The line holds a candidate's characters as the
 | `Quoting.verbatim()` | A path field, where the whole line is the word. |
 | `Quoting.new(…)` | Your own word breaks, quotes and escape character. |
 
-A later mark closes an open quote, as it would in a shell. So with the caret at ‸ in `cp "my f‸ "backup dir"`, the word is `"my f "backup`, and `my file` doesn't match it.
-
 An expansion that the person typed stays as it is, even where Tab corrects or quotes something before it, so `/users/$USER/Doc‸` can become `/Users/$USER/Documents`. That includes a `!` inside one, as in `"${!d}"`. Where it can't stay, Tab quotes all of it, and NOTES.md says when that is.
 
 demo/main.stet is a small prompt to start from. Build it with `stet build demo/main.stet -o tmp/demo`. Run `tmp/demo` for a tour, or give it keys, as in `tmp/demo 'ls --in=Su' TAB d TAB TAB TAB ENTER`.
@@ -101,10 +99,6 @@ With no tail, a suffix is added as usual. Before a tail:
 | is any other | It's added, and is removable. | `l‸:bin` gives `lib/‸:bin` |
 
 One of the `suffix_removers` that's also a divider removes a fresh suffix, so typing `,` after `--tags=alpha ‸` gives `--tags=alpha,‸`. Before a tail, no other typed character removes one.
-
-Pieces have limits:
-- A tail is never matched, so `12‸:3` with `12:30.log` gives `12:30.log‸:3`.
-- Syntax that's typed in the head still acts on the piece. After `{a,`, a shell takes a candidate's own comma for one more alternative.
 
 ## In the middle of a name
 If no candidate starts with the word, Tab tries once more. The caret splits the word's unquoted text into a **front** and a **back**, and a candidate matches if it starts with the one and ends with the other, with no overlap. A character is in the front only if all that spells it is before the caret, so the front of `a\‸ b` is `a`.
@@ -149,14 +143,33 @@ A shell reads quotes differently in a comment, a here-document and the like, so 
 
 A part runs to the end of the text if it has no such end, or if a quote mark, a backquote or an opening bracket of its own kind lies between its opening and that end.
 
-Tab and Shift-Tab refuse when the word starts inside an unread part, or ends inside a `$(` part. They act as with no match, whatever the candidates, but the outcome is `:refused`, so that you can say why. A word after a part that has ended is completed as usual, and so is one in which any other part opens, such as `#a‸` or `"${HO‸`.
+Tab and Shift-Tab refuse when the word starts inside an unread part, or ends inside a `$(` part. They act as with no match, whatever the candidates, but the outcome is `:refused`, so that you can say why. A word after a part that has ended is completed as usual, and so is one in which any other part opens, such as `#a‸` or `"${HO‸`. The rule has some gaps, which are among the [limits](#limits).
 
-This is a rule, and not a shell's parser, so it has limits:
-- It refuses some words that are safe, such as all those after `"$(dirname "$f")"`, `"$((1+2))"`, a comment with an apostrophe, a here-document's last line, or a line with `<<<`.
+## Limits
+**Finding and matching the word**
+- A later mark closes an open quote, as it would in a shell. So in `cp "my f‸ "backup dir"`, the word is `"my f "backup`, and `my file` doesn't match it.
+- With no later mark, the word ends at the first break after the caret, so `cat "m‸ 1.txt` with `my file 1.txt` gives `cat "my file 1.txt" ‸1.txt`.
+- A tail is never matched, so with `:` as a divider, `12‸:3` with `12:30.log` gives `12:30.log‸:3`.
+- Candidates are matched without Unicode normalization.
+- After Tab has stopped short in the middle of a name, the next press may find more candidates, or extend again before it lists. With `docs`, `docs-tests` and `docs.md`, `cat ‸s` becomes `cat doc‸s`, and a second press lists all three.
+
+**Typing**
+- Typing doesn't step over a closing quote that Tab added. Under `Quoting.double_quotes()`, typing `e"` in `cd "my fil‸"` gives `cd "my file"‸"`.
+
+**What a shell makes of the word**
+- Nothing is quoted for a shell's grammar, so a command called `if` or `a=b` keeps its other meaning. A file called `2` that's completed directly before `>out` reads as the redirection `2>out`, while it's selected or once its space is removed.
+- A candidate can't say where its variable's name ends. Under `Quoting.posix("~$")`, `"$USER"‸` with `$USER_1.log` gives `"$USER_1.log" ‸`, which a shell reads as the variable `USER_1`.
+- Braces that are typed outside quotes are escaped, so `${HOME}/a` only keeps its meaning inside double quotes, or in a head or a tail.
+- Syntax that's typed in the head still acts on the piece. After `{a,`, a shell takes a candidate's own comma for one more alternative.
+- A suffix of `(` can make `$(` of a `$` that's left to expand.
+
+**Where a name could still run**
+
+The rule on unread parts isn't a shell's parser. It refuses some words that are safe, such as all those after `"$(dirname "$f")"`, `"$((1+2))"`, a comment with an apostrophe, a here-document's last line, or a line with `<<<`. It also misses these places, which aren't safe:
 - It takes a part's first end for the real one, though a shell reads on past the `)` in `"$(case a in a)`. A name that's completed after that isn't protected.
-- Nor is a name that's completed inside a `${` or `$[` that opens in the word itself, if the conventions leave `$` to expand.
+- If the conventions leave `$` to expand, a name isn't protected inside a `${` or `$[` that opens in the word itself.
 - Even a literal name can run or be misread after `>&`, where bash expands a word twice. Use `&>` in its place.
-- So can one in an array's subscript, as in `a[ 'm‸' ]=1`, or in a here-document that follows `$(a)#b`, whose `#` Tab takes for a comment.
+- The same goes for a name in an array's subscript, as in `a[ 'm‸' ]=1`, or in a here-document that follows `$(a)#b`, whose `#` Tab takes for a comment.
 - Completing at a comment's `#` makes the comment part of the command. With a file `C#`, `rm ‸# keep notes` becomes `rm C\# ‸keep notes`.
 - Don't pass a backquote to `Quoting.posix`. A name that's completed between backquotes, or right after the closing one, could then run.
 
@@ -202,7 +215,7 @@ These gaps don't affect reading back or literal candidates:
 ### Where the proofs stop
 - They're about calls that return. Indexes and arithmetic that the compiler can't prove safe are checked at run time.
 - "Reads back" means by this package's own reader. The proofs also take as given that a `Quoting` holds what you described, and what the `unicode` library says about case and graphemes.
-- They're about a word's quoting, and not a shell's grammar. A shell still gives its own meaning to a word such as `if`, `a=b`, or a `2` that's directly before `>`.
+- They're about a word's quoting, and not a shell's grammar.
 
 ## What's only tested
 | What | Against |
@@ -212,7 +225,7 @@ These gaps don't affect reading back or literal candidates:
 | Whole sessions | A plain model that uses that reader (tests/model.tests) |
 | That the next press finds an extended piece again, and that a shell reads the head and tail as it did | A second version of the rule (src/plain_pieces.tests, tests/piece_model.tests), and `bash` if it's installed |
 | Extending in the middle of a name, and that the second press then opens the menu | Examples, and a second version of the rules (src/plain_middles.tests, tests/piece_model.tests) |
-| That a name which is inserted in the middle can't run, apart from the limits under [Unread parts](#unread-parts) | Examples, and hostile names in `bash` if it's installed |
+| That a name which is inserted in the middle can't run, apart from the [limits](#limits) | Examples, and hostile names in `bash` if it's installed |
 | The POSIX conventions and their special characters | `sh`, `bash` if it's installed, and the `shlex` library |
 | The doubled-quote conventions, and three custom ones | Python's `csv` and `shlex`, so test/other_readers.stet needs `python3` |
 | How far a shared prefix moves back to keep a character whole | A plain search |
