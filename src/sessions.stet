@@ -207,7 +207,8 @@ fn Session.complete(edit self, candidates: [Candidate]) -> Outcome {
 
   // Several extend a piece with no back by all that they share.
   claim if result is not :refused and found.size > 1 and was.back_size == 0 {
-    @has_extended_if_longer(result, was, found, shared_prefix_for(self, was, candidates))
+    matched = matching.matches(@options.case, was.front(), was.back(), candidates)
+    @has_extended_if_longer(result, was, found, matching.shared_prefix(@options.case, matched))
   }
 
   // They only extend a front if the next press finds them all again.

@@ -15,7 +15,7 @@ fn extending_keeps_every_match(edit session: Session, line: Line, key: Key) -> P
   spec found = matches_for(session, piece, key)
   spec is_literal = found.all(candidate => candidate.is_literal)
   spec longer = inserted(session, piece, reply.line)
-  shared = shared_prefix_for(session, piece, offered(key))
+  shared = shared_prefix_for(session, piece, key)
 
   // Naming what was inserted keeps the search short.
   prove found.size > 1
@@ -75,6 +75,13 @@ fn the_whole_shared_prefix_goes_in(
   spec found = matches_for(session, piece, key)
   reply = handle(edit session, line, key)
   spec read_back = inserted(session, piece, reply.line)
+  prove (reply.outcome is :extended | :ambiguous | :listed) == (found.size > 1)
+  if reply.outcome is not :extended | :ambiguous | :listed { return proof_only(found.size <= 1) }
+
+  // The press made this same call, and naming its answer keeps the search short.
+  shared = shared_prefix_for(session, piece, key)
+  prove (reply.outcome is :extended) == (shared.size > typed.size)
+  prove reply.outcome is not :extended or read_back == shared
   proof_only(
     if found.size > 1 and matching.is_whole_shared_size(case, found, piece.back_size, size) {
       (reply.outcome is :extended) == (size > typed.size)

@@ -50,9 +50,9 @@ spec fn matches_for(session: Session, piece: Piece, key: Key) -> [Candidate] {
 }
 
 // Returns what the candidates that match this piece start with. There has to be one.
-fn shared_prefix_for(session: Session, piece: Piece, candidates: [Candidate]) -> List<Char> {
+fn shared_prefix_for(session: Session, piece: Piece, key: Key) -> List<Char> {
   case = session.options.case
-  matching.shared_prefix(case, matching.matches(case, piece.front(), piece.back(), candidates))
+  matching.shared_prefix(case, matching.matches(case, piece.front(), piece.back(), offered(key)))
 }
 
 // Returns the piece that a candidate is written over. It's `piece` itself, unless that has a back

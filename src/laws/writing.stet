@@ -101,7 +101,7 @@ fn a_press_keeps_the_quote(edit session: Session, line: Line, key: Key) -> Proof
   spec found = matches_for(session, piece, key)
   prove if reply.outcome is :extended { found.size > 1 }
   if reply.outcome is :extended {
-    shared = shared_prefix_for(session, piece, offered(key))
+    shared = shared_prefix_for(session, piece, key)
     prove styles.keeps_style(session.quoting, piece, reply.line.before, shared) and text == shared
   }
 
