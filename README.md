@@ -1,5 +1,5 @@
 # completion
-Tab completion for a console or a path field, as a Stet package. You give it the line, the caret and some candidates, and it returns the edited line and the menu's state. It does no input or output of its own.
+This Stet package adds Tab completion to a console or a path field. You give it the line, the caret and some candidates, and it returns the edited line and the menu's state. It does no input or output of its own.
 
 - The first Tab inserts what all the matches share. The second opens a column menu, and later ones cycle through it.
 - A lone match is finished at once, with a space or separator that the next key can remove.
@@ -7,8 +7,10 @@ Tab completion for a console or a path field, as a Stet package. You give it the
 - With dividers, Tab completes one [piece](#pieces) of a word, as in `--out=bu‸` or `sr‸/lib/x.c`, where ‸ is the caret.
 - If nothing else matches, Tab completes [in the middle](#in-the-middle-of-a-name) of a name, so `ma‸.txt` finds `main.txt`.
 
-## Using it
-Add it to your project with `stet add PATH/TO/THIS/FOLDER local/completion`.
+Before you rely on it, read its [limits](#limits), and [what's proved and what's only tested](#whats-proved-and-whats-only-tested).
+
+## Completing a word
+Add the package to your project with `stet add PATH/TO/THIS/FOLDER local/completion`. This program presses Tab three times and then Escape, and its comments show what it prints.
 
 ```stet
 import local/completion { Candidate, Line, Quoting, Session }
@@ -47,13 +49,17 @@ Keep one `Session` for each field. Every key's call takes the current line, and 
 | Enter, to submit the line | `remove_suffix(line)` |
 | Any other, once you've handled it | `reset(line)` |
 
+A menu's cells are safe to print. The line holds a candidate's characters as they are, so spell out any control characters when you draw it.
+
+### Candidates
 To find candidates, `session.word(line).text_before_caret()` gives the word as far as the caret, unquoted. `text()` gives all of it, but a name that's completed in the middle doesn't start with that. Without dividers, a candidate is a whole unquoted word too, so a folder is `Candidate { text: "src/my dir", suffix: '/', label: "my dir" }`. To ignore case, pass `Options { case: :insensitive }` to `Session`.
 
 Give a candidate without its suffix. With `=` as a divider, `--ou‸=x` and the candidate `--out=` give `--out==‸x`, so pass `--out` with the suffix `=`.
 
 Mark a candidate with `is_literal: true` when all of its text is a real name, such as a file that you found by listing the current folder. It's then written as if no character were meant to expand, so a folder called `~` becomes `\~/`, and not the home folder. Leave the mark off if you expanded a `~` or a variable to find the candidate, as with `~/Documents`, or if it's a variable itself. A shared prefix is only literal if every match is. Of candidates with the same text, only the first counts, with its mark.
 
-A menu's cells are safe to print. The line holds a candidate's characters as they are, so spell out any control characters when you draw it.
+### Quoting
+A `Quoting` says what ends a word, and how characters are protected. A character that ends one, such as a space, is called a break.
 
 | Conventions | For |
 |-|-|
@@ -64,6 +70,7 @@ A menu's cells are safe to print. The line holds a candidate's characters as the
 
 An expansion that the person typed stays as it is, even where Tab corrects or quotes something before it, so `/users/$USER/Doc‸` can become `/Users/$USER/Documents`. That includes a `!` inside one, as in `"${!d}"`. Where it can't stay, Tab quotes all of it, and NOTES.md says when that is.
 
+### The demo
 demo/main.stet is a small prompt to start from. Build it with `stet build demo/main.stet -o tmp/demo`. Run `tmp/demo` for a tour, or give it keys, as in `tmp/demo 'ls --in=Su' TAB d TAB TAB TAB ENTER`.
 
 ## Pieces
@@ -173,41 +180,58 @@ The rule on unread parts isn't a shell's parser. It refuses some words that are 
 - Completing at a comment's `#` makes the comment part of the command. With a file `C#`, `rm ‸# keep notes` becomes `rm C\# ‸keep notes`.
 - Don't pass a backquote to `Quoting.posix`. A name that's completed between backquotes, or right after the closing one, could then run.
 
-## What's proved
-These hold for any line, candidates and dividers, and any conventions that `Quoting.new` accepts. The laws are in src/laws.stet, src/piece_laws.stet, src/middle_laws.stet, src/press_laws.stet, src/typing_laws.stet and src/literal_laws.stet.
+## What's proved, and what's only tested
+These are the promises that a caller relies on. One that's proved holds for any line, candidates and dividers, and any conventions that `Quoting.new` accepts.
 
-**The word and its piece**
+1. **A candidate reads back as exactly that candidate,** whatever characters it holds. This is proved of the package's own reader. That real shells read it in the same way is only tested.
+2. **The rest of the line is left alone.** This is proved.
+3. **Extending never rules out a candidate that matched.** It's proved that each one still matches, and only tested that the next press finds it. When Tab extends in the middle of a name, both are checked on every call instead.
+4. **Canceling the menu restores the line and caret** from before it opened. This is proved.
+5. **Tab carries on in the quote that the word ended in.** This is proved, apart from some cases with an expansion or in the middle of a name, which are only tested.
+6. **A literal candidate has every special character quoted.** This is proved. That the POSIX conventions list all of a shell's special characters is only tested.
+7. **Only a suffix that was just added is ever removed, and your own edit is never undone.** This is proved.
+8. **Tab doesn't change a word that starts in an unread part.** This is proved for the parts that were found. Finding them is only tested.
+9. **A typed `~` or `$HOME` still expands,** unless NOTES.md says that it's quoted. This is only tested, apart from the simplest case, in which a `/` follows it.
+
+The rest of this section gives the exact conditions. The laws are in src/laws, where helpers.stet says what each file holds.
+
+### Proved of the word and its piece
 - The word runs from the last unprotected break before the caret to the first one after it. If the caret is in a quote whose mark doesn't come again, it ends at the next break that isn't escaped. The word never ends between an escape that's after the caret and what that escapes.
 - The piece ends at the first divider after the caret, and starts at the first place where a candidate matches. That takes the unread parts that were found as given. With no dividers, it's the whole word.
 - The caret only splits a piece if no candidate starts with the whole of one. Its front then ends with the last character that's spelled before the caret.
 - Extending, finishing, cycling, accepting and `remove_suffix` leave the head and tail as they were typed. They read back as they did, and the tail stays in its quote.
 
-**Writing**
-
 From here on, a word that's matched or written means its piece. Refusals go by the whole word.
+
+### Proved of what Tab writes
+For every word:
 - A candidate that's finished, cycled to or accepted reads back as exactly that candidate, followed by any suffix. The rest of the line is unchanged.
-- In a word that Tab rewrites, every character that the conventions call special is protected, except one that's meant to expand and is at the place in the text where the person typed it. A `!` counts as meant to expand only between an expansion's brackets, or right after its `$`. Right after such a character, no quote opens and the candidate adds nothing unprotected that's special or a break, so a name never makes `$'` or `$(` of a `$`. A suffix of `(` still can.
-- A literal candidate has no such exception: every special character is protected when it's finished, selected or accepted, and once its suffix is removed. So is each one in a prefix that only literal matches share.
-- Tab writes in the quote that the word ended in, and steps out of it only for a character that it can't hold. A word that ended outside quotes gets no new quote, unless it's empty or has a character that an escape can't protect. A quote that was closed is closed again. In a word that keeps an expansion, this leaves out the part that was typed, and the rest of a name, as in `$HO‸"/x"`.
-- What was typed stays as it was, apart from a closing quote or an unfinished escape at its end. That's proved for a word that needs no correction of case and no new quote, and has no unprotected special character.
-- A typed `~/` or `$HOME/` that's meant to expand stays as it was, along with all that's before it. That's only so if the candidate isn't literal, and nothing up to the `/` needs its case corrected or has to be quoted, as a bare `*` does. A `/` between brackets, as in `"$(a/b)"`, doesn't count.
+- A literal candidate has every special character protected when it's finished, selected or accepted, and once its suffix is removed. So does a prefix that only literal matches share.
 
-These gaps don't affect reading back or literal candidates:
-- The two rules on what stays as typed are only tested where the caret splits the word, as in `~/ma‸.txt`, or where a piece holds an unread part and has a tail.
+For a word that Tab rewrites and the caret doesn't split:
+- Every special character is protected, except one that's meant to expand and is at the place in the text where the person typed it. A `!` is only meant to expand between an expansion's brackets, or right after its `$`.
+- Right after such a character, no quote opens, and the candidate adds nothing unprotected that's special or a break. So a name never makes `$'` or `$(` of a `$`.
+- Tab writes in the quote that the word ended in, and steps out of it only for a character that it can't hold. A quote that was closed is closed again. In a word that keeps an expansion, this leaves out the part that was typed, and the rest of a name.
+- A word that ended outside quotes gets no new quote, unless it's empty or has a character that an escape can't protect.
+
+Those four are also proved where the caret splits the word, with two gaps:
 - If the back has a character that's meant to expand, as in `/ho‸/$USER`, what's inserted before it is proved to be protected. That it's written in the word's style is only tested.
-- When Tab extends in the middle, the rules on quotes and special characters are proved of the code that writes the word. That Tab returns what this code wrote is only tested.
-- Apart from that `~/` or `$HOME/`, it's only tested that a typed expansion still expands, and that Tab never turns it into one that nobody spelled.
+- When Tab extends in the middle, they're proved of the code that writes the word. That Tab returns what this code wrote is only tested.
 
-**Presses**
+These two say what stays as it was typed. They're only tested where the caret splits the word, or where a piece holds an unread part and has a tail.
+- All of the word stays, apart from a closing quote or an unfinished escape at its end. That's so if it needs no correction of case and no new quote, and has no unprotected special character.
+- A `~/` or `$HOME/` that's meant to expand stays, along with all that's before it. That's so if the candidate isn't literal, and nothing up to the `/` needs its case corrected or has to be quoted, as a bare `*` does. A `/` between brackets, as in `"$(a/b)"`, doesn't count.
+
+### Proved of presses
 - After any series of calls, no press changes the line if its word starts inside an unread part that was found. Finding those parts, and no others, is only tested.
 - Only the POSIX conventions refuse a word, and a refusal leaves the line alone and opens no menu. The rest of this list is about words that aren't refused.
 - With no match, Tab leaves the line alone. With one, it finishes the word. With several, it extends the word if it can, and otherwise opens the menu on the second press.
-- Unless the caret splits the word, extending inserts all that the matches share, and every candidate that matched still matches what was inserted. That the next press finds them again is only tested. Where what they share ends inside a flag or between a letter and its accent, how much is inserted is only tested.
+- Unless the caret splits the word, extending inserts all that the matches share, and every candidate that matched still matches what was inserted. Where what they share ends inside a flag or between a letter and its accent, how much is inserted is only tested.
 - Where the caret does split it, extending makes the word longer. That the next press, given the same candidates, takes the same piece and finds every match again is checked on every call. Whether and how far the front grows, that the back is kept and where the caret lands are only tested.
 - The menu holds exactly the matches, in order and without repeats. Tab and Shift-Tab select the next and the previous one.
 - However long the cycling goes on, canceling restores the line and caret from before the menu opened.
 
-**Typing**
+### Proved of typing
 - After any series of calls, a suffix is only removed if the last call to do anything was a Tab or an `accept` that added it. Then `remove_suffix` removes it, and the word still reads back as the candidate. So does typing one of the `suffix_removers` that's a divider. With no tail, so does one that ends words, except for a space after a suffix that also ends them.
 - Otherwise a typed character is simply inserted, unless it's the suffix that was just added, or the suffix of the menu's selection, which it finishes if that suffix is allowed there.
 - If you pass a line other than the last one returned, every call acts as it would in a new session, so your edit is never undone.
@@ -217,8 +241,8 @@ These gaps don't affect reading back or literal candidates:
 - "Reads back" means by this package's own reader. The proofs also take as given that a `Quoting` holds what you described, and what the `unicode` library says about case and graphemes.
 - They're about a word's quoting, and not a shell's grammar.
 
-## What's only tested
-| What | Against |
+### Only tested
+| What is tested | What it's compared with |
 |-|-|
 | The reader, under drawn conventions | A second reader, written from the documentation (src/plain_reader.tests) |
 | Finding the unread parts, and so which words are refused | Examples, a second version of the rule (src/plain_unread.tests), and hostile names in `bash` if it's installed |
@@ -236,3 +260,11 @@ These gaps don't affect reading back or literal candidates:
 | Converting lines and words to and from text and byte offsets | Examples, and drawn lines |
 
 The shells and Python read words that were finished at once, extended first, selected or accepted, and words whose separator or suffix was kept or removed.
+
+## Finding your way in the code
+completion.stet names what callers can use, and the rest is in src:
+- sessions.stet handles each key. It finds the word with words.stet, and the piece and its matches with searches.stet.
+- writer.stet rewrites a piece. expansion_steps.stet gives the order of the steps that keep an expansion, and is the place to start reading about those.
+- styles.stet, protection.stet, syntax.stet, expansion_rules.stet, surroundings.stet and divisions.stet define the terms that claims use. The plain_ files are second versions of the rules, for tests. Some of these look like copies of the code that they check, and have to stay apart from it.
+
+The examples of whole sessions are in completion.tests and tests/. The scripts in test/ have real shells and Python read what Tab wrote.
