@@ -96,7 +96,6 @@ fn reading_of(quoting: Quoting, piece: Piece, raw: [Char]) -> Reading {
     invariant head.text + reading.text == parsed.text
 
     proof reader.breaks_only_grow(quoting, piece.lead, raw, index + 1)
-    proof reader.parse_at(quoting, piece.lead, raw, index)
     _ = reading.advance(quoting, char)
   }
 
@@ -220,7 +219,6 @@ fn needed_by_expansions(quoting: Quoting, piece: Piece, text: [Char]) -> List<Bo
     invariant reading.mode == parse(quoting, so_far).mode
     invariant parse(quoting, piece.lead).text.size + reading.text.size
       == parse(quoting, so_far).text.size
-    invariant is_needed.size == typed.size and 0 <= start <= index
     invariant if index <= fixed {
       expansion_lemmas.is_state_after(quoting, piece, so_far, expansion) and not has_new_case
     }

@@ -79,7 +79,6 @@ pub proof fn keepable_if_it_can_stay(quoting: Quoting, piece: Piece, text: [Char
   }
 
   reader.breaks_only_grow(quoting, piece.lead, piece.raw[..size], 0)
-  reader.breaks_only_grow(quoting, piece.lead, piece.raw, size)
   reader.text_only_grows(quoting, piece.lead, piece.raw, size)
   if size > 0 {
     keepable_if_it_can_stay(quoting, piece, text, size - 1)

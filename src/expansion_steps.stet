@@ -174,8 +174,5 @@ proof fn safe_for_the_whole(quoting: Quoting, start: Piece, piece: Piece, chars:
   if chars.size > 0 {
     earlier = chars[..chars.size - 1]
     safe_for_the_whole(quoting, start, piece, earlier)
-    prove if protection.is_in_place(quoting, start, earlier, chars[chars.size - 1]) {
-      protection.is_in_place(quoting, piece, earlier, chars[chars.size - 1])
-    }
   }
 }
