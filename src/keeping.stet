@@ -113,7 +113,7 @@ fn keepable_once_corrected(
   kept
 }
 
-// Returns all that matches the text, with any name finished. If Tab can't go on from inside an
+// Returns all that agrees with the text, with any name finished. If Tab can't go on from inside an
 // expansion, it backs out to before it, so that all of it is quoted.
 fn keepable(quoting: Quoting, piece: Piece, text: [Char], quote: Char?, is_literal: Bool) -> Kept {
   proved require piece.is_sound(quoting)
@@ -128,7 +128,7 @@ fn keepable(quoting: Quoting, piece: Piece, text: [Char], quote: Char?, is_liter
 
   claim is_literal or result.has_ended_names(quoting, piece, text, piece.raw.size)
 
-  Match { longest, before_expansion, stop } = Match.of(quoting, piece, text, is_literal)
+  Agreement { longest, before_expansion, stop } = Agreement.of(quoting, piece, text, is_literal)
   if stop is some(:quote_after_sign) { return before_expansion }
 
   proof if styles.can_stay(quoting, piece, text, is_literal)
@@ -142,13 +142,13 @@ fn keepable(quoting: Quoting, piece: Piece, text: [Char], quote: Char?, is_liter
 }
 
 // How far what was typed agrees with the text, and the same up to its latest expansion.
-data Match { longest: Kept, before_expansion: Kept, stop: Stop? }
+data Agreement { longest: Kept, before_expansion: Kept, stop: Stop? }
 
-// A quote mark that matched the text, but can't stay: the ' of $'a, or the " of $HO" for $HOME.
+// A quote mark that agrees with the text, but can't stay: the ' of $'a, or the " of $HO" for $HOME.
 type Stop = quote_after_sign | quote_in_name
 
 // It ends at the first character that differs from the text, or that has to be quoted.
-fn Match.of(quoting: Quoting, piece: Piece, text: [Char], is_literal: Bool) -> Match {
+fn Agreement.of(quoting: Quoting, piece: Piece, text: [Char], is_literal: Bool) -> Agreement {
   proved require piece.is_sound(quoting)
   claim result.longest.is_start_of(quoting, piece, text, is_literal)
     and result.longest.name.size == 0
@@ -203,7 +203,7 @@ fn Match.of(quoting: Quoting, piece: Piece, text: [Char], is_literal: Bool) -> M
 
     mode = reading.mode
     if expansion.is_quoted_by(quoting, mode, char) {
-      return Match { longest, before_expansion, stop: :quote_after_sign }
+      return Agreement { longest, before_expansion, stop: :quote_after_sign }
     }
 
     is_exposed = expansions.is_exposed(quoting, mode, char)
@@ -221,7 +221,7 @@ fn Match.of(quoting: Quoting, piece: Piece, text: [Char], is_literal: Bool) -> M
     if expansion.stage is :after_name
         and size == piece.front().size
         and longest.ends_halfway_through_name(quoting, text) {
-      return Match { longest, before_expansion, stop: :quote_in_name }
+      return Agreement { longest, before_expansion, stop: :quote_in_name }
     }
 
     longest = Kept {
@@ -233,7 +233,7 @@ fn Match.of(quoting: Quoting, piece: Piece, text: [Char], is_literal: Bool) -> M
     }
   }
 
-  Match { longest, before_expansion, stop: none }
+  Agreement { longest, before_expansion, stop: none }
 }
 
 fn Kept.ends_halfway_through_name(self, quoting: Quoting, text: [Char]) -> Bool {
